@@ -1,0 +1,28 @@
+// What a returned contribution was for, and why it came back.
+import time { Date }
+import ./funds { Details }
+
+pub type Dollars = Decimal(2)
+
+// The limit is far above the yearly cap on contributions, so it only catches a slip of the keys.
+pub type Amount = Dollars where 0.01 <= it <= 1_000_000, "Enter an amount from $0.01 to $1,000,000."
+
+pub type Note = Text where it.char_count() <= 500, "Keep this to 500 characters."
+
+// `deadline` is the last day on which the fund can receive the money on time.
+pub data Terms { amount: Amount, payday: Date, deadline: Date }
+
+pub table Reason   | label: Str {
+  member_not_found | "Member number not found"
+  name_mismatch    | "Name doesn't match the fund's records"
+  account_closed   | "Account closed"
+  fund_not_found   | "Fund not found, or merged"
+  bank_account     | "Bank account rejected"
+  other            | "Another reason"
+}
+
+// `message` is what the fund said, which the employee sees too.
+pub data Bounce { returned_on: Date, reason: Reason, message: Note }
+
+// A contribution as it first came back, with the details that it had been paid to.
+pub data Return { terms: Terms, paid_to: Details, bounce: Bounce }

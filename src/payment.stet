@@ -1,0 +1,4 @@
+// One returned contribution.
+import ../share/payments { Return }
+
+pub data Payment { id: Text, original: Return }

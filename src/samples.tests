@@ -1,0 +1,31 @@
+// Made-up values that the tests share. A scene starts on the evening of 1 March 2027, in Sydney.
+import time { Date }
+import ../share/funds { Details, Regulated }
+import ../share/payments { Amount, Bounce, Return, Terms }
+
+pub fn day(text: Str) -> Date { Date.parse(text) else panic("that isn't a date") }
+
+pub fn member(number: Str) -> Details {
+  Details {
+    fund_name: "Wattle Super",
+    member_name: "Ann Lee",
+    account: :regulated(Regulated { usi: "WAT0100AU", member_number: number }),
+  }
+}
+
+pub fn bounce(returned_on: Str = "2027-02-24") -> Bounce {
+  Bounce { returned_on: day(returned_on), reason: :member_not_found, message: "" }
+}
+
+// By default it was paid to member number 111.
+pub fn returned(
+  amount: Amount,
+  deadline: Str = "2027-03-10",
+  paid_to: Details = member("111"),
+) -> Return {
+  Return {
+    terms: Terms { amount, payday: day("2027-02-12"), deadline: day(deadline) },
+    paid_to,
+    bounce: bounce(),
+  }
+}
