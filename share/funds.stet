@@ -1,4 +1,5 @@
 // Where an employee's super is paid.
+import unicode
 
 pub type FundName = Text
   where not it.is_blank() and it.char_count() <= 100,
@@ -16,3 +17,64 @@ pub data SelfManaged { abn: Detail, esa: Detail, bsb: Detail, account_number: De
 pub type Account = regulated(Regulated) | self_managed(SelfManaged)
 
 pub data Details { fund_name: FundName, member_name: Detail, account: Account }
+
+// What a payment is matched by. Details with the same identity would bounce in the same way, so
+// retyping a number with other spaces, punctuation or capitals doesn't change it. Nor does the
+// fund's name, which is only for people to read.
+pub data Identity { member_name: Text, numbers: List<Text> }
+
+pub fn Details.identity(self) -> Identity {
+  numbers: List<Text> = match @account {
+    :regulated(fund) => [compact(fund.usi), compact(fund.member_number)]
+    :self_managed(fund) => [
+      compact(fund.abn),
+      compact(fund.esa),
+      compact(fund.bsb),
+      compact(fund.account_number),
+    ]
+  }
+
+  Identity { member_name: unicode.name_key(@member_name).words().list().join(" "), numbers }
+}
+
+// Keeps just the letters and digits, in capitals.
+pub fn compact(text: Str) -> Text {
+  var kept = ""
+  for c in text.upper_ascii().chars {
+    if c is 'A'..='Z' | '0'..='9' { kept.push_char(c) }
+  }
+
+  kept
+}
+
+pub data Line { key label: Text, value: Text }
+
+// The details as they're listed on a screen.
+pub fn Details.lines(self) -> List<Line> {
+  var lines: List<Line> = [Line { label: "Fund", value: @fund_name }]
+  match @account {
+    :regulated(fund) => {
+      lines.push(Line { label: "USI", value: fund.usi })
+      lines.push(Line { label: "Member number", value: fund.member_number })
+    }
+    :self_managed(fund) => {
+      lines.push(Line { label: "ABN", value: fund.abn })
+      lines.push(Line { label: "Service address", value: fund.esa })
+      lines.push(Line { label: "BSB", value: fund.bsb })
+      lines.push(Line { label: "Account number", value: fund.account_number })
+    }
+  }
+
+  lines.push(Line { label: "Name on account", value: @member_name })
+  lines
+}
+
+// Names the details in a sentence, as in "Wattle Super, member 4471".
+pub fn Details.summary(self) -> Text {
+  (noun, number) = match @account {
+    :regulated(fund) => ("member", fund.member_number.trim())
+    :self_managed(fund) => ("account", fund.account_number.trim())
+  }
+
+  if number.is_empty() { "{@fund_name}, no {noun} number" } else { "{@fund_name}, {noun} {number}" }
+}

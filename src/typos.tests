@@ -1,0 +1,38 @@
+import ./samples { member }
+
+// This is the example that the Australian Business Register gives.
+const good_abn = "51824753556"
+
+expect is_abn(good_abn) and is_usi("{good_abn}001") and is_usi("WAT0100AU")
+expect not is_usi(each("", good_abn, "51824753557001", "WAT0100NZ", "WA10100AU", "WATT100AU"))
+
+test "any one wrong digit in an ABN is caught" {
+  (at, digit) = (each(0..11), each(0..10))
+  typed = "{good_abn[..at]}{digit}{good_abn[at + 1..]}"
+  expect is_abn(typed) == (typed == good_abn)
+}
+
+fn wrong_fields(account: funds.Account, name: Str = "Ann Lee") -> List<Text> {
+  details = Details { fund_name: "A fund", member_name: name, account }
+  problems_in(details)
+    .map(problem => Text((problem.field else "").split('.').list().last() else ""))
+}
+
+test "each field that can't be right is named" {
+  expect problems_in(member("12-34 A")).is_empty()
+  expect wrong_fields(:regulated(Regulated { usi: "Wattle", member_number: " - " }), name: " ")
+    == ["usi", "member_number", "member_name"]
+
+  right = SelfManaged {
+    abn: "51 824 753 556",
+    esa: "smsfflow",
+    bsb: "062-000",
+    account_number: "1234 5678",
+  }
+
+  expect wrong_fields(:self_managed(right)).is_empty()
+  wrong = SelfManaged { abn: "51 824 753 565", esa: "", bsb: "62-000", account_number: "12A45" }
+  expect wrong_fields(:self_managed(wrong)) == ["abn", "esa", "bsb", "account_number"]
+}
+
+test "any details can be checked" (details: Details) { _ = problems_in(details) }
