@@ -1,6 +1,6 @@
 // What a returned contribution was for, and why it came back.
 import time { Date }
-import ./funds { Details }
+import ./funds { Detail, Details }
 
 pub type Dollars = Decimal(2)
 
@@ -26,3 +26,11 @@ pub data Bounce { returned_on: Date, reason: Reason, message: Note }
 
 // A contribution as it first came back, with the details that it had been paid to.
 pub data Return { terms: Terms, paid_to: Details, bounce: Bounce }
+
+// A payment that was sent again. `reference` is the clearing house's, if the clerk noted it.
+pub data Sending { details: Details, sent_on: Date, reference: Detail }
+
+pub type Progress =
+  | returned  // The money is back with the employer.
+  | with_fund(Sending)
+  | accepted(Sending, Date)

@@ -1,9 +1,124 @@
-// All that's known about one employee's returned contributions.
-import ../share/payments { Return }
+// All that's known about one employee's returned contributions, and the rules for changing it.
+import calls
+import time { Date }
+import ../share/funds { Details }
+import ../share/payments { Return, Sending }
 import ./payment { Payment }
 
-pub data EmployeeFile { payments: List<Payment> = [] }
+pub data Correction { details: Details, given_on: Date, is_from_payroll: Bool }
+
+// A case opens when a payment comes back, and gathers any others that do before it closes. It
+// starts with no corrections, since those from an earlier case may be long out of date.
+pub data Case { payments: List<Payment> = [], corrections: List<Correction> = [] }
+
+// Nothing closes a case but the acceptance of its last amount, so there's no flag to get wrong.
+pub fn Case.is_open(self) -> Bool {
+  claim result == any payment in @payments { payment.progress is not :accepted(_, _) }
+
+  @payments.any(payment => payment.is_outstanding())
+}
+
+// Only the current case can change. It's filed with the earlier ones when it has closed and another
+// payment comes back.
+pub data EmployeeFile { current: Case = Case {}, earlier: List<Case> = [] }
+  where earlier.all(filed => not filed.is_open())
+
+// Whether any payment, in any case, has come back from these details.
+pub fn EmployeeFile.has_bounced(self, details: Details) -> Bool {
+  @current.has_bounced(details) or @earlier.any(filed => filed.has_bounced(details))
+}
+
+fn Case.has_bounced(self, details: Details) -> Bool {
+  @payments.any(payment => payment.bounced_from(details))
+}
+
+// The details that a payment may be resent to, if there are any.
+pub fn EmployeeFile.usable_details(self) -> Details? {
+  latest = try @current.corrections.last()
+  if @has_bounced(latest.details) { none } else { latest.details }
+}
 
 pub fn EmployeeFile.record(edit self, id: Str, original: Return) {
-  @payments.push(Payment { id, original })
+  claim @current.is_open() and @has_bounced(original.paid_to)
+
+  if not @current.is_open() and not @current.payments.is_empty() {
+    @earlier.push(replace(edit @current, Case {}))
+  }
+
+  @current.payments.push(Payment { id, original })
+}
+
+// Replaces whatever details were given before.
+pub fn EmployeeFile.correct(edit self, correction: Correction) {
+  claim succeeds == (old @current.is_open() and not (old self).has_bounced(correction.details))
+  claim if succeeds { @usable_details() == correction.details }
+
+  if not @current.is_open() {
+    fail calls.invalid("Nothing is outstanding, so there are no details to correct.")
+  }
+
+  if @has_bounced(correction.details) {
+    fail calls.invalid(
+      "A payment has already come back from these details. A number or the name has to be different."
+    )
+  }
+
+  @current.corrections.push(correction)
+}
+
+// The position of a payment in the current case.
+pub fn EmployeeFile.find(self, payment_id: Str) -> Size {
+  claim if succeeds { @current.payments.get(result)?.id == payment_id }
+
+  @current.payments.find_where(payment => payment.id == payment_id)
+    else fail calls.not_found("That amount isn't in this person's current case.")
+}
+
+// Marks the payment at this position as sent again.
+pub fn EmployeeFile.resend(edit self, at: Size, sending: Sending) {
+  require at < @current.payments.size
+
+  // It's allowed just when the money is back, and the details are the latest and haven't bounced.
+  claim succeeds
+    == (old @current.payments[at].progress is :returned
+      and old @current.corrections.last()?.details == sending.details
+      and not (old self).has_bounced(sending.details))
+  claim if succeeds { @current.payments[at].progress == :with_fund(sending) }
+
+  // Money is never sent back to where it has come back from.
+  claim if succeeds { never_came_back_from(old self, sending.details) }
+
+  if @current.payments[at].progress is not :returned {
+    fail calls.invalid("That amount has already been resent. Don't pay it twice.")
+  }
+
+  @check_usable(sending.details)
+  @current.payments[at].progress = :with_fund(sending)
+}
+
+fn EmployeeFile.check_usable(self, details: Details) {
+  if @has_bounced(details) {
+    fail calls.invalid("A payment has come back from those details, so they can't be used again.")
+  }
+
+  if @current.corrections.last()?.details != details {
+    fail calls.invalid(
+      "Those details have been replaced, so nothing was marked as resent. If the money has already left, don't pay it twice."
+    )
+  }
+}
+
+// This says what `has_bounced` should mean, without using it.
+spec fn never_came_back_from(file: EmployeeFile, details: Details) -> Bool {
+  (every payment in file.current.payments { never_returned_by(payment, details) })
+    and every filed in file.earlier {
+      every payment in filed.payments { never_returned_by(payment, details) }
+    }
+}
+
+spec fn never_returned_by(payment: Payment, details: Details) -> Bool {
+  payment.original.paid_to.identity() != details.identity()
+    and every failed in payment.failed_resends {
+      failed.sending.details.identity() != details.identity()
+    }
 }

@@ -1,4 +1,56 @@
-// One returned contribution.
-import ../share/payments { Return }
+// One returned contribution, and how far it has got since.
+import calls
+import time { Date }
+import ../share/funds { Details }
+import ../share/payments { Bounce, Progress, Return, Sending }
 
-pub data Payment { id: Text, original: Return }
+pub data FailedResend { sending: Sending, bounce: Bounce }
+
+pub data Payment {
+  id: Text,
+  original: Return,
+  failed_resends: List<FailedResend> = [],  // oldest first
+  progress: Progress = :returned,
+}
+
+pub fn Payment.is_outstanding(self) -> Bool { @progress is :returned | :with_fund(_) }
+
+// Whether this payment has ever come back from these details.
+pub fn Payment.bounced_from(self, details: Details) -> Bool {
+  @original.paid_to.identity() == details.identity()
+    or @failed_resends.any(failed => failed.sending.details.identity() == details.identity())
+}
+
+// The details that it last came back from, and why.
+pub fn Payment.last_return(self) -> Return {
+  failed = @failed_resends.last() else return @original
+  Return { terms: @original.terms, paid_to: failed.sending.details, bounce: failed.bounce }
+}
+
+// The resend that the fund has yet to answer.
+pub fn Payment.open_sending(self) -> Sending {
+  match @progress {
+    :with_fund(sending) => sending
+    :returned =>
+      fail calls.invalid("That amount hasn't been resent, so the fund can't have answered.")
+    :accepted(_, _) => fail calls.invalid("That amount has already been accepted.")
+  }
+}
+
+pub fn Payment.accept(edit self, accepted_on: Date) {
+  claim succeeds == (old @progress is :with_fund(_))
+
+  @progress = :accepted(@open_sending(), accepted_on)
+}
+
+pub fn Payment.bounce(edit self, bounce: Bounce) {
+  // The details that it was resent to count as bounced from then on.
+  claim if old @progress is :with_fund(sending) {
+    succeeds and @progress is :returned and @bounced_from(sending.details)
+  } else {
+    fails
+  }
+
+  @failed_resends.push(FailedResend { sending: @open_sending(), bounce })
+  @progress = :returned
+}

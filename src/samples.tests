@@ -1,7 +1,7 @@
 // Made-up values that the tests share. A scene starts on the evening of 1 March 2027, in Sydney.
 import time { Date }
 import ../share/funds { Details, Regulated }
-import ../share/payments { Amount, Bounce, Return, Terms }
+import ../share/payments { Amount, Bounce, Return, Sending, Terms }
 
 pub fn day(text: Str) -> Date { Date.parse(text) else panic("that isn't a date") }
 
@@ -28,4 +28,8 @@ pub fn returned(
     paid_to,
     bounce: bounce(),
   }
+}
+
+pub fn sent_to(details: Details) -> Sending {
+  Sending { details, sent_on: day("2027-02-26"), reference: "" }
 }

@@ -1,0 +1,81 @@
+import ./samples { bounce, day, member, returned, sent_to }
+
+fn give(edit file: EmployeeFile, number: Str) {
+  file.correct(Correction {
+    details: member(number),
+    given_on: day("2027-02-25"),
+    is_from_payroll: false,
+  })
+}
+
+// Two payments have come back from member number 111, and the employee has given 222.
+pub fn corrected_file() -> EmployeeFile {
+  var file = EmployeeFile {}
+  file.record("a", returned(100.00))
+  file.record("b", returned(200.00))
+  give(edit file, "222")
+  file
+}
+
+fn pay(edit file: EmployeeFile, at: Size, number: Str) {
+  file.resend(at, sent_to(member(number)))
+  file.current.payments[at].accept(day("2027-03-01"))
+}
+
+test "a case closes when its last amount is accepted, and not before" {
+  var file = corrected_file()
+  pay(edit file, 0, "222")
+  expect file.current.is_open()
+  file.resend(1, sent_to(member("222")))
+  expect file.current.is_open()
+  file.current.payments[1].accept(day("2027-03-01"))
+  expect not file.current.is_open()
+  expect give(edit file, "333") fails e and e.message.contains("Nothing is outstanding")
+}
+
+test "details that have bounced can't be given or used again, however they're typed" {
+  var file = corrected_file()
+  expect give(edit file, each("111", "1 1-1")) fails e and e.message.contains("already come back")
+
+  file.resend(0, sent_to(member("222")))
+  file.current.payments[0].bounce(bounce())
+  expect file.usable_details() is none
+  expect file.resend(each(0, 1), sent_to(member("222"))) fails e and e.message.contains("come back")
+}
+
+test "details that have been replaced can't be used, unless they're given again" {
+  var file = corrected_file()
+  give(edit file, "333")
+  expect file.resend(0, sent_to(member("222"))) fails e and e.message.contains("replaced")
+  give(edit file, "222")
+  file.resend(0, sent_to(member("222")))
+}
+
+test "a late return from the old details leaves the corrected ones usable" {
+  var file = corrected_file()
+  file.record("c", returned(300.00))
+  expect file.usable_details() == member("222") and file.earlier.is_empty()
+  file.record("d", returned(400.00, paid_to: member("222")))
+  expect file.usable_details() is none
+}
+
+test "an amount is resent once, and only then can the fund answer" {
+  var file = corrected_file()
+  expect file.current.payments[0].accept(day("2027-03-01")) fails _
+  expect file.current.payments[0].bounce(bounce()) fails _
+  file.resend(0, sent_to(member("222")))
+  expect file.resend(0, sent_to(member("222"))) fails e and e.message.contains("twice")
+  file.current.payments[0].accept(day("2027-03-01"))
+  expect file.resend(0, sent_to(member("222"))) fails _
+}
+
+test "a later return opens a new case, which remembers bounces but needs details afresh" {
+  var file = corrected_file()
+  for at in 0..2 { pay(edit file, at, "222") }
+  file.record("c", returned(300.00, paid_to: member("999")))
+  expect file.earlier.size == 1 and file.current.payments.size == 1
+  expect file.usable_details() is none
+  expect file.find("a") fails _
+  expect give(edit file, "111") fails _
+  give(edit file, "222")
+}
