@@ -15,6 +15,12 @@ pub data Payment {
 
 pub fn Payment.is_outstanding(self) -> Bool { @progress is :returned | :with_fund(_) }
 
+pub fn Payment.is_same_return(self, other: Return) -> Bool {
+  @original.terms.amount == other.terms.amount
+    and @original.terms.payday == other.terms.payday
+    and @original.bounce.returned_on == other.bounce.returned_on
+}
+
 // Whether this payment has ever come back from these details.
 pub fn Payment.bounced_from(self, details: Details) -> Bool {
   @original.paid_to.identity() == details.identity()

@@ -1,8 +1,11 @@
 // Recording a contribution that has come back.
+import calls
 import server/backend { Staff, Tx }
-import server/private_rows { Private }
 import ../share/payments { Return }
+import ../share/wording
 import ./access
+import ./dates
+import ./filing
 import ./state { State }
 
 export mutation record(
@@ -13,6 +16,20 @@ export mutation record(
   returned: Return,
 ) {
   var file = access.file_for_payroll(db, staff, employee_id)
+  Return { terms, paid_to, bounce } = returned
+  today = dates.today(tx.now)
+  dates.check_between(bounce.returned_on, terms.payday, today, "bounce.returned_on")
+  dates.check_deadline(terms, today, "terms.deadline")
+
+  // Two clerks may be working from the same notice, and an amount that's listed twice is paid
+  // twice.
+  if file.current.payments.any(payment => payment.is_same_return(returned)) {
+    fail calls.invalid(
+      "That return is already recorded: the amount, payday and return date all match."
+    )
+  }
+
   file.record(tx.new_id(), returned)
-  db.files.put(employee_id, Private(employee_id, file))
+  text = "{wording.payment(terms)} came back on {wording.day(bounce.returned_on)} from {paid_to.summary()}: {bounce.reason.label}."
+  filing.save(edit db, edit tx, employee_id, file, :returned, text, bounce.message)
 }

@@ -5,6 +5,8 @@ import server/private_rows { Private }
 import server/saved_state
 import server/store
 import ./employee_file { EmployeeFile }
+import ./file_rules
+import ./history { Entry }
 import ./roles { Role }
 
 // A form shows the message that follows each `where`.
@@ -12,9 +14,11 @@ pub type UserName = Text
   where not it.is_blank() and it.char_count() <= 100, "Enter a name of up to 100 characters."
 
 pub type State {
-  // By user id. Show these to others, and not email addresses.
-  pub names: store.Table<Text, UserName> = store.Table(),
+  pub names: store.Table<Text, UserName> = store.Table(),               // by user id
   pub files: store.Table<Text, Private<EmployeeFile>> = store.Table(),  // by user id
+
+  // Each file's history, by user id and then oldest first.
+  pub entries: store.Table<(Text, Text), Private<Entry>> = store.Table(),
 }
 
 pub State is store.Tables
@@ -26,8 +30,7 @@ pub const store_options: saved_state.Options = saved_state.Options {
   members: members.Options {
     token_transport: :cookie,
     names: :confirmed_emails,
-    // So that an admin who leaves can be removed by another. Any admin can then demote or disable
-    // the rest, so say that in your README.
+    // So that an admin who leaves can be removed by another.
     top_role: Role.admin.rank(),
   },
 }
@@ -37,21 +40,58 @@ pub State is saved_state.Stored {
   keeps_jobs = true
   staff_role = Role.clerk.rank()  // The lowest rank for an export that takes `Staff`.
 
-  // This runs after every change, whichever mutation, job or sign-up made it. If a rule is broken,
-  // nothing is saved. To add a rule, copy one of these, and test it in state.tests.
+  // This runs after every change, whichever mutation or job made it, and nothing is saved if a rule
+  // is broken. Those with `proved require` are also proved never to be broken.
   fn rules(before: State, after: State, edit tx: saved_state.Tx) {
-    // A new table won't compile until it's listed here. Give it a rule, or write `name: _`.
-    State { names, files } = after
+    State { names, files, entries } = after
+    is_payroll = tx.role >= Role.clerk.rank()
 
-    only_own_name = names.all_changes(before.names, (member_id, _, _) => member_id == tx.user_id)
-    tx.guard_rule(
-      "only payroll can set someone else's name",
-      only_own_name or tx.role >= Role.clerk.rank(),
-    )
+    only_own_name = names.all_changes(before.names, (id, _, _) => id == tx.user_id)
+    tx.guard_rule("only payroll can set someone else's name", only_own_name or is_payroll)
 
     is_owners = files.all_changes(before.files, (id, _, file) => file?.owner == id)
     kept_is_owners =
       tx.keeps_rule("a file belongs to its employee, and is never removed", is_owners)
     proved require kept_is_owners
+
+    only_own_file = is_payroll or files.all_changes(before.files, (id, _, _) => id == tx.user_id)
+    kept_only_own_file = tx.keeps_rule("only payroll can change someone else's file", only_own_file)
+    proved require kept_only_own_file
+
+    is_entered = files.all_changes(before.files, (id, _, _) => {
+      entries.count_under(id) > before.entries.count_under(id)
+    })
+
+    kept_is_entered = tx.keeps_rule("each change to a file adds to its history", is_entered)
+    proved require kept_is_entered
+
+    is_fixed = entries.all_old_rows(before.entries, _ => false)
+    kept_is_fixed = tx.keeps_rule("the history is never altered", is_fixed)
+    proved require kept_is_fixed
+
+    tx.guard_rule(
+      "an employee can only correct their details",
+      is_payroll or all_files_obey(before, after, file_rules.only_adds_own_correction),
+    )
+    tx.guard_rule(
+      "a payment is only resent to the latest details, and not if they've bounced",
+      all_files_obey(before, after, file_rules.resends_use_good_details),
+    )
+    tx.guard_rule(
+      "an amount is never dropped, and moves one step at a time",
+      all_files_obey(before, after, file_rules.amounts_move_one_step),
+    )
   }
+}
+
+// Tests each file that has changed, as it was and as it is now.
+fn all_files_obey(
+  before: State,
+  after: State,
+  rule: pure fn(EmployeeFile, EmployeeFile) -> Bool,
+) -> Bool {
+  after.files.all_changes(before.files, (id, was, now) => {
+    reader = private_rows.read_as(id)
+    rule(was?.read(reader) else EmployeeFile {}, now?.read(reader) else EmployeeFile {})
+  })
 }

@@ -1,0 +1,16 @@
+// Money and dates as Australians write them. The server uses these too, in the history and in mail.
+import time { Date }
+import ./payments { Dollars, Terms }
+
+pub fn dollars(amount: Dollars) -> Text {
+  require amount >= 0
+
+  "${(amount.units / 100).with_commas()}.{(amount.units % 100).zero_pad(2)}"
+}
+
+pub fn day(date: Date) -> Text {
+  "{date.day} {time.month_names[date.month - 1][..3]} {date.year}"
+}
+
+// Names a payment in a sentence.
+pub fn payment(terms: Terms) -> Text { "{dollars(terms.amount)} for {day(terms.payday)}" }

@@ -1,0 +1,24 @@
+// Saves a changed file, together with the entry in its history that says what changed.
+import server/backend { Tx }
+import server/private_rows { Private }
+import ./employee_file { EmployeeFile }
+import ./history { Entry, Kind }
+import ./state { State }
+
+pub fn save(
+  edit db: State,
+  edit tx: Tx,
+  employee_id: Str,
+  take file: EmployeeFile,
+  kind: Kind,
+  text: Str,
+  note: Str = "",
+) {
+  db.files.put(employee_id, Private(employee_id, file))
+  add_entry(edit db, edit tx, employee_id, kind, text, note)
+}
+
+pub fn add_entry(edit db: State, edit tx: Tx, employee_id: Str, kind: Kind, text: Str, note: Str) {
+  entry = Entry { at: tx.now, author_id: tx.user_id, kind, text, note }
+  db.entries.insert((employee_id, tx.new_id()), Private(history.owner, entry))
+}
