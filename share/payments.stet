@@ -34,3 +34,10 @@ pub type Progress =
   | returned  // The money is back with the employer.
   | with_fund(Sending)
   | accepted(Sending, Date)
+
+// Who has to act next in an open case.
+pub table Move | label: Str            | tone: Literal {
+  payroll      | "Payroll to resend"   | "primary"
+  employee     | "Employee to correct" | "warning"
+  fund         | "Fund to answer"      | "hue-1"
+}

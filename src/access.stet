@@ -1,14 +1,36 @@
-// Who may see what. A saved file can only be opened here, so queries and mutations get theirs from
-// these functions. An export that takes `Staff` has already refused anyone who isn't in payroll.
+// Who may see what. Saved files and their histories can only be opened here, so queries and
+// mutations get theirs from these functions. An export that takes `Staff` has already refused
+// anyone who isn't in payroll, and only the server's library can make a `Staff` or a `User`.
 import calls
-import server/backend { Staff }
+import server/backend { Staff, User }
 import server/private_rows { Private }
 import ./employee_file { EmployeeFile }
+import ./history { Entry }
 import ./state { State }
 
-// Payroll may open anyone's file. It's empty if nothing of theirs has ever come back.
-pub fn file_for_payroll(db: State, _staff: Staff, employee_id: Str) -> EmployeeFile {
+// A file is empty if nothing of that person's has ever come back.
+pub fn own_file(db: State, user: User) -> EmployeeFile {
+  stored = db.files.get(user.id) else return EmployeeFile {}
+  open_own(user, stored) else panic("a file is kept under its owner's id")
+}
+
+pub fn open_own(user: User, stored: Private<EmployeeFile>) -> EmployeeFile? {
+  claim (result is not none) == (stored.owner == user.id)
+
+  stored.read(private_rows.read_as(user.id))
+}
+
+pub fn file_for_payroll(db: State, staff: Staff, employee_id: Str) -> EmployeeFile {
   if not db.names.has(employee_id) { fail calls.not_found("There's no such employee.") }
   stored = db.files.get(employee_id) else return EmployeeFile {}
-  stored.read(private_rows.read_as(employee_id)) else panic("a file is kept under its owner's id")
+  open_for_payroll(staff, stored)
+}
+
+// Oldest first.
+pub fn history(db: State, staff: Staff, employee_id: Str) -> List<Entry> {
+  db.entries.all().under(employee_id).values().map(stored => open_for_payroll(staff, stored))
+}
+
+pub fn open_for_payroll<T: Copy + Owned>(_staff: Staff, stored: Private<T>) -> T {
+  stored.read(private_rows.read_as(stored.owner)) else panic("that's its owner")
 }

@@ -2,6 +2,8 @@ import server/access_test { Customer }
 import server/scenarios { anonymous }
 import server/two_worlds
 import ./account { signed_in }
+import ./cast { give, owed }
+import ./samples { member, returned }
 import ./main { play }
 import ./people { invited }
 
@@ -27,6 +29,14 @@ test "only payroll can tell what an employee's email address is" with scenarios 
   })
 }
 
+const only_for_payroll: List<Text> = [
+  "/_calls/cases/history",
+  "/_calls/cases/one",
+  "/_calls/corrections/enter",
+  "/_calls/people/*",
+  "/_calls/returns/*",
+]
+
 // List what a lower role may use after `except`, so that a route that's added later is refused too.
 const only_for_admins = """
   /_calls/people/* except /_calls/people/list /_calls/people/invite /_calls/people/withdraw
@@ -36,14 +46,16 @@ const only_for_admins = """
 // This is called for each of two users, on one server. If the test can't make an export work, it
 // prints a line to add here, and a release waits for that.
 fn set_up_users(name: Str) -> Customer {
-  (user, signed_out, admin) = (invited(name).0, invited("old-{name}").0, signed_in("admin"))
+  (signed_out, admin) = (invited("old-{name}").0, signed_in("admin"))
+  employee = owed(admin, name, [returned(412.50, paid_to: member("{name}-1"))])
+  give(employee, "{name}-2")
   expect signed_out.post("/_calls/sign_out", "").status() == 204
   ((clerk, _), (leaver, leaver_id)) =
     (invited("clerk-{name}", :clerk), invited("left-{name}", :clerk))
   Customer {
-    people: [user],
+    people: [employee.client],
     staff: [copy admin, copy clerk],  // They may see every user's data.
-    staff_only: ["/_calls/people/*", "/_calls/returns/*"],
+    staff_only: only_for_payroll,
     refused: [(signed_out, "/_calls/account/me"), (clerk, only_for_admins)],
     leavers: [(leaver, admin.new_call(Server.people.set_disabled(leaver_id, true)))],
   }

@@ -1,6 +1,6 @@
 import ./samples { bounce, day, member, returned, sent_to }
 
-fn give(edit file: EmployeeFile, number: Str) {
+pub fn give(edit file: EmployeeFile, number: Str) {
   file.correct(Correction {
     details: member(number),
     given_on: day("2027-02-25"),

@@ -17,8 +17,12 @@ import ./people
 import ./routes
 import ./state { database }
 
-// Only these functions can look inside a saved file.
-claim never uses private_rows.read_as except [access.file_for_payroll, state.State.rules]
+// Only these functions can look inside a saved file or its history.
+claim never uses private_rows.read_as except [
+  access.open_own,
+  access.open_for_payroll,
+  state.State.rules,
+]
 
 fn main() {
   system.private_file_modes()  // so that this machine's other users can't read what it saves

@@ -1,0 +1,68 @@
+// New fund details, from the employee or from a clerk who has spoken to them. `seen` is how many
+// corrections the screen knew of, so that a late save can't replace a newer one.
+import calls { Seen }
+import server/backend { Staff, Tx, User }
+import ../share/funds { Details }
+import ./access
+import ./dates
+import ./employee_file { Correction, EmployeeFile }
+import ./filing
+import ./state { State }
+import ./typos
+
+// Each one is kept for good, so this stops one account from filling the server.
+const max_own_corrections = 30
+
+export mutation give(user: User, edit db: State, edit tx: Tx, seen: Seen<Int>, details: Details) {
+  file = access.own_file(db, user)
+  if file.current.corrections.size >= max_own_corrections {
+    fail calls.invalid(
+      "These details have been changed many times. Please give them to payroll directly."
+    )
+  }
+
+  correction = Correction { details, given_on: dates.today(tx.now), is_from_payroll: false }
+  save(edit db, edit tx, user.id, file, seen, correction)
+}
+
+export mutation enter(
+  staff: Staff,
+  edit db: State,
+  edit tx: Tx,
+  employee_id: Text,
+  seen: Seen<Int>,
+  details: Details,
+) {
+  file = access.file_for_payroll(db, staff, employee_id)
+  correction = Correction { details, given_on: dates.today(tx.now), is_from_payroll: true }
+  save(edit db, edit tx, employee_id, file, seen, correction)
+}
+
+fn save(
+  edit db: State,
+  edit tx: Tx,
+  employee_id: Str,
+  take file: EmployeeFile,
+  seen: Seen<Int>,
+  correction: Correction,
+) {
+  seen.check_unchanged(
+    file.current.corrections.size,
+    message: "Newer details have just been saved. Check them first.",
+  )
+  typos.check(correction.details)
+  if file.usable_details() == correction.details {
+    fail calls.invalid("Payroll already has exactly these details.")
+  }
+
+  file.correct(correction)
+  source = if correction.is_from_payroll { "entered by payroll" } else { "from the employee" }
+  filing.save(
+    edit db,
+    edit tx,
+    employee_id,
+    file,
+    :corrected,
+    "New details {source}: {correction.details.summary()}.",
+  )
+}

@@ -1,0 +1,66 @@
+import server/scenarios
+import ./cases
+import ./cast { a_clerk, owed, standing_of }
+import ./main { play }
+import ./samples { member, returned }
+
+test "an employee or a clerk gives new details, and the history says who" with scenarios {
+  play(() => {
+    pat = a_clerk()
+    ann = owed(pat, "Ann Lee", [returned(412.50)])
+    cast.give(ann, "222")
+    pat.send(Server.corrections.enter(ann.id, Seen.of(1), member("333")))
+    expect standing_of(ann).correction?.details == member("333")
+    expect pat.send(Server.cases.history(ann.id)).map(entry => "{entry.author}: {entry.text}") == [
+      "Pat Rossi: New details entered by payroll: Wattle Super, member 333.",
+      "Ann Lee: New details from the employee: Wattle Super, member 222.",
+      "Pat Rossi: $412.50 for 12 Feb 2027 came back on 24 Feb 2027 from Wattle Super, member 111: Member number not found.",
+    ]
+  })
+}
+
+test "details are refused if they've bounced, are mistyped, or aren't needed" with scenarios {
+  play(() => {
+    pat = a_clerk()
+    (ann, bo) = (owed(pat, "Ann", [returned(412.50)]), owed(pat, "Bo", []))
+    expect cast.give(ann, "1 1 1") fails e and e.message.contains("already come back")
+    expect cast.give(ann, " ") fails e and e.message == "Enter the member number."
+    expect cast.give(bo, "222") fails e and e.message.contains("Nothing is outstanding")
+    cast.give(ann, "222")
+    expect cast.give(ann, "222") fails e
+      and e.message == "Payroll already has exactly these details."
+  })
+}
+
+test "a screen that's behind can't replace newer details" with scenarios {
+  play(() => {
+    pat = a_clerk()
+    ann = owed(pat, "Ann", [returned(412.50)])
+    cast.give(ann, "222")
+    expect pat.send(Server.corrections.enter(ann.id, Seen.of(0), member("333"))) fails e
+      and e.message.contains("Newer details")
+  })
+}
+
+test "after 30 corrections, only payroll can enter another" with scenarios {
+  play(() => {
+    pat = a_clerk()
+    ann = owed(pat, "Ann", [returned(412.50)])
+    for number in 1..=30 { cast.give(ann, "{number}") }
+    expect cast.give(ann, "31") fails e and e.message.contains("payroll directly")
+    pat.send(Server.corrections.enter(ann.id, Seen.of(30), member("31")))
+  })
+}
+
+test "an employee can't read or correct someone else's case, or read their own history"
+    with scenarios {
+  play(() => {
+    pat = a_clerk()
+    (ann, bo) = (owed(pat, "Ann", [returned(412.50)]), owed(pat, "Bo", []))
+    expect standing_of(bo).payments.is_empty()
+    expect bo.client.send(Server.cases.one(ann.id)) fails e and e.kind is :forbidden
+    expect bo.client.send(Server.corrections.enter(ann.id, Seen.of(0), member("666"))) fails e
+      and e.kind is :forbidden
+    expect ann.client.send(Server.cases.history(ann.id)) fails e and e.kind is :forbidden
+  })
+}

@@ -1,0 +1,104 @@
+// Where an employee's case stands. They and payroll are shown the same answer.
+import time { Date }
+import ../share/funds { Details }
+import ../share/payments { Dollars, Move, Progress, Return, Terms }
+import ./employee_file { Case, Correction, EmployeeFile }
+import ./payment { Payment }
+
+pub data ShownPayment { key id: Text, last_return: Return, times_returned: Int, progress: Progress }
+
+// Details are only proven by a payment that goes through.
+pub table Proof | label: Str            | tone: Literal {
+  untried       | "Not tried yet"       | "primary"
+  on_trial      | "Waiting on the fund" | "hue-1"
+  proven        | "Proven"              | "success"
+  bounced       | "Came back too"       | "danger"
+}
+
+pub data ShownCorrection { details: Details, given_on: Date, is_from_payroll: Bool, proof: Proof }
+
+pub data Standing {
+  today: Date,
+  move: Move?,  // none once nothing is outstanding
+  outstanding: Dollars,
+  deadline: Date?,
+  payments: List<ShownPayment>,  // earliest deadline first
+  earlier_payments: List<ShownPayment>,
+  last_return: Return?,
+  correction: ShownCorrection?,
+  correction_count: Int,
+}
+
+pub fn of(file: EmployeeFile, today: Date) -> Standing {
+  payments = shown(file.current.payments)
+  Standing {
+    today,
+    move: whose_move(file),
+    outstanding: outstanding(file.current),
+    deadline: earliest_deadline(file.current),
+    last_return: payments.map(it => it.last_return).sorted_by(it => it.bounce.returned_on).last(),
+    payments,
+    earlier_payments: shown(file.earlier.flat_map(filed => filed.payments)),
+    correction: file.current.corrections.last().map(latest => shown_correction(file, latest)),
+    correction_count: file.current.corrections.size,
+  }
+}
+
+// Money that's back with the employer comes first, since nobody need act on what's with the fund.
+pub fn whose_move(file: EmployeeFile) -> Move? {
+  spec is_back = any payment in file.current.payments { payment.progress is :returned }
+  claim (result is none) == (not file.current.is_open())
+  claim (result == some(:payroll)) == (is_back and file.usable_details() is not none)
+  claim (result == some(:employee)) == (is_back and file.usable_details() is none)
+
+  if not file.current.is_open() { return none }
+  if not file.current.payments.any(payment => payment.progress is :returned) { return :fund }
+  if file.usable_details() is none { :employee } else { :payroll }
+}
+
+// An amount is still owed while it's with the fund.
+pub fn outstanding(open: Case) -> Dollars {
+  open.payments
+    .filter(payment => payment.is_outstanding())
+    .sum(payment => payment.original.terms.amount)
+}
+
+pub fn earliest_deadline(open: Case) -> Date? {
+  open.payments
+    .filter(payment => payment.is_outstanding())
+    .map(payment => payment.original.terms.deadline)
+    .min()
+}
+
+fn shown(payments: [Payment]) -> List<ShownPayment> {
+  payments.sorted_by(payment => payment.original.terms.deadline).map(shown_payment)
+}
+
+pub fn shown_payment(payment: Payment) -> ShownPayment {
+  ShownPayment {
+    id: payment.id,
+    last_return: payment.last_return(),
+    times_returned: payment.failed_resends.size + 1,
+    progress: payment.progress,
+  }
+}
+
+fn shown_correction(file: EmployeeFile, correction: Correction) -> ShownCorrection {
+  Correction { details, given_on, is_from_payroll } = correction
+  ShownCorrection { details, given_on, is_from_payroll, proof: proof_of(file, details) }
+}
+
+fn proof_of(file: EmployeeFile, details: Details) -> Proof {
+  if file.has_bounced(details) { return :bounced }
+
+  var proof = Proof.untried
+  for payment in file.current.payments {
+    match payment.progress {
+      :accepted(sent, _) if sent.details.identity() == details.identity() => return :proven
+      :with_fund(sent) if sent.details.identity() == details.identity() => proof = :on_trial
+      else => {}
+    }
+  }
+
+  proof
+}

@@ -1,0 +1,45 @@
+import ./employee_file { corrected_file, give }
+import ./samples { bounce, day, member, returned, sent_to }
+
+fn now(file: EmployeeFile) -> Standing { of(file, day("2027-03-01")) }
+
+test "an empty file is nobody's move" {
+  standing = now(EmployeeFile {})
+  expect standing.move is none and standing.outstanding == 0 and standing.deadline is none
+}
+
+test "the move passes from the employee to payroll to the fund, and back if it bounces" {
+  var file = EmployeeFile {}
+  file.record("a", returned(100.00))
+  expect now(file).move == :employee and now(file).correction is none
+  give(edit file, "222")
+  expect now(file).move == :payroll and now(file).correction?.proof == :untried
+  file.resend(0, sent_to(member("222")))
+  expect now(file).move == :fund and now(file).correction?.proof == :on_trial
+  file.current.payments[0].bounce(bounce("2027-02-28"))
+  expect now(file).move == :employee and now(file).correction?.proof == :bounced
+  expect now(file).last_return?.paid_to == member("222")
+}
+
+test "a payment only proves the details that it was sent to" {
+  var file = corrected_file()
+  file.resend(0, sent_to(member("222")))
+  file.current.payments[0].accept(day("2027-03-01"))
+  expect now(file).correction?.proof == :proven
+  give(edit file, "333")
+  expect now(file).correction?.proof == :untried
+}
+
+test "the total and the deadline count what's with the fund, but not what's accepted" {
+  var file = EmployeeFile {}
+  file.record("late", returned(100.10, deadline: "2027-03-20"))
+  file.record("accepted", returned(20.00, deadline: "2027-03-02"))
+  file.record("sent", returned(3.05, deadline: "2027-03-05"))
+  give(edit file, "222")
+  for at in [1, 2] { file.resend(at, sent_to(member("222"))) }
+  file.current.payments[1].accept(day("2027-03-01"))
+
+  standing = now(file)
+  expect standing.outstanding == 103.15 and standing.deadline == day("2027-03-05")
+  expect standing.payments.map(it => it.id) == ["accepted", "sent", "late"]
+}
