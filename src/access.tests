@@ -1,11 +1,13 @@
+import calls { Seen }
 import server/access_test { Customer }
 import server/scenarios { anonymous }
 import server/two_worlds
 import ./account { signed_in }
 import ./cast { give, owed }
-import ./samples { member, returned }
+import ./samples { family_fund, member, returned }
 import ./main { play }
 import ./people { invited }
+import ./corrections
 
 // This fails if an employee can see or change what's another's, or use what's only for payroll. It
 // finds each export by itself.
@@ -34,6 +36,7 @@ const only_for_payroll: List<Text> = [
   "/_calls/cases/one",
   "/_calls/corrections/enter",
   "/_calls/people/*",
+  "/_calls/resends/*",
   "/_calls/returns/*",
 ]
 
@@ -48,6 +51,8 @@ const only_for_admins = """
 fn set_up_users(name: Str) -> Customer {
   (signed_out, admin) = (invited("old-{name}").0, signed_in("admin"))
   employee = owed(admin, name, [returned(412.50, paid_to: member("{name}-1"))])
+  employee.client.send(Server.corrections.give(Seen.of(0), family_fund("1001")))
+  admin.send(Server.corrections.enter(employee.id, Seen.of(1), family_fund("1002")))
   give(employee, "{name}-2")
   expect signed_out.post("/_calls/sign_out", "").status() == 204
   ((clerk, _), (leaver, leaver_id)) =

@@ -1,12 +1,13 @@
 // The people in a scene, and the calls that their pages would make.
-import calls { Seen }
+import calls { ExportCall, Seen }
 import server/scenarios { TestClient }
 import ../share/payments { Return }
 import ./cases
 import ./corrections
 import ./people { invited }
+import ./resends { Payout }
 import ./returns
-import ./samples { member }
+import ./samples { bounce, day, member }
 import ./standing { Standing }
 
 pub data Employee { id: Text, client: TestClient }
@@ -25,4 +26,37 @@ pub fn standing_of(employee: Employee) -> Standing { employee.client.send(Server
 pub fn give(employee: Employee, member_number: Str) {
   seen = Seen.of(standing_of(employee).correction_count)
   employee.client.send(Server.corrections.give(seen, member(member_number)))
+}
+
+// These three make a call from what a screen shows now, to send at once or later. `rows` are the
+// positions of the ticked amounts.
+pub fn resending(employee: Employee, rows: [Int], on: Str = "2027-02-26") -> ExportCall<()> {
+  Standing { payments, correction, .. } = standing_of(employee)
+  payout = Payout { details: correction?.details else panic("no details"), payments }
+  ticked = rows.map(row => payments[row].id)
+  Server.resends.mark_resent(employee.id, Seen.of(payout), ticked, day(on), "")
+}
+
+pub fn accepting(employee: Employee, rows: [Int], on: Str = "2027-03-01") -> ExportCall<()> {
+  payments = standing_of(employee).payments
+  ticked = rows.map(row => payments[row].id)
+  Server.resends.mark_accepted(employee.id, Seen.of(payments), ticked, day(on))
+}
+
+pub fn bouncing(employee: Employee, rows: [Int], on: Str = "2027-02-26") -> ExportCall<()> {
+  payments = standing_of(employee).payments
+  ticked = rows.map(row => payments[row].id)
+  Server.resends.mark_bounced(employee.id, Seen.of(payments), ticked, bounce(on))
+}
+
+pub fn resend(clerk: TestClient, employee: Employee, rows: [Int]) {
+  clerk.send(resending(employee, rows))
+}
+
+pub fn accept(clerk: TestClient, employee: Employee, rows: [Int]) {
+  clerk.send(accepting(employee, rows))
+}
+
+pub fn bounce_again(clerk: TestClient, employee: Employee, rows: [Int]) {
+  clerk.send(bouncing(employee, rows))
 }

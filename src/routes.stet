@@ -6,6 +6,7 @@ import ./account_mail
 import ./cases
 import ./corrections
 import ./people
+import ./resends
 import ./reset
 import ./returns
 import ./state { database }
@@ -23,6 +24,7 @@ pub fn add(edit router: backend.Router) {
   cases.add_routes(edit router)
   corrections.add_routes(edit router)
   people.add_routes(edit router)
+  resends.add_routes(edit router)
   reset.add_routes(edit router)
   returns.add_routes(edit router)
   backend.add_sign_out(edit router, database)

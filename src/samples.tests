@@ -1,6 +1,6 @@
 // Made-up values that the tests share. A scene starts on the evening of 1 March 2027, in Sydney.
 import time { Date }
-import ../share/funds { Details, Regulated }
+import ../share/funds { Details, Regulated, SelfManaged }
 import ../share/payments { Amount, Bounce, Return, Sending, Terms }
 
 pub fn day(text: Str) -> Date { Date.parse(text) else panic("that isn't a date") }
@@ -11,6 +11,11 @@ pub fn member(number: Str) -> Details {
     member_name: "Ann Lee",
     account: :regulated(Regulated { usi: "WAT0100AU", member_number: number }),
   }
+}
+
+pub fn family_fund(account_number: Str) -> Details {
+  account = SelfManaged { abn: "51 824 753 556", esa: "SMSFFLOW", bsb: "062-000", account_number }
+  Details { fund_name: "Lee Family Fund", member_name: "Ann Lee", account: :self_managed(account) }
 }
 
 pub fn bounce(returned_on: Str = "2027-02-24") -> Bounce {

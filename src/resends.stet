@@ -1,0 +1,122 @@
+// Sending amounts again, and what the fund made of them. Each mutation takes the amounts that the
+// clerk saw and the ids of those that they ticked, and saves all of those or none.
+import calls { Seen }
+import time { Date }
+import server/backend { Staff, Tx }
+import ../share/funds { Detail, Details }
+import ../share/payments { Bounce, Sending }
+import ../share/wording
+import ./access
+import ./dates
+import ./employee_file { EmployeeFile }
+import ./filing
+import ./standing { ShownPayment }
+import ./state { State }
+
+pub data Payout { details: Details, payments: List<ShownPayment> }
+
+export mutation mark_resent(
+  staff: Staff,
+  edit db: State,
+  edit tx: Tx,
+  employee_id: Text,
+  seen: Seen<Payout>,
+  ticked: List<Text>,
+  sent_on: Date,
+  reference: Detail,
+) {
+  var file = access.file_for_payroll(db, staff, employee_id)
+  chosen = chosen_payments(file, ticked)
+  sending = Sending { details: seen.value.details, sent_on, reference: reference.trim() }
+  for payment in chosen {
+    file.resend(file.find(payment.id), sending)
+    dates.check_between(
+      sent_on,
+      payment.last_return.bounce.returned_on,
+      dates.today(tx.now),
+      "sent_on",
+    )
+  }
+
+  check_as_seen(chosen, seen.value.payments)
+  text = "Resent {list(chosen)} on {wording.day(sent_on)} to {sending.details.summary()}."
+  note = if sending.reference.is_empty() { "" } else { "Reference {sending.reference}" }
+  filing.save(edit db, edit tx, employee_id, file, :resent, text, note)
+}
+
+export mutation mark_accepted(
+  staff: Staff,
+  edit db: State,
+  edit tx: Tx,
+  employee_id: Text,
+  seen: Seen<List<ShownPayment>>,
+  ticked: List<Text>,
+  accepted_on: Date,
+) {
+  var file = access.file_for_payroll(db, staff, employee_id)
+  chosen = chosen_payments(file, ticked)
+  for payment in chosen {
+    edit saved = file.current.payments[file.find(payment.id)]
+    dates.check_between(
+      accepted_on,
+      saved.open_sending().sent_on,
+      dates.today(tx.now),
+      "accepted_on",
+    )
+    saved.accept(accepted_on)
+  }
+
+  check_as_seen(chosen, seen.value)
+  ending = if file.current.is_open() { "" } else { " That closed the case." }
+  text = "The fund accepted {list(chosen)} on {wording.day(accepted_on)}.{ending}"
+  filing.save(edit db, edit tx, employee_id, file, :accepted, text)
+}
+
+export mutation mark_bounced(
+  staff: Staff,
+  edit db: State,
+  edit tx: Tx,
+  employee_id: Text,
+  seen: Seen<List<ShownPayment>>,
+  ticked: List<Text>,
+  bounce: Bounce,
+) {
+  var file = access.file_for_payroll(db, staff, employee_id)
+  chosen = chosen_payments(file, ticked)
+  for payment in chosen {
+    edit saved = file.current.payments[file.find(payment.id)]
+    dates.check_between(
+      bounce.returned_on,
+      saved.open_sending().sent_on,
+      dates.today(tx.now),
+      "bounce.returned_on",
+    )
+    saved.bounce(bounce)
+  }
+
+  check_as_seen(chosen, seen.value)
+  text =
+    "{list(chosen)} came back again on {wording.day(bounce.returned_on)}: {bounce.reason.label}."
+  filing.save(edit db, edit tx, employee_id, file, :returned, text, bounce.message)
+}
+
+fn chosen_payments(file: EmployeeFile, ticked: [Text]) -> List<ShownPayment> {
+  if ticked.is_empty() {
+    fail calls.invalid("Tick at least one amount.", field: "ticked")
+  }
+
+  ticked.map(id => standing.shown_payment(file.current.payments[file.find(id)]))
+}
+
+// This comes after the file's own checks, whose refusals say more exactly what has happened.
+fn check_as_seen(chosen: [ShownPayment], seen: [ShownPayment]) {
+  if not chosen.all(payment => seen.has(payment)) {
+    fail calls.invalid(
+      "One of those amounts has changed since you saw it. Check it, and try again."
+    )
+  }
+}
+
+fn list(chosen: [ShownPayment]) -> Text {
+  chosen.map(payment => wording.payment(payment.last_return.terms)).join(" and ")
+}

@@ -1,0 +1,138 @@
+import tasks
+import server/scenarios { kill, start }
+import ./cases
+import ./cast {
+  a_clerk, accept, accepting, bounce_again, bouncing, give, owed, resend, resending, standing_of,
+}
+import ./corrections
+import ./main { play }
+import ./samples { day, member, returned }
+
+test "a case closes only when the last amount is accepted" with scenarios {
+  play(() => {
+    pat = a_clerk()
+    ann = owed(pat, "Ann", [returned(100.00), returned(20.00)])
+    give(ann, "222")
+    resend(pat, ann, [0, 1])
+    accept(pat, ann, [0])
+    expect standing_of(ann).move == :fund and standing_of(ann).outstanding == 20.00
+    accept(pat, ann, [1])
+    expect standing_of(ann).move is none
+    expect pat.send(Server.cases.history(ann.id))[..3].map(entry => entry.text) == [
+      "The fund accepted $20.00 for 12 Feb 2027 on 1 Mar 2027. That closed the case.",
+      "The fund accepted $100.00 for 12 Feb 2027 on 1 Mar 2027.",
+      "Resent $100.00 for 12 Feb 2027 and $20.00 for 12 Feb 2027 on 26 Feb 2027 to Wattle Super, member 222.",
+    ]
+  })
+}
+
+test "a screen that's behind can't resend to details that were replaced or bounced" with scenarios {
+  play(() => {
+    pat = a_clerk()
+    ann = owed(pat, "Ann", [returned(100.00), returned(20.00)])
+    give(ann, "222")
+    to_replaced = resending(ann, [0])
+    give(ann, "333")
+    expect pat.send(to_replaced) fails e and e.message.contains("have been replaced")
+
+    to_bounced = resending(ann, [1])
+    resend(pat, ann, [0])
+    bounce_again(pat, ann, [0])
+    expect pat.send(to_bounced) fails e and e.message.contains("can't be used again")
+    expect standing_of(ann).move == :employee
+  })
+}
+
+test "a late answer isn't taken for the answer to a newer resend" with scenarios {
+  play(() => {
+    pat = a_clerk()
+    ann = owed(pat, "Ann", [returned(100.00)])
+    give(ann, "222")
+    resend(pat, ann, [0])
+    late = each(accepting(ann, [0]), bouncing(ann, [0]))
+    bounce_again(pat, ann, [0])
+    give(ann, "333")
+    resend(pat, ann, [0])
+    expect pat.send(late) fails e and e.message.contains("has changed since you saw it")
+  })
+}
+
+test "if one ticked amount is refused, none is saved" with scenarios {
+  play(() => {
+    pat = a_clerk()
+    ann = owed(pat, "Ann", [returned(100.00), returned(20.00)])
+    give(ann, "222")
+    expect pat.send(resending(ann, [0, 0])) fails e and e.message.contains("twice")
+    expect pat.send(resending(ann, [])) fails e and e.message == "Tick at least one amount."
+    resend(pat, ann, [0])
+    expect pat.send(accepting(ann, [0, 1])) fails e and e.message.contains("hasn't been resent")
+    expect standing_of(ann).outstanding == 120.00
+  })
+}
+
+test "each step's date is between the last step's and today" with scenarios {
+  play(() => {
+    pat = a_clerk()
+    ann = owed(pat, "Ann", [returned(100.00)])
+    give(ann, "222")
+    expect pat.send(resending(ann, [0], on: each("2027-02-23", "2027-03-02"))) fails e
+      and e.field == "sent_on"
+    resend(pat, ann, [0])
+    expect pat.send(accepting(ann, [0], on: "2027-02-25")) fails e and e.field == "accepted_on"
+    expect pat.send(bouncing(ann, [0], on: "2027-02-25")) fails e
+      and e.field == "bounce.returned_on"
+  })
+}
+
+test "an employee can't resend or settle even their own amount" with scenarios {
+  play(() => {
+    pat = a_clerk()
+    ann = owed(pat, "Ann", [returned(100.00), returned(20.00)])
+    give(ann, "222")
+    resend(pat, ann, [0])
+    for call in [resending(ann, [1]), accepting(ann, [0]), bouncing(ann, [0])] {
+      expect ann.client.send(call) fails e and e.kind is :forbidden
+    }
+  })
+}
+
+test "of three clerks who resend an amount at once, one succeeds" with scenarios {
+  play(() => {
+    clerks = ["Pat", "Quinn", "Raj"].map(name => a_clerk(name))
+    ann = owed(clerks[0], "Ann", [returned(100.00)])
+    give(ann, "222")
+    call = resending(ann, [0])
+    replies = simulate(only: [], () => tasks.map_index(3, i => clerks[i].post_call(call)))
+    expect replies.count(reply => reply.status() < 300) == 1
+  })
+}
+
+test "a resend that races a correction is saved only if it comes first" with scenarios {
+  play(() => {
+    pat = a_clerk()
+    ann = owed(pat, "Ann", [returned(100.00)])
+    give(ann, "222")
+    racers = [
+      (copy pat, resending(ann, [0])),
+      (copy ann.client, Server.corrections.give(Seen.of(1), member("333"))),
+    ]
+    _ = simulate(only: [], () => tasks.map_index(2, i => racers[i].0.post_call(racers[i].1)))
+    kinds = pat.send(Server.cases.history(ann.id)).map(entry => entry.kind.name).join(" ")
+    expect kinds is "corrected resent corrected returned" | "corrected corrected returned"
+  })
+}
+
+test "a resend is saved once, through crashes, disk faults and a restart" with scenarios {
+  play(() => {
+    pat = a_clerk()
+    ann = owed(pat, "Ann", [returned(100.00)])
+    give(ann, "222")
+    (same_sender, call) = (pat.with_header("idempotency-key", "resend"), resending(ann, [0]))
+    _ = simulate(() => same_sender.post_call(call))
+    same_sender.send(call)
+    kill()
+    start([])
+    expect standing_of(ann).move == :fund
+    expect pat.send(Server.cases.history(ann.id)).count(entry => entry.kind is :resent) == 1
+  })
+}
