@@ -1,19 +1,41 @@
 // One person's case, as they see it and as payroll does.
-import server/backend { Now, Staff, User }
+import calls
+import server/backend { Now, Request, Staff, User }
 import ./access
 import ./account
 import ./dates
 import ./history { Kind }
+import ./people { Access }
+import ./reminders { Chasing }
 import ./standing { Standing }
-import ./state { State }
+import ./state { database, State }
 
 // There's no id to pass, so there's nobody else to ask about.
 export query mine(user: User, db: State, now: Now) -> Standing {
   standing.of(access.own_file(db, user), dates.today(now))
 }
 
-export query one(staff: Staff, db: State, now: Now, employee_id: Text) -> Standing {
-  standing.of(access.file_for_payroll(db, staff, employee_id), dates.today(now))
+pub data PayrollCase {
+  name: Text,
+  email: Text,
+  access: Access,
+  standing: Standing,
+  chasing: Chasing,
+}
+
+export query one(staff: Staff, request: Request, now: Now, employee_id: Text) -> PayrollCase {
+  member =
+    database.members().get(employee_id) else fail calls.not_found("There's no such employee.")
+  database.read(request, db => {
+    current = standing.of(access.file_for_payroll(db, staff, employee_id), dates.today(now))
+    PayrollCase {
+      name: account.name_of(db, employee_id),
+      email: member.name,
+      access: people.access_of(member),
+      chasing: reminders.chasing(access.history(db, staff, employee_id), current),
+      standing: current,
+    }
+  })
 }
 
 pub data ShownEntry { at: Moment, author: Text, kind: Kind, text: Text, note: Text }

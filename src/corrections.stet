@@ -7,6 +7,7 @@ import ./access
 import ./dates
 import ./employee_file { Correction, EmployeeFile }
 import ./filing
+import ./notices
 import ./state { State }
 import ./typos
 
@@ -36,6 +37,7 @@ export mutation enter(
   file = access.file_for_payroll(db, staff, employee_id)
   correction = Correction { details, given_on: dates.today(tx.now), is_from_payroll: true }
   save(edit db, edit tx, employee_id, file, seen, correction)
+  notices.details_were_entered(edit tx, employee_id)
 }
 
 fn save(

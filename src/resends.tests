@@ -117,8 +117,9 @@ test "a resend that races a correction is saved only if it comes first" with sce
       (copy ann.client, Server.corrections.give(Seen.of(1), member("333"))),
     ]
     _ = simulate(only: [], () => tasks.map_index(2, i => racers[i].0.post_call(racers[i].1)))
-    kinds = pat.send(Server.cases.history(ann.id)).map(entry => entry.kind.name).join(" ")
-    expect kinds is "corrected resent corrected returned" | "corrected corrected returned"
+    kinds = pat.send(Server.cases.history(ann.id)).map(entry => entry.kind)
+    expect kinds[..] is [:corrected, :resent, :corrected, :returned]
+      | [:corrected, :corrected, :returned]
   })
 }
 

@@ -5,7 +5,9 @@ import ./account
 import ./account_mail
 import ./cases
 import ./corrections
+import ./notices
 import ./people
+import ./reminders
 import ./resends
 import ./reset
 import ./returns
@@ -24,11 +26,13 @@ pub fn add(edit router: backend.Router) {
   cases.add_routes(edit router)
   corrections.add_routes(edit router)
   people.add_routes(edit router)
+  reminders.add_routes(edit router)
   resends.add_routes(edit router)
   reset.add_routes(edit router)
   returns.add_routes(edit router)
   backend.add_sign_out(edit router, database)
   router.background(() => account_mail.send_links(database))
+  router.background(() => notices.send_queued())
 }
 
 // Says who sent each request.

@@ -1,0 +1,93 @@
+import calls { Seen }
+import server/scenarios { Checkpoint, TestClient, becomes_true, checkpoint, last_as_reply, wait }
+import ./cases
+import ./cast { Employee, a_clerk, bounce_again, give, owed, resend }
+import ./corrections
+import ./main { play }
+import ./people
+import ./returns
+import ./samples { day, member, returned }
+
+fn chasing_of(clerk: TestClient, employee: Employee) -> Chasing {
+  clerk.send(Server.cases.one(employee.id)).chasing
+}
+
+fn phone(clerk: TestClient, employee: Employee, on: Str) {
+  clerk.send(Server.reminders.log(employee.id, Reminder { channel: :phone, on: day(on) }, ""))
+}
+
+fn mail_to_ann(since: Checkpoint) -> Text {
+  expect becomes_true(20s, () => not since.outgoing_calls("MAIL ann@example.com").is_empty())
+  copy last_as_reply(since.outgoing_calls("MAIL ann@example.com")).body
+}
+
+test "a reminder is due at first, again after three days, and afresh after another bounce"
+    with scenarios {
+  play(() => {
+    pat = a_clerk()
+    ann = owed(pat, "Ann", [returned(100.00)])
+    expect chasing_of(pat, ann) == Chasing { count: 0, last_on: none, is_due: true }
+    phone(pat, ann, "2027-02-27")
+    phone(pat, ann, "2027-02-25")
+    expect chasing_of(pat, ann) == Chasing { count: 2, last_on: day("2027-02-27"), is_due: false }
+    wait(24h)
+    expect chasing_of(pat, ann).is_due
+
+    give(ann, "222")
+    expect not chasing_of(pat, ann).is_due
+    resend(pat, ann, [0])
+    bounce_again(pat, ann, [0])
+    expect chasing_of(pat, ann) == Chasing { count: 0, last_on: none, is_due: true }
+  })
+}
+
+test "an emailed reminder has the deadline but no details, and goes once a day" with scenarios {
+  play(() => {
+    pat = a_clerk()
+    (ann, since) = (owed(pat, "Ann", [returned(412.50)]), checkpoint())
+    pat.send(Server.reminders.email(ann.id))
+    mail = mail_to_ann(since)
+    expect mail.contains("It is due at your fund by 10 Mar 2027")
+      and mail.contains("https://app.example")
+    expect not mail.contains("412") and not mail.contains("Wattle")
+    expect pat.send(Server.reminders.email(ann.id)) fails e
+      and e.message.contains("already been emailed")
+    wait(24h)
+    pat.send(Server.reminders.email(ann.id))
+  })
+}
+
+test "someone who has never signed in gets a new invitation with their reminder" with scenarios {
+  play(() => {
+    pat = a_clerk()
+    id = pat.send(Server.people.invite("Ann", "ann@example.com", :employee))
+    pat.send(Server.returns.record(id, returned(5.00)))
+    wait(1h)
+    since = checkpoint()
+    pat.send(Server.reminders.email(id))
+    expect becomes_true(20s, () => since.outgoing_calls("MAIL ann@example.com").size == 2)
+  })
+}
+
+test "nobody is reminded once they've answered, or emailed if they can't sign in" with scenarios {
+  play(() => {
+    pat = a_clerk()
+    (ann, bo) = (owed(pat, "Ann", [returned(5.00)]), owed(pat, "Bo", [returned(5.00)]))
+    expect phone(pat, ann, "2027-03-02") fails e and e.message == "That day hasn't come yet."
+    give(ann, "222")
+    expect pat.send(Server.reminders.email(ann.id)) fails e
+      and e.message.contains("no longer their move")
+    expect phone(pat, ann, "2027-03-01") fails e and e.message.contains("no longer their move")
+    pat.send(Server.people.set_disabled(bo.id, true))
+    expect pat.send(Server.reminders.email(bo.id)) fails e and e.message.contains("disabled")
+  })
+}
+
+test "an employee is told when payroll enters details for them" with scenarios {
+  play(() => {
+    pat = a_clerk()
+    (ann, since) = (owed(pat, "Ann", [returned(5.00)]), checkpoint())
+    pat.send(Server.corrections.enter(ann.id, Seen.of(0), member("222")))
+    expect mail_to_ann(since).contains("tell payroll straight away")
+  })
+}
