@@ -35,6 +35,8 @@ pub type Progress =
   | with_fund(Sending)
   | accepted(Sending, Date)
 
+pub fn Progress.is_outstanding(self) -> Bool { self is :returned | :with_fund(_) }
+
 // Who has to act next in an open case.
 pub table Move | label: Str            | tone: Literal {
   payroll      | "Payroll to resend"   | "primary"

@@ -14,3 +14,15 @@ pub fn day(date: Date) -> Text {
 
 // Names a payment in a sentence.
 pub fn payment(terms: Terms) -> Text { "{dollars(terms.amount)} for {day(terms.payday)}" }
+
+pub fn due(days_left: Int) -> Text {
+  match days_left {
+    0 => "Due today"
+    1 => "Due tomorrow"
+    else => if days_left > 0 {
+      "In {days_left} days"
+    } else {
+      "{days_left.abs().with_noun("day", "days")} overdue"
+    }
+  }
+}

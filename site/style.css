@@ -31,3 +31,8 @@
 .two-lines { display: grid; gap: .125rem }
 .two-lines b { font-weight: 600 }
 .two-lines small { color: var(--muted-foreground) }
+.two-lines .row-link { color: inherit; text-decoration: none }
+.two-lines .due.danger { color: var(--destructive); font-weight: 600 }
+.two-lines .due.warning { color: light-dark(#92400e, #fbbf24); font-weight: 600 }
+.person { display: flex; gap: .75rem; align-items: center }
+.toolbar { display: flex; flex-wrap: wrap; gap: .75rem 1.5rem; align-items: center; justify-content: space-between }

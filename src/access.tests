@@ -34,6 +34,7 @@ test "only payroll can tell what an employee's email address is" with scenarios 
 const only_for_payroll: List<Text> = [
   "/_calls/cases/history",
   "/_calls/cases/one",
+  "/_calls/chase/*",
   "/_calls/corrections/enter",
   "/_calls/people/*",
   "/_calls/reminders/*",

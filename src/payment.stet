@@ -13,7 +13,7 @@ pub data Payment {
   progress: Progress = :returned,
 }
 
-pub fn Payment.is_outstanding(self) -> Bool { @progress is :returned | :with_fund(_) }
+pub fn Payment.is_outstanding(self) -> Bool { @progress.is_outstanding() }
 
 pub fn Payment.is_same_return(self, other: Return) -> Bool {
   @original.terms.amount == other.terms.amount

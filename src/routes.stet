@@ -4,6 +4,7 @@ import server/http
 import ./account
 import ./account_mail
 import ./cases
+import ./chase
 import ./corrections
 import ./notices
 import ./people
@@ -24,6 +25,7 @@ pub fn config() -> http.Config {
 pub fn add(edit router: backend.Router) {
   account.add_routes(edit router)
   cases.add_routes(edit router)
+  chase.add_routes(edit router)
   corrections.add_routes(edit router)
   people.add_routes(edit router)
   reminders.add_routes(edit router)

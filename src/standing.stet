@@ -64,6 +64,13 @@ pub fn outstanding(open: Case) -> Dollars {
 }
 
 pub fn earliest_deadline(open: Case) -> Date? {
+  claim (result is none) == (not open.is_open())
+  claim every payment in open.payments {
+    if payment.is_outstanding() {
+      result is some(day) and day <= payment.original.terms.deadline
+    }
+  }
+
   open.payments
     .filter(payment => payment.is_outstanding())
     .map(payment => payment.original.terms.deadline)

@@ -32,7 +32,7 @@ pub view Shell(children: view()) in Layout {
       <Brand/>
       if @me.is_payroll {
         <nav>
-          <a href="/" aria-current={current_on([""])}>
+          <a href="/chase" aria-current={current_on(["chase", "cases"])}>
             <Icon name={icons.list_ordered}/>"Chase list"
           </a>
           <a href="/people" aria-current={current_on(["people"])}>
