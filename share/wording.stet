@@ -8,9 +8,9 @@ pub fn dollars(amount: Dollars) -> Text {
   "${(amount.units / 100).with_commas()}.{(amount.units % 100).zero_pad(2)}"
 }
 
-pub fn day(date: Date) -> Text {
-  "{date.day} {time.month_names[date.month - 1][..3]} {date.year}"
-}
+pub fn day(date: Date) -> Text { "{short_day(date)} {date.year}" }
+
+pub fn short_day(date: Date) -> Text { "{date.day} {time.month_names[date.month - 1][..3]}" }
 
 // Names a payment in a sentence.
 pub fn payment(terms: Terms) -> Text { "{dollars(terms.amount)} for {day(terms.payday)}" }

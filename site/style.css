@@ -33,6 +33,35 @@
 .two-lines small { color: var(--muted-foreground) }
 .two-lines .row-link { color: inherit; text-decoration: none }
 .two-lines .due.danger { color: var(--destructive); font-weight: 600 }
-.two-lines .due.warning { color: light-dark(#92400e, #fbbf24); font-weight: 600 }
+.two-lines .due.warning { color: var(--warning); font-weight: 600 }
 .person { display: flex; gap: .75rem; align-items: center }
-.toolbar { display: flex; flex-wrap: wrap; gap: .75rem 1.5rem; align-items: center; justify-content: space-between }
+.toolbar { display: flex; flex-wrap: wrap; gap: .75rem 1.5rem; align-items: center; justify-content: space-between; margin-top: 2rem }
+main.reading { max-width: 54rem; margin-inline: auto }
+.fields { display: grid; grid-template-columns: repeat(auto-fit, minmax(min(100%, max(13rem, 40%)), 1fr)); gap: 1rem }
+
+/* Whose move it is, in the same colors as its badge */
+.banner {
+  display: grid;
+  grid-template-columns: auto 1fr;
+  gap: 1rem;
+  padding: 1.25rem;
+  border-radius: calc(var(--radius) * 1.5);
+  background: var(--banner-tint);
+}
+.banner > svg { width: 1.75rem; height: 1.75rem; color: var(--banner-ink) }
+.banner > .stack { --gap: .5rem }
+.banner h2 { color: var(--banner-ink); font-size: 1.25rem }
+.banner .row { margin-top: .375rem }
+.banner.employee { --banner-tint: var(--warning-soft); --banner-ink: var(--warning) }
+.banner.payroll { --banner-tint: var(--selected); --banner-ink: var(--primary-text) }
+.banner.fund { --banner-tint: var(--tint-1); --banner-ink: var(--ink-1) }
+.banner.closed { --banner-tint: var(--success-soft); --banner-ink: var(--success) }
+
+/* Fund details */
+.details-cards { display: grid; grid-template-columns: repeat(auto-fit, minmax(min(100%, 19rem), 1fr)); gap: 1rem }
+.details-cards > .card { align-content: start }
+.details { display: grid; margin: 0 }
+.details > div { display: grid; grid-template-columns: 8rem 1fr; gap: .5rem; align-items: center; min-height: 1.875rem }
+.details dt { color: var(--muted-foreground); font-weight: 400 }
+.details dd { display: flex; gap: .25rem; align-items: center; justify-content: space-between; margin: 0; overflow-wrap: anywhere }
+.details mark { margin-inline-start: -.25rem; padding-inline: .25rem; border-radius: .25rem; background: var(--selected); color: inherit; font-weight: 600 }

@@ -6,6 +6,7 @@ import ./layout { Layout }
 import ./account_screen
 import ./chase_screen
 import ./home_screen
+import ./my_super_screen
 import ./people_screen
 import ./reset_screens
 import ./sign_in { Welcome }

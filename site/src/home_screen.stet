@@ -7,6 +7,6 @@ view HomeScreen() at "/" in Shell {
   live me = await Server.account.me()
 
   task go_on {
-    if @me.is_payroll { router.replace("/chase") }
+    router.replace(if @me.is_payroll { "/chase" } else { "/my-super" })
   }
 }

@@ -46,6 +46,7 @@ pub view Shell(children: view()) in Layout {
             <Avatar name={@me.name}/>
             <span class="wide-only">{@me.name}</span>
           }
+          <menus.MenuLink href="/my-super">"My own super"</menus.MenuLink>
           <menus.MenuLink href="/account">"Change password"</menus.MenuLink>
           // This waits for unfinished saves itself, and holds even if the tab is closed meanwhile.
           <menus.MenuItem on.click={Server.sign_out("/")}>"Sign out"</menus.MenuItem>

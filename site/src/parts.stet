@@ -1,4 +1,5 @@
 // Small views that several screens use.
+import icons { Icon }
 import time { Date }
 import ../../share/payments { Move }
 import ../../share/wording
@@ -14,5 +15,21 @@ pub view Deadline(deadline: Date, today: Date) {
     <small class="due" class.danger={@days_left < 0} class.warning={0 <= @days_left <= 3}>
       {wording.due(@days_left)}
     </small>
+  </div>
+}
+
+// Says whose move it is, or with none, that the case has closed.
+pub view Banner(move: Move?, title: Str, children: view()) {
+  <div class="banner {move?.name else "closed"}" role="status">
+    match move {
+      some(:employee) => <Icon name={icons.user_pen}/>
+      some(:payroll) => <Icon name={icons.send}/>
+      some(:fund) => <Icon name={icons.hourglass}/>
+      none => <Icon name={icons.circle_check_big}/>
+    }
+    <div class="stack">
+      <h2>{title}</h2>
+      children()
+    </div>
   </div>
 }

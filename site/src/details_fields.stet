@@ -1,0 +1,108 @@
+// The fields for a set of fund details, for a form that's sent with `form`.
+import ../../share/funds { Details, Regulated, SelfManaged }
+import ./layout { Field }
+
+// Each field's name begins with `prefix`. They start as `start`, so that only what's wrong has to
+// be retyped.
+pub view DetailsFields(start: Details?, prefix: Literal = "") {
+  var is_self_managed = start?.account is some(:self_managed(_))
+
+  <fieldset class="row" aria-label="Kind of fund">
+    <label>
+      <input
+        type="radio"
+        name="{prefix}account"
+        value="regulated"
+        checked={not @is_self_managed}
+        on.change={@is_self_managed = false}
+      />
+      "Industry or retail fund"
+    </label>
+    <label>
+      <input
+        type="radio"
+        name="{prefix}account"
+        value="self_managed"
+        checked={@is_self_managed}
+        on.change={@is_self_managed = true}
+      />
+      "Self-managed fund"
+    </label>
+  </fieldset>
+  <div class="fields">
+    <Field
+      label="Fund name"
+      name="{prefix}fund_name"
+      value={start?.fund_name else ""}
+      required
+      autocomplete="off"
+    />
+    <Field
+      label="Name on account"
+      name="{prefix}member_name"
+      value={start?.member_name else ""}
+      hint="Exactly as the fund has it."
+      autocomplete="off"
+    />
+    if @is_self_managed {
+      <SelfManagedFields
+        prefix={prefix}
+        start={if start?.account is some(:self_managed(fund)) { fund } else { none }}
+      />
+    } else {
+      <RegulatedFields
+        prefix={prefix}
+        start={if start?.account is some(:regulated(fund)) { fund } else { none }}
+      />
+    }
+  </div>
+}
+
+view RegulatedFields(prefix: Literal, start: Regulated?) {
+  <Field
+    label="USI"
+    name="{prefix}account.regulated.usi"
+    value={start?.usi else ""}
+    hint="The fund's unique superannuation identifier."
+    required
+    autocomplete="off"
+  />
+  <Field
+    label="Member number"
+    name="{prefix}account.regulated.member_number"
+    value={start?.member_number else ""}
+    hint="It's on a statement, or in myGov."
+    autocomplete="off"
+  />
+}
+
+view SelfManagedFields(prefix: Literal, start: SelfManaged?) {
+  <Field
+    label="ABN"
+    name="{prefix}account.self_managed.abn"
+    value={start?.abn else ""}
+    inputmode="numeric"
+    required
+    autocomplete="off"
+  />
+  <Field
+    label="Electronic service address"
+    name="{prefix}account.self_managed.esa"
+    value={start?.esa else ""}
+    autocomplete="off"
+  />
+  <Field
+    label="BSB"
+    name="{prefix}account.self_managed.bsb"
+    value={start?.bsb else ""}
+    inputmode="numeric"
+    autocomplete="off"
+  />
+  <Field
+    label="Account number"
+    name="{prefix}account.self_managed.account_number"
+    value={start?.account_number else ""}
+    inputmode="numeric"
+    autocomplete="off"
+  />
+}
