@@ -65,3 +65,6 @@ main.reading { max-width: 54rem; margin-inline: auto }
 .details dt { color: var(--muted-foreground); font-weight: 400 }
 .details dd { display: flex; gap: .25rem; align-items: center; justify-content: space-between; margin: 0; overflow-wrap: anywhere }
 .details mark { margin-inline-start: -.25rem; padding-inline: .25rem; border-radius: .25rem; background: var(--selected); color: inherit; font-weight: 600 }
+
+.back { display: inline-flex; gap: .375rem; align-items: center; justify-self: start; color: var(--muted-foreground); text-decoration: none }
+.back:hover { color: var(--foreground) }

@@ -4,6 +4,7 @@ import calls { CallError }
 import site
 import ./layout { Layout }
 import ./account_screen
+import ./case_screen
 import ./chase_screen
 import ./home_screen
 import ./my_super_screen

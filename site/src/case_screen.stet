@@ -1,0 +1,61 @@
+// One person's case, as payroll sees it.
+import avatar { Avatar }
+import icons { Icon }
+import ../../src/cases { PayrollCase }
+import ./details_cards { DetailsCards }
+import ./history_list { HistoryList }
+import ./layout { Shell }
+import ./next_move { NextMove }
+import ./payment_list { PaymentList }
+
+view CaseScreen(id: Text) at "/cases/{id}" in Shell {
+  live found = await Server.cases.one(id)
+  live entries = await Server.cases.history(id)
+  live current = @found.standing
+
+  <title>{@found.name}</title>
+  <main class="flow">
+    <a class="back" href="/chase"><Icon name={icons.arrow_left}/>"Chase list"</a>
+    <header>
+      <Person found={@found}/>
+    </header>
+    <div class="case">
+      <div class="stack">
+        if @current.payments.is_empty() {
+          <p class="empty">"No returned payments are recorded for {@found.name}."</p>
+        } else {
+          <NextMove id={id} found={@found}/>
+          <section aria-label="Payments">
+            <h2>"Payments and their deadlines"</h2>
+            <PaymentList payments={@current.payments} current={@current}/>
+          </section>
+          <section><h2>"Fund details"</h2><DetailsCards current={@current} can_copy={true}/></section>
+        }
+        if not @current.earlier_payments.is_empty() {
+          <section aria-label="Earlier payments">
+            <h2>"Earlier cases"</h2>
+            <PaymentList payments={@current.earlier_payments} current={@current}/>
+          </section>
+        }
+      </div>
+      if not @entries.is_empty() { <HistoryList id={id} entries={@entries}/> }
+    </div>
+  </main>
+}
+
+view Person(found: PayrollCase) {
+  <div class="person">
+    <Avatar name={found.name} class="large"/>
+    <hgroup>
+      <h1>{found.name}</h1>
+      <p class="row">
+        {found.email}
+        match found.access {
+          :active => {}
+          :invited => <span class="badge warning">"Hasn't signed in yet"</span>
+          :disabled => <span class="badge danger">"Account disabled"</span>
+        }
+      </p>
+    </hgroup>
+  </div>
+}

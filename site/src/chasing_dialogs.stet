@@ -1,0 +1,48 @@
+// What a clerk records while they're chasing someone for details.
+import calls
+import time { Date }
+import ../../src/corrections
+import ../../src/history { Channel }
+import ../../src/reminders
+import ../../src/standing { Standing }
+import ./details_fields { DetailsFields }
+import ./form_dialog { Buttons, FormDialog }
+import ./layout { Field }
+
+pub view ReminderDialog(id: Text, today: Date, on.close) {
+  <FormDialog title="Log a reminder" on.close={on.close()}>
+    <form on.submit={
+      await Server.reminders.log(id, form)
+      await on.close()
+    }>
+      <div class="fields">
+        <label>
+          "How"
+          <select name="reminder.channel">
+            for channel in Channel.all { <option value={channel.name}>{channel.label}</option> }
+          </select>
+        </label>
+        <Field label="When" name="reminder.on" type="date" value={today} required/>
+      </div>
+      <div><label>"What was said (optional)" <textarea name="note"></textarea></label></div>
+      <Buttons accept="Log it" on.cancel={on.close()}/>
+    </form>
+  </FormDialog>
+}
+
+pub view DetailsDialog(id: Text, current: Standing, on.close) {
+  live decision = calls.deciding_on(current.correction_count)
+
+  <FormDialog title="Enter their details" on.close={on.close()}>
+    <p class="muted">
+      "These replace any that were given before. The employee is emailed to say that you've entered them."
+    </p>
+    <form data-never-store="" on.submit={
+      await Server.corrections.enter(id, @decision.seen, form)
+      await on.close()
+    }>
+      <DetailsFields start={current.correction?.details else current.last_return?.paid_to}/>
+      <Buttons accept="Save details" on.cancel={on.close()}/>
+    </form>
+  </FormDialog>
+}

@@ -1,0 +1,69 @@
+// Says whose move it is in a case, and offers payroll what they can do about it.
+import icons { Icon }
+import widgets/toasts
+import ../../share/wording
+import ../../src/cases { PayrollCase }
+import ../../src/reminders
+import ./chasing_dialogs { DetailsDialog, ReminderDialog }
+import ./parts { Banner }
+
+type Form = reminder | details
+
+pub view NextMove(id: Text, found: PayrollCase) {
+  live current = found.standing
+  var form_open: Form? = none
+
+  <Banner move={@current.move} title={title(found)}>
+    <p>{explanation(found)}</p>
+    if @current.move is some(move) {
+      <div class="row">
+        if move is :employee {
+          if found.access is not :disabled { <EmailButton id={id}/> }
+          <button on.click={@form_open = :reminder}>"Log a reminder"</button>
+        }
+        <button on.click={@form_open = :details}>"Enter their details"</button>
+      </div>
+    }
+  </Banner>
+
+  // These are outside the banner, so that they stay open if the move changes meanwhile.
+  match @form_open {
+    some(:reminder) => <ReminderDialog id={id} today={@current.today} on.close={@form_open = none}/>
+    some(:details) => <DetailsDialog id={id} current={@current} on.close={@form_open = none}/>
+    none => {}
+  }
+}
+
+view EmailButton(id: Text) {
+  <button class="primary" on.click={
+    await Server.reminders.email(id)
+    toasts.show("The reminder is on its way.", kind: :success)
+  }>
+    <Icon name={icons.mail}/>"Email a reminder"
+  </button>
+}
+
+fn title(found: PayrollCase) -> Text {
+  match found.standing.move {
+    some(:employee) => "{found.name}'s move: correct the fund details"
+    some(:payroll) => "Payroll's move: send the money again"
+    some(:fund) => "The fund's move: accept the money"
+    none => "Closed: every amount has been accepted"
+  }
+}
+
+fn explanation(found: PayrollCase) -> Text {
+  owed = "{wording.dollars(found.standing.outstanding)} is outstanding."
+  match found.standing.move {
+    some(:employee) => "{owed} {reminders_so_far(found.chasing)}"
+    some(:payroll) => "{owed} Pay what came back to the corrected details, and then mark it here."
+    some(:fund) => "{owed} Record the fund's answer when it comes."
+    none => "Check that your payroll system has their current details, so that the next payment doesn't come back."
+  }
+}
+
+fn reminders_so_far(chasing: reminders.Chasing) -> Text {
+  last_on = chasing.last_on else return "They haven't been reminded yet."
+  advice = if chasing.is_due { " Another is due." } else { "" }
+  "They've had {chasing.count.with_noun("reminder", "reminders")}, the last on {wording.day(last_on)}.{advice}"
+}
