@@ -1,5 +1,6 @@
 import tasks
-import server/scenarios { kill, start }
+import test_tabs { css }
+import server/scenarios { becomes_true, kill, start, wait }
 import ./cases
 import ./cast {
   a_clerk, accept, accepting, bounce_again, bouncing, give, owed, resend, resending, standing_of,
@@ -135,5 +136,87 @@ test "a resend is saved once, through crashes, disk faults and a restart" with s
     start([])
     expect standing_of(ann).move == :fund
     expect pat.send(Server.cases.history(ann.id)).count(entry => entry.kind is :resent) == 1
+  })
+}
+
+// ## Through the page
+
+test "a clerk resends some amounts, sees one bounce, and closes the case at the second try"
+    with scenarios, test_tabs {
+  play(() => {
+    pat = a_clerk()
+    ann = owed(pat, "Ann", [returned(100.00), returned(20.00)])
+    give(ann, "222")
+    tab = pat.open_tab("/cases/{ann.id}")
+    tab.click("Mark as resent")
+    tab.click("$20.00 for 12 Feb 2027")
+    tab.type("Reference (optional)", "CH-77")
+    tab.click("Save as resent")
+    expect tab.texts(css("aside li p"))[0]
+      == "Resent $100.00 for 12 Feb 2027 on 1 Mar 2027 to Wattle Super, member 222."
+    expect tab.is_visible("Reference CH-77") and tab.has_text(css(".banner"), "Payroll's move")
+
+    tab.click("It came back again")
+    tab.type("Why", "Account closed")
+    tab.click("Save as returned")
+    expect tab.has_text(css(".banner"), "Ann's move") and not tab.is_visible("Mark as resent")
+
+    give(ann, "333")
+    tab.reload()
+    tab.click("Mark as resent")
+    tab.click("Save as resent")
+    expect tab.has_text(css(".banner"), "The fund's move")
+    tab.click("The fund accepted it")
+    tab.click("Save as accepted")
+    expect tab.texts(css(".banner h2")) == ["Closed: every amount has been accepted"]
+    tab.click(css("nav a", text: "Chase list"))
+    expect tab.is_visible("Nobody to chase")
+  })
+}
+
+test "details that are replaced while the form is open can't be saved as resent"
+    with scenarios, test_tabs {
+  play(() => {
+    pat = a_clerk()
+    ann = owed(pat, "Ann", [returned(100.00)])
+    give(ann, "222")
+    tab = pat.open_tab("/cases/{ann.id}")
+    tab.click("Mark as resent")
+    give(ann, "333")
+    expect becomes_true(15s, () => tab.has_text(css("dialog"), "they've just been replaced"))
+    expect not tab.is_visible("Save as resent")
+  })
+}
+
+test "a clerk is stopped once if the details changed before they opened the form"
+    with scenarios, test_tabs {
+  play(() => {
+    pat = a_clerk()
+    ann = owed(pat, "Ann", [returned(100.00)])
+    give(ann, "222")
+    tab = pat.open_tab("/cases/{ann.id}")
+    give(ann, "333")
+    expect becomes_true(15s, () => tab.texts(css("mark")) == ["333"])
+    tab.click("Mark as resent")
+    tab.click("Save as resent")
+    expect tab.has_text(css("dialog"), "has changed since") and standing_of(ann).move == :payroll
+    tab.click("Save as resent")
+    expect standing_of(ann).move == :fund
+  })
+}
+
+test "a slow resend that's overtaken by a correction is refused, and the clerk is told"
+    with scenarios, test_tabs {
+  play(() => {
+    pat = a_clerk()
+    ann = owed(pat, "Ann", [returned(100.00)])
+    give(ann, "222")
+    tab = pat.open_tab("/cases/{ann.id}")
+    tab.click("Mark as resent")
+    tab.set_network(:late_request(2s))
+    tab.click("Save as resent")
+    give(ann, "333")
+    wait(10s)
+    expect tab.has_text(css("dialog"), "don't pay it twice") and standing_of(ann).move == :payroll
   })
 }

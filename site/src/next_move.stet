@@ -6,8 +6,9 @@ import ../../src/cases { PayrollCase }
 import ../../src/reminders
 import ./chasing_dialogs { DetailsDialog, ReminderDialog }
 import ./parts { Banner }
+import ./resend_dialogs { AcceptedDialog, BouncedDialog, ResendDialog, with_fund }
 
-type Form = reminder | details
+type Form = reminder | details | resent | accepted | bounced
 
 pub view NextMove(id: Text, found: PayrollCase) {
   live current = found.standing
@@ -21,7 +22,14 @@ pub view NextMove(id: Text, found: PayrollCase) {
           if found.access is not :disabled { <EmailButton id={id}/> }
           <button on.click={@form_open = :reminder}>"Log a reminder"</button>
         }
-        <button on.click={@form_open = :details}>"Enter their details"</button>
+        if move is :payroll {
+          <button class="primary" on.click={@form_open = :resent}>"Mark as resent"</button>
+        }
+        if not with_fund(@current).is_empty() {
+          <button class.primary={move is :fund} on.click={@form_open = :accepted}>"The fund accepted it"</button>
+          <button on.click={@form_open = :bounced}>"It came back again"</button>
+        }
+        <button class="ghost" on.click={@form_open = :details}>"Enter their details"</button>
       </div>
     }
   </Banner>
@@ -30,7 +38,12 @@ pub view NextMove(id: Text, found: PayrollCase) {
   match @form_open {
     some(:reminder) => <ReminderDialog id={id} today={@current.today} on.close={@form_open = none}/>
     some(:details) => <DetailsDialog id={id} current={@current} on.close={@form_open = none}/>
-    none => {}
+    some(:accepted) => <AcceptedDialog id={id} current={@current} on.close={@form_open = none}/>
+    some(:bounced) => <BouncedDialog id={id} current={@current} on.close={@form_open = none}/>
+    some(:resent) | none => {}
+  }
+  if @current.correction is some(correction) {
+    <ResendDialog id={id} current={@current} correction={correction} is_open={@form_open == :resent} on.close={@form_open = none}/>
   }
 }
 
