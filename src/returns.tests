@@ -1,4 +1,6 @@
-import server/scenarios
+import test_tabs { BrowserTab, css, role }
+import server/scenarios { becomes_true }
+import ./cast { a_clerk, give, owed }
 import ./account { signed_in }
 import ./main { play }
 import ./people { invited }
@@ -41,5 +43,63 @@ test "the same return can't be recorded twice" with scenarios {
     expect clerk.send(
       Server.returns.record(ann_id, returned(412.50, deadline: "2027-03-11"))
     ) fails e and e.message.contains("already recorded")
+  })
+}
+
+// ## Through the page
+
+fn fill_in_contribution(tab: BrowserTab, amount: Str) {
+  tab.type("Amount ($)", amount)
+  tab.type("Payday", "2027-02-12")
+  tab.type("Deadline", "2027-03-05")
+  tab.type("Why", "Account closed")
+}
+
+test "a clerk invites someone new, and records their return" with scenarios, test_tabs {
+  play(() => {
+    tab = a_clerk().open_tab("/")
+    tab.click("Record a return")
+    tab.type("Their name", "Ann Lee")
+    tab.type("Their email", "ann@example.com")
+    tab.click("Invite and continue")
+
+    fill_in_contribution(tab, "0")
+    tab.type("Fund name", "Wattle Super")
+    tab.type("USI", "not a real one")
+    tab.click("Record the return")
+    expect tab.is_visible("Enter an amount from $0.01 to $1,000,000.")
+
+    tab.type("Amount ($)", "1,412.5")
+    tab.type("Came back on", "2027-03-09")
+    tab.click("Record the return")
+    expect tab.texts(css(".fields .field-error")) == ["That day hasn't come yet."]
+
+    tab.type("Came back on", "2027-02-20")
+    tab.click("Record the return")
+    expect tab.texts(css(".payments .amount")) == ["$1,412.50"]
+      and tab.is_visible("Hasn't signed in yet")
+    expect tab.texts(css(".details dd"))
+      == ["Wattle Super", "not a real one", "Not given", "Not given"]
+  })
+}
+
+test "a second return joins the person's case, with details filled in from the first"
+    with scenarios, test_tabs {
+  play(() => {
+    pat = a_clerk()
+    ann = owed(pat, "Ann Lee", [returned(100.00)])
+    give(ann, "222")
+    tab = pat.open_tab("/cases/new")
+    tab.type("Employee", "lee")
+    tab.click(role(:option, "Ann Lee (ann@example.com)"))
+    tab.click("Continue")
+
+    fill_in_contribution(tab, "20")
+    expect tab.value("Member number") == ""
+    tab.click("The details that last came back")
+    tab.set_network(each(:ok, :lost_reply(1)))
+    tab.click("Record the return")
+    expect becomes_true(45s, () => tab.texts(css(".payments .amount")) == ["$20.00", "$100.00"])
+    expect tab.has_text(css(".banner"), "Payroll's move")
   })
 }

@@ -9,6 +9,7 @@ import ./chase_screen
 import ./home_screen
 import ./my_super_screen
 import ./people_screen
+import ./record_screens
 import ./reset_screens
 import ./sign_in { Welcome }
 

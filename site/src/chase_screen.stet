@@ -22,6 +22,7 @@ view ChaseScreen(edit move: Move? = none) at "/chase" in Shell {
         <h1>"Chase list"</h1>
         <p>"Returned super as at {wording.day(@list.today)}, earliest deadline first."</p>
       </hgroup>
+      <a class="button primary" href="/cases/new"><Icon name={icons.plus}/>"Record a return"</a>
     </header>
     if @list.rows.is_empty() {
       <div class="empty">

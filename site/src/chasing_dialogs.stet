@@ -11,10 +11,12 @@ import ./layout { Field }
 
 pub view ReminderDialog(id: Text, today: Date, on.close) {
   <FormDialog title="Log a reminder" on.close={on.close()}>
-    <form on.submit={
-      await Server.reminders.log(id, form)
-      await on.close()
-    }>
+    <form
+      on.submit={
+        await Server.reminders.log(id, form)
+        await on.close()
+      }
+    >
       <div class="fields">
         <label>
           "How"
@@ -37,10 +39,13 @@ pub view DetailsDialog(id: Text, current: Standing, on.close) {
     <p class="muted">
       "These replace any that were given before. The employee is emailed to say that you've entered them."
     </p>
-    <form data-never-store="" on.submit={
-      await Server.corrections.enter(id, @decision.seen, form)
-      await on.close()
-    }>
+    <form
+      data-never-store=""
+      on.submit={
+        await Server.corrections.enter(id, @decision.seen, form)
+        await on.close()
+      }
+    >
       <DetailsFields start={current.correction?.details else current.last_return?.paid_to}/>
       <Buttons accept="Save details" on.cancel={on.close()}/>
     </form>

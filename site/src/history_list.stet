@@ -8,11 +8,15 @@ import ../../src/reminders
 pub view HistoryList(id: Text, entries: List<ShownEntry>) {
   <aside class="stack" aria-label="History">
     <hgroup><h2>"History"</h2><p>"Only payroll sees this."</p></hgroup>
-    <form on.submit={
-      await Server.reminders.add_note(id, form)
-      form.reset()
-    }>
-      <div><textarea name="note" aria-label="Note" placeholder="Write a note" required></textarea></div>
+    <form
+      on.submit={
+        await Server.reminders.add_note(id, form)
+        form.reset()
+      }
+    >
+      <div>
+        <textarea name="note" aria-label="Note" placeholder="Write a note" required></textarea>
+      </div>
       <button class="small">"Add note"</button>
     </form>
     <ol>

@@ -26,7 +26,9 @@ pub view NextMove(id: Text, found: PayrollCase) {
           <button class="primary" on.click={@form_open = :resent}>"Mark as resent"</button>
         }
         if not with_fund(@current).is_empty() {
-          <button class.primary={move is :fund} on.click={@form_open = :accepted}>"The fund accepted it"</button>
+          <button class.primary={move is :fund} on.click={@form_open = :accepted}>
+            "The fund accepted it"
+          </button>
           <button on.click={@form_open = :bounced}>"It came back again"</button>
         }
         <button class="ghost" on.click={@form_open = :details}>"Enter their details"</button>
@@ -43,15 +45,24 @@ pub view NextMove(id: Text, found: PayrollCase) {
     some(:resent) | none => {}
   }
   if @current.correction is some(correction) {
-    <ResendDialog id={id} current={@current} correction={correction} is_open={@form_open == :resent} on.close={@form_open = none}/>
+    <ResendDialog
+      id={id}
+      current={@current}
+      correction={correction}
+      is_open={@form_open == :resent}
+      on.close={@form_open = none}
+    />
   }
 }
 
 view EmailButton(id: Text) {
-  <button class="primary" on.click={
-    await Server.reminders.email(id)
-    toasts.show("The reminder is on its way.", kind: :success)
-  }>
+  <button
+    class="primary"
+    on.click={
+      await Server.reminders.email(id)
+      toasts.show("The reminder is on its way.", kind: :success)
+    }
+  >
     <Icon name={icons.mail}/>"Email a reminder"
   </button>
 }

@@ -9,19 +9,27 @@ import ./details_cards { DetailsList }
 import ./form_dialog { Buttons, FormDialog }
 import ./layout { Field }
 
-// This is drawn while it's closed too. So if the details change after the clerk has copied them from
-// the screen, and before they open it, their first press is stopped and they're told.
-pub view ResendDialog(id: Text, current: Standing, correction: ShownCorrection, is_open: Bool, on.close) {
+// This is drawn while it's closed too. So if the details change after the clerk has copied them
+// from the screen, and before they open it, their first press is stopped and they're told.
+pub view ResendDialog(
+  id: Text,
+  current: Standing,
+  correction: ShownCorrection,
+  is_open: Bool,
+  on.close,
+) {
   live waiting = current.payments.filter(payment => payment.progress is :returned)
   live decision = calls.deciding_on(Payout { details: correction.details, payments: @waiting })
 
   if is_open {
     <FormDialog title="Mark as resent" on.close={on.close()}>
       <WhileUsable correction={correction} on.close={on.close()}>
-        <form on.submit={
-          await Server.resends.mark_resent(id, @decision.seen, form)
-          await on.close()
-        }>
+        <form
+          on.submit={
+            await Server.resends.mark_resent(id, @decision.seen, form)
+            await on.close()
+          }
+        >
           <p class="muted">"Do this once you've paid to exactly these details."</p>
           <div class="card"><DetailsList details={correction.details} can_copy={true}/></div>
           <Amounts payments={@waiting}/>
@@ -56,10 +64,12 @@ pub view AcceptedDialog(id: Text, current: Standing, on.close) {
   live decision = calls.deciding_on(with_fund(current))
 
   <FormDialog title="The fund accepted it" on.close={on.close()}>
-    <form on.submit={
-      await Server.resends.mark_accepted(id, @decision.seen, form)
-      await on.close()
-    }>
+    <form
+      on.submit={
+        await Server.resends.mark_accepted(id, @decision.seen, form)
+        await on.close()
+      }
+    >
       <Amounts payments={with_fund(current)}/>
       <Field label="Accepted on" name="accepted_on" type="date" value={current.today} required/>
       <Buttons accept="Save as accepted" on.cancel={on.close()}/>
@@ -72,10 +82,12 @@ pub view BouncedDialog(id: Text, current: Standing, on.close) {
 
   <FormDialog title="It came back again" on.close={on.close()}>
     <p class="muted">"The details that it was sent to can't be used after this."</p>
-    <form on.submit={
-      await Server.resends.mark_bounced(id, @decision.seen, form)
-      await on.close()
-    }>
+    <form
+      on.submit={
+        await Server.resends.mark_bounced(id, @decision.seen, form)
+        await on.close()
+      }
+    >
       <Amounts payments={with_fund(current)}/>
       <BounceFields today={current.today}/>
       <Buttons accept="Save as returned" on.cancel={on.close()}/>
@@ -90,7 +102,9 @@ pub fn with_fund(current: Standing) -> List<ShownPayment> {
 view Amounts(payments: List<ShownPayment>) {
   <fieldset name="ticked">
     <legend>"Which amounts?"</legend>
-    if payments.is_empty() { <p class="muted">"Someone else has just dealt with them all."</p> }
+    if payments.is_empty() {
+      <p class="muted">"Someone else has just dealt with them all."</p>
+    }
     for payment in payments {
       <label>
         <input type="checkbox" name="ticked" value={payment.id} checked/>
@@ -114,5 +128,10 @@ pub view BounceFields(today: Date) {
       </label>
     </div>
   </div>
-  <Field label="What the fund said (optional)" name="bounce.message" hint="The employee sees this too." autocomplete="off"/>
+  <Field
+    label="What the fund said (optional)"
+    name="bounce.message"
+    hint="The employee sees this too."
+    autocomplete="off"
+  />
 }
