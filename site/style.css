@@ -36,8 +36,12 @@
 .two-lines .due.warning { color: var(--warning); font-weight: 600 }
 .person { display: flex; gap: .75rem; align-items: center }
 .toolbar { display: flex; flex-wrap: wrap; gap: .75rem 1.5rem; align-items: center; justify-content: space-between; margin-top: 2rem }
-main.reading { max-width: 54rem; margin-inline: auto }
+main.reading { max-width: 60rem; margin-inline: auto }
+main.narrower { max-width: 44rem }
+main.reading form, main.reading [role=combobox] { width: 100%; max-width: none }
+:is(.card, .banner, .form-dialog, aside) :is(p, header, h3) { margin-block: 0 }
 .fields { display: grid; grid-template-columns: repeat(auto-fit, minmax(min(100%, max(13rem, 40%)), 1fr)); gap: 1rem }
+.fields.three { grid-template-columns: repeat(auto-fit, minmax(9rem, 1fr)) }
 
 /* Whose move it is, in the same colors as its badge */
 .banner {
@@ -52,6 +56,7 @@ main.reading { max-width: 54rem; margin-inline: auto }
 .banner > .stack { --gap: .5rem }
 .banner h2 { color: var(--banner-ink); font-size: 1.25rem }
 .banner .row { margin-top: .375rem }
+.banner button:not(.primary, .ghost, :hover) { background: var(--card); box-shadow: 0 0 0 1px var(--border) }
 .banner.employee { --banner-tint: var(--warning-soft); --banner-ink: var(--warning) }
 .banner.payroll { --banner-tint: var(--selected); --banner-ink: var(--primary-text) }
 .banner.fund { --banner-tint: var(--tint-1); --banner-ink: var(--ink-1) }
@@ -59,10 +64,10 @@ main.reading { max-width: 54rem; margin-inline: auto }
 
 /* Fund details */
 .details-cards { display: grid; grid-template-columns: repeat(auto-fit, minmax(min(100%, 19rem), 1fr)); gap: 1rem }
-.details-cards > .card { align-content: start }
+.details-cards > .card { --gap: .75rem; align-content: start }
 .details { display: grid; margin: 0 }
 .details > div { display: grid; grid-template-columns: 8rem 1fr; gap: .5rem; align-items: center; min-height: 1.875rem }
-.details dt { color: var(--muted-foreground); font-weight: 400 }
+.details dt { margin: 0; color: var(--muted-foreground); font-size: inherit; font-weight: 400 }
 .details dd { display: flex; gap: .25rem; align-items: center; justify-content: space-between; margin: 0; overflow-wrap: anywhere }
 .details mark { margin-inline-start: -.25rem; padding-inline: .25rem; border-radius: .25rem; background: var(--selected); color: inherit; font-weight: 600 }
 

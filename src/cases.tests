@@ -40,7 +40,11 @@ test "a clerk opens a case, reminds the employee, and enters the details they gi
       "Emailed a reminder to ann@example.com.",
       "Reminded in person on 25 Feb 2027.",
     ]
-    expect tab.texts(css("aside blockquote")) == ["Pay on Friday", "She'll look it up"]
+    expect tab.texts(css("aside blockquote")) == [
+      "Pay on Friday",
+      "Fund: Wattle Super USI: WAT0100AU Member number: 222 Name on account: Ann Lee",
+      "She'll look it up",
+    ]
   })
 }
 

@@ -59,12 +59,7 @@ fn save(
 
   file.correct(correction)
   source = if correction.is_from_payroll { "entered by payroll" } else { "from the employee" }
-  filing.save(
-    edit db,
-    edit tx,
-    employee_id,
-    file,
-    :corrected,
-    "New details {source}: {correction.details.summary()}.",
-  )
+  text = "New details {source}: {correction.details.summary()}."
+  in_full = correction.details.lines().map(line => "{line.label}: {line.value}").join("\n")
+  filing.save(edit db, edit tx, employee_id, file, :corrected, text, in_full)
 }

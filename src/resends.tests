@@ -154,7 +154,11 @@ test "a clerk resends some amounts, sees one bounce, and closes the case at the 
     tab.click("Save as resent")
     expect tab.texts(css("aside li p"))[0]
       == "Resent $100.00 for 12 Feb 2027 on 1 Mar 2027 to Wattle Super, member 222."
-    expect tab.is_visible("Reference CH-77") and tab.has_text(css(".banner"), "Payroll's move")
+    expect tab.is_visible("Reference CH-77")
+    expect tab.has_text(
+      css(".banner"),
+      "$120.00 is outstanding. Pay $20.00 to the corrected details",
+    )
 
     tab.click("It came back again")
     tab.type("Why", "Account closed")

@@ -65,7 +65,7 @@ test "a clerk invites someone new, and records their return" with scenarios, tes
 
     fill_in_contribution(tab, "0")
     tab.type("Fund name", "Wattle Super")
-    tab.type("USI", "not a real one")
+    tab.type("Fund identifier (USI)", "not a real one")
     tab.click("Record the return")
     expect tab.is_visible("Enter an amount from $0.01 to $1,000,000.")
 

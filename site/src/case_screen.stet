@@ -18,7 +18,7 @@ view CaseScreen(id: Text) at "/cases/{id}" in Shell {
     <a class="back" href="/chase"><Icon name={icons.arrow_left}/>"Chase list"</a>
     <header>
       <Person found={@found}/>
-      <a class="button" href="/cases/{id}/return"><Icon name={icons.plus}/>"Record a return"</a>
+      <a class="button end" href="/cases/{id}/return"><Icon name={icons.plus}/>"Record a return"</a>
     </header>
     <div class="case">
       <div class="stack">
@@ -31,7 +31,7 @@ view CaseScreen(id: Text) at "/cases/{id}" in Shell {
             <PaymentList payments={@current.payments} current={@current}/>
           </section>
           <section>
-            <h2>"Fund details"</h2><DetailsCards current={@current} can_copy={true}/>
+            <h2>"Fund details"</h2><DetailsCards current={@current} is_for_payroll={true}/>
           </section>
         }
         if not @current.earlier_payments.is_empty() {

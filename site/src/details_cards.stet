@@ -6,7 +6,7 @@ import ../../share/payments { Return }
 import ../../share/wording
 import ../../src/standing { ShownCorrection, Standing }
 
-pub view DetailsCards(current: Standing, can_copy: Bool = false) {
+pub view DetailsCards(current: Standing, is_for_payroll: Bool = false) {
   <div class="details-cards">
     if current.last_return is some(returned) { <BouncedCard returned={returned}/> }
 
@@ -16,7 +16,7 @@ pub view DetailsCards(current: Standing, can_copy: Bool = false) {
       <CorrectionCard
         correction={correction}
         bounced={current.last_return?.paid_to}
-        can_copy={can_copy and correction.proof is not :bounced}
+        is_for_payroll={is_for_payroll}
       />
     }
   </div>
@@ -37,15 +37,18 @@ view BouncedCard(returned: Return) {
   </article>
 }
 
-view CorrectionCard(correction: ShownCorrection, bounced: Details?, can_copy: Bool) {
+view CorrectionCard(correction: ShownCorrection, bounced: Details?, is_for_payroll: Bool) {
+  live giver = if is_for_payroll { "the employee" } else { "you" }
+  live can_copy = is_for_payroll and correction.proof is not :bounced
+
   <article class="card stack" aria-label="Corrected details">
     <header class="row">
       <h3>"Corrected to"</h3>
       <span class="badge {correction.proof.tone} end">{correction.proof.label}</span>
     </header>
-    <DetailsList details={correction.details} compared_with={bounced} can_copy={can_copy}/>
+    <DetailsList details={correction.details} compared_with={bounced} can_copy={@can_copy}/>
     <p class="muted">
-      if correction.is_from_payroll { "Entered by payroll" } else { "Given by the employee" }
+      if correction.is_from_payroll { "Entered by payroll" } else { "Given by {@giver}" }
       " on {wording.day(correction.given_on)}."
     </p>
   </article>

@@ -60,10 +60,10 @@ pub view DetailsFields(start: Details?, prefix: Literal = "") {
 
 view RegulatedFields(prefix: Literal, start: Regulated?) {
   <Field
-    label="USI"
+    label="Fund identifier (USI)"
     name="{prefix}account.regulated.usi"
     value={start?.usi else ""}
-    hint="The fund's unique superannuation identifier."
+    hint="It's on the fund's website."
     required
     autocomplete="off"
   />

@@ -28,8 +28,10 @@ view MySuperScreen() at "/my-super" in Shell {
       <Headline mine={@mine}/>
       <section>
         <h2>"Your fund details"</h2>
-        <DetailsCards current={@mine}/>
-        if @mine.move is some(move) { <Correcting mine={@mine} is_needed={move is :employee}/> }
+        <div class="correcting">
+          <DetailsCards current={@mine}/>
+          if @mine.move is some(move) { <Correcting mine={@mine} is_needed={move is :employee}/> }
+        </div>
       </section>
       <section aria-label="Payments">
         <h2>"Payments and their deadlines"</h2>

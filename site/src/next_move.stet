@@ -1,9 +1,11 @@
 // Says whose move it is in a case, and offers payroll what they can do about it.
 import icons { Icon }
 import widgets/toasts
+import ../../share/payments { Dollars }
 import ../../share/wording
 import ../../src/cases { PayrollCase }
 import ../../src/reminders
+import ../../src/standing { Standing }
 import ./chasing_dialogs { DetailsDialog, ReminderDialog }
 import ./parts { Banner }
 import ./resend_dialogs { AcceptedDialog, BouncedDialog, ResendDialog, with_fund }
@@ -80,10 +82,15 @@ fn explanation(found: PayrollCase) -> Text {
   owed = "{wording.dollars(found.standing.outstanding)} is outstanding."
   match found.standing.move {
     some(:employee) => "{owed} {reminders_so_far(found.chasing)}"
-    some(:payroll) => "{owed} Pay what came back to the corrected details, and then mark it here."
+    some(:payroll) => "{owed} Pay {wording.dollars(to_resend(found.standing))} to the corrected details, and then mark it here."
     some(:fund) => "{owed} Record the fund's answer when it comes."
     none => "Check that your payroll system has their current details, so that the next payment doesn't come back."
   }
+}
+
+// This leaves out what's with the fund, which mustn't be paid again.
+fn to_resend(current: Standing) -> Dollars {
+  current.payments.filter(it => it.progress is :returned).sum(it => it.last_return.terms.amount)
 }
 
 fn reminders_so_far(chasing: reminders.Chasing) -> Text {
