@@ -9,6 +9,9 @@ pub type Amount = Dollars where 0.01 <= it <= 1_000_000, "Enter an amount from $
 
 pub type Note = Text where it.char_count() <= 500, "Keep this to 500 characters."
 
+pub type Explanation = Text
+  where not it.is_blank() and it.char_count() <= 500, "Say why, in up to 500 characters."
+
 // `deadline` is the last day on which the fund can receive the money on time.
 pub data Terms { amount: Amount, payday: Date, deadline: Date }
 
@@ -34,6 +37,7 @@ pub type Progress =
   | returned  // The money is back with the employer.
   | with_fund(Sending)
   | accepted(Sending, Date)
+  | struck_out  // It was recorded in error, and so isn't a returned amount at all.
 
 pub fn Progress.is_outstanding(self) -> Bool { self is :returned | :with_fund(_) }
 

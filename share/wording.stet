@@ -1,6 +1,6 @@
 // Money and dates as Australians write them. The server uses these too, in the history and in mail.
 import time { Date }
-import ./payments { Dollars, Terms }
+import ./payments { Dollars, Progress, Terms }
 
 pub fn dollars(amount: Dollars) -> Text {
   require amount >= 0
@@ -25,4 +25,11 @@ pub fn due(days_left: Int) -> Text {
       "{days_left.abs().with_noun("day", "days")} overdue"
     }
   }
+}
+
+// Names the step that brought a resent payment to where it is.
+pub table last_step(progress: Progress) -> Str {
+  :accepted(_, _) => "acceptance"
+  :with_fund(_)   => "resend"
+  else            => "latest return"
 }

@@ -11,9 +11,9 @@ pub data Correction { details: Details, given_on: Date, is_from_payroll: Bool }
 // starts with no corrections, since those from an earlier case may be long out of date.
 pub data Case { payments: List<Payment> = [], corrections: List<Correction> = [] }
 
-// Nothing closes a case but the acceptance of its last amount, so there's no flag to get wrong.
+// This is worked out from the payments, so there's no flag to get wrong.
 pub fn Case.is_open(self) -> Bool {
-  claim result == any payment in @payments { payment.progress is not :accepted(_, _) }
+  claim result == any payment in @payments { payment.progress is not :accepted(_, _) | :struck_out }
 
   @payments.any(payment => payment.is_outstanding())
 }
@@ -30,6 +30,11 @@ pub fn EmployeeFile.has_bounced(self, details: Details) -> Bool {
 
 fn Case.has_bounced(self, details: Details) -> Bool {
   @payments.any(payment => payment.bounced_from(details))
+}
+
+pub fn EmployeeFile.has_return(self, returned: Return) -> Bool {
+  @current.payments.any(payment => payment.is_same_return(returned))
+    or @earlier.any(filed => filed.payments.any(payment => payment.is_same_return(returned)))
 }
 
 // The details that a payment may be resent to, if there are any.
@@ -88,6 +93,10 @@ pub fn EmployeeFile.resend(edit self, at: Size, sending: Sending) {
   // Money is never sent back to where it has come back from.
   claim if succeeds { never_came_back_from(old self, sending.details) }
 
+  if @current.payments[at].progress is :struck_out {
+    fail calls.invalid("That amount has been struck out, so there's nothing to pay.")
+  }
+
   if @current.payments[at].progress is not :returned {
     fail calls.invalid("That amount has already been resent. Don't pay it twice.")
   }
@@ -117,6 +126,8 @@ spec fn never_came_back_from(file: EmployeeFile, details: Details) -> Bool {
 }
 
 spec fn never_returned_by(payment: Payment, details: Details) -> Bool {
+  if payment.progress is :struck_out { return true }
+
   payment.original.paid_to.identity() != details.identity()
     and every failed in payment.failed_resends {
       failed.sending.details.identity() != details.identity()

@@ -14,7 +14,7 @@ pub table Channel | label: Str     | phrase: Str {
 
 pub data Reminder { channel: Channel, on: Date }
 
-pub type Kind = returned | corrected | resent | accepted | reminded(Reminder) | noted
+pub type Kind = returned | corrected | resent | accepted | reminded(Reminder) | noted | amended
 
 // `text` is written once, so that it goes on saying what was true at the time.
 pub data Entry { at: Moment, author_id: Text, kind: Kind, text: Text, note: Text = "" }

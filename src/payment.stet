@@ -2,7 +2,7 @@
 import calls
 import time { Date }
 import ../share/funds { Details }
-import ../share/payments { Bounce, Progress, Return, Sending }
+import ../share/payments { Bounce, Progress, Return, Sending, Terms }
 
 pub data FailedResend { sending: Sending, bounce: Bounce }
 
@@ -16,13 +16,16 @@ pub data Payment {
 pub fn Payment.is_outstanding(self) -> Bool { @progress.is_outstanding() }
 
 pub fn Payment.is_same_return(self, other: Return) -> Bool {
-  @original.terms.amount == other.terms.amount
+  @progress is not :struck_out
+    and @original.terms.amount == other.terms.amount
     and @original.terms.payday == other.terms.payday
     and @original.bounce.returned_on == other.bounce.returned_on
 }
 
 // Whether this payment has ever come back from these details.
 pub fn Payment.bounced_from(self, details: Details) -> Bool {
+  if @progress is :struck_out { return false }
+
   @original.paid_to.identity() == details.identity()
     or @failed_resends.any(failed => failed.sending.details.identity() == details.identity())
 }
@@ -40,6 +43,7 @@ pub fn Payment.open_sending(self) -> Sending {
     :returned =>
       fail calls.invalid("That amount hasn't been resent, so the fund can't have answered.")
     :accepted(_, _) => fail calls.invalid("That amount has already been accepted.")
+    :struck_out => fail calls.invalid("That amount has been struck out.")
   }
 }
 
@@ -59,4 +63,43 @@ pub fn Payment.bounce(edit self, bounce: Bounce) {
 
   @failed_resends.push(FailedResend { sending: @open_sending(), bounce })
   @progress = :returned
+}
+
+// ## Putting mistakes right
+
+pub fn Payment.amend(edit self, terms: Terms) {
+  if not @is_outstanding() {
+    fail calls.invalid("That amount is no longer outstanding, so it can't be changed.")
+  }
+
+  @original.terms = terms
+}
+
+// Undoes the last resend, acceptance or further return.
+pub fn Payment.take_back(edit self) {
+  // It can reopen a case, but never closes one.
+  claim if succeeds { @is_outstanding() }
+
+  @progress = match @progress {
+    :accepted(sending, _) => :with_fund(sending)
+    :with_fund(_) => :returned
+    :returned | :struck_out => {
+      failed = @failed_resends.pop() else fail calls.invalid("There's nothing to take back.")
+      :with_fund(failed.sending)
+    }
+  }
+}
+
+pub fn Payment.strike_out(edit self) {
+  claim succeeds == (old @progress is :returned and old @failed_resends.is_empty())
+
+  if @progress is :struck_out {
+    fail calls.invalid("That amount has been struck out already.")
+  }
+
+  if @progress is not :returned or not @failed_resends.is_empty() {
+    fail calls.invalid("That amount has been resent, so it can't be struck out.")
+  }
+
+  @progress = :struck_out
 }

@@ -23,7 +23,7 @@ export mutation record(
 
   // Two clerks may be working from the same notice, and an amount that's listed twice is paid
   // twice.
-  if file.current.payments.any(payment => payment.is_same_return(returned)) {
+  if file.has_return(returned) {
     fail calls.invalid(
       "That return is already recorded: the amount, payday and return date all match."
     )

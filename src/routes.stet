@@ -6,6 +6,7 @@ import ./account_mail
 import ./cases
 import ./chase
 import ./corrections
+import ./mistakes
 import ./notices
 import ./people
 import ./reminders
@@ -27,6 +28,7 @@ pub fn add(edit router: backend.Router) {
   cases.add_routes(edit router)
   chase.add_routes(edit router)
   corrections.add_routes(edit router)
+  mistakes.add_routes(edit router)
   people.add_routes(edit router)
   reminders.add_routes(edit router)
   resends.add_routes(edit router)

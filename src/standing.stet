@@ -31,6 +31,7 @@ pub data Standing {
 
 pub fn of(file: EmployeeFile, today: Date) -> Standing {
   payments = shown(file.current.payments)
+  latest = if payments.is_empty() { none } else { file.current.corrections.last() }
   Standing {
     today,
     move: whose_move(file),
@@ -39,7 +40,7 @@ pub fn of(file: EmployeeFile, today: Date) -> Standing {
     last_return: payments.map(it => it.last_return).sorted_by(it => it.bounce.returned_on).last(),
     payments,
     earlier_payments: shown(file.earlier.flat_map(filed => filed.payments)),
-    correction: file.current.corrections.last().map(latest => shown_correction(file, latest)),
+    correction: latest.map(correction => shown_correction(file, correction)),
     correction_count: file.current.corrections.size,
   }
 }
@@ -77,8 +78,12 @@ pub fn earliest_deadline(open: Case) -> Date? {
     .min()
 }
 
+// What's struck out may have been someone else's, so only payroll's history has it.
 fn shown(payments: [Payment]) -> List<ShownPayment> {
-  payments.sorted_by(payment => payment.original.terms.deadline).map(shown_payment)
+  payments
+    .filter(payment => payment.progress is not :struck_out)
+    .sorted_by(payment => payment.original.terms.deadline)
+    .map(shown_payment)
 }
 
 pub fn shown_payment(payment: Payment) -> ShownPayment {

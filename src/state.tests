@@ -91,12 +91,13 @@ test "a payment isn't resent to details that have bounced or been replaced" {
 }
 
 test "an amount can't be dropped, accepted unsent, or sent again while it's with the fund" {
-  broken = broken_by_change("pat", resent_file(), it => match each(0..5) {
+  broken = broken_by_change("pat", resent_file(), it => match each(0..6) {
     0 => _ = it.current.payments.pop()
     1 => it.current.payments[1].progress = :accepted(sent_to(member("222")), day("2027-03-01"))
     2 => it.current.payments[0].progress = :accepted(sent_to(member("333")), day("2027-03-01"))
     3 => it.current.payments[0].progress =
       :with_fund(payments.Sending { ..sent_to(member("222")), reference: "again" })
+    4 => it.current.payments[0].progress = :struck_out
     else => it.current.payments[1].original.paid_to = member("999")
   })
 

@@ -42,6 +42,7 @@ view KindIcon(kind: Kind) {
     :resent => <Icon name={icons.send}/>
     :accepted => <Icon name={icons.check} class="success"/>
     :reminded(_) => <Icon name={icons.bell}/>
+    :amended => <Icon name={icons.pencil}/>
     :noted => <Icon name={icons.sticky_note}/>
   }
 }

@@ -48,7 +48,7 @@ data Step { key label: Text, is_done: Bool, day: Date? = none }
 
 fn steps(payment: ShownPayment, has_details: Bool = false) -> List<Step> {
   (sent_on, accepted_on): (Date?, Date?) = match payment.progress {
-    :returned => (none, none)
+    :returned | :struck_out => (none, none)
     :with_fund(sending) => (sending.sent_on, none)
     :accepted(sending, day) => (sending.sent_on, day)
   }

@@ -1,0 +1,84 @@
+// Putting a clerk's mistakes right. Nothing is erased: each one is a new entry in the history.
+import calls { Edit, Seen }
+import server/backend { Staff, Tx }
+import ../share/payments { Explanation, Terms }
+import ../share/wording
+import ./access
+import ./dates
+import ./employee_file { EmployeeFile }
+import ./filing
+import ./standing { ShownPayment }
+import ./state { State }
+
+export mutation amend(
+  staff: Staff,
+  edit db: State,
+  edit tx: Tx,
+  employee_id: Text,
+  payment_id: Text,
+  change: Edit<Terms>,
+) -> Terms {
+  var file = access.file_for_payroll(db, staff, employee_id)
+  edit payment = file.current.payments[file.find(payment_id)]
+  was = copy payment.original.terms
+  terms = change.over(was)
+  if terms == was { return terms }
+
+  if terms.payday > payment.original.bounce.returned_on {
+    fail calls.invalid("The payday can't be after the payment came back.", field: "payday")
+  }
+
+  dates.check_deadline(terms, dates.today(tx.now), "deadline")
+  payment.amend(terms)
+  filing.save(
+    edit db,
+    edit tx,
+    employee_id,
+    file,
+    :amended,
+    "Changed {in_full(was)} to {in_full(terms)}.",
+  )
+  terms
+}
+
+fn in_full(terms: Terms) -> Text {
+  "{wording.payment(terms)} (due {wording.day(terms.deadline)})"
+}
+
+// Takes back the last thing that was marked for a payment.
+export mutation take_back(
+  staff: Staff,
+  edit db: State,
+  edit tx: Tx,
+  employee_id: Text,
+  seen: Seen<ShownPayment>,
+  why: Explanation,
+) {
+  var file = access.file_for_payroll(db, staff, employee_id)
+  at = find_as_seen(file, seen)
+  file.current.payments[at].take_back()
+  text = "Took back the {wording.last_step(seen.value.progress)} of {wording.payment(seen.value.last_return.terms)}."
+  filing.save(edit db, edit tx, employee_id, file, :amended, text, why)
+}
+
+// For a return that never happened, or was someone else's.
+export mutation strike_out(
+  staff: Staff,
+  edit db: State,
+  edit tx: Tx,
+  employee_id: Text,
+  seen: Seen<ShownPayment>,
+  why: Explanation,
+) {
+  var file = access.file_for_payroll(db, staff, employee_id)
+  at = find_as_seen(file, seen)
+  file.current.payments[at].strike_out()
+  text = "Struck out {wording.payment(seen.value.last_return.terms)}, which was recorded in error."
+  filing.save(edit db, edit tx, employee_id, file, :amended, text, why)
+}
+
+fn find_as_seen(file: EmployeeFile, seen: Seen<ShownPayment>) -> Size {
+  at = file.find(seen.value.id)
+  seen.check_unchanged(standing.shown_payment(file.current.payments[at]))
+  at
+}

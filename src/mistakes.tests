@@ -1,0 +1,113 @@
+import server/scenarios { TestClient }
+import ./cases
+import ./cast { Employee, a_clerk, accept, bounce_again, give, owed, resend, standing_of }
+import ./chase
+import ./corrections
+import ./main { play }
+import ./returns
+import ./samples { day, member, returned }
+
+fn first_payment(employee: Employee) -> Seen<ShownPayment> {
+  Seen.of(standing_of(employee).payments[0])
+}
+
+fn take_back_first(clerk: TestClient, employee: Employee) {
+  clerk.send(Server.mistakes.take_back(employee.id, first_payment(employee), "Wrong row"))
+}
+
+fn strike_out_first(clerk: TestClient, employee: Employee) {
+  clerk.send(Server.mistakes.strike_out(employee.id, first_payment(employee), "Wrong person"))
+}
+
+test "each step can be taken back in turn, which can reopen a case" with scenarios {
+  play(() => {
+    pat = a_clerk()
+    ann = owed(pat, "Ann", [returned(100.00)])
+    give(ann, "222")
+    resend(pat, ann, [0])
+    bounce_again(pat, ann, [0])
+    take_back_first(pat, ann)
+    expect standing_of(ann).move == :fund and standing_of(ann).correction?.proof == :on_trial
+    accept(pat, ann, [0])
+    take_back_first(pat, ann)
+    expect standing_of(ann).move == :fund
+    take_back_first(pat, ann)
+    expect standing_of(ann).move == :payroll
+    expect take_back_first(pat, ann) fails e and e.message.contains("nothing to take back")
+    expect pat.send(Server.cases.history(ann.id))[..2].map(entry => entry.text) == [
+      "Took back the resend of $100.00 for 12 Feb 2027.",
+      "Took back the acceptance of $100.00 for 12 Feb 2027.",
+    ]
+  })
+}
+
+test "two clerks who take back the same step don't take back two" with scenarios {
+  play(() => {
+    (pat, raj) = (a_clerk(), a_clerk("Raj"))
+    ann = owed(pat, "Ann", [returned(100.00)])
+    give(ann, "222")
+    resend(pat, ann, [0])
+    accept(pat, ann, [0])
+    call = Server.mistakes.take_back(ann.id, first_payment(ann), "Too soon")
+    pat.send(call)
+    expect raj.send(call) fails e and e.code == "changed_elsewhere"
+  })
+}
+
+test "a return that's struck out leaves no trace for the employee, and can be recorded again"
+    with scenarios {
+  play(() => {
+    pat = a_clerk()
+    ann = owed(pat, "Ann", [returned(100.00)])
+    pat.send(Server.corrections.enter(ann.id, Seen.of(0), member("222")))
+    strike_out_first(pat, ann)
+    mine = standing_of(ann)
+    expect mine.payments.is_empty() and mine.last_return is none and mine.correction is none
+    expect pat.send(Server.chase.list()).rows.is_empty()
+
+    pat.send(Server.returns.record(ann.id, returned(100.00, paid_to: member("999"))))
+    expect standing_of(ann).earlier_payments.is_empty()
+    give(ann, "111")
+  })
+}
+
+test "an amount that has ever been resent can't be struck out" with scenarios {
+  play(() => {
+    pat = a_clerk()
+    ann = owed(pat, "Ann", [returned(100.00)])
+    give(ann, "222")
+    resend(pat, ann, [0])
+    expect strike_out_first(pat, ann) fails e and e.message.contains("has been resent")
+    bounce_again(pat, ann, [0])
+    expect strike_out_first(pat, ann) fails e and e.message.contains("has been resent")
+  })
+}
+
+test "terms can be amended until the amount is accepted, but not from a form that's behind"
+    with scenarios {
+  play(() => {
+    pat = a_clerk()
+    ann = owed(pat, "Ann", [returned(100.00)])
+    (id, was) = (first_payment(ann).value.id, returned(100.00).terms)
+    now = Terms { ..was, amount: 10.00, deadline: day("2027-03-02") }
+    expect pat.send(Server.mistakes.amend(ann.id, id, Edit.of(was, Terms {
+      ..was,
+      payday: day("2027-02-25"),
+    }))) fails e and e.field == "payday"
+
+    expect ann.client.send(Server.mistakes.amend(ann.id, id, Edit.of(was, now))) fails e
+      and e.kind is :forbidden
+    _ = pat.send(Server.mistakes.amend(ann.id, id, Edit.of(was, now)))
+    expect standing_of(ann).outstanding == 10.00 and standing_of(ann).deadline == day("2027-03-02")
+    expect pat.send(Server.mistakes.amend(ann.id, id, Edit.of(was, Terms {
+      ..was,
+      amount: 1.00,
+    }))) fails _
+
+    give(ann, "222")
+    resend(pat, ann, [0])
+    accept(pat, ann, [0])
+    expect pat.send(Server.mistakes.amend(ann.id, id, Edit.of(now, was))) fails e
+      and e.message.contains("no longer outstanding")
+  })
+}
