@@ -1,3 +1,4 @@
+import test_tabs { css }
 import server/scenarios { TestClient }
 import ./cases
 import ./cast { Employee, a_clerk, accept, bounce_again, give, owed, resend, standing_of }
@@ -109,5 +110,39 @@ test "terms can be amended until the amount is accepted, but not from a form tha
     accept(pat, ann, [0])
     expect pat.send(Server.mistakes.amend(ann.id, id, Edit.of(now, was))) fails e
       and e.message.contains("no longer outstanding")
+  })
+}
+
+test "a clerk fixes each kind of mistake from a payment's menu" with scenarios, test_tabs {
+  play(() => {
+    pat = a_clerk()
+    ann = owed(pat, "Ann", [returned(100.00), returned(20.00)])
+    give(ann, "222")
+    resend(pat, ann, [0])
+    tab = pat.open_tab("/cases/{ann.id}")
+
+    tab.click("Fix a mistake in $20.00 for 12 Feb 2027")
+    tab.click("Change the amount or dates")
+    tab.type("Amount ($)", "25")
+    tab.type("Deadline", "2027-03-02")
+    tab.click("Save")
+    expect tab.texts(css(".payments .amount")) == ["$25.00", "$100.00"]
+      and tab.is_visible("Due tomorrow")
+
+    tab.click("Fix a mistake in $100.00 for 12 Feb 2027")
+    tab.click("Take back the resend")
+    tab.type("What went wrong", " ")
+    tab.click("Take it back")
+    expect tab.is_visible("Say why, in up to 500 characters.")
+    tab.type("What went wrong", "The batch wasn't released")
+    tab.click("Take it back")
+    expect tab.has_text(css(".banner"), "Pay $125.00")
+
+    tab.click("Fix a mistake in $25.00 for 12 Feb 2027")
+    tab.click("Strike out")
+    tab.type("What went wrong", "It was Bo's")
+    tab.click("Strike it out")
+    expect tab.texts(css(".payments .amount")) == ["$100.00"] and tab.count(css("dialog")) == 0
+    expect tab.texts(css("aside blockquote"))[..2] == ["It was Bo's", "The batch wasn't released"]
   })
 }

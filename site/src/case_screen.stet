@@ -7,6 +7,7 @@ import ./history_list { HistoryList }
 import ./layout { Shell }
 import ./next_move { NextMove }
 import ./payment_list { PaymentList }
+import ./payment_menu { PaymentMenu }
 
 view CaseScreen(id: Text) at "/cases/{id}" in Shell {
   live found = await Server.cases.one(id)
@@ -28,7 +29,9 @@ view CaseScreen(id: Text) at "/cases/{id}" in Shell {
           <NextMove id={id} found={@found}/>
           <section aria-label="Payments">
             <h2>"Payments and their deadlines"</h2>
-            <PaymentList payments={@current.payments} current={@current}/>
+            <PaymentList payments={@current.payments} current={@current}>
+              view actions(payment) { <PaymentMenu id={id} payment={payment}/> }
+            </PaymentList>
           </section>
           <section>
             <h2>"Fund details"</h2><DetailsCards current={@current} is_for_payroll={true}/>

@@ -13,6 +13,7 @@ pub view ReminderDialog(id: Text, today: Date, on.close) {
   <FormDialog title="Log a reminder" on.close={on.close()}>
     <form
       on.submit={
+        // allow(unchecked-edit): it adds a reminder, and only suggests today's date.
         await Server.reminders.log(id, form)
         await on.close()
       }

@@ -76,6 +76,7 @@ view RecordScreen(id: Text) at "/cases/{id}/return" in Shell {
     <form
       data-never-store=""
       on.submit={
+        // allow(unchecked-edit): it adds a return, and replaces nothing.
         await Server.returns.record(id, form)
         router.replace("/cases/{id}")
       }

@@ -1,0 +1,91 @@
+// The menu on each payment, with which a clerk puts a mistake right.
+import calls
+import editing { Draft }
+import icons { Icon }
+import widgets/menus
+import ../../share/wording
+import ../../src/mistakes
+import ../../src/standing { ShownPayment }
+import ./form_dialog { Buttons, FormDialog }
+import ./layout { Field }
+
+type Form = amend | take_back | strike_out
+
+pub view PaymentMenu(id: Text, payment: ShownPayment) {
+  live decision = calls.deciding_on(payment)
+  live name = wording.payment(payment.last_return.terms)
+  live step = wording.last_step(payment.progress)
+  var form_open: Form? = none
+
+  <menus.Menu class="ghost icon" aria-label="Fix a mistake in {@name}">
+    view label() { <Icon name={icons.ellipsis}/> }
+    if payment.progress.is_outstanding() {
+      <menus.MenuItem on.click={@form_open = :amend}>"Change the amount or dates"</menus.MenuItem>
+    }
+    if payment.progress is :returned and payment.times_returned == 1 {
+      <menus.MenuItem on.click={@form_open = :strike_out}>"Strike out"</menus.MenuItem>
+    } else {
+      <menus.MenuItem on.click={@form_open = :take_back}>"Take back the {@step}"</menus.MenuItem>
+    }
+  </menus.Menu>
+
+  match @form_open {
+    some(:amend) => <AmendDialog id={id} payment={payment} on.close={@form_open = none}/>
+    some(:take_back) => <FormDialog title="Take back the {@step}" on.close={@form_open = none}>
+      <p>
+        "This is for when the {@step} of {@name} was marked by mistake. It doesn't move any money."
+      </p>
+      <form
+        on.submit={
+          await Server.mistakes.take_back(id, @decision.seen, form)
+          @form_open = none
+        }
+      >
+        <WhyField/>
+        <Buttons accept="Take it back" on.cancel={@form_open = none}/>
+      </form>
+    </FormDialog>
+    some(:strike_out) => <FormDialog title="Strike out this return" on.close={@form_open = none}>
+      <p>
+        "This is for when {@name} was recorded by mistake. It will no longer be chased, and the employee won't see it."
+      </p>
+      <form on.submit={await Server.mistakes.strike_out(id, @decision.seen, form)}>
+        <WhyField/>
+        <Buttons accept="Strike it out" on.cancel={@form_open = none}/>
+      </form>
+    </FormDialog>
+    none => {}
+  }
+}
+
+view WhyField() {
+  <Field
+    label="What went wrong"
+    name="why"
+    hint="This stays in the history."
+    required
+    autocomplete="off"
+  />
+}
+
+view AmendDialog(id: Text, payment: ShownPayment, on.close) {
+  var draft = Draft.of(payment.last_return.terms)
+
+  <FormDialog title="Change the amount or dates" on.close={on.close()}>
+    <form
+      edits={edit @draft}
+      key={payment.id}
+      on.submit={
+        await Server.mistakes.amend(id, payment.id, form)
+        await on.close()
+      }
+    >
+      <div class="fields three">
+        <Field label="Amount ($)" value={edit @draft.amount} inputmode="decimal" required/>
+        <Field label="Payday" value={edit @draft.payday} type="date" required/>
+        <Field label="Deadline" value={edit @draft.deadline} type="date" required/>
+      </div>
+      <Buttons accept="Save" on.cancel={on.close()}/>
+    </form>
+  </FormDialog>
+}
