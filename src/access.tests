@@ -36,6 +36,7 @@ const only_for_payroll: List<Text> = [
   "/_calls/cases/one",
   "/_calls/chase/*",
   "/_calls/corrections/enter",
+  "/_calls/corrections/turn_down",
   "/_calls/mistakes/*",
   "/_calls/people/*",
   "/_calls/reminders/*",

@@ -3,6 +3,7 @@
 import calls { Seen }
 import server/backend { Staff, Tx, User }
 import ../share/funds { Details }
+import ../share/payments { Explanation }
 import ./access
 import ./dates
 import ./employee_file { Correction, EmployeeFile }
@@ -40,6 +41,36 @@ export mutation enter(
   notices.details_were_entered(edit tx, employee_id)
 }
 
+// The employee sees `objection`, and is asked for details again.
+export mutation turn_down(
+  staff: Staff,
+  edit db: State,
+  edit tx: Tx,
+  employee_id: Text,
+  seen: Seen<Int>,
+  objection: Explanation,
+) {
+  var file = access.file_for_payroll(db, staff, employee_id)
+  check_is_latest(file, seen)
+  file.turn_down(objection.trim())
+  filing.save(
+    edit db,
+    edit tx,
+    employee_id,
+    file,
+    :amended,
+    "Turned down the details, and asked for others.",
+    objection,
+  )
+}
+
+fn check_is_latest(file: EmployeeFile, seen: Seen<Int>) {
+  seen.check_unchanged(
+    file.current.corrections.size,
+    message: "Newer details have just been saved. Check them first.",
+  )
+}
+
 fn save(
   edit db: State,
   edit tx: Tx,
@@ -48,10 +79,7 @@ fn save(
   seen: Seen<Int>,
   correction: Correction,
 ) {
-  seen.check_unchanged(
-    file.current.corrections.size,
-    message: "Newer details have just been saved. Check them first.",
-  )
+  check_is_latest(file, seen)
   typos.check(correction.details)
   if file.usable_details() == correction.details {
     fail calls.invalid("Payroll already has exactly these details.")

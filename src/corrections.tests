@@ -1,6 +1,7 @@
-import server/scenarios
+import test_tabs { css }
+import server/scenarios { becomes_true }
 import ./cases
-import ./cast { a_clerk, owed, standing_of }
+import ./cast { a_clerk, owed, resending, standing_of }
 import ./main { play }
 import ./samples { member, returned }
 
@@ -62,5 +63,35 @@ test "an employee can't read or correct someone else's case, or read their own h
     expect bo.client.send(Server.corrections.enter(ann.id, Seen.of(0), member("666"))) fails e
       and e.kind is :forbidden
     expect ann.client.send(Server.cases.history(ann.id)) fails e and e.kind is :forbidden
+  })
+}
+
+test "details that payroll turns down can't be used, and the employee is told why"
+    with scenarios, test_tabs {
+  play(() => {
+    pat = a_clerk()
+    ann = owed(pat, "Ann", [returned(412.50)])
+    cast.give(ann, "222")
+    to_replaced = resending(ann, [0])
+    cast.give(ann, "333")
+    to_turned_down = resending(ann, [0])
+    (tab, other_clerk) =
+      (pat.open_tab("/cases/{ann.id}"), a_clerk("Raj").open_tab("/cases/{ann.id}"))
+    other_clerk.click("Mark as resent")
+    tab.click("Turn down details")
+    tab.type("What's wrong with them", "The fund has no member 333")
+    tab.click("Ask for others")
+
+    expect becomes_true(15s, () => other_clerk.has_text(css("dialog"), "just been withdrawn"))
+    for call in [to_replaced, to_turned_down] {
+      expect pat.send(call) fails e and e.message.contains("replaced or turned down")
+    }
+
+    own_tab = ann.client.open_tab("/")
+    expect own_tab.has_text(css(".banner"), "Your move")
+    expect own_tab.is_visible("Payroll said: “The fund has no member 333”")
+    own_tab.type("Member number", "444")
+    own_tab.click("Send to payroll")
+    expect standing_of(ann).move == :payroll and not own_tab.is_visible("Turned down")
   })
 }

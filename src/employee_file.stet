@@ -5,7 +5,13 @@ import ../share/funds { Details }
 import ../share/payments { Return, Sending }
 import ./payment { Payment }
 
-pub data Correction { details: Details, given_on: Date, is_from_payroll: Bool }
+// `objection` is why payroll turned the details down, if they did.
+pub data Correction {
+  details: Details,
+  given_on: Date,
+  is_from_payroll: Bool,
+  objection: Text? = none,
+}
 
 // A case opens when a payment comes back, and gathers any others that do before it closes. It
 // starts with no corrections, since those from an earlier case may be long out of date.
@@ -16,6 +22,12 @@ pub fn Case.is_open(self) -> Bool {
   claim result == any payment in @payments { payment.progress is not :accepted(_, _) | :struck_out }
 
   @payments.any(payment => payment.is_outstanding())
+}
+
+// The details that were given last, unless payroll has turned them down.
+pub fn Case.standing_correction(self) -> Correction? {
+  latest = try @corrections.last()
+  if latest.objection is none { latest } else { none }
 }
 
 // Only the current case can change. It's filed with the earlier ones when it has closed and another
@@ -39,7 +51,7 @@ pub fn EmployeeFile.has_return(self, returned: Return) -> Bool {
 
 // The details that a payment may be resent to, if there are any.
 pub fn EmployeeFile.usable_details(self) -> Details? {
-  latest = try @current.corrections.last()
+  latest = try @current.standing_correction()
   if @has_bounced(latest.details) { none } else { latest.details }
 }
 
@@ -56,7 +68,7 @@ pub fn EmployeeFile.record(edit self, id: Str, original: Return) {
 // Replaces whatever details were given before.
 pub fn EmployeeFile.correct(edit self, correction: Correction) {
   claim succeeds == (old @current.is_open() and not (old self).has_bounced(correction.details))
-  claim if succeeds { @usable_details() == correction.details }
+  claim if succeeds and correction.objection is none { @usable_details() == correction.details }
 
   if not @current.is_open() {
     fail calls.invalid("Nothing is outstanding, so there are no details to correct.")
@@ -69,6 +81,19 @@ pub fn EmployeeFile.correct(edit self, correction: Correction) {
   }
 
   @current.corrections.push(correction)
+}
+
+// Payroll may be able to tell that details are wrong without paying to them. Earlier ones stay
+// replaced.
+pub fn EmployeeFile.turn_down(edit self, objection: Str) {
+  claim if succeeds { @usable_details() is none }
+
+  if not @current.is_open() or @usable_details() is none {
+    fail calls.invalid("There are no details waiting to be used.")
+  }
+
+  last = @current.corrections.size - 1
+  @current.corrections[last].objection = Text(objection)
 }
 
 // The position of a payment in the current case.
@@ -86,7 +111,9 @@ pub fn EmployeeFile.resend(edit self, at: Size, sending: Sending) {
   // It's allowed just when the money is back, and the details are the latest and haven't bounced.
   claim succeeds
     == (old @current.payments[at].progress is :returned
-      and old @current.corrections.last()?.details == sending.details
+      and old @current.corrections.last() is some(latest)
+      and latest.details == sending.details
+      and latest.objection is none
       and not (old self).has_bounced(sending.details))
   claim if succeeds { @current.payments[at].progress == :with_fund(sending) }
 
@@ -110,9 +137,9 @@ fn EmployeeFile.check_usable(self, details: Details) {
     fail calls.invalid("A payment has come back from those details, so they can't be used again.")
   }
 
-  if @current.corrections.last()?.details != details {
+  if @current.standing_correction()?.details != details {
     fail calls.invalid(
-      "Those details have been replaced, so nothing was marked as resent. If the money has already left, don't pay it twice."
+      "Those details have been replaced or turned down, so nothing was marked as resent. If the money has already left, don't pay it twice."
     )
   }
 }

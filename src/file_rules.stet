@@ -30,7 +30,8 @@ pub fn resends_use_good_details(was: EmployeeFile, now: EmployeeFile) -> Bool {
       continue
     }
 
-    if now.current.corrections.last()?.details != sending.details { return false }
+    latest = now.current.corrections.last() else return false
+    if latest.details != sending.details or latest.objection is not none { return false }
     if bounced.any(details => details.identity() == sending.details.identity()) { return false }
   }
 

@@ -26,11 +26,14 @@ pub data Standing {
   earlier_payments: List<ShownPayment>,
   last_return: Return?,
   correction: ShownCorrection?,
+  objection: Text?,  // why the latest details were turned down, which hides them
   correction_count: Int,
 }
 
 pub fn of(file: EmployeeFile, today: Date) -> Standing {
   payments = shown(file.current.payments)
+
+  // If every payment has been struck out, what was entered with them was a mistake too.
   latest = if payments.is_empty() { none } else { file.current.corrections.last() }
   Standing {
     today,
@@ -40,7 +43,12 @@ pub fn of(file: EmployeeFile, today: Date) -> Standing {
     last_return: payments.map(it => it.last_return).sorted_by(it => it.bounce.returned_on).last(),
     payments,
     earlier_payments: shown(file.earlier.flat_map(filed => filed.payments)),
-    correction: latest.map(correction => shown_correction(file, correction)),
+    correction: if latest is some(it) and it.objection is none {
+      shown_correction(file, it)
+    } else {
+      none
+    },
+    objection: latest?.objection,
     correction_count: file.current.corrections.size,
   }
 }
@@ -96,7 +104,7 @@ pub fn shown_payment(payment: Payment) -> ShownPayment {
 }
 
 fn shown_correction(file: EmployeeFile, correction: Correction) -> ShownCorrection {
-  Correction { details, given_on, is_from_payroll } = correction
+  Correction { details, given_on, is_from_payroll, .. } = correction
   ShownCorrection { details, given_on, is_from_payroll, proof: proof_of(file, details) }
 }
 

@@ -52,3 +52,26 @@ pub view DetailsDialog(id: Text, current: Standing, on.close) {
     </form>
   </FormDialog>
 }
+
+pub view TurnDownDialog(id: Text, current: Standing, on.close) {
+  live decision = calls.deciding_on(current.correction_count)
+
+  <FormDialog title="Turn down these details" on.close={on.close()}>
+    <p class="muted">"Nothing can be marked as resent until new details are given."</p>
+    <form
+      on.submit={
+        await Server.corrections.turn_down(id, @decision.seen, form)
+        await on.close()
+      }
+    >
+      <Field
+        label="What's wrong with them"
+        name="objection"
+        hint="The employee sees this when they sign in."
+        required
+        autocomplete="off"
+      />
+      <Buttons accept="Ask for others" on.cancel={on.close()}/>
+    </form>
+  </FormDialog>
+}

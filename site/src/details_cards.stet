@@ -10,6 +10,15 @@ pub view DetailsCards(current: Standing, is_for_payroll: Bool = false) {
   <div class="details-cards">
     if current.last_return is some(returned) { <BouncedCard returned={returned}/> }
 
+    if current.objection is some(objection) {
+      <article class="card stack">
+        <header class="row">
+          <h3>"The last correction"</h3><span class="badge danger end">"Turned down"</span>
+        </header>
+        <p>"Payroll said: “{objection}”"</p>
+      </article>
+    }
+
     // If they're the ones that came back, the first card has them already.
     if current.correction is some(correction)
         and correction.details != current.last_return?.paid_to {

@@ -6,11 +6,12 @@ import ../../share/wording
 import ../../src/cases { PayrollCase }
 import ../../src/reminders
 import ../../src/standing { Standing }
-import ./chasing_dialogs { DetailsDialog, ReminderDialog }
+import ./chasing_dialogs { DetailsDialog, ReminderDialog, TurnDownDialog }
+import ./form_dialog { FormDialog }
 import ./parts { Banner }
-import ./resend_dialogs { AcceptedDialog, BouncedDialog, ResendDialog, with_fund }
+import ./resend_dialogs { AcceptedDialog, BouncedDialog, ResendDialog, Unusable, with_fund }
 
-type Form = reminder | details | resent | accepted | bounced
+type Form = reminder | details | turn_down | resent | accepted | bounced
 
 pub view NextMove(id: Text, found: PayrollCase) {
   live current = found.standing
@@ -34,6 +35,9 @@ pub view NextMove(id: Text, found: PayrollCase) {
           <button on.click={@form_open = :bounced}>"It came back again"</button>
         }
         <button class="ghost" on.click={@form_open = :details}>"Enter their details"</button>
+        if move is :payroll {
+          <button class="ghost" on.click={@form_open = :turn_down}>"Turn down details"</button>
+        }
       </div>
     }
   </Banner>
@@ -42,6 +46,7 @@ pub view NextMove(id: Text, found: PayrollCase) {
   match @form_open {
     some(:reminder) => <ReminderDialog id={id} today={@current.today} on.close={@form_open = none}/>
     some(:details) => <DetailsDialog id={id} current={@current} on.close={@form_open = none}/>
+    some(:turn_down) => <TurnDownDialog id={id} current={@current} on.close={@form_open = none}/>
     some(:accepted) => <AcceptedDialog id={id} current={@current} on.close={@form_open = none}/>
     some(:bounced) => <BouncedDialog id={id} current={@current} on.close={@form_open = none}/>
     some(:resent) | none => {}
@@ -54,6 +59,10 @@ pub view NextMove(id: Text, found: PayrollCase) {
       is_open={@form_open == :resent}
       on.close={@form_open = none}
     />
+  } else if @form_open == :resent {
+    <FormDialog title="Mark as resent" on.close={@form_open = none}>
+      <Unusable why="been withdrawn" on.close={@form_open = none}/>
+    </FormDialog>
   }
 }
 

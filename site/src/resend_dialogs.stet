@@ -51,13 +51,18 @@ view WhileUsable(correction: ShownCorrection, children: view(), on.close) {
   if correction.details == @opened_with and correction.proof is not :bounced {
     children()
   } else {
-    <p class="alert danger" role="alert">
-      "The details for {@opened_with.summary()} can no longer be used: they've just "
-      if correction.details == @opened_with { "come back. " } else { "been replaced. " }
-      "If the money has already left, don't pay it twice."
-    </p>
-    <div><button on.click={on.close()}>"Back to the case"</button></div>
+    <Unusable
+      why={if correction.details == @opened_with { "come back" } else { "been replaced" }}
+      on.close={on.close()}
+    />
   }
+}
+
+pub view Unusable(why: Str, on.close) {
+  <p class="alert danger" role="alert">
+    "Those details can no longer be used: they've just {why}. If the money has already left, don't pay it twice."
+  </p>
+  <div><button on.click={on.close()}>"Back to the case"</button></div>
 }
 
 pub view AcceptedDialog(id: Text, current: Standing, on.close) {
