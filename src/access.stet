@@ -26,6 +26,11 @@ pub fn file_for_payroll(db: State, staff: Staff, employee_id: Str) -> EmployeeFi
   open_for_payroll(staff, stored)
 }
 
+// Each file, with its employee's id.
+pub fn all_files(db: State, staff: Staff) -> List<(Text, EmployeeFile)> {
+  db.files.all().values().map(stored => (stored.owner, open_for_payroll(staff, stored)))
+}
+
 // Oldest first.
 pub fn history(db: State, staff: Staff, employee_id: Str) -> List<Entry> {
   db.entries.all().under(employee_id).values().map(stored => open_for_payroll(staff, stored))

@@ -35,6 +35,7 @@ const only_for_payroll: List<Text> = [
   "/_calls/cases/history",
   "/_calls/cases/one",
   "/_calls/chase/*",
+  "/_calls/closed/*",
   "/_calls/corrections/enter",
   "/_calls/corrections/turn_down",
   "/_calls/mistakes/*",
@@ -42,6 +43,7 @@ const only_for_payroll: List<Text> = [
   "/_calls/reminders/*",
   "/_calls/resends/*",
   "/_calls/returns/*",
+  "/returned-super.csv",
 ]
 
 // List what a lower role may use after `except`, so that a route that's added later is refused too.

@@ -30,8 +30,8 @@ pub data ChaseList { today: Date, rows: List<ChaseRow> }
 export query list(staff: Staff, db: State, now: Now) -> ChaseList {
   today = dates.today(now)
   var rows = List<ChaseRow>()
-  for id in db.files.all().keys() {
-    current = standing.of(access.file_for_payroll(db, staff, id), today)
+  for (id, file) in access.all_files(db, staff) {
+    current = standing.of(file, today)
     if current.move is none { continue }
     chasing = reminders.chasing(access.history(db, staff, id), current)
     rows.push(row(id, account.name_of(db, id), current, chasing))

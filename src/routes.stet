@@ -5,6 +5,7 @@ import ./account
 import ./account_mail
 import ./cases
 import ./chase
+import ./closed
 import ./corrections
 import ./mistakes
 import ./notices
@@ -13,6 +14,7 @@ import ./reminders
 import ./resends
 import ./reset
 import ./returns
+import ./spreadsheet
 import ./state { database }
 
 // To keep one user from filling the server, add `calls_per_tenant` (`stet doc OVERLOAD`).
@@ -27,6 +29,7 @@ pub fn add(edit router: backend.Router) {
   account.add_routes(edit router)
   cases.add_routes(edit router)
   chase.add_routes(edit router)
+  closed.add_routes(edit router)
   corrections.add_routes(edit router)
   mistakes.add_routes(edit router)
   people.add_routes(edit router)
@@ -34,6 +37,7 @@ pub fn add(edit router: backend.Router) {
   resends.add_routes(edit router)
   reset.add_routes(edit router)
   returns.add_routes(edit router)
+  spreadsheet.add_route(edit router)
   backend.add_sign_out(edit router, database)
   router.background(() => account_mail.send_links(database))
   router.background(() => notices.send_queued())

@@ -6,6 +6,7 @@ import ./layout { Layout }
 import ./account_screen
 import ./case_screen
 import ./chase_screen
+import ./closed_screen
 import ./home_screen
 import ./my_super_screen
 import ./people_screen

@@ -8,7 +8,7 @@ import ../../share/payments { Move }
 import ../../share/wording
 import ../../src/chase { ChaseRow }
 import ./layout { Shell }
-import ./parts { Deadline, MoveBadge }
+import ./parts { Deadline, DownloadLink, MoveBadge }
 
 const views: List<Move?> = [none, :payroll, :employee, :fund]
 
@@ -22,6 +22,7 @@ view ChaseScreen(edit move: Move? = none) at "/chase" in Shell {
         <h1>"Chase list"</h1>
         <p>"Returned super as at {wording.day(@list.today)}, earliest deadline first."</p>
       </hgroup>
+      <DownloadLink/>
       <a class="button primary" href="/cases/new"><Icon name={icons.plus}/>"Record a return"</a>
     </header>
     if @list.rows.is_empty() {

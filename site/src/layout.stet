@@ -35,6 +35,9 @@ pub view Shell(children: view()) in Layout {
           <a href="/chase" aria-current={current_on(["chase", "cases"])}>
             <Icon name={icons.list_ordered}/>"Chase list"
           </a>
+          <a href="/closed" aria-current={current_on(["closed"])}>
+            <Icon name={icons.archive}/>"Closed"
+          </a>
           <a href="/people" aria-current={current_on(["people"])}>
             <Icon name={icons.users}/>"People"
           </a>

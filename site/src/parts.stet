@@ -33,3 +33,9 @@ pub view Banner(move: Move?, title: Str, children: view()) {
     </div>
   </div>
 }
+
+pub view DownloadLink() {
+  <a class="button ghost" href="/returned-super.csv" rel="external" download>
+    <Icon name={icons.download}/>"Download all amounts"
+  </a>
+}
