@@ -31,7 +31,8 @@
 .two-lines { display: grid; gap: .125rem }
 .two-lines b { font-weight: 600 }
 .two-lines small { color: var(--muted-foreground) }
-.two-lines .row-link { color: inherit; text-decoration: none }
+.two-lines a { color: inherit; text-decoration: none }
+.two-lines a:hover { text-decoration: underline }
 .two-lines .due.danger { color: var(--destructive); font-weight: 600 }
 .two-lines .due.warning { color: var(--warning); font-weight: 600 }
 .person { display: flex; gap: .75rem; align-items: center }

@@ -2,8 +2,8 @@
 // admins can also demote or disable each other. Nobody can change their own, so an admin is always
 // left.
 //
-// Nothing here sets a password or an address, since whoever can do that can sign in as anyone, and
-// read what's private to them. People choose their own passwords, by a link that's mailed to them.
+// Nothing here sets a password, or the address of an account that's in use, since whoever can do
+// that can sign in as anyone. People choose their own passwords, by a link that's mailed to them.
 import calls
 import fields
 import server/backend { After, Staff, Tx }
@@ -12,6 +12,7 @@ import server/password_reset
 import ./account
 import ./account { UserName }
 import ./account_mail
+import ./filing
 import ./roles
 import ./roles { Role }
 import ./state { database, State }
@@ -83,6 +84,48 @@ Invitation is backend.Change {
     members.set_role(edit tx, member.id, @role.rank(), members.as_staff(staff), database)
     db.names.put(member.id, @name)
     member.id
+  }
+}
+
+// Sends an invitation again, perhaps with its name or address put right. The old link stops
+// working, so a mistyped address can be mended before a stranger sees the case.
+export mutation reinvite(
+  _: Staff,
+  id: Text,
+  name: UserName,
+  email: Text,
+) -> After<Reinvitation, ()> {
+  account_mail.check_can_send()
+  After(Reinvitation { id, name, email })
+}
+
+data Reinvitation { id: Text, name: UserName, email: Text }
+
+Reinvitation is backend.Change {
+  fn save(self, staff: Staff, edit db: State, edit tx: Tx) {
+    member = tx.members.get(@id) else fail calls.not_found("That invitation has been withdrawn.")
+    if not member.invited {
+      fail calls.invalid(
+        "That invitation has been used. If it wasn't by them, disable the account."
+      )
+    }
+
+    if @email != member.name {
+      members.set_name(edit tx, @id, @email, members.as_staff(staff), database)
+    }
+
+    _ = password_reset.invite(edit tx, @email, members.as_staff(staff), database)
+    db.names.put(@id, @name)
+    if db.files.has(@id) {
+      filing.add_entry(
+        edit db,
+        edit tx,
+        @id,
+        :noted,
+        "Sent a new invitation to {@name} at {@email}.",
+        "",
+      )
+    }
   }
 }
 

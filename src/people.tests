@@ -1,6 +1,7 @@
 import test_tabs { open_tab }
 import server/scenarios { TestClient, anonymous, checkpoint }
 import ./account { mailed_code, signed_in }
+import ./cases
 import ./main { play }
 import ./people
 import ./reset
@@ -76,5 +77,34 @@ test "an invitation can be withdrawn, unless a return is recorded for that perso
     expect admin.send(Server.people.withdraw(ann_id)) fails e
       and e.message.contains("can't be removed")
     expect admin.send(Server.people.list()).map(it => it.name).sorted() == ["Admin", "Ann"]
+  })
+}
+
+test "a mistyped address can be mended until its invitation is used" with scenarios, test_tabs {
+  play(() => {
+    ((pat, _), since) = (invited("Pat", :clerk), checkpoint())
+    id = pat.send(Server.people.invite("Ann", "amm@example.com", :employee))
+    pat.send(Server.returns.record(id, returned(50.00)))
+    strangers_code = mailed_code("amm", since)
+
+    tab = pat.open_tab("/people")
+    tab.click("Change amm@example.com")
+    tab.click("Invite again")
+    tab.type("Their email", "ann@example.com")
+    tab.click("Send")
+    expect anonymous().send(Server.reset.set_password(strangers_code, "a-password")) fails _
+    anonymous().send(Server.reset.set_password(mailed_code("ann", since), "a-password"))
+    expect signed_in("ann").send(Server.cases.mine()).outstanding == 50.00
+    expect pat.send(Server.people.reinvite(id, "Ann", "thief@example.com")) fails e
+      and e.message.contains("has been used")
+  })
+}
+
+test "a clerk can't redirect an invitation that's for a higher role" with scenarios {
+  play(() => {
+    (pat, _) = invited("Pat", :clerk)
+    id = signed_in("admin").send(Server.people.invite("Boss", "boss@example.com", :admin))
+    expect pat.send(Server.people.reinvite(id, "Boss", "thief@example.com")) fails e
+      and e.kind is :forbidden
   })
 }

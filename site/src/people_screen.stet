@@ -6,7 +6,7 @@ import widgets/toasts
 import ../../src/account
 import ../../src/people { Person }
 import ../../src/roles { Role }
-import ./form_dialog { FormDialog }
+import ./form_dialog { Buttons, FormDialog }
 import ./layout { Field, Shell }
 
 view PeopleScreen() at "/people" in Shell {
@@ -33,7 +33,9 @@ view PeopleScreen() at "/people" in Shell {
     <data_table.Table table={@table} label="People">
       view cell(person, field) {
         match field {
-          "name" => <div class="two-lines"><b>{person.name}</b><small>{person.email}</small></div>
+          "name" => <div class="two-lines">
+            <a href="/cases/{person.id}"><b>{person.name}</b></a><small>{person.email}</small>
+          </div>
           "role" => "{person.role.label}"
           "access" => <span class="status {person.access.tone}">{person.access.label}</span>
           else => if person.may_change { <PersonMenu person={person} is_admin={@me.is_admin}/> }
@@ -49,6 +51,7 @@ view PeopleScreen() at "/people" in Shell {
 
 view PersonMenu(person: Person, is_admin: Bool) {
   live is_disabled = person.access is :disabled
+  var is_reinviting = false
 
   <menus.Menu class="ghost icon" aria-label="Change {person.email}">
     view label() { <Icon name={icons.ellipsis}/> }
@@ -61,11 +64,42 @@ view PersonMenu(person: Person, is_admin: Bool) {
       if @is_disabled { "Enable account" } else { "Disable account" }
     </menus.MenuItem>
     if person.access is :invited {
+      <menus.MenuItem on.click={@is_reinviting = true}>"Invite again"</menus.MenuItem>
       <menus.MenuItem on.click={await Server.people.withdraw(person.id)}>
         "Withdraw invitation"
       </menus.MenuItem>
     }
   </menus.Menu>
+  if @is_reinviting {
+    <ReinviteDialog person={person} on.close={@is_reinviting = false}/>
+  }
+}
+
+view ReinviteDialog(person: Person, on.close) {
+  <FormDialog title="Invite again" on.close={on.close()}>
+    <p class="muted">
+      "Put right anything that was mistyped. The link that was sent before stops working."
+    </p>
+    <form
+      on.submit={
+        // allow(unchecked-edit): the invitation is meant to go to just what's shown here.
+        await Server.people.reinvite(person.id, form)
+        toasts.show("The invitation is on its way.", kind: :success)
+        await on.close()
+      }
+    >
+      <Field label="Their name" name="name" value={person.name} required autocomplete="off"/>
+      <Field
+        label="Their email"
+        name="email"
+        type="email"
+        value={person.email}
+        required
+        autocomplete="off"
+      />
+      <Buttons accept="Send" on.cancel={on.close()}/>
+    </form>
+  </FormDialog>
 }
 
 view InviteDialog(is_admin: Bool, on.close) {
@@ -90,7 +124,7 @@ view InviteDialog(is_admin: Bool, on.close) {
       if is_admin {
         <p class="muted">"An administrator can demote or disable any other, including you."</p>
       }
-      <form_dialog.Buttons accept="Invite" on.cancel={on.close()}/>
+      <Buttons accept="Invite" on.cancel={on.close()}/>
     </form>
   </FormDialog>
 }
