@@ -1,10 +1,13 @@
 import calls { Seen }
 import server/access_test { Customer }
-import server/scenarios { anonymous }
+import server/scenarios { TestClient, anonymous }
 import server/two_worlds
 import ./account { signed_in }
 import ./cast { give, owed }
-import ./samples { family_fund, member, returned }
+import ./samples { day, family_fund, member, returned }
+import ./history { Reminder }
+import ./reminders
+import ./returns
 import ./main { play }
 import ./people { invited }
 import ./corrections
@@ -16,19 +19,61 @@ test "each route keeps users apart" with scenarios {
   access_test.run(play, set_up_users, [:shared("/_calls/reset/*")])
 }
 
-// The test above lets a `:shared` route send anything. This one plays a scene twice, changing only
-// a secret, and fails if any route then sends an outsider something different.
+// The next three play a scene twice, changing only a secret, and fail if any route then sends an
+// outsider something different.
 test "only payroll can tell what an employee's email address is" with scenarios {
   set_time_limit(5m)
   two_worlds.run(play, worlds => {
-    (admin, (bo, _)) = (signed_in("admin"), invited("bo"))
+    admin = signed_in("admin")
+    bo = owed(admin, "Bo", [returned(9.00, paid_to: member("999"))])
     _ = worlds.secretly_either(
       owner: admin,
-      outsiders: [bo, anonymous()],
+      outsiders: [bo.client, anonymous()],
       () => admin.post_call(Server.people.invite("Ann", "ann@example.com", :employee)),
       () => admin.post_call(Server.people.invite("Ann", "amy@example.com", :employee)),
     )
+    for outsider in [bo.client, anonymous()] { probe(outsider, bo.id) }
   })
+}
+
+test "an employee can't tell that a colleague's payment came back" with scenarios {
+  set_time_limit(5m)
+  two_worlds.run(play, worlds => {
+    admin = signed_in("admin")
+    (ann, bo) =
+      (owed(admin, "Ann", []), owed(admin, "Bo", [returned(9.00, paid_to: member("999"))]))
+    _ = worlds.secretly(owner: admin, outsiders: [bo.client, anonymous()], () => {
+      admin.post_call(Server.returns.record(ann.id, returned(412.50)))
+    })
+
+    for outsider in [bo.client, anonymous()] { probe(outsider, ann.id) }
+  })
+}
+
+test "an employee can't tell what payroll has noted about them" with scenarios {
+  set_time_limit(5m)
+  two_worlds.run(play, worlds => {
+    admin = signed_in("admin")
+    ann = owed(admin, "Ann", [returned(412.50)])
+    _ = worlds.secretly(owner: admin, outsiders: [ann.client], () => {
+      admin.post_call(Server.reminders.add_note(ann.id, "Never answers the phone"))
+    })
+
+    probe(ann.client, ann.id)
+  })
+}
+
+// Sends the writes that two_worlds can't make up arguments for.
+fn probe(outsider: TestClient, id: Str) {
+  calls = [
+    Server.corrections.give(Seen.of(0), member("111")),
+    Server.corrections.enter(id, Seen.of(0), member("111")),
+    Server.corrections.turn_down(id, Seen.of(0), "No"),
+    Server.reminders.email(id),
+    Server.reminders.log(id, Reminder { channel: :phone, on: day("2027-03-01") }, ""),
+    Server.returns.record(id, returned(412.50)),
+  ]
+  for call in calls { _ = outsider.post_call(call) }
 }
 
 const only_for_payroll: List<Text> = [
