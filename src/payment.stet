@@ -15,11 +15,13 @@ pub data Payment {
 
 pub fn Payment.is_outstanding(self) -> Bool { @progress.is_outstanding() }
 
+// An accepted contribution can come back once more, but not on the day that it first did.
 pub fn Payment.is_same_return(self, other: Return) -> Bool {
-  @progress is not :struck_out
-    and @original.terms.amount == other.terms.amount
+  if @progress is :struck_out { return false }
+
+  @original.terms.amount == other.terms.amount
     and @original.terms.payday == other.terms.payday
-    and @original.bounce.returned_on == other.bounce.returned_on
+    and (@is_outstanding() or @original.bounce.returned_on == other.bounce.returned_on)
 }
 
 // Whether this payment has ever come back from these details.

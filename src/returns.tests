@@ -1,6 +1,6 @@
 import test_tabs { BrowserTab, css, role }
 import server/scenarios { becomes_true }
-import ./cast { a_clerk, give, owed }
+import ./cast { a_clerk, accept, give, owed, resend }
 import ./account { signed_in }
 import ./main { play }
 import ./people { invited }
@@ -36,13 +36,26 @@ test "a deadline may have passed, but dates that can't be right are refused" wit
   })
 }
 
-test "the same return can't be recorded twice" with scenarios {
+test "the same return can't be recorded twice, even under another date" with scenarios {
   play(() => {
-    (clerk, (_, ann_id)) = (signed_in("admin"), invited("ann"))
-    clerk.send(Server.returns.record(ann_id, returned(412.50)))
-    expect clerk.send(
-      Server.returns.record(ann_id, returned(412.50, deadline: "2027-03-11"))
-    ) fails e and e.message.contains("already recorded")
+    pat = a_clerk()
+    ann = owed(pat, "Ann", [returned(412.50)])
+    same = Server.returns.record(ann.id, returned(412.50, deadline: "2027-03-11"))
+    later =
+      Server.returns.record(ann.id, Return { ..returned(412.50), bounce: bounce("2027-03-01") })
+    for call in [copy same, copy later] {
+      expect pat.send(call) fails e and e.message.contains("already recorded")
+    }
+
+    give(ann, "222")
+    resend(pat, ann, [0])
+    expect pat.send(later) fails e and e.message.contains("mark that on their case")
+
+    // Once it's accepted, only the old notice is a duplicate.
+    accept(pat, ann, [0])
+    pat.send(Server.returns.record(ann.id, returned(1.00)))
+    expect pat.send(same) fails e and e.message.contains("already recorded")
+    pat.send(later)
   })
 }
 
