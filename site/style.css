@@ -38,6 +38,7 @@
 .person { display: flex; gap: .75rem; align-items: center }
 .toolbar { display: flex; flex-wrap: wrap; gap: .75rem 1.5rem; align-items: center; justify-content: space-between; margin-top: 2rem }
 main.reading { max-width: 60rem; margin-inline: auto }
+main.reading > section { padding-top: 0; border-top: 0 }
 main.narrower { max-width: 44rem }
 main.reading form, main.reading [role=combobox] { width: 100%; max-width: none }
 :is(.card, .banner, .form-dialog, aside) :is(p, header, h3) { margin-block: 0 }

@@ -76,6 +76,23 @@ test "after a second bounce, the form starts from the details that came back"
   })
 }
 
+test "details that are changed after a resend don't hide where the money went"
+    with scenarios, test_tabs {
+  play(() => {
+    pat = a_clerk()
+    ann = owed(pat, "Ann", [returned(100.00)])
+    give(ann, "222")
+    resend(pat, ann, [0])
+    tab = ann.client.open_tab("/")
+    expect tab.count(css(".sent-to")) == 0
+    tab.click("Change my details")
+    tab.type("Member number", "333")
+    tab.click("Send to payroll")
+    expect tab.texts(css(".sent-to")) == ["Sent to earlier details: Wattle Super, member 222"]
+    expect tab.is_visible("Not tried yet") and tab.has_text(css(".banner"), "Your fund's move")
+  })
+}
+
 test "a correction is saved once, whatever the network does" with scenarios, test_tabs {
   play(() => {
     ann = owed(a_clerk(), "Ann", [returned(100.00)])

@@ -73,6 +73,12 @@ pub fn outstanding(open: Case) -> Dollars {
 }
 
 pub fn earliest_deadline(open: Case) -> Date? {
+  claim if result is some(day) {
+    any payment in open.payments {
+      payment.is_outstanding() and payment.original.terms.deadline == day
+    }
+  }
+
   claim (result is none) == (not open.is_open())
   claim every payment in open.payments {
     if payment.is_outstanding() {

@@ -2,6 +2,7 @@
 import avatar { Avatar }
 import icons { Icon }
 import ../../src/cases { PayrollCase }
+import ./details_actions { DetailsActions }
 import ./details_cards { DetailsCards }
 import ./history_list { HistoryList }
 import ./layout { Shell }
@@ -34,7 +35,10 @@ view CaseScreen(id: Text) at "/cases/{id}" in Shell {
             </PaymentList>
           </section>
           <section>
-            <h2>"Fund details"</h2><DetailsCards current={@current} is_for_payroll={true}/>
+            <div class="row">
+              <h2>"Fund details"</h2><DetailsActions id={id} current={@current}/>
+            </div>
+            <DetailsCards current={@current} is_for_payroll={true}/>
           </section>
         }
         if not @current.earlier_payments.is_empty() {

@@ -13,7 +13,7 @@ view ClosedScreen() at "/closed" in Shell {
     data_table.column("name", "Employee"),
     data_table.column("closed_on", "Closed"),
     data_table.column("paid_to", "Accepted by", cell_class: "wrap"),
-    data_table.column("late_count", "Deadlines", numeric: false),
+    data_table.column("late_count", "Deadlines"),
     data_table.column("total", "Total"),
   ]
   live table = data_table.table(@closed, row => row.id, @columns, default_sort: "-closed_on")

@@ -6,12 +6,12 @@ import ../../share/wording
 import ../../src/cases { PayrollCase }
 import ../../src/reminders
 import ../../src/standing { Standing }
-import ./chasing_dialogs { DetailsDialog, ReminderDialog, TurnDownDialog }
 import ./form_dialog { FormDialog }
 import ./parts { Banner }
+import ./reminder_dialog { ReminderDialog }
 import ./resend_dialogs { AcceptedDialog, BouncedDialog, ResendDialog, Unusable, with_fund }
 
-type Form = reminder | details | turn_down | resent | accepted | bounced
+type Form = reminder | resent | accepted | bounced
 
 pub view NextMove(id: Text, found: PayrollCase) {
   live current = found.standing
@@ -34,10 +34,6 @@ pub view NextMove(id: Text, found: PayrollCase) {
           </button>
           <button on.click={@form_open = :bounced}>"It came back again"</button>
         }
-        <button class="ghost" on.click={@form_open = :details}>"Enter their details"</button>
-        if move is :payroll {
-          <button class="ghost" on.click={@form_open = :turn_down}>"Turn down details"</button>
-        }
       </div>
     }
   </Banner>
@@ -45,8 +41,6 @@ pub view NextMove(id: Text, found: PayrollCase) {
   // These are outside the banner, so that they stay open if the move changes meanwhile.
   match @form_open {
     some(:reminder) => <ReminderDialog id={id} today={@current.today} on.close={@form_open = none}/>
-    some(:details) => <DetailsDialog id={id} current={@current} on.close={@form_open = none}/>
-    some(:turn_down) => <TurnDownDialog id={id} current={@current} on.close={@form_open = none}/>
     some(:accepted) => <AcceptedDialog id={id} current={@current} on.close={@form_open = none}/>
     some(:bounced) => <BouncedDialog id={id} current={@current} on.close={@form_open = none}/>
     some(:resent) | none => {}

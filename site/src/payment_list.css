@@ -9,6 +9,7 @@
 .payments > li + li { border-top: 1px solid var(--border) }
 .amount { font-size: 1.125rem; font-variant-numeric: tabular-nums }
 .deadline { text-align: end }
+.sent-to { grid-column: 1 / -1 }
 
 .track { display: grid; grid-template-columns: repeat(4, 1fr); margin: 0; padding: 0; list-style: none }
 .track li {

@@ -24,6 +24,14 @@ pub view PaymentList(payments: List<ShownPayment>, current: Standing, actions: v
           }
         </div>
         <div class="actions">actions(payment)</div>
+
+        // The details on the screen may not be where this money went.
+        if payment.progress is :with_fund(sending) | :accepted(sending, _)
+            and sending.details != current.correction?.details {
+          <small class="sent-to muted">
+            "Sent to earlier details: {sending.details.summary()}"
+          </small>
+        }
       </li>
     }
   </ul>

@@ -1,39 +1,32 @@
-// What a clerk records while they're chasing someone for details.
+// What a clerk can do about the fund details in an open case.
 import calls
-import time { Date }
 import ../../src/corrections
-import ../../src/history { Channel }
-import ../../src/reminders
 import ../../src/standing { Standing }
 import ./details_fields { DetailsFields }
 import ./form_dialog { Buttons, FormDialog }
 import ./layout { Field }
 
-pub view ReminderDialog(id: Text, today: Date, on.close) {
-  <FormDialog title="Log a reminder" on.close={on.close()}>
-    <form
-      on.submit={
-        // allow(unchecked-edit): it adds a reminder, and only suggests today's date.
-        await Server.reminders.log(id, form)
-        await on.close()
+type Form = enter | turn_down
+
+pub view DetailsActions(id: Text, current: Standing) {
+  var form_open: Form? = none
+
+  if current.move is some(move) {
+    <div class="row end">
+      if move is :payroll {
+        <button class="small" on.click={@form_open = :turn_down}>"Turn down details"</button>
       }
-    >
-      <div class="fields">
-        <label>
-          "How"
-          <select name="reminder.channel">
-            for channel in Channel.all { <option value={channel.name}>{channel.label}</option> }
-          </select>
-        </label>
-        <Field label="When" name="reminder.on" type="date" value={today} required/>
-      </div>
-      <div><label>"What was said (optional)" <textarea name="note"></textarea></label></div>
-      <Buttons accept="Log it" on.cancel={on.close()}/>
-    </form>
-  </FormDialog>
+      <button class="small" on.click={@form_open = :enter}>"Enter their details"</button>
+    </div>
+  }
+  match @form_open {
+    some(:enter) => <DetailsDialog id={id} current={current} on.close={@form_open = none}/>
+    some(:turn_down) => <TurnDownDialog id={id} current={current} on.close={@form_open = none}/>
+    none => {}
+  }
 }
 
-pub view DetailsDialog(id: Text, current: Standing, on.close) {
+view DetailsDialog(id: Text, current: Standing, on.close) {
   live decision = calls.deciding_on(current.correction_count)
 
   <FormDialog title="Enter their details" on.close={on.close()}>
@@ -53,7 +46,7 @@ pub view DetailsDialog(id: Text, current: Standing, on.close) {
   </FormDialog>
 }
 
-pub view TurnDownDialog(id: Text, current: Standing, on.close) {
+view TurnDownDialog(id: Text, current: Standing, on.close) {
   live decision = calls.deciding_on(current.correction_count)
 
   <FormDialog title="Turn down these details" on.close={on.close()}>
