@@ -6,6 +6,7 @@
 // that can sign in as anyone. People choose their own passwords, by a link that's mailed to them.
 import calls
 import fields
+import unicode
 import server/backend { After, Staff, Tx }
 import server/members
 import server/password_reset
@@ -81,6 +82,12 @@ Invitation is backend.Change {
   fn save(self, staff: Staff, edit db: State, edit tx: Tx) -> Text {
     if @role is not :employee { roles.check_is_admin(staff.role) }
     member = password_reset.invite(edit tx, @email, members.as_staff(staff), database)
+
+    // Renaming the earlier invitee would put two people's payments in one case.
+    if db.names.get(member.id) is some(name) and unicode.name_key(name) != unicode.name_key(@name) {
+      fail calls.invalid("{name} has already been invited at that address.", field: "email")
+    }
+
     members.set_role(edit tx, member.id, @role.rank(), members.as_staff(staff), database)
     db.names.put(member.id, @name)
     member.id

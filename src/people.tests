@@ -108,3 +108,15 @@ test "a clerk can't redirect an invitation that's for a higher role" with scenar
       and e.kind is :forbidden
   })
 }
+
+test "two people can't be invited at one address" with scenarios {
+  play(() => {
+    (pat, _) = invited("Pat", :clerk)
+    id = pat.send(Server.people.invite("Ann Lee", "lee@example.com", :employee))
+    expect pat.send(Server.people.invite("ann lee", "lee@example.com", :employee)) == id
+    expect pat.send(Server.people.invite("Bo Lee", "lee@example.com", :employee)) fails e
+      and e.message == "ann lee has already been invited at that address."
+    expect pat.send(Server.people.invite("Bo", "pat@example.com", :employee)) fails e
+      and e.message.contains("already has an account")
+  })
+}
