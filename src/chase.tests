@@ -46,6 +46,8 @@ test "the list has a row per person, by earliest outstanding deadline, and adds 
       "Due a reminder 1 person of 2 yet to answer",
     ]
 
+    expect tab.texts(css(".due.danger")) == ["2 days overdue"]
+
     // It's midnight in Sydney four hours after a scene starts.
     wait(4h)
     tab.reload()

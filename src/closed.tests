@@ -12,12 +12,13 @@ test "closed cases are listed newest first, and stay when a new one opens"
     tab = pat.open_tab("/closed")
     expect tab.is_visible("No closed cases yet")
 
-    ann = owed(pat, "Ann", [returned(100.00, "2027-02-26"), returned(20.50, "2027-02-27")])
+    ann = owed(pat, "Ann", [returned(100.00, "2027-02-26"), returned(20.50, "2027-02-26")])
     (bo, cy) =
       (owed(pat, "Bo", [returned(7.00)]), owed(pat, "Cy", [returned(8.00), returned(9.00)]))
     for employee in [copy ann, copy bo, copy cy] { give(employee, "222") }
     resend(pat, ann, [0, 1])
-    pat.send(accepting(ann, [0, 1], on: "2027-02-27"))
+    pat.send(accepting(ann, [0], on: "2027-02-27"))
+    pat.send(accepting(ann, [1], on: "2027-02-26"))
     for employee in [bo, cy] {
       resend(pat, employee, [0])
       accept(pat, employee, [0])

@@ -10,18 +10,22 @@ test "an employee sees what came back, corrects it, and follows it until it's ac
   play(() => {
     pat = a_clerk()
     _ = owed(pat, "Bo", [returned(999.00)])
-    ann = owed(pat, "Ann", [returned(100.00), returned(20.50, deadline: "2027-02-27")])
+    ann = owed(pat, "Ann", [
+      returned(100.00, deadline: "2027-03-01"),
+      returned(20.50, deadline: "2027-02-27"),
+    ])
     tab = ann.client.open_tab("/")
     expect tab.has_text(css(".banner"), "Your move")
       and tab.has_text(css(".banner"), "$120.50 of your super")
     expect tab.texts(css(".payments .amount")) == ["$20.50", "$100.00"]
     expect tab.texts(css(".payments .deadline"))
-      == ["27 Feb 2027 2 days overdue", "10 Mar 2027 In 9 days"]
+      == ["27 Feb 2027 2 days overdue", "1 Mar 2027 Due today"]
     expect tab.texts(css(".details dd")) == ["Wattle Super", "WAT0100AU", "111", "Ann Lee"]
 
     tab.type("Member number", "222")
     tab.click("Send to payroll")
     expect tab.has_text(css(".banner"), "Payroll's move") and tab.texts(css("mark")) == ["222"]
+    expect tab.texts(css(".track [aria-current] > :nth-child(2)")) == ["Resent", "Resent"]
 
     resend(pat, ann, [0, 1])
     accept(pat, ann, [0])

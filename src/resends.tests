@@ -148,6 +148,8 @@ test "a clerk resends some amounts, sees one bounce, and closes the case at the 
     ann = owed(pat, "Ann", [returned(100.00), returned(20.00)])
     give(ann, "222")
     tab = pat.open_tab("/cases/{ann.id}")
+    tab.click("Copy Member number")
+    expect tab.copied() == "222"
     tab.click("Mark as resent")
     tab.click("$20.00 for 12 Feb 2027")
     tab.type("Reference (optional)", "CH-77")

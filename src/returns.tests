@@ -109,6 +109,8 @@ test "a second return joins the person's case, with details filled in from the f
 
     fill_in_contribution(tab, "20")
     expect tab.value("Member number") == ""
+    tab.click("The corrected details")
+    expect tab.value("Member number") == "222"
     tab.click("The details that last came back")
     tab.set_network(each(:ok, :lost_reply(1)))
     tab.click("Record the return")

@@ -43,3 +43,15 @@ test "the total and the deadline count what's with the fund, but not what's acce
   expect standing.outstanding == 103.15 and standing.deadline == day("2027-03-05")
   expect standing.payments.map(it => it.id) == ["accepted", "sent", "late"]
 }
+
+test "the latest return is the one that came back last, whatever its deadline" {
+  var file = EmployeeFile {}
+  file.record("a", returned(1.00, deadline: "2027-03-01"))
+  file.record("b", Return {
+    ..returned(2.00, deadline: "2027-03-02"),
+    bounce: bounce("2027-02-27"),
+  })
+
+  file.record("c", returned(3.00, deadline: "2027-03-03"))
+  expect now(file).last_return?.terms.amount == 2.00
+}
