@@ -37,6 +37,8 @@ pub data EmployeeFile { current: Case = Case {}, earlier: List<Case> = [] }
 
 // Whether any payment, in any case, has come back from these details.
 pub fn EmployeeFile.has_bounced(self, details: Details) -> Bool {
+  claim result == not never_came_back_from(self, details)
+
   @current.has_bounced(details) or @earlier.any(filed => filed.has_bounced(details))
 }
 
@@ -51,6 +53,11 @@ pub fn EmployeeFile.has_return(self, returned: Return) -> Bool {
 
 // The details that a payment may be resent to, if there are any.
 pub fn EmployeeFile.usable_details(self) -> Details? {
+  spec last = @current.corrections.last()
+  claim (result is not none)
+    == (last is some(it) and it.objection is none and never_came_back_from(self, it.details))
+  claim result is none or result == last?.details
+
   latest = try @current.standing_correction()
   if @has_bounced(latest.details) { none } else { latest.details }
 }
