@@ -34,3 +34,44 @@ Payments:
 - A case closes only when every returned amount has been accepted.
 - No amount is ever deleted, and every change to a case adds to a history that nobody can alter.
 - The chase list has each person with an amount outstanding once, earliest deadline first.
+
+## Other rules
+
+Details:
+
+- To record a return, the clerk gives the details that it bounced from, however wrong they were.
+- Details are the same if their numbers and the name on the account are. Capitals, the spacing and
+  punctuation of a number, extra spaces in the name, and the fund's name make no difference.
+- A correction needs a well-formed USI, or for a self-managed fund a valid ABN, a BSB and an account
+  number. Nothing is looked up with a fund or the ATO, and no tax file number is asked for.
+- New details replace the last. Replaced ones may be given again, unless they've bounced.
+- A clerk may turn details down, with a reason that the employee sees. It's then the employee's move.
+- Each new case needs details afresh, even if an earlier one ended with proven details.
+- An employee may correct their details 30 times in a case. After that a clerk has to enter them.
+- An employee is emailed when a clerk enters details for them, unless their account is disabled.
+
+Amounts and dates:
+
+- An amount that's with the fund is still outstanding, and its deadline still counts.
+- The clerk types each deadline. It may have passed, but can't be before the payday or over six
+  months ahead. An amount is overdue from the day after it.
+- Today is the date in Sydney. No step can be dated after today, or before the step that it follows.
+- A return with the amount and payday of an outstanding one is refused as a duplicate. So is one that
+  also has the return date of an accepted one.
+- A clerk may change an outstanding amount or its dates, take back its last step, or strike it out if
+  no resend of it stands. The employee never sees what's struck out.
+- Once a later return has opened a new case, the closed one can't be changed.
+
+Chasing:
+
+- Reminders are only for when it's the employee's move. One is due if they've had none since they
+  last gave details, or none for three days. The app never sends one by itself.
+- The app emails a person at most one unanswered reminder a day, with a new invitation if they've
+  never signed in. No email has an amount or any fund details.
+
+Accounts:
+
+- Each employee needs an email address of their own, even if they never sign in.
+- A name or an address can be mended until its invitation is used, and not afterward.
+- Someone with a recorded return can be disabled, but not removed. Their case stays on the list.
+- An administrator can demote or disable any other.
