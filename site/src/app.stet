@@ -14,8 +14,8 @@ import ./record_screens
 import ./reset_screens
 import ./sign_in { Welcome }
 
-// The page's settings, which an ordinary app leaves as they are.
-const config = site.Config {}
+// Every screen depends on who is signed in, so there's nothing to draw ahead of time.
+const config = site.Config { render: :in_browser }
 
 // This takes a screen's place if there's no such address, or if a query that the screen awaits is
 // refused.
