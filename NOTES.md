@@ -13,6 +13,9 @@
    struck out as recorded in error. Both need a reason, which stays in the history.
 4. **May a clerk handle their own returned payment?** We assume so, since a small employer has only
    one clerk. The history says who did each thing.
+5. **Is a name that differs only in an accent or a mark a new name?** We assume so, since the fund may
+   have refused "Zoe" for "Zoë", or "Lee Wong" for "Lee-Wong". So an added full stop, or a letter
+   from another alphabet that looks the same, also makes bounced details count as new.
 
 ## Rules that must always hold
 
@@ -41,9 +44,11 @@ Details:
 
 - To record a return, the clerk gives the details that it bounced from, however wrong they were.
 - Details are the same if their numbers and the name on the account are. Capitals, the spacing and
-  punctuation of a number, extra spaces in the name, and the fund's name make no difference.
+  punctuation of a number, extra spaces in the name, and the fund's name make no difference. Nor do
+  invisible or full-width characters, or the shape of an apostrophe, a quotation mark or a dash.
 - A correction needs a well-formed USI, or for a self-managed fund a valid ABN, a BSB and an account
-  number. Nothing is looked up with a fund or the ATO, and no tax file number is asked for.
+  number. A number can't have letters or digits from another alphabet. Nothing is looked up with a
+  fund or the ATO, and no tax file number is asked for.
 - New details replace the last. Replaced ones may be given again, unless they've bounced.
 - A clerk may turn details down, with a reason that the employee sees. It's then the employee's move.
 - Each new case needs details afresh, even if an earlier one ended with proven details.

@@ -1,5 +1,5 @@
 // Where an employee's super is paid.
-import unicode
+import ./spelling { compact }
 
 pub type FundName = Text
   where not it.is_blank() and it.char_count() <= 100,
@@ -34,17 +34,27 @@ pub fn Details.identity(self) -> Identity {
     ]
   }
 
-  Identity { member_name: unicode.name_key(@member_name).words().list().join(" "), numbers }
+  Identity { member_name: spelling.name_key(@member_name), numbers }
 }
 
-// Keeps just the letters and digits, in capitals.
-pub fn compact(text: Str) -> Text {
-  var kept = ""
-  for c in text.upper_ascii().chars {
-    if c is 'A'..='Z' | '0'..='9' { kept.push_char(c) }
-  }
+// The rules on saves and the claims about bounces all rest on `identity`, so this says what it
+// means: every number counts, and so does the name on the account, and nothing else does.
+pub proof fn identity_is_the_name_and_numbers(a: Details, b: Details) {
+  claim (a.identity() == b.identity())
+    == (spelling.name_key(a.member_name) == spelling.name_key(b.member_name)
+      and have_same_numbers(a.account, b.account))
+}
 
-  kept
+spec fn have_same_numbers(a: Account, b: Account) -> Bool {
+  match (a, b) {
+    (:regulated(x), :regulated(y)) =>
+      compact(x.usi) == compact(y.usi) and compact(x.member_number) == compact(y.member_number)
+    (:self_managed(x), :self_managed(y)) => compact(x.abn) == compact(y.abn)
+      and compact(x.esa) == compact(y.esa)
+      and compact(x.bsb) == compact(y.bsb)
+      and compact(x.account_number) == compact(y.account_number)
+    else => false
+  }
 }
 
 pub data Line { key label: Text, value: Text }

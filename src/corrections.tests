@@ -33,6 +33,30 @@ test "details are refused if they've bounced, are mistyped, or aren't needed" wi
   })
 }
 
+test "bounced details aren't new when a phone retypes them, or they're pasted" with scenarios {
+  play(() => {
+    pat = a_clerk()
+    ann = owed(pat, "Ann", [returned(412.50, paid_to: named("Ann O'Lee", "111"))])
+    retyped = [
+      named("Ann O’Lee", "111"),
+      named("Ann O'Lee\u{200b}", "111"),
+      named("Ann\u{a0}O'Lee", "111"),
+      named("Ann O'Lee", "１11"),
+    ]
+    for details in retyped {
+      expect ann.client.send(Server.corrections.give(Seen.of(0), details)) fails e
+        and e.message.contains("already come back")
+      expect pat.send(Server.corrections.enter(ann.id, Seen.of(0), details)) fails e
+        and e.message.contains("already come back")
+    }
+
+    ann.client.send(Server.corrections.give(Seen.of(0), named("Anne O’Lee", "111")))
+    expect standing_of(ann).move == :payroll
+  })
+}
+
+fn named(member_name: Str, number: Str) -> Details { Details { ..member(number), member_name } }
+
 test "a screen that's behind can't replace newer details" with scenarios {
   play(() => {
     pat = a_clerk()

@@ -1,7 +1,9 @@
 // Catches fund details that can't be right, before a payment has to bounce to show it. Only the
 // form of each number is checked. Whether the fund knows it is found out by paying.
 import calls { CallError }
-import ../share/funds { Details, Regulated, SelfManaged, compact }
+import unicode
+import ../share/funds { Details, Regulated, SelfManaged }
+import ../share/spelling { compact }
 
 // Refuses with a message at each field that's wrong.
 pub fn check(details: Details) {
@@ -15,7 +17,7 @@ fn problems_in(details: Details) -> List<CallError> {
     :self_managed(fund) => self_managed_problems(fund)
   }
 
-  if details.member_name.is_blank() {
+  if spelling.name_key(details.member_name).is_empty() {
     problems.push(calls.invalid("Enter the name that the fund has.", field: "member_name"))
   }
 
@@ -29,10 +31,11 @@ fn regulated_problems(fund: Regulated) -> List<CallError> {
     problems.push(calls.invalid(message, field: "account.regulated.usi"))
   }
 
-  if compact(fund.member_number).is_empty() {
-    problems.push(
-      calls.invalid("Enter the member number.", field: "account.regulated.member_number")
-    )
+  field = "account.regulated.member_number"
+  if has_foreign_letter(fund.member_number) {
+    problems.push(calls.invalid(plain_letters_only, field: field))
+  } else if compact(fund.member_number).is_empty() {
+    problems.push(calls.invalid("Enter the member number.", field: field))
   }
 
   problems
@@ -42,10 +45,12 @@ fn self_managed_problems(fund: SelfManaged) -> List<CallError> {
   checks = [
     ("abn", is_abn(compact(fund.abn)), "That isn't a valid ABN. Check its 11 digits."),
     ("esa", not compact(fund.esa).is_empty(), "Enter the electronic service address."),
+    ("esa", not has_foreign_letter(fund.esa), plain_letters_only),
     ("bsb", is_digits(compact(fund.bsb), 6, 6), "A BSB has 6 digits."),
     (
       "account_number",
-      is_digits(compact(fund.account_number), 4, 10),
+      is_digits(compact(fund.account_number), 4, 10)
+        and not has_foreign_letter(fund.account_number),
       "An account number has 4 to 10 digits.",
     ),
   ]
@@ -58,6 +63,18 @@ fn self_managed_problems(fund: SelfManaged) -> List<CallError> {
   }
 
   problems
+}
+
+const plain_letters_only = "Use only the letters A to Z and the digits 0 to 9."
+
+// `compact` would drop a Cyrillic А, so a number that had bounced could pass for a new one. This
+// only matters to the numbers that have no fixed length.
+fn has_foreign_letter(number: Str) -> Bool {
+  for c in unicode.nfkd(number).chars {
+    if Int(c) > 127 and (unicode.is_letter(c) or unicode.is_digit(c)) { return true }
+  }
+
+  false
 }
 
 fn is_digits(text: Str, fewest: Int, most: Int) -> Bool {

@@ -35,4 +35,17 @@ test "each field that can't be right is named" {
   expect wrong_fields(:self_managed(wrong)) == ["abn", "esa", "bsb", "account_number"]
 }
 
+test "a name that can't be seen, or a number in another alphabet, is refused" {
+  expect wrong_fields(member("1").account, name: "\u{200b}\u{a0}") == ["member_name"]
+  expect wrong_fields(member(each("\u{410}B123", "\u{661}11")).account) == ["member_number"]
+  foreign = SelfManaged {
+    abn: good_abn,
+    esa: "SMSFFL\u{39f}W",
+    bsb: "062000",
+    account_number: "1\u{41e}234",
+  }
+
+  expect wrong_fields(:self_managed(foreign)) == ["esa", "account_number"]
+}
+
 test "any details can be checked" (details: Details) { _ = problems_in(details) }
