@@ -51,6 +51,9 @@ pub fn Payment.open_sending(self) -> Sending {
 
 pub fn Payment.accept(edit self, accepted_on: Date) {
   claim succeeds == (old @progress is :with_fund(_))
+  claim if old @progress is :with_fund(sending) {
+    self == Payment { ..old self, progress: :accepted(sending, accepted_on) }
+  }
 
   @progress = :accepted(@open_sending(), accepted_on)
 }
@@ -63,6 +66,12 @@ pub fn Payment.bounce(edit self, bounce: Bounce) {
     fails
   }
 
+  claim if old @progress is :with_fund(sending) {
+    @failed_resends == old @failed_resends + [FailedResend { sending, bounce }]
+  }
+
+  claim @id == old @id and @original == old @original
+
   @failed_resends.push(FailedResend { sending: @open_sending(), bounce })
   @progress = :returned
 }
@@ -70,6 +79,13 @@ pub fn Payment.bounce(edit self, bounce: Bounce) {
 // ## Putting mistakes right
 
 pub fn Payment.amend(edit self, terms: Terms) {
+  claim succeeds == (old @progress is :returned | :with_fund(_))
+
+  // It can't change where the money went, or what came back from where.
+  claim if succeeds {
+    self == Payment { ..old self, original: Return { ..old @original, terms } }
+  }
+
   if not @is_outstanding() {
     fail calls.invalid("That amount is no longer outstanding, so it can't be changed.")
   }
@@ -79,21 +95,50 @@ pub fn Payment.amend(edit self, terms: Terms) {
 
 // Undoes the last resend, acceptance or further return.
 pub fn Payment.take_back(edit self) {
+  claim succeeds
+    == (old @progress is :with_fund(_) | :accepted(_, _)
+      or (old @progress is :returned and not old @failed_resends.is_empty()))
+
   // It can reopen a case, but never closes one.
   claim if succeeds { @is_outstanding() }
 
   @progress = match @progress {
     :accepted(sending, _) => :with_fund(sending)
     :with_fund(_) => :returned
-    :returned | :struck_out => {
-      failed = @failed_resends.pop() else fail calls.invalid("There's nothing to take back.")
+    :returned => {
+      failed = @failed_resends.pop() else fail calls.invalid(nothing_to_take_back)
       :with_fund(failed.sending)
     }
+    :struck_out => fail calls.invalid(nothing_to_take_back)
   }
+}
+
+const nothing_to_take_back = "There's nothing to take back."
+
+// Taking a step back leaves the payment exactly as it was before that step. Nothing calls this.
+pub fn take_back_undoes_each_step(
+  was: Payment,
+  sending: Sending,
+  on: Date,
+  bounce: Bounce,
+) -> Bool {
+  claim succeeds and result
+
+  returned = Payment { ..was, progress: :returned }
+  sent = Payment { ..was, progress: :with_fund(sending) }
+  var resent = copy sent, accepted = copy sent, bounced = copy sent
+  accepted.accept(on)
+  bounced.bounce(bounce)
+
+  resent.take_back()
+  accepted.take_back()
+  bounced.take_back()
+  resent == returned and accepted == sent and bounced == sent
 }
 
 pub fn Payment.strike_out(edit self) {
   claim succeeds == (old @progress is :returned and old @failed_resends.is_empty())
+  claim if succeeds { self == Payment { ..old self, progress: :struck_out } }
 
   if @progress is :struck_out {
     fail calls.invalid("That amount has been struck out already.")

@@ -67,6 +67,14 @@ pub fn whose_move(file: EmployeeFile) -> Move? {
 
 // An amount is still owed while it's with the fund.
 pub fn outstanding(open: Case) -> Dollars {
+  claim result.units == open.payments.sum(payment => match payment.progress {
+    :returned | :with_fund(_) => payment.original.terms.amount.units
+    :accepted(_, _) | :struck_out => 0
+  })
+
+  // Nobody is told that they're owed nothing while their case is open.
+  claim (result > 0) == open.is_open()
+
   open.payments
     .filter(payment => payment.is_outstanding())
     .sum(payment => payment.original.terms.amount)
@@ -94,6 +102,11 @@ pub fn earliest_deadline(open: Case) -> Date? {
 
 // What's struck out may have been someone else's, so only payroll's history has it.
 fn shown(payments: [Payment]) -> List<ShownPayment> {
+  claim is_permutation(
+    result,
+    payments.filter(payment => payment.progress is not :struck_out).map(shown_payment),
+  )
+
   payments
     .filter(payment => payment.progress is not :struck_out)
     .sorted_by(payment => payment.original.terms.deadline)
