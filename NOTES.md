@@ -33,6 +33,7 @@ Payments:
 - A payment can't be marked as resent using details that have already bounced or been replaced.
 - Typing bounced details again doesn't make them new, even in a later case.
 - Nobody is paid twice: an amount can't be resent while it's with the fund, or once it's accepted.
+- No amount is outstanding twice for the same person and payday.
 - Only an amount that has been resent can be accepted.
 - A case closes only when every returned amount has been accepted.
 - No amount is ever deleted, and every change to a case adds to a history that nobody can alter.
@@ -62,7 +63,8 @@ Amounts and dates:
   months ahead. An amount is overdue from the day after it.
 - Today is the date in Sydney. No step can be dated after today, or before the step that it follows.
 - A return with the amount and payday of an outstanding one is refused as a duplicate. So is one that
-  also has the return date of an accepted one.
+  has the amount and payday of an accepted one, and a date on which that came back. An amount can't be
+  changed into a duplicate, and an acceptance can't be taken back if that would make one.
 - A clerk may change an outstanding amount or its dates, take back its last step, or strike it out if
   no resend of it stands. The employee never sees what's struck out.
 - Once a later return has opened a new case, the closed one can't be changed.

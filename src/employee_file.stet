@@ -2,7 +2,8 @@
 import calls
 import time { Date }
 import ../share/funds { Details }
-import ../share/payments { Return, Sending }
+import ../share/payments { Return, Sending, Terms }
+import ../share/wording
 import ./payment { Payment }
 
 // `objection` is why payroll turned the details down, if they did.
@@ -46,7 +47,13 @@ fn Case.has_bounced(self, details: Details) -> Bool {
   @payments.any(payment => payment.bounced_from(details))
 }
 
+// Whether recording this would be a duplicate.
 pub fn EmployeeFile.has_return(self, returned: Return) -> Bool {
+  claim result
+    == ((any payment in @current.payments { repeats(returned, payment) }) or any filed in @earlier {
+      any payment in filed.payments { repeats(returned, payment) }
+    })
+
   @current.payments.any(payment => payment.is_same_return(returned))
     or @earlier.any(filed => filed.payments.any(payment => payment.is_same_return(returned)))
 }
@@ -148,6 +155,53 @@ fn EmployeeFile.check_usable(self, details: Details) {
     fail calls.invalid(
       "Those details have been replaced or turned down, so nothing was marked as resent. If the money has already left, don't pay it twice."
     )
+  }
+}
+
+// Changes an amount or its dates, unless that would make it a duplicate.
+pub fn EmployeeFile.amend(edit self, at: Size, terms: Terms) {
+  require at < @current.payments.size
+
+  spec was = old @current.payments[at]
+  claim succeeds
+    == (was.is_outstanding()
+      and (was.is_for(terms) or not (old self).has_return(Return { ..was.original, terms })))
+  claim if succeeds { @current.payments[at].original.terms == terms }
+
+  payment = @current.payments[at]
+  if not payment.is_for(terms) and @has_return(Return { ..payment.original, terms }) {
+    fail calls.invalid(
+      "{wording.payment(terms)} is already recorded. If this is the same one, strike it out."
+    )
+  }
+
+  @current.payments[at].amend(terms)
+}
+
+pub fn EmployeeFile.take_back(edit self, at: Size) {
+  require at < @current.payments.size
+
+  terms = @current.payments[at].original.terms
+  if @current.payments[at].progress is :accepted(_, _)
+      and @current.payments.any(other => other.is_outstanding() and other.is_for(terms)) {
+    fail calls.invalid(
+      "{wording.payment(terms)} has been recorded again since, so it would be listed twice. Strike that one out first."
+    )
+  }
+
+  @current.payments[at].take_back()
+}
+
+// This says what `has_return` should mean, without using it.
+spec fn repeats(returned: Return, payment: Payment) -> Bool {
+  (terms, day) = (payment.original.terms, returned.bounce.returned_on)
+  if (terms.amount, terms.payday) != (returned.terms.amount, returned.terms.payday) { return false }
+
+  match payment.progress {
+    :returned | :with_fund(_) => true
+    :accepted(_, _) => payment.original.bounce.returned_on == day
+      or any failed in payment.failed_resends { failed.bounce.returned_on == day }
+    :struck_out => false
   }
 }
 

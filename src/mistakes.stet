@@ -19,17 +19,18 @@ export mutation amend(
   change: Edit<Terms>,
 ) -> Terms {
   var file = access.file_for_payroll(db, staff, employee_id)
-  edit payment = file.current.payments[file.find(payment_id)]
-  was = copy payment.original.terms
+  at = file.find(payment_id)
+  original = file.current.payments[at].original
+  was = original.terms
   terms = change.over(was)
   if terms == was { return terms }
 
-  if terms.payday > payment.original.bounce.returned_on {
+  if terms.payday > original.bounce.returned_on {
     fail calls.invalid("The payday can't be after the payment came back.", field: "payday")
   }
 
   dates.check_deadline(terms, dates.today(tx.now), "deadline")
-  payment.amend(terms)
+  file.amend(at, terms)
   filing.save(
     edit db,
     edit tx,
@@ -56,7 +57,7 @@ export mutation take_back(
 ) {
   var file = access.file_for_payroll(db, staff, employee_id)
   at = find_as_seen(file, seen)
-  file.current.payments[at].take_back()
+  file.take_back(at)
   text = "Took back the {wording.last_step(seen.value.progress)} of {wording.payment(seen.value.last_return.terms)}."
   filing.save(edit db, edit tx, employee_id, file, :amended, text, why)
 }

@@ -1,12 +1,13 @@
 import test_tabs { css }
 import server/scenarios { TestClient }
+import ../share/payments { Return }
 import ./cases
 import ./cast { Employee, a_clerk, accept, bounce_again, give, owed, resend, standing_of }
 import ./chase
 import ./corrections
 import ./main { play }
 import ./returns
-import ./samples { day, member, returned }
+import ./samples { bounce, day, member, returned }
 
 fn first_payment(employee: Employee) -> Seen<ShownPayment> {
   Seen.of(standing_of(employee).payments[0])
@@ -110,6 +111,41 @@ test "terms can be amended until the amount is accepted, but not from a form tha
     accept(pat, ann, [0])
     expect pat.send(Server.mistakes.amend(ann.id, id, Edit.of(now, was))) fails e
       and e.message.contains("no longer outstanding")
+  })
+}
+
+test "an amount can't be amended into one that's already recorded, or already paid" with scenarios {
+  play(() => {
+    pat = a_clerk()
+    (right, mistyped) = (returned(412.50), returned(41.25))
+    ann = owed(pat, "Ann", [copy right, copy mistyped])
+    id = standing_of(ann).payments[1].id
+    mend = Server.mistakes.amend(ann.id, id, Edit.of(mistyped.terms, right.terms))
+    expect pat.send(mend) fails e and e.message.contains("already recorded")
+
+    give(ann, "222")
+    resend(pat, ann, [0])
+    accept(pat, ann, [0])
+    expect pat.send(mend) fails e and e.message.contains("already recorded")
+    later = Terms { ..mistyped.terms, deadline: day("2027-03-11") }
+    expect pat.send(Server.mistakes.amend(ann.id, id, Edit.of(mistyped.terms, later))) == later
+  })
+}
+
+test "an acceptance can't be taken back while the amount is recorded a second time" with scenarios {
+  play(() => {
+    pat = a_clerk()
+    ann = owed(pat, "Ann", [returned(100.00), returned(20.00)])
+    give(ann, "222")
+    resend(pat, ann, [0])
+    accept(pat, ann, [0])
+    again = Return { ..returned(100.00), bounce: bounce("2027-03-01") }
+    pat.send(Server.returns.record(ann.id, again))
+    expect take_back_first(pat, ann) fails e and e.message.contains("listed twice")
+
+    pat.send(Server.mistakes.strike_out(ann.id, Seen.of(standing_of(ann).payments[2]), "Same one"))
+    take_back_first(pat, ann)
+    expect standing_of(ann).outstanding == 120.00
   })
 }
 

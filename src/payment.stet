@@ -15,13 +15,18 @@ pub data Payment {
 
 pub fn Payment.is_outstanding(self) -> Bool { @progress.is_outstanding() }
 
-// An accepted contribution can come back once more, but not on the day that it first did.
-pub fn Payment.is_same_return(self, other: Return) -> Bool {
-  if @progress is :struck_out { return false }
+pub fn Payment.is_for(self, terms: Terms) -> Bool {
+  @original.terms.amount == terms.amount and @original.terms.payday == terms.payday
+}
 
-  @original.terms.amount == other.terms.amount
-    and @original.terms.payday == other.terms.payday
-    and (@is_outstanding() or @original.bounce.returned_on == other.bounce.returned_on)
+// An accepted contribution can come back once more, but not on a day that it already did.
+pub fn Payment.is_same_return(self, other: Return) -> Bool {
+  if @progress is :struck_out or not @is_for(other.terms) { return false }
+
+  day = other.bounce.returned_on
+  @is_outstanding()
+    or @original.bounce.returned_on == day
+    or @failed_resends.any(failed => failed.bounce.returned_on == day)
 }
 
 // Whether this payment has ever come back from these details.

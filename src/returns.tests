@@ -1,6 +1,6 @@
 import test_tabs { BrowserTab, css, role }
 import server/scenarios { becomes_true }
-import ./cast { a_clerk, accept, give, owed, resend }
+import ./cast { a_clerk, accept, bounce_again, give, owed, resend }
 import ./account { signed_in }
 import ./main { play }
 import ./people { invited }
@@ -56,6 +56,23 @@ test "the same return can't be recorded twice, even under another date" with sce
     pat.send(Server.returns.record(ann.id, returned(1.00)))
     expect pat.send(same) fails e and e.message.contains("already recorded")
     pat.send(later)
+  })
+}
+
+test "the notice of a second bounce is a duplicate too, once the amount has been accepted"
+    with scenarios {
+  play(() => {
+    pat = a_clerk()
+    ann = owed(pat, "Ann", [returned(412.50)])
+    give(ann, "222")
+    resend(pat, ann, [0])
+    bounce_again(pat, ann, [0])
+    give(ann, "333")
+    resend(pat, ann, [0])
+    accept(pat, ann, [0])
+    notice = Return { ..returned(412.50), bounce: bounce("2027-02-26") }
+    expect pat.send(Server.returns.record(ann.id, notice)) fails e
+      and e.message.contains("already recorded")
   })
 }
 
