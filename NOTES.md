@@ -31,6 +31,8 @@ Who may see and do what:
 Payments:
 
 - A payment can't be marked as resent using details that have already bounced or been replaced.
+- No correction is ever dropped or altered, so replaced details can't come back into use unless
+  they're given again.
 - Typing bounced details again doesn't make them new, even in a later case.
 - Nobody is paid twice: an amount can't be resent while it's with the fund, or once it's accepted.
 - No amount is outstanding twice for the same person and payday.

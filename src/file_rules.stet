@@ -3,59 +3,71 @@
 // that one slip can't be in both.
 import ../share/funds { Details }
 import ../share/payments { Sending }
-import ./employee_file { EmployeeFile }
+import ./employee_file { Case, Correction, EmployeeFile }
 import ./payment { Payment }
 
-// A payment keeps its position here for good, even once its case has been filed.
-fn payments_in(file: EmployeeFile) -> List<Payment> {
-  file.earlier.flat_map(filed => filed.payments) + file.current.payments
+// The current case as it was before the change, which is empty if the change has begun it.
+fn case_before(was: EmployeeFile, now: EmployeeFile) -> Case {
+  if now.earlier.size == was.earlier.size { was.current } else { Case {} }
 }
 
-fn bounced_details(file: EmployeeFile) -> List<Details> {
-  var bounced = List<Details>()
-  for payment in payments_in(file) {
-    if payment.progress is :struck_out { continue }
-    bounced.push(payment.original.paid_to)
-    for failed in payment.failed_resends { bounced.push(failed.sending.details) }
-  }
-
-  bounced
+// The other rules then only have to look at the current case.
+pub fn only_files_settled_cases(was: EmployeeFile, now: EmployeeFile) -> Bool {
+  now.earlier == was.earlier
+    or (now.earlier == was.earlier + [was.current]
+      and was.current.payments.all(payment => payment.progress is :accepted(_, _) | :struck_out))
 }
+
+// ## Resending
 
 pub fn resends_use_good_details(was: EmployeeFile, now: EmployeeFile) -> Bool {
-  (old_payments, bounced) = (payments_in(was), bounced_details(was))
-  for i, payment in payments_in(now) {
-    :with_fund(sending) = payment.progress else continue
-    if old_payments.get(i) is some(old_payment) and not is_new_resend(old_payment, payment) {
-      continue
+  old_payments = case_before(was, now).payments
+  every i, payment in now.current.payments {
+    match payment.progress {
+      :with_fund(sending) if is_new_resend(old_payments.get(i), payment) => is_latest(
+        now.current, sending.details,
+      )
+        and not ever_bounced(was, sending.details)
+        and not ever_bounced(now, sending.details)
+      else => true
     }
-
-    latest = now.current.corrections.last() else return false
-    if latest.details != sending.details or latest.objection is not none { return false }
-    if bounced.any(details => details.identity() == sending.details.identity()) { return false }
   }
+}
 
-  true
+fn is_latest(one: Case, details: Details) -> Bool {
+  one.corrections.last() is some(latest) and latest.details == details and latest.objection is none
 }
 
 // A payment is also with the fund again if its acceptance or its bounce is taken back.
-fn is_new_resend(was: Payment, now: Payment) -> Bool {
-  was.progress is :returned and now.failed_resends.size >= was.failed_resends.size
+fn is_new_resend(was: Payment?, now: Payment) -> Bool {
+  before = was else return true
+  before.progress is :returned and now.failed_resends.size >= before.failed_resends.size
 }
 
+fn ever_bounced(file: EmployeeFile, details: Details) -> Bool {
+  bounced_in(file.current, details) or file.earlier.any(filed => bounced_in(filed, details))
+}
+
+fn bounced_in(one: Case, details: Details) -> Bool {
+  one.payments.any(payment => {
+    payment.progress is not :struck_out
+      and (payment.original.paid_to.identity() == details.identity()
+        or payment.failed_resends.any(failed => {
+          failed.sending.details.identity() == details.identity()
+        }))
+  })
+}
+
+// ## Amounts
+
 pub fn amounts_move_one_step(was: EmployeeFile, now: EmployeeFile) -> Bool {
-  (old_payments, new_payments) = (payments_in(was), payments_in(now))
-  if new_payments.size < old_payments.size { return false }
-  for i, payment in new_payments {
-    is_fair = match old_payments.get(i) {
+  old_payments = case_before(was, now).payments
+  now.current.payments.size >= old_payments.size and every i, payment in now.current.payments {
+    match old_payments.get(i) {
       some(old_payment) => old_payment == payment or is_one_step(old_payment, payment)
-      none => payment.progress is :returned
+      none => payment.progress is :returned and payment.failed_resends.is_empty()
     }
-
-    if not is_fair { return false }
   }
-
-  true
 }
 
 fn is_one_step(was: Payment, now: Payment) -> Bool {
@@ -80,9 +92,50 @@ fn has_one_more_bounce(more: Payment, fewer: Payment, sent: Sending) -> Bool {
   last.sending == sent and more.failed_resends == fewer.failed_resends + [last]
 }
 
+// A case that was saved before this rule may break it, and has to be changed to be put right.
+pub fn lists_nothing_twice(was: EmployeeFile, now: EmployeeFile) -> Bool {
+  is_each_listed_once(now.current.payments)
+    or not is_each_listed_once(case_before(was, now).payments)
+}
+
+fn is_each_listed_once(payments: [Payment]) -> Bool {
+  every i, a in payments {
+    every j, b in payments { i == j or not are_twins(a, b) }
+  }
+}
+
+fn are_twins(a: Payment, b: Payment) -> Bool {
+  is_owed(a)
+    and is_owed(b)
+    and a.original.terms.amount == b.original.terms.amount
+    and a.original.terms.payday == b.original.terms.payday
+}
+
+fn is_owed(payment: Payment) -> Bool { payment.progress is :returned | :with_fund(_) }
+
+// ## Details
+
+// Dropping a correction, or an objection to one, would make details usable again.
+pub fn keeps_corrections(was: EmployeeFile, now: EmployeeFile) -> Bool {
+  every i, given in case_before(was, now).corrections {
+    now.current.corrections.get(i) is some(kept)
+      and kept == Correction { ..given, objection: given.objection else kept.objection }
+  }
+}
+
+pub fn corrections_are_new(was: EmployeeFile, now: EmployeeFile) -> Bool {
+  old_count = case_before(was, now).corrections.size
+  every i, given in now.current.corrections {
+    i < old_count or not ever_bounced(now, given.details)
+  }
+}
+
 pub fn only_adds_own_correction(was: EmployeeFile, now: EmployeeFile) -> Bool {
   added = now.current.corrections.last() else return false
-  var expected = copy was
-  expected.current.corrections.push(added)
-  now == expected and not added.is_from_payroll
+  now.earlier == was.earlier
+    and now.current.payments == was.current.payments
+    and now.current.corrections == was.current.corrections + [added]
+    and not added.is_from_payroll
+    and added.objection is none
+    and was.current.payments.any(is_owed)
 }

@@ -107,5 +107,7 @@ test "a file agrees with a plain model" (steps: List<Step>) {
       number => file.has_bounced(member(number.name)) == model.has_bounced(number)
     )
     expect resends_use_good_details(before, file) and amounts_move_one_step(before, file)
+    expect only_files_settled_cases(before, file)
+    expect keeps_corrections(before, file) and corrections_are_new(before, file)
   }
 }

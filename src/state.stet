@@ -81,6 +81,22 @@ pub State is saved_state.Stored {
       "an amount is never dropped, and moves one step at a time",
       all_files_obey(before, after, file_rules.amounts_move_one_step),
     )
+    tx.guard_rule(
+      "a case is only filed away once it's settled, and then never changes",
+      all_files_obey(before, after, file_rules.only_files_settled_cases),
+    )
+    tx.guard_rule(
+      "no amount is outstanding twice",
+      all_files_obey(before, after, file_rules.lists_nothing_twice),
+    )
+    tx.guard_rule(
+      "a correction is never dropped or altered, and stays turned down",
+      all_files_obey(before, after, file_rules.keeps_corrections),
+    )
+    tx.guard_rule(
+      "details that have bounced aren't taken as a correction",
+      all_files_obey(before, after, file_rules.corrections_are_new),
+    )
   }
 }
 

@@ -1,6 +1,6 @@
 // These tests break each rule in `State.rules` on purpose. The mutations never do, so nothing else
 // would notice if a rule were weakened or removed.
-import ./employee_file { Correction, corrected_file }
+import ./employee_file { Case, Correction, corrected_file }
 import ./samples { bounce, day, member, returned, sent_to }
 import ../share/payments
 
@@ -43,6 +43,14 @@ fn resent_file() -> EmployeeFile {
   file
 }
 
+// Both of her payments have been accepted.
+fn closed_file() -> EmployeeFile {
+  var file = resent_file()
+  file.resend(1, sent_to(member("222")))
+  for edit payment in file.current.payments { payment.accept(day("2027-03-01")) }
+  file
+}
+
 test "only payroll can set someone else's name" {
   expect broken_rule(each("ann", "pat"), corrected_file(), db => db.names.put("ann", "Ann")) == ""
   expect broken_rule("bo", corrected_file(), db => db.names.put("ann", "Ann")).contains("name")
@@ -68,6 +76,24 @@ test "an employee can only add a correction, and only to their own file" {
     .contains("only correct")
 }
 
+test "an employee can't add details to a closed case, or change anything along with them" {
+  expect broken_by_change(
+    "ann",
+    closed_file(),
+    it => it.current.corrections.push(correction("333")),
+  ).contains("only correct")
+  broken = broken_by_change("ann", corrected_file(), it => {
+    it.correct(correction("333"))
+    match each(0..3) {
+      0 => it.current.payments[0].original.terms.amount = 900.00
+      1 => it.current.corrections[0].objection = "No"
+      else => it.current.corrections[1].objection = "No"
+    }
+  })
+
+  expect broken.contains("only correct")
+}
+
 test "every change is in the history, which is never altered" {
   file = corrected_file()
   expect broken_rule("pat", file, db => db.files.put("ann", Private("ann", resent_file())))
@@ -88,6 +114,75 @@ test "a payment isn't resent to details that have bounced or been replaced" {
   expect broken_by_change("pat", file, it => {
     it.current.payments[0].progress = :with_fund(sent_to(member("1-1-1")))
   }).contains("resent")
+}
+
+test "a payment isn't resent to details that are turned down, or that bounce in the same change" {
+  to_latest = sent_to(member("222"))
+  broken = broken_by_change("pat", resent_file(), it => {
+    it.current.payments[1].progress = :with_fund(to_latest)
+    if each(true, false) { it.turn_down("No") } else { it.current.payments[0].bounce(bounce()) }
+  })
+
+  expect broken.contains("resent")
+}
+
+test "details that bounced in an earlier case can't be given or used" {
+  var file = closed_file()
+  file.record("c", returned(5.00, paid_to: member("999")))
+  expect broken_by_change("pat", file, it => it.current.corrections.push(correction("111")))
+    .contains("aren't taken as a correction")
+
+  file.current.corrections.push(correction("111"))
+  expect broken_by_change("pat", file, it => {
+    it.current.payments[0].progress = :with_fund(sent_to(member("111")))
+  }).contains("resent")
+}
+
+test "payroll can't drop, alter or reorder a correction, or lift an objection" {
+  var file = corrected_file()
+  file.correct(correction("333"))
+  expect broken_by_change("pat", file, it => it.turn_down("No")) == ""
+
+  file.turn_down("No")
+  broken = broken_by_change("pat", file, it => match each(0..6) {
+    0 => _ = it.current.corrections.pop()
+    1 => _ = it.current.corrections.remove(0)
+    2 => it.current.corrections.swap(0, 1)
+    3 => it.current.corrections[0].details = member("444")
+    4 => it.current.corrections[1].objection = none
+    else => it.current.corrections[1].objection = "Another reason"
+  })
+
+  expect broken.contains("never dropped or altered")
+}
+
+test "a closed case is filed as it was, and then never changes" {
+  expect broken_by_change("pat", closed_file(), it => it.record("c", returned(5.00))) == ""
+  expect broken_by_change("pat", corrected_file(), it => {
+    it = EmployeeFile { earlier: [closed_file().current] }
+  }).contains("filed away")
+
+  var file = closed_file()
+  file.record("c", returned(5.00))
+  broken = broken_by_change("pat", file, it => match each(0..3) {
+    0 => it.earlier = [Case {}]
+    1 => it.earlier[0].payments[0].original.paid_to = member("999")
+    else => it.earlier[0].corrections.clear()
+  })
+
+  expect broken.contains("filed away")
+}
+
+test "no amount becomes outstanding twice, but one that already is can be put right" {
+  expect broken_by_change(
+    "pat",
+    resent_file(),
+    it => it.record("c", returned(each(100.00, 200.00))),
+  ).contains("outstanding twice")
+
+  var file = resent_file()
+  file.record("c", returned(100.00))
+  expect broken_by_change("pat", file, it => it.take_back(0)) == ""
 }
 
 test "an amount can't be dropped, accepted unsent, or sent again while it's with the fund" {
