@@ -10,6 +10,8 @@ import ./state { State }
 
 // A file is empty if nothing of that person's has ever come back.
 pub fn own_file(db: State, user: User) -> EmployeeFile {
+  claim result == state.saved_file(db, user.id)
+
   stored = db.files.get(user.id) else return EmployeeFile {}
   open_own(user, stored) else panic("a file is kept under its owner's id")
 }
@@ -21,8 +23,11 @@ pub fn open_own(user: User, stored: Private<EmployeeFile>) -> EmployeeFile? {
 }
 
 pub fn file_for_payroll(db: State, staff: Staff, employee_id: Str) -> EmployeeFile {
+  claim if succeeds { result == state.saved_file(db, employee_id) }
+
   if not db.names.has(employee_id) { fail calls.not_found("There's no such employee.") }
   stored = db.files.get(employee_id) else return EmployeeFile {}
+  if stored.owner != employee_id { panic("a file is kept under its owner's id") }
   open_for_payroll(staff, stored)
 }
 

@@ -7,6 +7,7 @@ import ../share/payments { Explanation }
 import ./access
 import ./dates
 import ./employee_file { Correction, EmployeeFile }
+import ./file_rules
 import ./filing
 import ./notices
 import ./state { State }
@@ -79,6 +80,22 @@ fn save(
   seen: Seen<Int>,
   correction: Correction,
 ) {
+  proved require file == state.saved_file(db, employee_id)
+  claim if succeeds {
+    db.files.differs_only_at(old db.files, employee_id)
+      and file_rules.is_fair_change(
+        state.saved_file(old db, employee_id),
+        state.saved_file(db, employee_id),
+      )
+  }
+
+  claim if succeeds and correction.objection is none and not correction.is_from_payroll {
+    file_rules.only_adds_own_correction(
+      state.saved_file(old db, employee_id),
+      state.saved_file(db, employee_id),
+    )
+  }
+
   check_is_latest(file, seen)
   typos.check(correction.details)
   if file.usable_details() == correction.details {

@@ -4,6 +4,7 @@ import time { Date }
 import ../share/funds { Details }
 import ../share/payments { Return, Sending, Terms }
 import ../share/wording
+import ./file_rules { is_fair_change }
 import ./payment { Payment }
 
 // `objection` is why payroll turned the details down, if they did.
@@ -71,6 +72,7 @@ pub fn EmployeeFile.usable_details(self) -> Details? {
 
 pub fn EmployeeFile.record(edit self, id: Str, original: Return) {
   claim @current.is_open() and @has_bounced(original.paid_to)
+  claim if not (old self).has_return(original) { is_fair_change(old self, self) }
 
   if not @current.is_open() and not @current.payments.is_empty() {
     @earlier.push(replace(edit @current, Case {}))
@@ -83,6 +85,11 @@ pub fn EmployeeFile.record(edit self, id: Str, original: Return) {
 pub fn EmployeeFile.correct(edit self, correction: Correction) {
   claim succeeds == (old @current.is_open() and not (old self).has_bounced(correction.details))
   claim if succeeds and correction.objection is none { @usable_details() == correction.details }
+  claim if succeeds and correction.objection is none and not correction.is_from_payroll {
+    file_rules.only_adds_own_correction(old self, self)
+  }
+
+  claim if succeeds { is_fair_change(old self, self) }
 
   if not @current.is_open() {
     fail calls.invalid("Nothing is outstanding, so there are no details to correct.")
@@ -101,6 +108,7 @@ pub fn EmployeeFile.correct(edit self, correction: Correction) {
 // replaced.
 pub fn EmployeeFile.turn_down(edit self, objection: Str) {
   claim if succeeds { @usable_details() is none }
+  claim if succeeds { is_fair_change(old self, self) }
 
   if not @current.is_open() or @usable_details() is none {
     fail calls.invalid("There are no details waiting to be used.")
@@ -167,6 +175,7 @@ pub fn EmployeeFile.amend(edit self, at: Size, terms: Terms) {
     == (was.is_outstanding()
       and (was.is_for(terms) or not (old self).has_return(Return { ..was.original, terms })))
   claim if succeeds { @current.payments[at].original.terms == terms }
+  claim if succeeds { is_fair_change(old self, self) }
 
   payment = @current.payments[at]
   if not payment.is_for(terms) and @has_return(Return { ..payment.original, terms }) {
@@ -181,6 +190,8 @@ pub fn EmployeeFile.amend(edit self, at: Size, terms: Terms) {
 pub fn EmployeeFile.take_back(edit self, at: Size) {
   require at < @current.payments.size
 
+  claim if succeeds { is_fair_change(old self, self) }
+
   terms = @current.payments[at].original.terms
   if @current.payments[at].progress is :accepted(_, _)
       and @current.payments.any(other => other.is_outstanding() and other.is_for(terms)) {
@@ -190,6 +201,14 @@ pub fn EmployeeFile.take_back(edit self, at: Size) {
   }
 
   @current.payments[at].take_back()
+}
+
+pub fn EmployeeFile.strike_out(edit self, at: Size) {
+  require at < @current.payments.size
+
+  claim if succeeds { is_fair_change(old self, self) }
+
+  @current.payments[at].strike_out()
 }
 
 // This says what `has_return` should mean, without using it.

@@ -6,15 +6,34 @@ import ../share/payments { Sending }
 import ./employee_file { Case, Correction, EmployeeFile }
 import ./payment { Payment }
 
+// All of the rules that apply whoever makes the change. The methods that change a file claim this,
+// which leaves little to prove of each mutation.
+pub spec fn is_fair_change(was: EmployeeFile, now: EmployeeFile) -> Bool {
+  opaque
+
+  // Two of them build text, so a proof can't tell that they won't run out of memory.
+  only_files_settled_cases(was, now)
+    and (if resends_use_good_details(was, now) returns holds { holds })
+    and amounts_move_one_step(was, now)
+    and lists_nothing_twice(was, now)
+    and keeps_corrections(was, now)
+    and (if corrections_are_new(was, now) returns holds { holds })
+}
+
 // The current case as it was before the change, which is empty if the change has begun it.
 fn case_before(was: EmployeeFile, now: EmployeeFile) -> Case {
   if now.earlier.size == was.earlier.size { was.current } else { Case {} }
 }
 
+fn adds_one<T: Equal>(was: [T], now: [T]) -> Bool {
+  now.size == was.size + 1 and now[..was.size] == was
+}
+
 // The other rules then only have to look at the current case.
 pub fn only_files_settled_cases(was: EmployeeFile, now: EmployeeFile) -> Bool {
   now.earlier == was.earlier
-    or (now.earlier == was.earlier + [was.current]
+    or (adds_one(was.earlier, now.earlier)
+      and now.earlier.last() == was.current
       and was.current.payments.all(payment => payment.progress is :accepted(_, _) | :struck_out))
 }
 
@@ -24,18 +43,19 @@ pub fn resends_use_good_details(was: EmployeeFile, now: EmployeeFile) -> Bool {
   old_payments = case_before(was, now).payments
   every i, payment in now.current.payments {
     match payment.progress {
-      :with_fund(sending) if is_new_resend(old_payments.get(i), payment) => is_latest(
-        now.current, sending.details,
-      )
-        and not ever_bounced(was, sending.details)
-        and not ever_bounced(now, sending.details)
+      :with_fund(sending) if is_new_resend(old_payments.get(i), payment) =>
+        are_good(sending.details, was, now)
       else => true
     }
   }
 }
 
-fn is_latest(one: Case, details: Details) -> Bool {
-  one.corrections.last() is some(latest) and latest.details == details and latest.objection is none
+fn are_good(details: Details, was: EmployeeFile, now: EmployeeFile) -> Bool {
+  latest = now.current.corrections.last() else return false
+  latest.details == details
+    and latest.objection is none
+    and not ever_bounced(was, details)
+    and not ever_bounced(now, details)
 }
 
 // A payment is also with the fund again if its acceptance or its bounce is taken back.
@@ -45,16 +65,17 @@ fn is_new_resend(was: Payment?, now: Payment) -> Bool {
 }
 
 fn ever_bounced(file: EmployeeFile, details: Details) -> Bool {
-  bounced_in(file.current, details) or file.earlier.any(filed => bounced_in(filed, details))
+  bounced_in(file.current.payments, details)
+    or file.earlier.any(filed => bounced_in(filed.payments, details))
 }
 
-fn bounced_in(one: Case, details: Details) -> Bool {
-  one.payments.any(payment => {
+fn bounced_in(payments: [Payment], details: Details) -> Bool {
+  payments.any(payment => {
     payment.progress is not :struck_out
       and (payment.original.paid_to.identity() == details.identity()
-        or payment.failed_resends.any(failed => {
-          failed.sending.details.identity() == details.identity()
-        }))
+        or payment.failed_resends.any(
+          failed => failed.sending.details.identity() == details.identity()
+        ))
   })
 }
 
@@ -88,8 +109,8 @@ fn is_one_step(was: Payment, now: Payment) -> Bool {
 }
 
 fn has_one_more_bounce(more: Payment, fewer: Payment, sent: Sending) -> Bool {
-  last = more.failed_resends.last() else return false
-  last.sending == sent and more.failed_resends == fewer.failed_resends + [last]
+  adds_one(fewer.failed_resends, more.failed_resends)
+    and more.failed_resends.last()?.sending == sent
 }
 
 // A case that was saved before this rule may break it, and has to be changed to be put right.
@@ -134,7 +155,7 @@ pub fn only_adds_own_correction(was: EmployeeFile, now: EmployeeFile) -> Bool {
   added = now.current.corrections.last() else return false
   now.earlier == was.earlier
     and now.current.payments == was.current.payments
-    and now.current.corrections == was.current.corrections + [added]
+    and adds_one(was.current.corrections, now.current.corrections)
     and not added.is_from_payroll
     and added.objection is none
     and was.current.payments.any(is_owed)

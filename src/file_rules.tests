@@ -81,7 +81,7 @@ fn take_step(edit file: EmployeeFile, step: Step) {
     :accept(row) => file.current.payments[row].accept(day("2027-03-01"))
     :bounce(row) => file.current.payments[row].bounce(bounce())
     :take_back(row) => file.current.payments[row].take_back()
-    :strike_out(row) => file.current.payments[row].strike_out()
+    :strike_out(row) => file.strike_out(row)
   }
 }
 

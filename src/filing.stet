@@ -2,6 +2,7 @@
 import server/backend { Tx }
 import server/private_rows { Private }
 import ./employee_file { EmployeeFile }
+import ./file_rules { is_fair_change }
 import ./history { Entry, Kind }
 import ./state { State }
 
@@ -14,6 +15,11 @@ pub fn save(
   text: Str,
   note: Str = "",
 ) {
+  proved require is_fair_change(state.saved_file(db, employee_id), file)
+
+  claim db.files.differs_only_at(old db.files, employee_id)
+  claim state.saved_file(db, employee_id) == old file
+
   db.files.put(employee_id, Private(employee_id, file))
   add_entry(edit db, edit tx, employee_id, kind, text, note)
 }

@@ -73,7 +73,7 @@ export mutation strike_out(
 ) {
   var file = access.file_for_payroll(db, staff, employee_id)
   at = find_as_seen(file, seen)
-  file.current.payments[at].strike_out()
+  file.strike_out(at)
   text = "Struck out {wording.payment(seen.value.last_return.terms)}, which was recorded in error."
   filing.save(edit db, edit tx, employee_id, file, :amended, text, why)
 }

@@ -7,6 +7,7 @@ import ../share/funds { Detail, Details }
 import ../share/payments { Bounce, Sending }
 import ../share/wording
 import ./access
+import ./batches { is_batch }
 import ./dates
 import ./employee_file { EmployeeFile }
 import ./filing
@@ -28,7 +29,10 @@ export mutation mark_resent(
   var file = access.file_for_payroll(db, staff, employee_id)
   chosen = chosen_payments(file, ticked)
   sending = Sending { details: seen.value.details, sent_on, reference: reference.trim() }
+  spec was = file
   for payment in chosen {
+    invariant is_batch(was, file, :resend(sending))
+
     file.resend(file.find(payment.id), sending)
     dates.check_between(
       sent_on,
@@ -38,6 +42,7 @@ export mutation mark_resent(
     )
   }
 
+  proof batches.is_fair(was, file, :resend(sending))
   check_as_seen(chosen, seen.value.payments)
   text = "Resent {list(chosen)} on {wording.day(sent_on)} to {sending.details.summary()}."
   note = if sending.reference.is_empty() { "" } else { "Reference {sending.reference}" }
@@ -55,7 +60,10 @@ export mutation mark_accepted(
 ) {
   var file = access.file_for_payroll(db, staff, employee_id)
   chosen = chosen_payments(file, ticked)
+  spec was = file
   for payment in chosen {
+    invariant is_batch(was, file, :accept(accepted_on))
+
     edit saved = file.current.payments[file.find(payment.id)]
     dates.check_between(
       accepted_on,
@@ -66,6 +74,7 @@ export mutation mark_accepted(
     saved.accept(accepted_on)
   }
 
+  proof batches.is_fair(was, file, :accept(accepted_on))
   check_as_seen(chosen, seen.value)
   ending = if file.current.is_open() { "" } else { " That closed the case." }
   text = "The fund accepted {list(chosen)} on {wording.day(accepted_on)}.{ending}"
@@ -83,7 +92,10 @@ export mutation mark_bounced(
 ) {
   var file = access.file_for_payroll(db, staff, employee_id)
   chosen = chosen_payments(file, ticked)
+  spec was = file
   for payment in chosen {
+    invariant is_batch(was, file, :bounce(bounce))
+
     edit saved = file.current.payments[file.find(payment.id)]
     dates.check_between(
       bounce.returned_on,
@@ -94,6 +106,7 @@ export mutation mark_bounced(
     saved.bounce(bounce)
   }
 
+  proof batches.is_fair(was, file, :bounce(bounce))
   check_as_seen(chosen, seen.value)
   text =
     "{list(chosen)} came back again on {wording.day(bounce.returned_on)}: {bounce.reason.label}."

@@ -69,34 +69,44 @@ pub State is saved_state.Stored {
     kept_is_fixed = tx.keeps_rule("the history is never altered", is_fixed)
     proved require kept_is_fixed
 
-    tx.guard_rule(
-      "an employee can only correct their details",
-      is_payroll or all_files_obey(before, after, file_rules.only_adds_own_correction),
-    )
-    tx.guard_rule(
+    only_corrects = is_payroll or all_files_obey(before, after, file_rules.only_adds_own_correction)
+    kept_only_corrects = tx.keeps_rule("an employee can only correct their details", only_corrects)
+    proved require kept_only_corrects
+
+    good_details = all_files_obey(before, after, file_rules.resends_use_good_details)
+    kept_good_details = tx.keeps_rule(
       "a payment is only resent to the latest details, and not if they've bounced",
-      all_files_obey(before, after, file_rules.resends_use_good_details),
+      good_details,
     )
-    tx.guard_rule(
-      "an amount is never dropped, and moves one step at a time",
-      all_files_obey(before, after, file_rules.amounts_move_one_step),
-    )
-    tx.guard_rule(
+    proved require kept_good_details
+
+    one_step = all_files_obey(before, after, file_rules.amounts_move_one_step)
+    kept_one_step =
+      tx.keeps_rule("an amount is never dropped, and moves one step at a time", one_step)
+    proved require kept_one_step
+
+    filed_settled = all_files_obey(before, after, file_rules.only_files_settled_cases)
+    kept_filed_settled = tx.keeps_rule(
       "a case is only filed away once it's settled, and then never changes",
-      all_files_obey(before, after, file_rules.only_files_settled_cases),
+      filed_settled,
     )
-    tx.guard_rule(
-      "no amount is outstanding twice",
-      all_files_obey(before, after, file_rules.lists_nothing_twice),
-    )
-    tx.guard_rule(
+    proved require kept_filed_settled
+
+    listed_once = all_files_obey(before, after, file_rules.lists_nothing_twice)
+    kept_listed_once = tx.keeps_rule("no amount is outstanding twice", listed_once)
+    proved require kept_listed_once
+
+    corrections_stay = all_files_obey(before, after, file_rules.keeps_corrections)
+    kept_corrections_stay = tx.keeps_rule(
       "a correction is never dropped or altered, and stays turned down",
-      all_files_obey(before, after, file_rules.keeps_corrections),
+      corrections_stay,
     )
-    tx.guard_rule(
-      "details that have bounced aren't taken as a correction",
-      all_files_obey(before, after, file_rules.corrections_are_new),
-    )
+    proved require kept_corrections_stay
+
+    new_details = all_files_obey(before, after, file_rules.corrections_are_new)
+    kept_new_details =
+      tx.keeps_rule("details that have bounced aren't taken as a correction", new_details)
+    proved require kept_new_details
   }
 }
 
@@ -110,4 +120,9 @@ fn all_files_obey(
     reader = private_rows.read_as(id)
     rule(was?.read(reader) else EmployeeFile {}, now?.read(reader) else EmployeeFile {})
   })
+}
+
+// What the rules above will take this person's file to have been.
+pub spec fn saved_file(db: State, id: Str) -> EmployeeFile {
+  db.files.row(id)?.read(private_rows.read_as(id)) else EmployeeFile {}
 }

@@ -1,0 +1,40 @@
+// Proves that a change which takes several amounts through the same step obeys the rules on saves.
+// The loops in resends.stet keep `is_batch` true. None of this is built into the server.
+import time { Date }
+import ../share/payments { Bounce, Sending }
+import ./employee_file { EmployeeFile }
+import ./file_rules { is_fair_change }
+import ./payment { FailedResend, Payment }
+
+pub type Step = resend(Sending) | accept(Date) | bounce(Bounce)
+
+// Each payment is as it was, or has taken the step once, and nothing else has changed.
+pub spec fn is_batch(was: EmployeeFile, now: EmployeeFile, step: Step) -> Bool {
+  opaque
+
+  now.earlier == was.earlier
+    and now.current.corrections == was.current.corrections
+    and now.current.payments.size == was.current.payments.size
+    and every i, payment in now.current.payments {
+      payment == was.current.payments[i] or took_step(was, was.current.payments[i], payment, step)
+    }
+}
+
+spec fn took_step(file: EmployeeFile, was: Payment, now: Payment, step: Step) -> Bool {
+  match (was.progress, step) {
+    (:returned, :resend(sending)) => now == Payment { ..was, progress: :with_fund(sending) }
+      and file.usable_details() == sending.details
+    (:with_fund(sending), :accept(on)) => now == Payment { ..was, progress: :accepted(sending, on) }
+    (:with_fund(sending), :bounce(bounce)) => now.id == was.id
+      and now.original == was.original
+      and now.failed_resends == was.failed_resends + [FailedResend { sending, bounce }]
+      and now.progress is :returned
+    else => false
+  }
+}
+
+pub proof fn is_fair(was: EmployeeFile, now: EmployeeFile, step: Step) {
+  require is_batch(was, now, step)
+
+  claim is_fair_change(was, now)
+}
