@@ -16,6 +16,10 @@
 5. **Is a name that differs only in an accent or a mark a new name?** We assume so, since the fund may
    have refused "Zoe" for "Zoë", or "Lee Wong" for "Lee-Wong". So an added full stop, or a letter
    from another alphabet that looks the same, also makes bounced details count as new.
+6. **May a resend be dated before its details were given?** We assume so. Details carry the day that
+   they were typed in, and a clerk may have had them by phone and paid days earlier. The way out in
+   question 2 needs this too. The history has both dates, but the app can't tell whether money that
+   left earlier really went to those details.
 
 ## Rules that must always hold
 
@@ -64,6 +68,8 @@ Amounts and dates:
 - The clerk types each deadline. It may have passed, but can't be before the payday or over six
   months ahead. An amount is overdue from the day after it.
 - Today is the date in Sydney. No step can be dated after today, or before the step that it follows.
+  An amount's steps are its payday, each return, each resend and its acceptance. Giving details isn't
+  one of them (question 6). A reminder can't be dated before the case's first return.
 - A return with the amount and payday of an outstanding one is refused as a duplicate. So is one that
   has the amount and payday of an accepted one, and a date on which that came back. An amount can't be
   changed into a duplicate, and an acceptance can't be taken back if that would make one.

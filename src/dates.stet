@@ -13,6 +13,8 @@ pub fn today(now: Moment) -> Date {
 
 // Refuses a day that hasn't come yet, or that's before the step which had to come first.
 pub fn check_between(day: Date, earliest: Date, today: Date, field: Str) {
+  claim succeeds == (earliest <= day <= today)
+
   if day > today {
     fail calls.invalid("That day hasn't come yet.", field: field)
   }

@@ -26,6 +26,14 @@ pub fn Case.is_open(self) -> Bool {
   @payments.any(payment => payment.is_outstanding())
 }
 
+// The day that the first of its amounts came back.
+pub fn Case.opened_on(self) -> Date? {
+  @payments
+    .filter(payment => payment.progress is not :struck_out)
+    .map(payment => payment.original.bounce.returned_on)
+    .min()
+}
+
 // The details that were given last, unless payroll has turned them down.
 pub fn Case.standing_correction(self) -> Correction? {
   latest = try @corrections.last()

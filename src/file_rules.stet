@@ -1,8 +1,9 @@
 // What any change to a file has to obey, whichever mutation makes it. `State.rules` tests these on
 // the file as it was and as it would become. They don't call the methods that make the changes, so
 // that one slip can't be in both.
+import time { Date }
 import ../share/funds { Details }
-import ../share/payments { Sending }
+import ../share/payments { Return, Sending }
 import ./employee_file { Case, Correction, EmployeeFile }
 import ./payment { Payment }
 
@@ -133,6 +134,38 @@ fn are_twins(a: Payment, b: Payment) -> Bool {
 }
 
 fn is_owed(payment: Payment) -> Bool { payment.progress is :returned | :with_fund(_) }
+
+// ## Dates
+
+// Each new step is dated from the amount's last step to today. One that's taken back has no date.
+pub fn dates_are_in_order(was: EmployeeFile, now: EmployeeFile, today: Date) -> Bool {
+  old_payments = case_before(was, now).payments
+  every i, payment in now.current.payments {
+    match old_payments.get(i) {
+      some(old_payment) => is_step_in_order(old_payment, payment, today)
+      none => are_terms_in_order(payment) and payment.original.bounce.returned_on <= today
+    }
+  }
+}
+
+fn are_terms_in_order(payment: Payment) -> Bool {
+  Return { terms, bounce, .. } = payment.original
+  terms.payday <= bounce.returned_on and terms.payday <= terms.deadline
+}
+
+fn is_step_in_order(was: Payment, now: Payment, today: Date) -> Bool {
+  if now.original != was.original { return are_terms_in_order(now) }
+
+  came_back_on = now.failed_resends.last()?.bounce.returned_on else now.original.bounce.returned_on
+  match (was.progress, now.progress) {
+    (:returned, :with_fund(sent)) if is_new_resend(was, now) =>
+      came_back_on <= sent.sent_on <= today
+    (:with_fund(sent), :accepted(_, on)) => sent.sent_on <= on <= today
+    (:with_fund(sent), :returned) if now.failed_resends.size > was.failed_resends.size =>
+      sent.sent_on <= came_back_on <= today
+    else => true
+  }
+}
 
 // ## Details
 

@@ -50,9 +50,9 @@ export mutation log(
   note: Note,
 ) {
   current = awaiting_details(db, staff, tx, employee_id)
-  first_payday = current.payments.map(payment => payment.last_return.terms.payday).min()
+  opened_on = access.file_for_payroll(db, staff, employee_id).current.opened_on()
     else panic("the case is open")
-  dates.check_between(reminder.on, first_payday, current.today, "reminder.on")
+  dates.check_between(reminder.on, opened_on, current.today, "reminder.on")
   text = "Reminded {reminder.channel.phrase} on {wording.day(reminder.on)}."
   filing.add_entry(edit db, edit tx, employee_id, :reminded(reminder), text, note)
 }

@@ -41,6 +41,19 @@ test "a reminder is due at first, again after three days, and afresh after anoth
   })
 }
 
+test "a reminder can't be dated before the case's first return" with scenarios {
+  play(() => {
+    pat = a_clerk()
+    ann = owed(pat, "Ann", [returned(100.00)])
+    give(ann, "222")
+    resend(pat, ann, [0])
+    bounce_again(pat, ann, [0])
+    expect phone(pat, ann, "2027-02-23") fails e
+      and e.message == "This can't have been before 24 Feb 2027."
+    phone(pat, ann, "2027-02-24")
+  })
+}
+
 test "an emailed reminder has the deadline but no details, and goes once a day" with scenarios {
   play(() => {
     pat = a_clerk()

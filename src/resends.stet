@@ -10,6 +10,7 @@ import ./access
 import ./batches { is_batch }
 import ./dates
 import ./employee_file { EmployeeFile }
+import ./file_rules { dates_are_in_order }
 import ./filing
 import ./standing { ShownPayment }
 import ./state { State }
@@ -29,17 +30,14 @@ export mutation mark_resent(
   var file = access.file_for_payroll(db, staff, employee_id)
   chosen = chosen_payments(file, ticked)
   sending = Sending { details: seen.value.details, sent_on, reference: reference.trim() }
+  today = dates.today(tx.now)
   spec was = file
   for payment in chosen {
     invariant is_batch(was, file, :resend(sending))
+    invariant dates_are_in_order(was, file, today)
 
     file.resend(file.find(payment.id), sending)
-    dates.check_between(
-      sent_on,
-      payment.last_return.bounce.returned_on,
-      dates.today(tx.now),
-      "sent_on",
-    )
+    dates.check_between(sent_on, payment.last_return.bounce.returned_on, today, "sent_on")
   }
 
   proof batches.is_fair(was, file, :resend(sending))
@@ -60,17 +58,14 @@ export mutation mark_accepted(
 ) {
   var file = access.file_for_payroll(db, staff, employee_id)
   chosen = chosen_payments(file, ticked)
+  today = dates.today(tx.now)
   spec was = file
   for payment in chosen {
     invariant is_batch(was, file, :accept(accepted_on))
+    invariant dates_are_in_order(was, file, today)
 
     edit saved = file.current.payments[file.find(payment.id)]
-    dates.check_between(
-      accepted_on,
-      saved.open_sending().sent_on,
-      dates.today(tx.now),
-      "accepted_on",
-    )
+    dates.check_between(accepted_on, saved.open_sending().sent_on, today, "accepted_on")
     saved.accept(accepted_on)
   }
 
@@ -92,15 +87,17 @@ export mutation mark_bounced(
 ) {
   var file = access.file_for_payroll(db, staff, employee_id)
   chosen = chosen_payments(file, ticked)
+  today = dates.today(tx.now)
   spec was = file
   for payment in chosen {
     invariant is_batch(was, file, :bounce(bounce))
+    invariant dates_are_in_order(was, file, today)
 
     edit saved = file.current.payments[file.find(payment.id)]
     dates.check_between(
       bounce.returned_on,
       saved.open_sending().sent_on,
-      dates.today(tx.now),
+      today,
       "bounce.returned_on",
     )
     saved.bounce(bounce)

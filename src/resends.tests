@@ -85,6 +85,19 @@ test "each step's date is between the last step's and today" with scenarios {
   })
 }
 
+// NOTES.md says why, in its open questions.
+test "a resend may be dated before its details were typed in, and the history has both dates"
+    with scenarios {
+  play(() => {
+    pat = a_clerk()
+    ann = owed(pat, "Ann", [returned(100.00)])
+    give(ann, "222")
+    pat.send(resending(ann, [0], on: "2027-02-24"))
+    [resent, corrected, _] = pat.send(Server.cases.history(ann.id)) else panic("three entries")
+    expect resent.text.contains("on 24 Feb 2027") and dates.today(corrected.at) == day("2027-03-01")
+  })
+}
+
 test "an employee can't resend or settle even their own amount" with scenarios {
   play(() => {
     pat = a_clerk()

@@ -4,6 +4,7 @@ import server/members
 import server/private_rows { Private }
 import server/saved_state
 import server/store
+import ./dates
 import ./employee_file { EmployeeFile }
 import ./file_rules
 import ./history { Entry }
@@ -107,6 +108,12 @@ pub State is saved_state.Stored {
     kept_new_details =
       tx.keeps_rule("details that have bounced aren't taken as a correction", new_details)
     proved require kept_new_details
+
+    today = dates.today(tx.now)
+    in_order =
+      all_files_obey(before, after, (was, now) => file_rules.dates_are_in_order(was, now, today))
+    kept_in_order = tx.keeps_rule("a step is dated from the amount's last step to today", in_order)
+    proved require kept_in_order
   }
 }
 

@@ -11,7 +11,8 @@ fn broken_rule(user_id: Str, file: EmployeeFile, make_edit: fn(edit State)) -> T
   before.files.insert("ann", Private("ann", file))
   add_entry(edit before, "ann", "first")
   role = if user_id == "pat" { Role.clerk } else { Role.employee }
-  var after = copy before, tx = saved_state.fake_tx(user_id, Moment.epoch(), role.rank())
+  var after = copy before
+  var tx = saved_state.fake_tx(user_id, day("2027-03-01").start_of_day(), role.rank())
   make_edit(edit after)
   saved_state.run_rules(before, after, edit tx)
   if tx.broken_rule is some(rule) { "{rule.text()}" } else { "" }
@@ -199,9 +200,27 @@ test "an amount can't be dropped, accepted unsent, or sent again while it's with
   expect broken.contains("one step")
 }
 
+test "a step can't be dated tomorrow, or before the amount's last step" {
+  sent_on = day(each("2027-02-23", "2027-03-02"))
+  answered_on = each("2027-02-25", "2027-03-02")
+  broken = broken_by_change("pat", resent_file(), it => match each(0..5) {
+    0 => it.resend(1, payments.Sending { ..sent_to(member("222")), sent_on })
+    1 => it.current.payments[0].accept(day(answered_on))
+    2 => it.current.payments[0].bounce(bounce(answered_on))
+    3 => it.record("c", payments.Return {
+      ..returned(5.00),
+      bounce: bounce(each("2027-02-11", "2027-03-02")),
+    })
+    else => it.current.payments[0].original.terms.payday = day(answered_on)
+  })
+
+  expect broken.contains("is dated")
+}
+
 test "the fund's answer and a further return are allowed" {
   file = resent_file()
-  expect broken_by_change("pat", file, it => it.current.payments[0].bounce(bounce())) == ""
+  expect broken_by_change("pat", file, it => it.current.payments[0].bounce(bounce("2027-02-26")))
+    == ""
   expect broken_by_change("pat", file, it => it.current.payments[0].accept(day("2027-03-01"))) == ""
   expect broken_by_change("pat", file, it => it.record("c", returned(5.00))) == ""
 }
