@@ -27,13 +27,23 @@ pub fn file_for_payroll(db: State, staff: Staff, employee_id: Str) -> EmployeeFi
 
   if not db.names.has(employee_id) { fail calls.not_found("There's no such employee.") }
   stored = db.files.get(employee_id) else return EmployeeFile {}
-  if stored.owner != employee_id { panic("a file is kept under its owner's id") }
+  open_filed(staff, employee_id, stored)
+}
+
+fn open_filed(staff: Staff, id: Str, stored: Private<EmployeeFile>) -> EmployeeFile {
+  if stored.owner != id { panic("a file is kept under its owner's id") }
   open_for_payroll(staff, stored)
 }
 
 // Each file, with its employee's id.
 pub fn all_files(db: State, staff: Staff) -> List<(Text, EmployeeFile)> {
-  db.files.all().values().map(stored => (stored.owner, open_for_payroll(staff, stored)))
+  claim every id: Text {
+    result.count(it => it.0 == id) == if db.files.row(id) is none { 0 } else { 1 }
+  }
+
+  claim every (id, file) in result { file == state.saved_file(db, id) }
+
+  db.files.all().to_list().map(((id, stored)) => (id, open_filed(staff, id, stored)))
 }
 
 // Oldest first.

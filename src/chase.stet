@@ -7,9 +7,10 @@ import ../share/payments { Dollars, Move }
 import ./access
 import ./account
 import ./dates
+import ./employee_file { EmployeeFile }
 import ./reminders { Chasing }
 import ./standing { Standing }
-import ./state { State }
+import ./state { State, saved_file }
 
 pub data ChaseRow {
   key id: Text,
@@ -28,9 +29,37 @@ pub ChaseRow is fields.Fields
 pub data ChaseList { today: Date, rows: List<ChaseRow> }
 
 export query list(staff: Staff, db: State, now: Now) -> ChaseList {
+  // Each person with an amount outstanding is listed once, and nobody else is.
+  claim if succeeds {
+    every id: Text {
+      result.rows.count(row => row.id == id)
+        == if saved_file(db, id).current.is_open() { 1 } else { 0 }
+    }
+  }
+
+  claim if succeeds {
+    every row in result.rows { is_true_of(row, saved_file(db, row.id)) }
+  }
+
+  claim if succeeds {
+    every i in 1..result.rows.size { result.rows[i - 1].deadline <= result.rows[i].deadline }
+  }
+
   today = dates.today(now)
   var rows = List<ChaseRow>()
-  for (id, file) in access.all_files(db, staff) {
+  files = access.all_files(db, staff)
+  for at, (id, file) in files {
+    invariant every person: Text {
+      rows.count(row => row.id == person)
+        == if saved_file(db, person).current.is_open() {
+          files[..at].count(it => it.0 == person)
+        } else {
+          0
+        }
+    }
+
+    invariant every row in rows { is_true_of(row, saved_file(db, row.id)) }
+
     current = standing.of(file, today)
     if current.move is none { continue }
     chasing = reminders.chasing(access.history(db, staff, id), current)
@@ -38,6 +67,12 @@ export query list(staff: Staff, db: State, now: Now) -> ChaseList {
   }
 
   ChaseList { today, rows: in_chase_order(rows) }
+}
+
+spec fn is_true_of(row: ChaseRow, file: EmployeeFile) -> Bool {
+  standing.whose_move(file) == row.move
+    and standing.earliest_deadline(file.current) == row.deadline
+    and standing.outstanding(file.current) == row.outstanding
 }
 
 fn row(id: Str, name: Str, current: Standing, chasing: Chasing) -> ChaseRow {

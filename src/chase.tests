@@ -1,8 +1,11 @@
 import test_tabs { css }
 import server/scenarios { TestClient, becomes_true, wait }
+import ../share/payments { Return, Terms }
 import ./cast { a_clerk, accept, give, owed, resend }
 import ./history { Reminder }
 import ./main { play }
+import ./people
+import ./returns
 import ./samples { day, returned }
 
 // Returns the clerk. Di's case has closed, and so isn't listed.
@@ -52,6 +55,42 @@ test "the list has a row per person, by earliest outstanding deadline, and adds 
     wait(4h)
     tab.reload()
     expect tab.texts(css(".stats > div"))[1] == "Past its deadline $230.75 owed to 2 people"
+  })
+}
+
+test "a long list shows each person once, in the server's order, on all of its pages"
+    with scenarios, test_tabs {
+  play(() => {
+    pat = a_clerk()
+
+    // As text, "10 Jan 2027" would come before "2 Feb 2027", and both before "30 Dec 2026".
+    deadlines = ["2027-02-02", "2026-12-30", "2027-08-31", "2027-01-10"]
+    for n in reverse 0..28 {
+      id = pat.send(Server.people.invite("P{n.zero_pad(2)}", "p{n}@example.com", :employee))
+      terms = Terms { amount: 5.00, payday: day("2026-12-01"), deadline: day(deadlines[n % 4]) }
+      pat.send(Server.returns.record(id, Return { ..returned(5.00), terms }))
+      pat.send(Server.returns.record(id, returned(6.00, "2027-09-01")))
+    }
+
+    in_order =
+      [1, 3, 0, 2].flat_map(first => List.filled_by(7, i => "P{(first + 4 * i).zero_pad(2)}"))
+    expect pat.send(Server.chase.list()).rows.map(row => row.name) == in_order
+
+    tab = pat.open_tab("/chase")
+    expect tab.texts(css("tbody .row-link")) == in_order[..25]
+    tab.click("Next page")
+    expect tab.texts(css("tbody .row-link")) == in_order[25..]
+  })
+}
+
+test "a clerk who sorts the list by another column can get back to the earliest deadline"
+    with scenarios, test_tabs {
+  play(() => {
+    tab = busy_office().open_tab("/chase")
+    tab.click(css("th button", text: "Employee"))
+    expect tab.texts(css("tbody .row-link")) == ["ann", "bo", "Cy", "Eve"]
+    tab.click(css("th button", text: "Earliest deadline"))
+    expect tab.texts(css("tbody .row-link")) == ["bo", "Cy", "ann", "Eve"]
   })
 }
 

@@ -79,8 +79,10 @@ view ChaseTable(rows: List<ChaseRow>, today: Date, edit move: Move?) {
     data_table.column("reminders", "Reminders", has_data: false),
     data_table.column("outstanding", "Outstanding"),
   ]
-  live table =
-    data_table.table(with_move(rows, @move), row => row.id, @columns, default_sort: "deadline")
+
+  // It has no `default_sort`, so the rows stay in the server's order, which is the one that's
+  // proved.
+  live table = data_table.table(with_move(rows, @move), row => row.id, @columns)
 
   <div class="toolbar">
     <tabs.Tabs
