@@ -110,13 +110,17 @@ test "an employee can't resend or settle even their own amount" with scenarios {
   })
 }
 
+// These two have different people, which makes each run long. So each of them gets to start first,
+// and races.tests has shorter scenes that are tried in more orders.
 test "of three clerks who resend an amount at once, one succeeds" with scenarios {
   play(() => {
     clerks = ["Pat", "Quinn", "Raj"].map(name => a_clerk(name))
     ann = owed(clerks[0], "Ann", [returned(100.00)])
     give(ann, "222")
     call = resending(ann, [0])
-    replies = simulate(only: [], () => tasks.map_index(3, i => clerks[i].post_call(call)))
+    first = each(0..3)
+    replies =
+      simulate(only: [], () => tasks.map_index(3, i => clerks[(first + i) % 3].post_call(call)))
     expect replies.count(reply => reply.status() < 300) == 1
   })
 }
@@ -126,10 +130,11 @@ test "a resend that races a correction is saved only if it comes first" with sce
     pat = a_clerk()
     ann = owed(pat, "Ann", [returned(100.00)])
     give(ann, "222")
-    racers = [
+    var racers = [
       (copy pat, resending(ann, [0])),
       (copy ann.client, Server.corrections.give(Seen.of(1), member("333"))),
     ]
+    if each(false, true) { racers.reverse() }
     _ = simulate(only: [], () => tasks.map_index(2, i => racers[i].0.post_call(racers[i].1)))
     kinds = pat.send(Server.cases.history(ann.id)).map(entry => entry.kind)
     expect kinds[..] is [:corrected, :resent, :corrected, :returned]
