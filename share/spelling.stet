@@ -19,8 +19,11 @@ pub spec fn letters_and_digits(text: [u8]) -> [u8] {
 
 // Names have the same key unless they differ in a letter, an accent or a mark that can be seen.
 pub fn name_key(name: Str) -> Text {
+  var text = plain(name)
+
   // NFKC spoils one lookalike, ´, and makes others, so they're replaced before it and after.
-  unicode.name_key(plain(unicode.nfkc(plain(name)))).words().list().join(" ")
+  if not text.bytes.is_ascii() { text = plain(unicode.nfkc(text)) }
+  unicode.name_key(text).words().list().join(" ")
 }
 
 fn plain(name: Str) -> Text {

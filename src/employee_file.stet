@@ -1,7 +1,7 @@
 // All that's known about one employee's returned contributions, and the rules for changing it.
 import calls
 import time { Date }
-import ../share/funds { Details }
+import ../share/funds { Details, Identity }
 import ../share/payments { Return, Sending, Terms }
 import ../share/wording
 import ./file_rules { is_fair_change }
@@ -49,11 +49,12 @@ pub data EmployeeFile { current: Case = Case {}, earlier: List<Case> = [] }
 pub fn EmployeeFile.has_bounced(self, details: Details) -> Bool {
   claim result == not never_came_back_from(self, details)
 
-  @current.has_bounced(details) or @earlier.any(filed => filed.has_bounced(details))
+  identity = details.identity()
+  @current.has_bounced(identity) or @earlier.any(filed => filed.has_bounced(identity))
 }
 
-fn Case.has_bounced(self, details: Details) -> Bool {
-  @payments.any(payment => payment.bounced_from(details))
+fn Case.has_bounced(self, identity: Identity) -> Bool {
+  @payments.any(payment => payment.bounced_from(identity))
 }
 
 // Whether recording this would be a duplicate.

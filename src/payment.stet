@@ -1,7 +1,7 @@
 // One returned contribution, and how far it has got since.
 import calls
 import time { Date }
-import ../share/funds { Details }
+import ../share/funds { Identity }
 import ../share/payments { Bounce, Progress, Return, Sending, Terms }
 
 pub data FailedResend { sending: Sending, bounce: Bounce }
@@ -30,11 +30,11 @@ pub fn Payment.is_same_return(self, other: Return) -> Bool {
 }
 
 // Whether this payment has ever come back from these details.
-pub fn Payment.bounced_from(self, details: Details) -> Bool {
+pub fn Payment.bounced_from(self, identity: Identity) -> Bool {
   if @progress is :struck_out { return false }
 
-  @original.paid_to.identity() == details.identity()
-    or @failed_resends.any(failed => failed.sending.details.identity() == details.identity())
+  @original.paid_to.identity() == identity
+    or @failed_resends.any(failed => failed.sending.details.identity() == identity)
 }
 
 // The details that it last came back from, and why.
@@ -66,7 +66,7 @@ pub fn Payment.accept(edit self, accepted_on: Date) {
 pub fn Payment.bounce(edit self, bounce: Bounce) {
   // The details that it was resent to count as bounced from then on.
   claim if old @progress is :with_fund(sending) {
-    succeeds and @progress is :returned and @bounced_from(sending.details)
+    succeeds and @progress is :returned and @bounced_from(sending.details.identity())
   } else {
     fails
   }
