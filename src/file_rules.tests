@@ -1,10 +1,20 @@
 // Random steps are taken in a real file and in a plain model of the brief, which have to agree on
 // what's allowed and on whose move it is. The store's rules have to accept every step that's
 // allowed.
-import ../share/payments { Move }
+import calls { ExportCall, Seen }
+import server/scenarios
+import ../share/payments { Amount, Dollars, Move }
+import ./account { signed_in }
+import ./cast { Employee, owed, standing_of }
+import ./chase
+import ./corrections
 import ./employee_file { give }
+import ./main { play }
+import ./mistakes
+import ./resends { Payout }
+import ./returns
 import ./samples { bounce, day, member, returned, sent_to }
-import ./standing
+import ./standing { ShownPayment }
 
 // With so few of each, random steps often meet.
 type Number = one | two | three
@@ -110,4 +120,76 @@ test "a file agrees with a plain model" (steps: List<Step>) {
     expect only_files_settled_cases(before, file)
     expect keeps_corrections(before, file) and corrections_are_new(before, file)
   }
+}
+
+// ## Through the routes
+// A server that refused everything would keep every proved rule, so this checks what it accepts.
+
+// `known` is each payment as it was last shown, so one that's been struck out can still be named.
+fn call_for(step: Step, me: Employee, known: [ShownPayment], amount: Amount) -> ExportCall<()> {
+  (seen, today) = (Seen.of(standing_of(me).correction_count), "2027-03-01")
+  match step {
+    :record(number) => Server.returns.record(me.id, returned(amount, paid_to: member(number.name)))
+    :correct(number) => Server.corrections.give(seen, member(number.name))
+    :turn_down => Server.corrections.turn_down(me.id, seen, "No")
+    :resend(row, number) => {
+      payout = Payout { details: member(number.name), payments: known }
+      Server.resends.mark_resent(me.id, Seen.of(payout), [known[row].id], day(today), "")
+    }
+    :accept(row) =>
+      Server.resends.mark_accepted(me.id, Seen.of([known[row]]), [known[row].id], day(today))
+    :bounce(row) =>
+      Server.resends.mark_bounced(me.id, Seen.of([known[row]]), [known[row].id], bounce(today))
+    :take_back(row) => Server.mistakes.take_back(me.id, Seen.of(known[row]), "Oops")
+    :strike_out(row) => Server.mistakes.strike_out(me.id, Seen.of(known[row]), "Oops")
+  }
+}
+
+type FewSteps = List<Step> where it.size <= 14
+
+test "the server agrees with the same model" (steps: FewSteps) with scenarios {
+  set_time_limit(5m)
+  play_against_model(steps)
+}
+
+// A scene gets few generated runs, so this one has each kind of step both allowed and refused.
+test "the server agrees with the model through three cases" with scenarios {
+  play_against_model([
+    :resend(0, :two), :accept(1), :bounce(1), :take_back(1), :strike_out(0), :correct(:one),
+    :correct(:two), :bounce(0), :resend(1, :two), :turn_down, :take_back(0), :correct(:three),
+    :resend(1, :two), :turn_down, :resend(1, :three), :correct(:three), :resend(1, :three),
+    :accept(0), :accept(1), :correct(:two), :take_back(1), :take_back(1), :strike_out(1),
+    :take_back(1), :record(:three), :correct(:one), :correct(:three), :strike_out(0),
+    :record(:two), :correct(:three), :resend(0, :three), :accept(0),
+  ])
+}
+
+fn play_against_model(steps: [Step]) {
+  play(() => {
+    pat = signed_in("admin")
+    ann = owed(pat, "Ann", [])
+    var model = Model {}, known = List<ShownPayment>()
+    for n, step in opening + steps {
+      if row_of(step) is some(row) and row >= model.payments.size { continue }
+      call = call_for(step, ann, known, Dollars.units(n + 1))
+      reply = if step is :correct(_) { ann.client.post_call(call) } else { pat.post_call(call) }
+
+      // The route also refuses details that are already waiting to be used.
+      is_repeat = step is :correct(number) and model.can_use(number)
+      if step is :record(_) and not model.is_open() { known.clear() }
+      expect reply.status() == if model.take_step(step) and not is_repeat { 200 } else { 400 }
+
+      shown = standing_of(ann)
+      for payment in shown.payments {
+        if known.find_where(it => it.id == payment.id) is some(at) {
+          known[at] = payment
+        } else {
+          known.push(payment)
+        }
+      }
+
+      expect shown.move == model.whose_move()
+      expect pat.send(Server.chase.list()).rows.size == if model.is_open() { 1 } else { 0 }
+    }
+  })
 }
