@@ -62,7 +62,6 @@ pub proof fn invisible_is_ignored(name: Str, retyped: Str, before: Str, c: Char,
 
   claim name_key(retyped) == name_key(name)
 
-  utf8_chars_join(before, after)
   plain_around(before, c, after)
   prove plain_bytes(retyped) == plain_bytes(name)
 }
@@ -92,7 +91,6 @@ proof fn plain_around(before: Str, c: Char, after: Str) {
     == plain_bytes(before) + plain_code(Int(c)) + plain_bytes(after)
 
   utf8_push(before, Int(c))
-  utf8_chars_join(before.bytes + utf8_of(Int(c)), after)
 }
 
 spec fn plain_bytes(name: [u8]) -> [u8] { utf8_chars(name).flat_map(code => plain_code(code)) }
