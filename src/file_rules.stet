@@ -7,8 +7,8 @@ import ../share/payments { Return, Sending }
 import ./employee_file { Case, Correction, EmployeeFile }
 import ./payment { Payment }
 
-// All of the rules that apply whoever makes the change. The methods that change a file claim this,
-// which leaves little to prove of each mutation.
+// The rules that don't depend on who makes the change, or when. The methods that change a file
+// claim this, which leaves little to prove of each mutation.
 pub spec fn is_fair_change(was: EmployeeFile, now: EmployeeFile) -> Bool {
   opaque
 

@@ -42,13 +42,15 @@ pub State is saved_state.Stored {
   staff_role = Role.clerk.rank()  // The lowest rank for an export that takes `Staff`.
 
   // This runs after every change, whichever mutation or job made it, and nothing is saved if a rule
-  // is broken. Those with `proved require` are also proved never to be broken.
+  // is broken. Each is also proved never to be broken, by its `proved require`.
   fn rules(before: State, after: State, edit tx: saved_state.Tx) {
     State { names, files, entries } = after
     is_payroll = tx.role >= Role.clerk.rank()
 
     only_own_name = names.all_changes(before.names, (id, _, _) => id == tx.user_id)
-    tx.guard_rule("only payroll can set someone else's name", only_own_name or is_payroll)
+    kept_only_own_name =
+      tx.keeps_rule("only payroll can set someone else's name", only_own_name or is_payroll)
+    proved require kept_only_own_name
 
     is_owners = files.all_changes(before.files, (id, _, file) => file?.owner == id)
     kept_is_owners =
