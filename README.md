@@ -10,30 +10,44 @@ NOTES.md has the rules, and the questions that the brief leaves open.
 
 ## What's proved, and what's tested
 
-Proved for every mutation:
-- Only payroll can change someone else's case.
-- Every change to a case adds an entry to its history, and no entry is ever altered or removed. What the entry says is only tested.
+**Proved for every mutation,** including any that's added later, and checked again as each change is saved:
+- An amount is only marked as resent to the latest details, and never if they've been turned down, or have bounced in any of that person's cases. Details that have bounced aren't saved as a correction.
+- No correction is dropped or altered, and one that's turned down stays so.
+- No amount is dropped, accepted without being resent, resent while it's with the fund or accepted, or struck out while a resend of it stands.
+- A case is only filed away once each amount has been accepted or struck out, and it never changes after that.
+- No change makes the same amount and payday outstanding twice for one person, unless their case had such a pair already.
+- Each new return, resend or acceptance is dated from that amount's last step, or its payday, to today. Working out today's date in Sydney is only tested.
+- Only payroll can change someone else's case or name. In their own case, an employee can only add details, and only while it's open.
+- Every change to a case adds an entry to its history, and no entry is ever altered or removed.
 
-Proved of the function that decides. That each route calls it with the right values is only tested:
-- An amount can be marked as resent exactly when the money is back with the employer, and the details are the latest given, haven't been turned down, and have never bounced. Which retyped details count as the same is only tested.
-- Details that have bounced are refused as a correction, and only an amount that's with the fund can be accepted.
-- A case is open until each of its amounts has been accepted, or struck out as recorded in error. An amount can't be struck out while any resend of it stands.
+These are about changes, and not about rows that an earlier release saved. They don't say that a route saves what it was asked to, or what a history entry says. Those are only tested, and so is the fact that a valid request is accepted.
+
+**Proved of what the server replies:**
+- The chase list has each person with an amount outstanding exactly once, and nobody else, earliest deadline first. Each row has that person's move, earliest outstanding deadline and outstanding total. The rest of a row is only tested. So is the page, which shows the rows in that order until a clerk sorts by another column.
+- What an employee is sent when they look at their case or their account, or correct their details, depends on no saved case or name but their own, and on nothing in any history. That includes refusals.
+- The words of a clerk's notes, and their reasons for taking back or striking out, reach no employee's case or name.
+
+The last two trust sign-in to say who is calling, and say nothing of timing or mail. That an employee is refused by payroll's routes, and learns nothing from the other account routes, is only tested. A new export isn't covered until it's added to src/privacy.stet. But the compiler checks that only the store's rules and two functions in src/access.stet can open a case or a history. One is proved to open only the caller's own case, and the other needs a caller from payroll.
+
+**Proved of the function that decides.** That each route calls it with the right values is only tested:
+- Details are the same exactly when they're for the same kind of fund, and every number and the name on the account match. Only a number's letters and digits count, in either case. In a name, what Unicode calls invisible characters make no difference, and nor do the common shapes of apostrophe and dash. Ignoring a name's capitals, spacing and other lookalikes is only tested, as is reading full-width characters.
+- An amount can be marked as resent exactly when the money is back and the details are usable. A correction is taken exactly when the case is open and the details haven't bounced, though the route also checks their form.
+- A case is open exactly until each of its amounts has been accepted, or struck out as recorded in error.
 - It's payroll's move exactly when money is back and there are details to use, and the employee's when money is back and there are none.
-- A person's deadline is the earliest of their outstanding amounts, and the chase list's rows are sorted by it with none lost. Gathering those rows is only tested.
+- Accepting, bouncing, amending and striking out each succeed just when they should, and change nothing else in the payment. Taking back a resend, an acceptance or a bounce leaves it as it was before.
+- A return counts as a duplicate exactly when NOTES.md says, and an amount can't be amended into one.
+- The outstanding total is the sum of the amounts that are back or with the fund, and is only zero once the case has closed.
 
-Checked on every change, by separate code that refuses to save it otherwise:
-- A resend uses the latest details, and never ones that have bounced.
-- No amount is dropped, or accepted without being resent.
-- In their own case, an employee changes nothing but the details.
+The proofs are about calls that return, and take the word of Stet's libraries, such as the store's.
 
-Cases and histories are private rows. The compiler checks that only the store's rules and two functions in src/access.stet can open one. One of those is proved to open only the caller's own case, and the other needs a caller from payroll. That no route gives anything away is tested, and not proved.
-
-Everything else is only tested: totals, dates, the checks on ABNs and USIs, mail, accounts and every screen. The tests include a plain model of the rules, clerks acting at once, stale screens, lost replies, crashes and restarts.
+**Everything else is only tested:** the other totals, reminders, the limit on deadlines, the checks on ABNs and USIs, the spreadsheet, mail, accounts and every screen. The tests include a plain model of the rules that's compared with the running server, calls that race, stale screens, lost replies, crashes and restarts. A race is tried in a sample of orders, and not in all of them.
 
 ## Finding your way
 
 - src/employee_file.stet and src/payment.stet are a case and how it may change. Start there.
 - src/state.stet and src/file_rules.stet are the rules on every save, and src/access.stet says who may see what.
+- share/funds.stet and share/spelling.stet say which details count as the same.
+- src/privacy.stet and src/batches.stet are only proofs.
 - The other files in src/ export what the screens in site/src/ call. share/ has what both sides use.
 
 The page uses Stet's look, data_table, dialog, menus, tabs, toasts, combobox, avatar and icons. It leaves out two parts that might fit. A case's payments aren't a data_table, since each is a progress track with nothing to sort or filter. The history doesn't use relative_time, since a record for audit needs the date and the time.
