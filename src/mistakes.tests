@@ -114,6 +114,44 @@ test "terms can be amended until the amount is accepted, but not from a form tha
   })
 }
 
+fn amend_first(clerk: TestClient, employee: Employee, change: fn(Terms) -> Terms) {
+  payment = standing_of(employee).payments[0]
+  was = payment.last_return.terms
+  _ = clerk.send(Server.mistakes.amend(employee.id, payment.id, Edit.of(was, change(was))))
+}
+
+test "only the dates can be changed while an amount is with the fund" with scenarios {
+  play(() => {
+    pat = a_clerk()
+    ann = owed(pat, "Ann", [returned(100.00)])
+    give(ann, "222")
+    resend(pat, ann, [0])
+    expect amend_first(pat, ann, was => Terms { ..was, amount: each(200.00, 50.00) }) fails e
+      and e.field == "amount"
+    amend_first(pat, ann, was => Terms { ..was, deadline: day("2027-03-02") })
+
+    take_back_first(pat, ann)
+    amend_first(pat, ann, was => Terms { ..was, amount: 200.00 })
+    expect standing_of(ann).outstanding == 200.00 and standing_of(ann).move == :payroll
+  })
+}
+
+test "taking back a bounce doesn't put more with the fund than was resent" with scenarios {
+  play(() => {
+    pat = a_clerk()
+    ann = owed(pat, "Ann", [returned(100.00)])
+    give(ann, "222")
+    resend(pat, ann, [0])
+    bounce_again(pat, ann, [0])
+    amend_first(pat, ann, was => Terms { ..was, amount: 200.00 })
+    expect take_back_first(pat, ann) fails e and e.message.contains("Change it back")
+
+    amend_first(pat, ann, was => Terms { ..was, amount: 100.00 })
+    take_back_first(pat, ann)
+    expect standing_of(ann).move == :fund
+  })
+}
+
 test "an amount can't be amended into one that's already recorded, or already paid" with scenarios {
   play(() => {
     pat = a_clerk()
