@@ -16,6 +16,7 @@ pub spec fn is_fair_change(was: EmployeeFile, now: EmployeeFile) -> Bool {
   only_files_settled_cases(was, now)
     and (if resends_use_good_details(was, now) returns holds { holds })
     and amounts_move_one_step(was, now)
+    and fund_has_what_was_sent(was, now)
     and lists_nothing_twice(was, now)
     and keeps_corrections(was, now)
     and (if corrections_are_new(was, now) returns holds { holds })
@@ -112,6 +113,24 @@ fn is_one_step(was: Payment, now: Payment) -> Bool {
 fn has_one_more_bounce(more: Payment, fewer: Payment, sent: Sending) -> Bool {
   adds_one(fewer.failed_resends, more.failed_resends)
     and more.failed_resends.last()?.sending == sent
+}
+
+// Otherwise a case could close on money that never left.
+pub fn fund_has_what_was_sent(was: EmployeeFile, now: EmployeeFile) -> Bool {
+  old_payments = case_before(was, now).payments
+  every i, before in old_payments {
+    now.current.payments.get(i) is some(payment) and keeps_sum_sent(before, payment)
+  }
+}
+
+fn keeps_sum_sent(was: Payment, now: Payment) -> Bool {
+  owed = was.original.terms.amount
+  if now.progress is :with_fund(_) | :accepted(_, _) {
+    // If a bounce is being taken back, it's the resend that bounced that is with the fund again.
+    return now.original.terms.amount == (was.failed_resends.get(now.failed_resends.size)?.amount else owed)
+  }
+
+  now.failed_resends.size <= was.failed_resends.size or now.failed_resends.last()?.amount == owed
 }
 
 // A case that was saved before this rule may break it, and has to be changed to be put right.

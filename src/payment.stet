@@ -2,9 +2,10 @@
 import calls
 import time { Date }
 import ../share/funds { Identity }
-import ../share/payments { Bounce, Progress, Return, Sending, Terms }
+import ../share/payments { Amount, Bounce, Progress, Return, Sending, Terms }
 
-pub data FailedResend { sending: Sending, bounce: Bounce }
+// `amount` is how much was sent, which the first release didn't save.
+pub data FailedResend { sending: Sending, bounce: Bounce, amount: Amount? = none }
 
 pub data Payment {
   id: Text,
@@ -72,12 +73,12 @@ pub fn Payment.bounce(edit self, bounce: Bounce) {
   }
 
   claim if old @progress is :with_fund(sending) {
-    @failed_resends == old @failed_resends + [FailedResend { sending, bounce }]
+    @failed_resends == old @failed_resends + [FailedResend { sending, bounce, amount: @original.terms.amount }]
   }
 
   claim @id == old @id and @original == old @original
 
-  @failed_resends.push(FailedResend { sending: @open_sending(), bounce })
+  @failed_resends.push(FailedResend { sending: @open_sending(), bounce, amount: @original.terms.amount })
   @progress = :returned
 }
 

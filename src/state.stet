@@ -88,6 +88,10 @@ pub State is saved_state.Stored {
       tx.keeps_rule("an amount is never dropped, and moves one step at a time", one_step)
     proved require kept_one_step
 
+    as_sent = all_files_obey(before, after, file_rules.fund_has_what_was_sent)
+    kept_as_sent = tx.keeps_rule("the fund only has or accepts the sum that was resent", as_sent)
+    proved require kept_as_sent
+
     filed_settled = all_files_obey(before, after, file_rules.only_files_settled_cases)
     kept_filed_settled = tx.keeps_rule(
       "a case is only filed away once it's settled, and then never changes",

@@ -200,6 +200,20 @@ test "an amount can't be dropped, accepted unsent, or sent again while it's with
   expect broken.contains("one step")
 }
 
+test "the fund can't have more or less than was resent" {
+  var file = resent_file()
+  sum: payments.Amount = each(50.00, 150.00)
+  expect broken_by_change("pat", file, it => { it.current.payments[0].original.terms.amount = sum })
+    .contains("sum that was resent")
+
+  file.current.payments[0].bounce(bounce("2027-02-26"))
+  file.current.payments[0].original.terms.amount = sum
+  expect broken_by_change("pat", file, it => {
+    it.current.payments[0].failed_resends.clear()
+    it.current.payments[0].progress = :with_fund(sent_to(member("222")))
+  }).contains("sum that was resent")
+}
+
 test "a step can't be dated tomorrow, or before the amount's last step" {
   sent_on = day(each("2027-02-23", "2027-03-02"))
   answered_on = each("2027-02-25", "2027-03-02")
