@@ -40,7 +40,7 @@ Payments:
 - Typing bounced details again doesn't make them new, even in a later case.
 - Nobody is paid twice: an amount can't be resent while it's with the fund, or once it's accepted.
 - No amount is outstanding twice for the same person and payday.
-- Only an amount that has been resent can be accepted.
+- Only an amount that has been resent can be accepted, and for just the sum that was resent.
 - A case closes only when every returned amount has been accepted.
 - No amount is ever deleted, and every change to a case adds to a history that nobody can alter.
 - The chase list has each person with an amount outstanding once, earliest deadline first.
@@ -73,8 +73,9 @@ Amounts and dates:
 - A return with the amount and payday of an outstanding one is refused as a duplicate. So is one that
   has the amount and payday of an accepted one, and a date on which that came back. An amount can't be
   changed into a duplicate, and an acceptance can't be taken back if that would make one.
-- A clerk may change an outstanding amount or its dates, take back its last step, or strike it out if
-  no resend of it stands. The employee never sees what's struck out.
+- A clerk may change an outstanding amount's dates, and its sum while the money is back. They may take
+  back its last step, though not a bounce if the sum has changed since. They may strike it out if no
+  resend of it stands. The employee never sees what's struck out.
 - Once a later return has opened a new case, the closed one can't be changed.
 
 Chasing:

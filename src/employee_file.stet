@@ -181,7 +181,8 @@ pub fn EmployeeFile.amend(edit self, at: Size, terms: Terms) {
 
   spec was = old @current.payments[at]
   claim succeeds
-    == (was.is_outstanding()
+    == ((was.progress is :returned
+        or (was.progress is :with_fund(_) and terms.amount == was.original.terms.amount))
       and (was.is_for(terms) or not (old self).has_return(Return { ..was.original, terms })))
   claim if succeeds { @current.payments[at].original.terms == terms }
   claim if succeeds { is_fair_change(old self, self) }

@@ -3,6 +3,7 @@ import calls
 import time { Date }
 import ../share/funds { Identity }
 import ../share/payments { Amount, Bounce, Progress, Return, Sending, Terms }
+import ../share/wording
 
 // `amount` is how much was sent, which the first release didn't save.
 pub data FailedResend { sending: Sending, bounce: Bounce, amount: Amount? = none }
@@ -85,7 +86,9 @@ pub fn Payment.bounce(edit self, bounce: Bounce) {
 // ## Putting mistakes right
 
 pub fn Payment.amend(edit self, terms: Terms) {
-  claim succeeds == (old @progress is :returned | :with_fund(_))
+  claim succeeds
+    == (old @progress is :returned
+      or (old @progress is :with_fund(_) and terms.amount == old @original.terms.amount))
 
   // It can't change where the money went, or what came back from where.
   claim if succeeds {
@@ -96,6 +99,13 @@ pub fn Payment.amend(edit self, terms: Terms) {
     fail calls.invalid("That amount is no longer outstanding, so it can't be changed.")
   }
 
+  if @progress is :with_fund(_) and terms.amount != @original.terms.amount {
+    fail calls.invalid(
+      "That's the amount that was resent. If it was mistyped, take back the resend first.",
+      field: "amount",
+    )
+  }
+
   @original.terms = terms
 }
 
@@ -103,7 +113,8 @@ pub fn Payment.amend(edit self, terms: Terms) {
 pub fn Payment.take_back(edit self) {
   claim succeeds
     == (old @progress is :with_fund(_) | :accepted(_, _)
-      or (old @progress is :returned and not old @failed_resends.is_empty()))
+      or (old @progress is :returned and old @failed_resends.last() is some(last)
+        and (last.amount is none or last.amount == old @original.terms.amount)))
 
   // It can reopen a case, but never closes one.
   claim if succeeds { @is_outstanding() }
@@ -112,7 +123,14 @@ pub fn Payment.take_back(edit self) {
     :accepted(sending, _) => :with_fund(sending)
     :with_fund(_) => :returned
     :returned => {
-      failed = @failed_resends.pop() else fail calls.invalid(nothing_to_take_back)
+      failed = copy @failed_resends.last() else fail calls.invalid(nothing_to_take_back)
+      if failed.amount is some(sent) and sent != @original.terms.amount {
+        fail calls.invalid(
+          "That resend was for {wording.dollars(sent)}, and the amount has changed since. Change it back first."
+        )
+      }
+
+      _ = @failed_resends.pop()
       :with_fund(failed.sending)
     }
     :struck_out => fail calls.invalid(nothing_to_take_back)

@@ -25,7 +25,7 @@ export mutation record(
   // twice.
   if file.has_return(returned) {
     fail calls.invalid(
-      "{wording.payment(terms)} is already recorded. If it has come back again, mark that on their case. If this is a second contribution, add it to that amount."
+      "{wording.payment(terms)} is already recorded. If it has come back again, mark that on their case. If this is a second contribution, add it to that amount, or if that's been resent, record this one in two unequal parts."
     )
   }
 
