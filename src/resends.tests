@@ -212,6 +212,23 @@ test "details that are replaced while the form is open can't be saved as resent"
   })
 }
 
+test "details that follow turned-down ones aren't slipped into an open form"
+    with scenarios, test_tabs {
+  play(() => {
+    pat = a_clerk()
+    ann = owed(pat, "Ann", [returned(100.00)])
+    give(ann, "222")
+    tab = pat.open_tab("/cases/{ann.id}")
+    tab.click("Mark as resent")
+    pat.send(Server.corrections.turn_down(ann.id, Seen.of(1), "The fund has no such member"))
+    expect becomes_true(15s, () => tab.has_text(css("dialog"), "just been withdrawn"))
+    give(ann, "333")
+    expect becomes_true(15s, () => tab.texts(css("mark")) == ["333"])
+    expect tab.has_text(css("dialog"), "just been replaced")
+      and not tab.is_visible("Save as resent")
+  })
+}
+
 test "a clerk is stopped once if the details changed before they opened the form"
     with scenarios, test_tabs {
   play(() => {
