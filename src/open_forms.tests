@@ -1,0 +1,98 @@
+// The page follows other people's changes. Nobody may act on one that they haven't been told of.
+import calls { Seen }
+import test_tabs { BrowserTab, css }
+import server/scenarios { TestClient, wait }
+import ./cases
+import ./cast { Employee, a_clerk, bounce_again, give, owed, resend, standing_of }
+import ./corrections
+import ./main { play }
+import ./samples { returned }
+
+table Decision | opener: Str            | saver: Str {
+  resend       | "Mark as resent"       | "Save as resent"
+  turn_down    | "Turn down details"    | "Ask for others"
+  enter        | "Enter their details"  | "Save details"
+  accept       | "The fund accepted it" | "Save as accepted"
+  bounce       | "It came back again"   | "Save as returned"
+}
+
+fn fill_in(tab: BrowserTab, decision: Decision) {
+  match decision {
+    :turn_down => tab.type("What's wrong with them", "The fund has no such member")
+    :enter => tab.type("Member number", "999")
+    :bounce => tab.type("Why", "Account closed")
+    :resend | :accept => {}
+  }
+}
+
+type Change = replaced | turned_down_and_replaced | bounced_and_resent | another_resent
+
+table concerns(change: Change, decision: Decision) -> Bool {
+  :bounced_and_resent | _                             => true
+  :another_resent     | :resend or :accept or :bounce => true
+  :another_resent     | _                             => false
+  _                   | :accept or :bounce            => false
+  _                   | _                             => true
+}
+
+// The page is given time to draw each step.
+fn make(change: Change, clerk: TestClient, employee: Employee) {
+  match change {
+    :replaced => {}
+    :turned_down_and_replaced =>
+      clerk.send(Server.corrections.turn_down(employee.id, Seen.of(1), "No"))
+    :bounced_and_resent => bounce_again(clerk, employee, [0])
+    :another_resent => resend(clerk, employee, [1])
+  }
+
+  wait(5s)
+  if change is not :another_resent { give(employee, "333") }
+  if change is :bounced_and_resent { resend(clerk, employee, [0]) }
+  wait(5s)
+}
+
+test "a clerk's first press saves nothing if what they're deciding on has changed"
+    with scenarios, test_tabs {
+  set_time_limit(3m)
+  (decision, change) = (each(Decision.all), each(Change.all))
+  is_form_open = each(false, true)
+  if not concerns(change, decision) { return }
+
+  play(() => {
+    pat = a_clerk()
+    ann = owed(pat, "Ann", [returned(100.00), returned(20.00), returned(3.00)])
+    give(ann, "222")
+    resend(pat, ann, [0])
+    tab = pat.open_tab("/cases/{ann.id}")
+    if is_form_open { tab.click(decision.opener) }
+    make(change, pat, ann)
+    if not is_form_open { tab.click(decision.opener) }
+
+    history = pat.send(Server.cases.history(ann.id))
+    if tab.has_text(css("dialog"), "can no longer be used") {
+      expect decision is :resend and is_form_open and not tab.is_visible(decision.saver)
+      return
+    }
+
+    fill_in(tab, decision)
+    tab.click(decision.saver)
+    expect pat.send(Server.cases.history(ann.id)) == history
+    expect tab.has_text(css("dialog"), "has changed since")
+
+    tab.click(decision.saver)
+    expect pat.send(Server.cases.history(ann.id)).size == history.size + 1
+  })
+}
+
+test "a clerk isn't stopped by the first details of a case" with scenarios, test_tabs {
+  play(() => {
+    pat = a_clerk()
+    ann = owed(pat, "Ann", [returned(100.00)])
+    tab = pat.open_tab("/cases/{ann.id}")
+    give(ann, "222")
+    wait(5s)
+    tab.click("Mark as resent")
+    tab.click("Save as resent")
+    expect standing_of(ann).move == :fund
+  })
+}
