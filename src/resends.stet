@@ -15,7 +15,8 @@ import ./filing
 import ./standing { ShownPayment }
 import ./state { State }
 
-pub data Payout { details: Details, payments: List<ShownPayment> }
+// A screen has no details while the last ones stand turned down.
+pub data Payout { details: Details?, payments: List<ShownPayment> }
 
 export mutation mark_resent(
   staff: Staff,
@@ -29,7 +30,8 @@ export mutation mark_resent(
 ) {
   var file = access.file_for_payroll(db, staff, employee_id)
   chosen = chosen_payments(file, ticked)
-  sending = Sending { details: seen.value.details, sent_on, reference: reference.trim() }
+  details = seen.value.details else fail calls.invalid("There are no details to resend to.")
+  sending = Sending { details, sent_on, reference: reference.trim() }
   today = dates.today(tx.now)
   spec was = file
   for payment in chosen {

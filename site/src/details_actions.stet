@@ -1,5 +1,5 @@
 // What a clerk can do about the fund details in an open case.
-import calls
+import calls { Seen }
 import ../../src/corrections
 import ../../src/standing { Standing }
 import ./details_fields { DetailsFields }
@@ -9,6 +9,8 @@ import ./layout { Field }
 type Form = enter | turn_down
 
 pub view DetailsActions(id: Text, current: Standing) {
+  // This is here, and not in the dialogs, so that it notices a change from before they opened.
+  live decision = calls.deciding_on(current.correction_count)
   var form_open: Form? = none
 
   if current.move is some(move) {
@@ -20,15 +22,13 @@ pub view DetailsActions(id: Text, current: Standing) {
     </div>
   }
   match @form_open {
-    some(:enter) => <DetailsDialog id={id} current={current} on.close={@form_open = none}/>
-    some(:turn_down) => <TurnDownDialog id={id} current={current} on.close={@form_open = none}/>
+    some(:enter) => <DetailsDialog id={id} current={current} seen={@decision.seen} on.close={@form_open = none}/>
+    some(:turn_down) => <TurnDownDialog id={id} seen={@decision.seen} on.close={@form_open = none}/>
     none => {}
   }
 }
 
-view DetailsDialog(id: Text, current: Standing, on.close) {
-  live decision = calls.deciding_on(current.correction_count)
-
+view DetailsDialog(id: Text, current: Standing, seen: Seen<Int>, on.close) {
   <FormDialog title="Enter their details" on.close={on.close()}>
     <p class="muted">
       "These replace any that were given before. The employee is emailed to say that you've entered them."
@@ -36,7 +36,7 @@ view DetailsDialog(id: Text, current: Standing, on.close) {
     <form
       data-never-store=""
       on.submit={
-        await Server.corrections.enter(id, @decision.seen, form)
+        await Server.corrections.enter(id, seen, form)
         await on.close()
       }
     >
@@ -46,14 +46,12 @@ view DetailsDialog(id: Text, current: Standing, on.close) {
   </FormDialog>
 }
 
-view TurnDownDialog(id: Text, current: Standing, on.close) {
-  live decision = calls.deciding_on(current.correction_count)
-
+view TurnDownDialog(id: Text, seen: Seen<Int>, on.close) {
   <FormDialog title="Turn down these details" on.close={on.close()}>
     <p class="muted">"Nothing can be marked as resent until new details are given."</p>
     <form
       on.submit={
-        await Server.corrections.turn_down(id, @decision.seen, form)
+        await Server.corrections.turn_down(id, seen, form)
         await on.close()
       }
     >

@@ -1,17 +1,17 @@
 // Says whose move it is in a case, and offers payroll what they can do about it.
 import icons { Icon }
 import widgets/toasts
+import ../../share/funds { Details }
 import ../../share/payments { Dollars }
 import ../../share/wording
 import ../../src/cases { PayrollCase }
 import ../../src/reminders
 import ../../src/standing { Standing }
-import ./form_dialog { FormDialog }
 import ./parts { Banner }
 import ./reminder_dialog { ReminderDialog }
-import ./resend_dialogs { AcceptedDialog, BouncedDialog, ResendDialog, Unusable, with_fund }
+import ./resend_dialogs { AcceptedDialog, BouncedDialog, ResendDialog, with_fund }
 
-type Form = reminder | resent | accepted | bounced
+type Form = reminder | resent(Details) | accepted | bounced
 
 pub view NextMove(id: Text, found: PayrollCase) {
   live current = found.standing
@@ -25,8 +25,8 @@ pub view NextMove(id: Text, found: PayrollCase) {
           if found.access is not :disabled { <EmailButton id={id}/> }
           <button on.click={@form_open = :reminder}>"Log a reminder"</button>
         }
-        if move is :payroll {
-          <button class="primary" on.click={@form_open = :resent}>"Mark as resent"</button>
+        if move is :payroll and @current.correction is some(correction) {
+          <button class="primary" on.click={@form_open = :resent(correction.details)}>"Mark as resent"</button>
         }
         if not with_fund(@current).is_empty() {
           <button class.primary={move is :fund} on.click={@form_open = :accepted}>
@@ -39,25 +39,20 @@ pub view NextMove(id: Text, found: PayrollCase) {
   </Banner>
 
   // These are outside the banner, so that they stay open if the move changes meanwhile.
-  match @form_open {
-    some(:reminder) => <ReminderDialog id={id} today={@current.today} on.close={@form_open = none}/>
-    some(:accepted) => <AcceptedDialog id={id} current={@current} on.close={@form_open = none}/>
-    some(:bounced) => <BouncedDialog id={id} current={@current} on.close={@form_open = none}/>
-    some(:resent) | none => {}
+  if @form_open == :reminder {
+    <ReminderDialog id={id} today={@current.today} on.close={@form_open = none}/>
   }
-  if @current.correction is some(correction) {
-    <ResendDialog
-      id={id}
-      current={@current}
-      correction={correction}
-      is_open={@form_open == :resent}
-      on.close={@form_open = none}
-    />
-  } else if @form_open == :resent {
-    <FormDialog title="Mark as resent" on.close={@form_open = none}>
-      <Unusable why="been withdrawn" on.close={@form_open = none}/>
-    </FormDialog>
-  }
+  <AcceptedDialog id={id} current={@current} is_open={@form_open == :accepted} on.close={@form_open = none}/>
+  <BouncedDialog id={id} current={@current} is_open={@form_open == :bounced} on.close={@form_open = none}/>
+
+  // A case's first details replace nothing, so the key keeps them from counting as a change.
+  <ResendDialog
+    key={@current.correction is none and @current.objection is none}
+    id={id}
+    current={@current}
+    opened_for={if @form_open is some(:resent(details)) { details } else { none }}
+    on.close={@form_open = none}
+  />
 }
 
 view EmailButton(id: Text) {

@@ -1,29 +1,33 @@
 // Marking amounts as sent again, and recording what the fund made of them.
 import calls
 import time { Date }
+import ../../share/funds { Details }
 import ../../share/payments { Reason }
 import ../../share/wording
 import ../../src/resends { Payout }
-import ../../src/standing { ShownCorrection, ShownPayment, Standing }
+import ../../src/standing { ShownPayment, Standing }
 import ./details_cards { DetailsList }
 import ./form_dialog { Buttons, FormDialog }
 import ./layout { Field }
 
-// This is drawn while it's closed too. So if the details change after the clerk has copied them
-// from the screen, and before they open it, their first press is stopped and they're told.
-pub view ResendDialog(
-  id: Text,
-  current: Standing,
-  correction: ShownCorrection,
-  is_open: Bool,
-  on.close,
-) {
-  live waiting = current.payments.filter(payment => payment.progress is :returned)
-  live decision = calls.deciding_on(Payout { details: correction.details, payments: @waiting })
+// These dialogs are drawn while they're closed too. So if something changes after the clerk has read
+// it on the screen, and before they open one, their first press is stopped and they're told.
 
-  if is_open {
+// The clerk may be paying in another window, so the form only ever shows the details that it was
+// `opened_for`. That's none while it's closed.
+pub view ResendDialog(id: Text, current: Standing, opened_for: Details?, on.close) {
+  live waiting = current.payments.filter(payment => payment.progress is :returned)
+  live decision =
+    calls.deciding_on(Payout { details: current.correction?.details, payments: @waiting })
+
+  if opened_for is some(details) {
     <FormDialog title="Mark as resent" on.close={on.close()}>
-      <WhileUsable correction={correction} on.close={on.close()}>
+      if why_unusable(details, current) is some(why) {
+        <p class="alert danger" role="alert">
+          "Those details can no longer be used: they've just {why}. If the money has already left, don't pay it twice."
+        </p>
+        <div><button on.click={on.close()}>"Back to the case"</button></div>
+      } else {
         <form
           on.submit={
             await Server.resends.mark_resent(id, @decision.seen, form)
@@ -31,7 +35,7 @@ pub view ResendDialog(
           }
         >
           <p class="muted">"Do this once you've paid to exactly these details."</p>
-          <div class="card"><DetailsList details={correction.details} can_copy={true}/></div>
+          <div class="card"><DetailsList details={details} can_copy={true}/></div>
           <Amounts payments={@waiting}/>
           <div class="fields">
             <Field label="Sent on" name="sent_on" type="date" value={current.today} required/>
@@ -39,65 +43,54 @@ pub view ResendDialog(
           </div>
           <Buttons accept="Save as resent" on.cancel={on.close()}/>
         </form>
-      </WhileUsable>
+      }
     </FormDialog>
   }
 }
 
-// The clerk may be paying in another window, so new details are never slipped into an open form.
-view WhileUsable(correction: ShownCorrection, children: view(), on.close) {
-  var opened_with = correction.details
+fn why_unusable(details: Details, current: Standing) -> Literal? {
+  latest = current.correction else return "been withdrawn"
+  if latest.details != details { return "been replaced" }
+  if latest.proof is :bounced { "come back" } else { none }
+}
 
-  if correction.details == @opened_with and correction.proof is not :bounced {
-    children()
-  } else {
-    <Unusable
-      why={if correction.details == @opened_with { "come back" } else { "been replaced" }}
-      on.close={on.close()}
-    />
+pub view AcceptedDialog(id: Text, current: Standing, is_open: Bool, on.close) {
+  live decision = calls.deciding_on(with_fund(current))
+
+  if is_open {
+    <FormDialog title="The fund accepted it" on.close={on.close()}>
+      <form
+        on.submit={
+          await Server.resends.mark_accepted(id, @decision.seen, form)
+          await on.close()
+        }
+      >
+        <Amounts payments={with_fund(current)}/>
+        <Field label="Accepted on" name="accepted_on" type="date" value={current.today} required/>
+        <Buttons accept="Save as accepted" on.cancel={on.close()}/>
+      </form>
+    </FormDialog>
   }
 }
 
-pub view Unusable(why: Str, on.close) {
-  <p class="alert danger" role="alert">
-    "Those details can no longer be used: they've just {why}. If the money has already left, don't pay it twice."
-  </p>
-  <div><button on.click={on.close()}>"Back to the case"</button></div>
-}
-
-pub view AcceptedDialog(id: Text, current: Standing, on.close) {
+pub view BouncedDialog(id: Text, current: Standing, is_open: Bool, on.close) {
   live decision = calls.deciding_on(with_fund(current))
 
-  <FormDialog title="The fund accepted it" on.close={on.close()}>
-    <form
-      on.submit={
-        await Server.resends.mark_accepted(id, @decision.seen, form)
-        await on.close()
-      }
-    >
-      <Amounts payments={with_fund(current)}/>
-      <Field label="Accepted on" name="accepted_on" type="date" value={current.today} required/>
-      <Buttons accept="Save as accepted" on.cancel={on.close()}/>
-    </form>
-  </FormDialog>
-}
-
-pub view BouncedDialog(id: Text, current: Standing, on.close) {
-  live decision = calls.deciding_on(with_fund(current))
-
-  <FormDialog title="It came back again" on.close={on.close()}>
-    <p class="muted">"The details that it was sent to can't be used after this."</p>
-    <form
-      on.submit={
-        await Server.resends.mark_bounced(id, @decision.seen, form)
-        await on.close()
-      }
-    >
-      <Amounts payments={with_fund(current)}/>
-      <BounceFields today={current.today}/>
-      <Buttons accept="Save as returned" on.cancel={on.close()}/>
-    </form>
-  </FormDialog>
+  if is_open {
+    <FormDialog title="It came back again" on.close={on.close()}>
+      <p class="muted">"The details that it was sent to can't be used after this."</p>
+      <form
+        on.submit={
+          await Server.resends.mark_bounced(id, @decision.seen, form)
+          await on.close()
+        }
+      >
+        <Amounts payments={with_fund(current)}/>
+        <BounceFields today={current.today}/>
+        <Buttons accept="Save as returned" on.cancel={on.close()}/>
+      </form>
+    </FormDialog>
+  }
 }
 
 pub fn with_fund(current: Standing) -> List<ShownPayment> {
