@@ -1,10 +1,10 @@
 import test_tabs { BrowserTab, css, role }
-import server/scenarios { becomes_true }
-import ./cast { a_clerk, accept, bounce_again, give, owed, resend }
+import server/scenarios { becomes_true, wait }
+import ./cast { a_clerk, accept, bounce_again, give, owed, resend, standing_of }
 import ./account { signed_in }
 import ./main { play }
 import ./people { invited }
-import ./samples { bounce, returned }
+import ./samples { bounce, member, returned }
 
 test "only payroll can record a return, and only for someone who exists" with scenarios {
   play(() => {
@@ -133,5 +133,22 @@ test "a second return joins the person's case, with details filled in from the f
     tab.click("Record the return")
     expect becomes_true(45s, () => tab.texts(css(".payments .amount")) == ["$20.00", "$100.00"])
     expect tab.has_text(css(".banner"), "Payroll's move")
+  })
+}
+
+test "the details that were filled in are the ones recorded, even if newer ones arrive"
+    with scenarios, test_tabs {
+  play(() => {
+    pat = a_clerk()
+    ann = owed(pat, "Ann", [returned(100.00)])
+    give(ann, "222")
+    tab = pat.open_tab("/cases/{ann.id}/return")
+    tab.click("The corrected details")
+    fill_in_contribution(tab, "20")
+    give(ann, "333")
+    wait(5s)
+    tab.click("Record the return")
+    expect standing_of(ann).last_return?.paid_to == member("222")
+    expect standing_of(ann).move == :payroll
   })
 }
