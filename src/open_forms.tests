@@ -2,10 +2,12 @@
 import calls { Seen }
 import test_tabs { BrowserTab, css }
 import server/scenarios { TestClient, wait }
+import ../share/funds { Details, Regulated }
 import ./cases
 import ./cast { Employee, a_clerk, bounce_again, give, owed, resend, standing_of }
 import ./corrections
 import ./main { play }
+import ./returns
 import ./samples { returned }
 
 table Decision | opener: Str            | saver: Str {
@@ -94,5 +96,47 @@ test "a clerk isn't stopped by the first details of a case" with scenarios, test
     tab.click("Mark as resent")
     tab.click("Save as resent")
     expect standing_of(ann).move == :fund
+  })
+}
+
+type DetailsForm = employees_own | entered_by_clerk | paid_to | paid_to_again
+
+fn open_form(form: DetailsForm, clerk: TestClient, employee: Employee) -> BrowserTab {
+  (tab, button) = match form {
+    :employees_own => (employee.client.open_tab("/"), "Change my details")
+    :entered_by_clerk => (clerk.open_tab("/cases/{employee.id}"), "Enter their details")
+    :paid_to => (clerk.open_tab("/cases/{employee.id}/return"), "The corrected details")
+    :paid_to_again =>
+      (clerk.open_tab("/cases/{employee.id}/return"), "The details that last came back")
+  }
+
+  tab.click(button)
+  tab
+}
+
+fn typed_details(tab: BrowserTab) -> List<Text> {
+  ["Fund name", "Name on account", "Fund identifier (USI)", "Member number"].map(
+    label => tab.value(label)
+  )
+}
+
+test "no field of fund details changes unless the person changes it" with scenarios, test_tabs {
+  play(() => {
+    pat = a_clerk()
+    ann = owed(pat, "Ann", [returned(100.00)])
+    give(ann, "222")
+    tab = open_form(each(DetailsForm.all), pat, ann)
+    shown = typed_details(tab)
+
+    account = Regulated { usi: "GUM0100AU", member_number: "9" }
+    other = Details { fund_name: "Gum Super", member_name: "A Lee", account: :regulated(account) }
+    pat.send(match each(0..3) {
+      0 => Server.corrections.enter(ann.id, Seen.of(1), other)
+      1 => Server.corrections.turn_down(ann.id, Seen.of(1), "No")
+      else => Server.returns.record(ann.id, returned(20.00, paid_to: other))
+    })
+
+    wait(5s)
+    expect typed_details(tab) == shown
   })
 }
