@@ -5,6 +5,8 @@ import ./layout { Field }
 // Each field's name begins with `prefix`. They start as `start`, so that only what's wrong has to
 // be retyped.
 pub view DetailsFields(start: Details?, prefix: Literal = "") {
+  // A field that's untouched follows its value, so a later `start` would change it unnoticed.
+  var first = start
   var is_self_managed = start?.account is some(:self_managed(_))
 
   <fieldset class="row" aria-label="Kind of fund">
@@ -33,26 +35,26 @@ pub view DetailsFields(start: Details?, prefix: Literal = "") {
     <Field
       label="Fund name"
       name="{prefix}fund_name"
-      value={start?.fund_name else ""}
+      value={@first?.fund_name else ""}
       required
       autocomplete="off"
     />
     <Field
       label="Name on account"
       name="{prefix}member_name"
-      value={start?.member_name else ""}
+      value={@first?.member_name else ""}
       hint="Exactly as the fund has it."
       autocomplete="off"
     />
     if @is_self_managed {
       <SelfManagedFields
         prefix={prefix}
-        start={if start?.account is some(:self_managed(fund)) { fund } else { none }}
+        start={if @first?.account is some(:self_managed(fund)) { fund } else { none }}
       />
     } else {
       <RegulatedFields
         prefix={prefix}
-        start={if start?.account is some(:regulated(fund)) { fund } else { none }}
+        start={if @first?.account is some(:regulated(fund)) { fund } else { none }}
       />
     }
   </div>

@@ -118,7 +118,7 @@ data Known { label: Text, details: Details }
 
 // Nothing is filled in until the clerk chooses, since a wrong default would bar good details.
 view PaidTo(known: List<Known>) {
-  var chosen = -1
+  var chosen: Details? = none
 
   <div class="card stack">
     <hgroup>
@@ -129,11 +129,11 @@ view PaidTo(known: List<Known>) {
       <div class="row">
         <span class="muted">"Fill in from:"</span>
         for i, it in known key i {
-          <button type="button" class="small" on.click={@chosen = i}>{it.label}</button>
+          <button type="button" class="small" on.click={@chosen = it.details}>{it.label}</button>
         }
       </div>
     }
-    <DetailsFields prefix="paid_to." start={known.get(@chosen)?.details} key={@chosen}/>
+    <DetailsFields prefix="paid_to." start={@chosen} key={@chosen}/>
   </div>
 }
 
