@@ -152,3 +152,22 @@ test "the details that were filled in are the ones recorded, even if newer ones 
     expect standing_of(ann).move == :payroll
   })
 }
+
+test "a return isn't recorded until the clerk gives the name that it was paid under"
+    with scenarios, test_tabs {
+  play(() => {
+    pat = a_clerk()
+    ann = owed(pat, "Ann", [])
+    tab = pat.open_tab("/cases/{ann.id}/return")
+    fill_in_contribution(tab, "20")
+    tab.type("Fund name", "Wattle Super")
+    tab.type("Fund identifier (USI)", "WAT0100AU")
+    tab.type("Member number", "111")
+    tab.click("Record the return")
+    expect tab.texts(css(".fields .field-error")) == ["Enter the name that it was paid under."]
+
+    tab.type("Name on account", "Ann Lee")
+    tab.click("Record the return")
+    expect give(ann, "111") fails e and e.message.contains("already come back")
+  })
+}
