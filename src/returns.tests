@@ -1,10 +1,13 @@
+import calls { Seen }
 import test_tabs { BrowserTab, css, role }
 import server/scenarios { becomes_true, wait }
+import ../share/funds { Details, Regulated, SelfManaged }
 import ./cast { a_clerk, accept, bounce_again, give, owed, resend, standing_of }
 import ./account { signed_in }
+import ./corrections
 import ./main { play }
 import ./people { invited }
-import ./samples { bounce, member, returned }
+import ./samples { bounce, family_fund, member, returned }
 
 test "only payroll can record a return, and only for someone who exists" with scenarios {
   play(() => {
@@ -73,6 +76,39 @@ test "the notice of a second bounce is a duplicate too, once the amount has been
     notice = Return { ..returned(412.50), bounce: bounce("2027-02-26") }
     expect pat.send(Server.returns.record(ann.id, notice)) fails e
       and e.message.contains("already recorded")
+  })
+}
+
+// The real details, and what a clerk records if they skip the field at this position.
+fn with_one_skipped(skipped: Int, blank: Str) -> (Details, Details) {
+  real = if skipped < 3 { member("111") } else { family_fund("12345678") }
+  var typed = copy real
+  if skipped is 0 | 3 { typed.member_name = blank }
+  typed.account = match (real.account, skipped) {
+    (:regulated(fund), 1) => :regulated(Regulated { ..fund, usi: blank })
+    (:regulated(fund), 2) => :regulated(Regulated { ..fund, member_number: blank })
+    (:self_managed(fund), 4) => :self_managed(SelfManaged { ..fund, abn: blank })
+    (:self_managed(fund), 5) => :self_managed(SelfManaged { ..fund, esa: blank })
+    (:self_managed(fund), 6) => :self_managed(SelfManaged { ..fund, bsb: blank })
+    (:self_managed(fund), 7) => :self_managed(SelfManaged { ..fund, account_number: blank })
+    else => real.account
+  }
+
+  (real, typed)
+}
+
+test "skipping a field doesn't leave the details that bounced fit to use" with scenarios {
+  (real, typed) = with_one_skipped(each(0..8), each("", " \u{200b}"))
+  play(() => {
+    pat = signed_in("admin")
+    id = pat.send(Server.people.invite("Ann", "ann@example.com", :employee))
+    _ = pat.send(Server.returns.record(id, returned(5.00, paid_to: typed))) catch e {
+      expect (e.field else "").starts_with("paid_to.")
+      pat.send(Server.returns.record(id, returned(5.00, paid_to: real)))
+    }
+
+    expect pat.send(Server.corrections.enter(id, Seen.of(0), real)) fails e
+      and e.message.contains("already come back")
   })
 }
 
