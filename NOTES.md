@@ -49,7 +49,8 @@ Payments:
 
 Details:
 
-- To record a return, the clerk gives the details that it bounced from, however wrong they were.
+- To record a return, the clerk gives the details that it bounced from, however wrong they were. No
+  field may be skipped, and a dash stands for a number that the payment didn't have.
 - Details are the same if their numbers and the name on the account are. Capitals, the spacing and
   punctuation of a number, extra spaces in the name, and the fund's name make no difference. Nor do
   invisible or full-width characters, or the shape of an apostrophe, a quotation mark or a dash.

@@ -5,7 +5,7 @@ pub type FundName = Text
   where not it.is_blank() and it.char_count() <= 100,
     "Enter the fund's name, in up to 100 characters."
 
-// Details that have bounced may be wrong in any way, or blank, and still have to be recorded.
+// Details that have bounced may be wrong in any way, and still have to be recorded.
 pub type Detail = Text where it.char_count() <= 100, "Keep this to 100 characters."
 
 // An industry or retail fund, which is found by its unique superannuation identifier.

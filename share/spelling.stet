@@ -26,6 +26,8 @@ pub fn name_key(name: Str) -> Text {
   unicode.name_key(text).words().list().join(" ")
 }
 
+pub fn is_unseen(text: Str) -> Bool { name_key(text).is_empty() }
+
 fn plain(name: Str) -> Text {
   claim result == plain_bytes(name)
 

@@ -7,6 +7,7 @@ import ./access
 import ./dates
 import ./filing
 import ./state { State }
+import ./typos
 
 export mutation record(
   staff: Staff,
@@ -20,6 +21,7 @@ export mutation record(
   today = dates.today(tx.now)
   dates.check_between(bounce.returned_on, terms.payday, today, "bounce.returned_on")
   dates.check_deadline(terms, today, "terms.deadline")
+  typos.check_none_skipped(paid_to)
 
   // Two clerks may be working from the same notice, and an amount that's listed twice is paid
   // twice.

@@ -141,11 +141,16 @@ test "a clerk invites someone new, and records their return" with scenarios, tes
     expect tab.texts(css(".fields .field-error")) == ["That day hasn't come yet."]
 
     tab.type("Came back on", "2027-02-20")
+    tab.type("Name on account", "Ann Lee")
+    tab.click("Record the return")
+    expect tab.texts(css(".fields .field-error"))
+      == ["Enter what the payment had here, or a dash if it had nothing."]
+
+    tab.type("Member number", "-")
     tab.click("Record the return")
     expect tab.texts(css(".payments .amount")) == ["$1,412.50"]
       and tab.is_visible("Hasn't signed in yet")
-    expect tab.texts(css(".details dd"))
-      == ["Wattle Super", "not a real one", "Not given", "Not given"]
+    expect tab.texts(css(".details dd")) == ["Wattle Super", "not a real one", "-", "Ann Lee"]
   })
 }
 

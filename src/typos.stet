@@ -17,7 +17,7 @@ fn problems_in(details: Details) -> List<CallError> {
     :self_managed(fund) => self_managed_problems(fund)
   }
 
-  if spelling.name_key(details.member_name).is_empty() {
+  if spelling.is_unseen(details.member_name) {
     problems.push(calls.invalid("Enter the name that the fund has.", field: "member_name"))
   }
 
@@ -75,6 +75,39 @@ fn has_foreign_letter(number: Str) -> Bool {
   }
 
   false
+}
+
+// Details that bounced may be wrong in any way. But if the clerk skipped a field, filling it in
+// would make the same details pass for new ones.
+pub fn check_none_skipped(paid_to: Details) {
+  numbers: List<(Text, Text)> = match paid_to.account {
+    :regulated(fund) => [
+      ("regulated.usi", fund.usi),
+      ("regulated.member_number", fund.member_number),
+    ]
+    :self_managed(fund) => [
+      ("self_managed.abn", fund.abn),
+      ("self_managed.esa", fund.esa),
+      ("self_managed.bsb", fund.bsb),
+      ("self_managed.account_number", fund.account_number),
+    ]
+  }
+
+  var problems = List<CallError>()
+  if spelling.is_unseen(paid_to.member_name) {
+    problems.push(
+      calls.invalid("Enter the name that it was paid under.", field: "paid_to.member_name")
+    )
+  }
+
+  for (field, number) in numbers {
+    if spelling.is_unseen(number) {
+      message = "Enter what the payment had here, or a dash if it had nothing."
+      problems.push(calls.invalid(message, field: "paid_to.account.{field}"))
+    }
+  }
+
+  if not problems.is_empty() { fail calls.invalid_fields(problems) }
 }
 
 fn is_digits(text: Str, fewest: Int, most: Int) -> Bool {
