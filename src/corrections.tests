@@ -90,6 +90,20 @@ test "an employee can't read or correct someone else's case, or read their own h
   })
 }
 
+test "an employee can't bring back details that were turned down, but payroll can" with scenarios {
+  play(() => {
+    pat = a_clerk()
+    ann = owed(pat, "Ann", [returned(412.50)])
+    cast.give(ann, "222")
+    pat.send(Server.corrections.turn_down(ann.id, Seen.of(1), "That's someone else's account"))
+    expect cast.give(ann, each("222", "2 2-2")) fails e and e.message.contains("turned down")
+    expect standing_of(ann).move == :employee
+
+    pat.send(Server.corrections.enter(ann.id, Seen.of(1), member("222")))
+    pat.send(resending(ann, [0]))
+  })
+}
+
 test "details that payroll turns down can't be used, and the employee is told why"
     with scenarios, test_tabs {
   play(() => {
