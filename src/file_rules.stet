@@ -12,7 +12,7 @@ import ./payment { Payment }
 pub spec fn is_fair_change(was: EmployeeFile, now: EmployeeFile) -> Bool {
   opaque
 
-  // Two of them build text, so a proof can't tell that they won't run out of memory.
+  // Three of them build text, so a proof can't tell that they won't run out of memory.
   only_files_settled_cases(was, now)
     and (if resends_use_good_details(was, now) returns holds { holds })
     and amounts_move_one_step(was, now)
@@ -20,6 +20,7 @@ pub spec fn is_fair_change(was: EmployeeFile, now: EmployeeFile) -> Bool {
     and lists_nothing_twice(was, now)
     and keeps_corrections(was, now)
     and (if corrections_are_new(was, now) returns holds { holds })
+    and (if only_payroll_lifts_objections(was, now) returns holds { holds })
 }
 
 // The current case as it was before the change, which is empty if the change has begun it.
@@ -127,7 +128,8 @@ fn keeps_sum_sent(was: Payment, now: Payment) -> Bool {
   owed = was.original.terms.amount
   if now.progress is :with_fund(_) | :accepted(_, _) {
     // If a bounce is being taken back, it's the resend that bounced that is with the fund again.
-    return now.original.terms.amount == (was.failed_resends.get(now.failed_resends.size)?.amount else owed)
+    return now.original.terms.amount
+      == (was.failed_resends.get(now.failed_resends.size)?.amount else owed)
   }
 
   now.failed_resends.size <= was.failed_resends.size or now.failed_resends.last()?.amount == owed
@@ -200,6 +202,16 @@ pub fn corrections_are_new(was: EmployeeFile, now: EmployeeFile) -> Bool {
   old_count = case_before(was, now).corrections.size
   every i, given in now.current.corrections {
     i < old_count or not ever_bounced(now, given.details)
+  }
+}
+
+// Giving the same details again would undo an objection just as dropping it would.
+pub fn only_payroll_lifts_objections(was: EmployeeFile, now: EmployeeFile) -> Bool {
+  earlier = case_before(was, now).corrections
+  every i, given in now.current.corrections {
+    i < earlier.size or given.is_from_payroll or earlier.all(other => {
+      other.objection is none or other.details.identity() != given.details.identity()
+    })
   }
 }
 

@@ -115,6 +115,10 @@ pub State is saved_state.Stored {
       tx.keeps_rule("details that have bounced aren't taken as a correction", new_details)
     proved require kept_new_details
 
+    stays_down = all_files_obey(before, after, file_rules.only_payroll_lifts_objections)
+    kept_stays_down = tx.keeps_rule("only payroll can bring back turned-down details", stays_down)
+    proved require kept_stays_down
+
     today = dates.today(tx.now)
     in_order =
       all_files_obey(before, after, (was, now) => file_rules.dates_are_in_order(was, now, today))

@@ -157,6 +157,18 @@ test "payroll can't drop, alter or reorder a correction, or lift an objection" {
   expect broken.contains("never dropped or altered")
 }
 
+test "only payroll can give details that were turned down, however long ago in the case" {
+  var file = corrected_file()
+  file.turn_down("No")
+  file.correct(correction("333"))
+  is_from_payroll = each(false, true)
+  broken = broken_by_change("pat", file, it => {
+    it.current.corrections.push(correction("2-2-2", is_from_payroll: is_from_payroll))
+  })
+
+  expect if is_from_payroll { broken == "" } else { broken.contains("bring back") }
+}
+
 test "a closed case is filed as it was, and then never changes" {
   expect broken_by_change("pat", closed_file(), it => it.record("c", returned(5.00))) == ""
   expect broken_by_change("pat", corrected_file(), it => {
