@@ -59,6 +59,7 @@ Details:
   fund or the ATO, and no tax file number is asked for.
 - New details replace the last. Replaced ones may be given again, unless they've bounced.
 - A clerk may turn details down, with a reason that the employee sees. It's then the employee's move.
+  For the rest of that case, only a clerk can enter the same details again.
 - Each new case needs details afresh, even if an earlier one ended with proven details.
 - An employee may correct their details 30 times in a case. After that a clerk has to enter them.
 - An employee is emailed when a clerk enters details for them, unless their account is disabled.

@@ -40,6 +40,11 @@ pub fn Case.standing_correction(self) -> Correction? {
   if latest.objection is none { latest } else { none }
 }
 
+pub fn Case.has_turned_down(self, details: Details) -> Bool {
+  identity = details.identity()
+  @corrections.any(given => given.objection is not none and given.details.identity() == identity)
+}
+
 // Only the current case can change. It's filed with the earlier ones when it has closed and another
 // payment comes back.
 pub data EmployeeFile { current: Case = Case {}, earlier: List<Case> = [] }
@@ -92,7 +97,8 @@ pub fn EmployeeFile.record(edit self, id: Str, original: Return) {
 
 // Replaces whatever details were given before.
 pub fn EmployeeFile.correct(edit self, correction: Correction) {
-  claim succeeds == (old @current.is_open() and not (old self).has_bounced(correction.details))
+  claim succeeds == (old @current.is_open() and not (old self).has_bounced(correction.details)
+    and (correction.is_from_payroll or not old @current.has_turned_down(correction.details)))
   claim if succeeds and correction.objection is none { @usable_details() == correction.details }
   claim if succeeds and correction.objection is none and not correction.is_from_payroll {
     file_rules.only_adds_own_correction(old self, self)
@@ -107,6 +113,13 @@ pub fn EmployeeFile.correct(edit self, correction: Correction) {
   if @has_bounced(correction.details) {
     fail calls.invalid(
       "A payment has already come back from these details. A number or the name has to be different."
+    )
+  }
+
+  // Payroll may still enter them, since the objection could have been a mistake.
+  if not correction.is_from_payroll and @current.has_turned_down(correction.details) {
+    fail calls.invalid(
+      "Payroll has turned down these details. If you're sure that they're right, ask payroll to enter them."
     )
   }
 

@@ -23,6 +23,7 @@ type Row = Int where 0 <= it <= 1
 type Step =
   | record(Number)
   | correct(Number)
+  | enter(Number)  // by payroll
   | turn_down
   | resend(Row, Number)
   | accept(Row)
@@ -36,6 +37,7 @@ type Event = bounced(Number) | sent(Number) | accepted
 data Model {
   payments: List<List<Event>> = [],
   latest: Number? = none,
+  turned_down: List<Number> = [],
   bounced_before: List<Number> = [],
 }
 
@@ -65,8 +67,12 @@ fn Model.take_step(edit self, step: Step) -> Bool {
 
       @payments.push([:bounced(number)])
     }
-    :correct(number) if @is_open() and not @has_bounced(number) => @latest = number
-    :turn_down if @is_open() and Number.all.any(number => @can_use(number)) => @latest = none
+    :correct(number) if @turned_down.has(number) => return false
+    :correct(number) | :enter(number) if @is_open() and not @has_bounced(number) => @latest = number
+    :turn_down if @is_open() and @latest is some(number) and @can_use(number) => {
+      @turned_down.push(number)
+      @latest = none
+    }
     :resend(row, number) if @payments[row].last() is some(:bounced(_)) and @can_use(number) =>
       @payments[row].push(:sent(number))
     :accept(row) if @payments[row].last() is some(:sent(_)) => @payments[row].push(:accepted)
@@ -86,6 +92,11 @@ fn take_step(edit file: EmployeeFile, step: Step) {
   match step {
     :record(number) => file.record("id", returned(1.00, paid_to: member(number.name)))
     :correct(number) => give(edit file, number.name)
+    :enter(number) => file.correct(Correction {
+      details: member(number.name),
+      given_on: day("2027-02-25"),
+      is_from_payroll: true,
+    })
     :turn_down => file.turn_down("No")
     :resend(row, number) => file.resend(row, sent_to(member(number.name)))
     :accept(row) => file.current.payments[row].accept(day("2027-03-01"))
@@ -119,6 +130,7 @@ test "a file agrees with a plain model" (steps: List<Step>) {
     expect resends_use_good_details(before, file) and amounts_move_one_step(before, file)
     expect only_files_settled_cases(before, file)
     expect keeps_corrections(before, file) and corrections_are_new(before, file)
+    expect only_payroll_lifts_objections(before, file) and fund_has_what_was_sent(before, file)
   }
 }
 
@@ -131,6 +143,7 @@ fn call_for(step: Step, me: Employee, known: [ShownPayment], amount: Amount) -> 
   match step {
     :record(number) => Server.returns.record(me.id, returned(amount, paid_to: member(number.name)))
     :correct(number) => Server.corrections.give(seen, member(number.name))
+    :enter(number) => Server.corrections.enter(me.id, seen, member(number.name))
     :turn_down => Server.corrections.turn_down(me.id, seen, "No")
     :resend(row, number) => {
       payout = Payout { details: member(number.name), payments: known }
@@ -157,7 +170,8 @@ test "the server agrees with the model through three cases" with scenarios {
   play_against_model([
     :resend(0, :two), :accept(1), :bounce(1), :take_back(1), :strike_out(0), :correct(:one),
     :correct(:two), :bounce(0), :resend(1, :two), :turn_down, :take_back(0), :correct(:three),
-    :resend(1, :two), :turn_down, :resend(1, :three), :correct(:three), :resend(1, :three),
+    :resend(1, :two), :turn_down, :resend(1, :three), :correct(:three), :enter(:one),
+    :enter(:three), :resend(1, :three),
     :accept(0), :accept(1), :correct(:two), :take_back(1), :take_back(1), :strike_out(1),
     :take_back(1), :record(:three), :correct(:one), :correct(:three), :strike_out(0),
     :record(:two), :correct(:three), :resend(0, :three), :accept(0),
@@ -175,7 +189,7 @@ fn play_against_model(steps: [Step]) {
       reply = if step is :correct(_) { ann.client.post_call(call) } else { pat.post_call(call) }
 
       // The route also refuses details that are already waiting to be used.
-      is_repeat = step is :correct(number) and model.can_use(number)
+      is_repeat = step is :correct(number) | :enter(number) and model.can_use(number)
       if step is :record(_) and not model.is_open() { known.clear() }
       expect reply.status() == if model.take_step(step) and not is_repeat { 200 } else { 400 }
 
