@@ -62,6 +62,20 @@ test "the same return can't be recorded twice, even under another date" with sce
   })
 }
 
+test "an old notice is still a duplicate after acceptance, if its date is left as today"
+    with scenarios {
+  play(() => {
+    pat = a_clerk()
+    ann = owed(pat, "Ann", [returned(412.50)])
+    give(ann, "222")
+    resend(pat, ann, [0])
+    accept(pat, ann, [0])
+    notice = Return { ..returned(412.50), bounce: bounce("2027-03-01") }
+    expect pat.send(Server.returns.record(ann.id, notice)) fails e
+      and e.message.contains("already recorded")
+  })
+}
+
 test "the notice of a second bounce is a duplicate too, once the amount has been accepted"
     with scenarios {
   play(() => {
