@@ -97,8 +97,10 @@ pub fn EmployeeFile.record(edit self, id: Str, original: Return) {
 
 // Replaces whatever details were given before.
 pub fn EmployeeFile.correct(edit self, correction: Correction) {
-  claim succeeds == (old @current.is_open() and not (old self).has_bounced(correction.details)
-    and (correction.is_from_payroll or not old @current.has_turned_down(correction.details)))
+  claim succeeds
+    == (old @current.is_open()
+      and not (old self).has_bounced(correction.details)
+      and (correction.is_from_payroll or not old @current.has_turned_down(correction.details)))
   claim if succeeds and correction.objection is none { @usable_details() == correction.details }
   claim if succeeds and correction.objection is none and not correction.is_from_payroll {
     file_rules.only_adds_own_correction(old self, self)

@@ -79,3 +79,30 @@ test "a later return opens a new case, which remembers bounces but needs details
   expect give(edit file, "111") fails _
   give(edit file, "222")
 }
+
+// The amount comes back from 1 on the 20th, is resent to 2 on the 21st, and so on until it's
+// accepted.
+test "once an amount is accepted, the only new return of it is of the money that was accepted" {
+  bounces = each(1..=3)
+  var file = EmployeeFile {}
+  file.record("a", Return { ..returned(5.00, paid_to: member("1")), bounce: bounce("2027-02-20") })
+  for number in 2..=bounces + 1 {
+    give(edit file, "{number}")
+    file.resend(0, Sending {
+      ..sent_to(member("{number}")),
+      sent_on: day("2027-02-{17 + 2 * number}"),
+    })
+
+    if number <= bounces {
+      file.current.payments[0].bounce(bounce("2027-02-{18 + 2 * number}"))
+    }
+  }
+
+  file.current.payments[0].accept(day("2027-02-26"))
+  if each(false, true) { file.record("b", returned(9.00)) }
+
+  (from, on) = (each(1..=bounces + 1), each(19..=28))
+  notice = Return { ..returned(5.00, paid_to: member("{from}")), bounce: bounce("2027-02-{on}") }
+  is_accepted_money = from == bounces + 1 and on >= 19 + 2 * bounces
+  expect file.has_return(notice) == not is_accepted_money
+}
