@@ -73,8 +73,9 @@ Amounts and dates:
   An amount's steps are its payday, each return, each resend and its acceptance. Giving details isn't
   one of them (question 6). A reminder can't be dated before the case's first return.
 - A return with the amount and payday of an outstanding one is refused as a duplicate. So is one that
-  has the amount and payday of an accepted one, and a date on which that came back. An amount can't be
-  changed into a duplicate, and an acceptance can't be taken back if that would make one.
+  has the amount and payday of an accepted one, if it's dated before that was last resent, or has a
+  date or details that it has already come back on or from. An amount can't be changed into a
+  duplicate, and an acceptance can't be taken back if that would make one.
 - A clerk may change an outstanding amount's dates, and its sum while the money is back. They may take
   back its last step, though not a bounce if the sum has changed since. They may strike it out if no
   resend of it stands. The employee never sees what's struck out.

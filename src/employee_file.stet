@@ -243,7 +243,9 @@ spec fn repeats(returned: Return, payment: Payment) -> Bool {
 
   match payment.progress {
     :returned | :with_fund(_) => true
-    :accepted(_, _) => payment.original.bounce.returned_on == day
+    :accepted(sending, _) => day < sending.sent_on
+      or not never_returned_by(payment, returned.paid_to)
+      or payment.original.bounce.returned_on == day
       or any failed in payment.failed_resends { failed.bounce.returned_on == day }
     :struck_out => false
   }

@@ -177,7 +177,7 @@ test "an acceptance can't be taken back while the amount is recorded a second ti
     give(ann, "222")
     resend(pat, ann, [0])
     accept(pat, ann, [0])
-    again = Return { ..returned(100.00), bounce: bounce("2027-03-01") }
+    again = Return { ..returned(100.00, paid_to: member("222")), bounce: bounce("2027-03-01") }
     pat.send(Server.returns.record(ann.id, again))
     expect take_back_first(pat, ann) fails e and e.message.contains("listed twice")
 

@@ -21,14 +21,17 @@ pub fn Payment.is_for(self, terms: Terms) -> Bool {
   @original.terms.amount == terms.amount and @original.terms.payday == terms.payday
 }
 
-// An accepted contribution can come back once more, but not on a day that it already did.
+// Accepted money can come back once more. But that can't be before it was sent, or on a day or from
+// details that it has already come back on or from.
 pub fn Payment.is_same_return(self, other: Return) -> Bool {
-  if @progress is :struck_out or not @is_for(other.terms) { return false }
+  if not @is_for(other.terms) { return false }
+  :accepted(sending, _) = @progress else return @is_outstanding()
 
   day = other.bounce.returned_on
-  @is_outstanding()
+  day < sending.sent_on
     or @original.bounce.returned_on == day
     or @failed_resends.any(failed => failed.bounce.returned_on == day)
+    or @bounced_from(other.paid_to.identity())
 }
 
 // Whether this payment has ever come back from these details.

@@ -44,8 +44,11 @@ test "the same return can't be recorded twice, even under another date" with sce
     pat = a_clerk()
     ann = owed(pat, "Ann", [returned(412.50)])
     same = Server.returns.record(ann.id, returned(412.50, deadline: "2027-03-11"))
-    later =
-      Server.returns.record(ann.id, Return { ..returned(412.50), bounce: bounce("2027-03-01") })
+    later = Server.returns.record(ann.id, Return {
+      ..returned(412.50, paid_to: member("222")),
+      bounce: bounce("2027-03-01"),
+    })
+
     for call in [copy same, copy later] {
       expect pat.send(call) fails e and e.message.contains("already recorded")
     }
