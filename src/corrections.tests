@@ -3,6 +3,7 @@ import server/scenarios { becomes_true }
 import ./cases
 import ./cast { a_clerk, owed, resending, standing_of }
 import ./main { play }
+import ./returns
 import ./samples { member, returned }
 
 test "an employee or a clerk gives new details, and the history says who" with scenarios {
@@ -64,6 +65,25 @@ test "a screen that's behind can't replace newer details" with scenarios {
     cast.give(ann, "222")
     expect pat.send(Server.corrections.enter(ann.id, Seen.of(0), member("333"))) fails e
       and e.message.contains("Newer details")
+  })
+}
+
+test "a screen that's behind can't replace or turn down a later case's details" with scenarios {
+  play(() => {
+    pat = a_clerk()
+    ann = owed(pat, "Ann", [returned(412.50)])
+    cast.give(ann, "222")
+    seen = Seen.of(standing_of(ann).correction_count)
+    cast.resend(pat, ann, [0])
+    cast.accept(pat, ann, [0])
+    pat.send(Server.returns.record(ann.id, returned(20.00)))
+    cast.give(ann, "333")
+
+    late = each(
+      Server.corrections.enter(ann.id, seen, member("444")),
+      Server.corrections.turn_down(ann.id, seen, "No"),
+    )
+    expect pat.send(late) fails e and e.message.contains("Newer details")
   })
 }
 
