@@ -113,6 +113,8 @@ fn row_of(step: Step) -> Row? {
   }
 }
 
+fn shown_count(file: EmployeeFile) -> Int { standing.of(file, day("2027-03-01")).correction_count }
+
 // The first steps put money with the fund, which random ones alone would seldom do.
 const opening: List<Step> = [:record(:one), :record(:one), :correct(:two), :resend(0, :two)]
 
@@ -131,6 +133,10 @@ test "a file agrees with a plain model" (steps: List<Step>) {
     expect only_files_settled_cases(before, file)
     expect keeps_corrections(before, file) and corrections_are_new(before, file)
     expect only_payroll_lifts_objections(before, file) and fund_has_what_was_sent(before, file)
+
+    // A screen is known to be behind by this count, so it must never come round again.
+    added = if is_allowed and step is :correct(_) | :enter(_) { 1 } else { 0 }
+    expect shown_count(file) == shown_count(before) + added
   }
 }
 
