@@ -67,7 +67,7 @@ export mutation turn_down(
 
 fn check_is_latest(file: EmployeeFile, seen: Seen<Int>) {
   seen.check_unchanged(
-    file.current.corrections.size,
+    file.correction_count(),
     message: "Newer details have just been saved. Check them first.",
   )
 }

@@ -62,6 +62,11 @@ fn Case.has_bounced(self, identity: Identity) -> Bool {
   @payments.any(payment => payment.bounced_from(identity))
 }
 
+// This counts every case's, so that a screen from one case can't seem up to date in the next.
+pub fn EmployeeFile.correction_count(self) -> Int {
+  @earlier.sum(filed => filed.corrections.size) + @current.corrections.size
+}
+
 // Whether recording this would be a duplicate.
 pub fn EmployeeFile.has_return(self, returned: Return) -> Bool {
   claim result

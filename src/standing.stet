@@ -49,7 +49,7 @@ pub fn of(file: EmployeeFile, today: Date) -> Standing {
       none
     },
     objection: latest?.objection,
-    correction_count: file.current.corrections.size,
+    correction_count: file.correction_count(),
   }
 }
 
