@@ -48,4 +48,9 @@ test "a name that can't be seen, or a number in another alphabet, is refused" {
   expect wrong_fields(:self_managed(foreign)) == ["esa", "account_number"]
 }
 
+test "a USI with a stray letter from another alphabet is refused" {
+  expect wrong_fields(:regulated(Regulated { usi: "WAT0100AU\u{416}", member_number: "1" }))
+    == ["usi"]
+}
+
 test "any details can be checked" (details: Details) { _ = problems_in(details) }
