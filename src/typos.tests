@@ -53,4 +53,27 @@ test "a USI with a stray letter from another alphabet is refused" {
     == ["usi"]
 }
 
+test "no number can have a letter or a digit from another alphabet added to it" {
+  field = each("usi", "member_number", "abn", "esa", "bsb", "account_number")
+  (stray, at) = (each("\u{41e}", "\u{663}", "李"), each(0, 3, 6))
+  expect wrong_fields(account_with(field, number => "{number[..at]}{stray}{number[at..]}"))
+    == [field]
+}
+
+// A good account, apart from what `spoil` does to one field.
+fn account_with(field: Str, spoil: fn(Str) -> Text) -> funds.Account {
+  var fund = Regulated { usi: "WAT0100AU", member_number: "123456" }
+  var own = SelfManaged { abn: good_abn, esa: "SMSFFLOW", bsb: "062000", account_number: "123456" }
+  match field {
+    "usi" => fund.usi = spoil(fund.usi)
+    "member_number" => fund.member_number = spoil(fund.member_number)
+    "abn" => own.abn = spoil(own.abn)
+    "esa" => own.esa = spoil(own.esa)
+    "bsb" => own.bsb = spoil(own.bsb)
+    else => own.account_number = spoil(own.account_number)
+  }
+
+  if field is "usi" | "member_number" { :regulated(fund) } else { :self_managed(own) }
+}
+
 test "any details can be checked" (details: Details) { _ = problems_in(details) }
