@@ -2,7 +2,7 @@
 // form of each number is checked. Whether the fund knows it is found out by paying.
 import calls { CallError }
 import unicode
-import ../share/funds { Details, Regulated, SelfManaged }
+import ../share/funds { Account, Details }
 import ../share/spelling { compact }
 
 // Refuses with a message at each field that's wrong.
@@ -12,9 +12,16 @@ pub fn check(details: Details) {
 }
 
 fn problems_in(details: Details) -> List<CallError> {
-  var problems = match details.account {
-    :regulated(fund) => regulated_problems(fund)
-    :self_managed(fund) => self_managed_problems(fund)
+  var problems = List<CallError>()
+  for number in numbers_of(details.account) {
+    field = "account.{number.field}"
+    if has_foreign_letter(number.typed) {
+      problems.push(
+        calls.invalid("Use only the letters A to Z and the digits 0 to 9.", field: field)
+      )
+    } else if not number.is_well_formed {
+      problems.push(calls.invalid(number.advice, field: field))
+    }
   }
 
   if spelling.is_unseen(details.member_name) {
@@ -24,51 +31,58 @@ fn problems_in(details: Details) -> List<CallError> {
   problems
 }
 
-fn regulated_problems(fund: Regulated) -> List<CallError> {
+// Details that bounced may be wrong in any way. But if the clerk skipped a field, filling it in
+// would make the same details pass for new ones.
+pub fn check_none_skipped(paid_to: Details) {
   var problems = List<CallError>()
-  if not is_usi(compact(fund.usi)) {
-    message = "That isn't a valid USI. It's 14 digits, or a code like ABC0100AU."
-    problems.push(calls.invalid(message, field: "account.regulated.usi"))
-  }
-
-  field = "account.regulated.member_number"
-  if has_foreign_letter(fund.member_number) {
-    problems.push(calls.invalid(plain_letters_only, field: field))
-  } else if compact(fund.member_number).is_empty() {
-    problems.push(calls.invalid("Enter the member number.", field: field))
-  }
-
-  problems
-}
-
-fn self_managed_problems(fund: SelfManaged) -> List<CallError> {
-  checks = [
-    ("abn", is_abn(compact(fund.abn)), "That isn't a valid ABN. Check its 11 digits."),
-    ("esa", not compact(fund.esa).is_empty(), "Enter the electronic service address."),
-    ("esa", not has_foreign_letter(fund.esa), plain_letters_only),
-    ("bsb", is_digits(compact(fund.bsb), 6, 6), "A BSB has 6 digits."),
-    (
-      "account_number",
-      is_digits(compact(fund.account_number), 4, 10)
-        and not has_foreign_letter(fund.account_number),
-      "An account number has 4 to 10 digits.",
-    ),
-  ]
-
-  var problems = List<CallError>()
-  for (field, is_right, message) in checks {
-    if not is_right {
-      problems.push(calls.invalid(message, field: "account.self_managed.{field}"))
+  for number in numbers_of(paid_to.account) {
+    if spelling.is_unseen(number.typed) {
+      message = "Enter what the payment had here, or a dash if it had nothing."
+      problems.push(calls.invalid(message, field: "paid_to.account.{number.field}"))
     }
   }
 
-  problems
+  if spelling.is_unseen(paid_to.member_name) {
+    message = "Enter the name that it was paid under."
+    problems.push(calls.invalid(message, field: "paid_to.member_name"))
+  }
+
+  if not problems.is_empty() { fail calls.invalid_fields(problems) }
 }
 
-const plain_letters_only = "Use only the letters A to Z and the digits 0 to 9."
+data Number { field: Text, typed: Text, is_well_formed: Bool, advice: Text }
 
-// `compact` would drop a Cyrillic А, so a number that had bounced could pass for a new one. This
-// only matters to the numbers that have no fixed length.
+fn numbers_of(account: Account) -> List<Number> {
+  match account {
+    :regulated(fund) => [
+      Number(
+        "regulated.usi",
+        fund.usi,
+        is_usi,
+        "That isn't a valid USI. It's 14 digits, or a code like ABC0100AU.",
+      ),
+      Number("regulated.member_number", fund.member_number, is_given, "Enter the member number."),
+    ]
+    :self_managed(fund) => [
+      Number("self_managed.abn", fund.abn, is_abn, "That isn't a valid ABN. Check its 11 digits."),
+      Number("self_managed.esa", fund.esa, is_given, "Enter the electronic service address."),
+      Number("self_managed.bsb", fund.bsb, it => is_digits(it, 6, 6), "A BSB has 6 digits."),
+      Number(
+        "self_managed.account_number",
+        fund.account_number,
+        it => is_digits(it, 4, 10),
+        "An account number has 4 to 10 digits.",
+      ),
+    ]
+  }
+}
+
+fn Number.new(field: Str, typed: Str, has_form: fn(Str) -> Bool, advice: Str) -> Number {
+  Number { field, typed, is_well_formed: has_form(compact(typed)), advice }
+}
+
+// `compact` would drop a Cyrillic А. So a number with one could pass for a new one, or for a valid
+// one.
 fn has_foreign_letter(number: Str) -> Bool {
   for c in unicode.nfkd(number).chars {
     if Int(c) > 127 and (unicode.is_letter(c) or unicode.is_digit(c)) { return true }
@@ -77,38 +91,7 @@ fn has_foreign_letter(number: Str) -> Bool {
   false
 }
 
-// Details that bounced may be wrong in any way. But if the clerk skipped a field, filling it in
-// would make the same details pass for new ones.
-pub fn check_none_skipped(paid_to: Details) {
-  numbers: List<(Text, Text)> = match paid_to.account {
-    :regulated(fund) => [
-      ("regulated.usi", fund.usi),
-      ("regulated.member_number", fund.member_number),
-    ]
-    :self_managed(fund) => [
-      ("self_managed.abn", fund.abn),
-      ("self_managed.esa", fund.esa),
-      ("self_managed.bsb", fund.bsb),
-      ("self_managed.account_number", fund.account_number),
-    ]
-  }
-
-  var problems = List<CallError>()
-  if spelling.is_unseen(paid_to.member_name) {
-    problems.push(
-      calls.invalid("Enter the name that it was paid under.", field: "paid_to.member_name")
-    )
-  }
-
-  for (field, number) in numbers {
-    if spelling.is_unseen(number) {
-      message = "Enter what the payment had here, or a dash if it had nothing."
-      problems.push(calls.invalid(message, field: "paid_to.account.{field}"))
-    }
-  }
-
-  if not problems.is_empty() { fail calls.invalid_fields(problems) }
-}
+fn is_given(text: Str) -> Bool { not text.is_empty() }
 
 fn is_digits(text: Str, fewest: Int, most: Int) -> Bool {
   fewest <= text.size <= most and text.bytes.all(byte => byte.is_digit())

@@ -1,3 +1,4 @@
+import ../share/funds { Regulated, SelfManaged }
 import ./samples { member }
 
 // This is the example that the Australian Business Register gives.
