@@ -104,7 +104,7 @@ pub fn Payment.amend(edit self, terms: Terms) {
 
   if @progress is :with_fund(_) and terms.amount != @original.terms.amount {
     fail calls.invalid(
-      "That's the amount that was resent. If it was mistyped, take back the resend first.",
+      "This can't change while it's with the fund. If it was mistyped, take back the resend first.",
       field: "amount",
     )
   }
