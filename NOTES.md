@@ -7,7 +7,8 @@
    The employee has to change something, such as the name that the fund holds, or name another fund.
 2. **What if money has already left when the details are replaced?** The clerk can't mark it as
    resent, since the brief bars replaced details. The refusal warns them not to pay twice, and they
-   can enter the earlier details again, as long as those haven't bounced.
+   can enter the earlier details again, as long as those haven't bounced. That replaces the
+   employee's newer details, so the clerk has to enter those again too before resending anything else.
 3. **May a clerk take back a mistake?** We assume so, since one wrong click would otherwise bar good
    details for ever. A bounce that's taken back no longer counts, and nor does an amount that's
    struck out as recorded in error. Both need a reason, which stays in the history.
@@ -15,11 +16,26 @@
    one clerk. The history says who did each thing.
 5. **Is a name that differs only in an accent or a mark a new name?** We assume so, since the fund may
    have refused "Zoe" for "Zoë", or "Lee Wong" for "Lee-Wong". So an added full stop, or a letter
-   from another alphabet that looks the same, also makes bounced details count as new.
+   from another alphabet that looks the same, also makes bounced details count as new, even if they
+   bounced because the account was closed. The alternative is to need a new number unless the fund's
+   reason was the name.
 6. **May a resend be dated before its details were given?** We assume so. Details carry the day that
    they were typed in, and a clerk may have had them by phone and paid days earlier. The way out in
    question 2 needs this too. The history has both dates, but the app can't tell whether money that
    left earlier really went to those details.
+7. **Can one payday have two contributions of the same sum?** We assume that a second one is a
+   duplicate, since paying twice is the worse mistake. If it's real, the clerk adds it to the first, or
+   once that has been resent, records it in two unequal parts. The alternative is to let them confirm it.
+8. **May one clerk redirect an invitation alone?** We assume so, to mend a mistyped address. But they
+   could send it to themselves, and give fund details that show as the employee's. The employee isn't
+   told, and the history only has it if a return was already recorded. The alternative is to need an
+   administrator.
+9. **Should a filed case ever reopen?** We assume not, even if the return that filed it is struck out.
+   So an acceptance that was marked by mistake then stands. And accepted money that comes back is a new
+   amount, so the closed cases and the spreadsheet count it twice.
+10. **Should striking out an amount withdraw the details entered with it?** We assume not, while the
+    case has other amounts. So if a colleague's return and details were put on the wrong case, the clerk
+    has to turn the details down too. Until then the employee sees them, and they can be paid to.
 
 ## Rules that must always hold
 
@@ -61,14 +77,14 @@ Details:
 - A clerk may turn details down, with a reason that the employee sees. It's then the employee's move.
   For the rest of that case, only a clerk can enter the same details again.
 - Each new case needs details afresh, even if an earlier one ended with proven details.
-- An employee may correct their details 30 times in a case. After that a clerk has to enter them.
+- Once a case has 30 corrections, whoever gave them, only a clerk can enter more.
 - An employee is emailed when a clerk enters details for them, unless their account is disabled.
 
 Amounts and dates:
 
 - An amount that's with the fund is still outstanding, and its deadline still counts.
-- The clerk types each deadline. It may have passed, but can't be before the payday or over six
-  months ahead. An amount is overdue from the day after it.
+- The clerk types each deadline. It may have passed, but can't be before the payday or over 184
+  days ahead. An amount is overdue from the day after it.
 - Today is the date in Sydney. No step can be dated after today, or before the step that it follows.
   An amount's steps are its payday, each return, each resend and its acceptance. Giving details isn't
   one of them (question 6). A reminder can't be dated before the case's first return.
@@ -87,6 +103,11 @@ Chasing:
   last gave details, or none for three days. The app never sends one by itself.
 - The app emails a person at most one unanswered reminder a day, with a new invitation if they've
   never signed in. No email has an amount or any fund details.
+
+Screens:
+
+- If someone else changes the details or the amounts that a clerk is deciding on, their next press is
+  stopped and they're told. A form's fund details never change by themselves.
 
 Accounts:
 

@@ -11,9 +11,10 @@ NOTES.md has the rules, and the questions that the brief leaves open.
 ## What's proved, and what's tested
 
 **Proved for every mutation,** including any that's added later, and checked again as each change is saved:
-- An amount is only marked as resent to the latest details, and never if they've been turned down, or have bounced in any of that person's cases. Details that have bounced aren't saved as a correction.
-- No correction is dropped or altered, and one that's turned down stays so.
+- An amount is only marked as resent to the latest details, and never while they stand turned down, or if they've bounced in any of that person's cases. Details that have bounced aren't saved as a correction. Both go by the details that the clerk typed for the return.
+- No correction is dropped or altered, and one that's turned down stays so. Until the case closes, only payroll can give the same details again.
 - No amount is dropped, accepted without being resent, resent while it's with the fund or accepted, or struck out while a resend of it stands.
+- The sum that's with the fund, or accepted, is the sum that was marked as resent. This leaves out taking back a bounce that the first release saved.
 - A case is only filed away once each amount has been accepted or struck out, and it never changes after that.
 - No change makes the same amount and payday outstanding twice for one person, unless their case had such a pair already.
 - Each new return, resend or acceptance is dated from that amount's last step, or its payday, to today. Working out today's date in Sydney is only tested.
@@ -31,7 +32,7 @@ The last two trust sign-in to say who is calling, and say nothing of timing or m
 
 **Proved of the function that decides.** That each route calls it with the right values is only tested:
 - Details are the same exactly when they're for the same kind of fund, and every number and the name on the account match. Only a number's letters and digits count, in either case. In a name, what Unicode calls invisible characters make no difference, and nor do the common shapes of apostrophe and dash. Ignoring a name's capitals, spacing and other lookalikes is only tested, as is reading full-width characters.
-- An amount can be marked as resent exactly when the money is back and the details are usable. A correction is taken exactly when the case is open and the details haven't bounced, though the route also checks their form.
+- An amount can be marked as resent exactly when the money is back and the details are usable. A correction is taken exactly when the case is open, the details haven't bounced, and an employee isn't repeating ones that were turned down in it. The route also checks their form, and that they aren't already waiting to be used.
 - A case is open exactly until each of its amounts has been accepted, or struck out as recorded in error.
 - It's payroll's move exactly when money is back and there are details to use, and the employee's when money is back and there are none.
 - Accepting, bouncing, amending and striking out each succeed just when they should, and change nothing else in the payment. Taking back a resend, an acceptance or a bounce leaves it as it was before.
@@ -40,7 +41,7 @@ The last two trust sign-in to say who is calling, and say nothing of timing or m
 
 The proofs are about calls that return, and take the word of Stet's libraries, such as the store's.
 
-**Everything else is only tested:** the other totals, reminders, the limit on deadlines, the checks on ABNs and USIs, the spreadsheet, mail, accounts and every screen. The tests include a plain model of the rules that's compared with the running server, calls that race, stale screens, lost replies, crashes and restarts. A race is tried in a sample of orders, and not in all of them.
+**Everything else is only tested:** the other totals, reminders, the limit on deadlines, the checks on ABNs, USIs and skipped fields, refusing a screen that's behind, the spreadsheet, mail, accounts and every screen. The tests include a plain model of the rules that's compared with the running server, calls that race, stale screens, lost replies, crashes and restarts. A race is tried in a sample of orders, and not in all of them.
 
 ## Finding your way
 
