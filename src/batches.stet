@@ -27,7 +27,9 @@ spec fn took_step(file: EmployeeFile, was: Payment, now: Payment, step: Step) ->
     (:with_fund(sending), :accept(on)) => now == Payment { ..was, progress: :accepted(sending, on) }
     (:with_fund(sending), :bounce(bounce)) => now.id == was.id
       and now.original == was.original
-      and now.failed_resends == was.failed_resends + [FailedResend { sending, bounce, amount: was.original.terms.amount }]
+      and now.failed_resends
+        == was.failed_resends
+          + [FailedResend { sending, bounce, amount: was.original.terms.amount }]
       and now.progress is :returned
     else => false
   }

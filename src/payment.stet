@@ -77,12 +77,18 @@ pub fn Payment.bounce(edit self, bounce: Bounce) {
   }
 
   claim if old @progress is :with_fund(sending) {
-    @failed_resends == old @failed_resends + [FailedResend { sending, bounce, amount: @original.terms.amount }]
+    @failed_resends
+      == old @failed_resends + [FailedResend { sending, bounce, amount: @original.terms.amount }]
   }
 
   claim @id == old @id and @original == old @original
 
-  @failed_resends.push(FailedResend { sending: @open_sending(), bounce, amount: @original.terms.amount })
+  @failed_resends.push(FailedResend {
+    sending: @open_sending(),
+    bounce,
+    amount: @original.terms.amount,
+  })
+
   @progress = :returned
 }
 
@@ -116,7 +122,8 @@ pub fn Payment.amend(edit self, terms: Terms) {
 pub fn Payment.take_back(edit self) {
   claim succeeds
     == (old @progress is :with_fund(_) | :accepted(_, _)
-      or (old @progress is :returned and old @failed_resends.last() is some(last)
+      or (old @progress is :returned
+        and old @failed_resends.last() is some(last)
         and (last.amount is none or last.amount == old @original.terms.amount)))
 
   // It can reopen a case, but never closes one.

@@ -22,7 +22,12 @@ pub view DetailsActions(id: Text, current: Standing) {
     </div>
   }
   match @form_open {
-    some(:enter) => <DetailsDialog id={id} current={current} seen={@decision.seen} on.close={@form_open = none}/>
+    some(:enter) => <DetailsDialog
+      id={id}
+      current={current}
+      seen={@decision.seen}
+      on.close={@form_open = none}
+    />
     some(:turn_down) => <TurnDownDialog id={id} seen={@decision.seen} on.close={@form_open = none}/>
     none => {}
   }

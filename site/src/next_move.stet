@@ -26,7 +26,9 @@ pub view NextMove(id: Text, found: PayrollCase) {
           <button on.click={@form_open = :reminder}>"Log a reminder"</button>
         }
         if move is :payroll and @current.correction is some(correction) {
-          <button class="primary" on.click={@form_open = :resent(correction.details)}>"Mark as resent"</button>
+          <button class="primary" on.click={@form_open = :resent(correction.details)}>
+            "Mark as resent"
+          </button>
         }
         if not with_fund(@current).is_empty() {
           <button class.primary={move is :fund} on.click={@form_open = :accepted}>
@@ -42,8 +44,18 @@ pub view NextMove(id: Text, found: PayrollCase) {
   if @form_open == :reminder {
     <ReminderDialog id={id} today={@current.today} on.close={@form_open = none}/>
   }
-  <AcceptedDialog id={id} current={@current} is_open={@form_open == :accepted} on.close={@form_open = none}/>
-  <BouncedDialog id={id} current={@current} is_open={@form_open == :bounced} on.close={@form_open = none}/>
+  <AcceptedDialog
+    id={id}
+    current={@current}
+    is_open={@form_open == :accepted}
+    on.close={@form_open = none}
+  />
+  <BouncedDialog
+    id={id}
+    current={@current}
+    is_open={@form_open == :bounced}
+    on.close={@form_open = none}
+  />
 
   // A case's first details replace nothing, so the key keeps them from counting as a change.
   <ResendDialog

@@ -10,8 +10,8 @@ import ./details_cards { DetailsList }
 import ./form_dialog { Buttons, FormDialog }
 import ./layout { Field }
 
-// These dialogs are drawn while they're closed too. So if something changes after the clerk has read
-// it on the screen, and before they open one, their first press is stopped and they're told.
+// These dialogs are drawn while they're closed too. So if something changes after the clerk has
+// read it on the screen, and before they open one, their first press is stopped and they're told.
 
 // The clerk may be paying in another window, so the form only ever shows the details that it was
 // `opened_for`. That's none while it's closed.
