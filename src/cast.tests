@@ -1,9 +1,11 @@
 // The people in a scene, and the calls that their pages would make.
 import calls { ExportCall, Seen }
 import server/scenarios { TestClient }
+import ../share/funds { Details }
 import ../share/payments { Return }
 import ./cases
 import ./corrections
+import ./mistakes
 import ./people { invited }
 import ./resends { Payout }
 import ./returns
@@ -26,6 +28,16 @@ pub fn standing_of(employee: Employee) -> Standing { employee.client.send(Server
 pub fn give(employee: Employee, member_number: Str) {
   seen = Seen.of(standing_of(employee).correction_count)
   employee.client.send(Server.corrections.give(seen, member(member_number)))
+}
+
+pub fn enter(clerk: TestClient, employee: Employee, details: Details) {
+  seen = Seen.of(standing_of(employee).correction_count)
+  clerk.send(Server.corrections.enter(employee.id, seen, details))
+}
+
+pub fn strike_out(clerk: TestClient, employee: Employee, row: Int) {
+  seen = Seen.of(standing_of(employee).payments[row])
+  clerk.send(Server.mistakes.strike_out(employee.id, seen, "Wrong person"))
 }
 
 // These three make a call from what a screen shows now, to send at once or later. `rows` are the

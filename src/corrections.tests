@@ -4,7 +4,7 @@ import ./cases
 import ./cast { a_clerk, owed, resending, standing_of }
 import ./main { play }
 import ./returns
-import ./samples { member, returned }
+import ./samples { member, named, returned }
 
 test "an employee or a clerk gives new details, and the history says who" with scenarios {
   play(() => {
@@ -55,8 +55,6 @@ test "bounced details aren't new when a phone retypes them, or they're pasted" w
     expect standing_of(ann).move == :payroll
   })
 }
-
-fn named(member_name: Str, number: Str) -> Details { Details { ..member(number), member_name } }
 
 test "a screen that's behind can't replace newer details" with scenarios {
   play(() => {
