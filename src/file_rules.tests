@@ -18,7 +18,7 @@ import ./standing { ShownPayment }
 
 // With so few of each, random steps often meet.
 type Number = one | two | three
-type Row = Int where 0 <= it <= 1
+type Row = Int where 0 <= it <= 2
 
 type Step =
   | record(Number)
@@ -34,11 +34,16 @@ type Step =
 // In the model, a payment is just the list of what has happened to it.
 type Event = bounced(Number) | sent(Number) | accepted
 
+// `goes_with` is the rows that would take these details with them if they were struck out.
+data Given { number: Number, goes_with: List<Int> = [], is_withdrawn: Bool = false }
+
 data Model {
   payments: List<List<Event>> = [],
+  given: List<Given> = [],
   latest: Number? = none,
   turned_down: List<Number> = [],
   bounced_before: List<Number> = [],
+  sent_before: List<Number> = [],
 }
 
 fn Model.is_open(self) -> Bool {
@@ -49,6 +54,10 @@ fn Model.has_bounced(self, number: Number) -> Bool {
   @bounced_before.has(number) or @payments.any(events => events.has(:bounced(number)))
 }
 
+fn Model.was_sent_to(self, number: Number) -> Bool {
+  @sent_before.has(number) or @payments.any(events => events.has(:sent(number)))
+}
+
 fn Model.can_use(self, number: Number) -> Bool { @latest == number and not @has_bounced(number) }
 
 fn Model.whose_move(self) -> Move? {
@@ -57,18 +66,33 @@ fn Model.whose_move(self) -> Move? {
   if Number.all.any(number => @can_use(number)) { :payroll } else { :employee }
 }
 
+// The details that the employee sees as the corrected ones.
+fn Model.shown(self) -> Details? {
+  if @payments.all(events => events.is_empty()) { return none }
+  @latest.map(number => member(number.name))
+}
+
+fn Model.withdrawn_count(self) -> Int { @given.count(given => given.is_withdrawn) }
+
 // Returns whether the step is allowed.
 fn Model.take_step(edit self, step: Step) -> Bool {
   match step {
     :record(number) => {
       if not @is_open() {
-        self = Model { bounced_before: Number.all.filter(it => @has_bounced(it)) }
+        self = Model {
+          bounced_before: Number.all.filter(it => @has_bounced(it)),
+          sent_before: Number.all.filter(it => @was_sent_to(it)),
+        }
       }
 
       @payments.push([:bounced(number)])
     }
     :correct(number) if @turned_down.has(number) => return false
-    :correct(number) | :enter(number) if @is_open() and not @has_bounced(number) => @latest = number
+    :correct(number) | :enter(number) if @is_open() and not @has_bounced(number) => {
+      rows = if step is :enter(_) { @payments.size } else { 0 }
+      @given.push(Given { number, goes_with: List.filled_by(rows, row => row) })
+      @latest = number
+    }
     :turn_down if @is_open() and @latest is some(number) and @can_use(number) => {
       @turned_down.push(number)
       @latest = none
@@ -81,7 +105,15 @@ fn Model.take_step(edit self, step: Step) -> Bool {
       @payments[row].push(:bounced(number))
     }
     :take_back(row) if @payments[row].size > 1 => _ = @payments[row].pop()
-    :strike_out(row) if @payments[row].size == 1 => @payments[row].clear()
+    :strike_out(row) if @payments[row].size == 1 => {
+      @payments[row].clear()
+      paid = Number.all.filter(it => @was_sent_to(it))
+      for edit given in @given {
+        if given.goes_with.has(row) and not paid.has(given.number) { given.is_withdrawn = true }
+      }
+
+      if @given.last()?.is_withdrawn == true { @latest = none }
+    }
     else => return false
   }
 
@@ -118,14 +150,30 @@ fn shown_count(file: EmployeeFile) -> Int { standing.of(file, day("2027-03-01"))
 // The first steps put money with the fund, which random ones alone would seldom do.
 const opening: List<Step> = [:record(:one), :record(:one), :correct(:two), :resend(0, :two)]
 
-test "a file agrees with a plain model" (steps: List<Step>) {
+test "a file agrees with a plain model" (steps: List<Step>) { compare_with_model(opening + steps) }
+
+// What a strike-out withdraws depends on the order of these, so every order is tried.
+test "a file agrees with the model on what's withdrawn" {
+  set_time_limit(2m)
+  steps: [Step] = [
+    :record(:one), :correct(:two), :enter(:two), :enter(:three), :turn_down, :resend(0, :two),
+    :bounce(0), :take_back(0), :strike_out(1),
+  ]
+  for n in 0..steps.size.pow(4) {
+    middle = List.filled_by(4, i => steps[n / steps.size.pow(i) % steps.size])
+    compare_with_model([:record(:one)] + middle + [:strike_out(1), :resend(0, :two)])
+  }
+}
+
+fn compare_with_model(steps: [Step]) {
   var file = EmployeeFile {}, model = Model {}
-  for step in opening + steps {
+  for step in steps {
     if row_of(step) is some(row) and row >= model.payments.size { continue }
-    before = copy file
+    (before, withdrawn_before) = (copy file, model.withdrawn_count())
     is_allowed = not (take_step(edit file, step) fails _)
     expect is_allowed == model.take_step(step)
     expect standing.whose_move(file) == model.whose_move()
+    expect standing.of(file, day("2027-03-01")).correction?.details == model.shown()
     expect Number.all.all(
       number => file.has_bounced(member(number.name)) == model.has_bounced(number)
     )
@@ -136,7 +184,8 @@ test "a file agrees with a plain model" (steps: List<Step>) {
 
     // A screen is known to be behind by this count, so it must never come round again.
     added = if is_allowed and step is :correct(_) | :enter(_) { 1 } else { 0 }
-    expect shown_count(file) == shown_count(before) + added
+    withdrawn = if step is :strike_out(_) { model.withdrawn_count() - withdrawn_before } else { 0 }
+    expect shown_count(file) == shown_count(before) + added + withdrawn
   }
 }
 
@@ -197,7 +246,7 @@ fn play_against_model(steps: [Step]) {
       // The route also refuses details that are already waiting to be used.
       is_repeat = step is :correct(number) | :enter(number) and model.can_use(number)
       if step is :record(_) and not model.is_open() { known.clear() }
-      expect reply.status() == if model.take_step(step) and not is_repeat { 200 } else { 400 }
+      expect reply.status() == if not is_repeat and model.take_step(step) { 200 } else { 400 }
 
       shown = standing_of(ann)
       for payment in shown.payments {
@@ -208,7 +257,7 @@ fn play_against_model(steps: [Step]) {
         }
       }
 
-      expect shown.move == model.whose_move()
+      expect shown.move == model.whose_move() and shown.correction?.details == model.shown()
       expect pat.send(Server.chase.list()).rows.size == if model.is_open() { 1 } else { 0 }
     }
   })

@@ -1,6 +1,7 @@
 // Striking out an amount withdraws the details that payroll has entered since it was recorded.
 import calls { Seen }
-import server/scenarios { TestClient }
+import test_tabs { css }
+import server/scenarios { TestClient, wait }
 import ../share/funds { Details }
 import ./cases
 import ./cast { Employee, a_clerk, enter, give, owed, resend, standing_of, strike_out }
@@ -56,5 +57,28 @@ test "details stay if payroll entered them before the amount, or the employee ga
     strike_out(pat, ann, 1)
     expect standing_of(ann).move == :payroll
     resend(pat, ann, [0])
+  })
+}
+
+// ## Through the page
+
+test "an employee's open form doesn't keep what has been struck out or withdrawn"
+    with scenarios, test_tabs {
+  play(() => {
+    pat = a_clerk()
+    ann = owed(pat, "Ann Lee", [
+      returned(100.00),
+      returned(250.00, paid_to: named("Bob Tran", "888")),
+    ])
+    has_his_new_details = each(true, false)
+    if has_his_new_details { enter(pat, ann, named("Bob Tran", "999")) }
+    tab = ann.client.open_tab("/")
+    if has_his_new_details { tab.click("Change my details") }
+    expect tab.value("Name on account") == "Bob Tran"
+
+    strike_out(pat, ann, 1)
+    wait(5s)
+    expect tab.has_text(css(".banner"), "Your move") and not tab.screen().contains("Bob")
+    expect (tab.value("Name on account"), tab.value("Member number")) == ("Ann Lee", "111")
   })
 }
