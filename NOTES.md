@@ -33,9 +33,6 @@
 9. **Should a filed case ever reopen?** We assume not, even if the return that filed it is struck out.
    So an acceptance that was marked by mistake then stands. And accepted money that comes back is a new
    amount, so the closed cases and the spreadsheet count it twice.
-10. **Should striking out an amount withdraw the details entered with it?** We assume not, while the
-    case has other amounts. So if a colleague's return and details were put on the wrong case, the clerk
-    has to turn the details down too. Until then the employee sees them, and they can be paid to.
 
 ## Rules that must always hold
 
@@ -53,6 +50,7 @@ Payments:
 - A payment can't be marked as resent using details that have already bounced or been replaced.
 - No correction is ever dropped or altered, so replaced details can't come back into use unless
   they're given again.
+- Once withdrawn, details are never shown to the employee or paid to, unless they're given again.
 - Typing bounced details again doesn't make them new, even in a later case.
 - Nobody is paid twice: an amount can't be resent while it's with the fund, or once it's accepted.
 - No amount is outstanding twice for the same person and payday.
@@ -76,6 +74,12 @@ Details:
 - New details replace the last. Replaced ones may be given again, unless they've bounced.
 - A clerk may turn details down, with a reason that the employee sees. It's then the employee's move.
   For the rest of that case, only a clerk can enter the same details again.
+- Striking out an amount withdraws all details that payroll entered after it was recorded, along with
+  any reason for turning them down. The clerk is told so before confirming, and the history records
+  it. Details that they replaced stay replaced.
+- That spares details that the employee gave, those saved before this rule, and those that money has
+  been resent to in any of that person's cases, even if it bounced. A resend that was taken back
+  doesn't count, but taking one back after the strike-out withdraws nothing.
 - Each new case needs details afresh, even if an earlier one ended with proven details.
 - Once a case has 30 corrections, whoever gave them, only a clerk can enter more.
 - An employee is emailed when a clerk enters details for them, unless their account is disabled.
@@ -107,7 +111,8 @@ Chasing:
 Screens:
 
 - If someone else changes the details or the amounts that a clerk is deciding on, their next press is
-  stopped and they're told. A form's fund details never change by themselves.
+  stopped and they're told. A form's fund details never change by themselves, except that an
+  employee's form is filled in afresh if a strike-out leaves it with details that are no longer shown.
 
 Accounts:
 

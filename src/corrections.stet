@@ -68,7 +68,7 @@ export mutation turn_down(
 fn check_is_latest(file: EmployeeFile, seen: Seen<Int>) {
   seen.check_unchanged(
     file.correction_count(),
-    message: "Newer details have just been saved. Check them first.",
+    message: "Newer details have just been saved, or the last ones withdrawn. Check them first.",
   )
 }
 

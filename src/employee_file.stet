@@ -7,12 +7,16 @@ import ../share/wording
 import ./file_rules { is_fair_change }
 import ./payment { Payment }
 
-// `objection` is why payroll turned the details down, if they did.
+// `objection` is why payroll turned the details down, if they did. `amounts_before` is how many
+// amounts the case had when they were given. Earlier releases didn't save that, so their details
+// are never withdrawn.
 pub data Correction {
   details: Details,
   given_on: Date,
   is_from_payroll: Bool,
   objection: Text? = none,
+  amounts_before: Int = 0,
+  is_withdrawn: Bool = false,
 }
 
 // A case opens when a payment comes back, and gathers any others that do before it closes. It
@@ -34,10 +38,10 @@ pub fn Case.opened_on(self) -> Date? {
     .min()
 }
 
-// The details that were given last, unless payroll has turned them down.
+// The details that were given last, unless they've been turned down or withdrawn.
 pub fn Case.standing_correction(self) -> Correction? {
   latest = try @corrections.last()
-  if latest.objection is none { latest } else { none }
+  if latest.objection is none and not latest.is_withdrawn { latest } else { none }
 }
 
 pub fn Case.has_turned_down(self, details: Details) -> Bool {
@@ -62,9 +66,21 @@ fn Case.has_bounced(self, identity: Identity) -> Bool {
   @payments.any(payment => payment.bounced_from(identity))
 }
 
+// Whether a resend to these details stands in any case, even if it bounced.
+fn EmployeeFile.has_resent_to(self, details: Details) -> Bool {
+  identity = details.identity()
+  @current.payments.any(payment => payment.was_resent_to(identity))
+    or @earlier.any(filed => filed.payments.any(payment => payment.was_resent_to(identity)))
+}
+
 // This counts every case's, so that a screen from one case can't seem up to date in the next.
 pub fn EmployeeFile.correction_count(self) -> Int {
-  @earlier.sum(filed => filed.corrections.size) + @current.corrections.size
+  @earlier.sum(filed => filed.correction_count()) + @current.correction_count()
+}
+
+// Withdrawing details counts as one more, so that a screen which still has them is behind.
+fn Case.correction_count(self) -> Int {
+  @corrections.size + @corrections.count(given => given.is_withdrawn)
 }
 
 // Whether recording this would be a duplicate.
@@ -82,7 +98,10 @@ pub fn EmployeeFile.has_return(self, returned: Return) -> Bool {
 pub fn EmployeeFile.usable_details(self) -> Details? {
   spec last = @current.corrections.last()
   claim (result is not none)
-    == (last is some(it) and it.objection is none and never_came_back_from(self, it.details))
+    == (last is some(it)
+      and it.objection is none
+      and not it.is_withdrawn
+      and never_came_back_from(self, it.details))
   claim result is none or result == last?.details
 
   latest = try @current.standing_correction()
@@ -130,7 +149,11 @@ pub fn EmployeeFile.correct(edit self, correction: Correction) {
     )
   }
 
-  @current.corrections.push(correction)
+  @current.corrections.push(Correction {
+    ..correction,
+    amounts_before: @current.payments.size,
+    is_withdrawn: false,
+  })
 }
 
 // Payroll may be able to tell that details are wrong without paying to them. Earlier ones stay
@@ -165,6 +188,7 @@ pub fn EmployeeFile.resend(edit self, at: Size, sending: Sending) {
       and old @current.corrections.last() is some(latest)
       and latest.details == sending.details
       and latest.objection is none
+      and not latest.is_withdrawn
       and not (old self).has_bounced(sending.details))
   claim if succeeds { @current.payments[at].progress == :with_fund(sending) }
 
@@ -189,8 +213,11 @@ fn EmployeeFile.check_usable(self, details: Details) {
   }
 
   if @current.standing_correction()?.details != details {
+    is_withdrawn =
+      @current.corrections.last_where(it => it.details == details)?.is_withdrawn == true
+    fate = if is_withdrawn { "withdrawn" } else { "replaced or turned down" }
     fail calls.invalid(
-      "Those details have been replaced or turned down, so nothing was marked as resent. If the money has already left, don't pay it twice."
+      "Those details have been {fate}, so nothing was marked as resent. If the money has already left, don't pay it twice."
     )
   }
 }
@@ -233,12 +260,26 @@ pub fn EmployeeFile.take_back(edit self, at: Size) {
   @current.payments[at].take_back()
 }
 
+// Details that the withdrawn ones replaced stay replaced.
 pub fn EmployeeFile.strike_out(edit self, at: Size) {
   require at < @current.payments.size
 
   claim if succeeds { is_fair_change(old self, self) }
 
   @current.payments[at].strike_out()
+  @current.corrections = @current.corrections.map(given => Correction {
+    ..given,
+    is_withdrawn: given.is_withdrawn or @goes_with(at, given),
+  })
+}
+
+// Whether striking out the amount at this position withdraws these details. If the amount was
+// someone else's, then what payroll has entered since may be too.
+pub fn EmployeeFile.goes_with(self, at: Size, given: Correction) -> Bool {
+  given.is_from_payroll
+    and not given.is_withdrawn
+    and at < given.amounts_before
+    and not @has_resent_to(given.details)
 }
 
 // This says what `has_return` should mean, without using it.

@@ -12,7 +12,7 @@ import ./payment { Payment }
 pub spec fn is_fair_change(was: EmployeeFile, now: EmployeeFile) -> Bool {
   opaque
 
-  // Three of them build text, so a proof can't tell that they won't run out of memory.
+  // Four of them build text, so a proof can't tell that they won't run out of memory.
   only_files_settled_cases(was, now)
     and (if resends_use_good_details(was, now) returns holds { holds })
     and amounts_move_one_step(was, now)
@@ -21,6 +21,7 @@ pub spec fn is_fair_change(was: EmployeeFile, now: EmployeeFile) -> Bool {
     and keeps_corrections(was, now)
     and (if corrections_are_new(was, now) returns holds { holds })
     and (if only_payroll_lifts_objections(was, now) returns holds { holds })
+    and (if striking_out_withdraws_details(was, now) returns holds { holds })
 }
 
 // The current case as it was before the change, which is empty if the change has begun it.
@@ -57,6 +58,7 @@ fn are_good(details: Details, was: EmployeeFile, now: EmployeeFile) -> Bool {
   latest = now.current.corrections.last() else return false
   latest.details == details
     and latest.objection is none
+    and not latest.is_withdrawn
     and not ever_bounced(was, details)
     and not ever_bounced(now, details)
 }
@@ -190,11 +192,15 @@ fn is_step_in_order(was: Payment, now: Payment, today: Date) -> Bool {
 
 // ## Details
 
-// Dropping a correction, or an objection to one, would make details usable again.
+// Dropping a correction, its objection or its withdrawal would make details usable again.
 pub fn keeps_corrections(was: EmployeeFile, now: EmployeeFile) -> Bool {
   every i, given in case_before(was, now).corrections {
     now.current.corrections.get(i) is some(kept)
-      and kept == Correction { ..given, objection: given.objection else kept.objection }
+      and kept == Correction {
+        ..given,
+        objection: given.objection else kept.objection,
+        is_withdrawn: given.is_withdrawn or kept.is_withdrawn,
+      }
   }
 }
 
@@ -213,6 +219,45 @@ pub fn only_payroll_lifts_objections(was: EmployeeFile, now: EmployeeFile) -> Bo
       other.objection is none or other.details.identity() != given.details.identity()
     })
   }
+}
+
+// Details are withdrawn exactly when payroll entered them, an amount from before them is being
+// struck out, and no money has been resent to them.
+pub fn striking_out_withdraws_details(was: EmployeeFile, now: EmployeeFile) -> Bool {
+  before = case_before(was, now)
+  every i, given in now.current.corrections {
+    match before.corrections.get(i) {
+      some(earlier) => earlier.is_withdrawn
+        or given.is_withdrawn
+          == (earlier.is_from_payroll
+            and strikes_out_one_of_first(earlier.amounts_before, before, now.current)
+            and not ever_resent_to(now, earlier.details))
+      none => given.amounts_before == now.current.payments.size and not given.is_withdrawn
+    }
+  }
+}
+
+fn strikes_out_one_of_first(count: Int, was: Case, now: Case) -> Bool {
+  any i, payment in was.payments {
+    i < count
+      and payment.progress is not :struck_out
+      and now.payments.get(i)?.progress == :struck_out
+  }
+}
+
+fn ever_resent_to(file: EmployeeFile, details: Details) -> Bool {
+  resent_in(file.current.payments, details)
+    or file.earlier.any(filed => resent_in(filed.payments, details))
+}
+
+fn resent_in(payments: [Payment], details: Details) -> Bool {
+  payments.any(payment => {
+    payment.failed_resends.any(failed => failed.sending.details.identity() == details.identity())
+      or match payment.progress {
+        :with_fund(sent) | :accepted(sent, _) => sent.details.identity() == details.identity()
+        :returned | :struck_out => false
+      }
+  })
 }
 
 pub fn only_adds_own_correction(was: EmployeeFile, now: EmployeeFile) -> Bool {

@@ -181,6 +181,7 @@ fn compare_with_model(steps: [Step]) {
     expect only_files_settled_cases(before, file)
     expect keeps_corrections(before, file) and corrections_are_new(before, file)
     expect only_payroll_lifts_objections(before, file) and fund_has_what_was_sent(before, file)
+    expect striking_out_withdraws_details(before, file)
 
     // A screen is known to be behind by this count, so it must never come round again.
     added = if is_allowed and step is :correct(_) | :enter(_) { 1 } else { 0 }

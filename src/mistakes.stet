@@ -73,8 +73,12 @@ export mutation strike_out(
 ) {
   var file = access.file_for_payroll(db, staff, employee_id)
   at = find_as_seen(file, seen)
+  withdrawn = file.current.corrections
+    .filter(given => file.goes_with(at, given))
+    .map(given => " That withdrew the details for {given.details.summary()}.")
+    .join("")
   file.strike_out(at)
-  text = "Struck out {wording.payment(seen.value.last_return.terms)}, which was recorded in error."
+  text = "Struck out {wording.payment(seen.value.last_return.terms)}, which was recorded in error.{withdrawn}"
   filing.save(edit db, edit tx, employee_id, file, :amended, text, why)
 }
 

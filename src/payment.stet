@@ -42,6 +42,12 @@ pub fn Payment.bounced_from(self, identity: Identity) -> Bool {
     or @failed_resends.any(failed => failed.sending.details.identity() == identity)
 }
 
+pub fn Payment.was_resent_to(self, identity: Identity) -> Bool {
+  (@progress is :with_fund(sending) | :accepted(sending, _)
+      and sending.details.identity() == identity)
+    or @failed_resends.any(failed => failed.sending.details.identity() == identity)
+}
+
 // The details that it last came back from, and why.
 pub fn Payment.last_return(self) -> Return {
   failed = @failed_resends.last() else return @original

@@ -3,12 +3,14 @@
 // State.
 import calls { CallError, Seen }
 import error
+import time { Date }
 import server/backend { Now, Staff, Tx, User }
 import ../share/funds { Details }
 import ../share/payments { Explanation }
 import ./account
 import ./cases
 import ./corrections
+import ./employee_file { EmployeeFile }
 import ./history { Reminder }
 import ./mistakes
 import ./reminders
@@ -60,6 +62,25 @@ pub fn correcting_shows_only_own(
   proof_only(
     if agree_on(old a, old b, user.id) { identical(in_a, in_b) and agree_on(a, b, user.id) }
   )
+}
+
+// Withdrawn details, and any objection to them, could be anything else and the case would be shown
+// just the same.
+pub fn withdrawn_details_are_not_shown(
+  file: EmployeeFile,
+  at: Size,
+  details: Details,
+  objection: Text?,
+  today: Date,
+) -> ProofOnly<Bool> {
+  require at < file.current.corrections.size and file.current.corrections[at].is_withdrawn
+
+  claim result
+
+  var other = copy file
+  other.current.corrections[at].details = details
+  other.current.corrections[at].objection = objection
+  proof_only(standing.of(other, today) == standing.of(file, today))
 }
 
 // What payroll writes for its own history, with the call that it's part of.

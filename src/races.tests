@@ -70,6 +70,16 @@ test "a resend isn't saved after another amount bounces from its details" with s
   })
 }
 
+test "details are withdrawn or resent to, but never both" with scenarios {
+  play(() => {
+    me = own_case([100.00, 250.00])
+    cast.enter(me.client, me, member("999"))
+    strike_out = Server.mistakes.strike_out(me.id, Seen.of(standing_of(me).payments[1]), "Bob's")
+    saved = race(me, [resending(me, [0]), strike_out])
+    expect saved[1] and standing_of(me).is_withdrawn == not saved[0]
+  })
+}
+
 test "a resend gets one answer, and the case closes only if that's an acceptance" with scenarios {
   play(() => {
     me = own_case([100.00])

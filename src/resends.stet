@@ -15,7 +15,7 @@ import ./filing
 import ./standing { ShownPayment }
 import ./state { State }
 
-// A screen has no details while the last ones stand turned down.
+// A screen has no details while the last ones stand turned down or withdrawn.
 pub data Payout { details: Details?, payments: List<ShownPayment> }
 
 export mutation mark_resent(

@@ -26,7 +26,8 @@ pub data Standing {
   earlier_payments: List<ShownPayment>,
   last_return: Return?,
   correction: ShownCorrection?,
-  objection: Text?,  // why the latest details were turned down, which hides them
+  objection: Text?,    // why the latest details were turned down, which hides them
+  is_withdrawn: Bool,  // whether they were withdrawn, which hides any objection too
   correction_count: Int,
 }
 
@@ -34,7 +35,9 @@ pub fn of(file: EmployeeFile, today: Date) -> Standing {
   payments = shown(file.current.payments)
 
   // If every payment has been struck out, what was entered with them was a mistake too.
-  latest = if payments.is_empty() { none } else { file.current.corrections.last() }
+  last = if payments.is_empty() { none } else { file.current.corrections.last() }
+  is_withdrawn = last?.is_withdrawn == true
+  latest = if is_withdrawn { none } else { last }
   Standing {
     today,
     move: whose_move(file),
@@ -49,6 +52,7 @@ pub fn of(file: EmployeeFile, today: Date) -> Standing {
       none
     },
     objection: latest?.objection,
+    is_withdrawn,
     correction_count: file.correction_count(),
   }
 }

@@ -105,7 +105,7 @@ pub State is saved_state.Stored {
 
     corrections_stay = all_files_obey(before, after, file_rules.keeps_corrections)
     kept_corrections_stay = tx.keeps_rule(
-      "a correction is never dropped or altered, and stays turned down",
+      "a correction is never dropped or altered, and stays turned down or withdrawn",
       corrections_stay,
     )
     proved require kept_corrections_stay
@@ -118,6 +118,13 @@ pub State is saved_state.Stored {
     stays_down = all_files_obey(before, after, file_rules.only_payroll_lifts_objections)
     kept_stays_down = tx.keeps_rule("only payroll can bring back turned-down details", stays_down)
     proved require kept_stays_down
+
+    withdraws = all_files_obey(before, after, file_rules.striking_out_withdraws_details)
+    kept_withdraws = tx.keeps_rule(
+      "a strike-out withdraws the unused details that payroll has entered since, and no others",
+      withdraws,
+    )
+    proved require kept_withdraws
 
     today = dates.today(tx.now)
     in_order =

@@ -34,7 +34,12 @@ fn broken_by_change(user_id: Str, file: EmployeeFile, change: fn(edit EmployeeFi
 }
 
 fn correction(number: Str, is_from_payroll: Bool = false) -> Correction {
-  Correction { details: member(number), given_on: day("2027-02-25"), is_from_payroll }
+  Correction {
+    details: member(number),
+    given_on: day("2027-02-25"),
+    is_from_payroll,
+    amounts_before: 2,
+  }
 }
 
 // Her first payment has been resent to 222.
@@ -167,6 +172,35 @@ test "only payroll can give details that were turned down, however long ago in t
   })
 
   expect if is_from_payroll { broken == "" } else { broken.contains("bring back") }
+}
+
+test "a strike-out withdraws payroll's later details, and nothing else does" {
+  var file = corrected_file()
+  file.correct(correction("333", is_from_payroll: true))
+  expect broken_by_change("pat", file, it => it.strike_out(1)) == ""
+
+  broken = broken_by_change("pat", file, it => match each(0..4) {
+    0 => it.current.payments[1].strike_out()
+    1 => it.current.corrections[1].is_withdrawn = true
+    2 => it.current.corrections.push(Correction { ..correction("444"), amounts_before: 1 })
+    else => {
+      it.strike_out(1)
+      it.current.corrections[0].is_withdrawn = true
+    }
+  })
+
+  expect broken.contains("strike-out withdraws")
+}
+
+test "withdrawn details stay withdrawn, and aren't paid to" {
+  var file = corrected_file()
+  file.correct(correction("333", is_from_payroll: true))
+  file.strike_out(1)
+  expect broken_by_change("pat", file, it => { it.current.corrections[1].is_withdrawn = false })
+    .contains("never dropped or altered")
+  expect broken_by_change("pat", file, it => {
+    it.current.payments[0].progress = :with_fund(sent_to(member("333")))
+  }).contains("only resent")
 }
 
 test "a closed case is filed as it was, and then never changes" {

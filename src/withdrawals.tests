@@ -4,7 +4,8 @@ import test_tabs { css }
 import server/scenarios { TestClient, wait }
 import ../share/funds { Details }
 import ./cases
-import ./cast { Employee, a_clerk, enter, give, owed, resend, standing_of, strike_out }
+import ./cast { Employee, a_clerk, accept, enter, give, owed, resend, standing_of, strike_out }
+import ./corrections
 import ./main { play }
 import ./resends { Payout }
 import ./returns
@@ -60,7 +61,104 @@ test "details stay if payroll entered them before the amount, or the employee ga
   })
 }
 
+test "details stay if money has been resent to them, even in an earlier case" with scenarios {
+  play(() => {
+    pat = a_clerk()
+    ann = owed(pat, "Ann Lee", [returned(100.00)])
+    give(ann, "222")
+    resend(pat, ann, [0])
+    if each(false, true) { accept(pat, ann, [0]) }
+    for amount in [returned(20.00), returned(250.00, "2027-03-09")] {
+      pat.send(Server.returns.record(ann.id, amount))
+    }
+
+    enter(pat, ann, member("2-2-2"))
+    strike_out(pat, ann, 0)
+    expect standing_of(ann).move == :payroll
+  })
+}
+
+test "the reason for turning down withdrawn details goes with them" with scenarios {
+  play(() => {
+    pat = a_clerk()
+    ann = owed(pat, "Ann Lee", [returned(100.00)])
+    mix_up_with_bob(pat, ann)
+    pat.send(Server.corrections.turn_down(ann.id, Seen.of(1), "Bob has left that fund"))
+    strike_out(pat, ann, 1)
+    expect standing_of(ann).objection is none and standing_of(ann).correction is none
+  })
+}
+
+test "a screen that still has withdrawn details can't enter them again unawares" with scenarios {
+  play(() => {
+    pat = a_clerk()
+    ann = owed(pat, "Ann Lee", [returned(100.00)])
+    mix_up_with_bob(pat, ann)
+    late = Server.corrections.enter(ann.id, Seen.of(1), named("Bob Tran", "999"))
+    strike_out(pat, ann, 1)
+    expect pat.send(late) fails e and e.message.contains("withdrawn")
+    enter(pat, ann, named("Bob Tran", "999"))
+    expect standing_of(ann).move == :payroll
+  })
+}
+
 // ## Through the page
+
+test "a clerk is told what a strike-out withdraws, and the history records it"
+    with scenarios, test_tabs {
+  play(() => {
+    pat = a_clerk()
+    ann = owed(pat, "Ann Lee", [returned(100.00)])
+    mix_up_with_bob(pat, ann)
+    enter(pat, ann, named("Bob Tran", "998"))
+    tab = pat.open_tab("/cases/{ann.id}")
+    tab.click("Fix a mistake in $250.00 for 12 Feb 2027")
+    tab.click("Strike out")
+    expect tab.has_text(css("dialog"), "entered since it was recorded will be withdrawn too")
+    tab.type("What went wrong", "It was Bob's")
+    tab.click("Strike it out")
+    expect tab.has_text(css(".banner"), "Ann Lee's move") and tab.count(css(".details")) == 1
+    expect tab.texts(css("aside li p"))[0]
+      == "Struck out $250.00 for 12 Feb 2027, which was recorded in error. That withdrew the details for Wattle Super, member 999. That withdrew the details for Wattle Super, member 998."
+
+    // Their own strike-out doesn't stop their next press.
+    tab.click("Enter their details")
+    tab.type("Member number", "222")
+    tab.click("Save details")
+    expect standing_of(ann).correction?.details == member("222")
+  })
+}
+
+test "a clerk who had read the withdrawn details is stopped before resending to the next ones"
+    with scenarios, test_tabs {
+  play(() => {
+    pat = a_clerk()
+    ann = owed(pat, "Ann Lee", [returned(100.00)])
+    mix_up_with_bob(pat, ann)
+    tab = pat.open_tab("/cases/{ann.id}")
+    strike_out(a_clerk("Raj"), ann, 1)
+    wait(5s)
+    give(ann, "222")
+    wait(5s)
+    tab.click("Mark as resent")
+    tab.click("Save as resent")
+    expect tab.has_text(css("dialog"), "has changed since") and standing_of(ann).move == :payroll
+  })
+}
+
+test "an employee's typing stays if the strike-out has nothing to do with it"
+    with scenarios, test_tabs {
+  play(() => {
+    pat = a_clerk()
+    ann = owed(pat, "Ann Lee", [returned(100.00), returned(250.00)])
+    tab = ann.client.open_tab("/")
+    tab.type("Member number", "222")
+    strike_out(pat, ann, 1)
+    wait(5s)
+    expect tab.texts(css(".payments .amount")) == ["$100.00"]
+      and tab.value("Member number") == "222"
+  })
+}
 
 test "an employee's open form doesn't keep what has been struck out or withdrawn"
     with scenarios, test_tabs {

@@ -59,7 +59,7 @@ pub view NextMove(id: Text, found: PayrollCase) {
 
   // A case's first details replace nothing, so the key keeps them from counting as a change.
   <ResendDialog
-    key={@current.correction is none and @current.objection is none}
+    key={@current.correction is none and @current.objection is none and not @current.is_withdrawn}
     id={id}
     current={@current}
     opened_for={if @form_open is some(:resent(details)) { details } else { none }}

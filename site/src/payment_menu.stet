@@ -49,6 +49,9 @@ pub view PaymentMenu(id: Text, payment: ShownPayment) {
       <p>
         "This is for when {@name} was recorded by mistake. It will no longer be chased, and the employee won't see it."
       </p>
+      <p>
+        "Any fund details that payroll has entered since it was recorded will be withdrawn too, unless money has been resent to them. Details that they replaced stay replaced."
+      </p>
       <form on.submit={await Server.mistakes.strike_out(id, @decision.seen, form)}>
         <WhyField/>
         <Buttons accept="Strike it out" on.cancel={@form_open = none}/>
