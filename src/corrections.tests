@@ -1,10 +1,13 @@
 import test_tabs { css }
-import server/scenarios { becomes_true }
+import server/scenarios { TestClient, becomes_true }
+import ../share/payments { Bounce, Reason, Return }
 import ./cases
-import ./cast { a_clerk, owed, resending, standing_of }
+import ./cast { Employee, a_clerk, owed, resending, standing_of }
 import ./main { play }
+import ./mistakes
+import ./resends
 import ./returns
-import ./samples { member, named, returned }
+import ./samples { bounce, member, named, returned }
 
 test "an employee or a clerk gives new details, and the history says who" with scenarios {
   play(() => {
@@ -54,6 +57,41 @@ test "bounced details aren't new when a phone retypes them, or they're pasted" w
     ann.client.send(Server.corrections.give(Seen.of(0), named("Anne O’Lee", "111")))
     expect standing_of(ann).move == :payroll
   })
+}
+
+test "a closed account needs another number, and any other reason another name" with scenarios {
+  play(() => {
+    pat = a_clerk()
+    closed = Bounce { ..bounce(), reason: :account_closed }
+    ann = owed(pat, "Ann Lee", [Return { ..returned(100.00), bounce: closed }])
+    for details in [named("Ann Lee.", "111"), named("Ann M Lee", "111")] {
+      expect ann.client.send(Server.corrections.give(Seen.of(0), details)) fails e
+        and e.message.contains("A number has to change")
+      expect cast.enter(pat, ann, details) fails e and e.message.contains("A number has to change")
+    }
+
+    cast.give(ann, "222")
+    cast.resend(pat, ann, [0])
+    bounce_as(pat, ann, :fund_not_found)
+    expect cast.enter(pat, ann, named("Ann M Lee", "222")) fails e
+      and e.message.contains("A number has to change")
+
+    pat.send(Server.mistakes.take_back(ann.id, Seen.of(standing_of(ann).payments[0]), "Misread"))
+    bounce_as(pat, ann, :name_mismatch)
+    for name in ["Ann Lee.", "Ann, Lee"] {
+      expect cast.enter(pat, ann, named(name, "222")) fails e
+        and e.message.contains("A number or the name has to be different")
+    }
+
+    cast.enter(pat, ann, named("Ann M Lee", "222"))
+    cast.resend(pat, ann, [0])
+  })
+}
+
+fn bounce_as(clerk: TestClient, employee: Employee, reason: Reason) {
+  payments = standing_of(employee).payments
+  notice = Bounce { ..bounce("2027-02-26"), reason }
+  clerk.send(Server.resends.mark_bounced(employee.id, Seen.of(payments), [payments[0].id], notice))
 }
 
 test "a screen that's behind can't replace newer details" with scenarios {
