@@ -68,7 +68,7 @@ pub proof fn invisible_is_ignored(name: Str, retyped: Str, before: Str, c: Char,
   prove plain_bytes(retyped) == plain_bytes(name)
 }
 
-// Nor does the shape of an apostrophe or the length of a dash.
+// Nor does the shape of an apostrophe, the length of a dash, or a full stop or comma for a space.
 pub proof fn lookalike_is_ignored(
   name: Str,
   retyped: Str,
@@ -78,7 +78,9 @@ pub proof fn lookalike_is_ignored(
   after: Str,
 ) {
   require name == "{before}{mark}{after}" and retyped == "{before}{lookalike}{after}"
-  require (mark, lookalike) is ('\'', '‘' | '’' | 'ʼ' | '`' | '´') | ('-', '‐' | '‑' | '–' | '—')
+  require (mark, lookalike) is ('\'', '‘' | '’' | 'ʼ' | '`' | '´')
+    | ('-', '‐' | '‑' | '–' | '—')
+    | (' ', '.' | ',')
 
   claim name_key(retyped) == name_key(name)
 

@@ -8,6 +8,7 @@ test name_key {
   "Ann “Nan” Grifﬁn"             => "ann \"nan\" griffin"
   "Zoe\u{200d}\u{308}"           => "zoë"
   "\u{200b}"                     => ""
+  "Lee,Ann M．"                  => "lee ann m"
 }
 
 test compact {
@@ -33,7 +34,16 @@ test "a key is its own key, whatever character the name has" {
   }
 }
 
-type Slip = capitals | curly_apostrophe | long_dash | more_spaces | hard_spaces | invisible(u8)
+type Slip =
+  | capitals
+  | curly_apostrophe
+  | long_dash
+  | more_spaces
+  | hard_spaces
+  | full_stops
+  | commas
+  | invisible(u8)
+
 type Slips = List<Slip> where it.size <= 6
 
 test "no mix of slips makes a name new" (slips: Slips) {
@@ -45,6 +55,8 @@ test "no mix of slips makes a name new" (slips: Slips) {
       :long_dash => typed.replace("-", "—")
       :more_spaces => " {typed.replace(" ", "  ")} "
       :hard_spaces => typed.replace(" ", "\u{a0}")
+      :full_stops => "{typed.replace(" ", ".")}."
+      :commas => typed.replace(" ", ", ")
       :invisible(at) => {
         start = typed.first_bytes(at)
         "{start}\u{2060}{typed[start.size..]}"

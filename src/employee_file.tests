@@ -1,4 +1,5 @@
-import ./samples { bounce, day, member, returned, sent_to }
+import ../share/payments { Bounce, Reason }
+import ./samples { bounce, day, family_fund, member, returned, sent_to }
 
 pub fn give(edit file: EmployeeFile, number: Str) {
   file.correct(Correction {
@@ -105,4 +106,35 @@ test "once an amount is accepted, the only new return of it is of the money that
   notice = Return { ..returned(5.00, paid_to: member("{from}")), bounce: bounce("2027-02-{on}") }
   is_accepted_money = from == bounces + 1 and on >= 19 + 2 * bounces
   expect file.has_return(notice) == not is_accepted_money
+}
+
+// The details are given before they bounce, so that resending to them is tried as well.
+test "whatever the reason and whenever it was, only another name or number gets past a bounce" {
+  (reason, is_further_bounce) = (each(Reason.all), each(false, true))
+  (bad, other_number) = each((member("5"), member("6")), (family_fund("5555"), family_fund("6666")))
+  (name, is_new_name) = each(("Ann Lee", false), ("ann, lee.", false), ("Ann M Lee", true))
+  has_new_number = each(false, true)
+  tried = Details { ..(if has_new_number { other_number } else { bad }), member_name: name }
+  correction = Correction { details: tried, given_on: day("2027-02-25"), is_from_payroll: false }
+  notice = Bounce { ..bounce(), reason }
+
+  var file = corrected_file()
+  if is_further_bounce {
+    file.correct(Correction { ..correction, details: bad })
+    file.resend(0, sent_to(bad))
+    file.correct(correction)
+    file.current.payments[0].bounce(notice)
+  } else {
+    file.correct(correction)
+    file.record("c", Return { ..returned(3.00, paid_to: bad), bounce: notice })
+  }
+
+  is_good = has_new_number or (is_new_name and reason is not :account_closed | :fund_not_found)
+  var resent = copy file
+  expect (resent.resend(0, sent_to(tried)) fails _) == not is_good
+
+  give(edit file, "777")
+  for at in 0..file.current.payments.size { pay(edit file, at, "777") }
+  file.record("d", returned(4.00))
+  expect (file.correct(correction) fails _) == not is_good
 }

@@ -3,7 +3,7 @@
 // that one slip can't be in both.
 import time { Date }
 import ../share/funds { Details }
-import ../share/payments { Return, Sending }
+import ../share/payments { Bounce, Return, Sending }
 import ./employee_file { Case, Correction, EmployeeFile }
 import ./payment { Payment }
 
@@ -77,11 +77,19 @@ fn ever_bounced(file: EmployeeFile, details: Details) -> Bool {
 fn bounced_in(payments: [Payment], details: Details) -> Bool {
   payments.any(payment => {
     payment.progress is not :struck_out
-      and (payment.original.paid_to.identity() == details.identity()
+      and (would_bounce_too(details, payment.original.paid_to, payment.original.bounce)
         or payment.failed_resends.any(
-          failed => failed.sending.details.identity() == details.identity()
+          failed => would_bounce_too(details, failed.sending.details, failed.bounce)
         ))
   })
+}
+
+fn would_bounce_too(details: Details, paid_to: Details, bounce: Bounce) -> Bool {
+  match bounce.reason {
+    :account_closed | :fund_not_found => details.identity().numbers == paid_to.identity().numbers
+    :member_not_found | :name_mismatch | :bank_account | :other =>
+      details.identity() == paid_to.identity()
+  }
 }
 
 // ## Amounts
