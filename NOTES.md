@@ -14,11 +14,6 @@
    struck out as recorded in error. Both need a reason, which stays in the history.
 4. **May a clerk handle their own returned payment?** We assume so, since a small employer has only
    one clerk. The history says who did each thing.
-5. **Is a name that differs only in an accent or a mark a new name?** We assume so, since the fund may
-   have refused "Zoe" for "Zoë", or "Lee Wong" for "Lee-Wong". So an added full stop, or a letter
-   from another alphabet that looks the same, also makes bounced details count as new, even if they
-   bounced because the account was closed. The alternative is to need a new number unless the fund's
-   reason was the name.
 6. **May a resend be dated before its details were given?** We assume so. Details carry the day that
    they were typed in, and a clerk may have had them by phone and paid days earlier. The way out in
    question 2 needs this too. The history has both dates, but the app can't tell whether money that
@@ -51,6 +46,7 @@ Payments:
 - No correction is ever dropped or altered, so replaced details can't come back into use unless
   they're given again.
 - Once withdrawn, details are never shown to the employee or paid to, unless they're given again.
+- No money is resent to numbers that came back as closed or not found, under any name.
 - Typing bounced details again doesn't make them new, even in a later case.
 - Nobody is paid twice: an amount can't be resent while it's with the fund, or once it's accepted.
 - No amount is outstanding twice for the same person and payday.
@@ -67,7 +63,11 @@ Details:
   field may be skipped, and a dash stands for a number that the payment didn't have.
 - Details are the same if their numbers and the name on the account are. Capitals, the spacing and
   punctuation of a number, extra spaces in the name, and the fund's name make no difference. Nor do
-  invisible or full-width characters, or the shape of an apostrophe, a quotation mark or a dash.
+  invisible or full-width characters, or the shape of an apostrophe, a quotation mark or a dash. Full
+  stops and commas in a name count as spaces.
+- After a return or a further bounce for "Account closed" or "Fund not found, or merged", those numbers
+  count as bounced under any name, and the refusal says that a number has to change. That covers
+  returns that were saved before this rule. After any other reason, a different name makes details new.
 - A correction needs a well-formed USI, or for a self-managed fund a valid ABN, a BSB and an account
   number. A number can't have letters or digits from another alphabet. Nothing is looked up with a
   fund or the ATO, and no tax file number is asked for.
@@ -94,8 +94,9 @@ Amounts and dates:
   one of them (question 6). A reminder can't be dated before the case's first return.
 - A return with the amount and payday of an outstanding one is refused as a duplicate. So is one that
   has the amount and payday of an accepted one, if it's dated before that was last resent, or has a
-  date or details that it has already come back on or from. An amount can't be changed into a
-  duplicate, and an acceptance can't be taken back if that would make one.
+  date or details that it has already come back on or from, other than exactly the details that it was
+  accepted at. An amount can't be changed into a duplicate, and an acceptance can't be taken back if
+  that would make one.
 - A clerk may change an outstanding amount's dates, and its sum while the money is back. They may take
   back its last step, though not a bounce if the sum has changed since. They may strike it out if no
   resend of it stands. The employee never sees what's struck out.

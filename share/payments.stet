@@ -24,6 +24,9 @@ pub table Reason   | label: Str {
   other            | "Another reason"
 }
 
+// No change of name could get a payment through after one of these.
+pub fn Reason.bars_numbers(self) -> Bool { self is :account_closed | :fund_not_found }
+
 // `message` is what the fund said, which the employee sees too.
 pub data Bounce { returned_on: Date, reason: Reason, message: Note }
 

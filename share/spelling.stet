@@ -18,6 +18,7 @@ pub spec fn letters_and_digits(text: [u8]) -> [u8] {
 }
 
 // Names have the same key unless they differ in a letter, an accent or a mark that can be seen.
+// Full stops and commas count as spaces.
 pub fn name_key(name: Str) -> Text {
   var text = plain(name)
 
@@ -26,7 +27,15 @@ pub fn name_key(name: Str) -> Text {
   unicode.name_key(text).words().list().join(" ")
 }
 
-pub fn is_unseen(text: Str) -> Bool { name_key(text).is_empty() }
+pub fn is_no_name(name: Str) -> Bool { name_key(name).is_empty() }
+
+pub fn is_unseen(text: Str) -> Bool {
+  for c in text.chars {
+    if not is_invisible(c) and not c.is_space() { return false }
+  }
+
+  true
+}
 
 fn plain(name: Str) -> Text {
   claim result == plain_bytes(name)
@@ -45,12 +54,13 @@ fn is_invisible(c: Char) -> Bool {
   unicode.is_default_ignorable(c) or (unicode.category(c) is :control and not c.is_space())
 }
 
-// Phones and word processors swap these in without being asked.
+// Phones and word processors swap most of these in without being asked.
 fn plain_form(c: Char) -> Char {
   match c {
     '‘' | '’' | '‛' | '′' | 'ʹ' | 'ʻ' | 'ʼ' | '`' | '´' | 'ꞌ' | 'Ꞌ' => '\''
     '\u{2010}'..='\u{2015}' | '−' => '-'
     '“' | '”' => '"'
+    '.' | ',' | '。' | '、' => ' '
     else => if c.is_space() { ' ' } else { c }
   }
 }

@@ -66,3 +66,5 @@ test "no mix of slips makes a name new" (slips: Slips) {
 
   expect name_key(typed) == "zoë o'lee-wong"
 }
+
+expect is_no_name(" .,") and not is_unseen(".") and is_unseen("\u{a0}\u{200b}")

@@ -1,8 +1,8 @@
 // All that's known about one employee's returned contributions, and the rules for changing it.
 import calls
 import time { Date }
-import ../share/funds { Details, Identity }
-import ../share/payments { Return, Sending, Terms }
+import ../share/funds { Details }
+import ../share/payments { Bounce, Return, Sending, Terms }
 import ../share/wording
 import ./file_rules { is_fair_change }
 import ./payment { Payment }
@@ -54,23 +54,32 @@ pub fn Case.has_turned_down(self, details: Details) -> Bool {
 pub data EmployeeFile { current: Case = Case {}, earlier: List<Case> = [] }
   where earlier.all(filed => not filed.is_open())
 
-// Whether any payment, in any case, has come back from these details.
+fn EmployeeFile.has_payment(self, is_match: pure fn(Payment) -> Bool) -> Bool {
+  @current.payments.any(is_match) or @earlier.any(filed => filed.payments.any(is_match))
+}
+
+// Whether these details count as having bounced, in any case.
 pub fn EmployeeFile.has_bounced(self, details: Details) -> Bool {
   claim result == not never_came_back_from(self, details)
 
   identity = details.identity()
-  @current.has_bounced(identity) or @earlier.any(filed => filed.has_bounced(identity))
+  @has_payment(payment => payment.bounced_from(identity))
 }
 
-fn Case.has_bounced(self, identity: Identity) -> Bool {
-  @payments.any(payment => payment.bounced_from(identity))
+// This only gives a more exact refusal than `has_bounced` does.
+fn EmployeeFile.check_numbers(self, details: Details) {
+  identity = details.identity()
+  if @has_payment(payment => payment.bars_numbers_of(identity)) {
+    fail calls.invalid(
+      "A payment has already come back from these numbers, as the account was closed or the fund wasn't found. A number has to change, whatever the name."
+    )
+  }
 }
 
 // Whether a resend to these details stands in any case, even if it bounced.
 fn EmployeeFile.has_resent_to(self, details: Details) -> Bool {
   identity = details.identity()
-  @current.payments.any(payment => payment.was_resent_to(identity))
-    or @earlier.any(filed => filed.payments.any(payment => payment.was_resent_to(identity)))
+  @has_payment(payment => payment.was_resent_to(identity))
 }
 
 // This counts every case's, so that a screen from one case can't seem up to date in the next.
@@ -90,8 +99,7 @@ pub fn EmployeeFile.has_return(self, returned: Return) -> Bool {
       any payment in filed.payments { repeats(returned, payment) }
     })
 
-  @current.payments.any(payment => payment.is_same_return(returned))
-    or @earlier.any(filed => filed.payments.any(payment => payment.is_same_return(returned)))
+  @has_payment(payment => payment.is_same_return(returned))
 }
 
 // The details that a payment may be resent to, if there are any.
@@ -137,6 +145,7 @@ pub fn EmployeeFile.correct(edit self, correction: Correction) {
   }
 
   if @has_bounced(correction.details) {
+    @check_numbers(correction.details)
     fail calls.invalid(
       "A payment has already come back from these details. A number or the name has to be different."
     )
@@ -209,6 +218,7 @@ pub fn EmployeeFile.resend(edit self, at: Size, sending: Sending) {
 
 fn EmployeeFile.check_usable(self, details: Details) {
   if @has_bounced(details) {
+    @check_numbers(details)
     fail calls.invalid("A payment has come back from those details, so they can't be used again.")
   }
 
@@ -290,7 +300,7 @@ spec fn repeats(returned: Return, payment: Payment) -> Bool {
   match payment.progress {
     :returned | :with_fund(_) => true
     :accepted(sending, _) => day < sending.sent_on
-      or not never_returned_by(payment, returned.paid_to)
+      or (returned.paid_to != sending.details and not never_returned_by(payment, returned.paid_to))
       or payment.original.bounce.returned_on == day
       or any failed in payment.failed_resends { failed.bounce.returned_on == day }
     :struck_out => false
@@ -308,8 +318,15 @@ spec fn never_came_back_from(file: EmployeeFile, details: Details) -> Bool {
 spec fn never_returned_by(payment: Payment, details: Details) -> Bool {
   if payment.progress is :struck_out { return true }
 
-  payment.original.paid_to.identity() != details.identity()
+  gets_past(details, payment.original.paid_to, payment.original.bounce)
     and every failed in payment.failed_resends {
-      failed.sending.details.identity() != details.identity()
+      gets_past(details, failed.sending.details, failed.bounce)
     }
+}
+
+spec fn gets_past(details: Details, paid_to: Details, bounce: Bounce) -> Bool {
+  (now, was) = (details.identity(), paid_to.identity())
+  now.numbers != was.numbers
+    or (now.member_name != was.member_name
+      and bounce.reason is not :account_closed | :fund_not_found)
 }

@@ -138,3 +138,23 @@ test "whatever the reason and whenever it was, only another name or number gets 
   file.record("d", returned(4.00))
   expect (file.correct(correction) fails _) == not is_good
 }
+
+// An earlier release took this correction, and may have had the money marked as accepted there.
+test "a closed account that's already saved under another name is barred, and its money can come back" {
+  closed = Return { ..returned(5.00), bounce: Bounce { ..bounce(), reason: :account_closed } }
+  renamed = Details { ..member("111"), member_name: each("Ann Lee.", "Ann M Lee") }
+  var file = EmployeeFile {}
+  file.record("a", closed)
+  file.current.corrections.push(Correction {
+    details: renamed,
+    given_on: day("2027-02-25"),
+    is_from_payroll: false,
+  })
+
+  expect file.usable_details() is none
+  expect file.resend(0, sent_to(renamed)) fails e and e.message.contains("A number has to change")
+
+  file.current.payments[0].progress = :accepted(sent_to(renamed), day("2027-02-26"))
+  notice = Return { ..closed, bounce: bounce("2027-03-01") }
+  expect file.has_return(notice) and not file.has_return(Return { ..notice, paid_to: renamed })
+}

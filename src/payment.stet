@@ -1,7 +1,7 @@
 // One returned contribution, and how far it has got since.
 import calls
 import time { Date }
-import ../share/funds { Identity }
+import ../share/funds { Details, Identity }
 import ../share/payments { Amount, Bounce, Progress, Return, Sending, Terms }
 import ../share/wording
 
@@ -22,7 +22,8 @@ pub fn Payment.is_for(self, terms: Terms) -> Bool {
 }
 
 // Accepted money can come back once more. But that can't be before it was sent, or on a day or from
-// details that it has already come back on or from.
+// details that it has already come back on or from. Earlier releases let money be resent to details
+// that now count as bounced, and it may well come back from just those.
 pub fn Payment.is_same_return(self, other: Return) -> Bool {
   if not @is_for(other.terms) { return false }
   :accepted(sending, _) = @progress else return @is_outstanding()
@@ -31,15 +32,26 @@ pub fn Payment.is_same_return(self, other: Return) -> Bool {
   day < sending.sent_on
     or @original.bounce.returned_on == day
     or @failed_resends.any(failed => failed.bounce.returned_on == day)
-    or @bounced_from(other.paid_to.identity())
+    or (other.paid_to != sending.details and @bounced_from(other.paid_to.identity()))
 }
 
-// Whether this payment has ever come back from these details.
+// Whether this payment has ever come back from these details, or from their numbers for a reason
+// that no name can mend.
 pub fn Payment.bounced_from(self, identity: Identity) -> Bool {
+  @bars_numbers_of(identity) or @has_bounce((paid_to, _) => paid_to.identity() == identity)
+}
+
+pub fn Payment.bars_numbers_of(self, identity: Identity) -> Bool {
+  @has_bounce((paid_to, bounce) => {
+    bounce.reason.bars_numbers() and paid_to.identity().numbers == identity.numbers
+  })
+}
+
+fn Payment.has_bounce(self, is_match: pure fn(Details, Bounce) -> Bool) -> Bool {
   if @progress is :struck_out { return false }
 
-  @original.paid_to.identity() == identity
-    or @failed_resends.any(failed => failed.sending.details.identity() == identity)
+  is_match(@original.paid_to, @original.bounce)
+    or @failed_resends.any(failed => is_match(failed.sending.details, failed.bounce))
 }
 
 pub fn Payment.was_resent_to(self, identity: Identity) -> Bool {

@@ -24,7 +24,7 @@ fn problems_in(details: Details) -> List<CallError> {
     }
   }
 
-  if spelling.is_unseen(details.member_name) {
+  if spelling.is_no_name(details.member_name) {
     problems.push(calls.invalid("Enter the name that the fund has.", field: "member_name"))
   }
 
@@ -42,7 +42,7 @@ pub fn check_none_skipped(paid_to: Details) {
     }
   }
 
-  if spelling.is_unseen(paid_to.member_name) {
+  if spelling.is_no_name(paid_to.member_name) {
     message = "Enter the name that it was paid under."
     problems.push(calls.invalid(message, field: "paid_to.member_name"))
   }
