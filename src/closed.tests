@@ -1,7 +1,10 @@
 import test_tabs { css }
 import server/scenarios { TestClient }
-import ../share/payments { Return, Terms }
-import ./cast { Employee, a_clerk, accept, accepting, give, owed, resend, resending, strike_out }
+import ../share/payments { Amount, Return, Terms }
+import ./account { signed_in }
+import ./cast {
+  Employee, a_clerk, accept, accepting, give, owed, resend, resending, standing_of, strike_out,
+}
 import ./main { play }
 import ./returns
 import ./samples { bounce, day, member, returned }
@@ -83,5 +86,85 @@ test "it counts as accepted again if the later return is struck out" with scenar
     pat = a_clerk()
     strike_out(pat, accepted_and_back(pat), 0)
     expect statuses(pat) == ["Accepted"] and totals(pat) == [(100.00, 1)]
+  })
+}
+
+// ## Against what the fund holds
+
+table Contribution | amount: Amount | payday: Str {
+  first            | 100.00         | "2027-01-15"
+  same_sum         | 100.00         | "2027-01-29"
+  same_payday      | 20.00          | "2027-01-15"
+}
+
+// If the contribution is back with payroll, it's paid or struck out. Otherwise it comes back.
+data Turn { contribution: Contribution, strikes_out: Bool }
+type Turns = List<Turn> where it.size <= 16
+
+test "the closed cases and the spreadsheet add up to what the fund holds" (turns: Turns)
+    with scenarios {
+  set_time_limit(5m)
+  compare_with_fund(turns)
+}
+
+// A scene gets few generated runs, so here money comes back within a case and across several.
+test "they add up when money comes back again and again" with scenarios {
+  order: [Contribution] = [
+    :first, :same_sum, :first, :first, :first, :same_payday, :same_payday, :same_sum,
+    :same_payday, :same_payday, :first, :first, :same_sum, :same_sum,
+  ]
+  compare_with_fund(List.filled_by(order.size, i => Turn {
+    contribution: order[i],
+    strikes_out: i == 9,
+  }))
+}
+
+fn compare_with_fund(turns: [Turn]) {
+  play(() => {
+    pat = signed_in("admin")
+    ann = owed(pat, "Ann", [])
+
+    // The member number at which each was last accepted, and those that are back with payroll.
+    var accepted_at = Map<Contribution, Text>(), back = Set<Contribution>()
+    for n, Turn { contribution, strikes_out } in turns {
+      on = "2027-02-{(n + 1).zero_pad(2)}"
+      terms = Terms {
+        amount: contribution.amount,
+        payday: day(contribution.payday),
+        deadline: day("2027-03-10"),
+      }
+
+      row = standing_of(ann).payments
+        .find_where(it => it.progress is :returned and it.last_return.terms == terms)
+      if row is some(at) {
+        if strikes_out {
+          strike_out(pat, ann, at)
+        } else {
+          give(ann, "{n}")
+          pat.send(resending(ann, [at], on: on))
+          pat.send(accepting(ann, [at], on: on))
+          accepted_at[contribution] = "{n}"
+        }
+
+        back.swap_remove(contribution)
+      } else {
+        paid_to = member(accepted_at.get(contribution) else "111")
+        pat.send(Server.returns.record(ann.id, Return { terms, paid_to, bounce: bounce(on) }))
+        back.add(contribution)
+      }
+
+      held = accepted_at.keys().filter(it => not back.has(it))
+      lines =
+        pat.get("/returned-super.csv").body.lines().filter(line => line.contains(",Accepted,2"))
+      expect lines.size == held.size
+      expect held.all(it => lines.any(line => line.starts_with("Ann,{it.amount},{it.payday},")))
+
+      // While a case is open, what it has had accepted isn't in the list yet.
+      (total, count) = (totals(pat).sum(it => it.0), totals(pat).sum(it => it.1))
+      expect total <= held.sum(it => it.amount) and totals(pat).all(it => it.1 > 0)
+      if back.is_empty() {
+        expect total == held.sum(it => it.amount) and count == held.size
+      }
+    }
   })
 }
