@@ -26,8 +26,7 @@
    told, and the history only has it if a return was already recorded. The alternative is to need an
    administrator.
 9. **Should a filed case ever reopen?** We assume not, even if the return that filed it is struck out.
-   So an acceptance that was marked by mistake then stands. And accepted money that comes back is a new
-   amount, so the closed cases and the spreadsheet count it twice.
+   So an acceptance that was marked by mistake then stands.
 
 ## Rules that must always hold
 
@@ -52,6 +51,7 @@ Payments:
 - No amount is outstanding twice for the same person and payday.
 - Only an amount that has been resent can be accepted, and for just the sum that was resent.
 - A case closes only when every returned amount has been accepted.
+- The closed cases and the spreadsheet count each accepted contribution once.
 - No amount is ever deleted, and every change to a case adds to a history that nobody can alter.
 - The chase list has each person with an amount outstanding once, earliest deadline first.
 
@@ -100,6 +100,11 @@ Amounts and dates:
 - A clerk may change an outstanding amount's dates, and its sum while the money is back. They may take
   back its last step, though not a bounce if the sum has changed since. They may strike it out if no
   resend of it stands. The employee never sees what's struck out.
+- While a return of the same sum and payday that was recorded later stands, an accepted amount reads
+  "Came back after acceptance", on every screen and in the spreadsheet. If that return is struck out,
+  the amount counts as accepted again.
+- The closed cases leave such an amount out of their totals, their counts and "Accepted by", and don't
+  list a case with nothing else accepted. A case keeps the date that it closed on.
 - Once a later return has opened a new case, the closed one can't be changed.
 
 Chasing:

@@ -15,6 +15,8 @@ pub fn short_day(date: Date) -> Text { "{date.day} {time.month_names[date.month 
 // Names a payment in a sentence.
 pub fn payment(terms: Terms) -> Text { "{dollars(terms.amount)} for {day(terms.payday)}" }
 
+pub const back_after_acceptance = "Came back after acceptance"
+
 pub fn due(days_left: Int) -> Text {
   match days_left {
     0 => "Due today"

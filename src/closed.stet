@@ -13,7 +13,7 @@ pub data ClosedCase {
   employee_id: Text,
   name: Text,
   closed_on: Date,
-  paid_to: Text,  // where the last amount was accepted
+  paid_to: Text,  // where the last amount that counts was accepted
   total: Dollars,
   payment_count: Int,
   late_count: Int,
@@ -24,8 +24,9 @@ pub ClosedCase is fields.Fields
 export query list(staff: Staff, db: State) -> List<ClosedCase> {
   var closed = List<ClosedCase>()
   for (id, file) in access.all_files(db, staff) {
+    came_back = file.back_after_acceptance()
     for one in file.earlier + [file.current] {
-      if summary(id, account.name_of(db, id), one) is some(row) { closed.push(row) }
+      if summary(id, account.name_of(db, id), one, came_back) is some(row) { closed.push(row) }
     }
   }
 
@@ -34,18 +35,24 @@ export query list(staff: Staff, db: State) -> List<ClosedCase> {
 
 data Acceptance { payment_id: Text, amount: Dollars, on: Date, is_late: Bool, paid_to: Text }
 
-// A case whose every payment was struck out never really opened, and isn't listed.
-fn summary(employee_id: Str, name: Str, one: Case) -> ClosedCase? {
-  claim if result is not none { not one.is_open() }
+// A case isn't listed if every payment was struck out, or has come back since it was accepted.
+fn summary(employee_id: Str, name: Str, one: Case, came_back: Set<Text>) -> ClosedCase? {
+  spec held = one.payments.filter(it => it.progress is :accepted(_, _) and not came_back.has(it.id))
+  claim (result is not none) == (not one.is_open() and held.size > 0)
+  claim if result is some(row) {
+    row.payment_count == held.size
+      and row.total.units == held.sum(it => it.original.terms.amount.units)
+  }
 
   if one.is_open() { return none }
-  accepted = acceptances(one)
+  ever_accepted = acceptances(one)
+  accepted = ever_accepted.filter(it => not came_back.has(it.payment_id))
   last = try accepted.max_by(it => it.on)
   ClosedCase {
     id: last.payment_id,
     employee_id,
     name,
-    closed_on: last.on,
+    closed_on: try ever_accepted.map(it => it.on).max(),
     paid_to: last.paid_to,
     total: accepted.sum(it => it.amount),
     payment_count: accepted.size,

@@ -89,6 +89,32 @@ test "it counts as accepted again if the later return is struck out" with scenar
   })
 }
 
+test "both screens say that it came back, and its case keeps only its other amounts"
+    with scenarios, test_tabs {
+  play(() => {
+    pat = a_clerk()
+    ann = owed(pat, "Ann", [returned(100.00, "2027-02-26"), returned(20.00)])
+    give(ann, "222")
+    resend(pat, ann, [1])
+    pat.send(accepting(ann, [1], on: "2027-02-26"))
+    give(ann, "333")
+    resend(pat, ann, [0])
+    pat.send(accepting(ann, [0], on: "2027-02-27"))
+    again = Return { ..returned(100.00, paid_to: member("333")), bounce: bounce("2027-03-01") }
+    pat.send(Server.returns.record(ann.id, again))
+
+    for tab in [pat.open_tab("/cases/{ann.id}"), ann.client.open_tab("/")] {
+      expect tab.texts(css("[aria-label='Earlier payments'] .track li:last-child"))
+        == ["Came back after acceptance", "Accepted 26 Feb"]
+      expect tab.texts(css("[aria-label='Earlier payments'] .deadline"))
+        == ["26 Feb 2027", "10 Mar 2027 Accepted in time"]
+    }
+
+    expect pat.open_tab("/closed").texts(css("tbody td:not(:first-child)"))
+      == ["27 Feb 2027", "Wattle Super, member 222", "In time", "$20.00 1 payment"]
+  })
+}
+
 // ## Against what the fund holds
 
 table Contribution | amount: Amount | payday: Str {

@@ -5,7 +5,7 @@ import ../share/funds { Details }
 import ../share/payments { Bounce, Return, Sending, Terms }
 import ../share/wording
 import ./file_rules { is_fair_change }
-import ./payment { Payment }
+import ./payment { Payment, came_back_after_acceptance }
 
 // `objection` is why payroll turned the details down, if they did. `amounts_before` is how many
 // amounts the case had when they were given. Earlier releases didn't save that, so their details
@@ -90,6 +90,11 @@ pub fn EmployeeFile.correction_count(self) -> Int {
 // Withdrawing details counts as one more, so that a screen which still has them is behind.
 fn Case.correction_count(self) -> Int {
   @corrections.size + @corrections.count(given => given.is_withdrawn)
+}
+
+// The ids of the amounts that no longer count as accepted, since they've been recorded again.
+pub fn EmployeeFile.back_after_acceptance(self) -> Set<Text> {
+  came_back_after_acceptance(@earlier.flat_map(filed => filed.payments) + @current.payments)
 }
 
 // Whether recording this would be a duplicate.

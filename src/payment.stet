@@ -110,6 +110,46 @@ pub fn Payment.bounce(edit self, bounce: Bounce) {
   @progress = :returned
 }
 
+// The ids of the accepted amounts whose money has come back since. `payments` are one person's, in
+// the order that they were recorded.
+pub fn came_back_after_acceptance(payments: [Payment]) -> Set<Text> {
+  claim every id: Text {
+    result.has(id) == any i, payment in payments { payment.id == id and has_come_back(payments, i) }
+  }
+
+  // No contribution is left to be counted as accepted twice.
+  claim every i, a in payments {
+    every j, b in payments {
+      if i < j
+          and a.progress is :accepted(_, _)
+          and b.progress is :accepted(_, _)
+          and b.is_for(a.original.terms) {
+        result.has(a.id)
+      }
+    }
+  }
+
+  var ids = Set<Text>(), recorded_later = Set<(Int, Date)>()
+  for payment in reverse payments {
+    contribution = (payment.original.terms.amount.units, payment.original.terms.payday)
+    if payment.progress is :accepted(_, _) and recorded_later.has(contribution) {
+      ids.add(payment.id)
+    }
+
+    if payment.progress is not :struck_out { recorded_later.add(contribution) }
+  }
+
+  ids
+}
+
+spec fn has_come_back(payments: [Payment], at: Int) -> Bool {
+  payments.get(at) is some(payment)
+    and payment.progress is :accepted(_, _)
+    and any i, later in payments {
+      i > at and later.progress is not :struck_out and later.is_for(payment.original.terms)
+    }
+}
+
 // ## Putting mistakes right
 
 pub fn Payment.amend(edit self, terms: Terms) {

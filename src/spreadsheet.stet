@@ -4,6 +4,7 @@ import csv
 import server/backend { Request, Staff }
 import server/sheets
 import server/verbs { Verbs }
+import ../share/wording
 import ./access
 import ./account
 import ./dates
@@ -17,13 +18,16 @@ pub fn add_route(edit router: backend.Router) {
   })
 }
 
+data Line { name: Text, payment: ShownPayment, is_back: Bool }
+
 fn sheet(db: State, staff: Staff, now: Moment) -> csv.Writer {
-  var named = List<(Text, ShownPayment)>()
+  var lines = List<Line>()
   today = dates.today(now)
   for (id, file) in access.all_files(db, staff) {
     current = standing.of(file, today)
     for payment in current.earlier_payments + current.payments {
-      named.push((account.name_of(db, id), payment))
+      is_back = current.back_after_acceptance.has(payment.id)
+      lines.push(Line { name: account.name_of(db, id), payment, is_back })
     }
   }
 
@@ -32,17 +36,23 @@ fn sheet(db: State, staff: Staff, now: Moment) -> csv.Writer {
     "Employee", "Amount", "Payday", "Deadline", "Last came back", "Reason", "Status", "Resent",
     "Accepted",
   ])
-  for (name, payment) in named.sorted_by(it => it.1.last_return.terms.deadline) {
-    writer.write_row(cells(name, payment))
+  for line in lines.sorted_by(it => it.payment.last_return.terms.deadline) {
+    writer.write_row(cells(line))
   }
 
   writer
 }
 
-fn cells(name: Str, payment: ShownPayment) -> List<Text> {
+fn cells(line: Line) -> List<Text> {
+  Line { name, payment, is_back } = line
   (terms, bounce) = (payment.last_return.terms, payment.last_return.bounce)
   progress: List<Text> = match payment.progress {
     :with_fund(sending) => ["With the fund", "{sending.sent_on}", ""]
+    :accepted(sending, on) if is_back => [
+      wording.back_after_acceptance,
+      "{sending.sent_on}",
+      "{on}",
+    ]
     :accepted(sending, on) => ["Accepted", "{sending.sent_on}", "{on}"]
     :returned => ["Not resent yet", "", ""]
     :struck_out => panic("a standing leaves those out")

@@ -24,6 +24,7 @@ pub data Standing {
   deadline: Date?,
   payments: List<ShownPayment>,  // earliest deadline first
   earlier_payments: List<ShownPayment>,
+  back_after_acceptance: Set<Text>,  // ids from either list, which no longer count as accepted
   last_return: Return?,
   correction: ShownCorrection?,
   objection: Text?,    // why the latest details were turned down, which hides them
@@ -46,6 +47,7 @@ pub fn of(file: EmployeeFile, today: Date) -> Standing {
     last_return: payments.map(it => it.last_return).sorted_by(it => it.bounce.returned_on).last(),
     payments,
     earlier_payments: shown(file.earlier.flat_map(filed => filed.payments)),
+    back_after_acceptance: file.back_after_acceptance(),
     correction: if latest is some(it) and it.objection is none {
       shown_correction(file, it)
     } else {

@@ -10,14 +10,17 @@ pub view PaymentList(payments: List<ShownPayment>, current: Standing, actions: v
   <ul class="payments">
     for payment in payments {
       terms = payment.last_return.terms
+      is_back = current.back_after_acceptance.has(payment.id)
       <li>
         <div class="two-lines">
           <b class="amount">{wording.dollars(terms.amount)}</b>
           <small>"Payday {wording.day(terms.payday)}"</small>
         </div>
-        <Track steps={steps(payment, has_details: current.move == :payroll)}/>
+        <Track steps={steps(payment, has_details: current.move == :payroll, is_back: is_back)}/>
         <div class="deadline">
-          if payment.progress is :accepted(_, accepted_on) {
+          if is_back {
+            <span>{wording.day(terms.deadline)}</span>
+          } else if payment.progress is :accepted(_, accepted_on) {
             <Arrival deadline={terms.deadline} accepted_on={accepted_on}/>
           } else {
             <Deadline deadline={terms.deadline} today={current.today}/>
@@ -54,7 +57,7 @@ view Arrival(deadline: Date, accepted_on: Date) {
 
 data Step { key label: Text, is_done: Bool, day: Date? = none }
 
-fn steps(payment: ShownPayment, has_details: Bool = false) -> List<Step> {
+fn steps(payment: ShownPayment, has_details: Bool = false, is_back: Bool = false) -> List<Step> {
   (sent_on, accepted_on): (Date?, Date?) = match payment.progress {
     :returned | :struck_out => (none, none)
     :with_fund(sending) => (sending.sent_on, none)
@@ -66,7 +69,11 @@ fn steps(payment: ShownPayment, has_details: Bool = false) -> List<Step> {
     Step { label: "Came back{times}", is_done: true, day: payment.last_return.bounce.returned_on },
     Step { label: "Corrected", is_done: has_details or sent_on is not none },
     Step { label: "Resent", is_done: sent_on is not none, day: sent_on },
-    Step { label: "Accepted", is_done: accepted_on is not none, day: accepted_on },
+    if is_back {
+      Step { label: wording.back_after_acceptance, is_done: true }
+    } else {
+      Step { label: "Accepted", is_done: accepted_on is not none, day: accepted_on }
+    },
   ]
 }
 
