@@ -1,7 +1,7 @@
 import calls { Seen }
 import server/scenarios { Checkpoint, TestClient, becomes_true, checkpoint, last_as_reply, wait }
 import ./cases
-import ./cast { Employee, a_clerk, bounce_again, give, owed, resend }
+import ./cast { Employee, a_clerk, bounce_again, give, owed, resend, strike_out }
 import ./corrections
 import ./main { play }
 import ./people
@@ -38,6 +38,22 @@ test "a reminder is due at first, again after three days, and afresh after anoth
     resend(pat, ann, [0])
     bounce_again(pat, ann, [0])
     expect chasing_of(pat, ann) == Chasing { count: 0, last_on: none, is_due: true }
+  })
+}
+
+test "a new case starts with no reminders, but still gets only one email a day" with scenarios {
+  play(() => {
+    pat = a_clerk()
+    ann = owed(pat, "Ann", [returned(100.00)])
+    pat.send(Server.reminders.email(ann.id))
+    strike_out(pat, ann, 0)
+    pat.send(Server.returns.record(ann.id, returned(120.00)))
+    expect chasing_of(pat, ann) == Chasing { count: 0, last_on: none, is_due: true }
+
+    expect pat.send(Server.reminders.email(ann.id)) fails e
+      and e.message.contains("already been emailed")
+    phone(pat, ann, "2027-03-01")
+    expect chasing_of(pat, ann) == Chasing { count: 1, last_on: day("2027-03-01"), is_due: false }
   })
 }
 
