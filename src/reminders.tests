@@ -1,9 +1,13 @@
 import calls { Seen }
 import server/scenarios { Checkpoint, TestClient, becomes_true, checkpoint, last_as_reply, wait }
 import ./cases
-import ./cast { Employee, a_clerk, bounce_again, give, owed, resend, strike_out }
+import ./cast {
+  Employee, a_clerk, accept, bounce_again, give, owed, resend, standing_of, strike_out,
+}
+import ./chase
 import ./corrections
 import ./main { play }
+import ./mistakes
 import ./people
 import ./returns
 import ./samples { day, member, returned }
@@ -54,6 +58,44 @@ test "a new case starts with no reminders, but still gets only one email a day" 
       and e.message.contains("already been emailed")
     phone(pat, ann, "2027-03-01")
     expect chasing_of(pat, ann) == Chasing { count: 1, last_on: day("2027-03-01"), is_due: false }
+  })
+}
+
+// Each of these can happen between a reminder and the next return, with no new details given.
+type Between = nothing | first_struck_out | all_struck_out | rest_accepted | bounce_taken_back
+
+test "a reminder counts for as long as its case is open, and no longer" with scenarios {
+  play(() => {
+    pat = a_clerk()
+    ann = owed(pat, "Ann", [returned(100.00), returned(20.00)])
+    between = each(Between.all)
+    if between is :rest_accepted | :bounce_taken_back {
+      give(ann, "222")
+      resend(pat, ann, [0])
+      strike_out(pat, ann, 1)
+      if between is :bounce_taken_back {
+        bounce_again(pat, ann, [0])
+      } else {
+        pat.send(Server.returns.record(ann.id, returned(30.00, paid_to: member("222"))))
+      }
+    }
+
+    phone(pat, ann, "2027-03-01")
+    match between {
+      :nothing => {}
+      :first_struck_out => strike_out(pat, ann, 0)
+      :all_struck_out => for row in [1, 0] { strike_out(pat, ann, row) }
+      :rest_accepted => strike_out(pat, ann, 1)
+      :bounce_taken_back =>
+        pat.send(Server.mistakes.take_back(ann.id, Seen.of(standing_of(ann).payments[0]), "Oops"))
+    }
+
+    if standing_of(ann).move == :fund { accept(pat, ann, [0]) }
+    is_new_case = standing_of(ann).move is none
+    pat.send(Server.returns.record(ann.id, returned(5.00)))
+    for shown in [chasing_of(pat, ann), pat.send(Server.chase.list()).rows[0].chasing] {
+      expect (shown.count, shown.is_due) == if is_new_case { (0, true) } else { (1, false) }
+    }
   })
 }
 
