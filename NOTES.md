@@ -111,8 +111,9 @@ Chasing:
 
 - Reminders are only for when it's the employee's move. One is due if they've had none since they
   last gave details, or none for three days. The app never sends one by itself.
-- The app emails a person at most one unanswered reminder a day, with a new invitation if they've
-  never signed in. No email has an amount or any fund details.
+- Each new case starts with no reminders, and one due.
+- The app emails a person at most one unanswered reminder a day, even across cases, with a new
+  invitation if they've never signed in. No email has an amount or any fund details.
 
 Screens:
 

@@ -4,7 +4,7 @@
 import calls
 import server/backend { Staff, User }
 import server/private_rows { Private }
-import ./employee_file { EmployeeFile }
+import ./employee_file { Case, EmployeeFile }
 import ./history { Entry }
 import ./state { State }
 
@@ -49,6 +49,13 @@ pub fn all_files(db: State, staff: Staff) -> List<(Text, EmployeeFile)> {
 // Oldest first.
 pub fn history(db: State, staff: Staff, employee_id: Str) -> List<Entry> {
   db.entries.all().under(employee_id).values().map(stored => open_for_payroll(staff, stored))
+}
+
+// The part of that since this case opened. An entry's id and a payment's both come from
+// `tx.new_id`, so they sort in the order that they were made.
+pub fn case_history(db: State, staff: Staff, employee_id: Str, open: Case) -> List<Entry> {
+  first = open.payments.first() else return []
+  db.entries.all().under(employee_id).after((employee_id, first.id)).values().map(stored => open_for_payroll(staff, stored))
 }
 
 pub fn open_for_payroll<T: Copy + Owned>(_staff: Staff, stored: Private<T>) -> T {

@@ -27,12 +27,16 @@ export query one(staff: Staff, request: Request, now: Now, employee_id: Text) ->
   member =
     database.members().get(employee_id) else fail calls.not_found("There's no such employee.")
   database.read(request, db => {
-    current = standing.of(access.file_for_payroll(db, staff, employee_id), dates.today(now))
+    file = access.file_for_payroll(db, staff, employee_id)
+    current = standing.of(file, dates.today(now))
     PayrollCase {
       name: account.name_of(db, employee_id),
       email: member.name,
       access: people.access_of(member),
-      chasing: reminders.chasing(access.history(db, staff, employee_id), current),
+      chasing: reminders.chasing(
+        access.case_history(db, staff, employee_id, file.current),
+        current,
+      ),
       standing: current,
     }
   })

@@ -62,7 +62,7 @@ export query list(staff: Staff, db: State, now: Now) -> ChaseList {
 
     current = standing.of(file, today)
     if current.move is none { continue }
-    chasing = reminders.chasing(access.history(db, staff, id), current)
+    chasing = reminders.chasing(access.case_history(db, staff, id, file.current), current)
     rows.push(row(id, account.name_of(db, id), current, chasing))
   }
 

@@ -15,12 +15,12 @@ import ./notices
 import ./standing { Standing }
 import ./state { database, State }
 
-// The reminders since details were last given.
+// The current case's reminders since details were last given.
 pub data Chasing { count: Int, last_on: Date?, is_due: Bool }
 
 const days_between_reminders = 3
 
-// `entries` are oldest first.
+// `entries` are the current case's, oldest first.
 pub fn chasing(entries: [Entry], current: Standing) -> Chasing {
   days = unanswered(entries).map(reminder => reminder.on)
   is_recent = days.any(day => time.days_between(day, current.today) < days_between_reminders)
@@ -69,6 +69,8 @@ EmailedReminder is backend.Change {
   fn save(self, staff: Staff, edit db: State, edit tx: Tx) {
     current = awaiting_details(db, staff, tx, @employee_id)
     reminder = Reminder { channel: :email, on: current.today }
+
+    // This limit is for the person, so it goes by their whole history.
     if unanswered(access.history(db, staff, @employee_id)).has(reminder) {
       fail calls.invalid("They've already been emailed today.")
     }
