@@ -120,3 +120,25 @@ test "two people can't be invited at one address" with scenarios {
       and e.message.contains("already has an account")
   })
 }
+
+test "adding an invited clerk as someone new is refused, and they stay a clerk"
+    with scenarios, test_tabs {
+  play(() => {
+    (admin, since) = (signed_in("admin"), checkpoint())
+    id = admin.send(Server.people.invite("Kim Ho", "kim@example.com", :clerk))
+    first_code = mailed_code("kim", since)
+    tab = admin.open_tab("/cases/new")
+    tab.type("Their name", "Kim Ho")
+    tab.type("Their email", "kim@example.com")
+    tab.click("Invite and continue")
+    expect tab.screen().contains("Kim Ho is already invited as a payroll clerk")
+    expect admin.send(Server.people.list()).first_where(it => it.id == id)?.role == :clerk
+
+    since_refusal = checkpoint()
+    expect admin.send(Server.people.invite("Kim Ho", "kim@example.com", :clerk)) == id
+    new_code = mailed_code("kim", since_refusal)
+    expect new_code != first_code
+    anonymous().send(Server.reset.set_password(new_code, "a-password"))
+    expect signed_in("kim").send(Server.account.me()).is_payroll
+  })
+}
