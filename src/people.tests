@@ -142,3 +142,34 @@ test "adding an invited clerk as someone new is refused, and they stay a clerk"
     expect signed_in("kim").send(Server.account.me()).is_payroll
   })
 }
+
+test "no invitation changes a role, whoever sends it and however the address is typed"
+    with scenarios {
+  set_time_limit(3m)
+  (had, asked) = (each(Role.all), each(Role.all))
+  is_by_admin = asked is not :employee or each(true, false)
+  play(() => {
+    admin = signed_in("admin")
+    sender = if is_by_admin { copy admin } else { invited("Pat", :clerk).0 }
+    since = checkpoint()
+    id = admin.send(Server.people.invite("Kim Ho", "kim@example.com", had))
+    code = mailed_code("kim", since)
+    for address in ["kim@example.com", "KIM@Example.com"] {
+      again = Server.people.invite("Kim Ho", address, asked)
+      if asked == had {
+        expect sender.send(again) == id
+      } else {
+        expect sender.send(again) fails e
+          and e.field == "email"
+          and e.message.contains(had.label.lower_ascii())
+      }
+
+      expect admin.send(Server.people.list()).first_where(it => it.id == id)?.role == had
+    }
+
+    // A refusal leaves their link working.
+    if asked != had {
+      anonymous().send(Server.reset.set_password(code, "a-password"))
+    }
+  })
+}
