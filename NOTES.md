@@ -124,6 +124,7 @@ Screens:
 Accounts:
 
 - Each employee needs an email address of their own, even if they never sign in.
+- Inviting an address that's already invited in another role is refused, naming that role.
 - A name or an address can be mended until its invitation is used, and not afterward.
 - Someone with a recorded return can be disabled, but not removed. Their case stays on the list.
 - An administrator can demote or disable any other.

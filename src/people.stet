@@ -64,8 +64,8 @@ export query list(staff: Staff) -> List<Person> {
 }
 
 // Adds someone, mails them a link, and returns their id. Until they've used it, inviting them again
-// sends a new one. Checking the mail settings needs a port, which a transaction can't use. So this
-// returns `After`, and Invitation's `save` is the transaction.
+// in the same role sends a new one. Checking the mail settings needs a port, which a transaction
+// can't use. So this returns `After`, and Invitation's `save` is the transaction.
 export mutation invite(
   _: Staff,
   name: UserName,
@@ -81,6 +81,16 @@ data Invitation { name: UserName, email: Text, role: Role }
 Invitation is backend.Change {
   fn save(self, staff: Staff, edit db: State, edit tx: Tx) -> Text {
     if @role is not :employee { roles.check_is_admin(staff.role) }
+    if tx.members.by_name(@email) is some(earlier)
+        and earlier.invited
+        and earlier.role != @role.rank() {
+      (name, role) = (account.name_of(db, earlier.id), roles.with_rank(earlier.role))
+      fail calls.invalid(
+        "{name} is already invited as {role.phrase}, at that address.",
+        field: "email",
+      )
+    }
+
     member = password_reset.invite(edit tx, @email, members.as_staff(staff), database)
 
     // Renaming the earlier invitee would put two people's payments in one case.

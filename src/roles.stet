@@ -2,10 +2,10 @@
 // in place of `User` refuses anyone whose rank is below a clerk's.
 import calls
 
-pub table Role | label: Str {
-  employee     | "Employee"
-  clerk        | "Payroll clerk"
-  admin        | "Administrator"
+pub table Role | label: Str | phrase: Str {
+  employee     | "Employee" | "an employee"
+  clerk        | "Payroll clerk" | "a payroll clerk"
+  admin        | "Administrator" | "an administrator"
 }
 
 // The gap is for roles that are added later, since a saved rank can't change its meaning.
