@@ -1,13 +1,15 @@
-import calls { Seen }
+import calls { Edit, Seen }
 import test_tabs { BrowserTab, css, role }
 import server/scenarios { becomes_true, wait }
 import ../share/funds { Details, Regulated, SelfManaged }
+import ../share/payments { Terms }
 import ./cast { a_clerk, accept, bounce_again, give, owed, resend, standing_of }
 import ./account { signed_in }
 import ./corrections
 import ./main { play }
+import ./mistakes
 import ./people { invited }
-import ./samples { bounce, family_fund, member, returned }
+import ./samples { bounce, day, family_fund, member, returned }
 
 test "only payroll can record a return, and only for someone who exists" with scenarios {
   play(() => {
@@ -36,6 +38,24 @@ test "a deadline may have passed, but dates that can't be right are refused" wit
     for (mistake, message) in mistakes {
       expect clerk.send(Server.returns.record(ann_id, mistake)) fails e and e.message == message
     }
+  })
+}
+
+test "a payday can't be before 1 July 1992, when it's recorded or changed" with scenarios {
+  play(() => {
+    pat = a_clerk()
+    ann = owed(pat, "Ann", [])
+    early = Terms { amount: 100.00, payday: day("1992-06-30"), deadline: day("1992-06-30") }
+    expect pat.send(Server.returns.record(ann.id, Return {
+      ..returned(100.00),
+      terms: early,
+    })) fails e and e.field == "terms.payday"
+
+    terms = Terms { amount: 100.00, payday: day("1992-07-01"), deadline: day("1992-07-01") }
+    pat.send(Server.returns.record(ann.id, Return { ..returned(100.00), terms }))
+    change = Edit.of(terms, Terms { ..terms, payday: day("0027-01-01") })
+    expect pat.send(Server.mistakes.amend(ann.id, standing_of(ann).payments[0].id, change)) fails e
+      and e.field == "payday"
   })
 }
 
