@@ -169,6 +169,7 @@ fn is_owed(payment: Payment) -> Bool { payment.progress is :returned | :with_fun
 // ## Dates
 
 // Each new step is dated from the amount's last step to today. One that's taken back has no date.
+// They all follow the payday, so none can be before 1 July 1992 either.
 pub fn dates_are_in_order(was: EmployeeFile, now: EmployeeFile, today: Date) -> Bool {
   old_payments = case_before(was, now).payments
   every i, payment in now.current.payments {
@@ -181,7 +182,7 @@ pub fn dates_are_in_order(was: EmployeeFile, now: EmployeeFile, today: Date) -> 
 
 fn are_terms_in_order(payment: Payment) -> Bool {
   Return { terms, bounce, .. } = payment.original
-  terms.payday <= bounce.returned_on and terms.payday <= terms.deadline
+  (terms.payday.year, terms.payday.month) >= (1992, 7) and terms.payday <= bounce.returned_on and terms.payday <= terms.deadline
 }
 
 fn is_step_in_order(was: Payment, now: Payment, today: Date) -> Bool {

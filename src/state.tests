@@ -277,6 +277,23 @@ test "a step can't be dated tomorrow, or before the amount's last step" {
   expect broken.contains("is dated")
 }
 
+test "no change gives an amount a payday before July 1992, but one that has it can still be paid" {
+  terms = payments.Terms {
+    amount: 5.00,
+    payday: day(each("1992-06-30", "0027-12-31")),
+    deadline: day("2027-03-10"),
+  }
+
+  early = payments.Return { ..returned(5.00), terms }
+  expect broken_by_change("pat", corrected_file(), it => it.record("c", early)).contains("is dated")
+  expect broken_by_change("pat", corrected_file(), it => it.amend(0, terms)).contains("is dated")
+
+  var file = corrected_file()
+  file.record("c", early)
+  expect broken_by_change("pat", file, it => it.resend(2, sent_to(member("222")))) == ""
+  expect broken_by_change("pat", file, it => it.amend(2, returned(5.00).terms)) == ""
+}
+
 test "the fund's answer and a further return are allowed" {
   file = resent_file()
   expect broken_by_change("pat", file, it => it.current.payments[0].bounce(bounce("2027-02-26")))
