@@ -87,6 +87,7 @@ Details:
 Amounts and dates:
 
 - An amount that's with the fund is still outstanding, and its deadline still counts.
+- A payday before 1 July 1992 is refused at that field, when an amount is recorded or changed.
 - The clerk types each deadline. It may have passed, but can't be before the payday or over 184
   days ahead. An amount is overdue from the day after it.
 - Today is the date in Sydney. No step can be dated after today, or before the step that it follows.

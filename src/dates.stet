@@ -24,6 +24,15 @@ pub fn check_between(day: Date, earliest: Date, today: Date, field: Str) {
   }
 }
 
+// Compulsory super began on this day, so an earlier payday is a slip in the year.
+const first_payday = Date { year: 1992, month: 7, day: 1 }
+
+pub fn check_payday(payday: Date, field: Str) {
+  if payday < first_payday {
+    fail calls.invalid("The payday can't be before {wording.day(first_payday)}. Check the year.", field: field)
+  }
+}
+
 // A deadline may have passed. But one in the wrong year would sink to the bottom of the chase list.
 pub fn check_deadline(terms: Terms, today: Date, field: Str) {
   if terms.deadline < terms.payday {

@@ -25,6 +25,7 @@ export mutation amend(
   terms = change.over(was)
   if terms == was { return terms }
 
+  dates.check_payday(terms.payday, "payday")
   if terms.payday > original.bounce.returned_on {
     fail calls.invalid("The payday can't be after the payment came back.", field: "payday")
   }

@@ -19,6 +19,7 @@ export mutation record(
   var file = access.file_for_payroll(db, staff, employee_id)
   Return { terms, paid_to, bounce } = returned
   today = dates.today(tx.now)
+  dates.check_payday(terms.payday, "terms.payday")
   dates.check_between(bounce.returned_on, terms.payday, today, "bounce.returned_on")
   dates.check_deadline(terms, today, "terms.deadline")
   typos.check_none_skipped(paid_to)

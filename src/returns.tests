@@ -178,6 +178,12 @@ test "a clerk invites someone new, and records their return" with scenarios, tes
     expect tab.texts(css(".fields .field-error")) == ["That day hasn't come yet."]
 
     tab.type("Came back on", "2027-02-20")
+    tab.type("Payday", "1927-02-12")
+    tab.click("Record the return")
+    expect tab.texts(css(".fields .field-error"))
+      == ["The payday can't be before 1 Jul 1992. Check the year."]
+
+    tab.type("Payday", "2027-02-12")
     tab.type("Name on account", "Ann Lee")
     tab.click("Record the return")
     expect tab.texts(css(".fields .field-error"))
