@@ -55,7 +55,11 @@ pub fn history(db: State, staff: Staff, employee_id: Str) -> List<Entry> {
 // `tx.new_id`, so they sort in the order that they were made.
 pub fn case_history(db: State, staff: Staff, employee_id: Str, open: Case) -> List<Entry> {
   first = open.payments.first() else return []
-  db.entries.all().under(employee_id).after((employee_id, first.id)).values().map(stored => open_for_payroll(staff, stored))
+  db.entries.all()
+    .under(employee_id)
+    .after((employee_id, first.id))
+    .values()
+    .map(stored => open_for_payroll(staff, stored))
 }
 
 pub fn open_for_payroll<T: Copy + Owned>(_staff: Staff, stored: Private<T>) -> T {

@@ -6,6 +6,7 @@ import ../share/payments { Dollars }
 import ./access
 import ./account
 import ./employee_file { Case }
+import ./payment { Payment }
 import ./state { State }
 
 pub data ClosedCase {
@@ -37,7 +38,8 @@ data Acceptance { payment_id: Text, amount: Dollars, on: Date, is_late: Bool, pa
 
 // A case isn't listed if every payment was struck out, or has come back since it was accepted.
 fn summary(employee_id: Str, name: Str, one: Case, came_back: Set<Text>) -> ClosedCase? {
-  spec held = one.payments.filter(it => it.progress is :accepted(_, _) and not came_back.has(it.id))
+  spec held =
+    one.payments.filter(it => not came_back.has(it.id)).filter(it => it.progress is :accepted(_, _))
   claim (result is not none) == (not one.is_open() and held.size > 0)
   claim if result is some(row) {
     row.payment_count == held.size
@@ -45,14 +47,13 @@ fn summary(employee_id: Str, name: Str, one: Case, came_back: Set<Text>) -> Clos
   }
 
   if one.is_open() { return none }
-  ever_accepted = acceptances(one)
-  accepted = ever_accepted.filter(it => not came_back.has(it.payment_id))
+  accepted = acceptances(one.payments.filter(it => not came_back.has(it.id)))
   last = try accepted.max_by(it => it.on)
   ClosedCase {
     id: last.payment_id,
     employee_id,
     name,
-    closed_on: try ever_accepted.map(it => it.on).max(),
+    closed_on: try acceptances(one.payments).map(it => it.on).max(),
     paid_to: last.paid_to,
     total: accepted.sum(it => it.amount),
     payment_count: accepted.size,
@@ -60,8 +61,12 @@ fn summary(employee_id: Str, name: Str, one: Case, came_back: Set<Text>) -> Clos
   }
 }
 
-fn acceptances(one: Case) -> List<Acceptance> {
-  one.payments.filter_map(payment => {
+fn acceptances(payments: [Payment]) -> List<Acceptance> {
+  spec accepted = payments.filter(it => it.progress is :accepted(_, _))
+  claim result.size == accepted.size
+  claim result.sum(it => it.amount.units) == accepted.sum(it => it.original.terms.amount.units)
+
+  payments.filter_map(payment => {
     :accepted(sending, on) = payment.progress else return none
     terms = payment.original.terms
     Acceptance {

@@ -29,7 +29,10 @@ const first_payday = Date { year: 1992, month: 7, day: 1 }
 
 pub fn check_payday(payday: Date, field: Str) {
   if payday < first_payday {
-    fail calls.invalid("The payday can't be before {wording.day(first_payday)}. Check the year.", field: field)
+    fail calls.invalid(
+      "The payday can't be before {wording.day(first_payday)}. Check the year.",
+      field: field,
+    )
   }
 }
 

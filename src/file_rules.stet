@@ -182,7 +182,9 @@ pub fn dates_are_in_order(was: EmployeeFile, now: EmployeeFile, today: Date) -> 
 
 fn are_terms_in_order(payment: Payment) -> Bool {
   Return { terms, bounce, .. } = payment.original
-  (terms.payday.year, terms.payday.month) >= (1992, 7) and terms.payday <= bounce.returned_on and terms.payday <= terms.deadline
+  (terms.payday.year, terms.payday.month) >= (1992, 7)
+    and terms.payday <= bounce.returned_on
+    and terms.payday <= terms.deadline
 }
 
 fn is_step_in_order(was: Payment, now: Payment, today: Date) -> Bool {

@@ -130,8 +130,19 @@ pub fn came_back_after_acceptance(payments: [Payment]) -> Set<Text> {
   }
 
   var ids = Set<Text>(), recorded_later = Set<(Int, Date)>()
-  for payment in reverse payments {
-    contribution = (payment.original.terms.amount.units, payment.original.terms.payday)
+  for at, payment in reverse payments {
+    invariant every it: (Int, Date) {
+      recorded_later.has(it) == any i, later in payments {
+        i >= at and later.progress is not :struck_out and later.contribution() == it
+      }
+    }
+
+    invariant every id: Text {
+      ids.has(id)
+        == any i, done in payments { i >= at and done.id == id and has_come_back(payments, i) }
+    }
+
+    contribution = payment.contribution()
     if payment.progress is :accepted(_, _) and recorded_later.has(contribution) {
       ids.add(payment.id)
     }
@@ -140,6 +151,10 @@ pub fn came_back_after_acceptance(payments: [Payment]) -> Set<Text> {
   }
 
   ids
+}
+
+fn Payment.contribution(self) -> (Int, Date) {
+  (@original.terms.amount.units, @original.terms.payday)
 }
 
 spec fn has_come_back(payments: [Payment], at: Int) -> Bool {

@@ -80,7 +80,8 @@ pub fn withdrawn_details_are_not_shown(
   var other = copy file
   other.current.corrections[at].details = details
   other.current.corrections[at].objection = objection
-  proof_only(standing.of(other, today) == standing.of(file, today))
+  (shown, shown_for_other) = (standing.of(file, today), standing.of(other, today))
+  proof_only(identical(shown, shown_for_other))
 }
 
 // What payroll writes for its own history, with the call that it's part of.

@@ -2,8 +2,8 @@
 // in place of `User` refuses anyone whose rank is below a clerk's.
 import calls
 
-pub table Role | label: Str | phrase: Str {
-  employee     | "Employee" | "an employee"
+pub table Role | label: Str      | phrase: Str {
+  employee     | "Employee"      | "an employee"
   clerk        | "Payroll clerk" | "a payroll clerk"
   admin        | "Administrator" | "an administrator"
 }
