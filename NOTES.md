@@ -2,31 +2,12 @@
 
 ## Open questions
 
-1. **What if the fund was at fault?** The brief bars details that have bounced, with no exception.
-   So if a fund mends its own record and the same details become good, the app still refuses them.
-   The employee has to change something, such as the name that the fund holds, or name another fund.
-2. **What if money has already left when the details are replaced?** The clerk can't mark it as
-   resent, since the brief bars replaced details. The refusal warns them not to pay twice, and they
-   can enter the earlier details again, as long as those haven't bounced. That replaces the
-   employee's newer details, so the clerk has to enter those again too before resending anything else.
-3. **May a clerk take back a mistake?** We assume so, since one wrong click would otherwise bar good
-   details for ever. A bounce that's taken back no longer counts, and nor does an amount that's
-   struck out as recorded in error. Both need a reason, which stays in the history.
-4. **May a clerk handle their own returned payment?** We assume so, since a small employer has only
-   one clerk. The history says who did each thing.
-6. **May a resend be dated before its details were given?** We assume so. Details carry the day that
-   they were typed in, and a clerk may have had them by phone and paid days earlier. The way out in
-   question 2 needs this too. The history has both dates, but the app can't tell whether money that
-   left earlier really went to those details.
-7. **Can one payday have two contributions of the same sum?** We assume that a second one is a
-   duplicate, since paying twice is the worse mistake. If it's real, the clerk adds it to the first, or
-   once that has been resent, records it in two unequal parts. The alternative is to let them confirm it.
-8. **May one clerk redirect an invitation alone?** We assume so, to mend a mistyped address. But they
-   could send it to themselves, and give fund details that show as the employee's. The employee isn't
-   told, and the history only has it if a return was already recorded. The alternative is to need an
-   administrator.
-9. **Should a filed case ever reopen?** We assume not, even if the return that filed it is struck out.
-   So an acceptance that was marked by mistake then stands.
+- **What if accepted money comes back as a different sum?** It's matched by sum and payday. So if the
+  fund returns only part, or the clerk changes the later return's sum, as they would to add a second
+  contribution to it, the earlier amount counts as accepted in full. We assume that's right, since the
+  app can't tell such a return from another contribution.
+- **Is a self-managed fund's service address one of its numbers?** We assume so, as it is everywhere
+  else in the app. So a new service address alone makes a closed account's details new.
 
 ## Rules that must always hold
 
@@ -51,6 +32,7 @@ Payments:
 - No amount is outstanding twice for the same person and payday.
 - Only an amount that has been resent can be accepted, and for just the sum that was resent.
 - A case closes only when every returned amount has been accepted.
+- A filed case never reopens.
 - The closed cases and the spreadsheet count each accepted contribution once.
 - No amount is ever deleted, and every change to a case adds to a history that nobody can alter.
 - The chase list has each person with an amount outstanding once, earliest deadline first.
@@ -68,10 +50,15 @@ Details:
 - After a return or a further bounce for "Account closed" or "Fund not found, or merged", those numbers
   count as bounced under any name, and the refusal says that a number has to change. That covers
   returns that were saved before this rule. After any other reason, a different name makes details new.
+- Bounced details stay barred even if the fund was at fault, and has mended its own record. The
+  employee has to change something, or name another fund.
 - A correction needs a well-formed USI, or for a self-managed fund a valid ABN, a BSB and an account
   number. A number can't have letters or digits from another alphabet. Nothing is looked up with a
   fund or the ATO, and no tax file number is asked for.
 - New details replace the last. Replaced ones may be given again, unless they've bounced.
+- Money that had already left when its details were replaced can't be marked as resent, and the
+  refusal warns not to pay twice. The clerk can enter the earlier details again if they haven't bounced.
+  That replaces the newer ones, which then have to be entered again before anything else is resent.
 - A clerk may turn details down, with a reason that the employee sees. It's then the employee's move.
   For the rest of that case, only a clerk can enter the same details again.
 - Striking out an amount withdraws all details that payroll entered after it was recorded, along with
@@ -92,21 +79,27 @@ Amounts and dates:
   days ahead. An amount is overdue from the day after it.
 - Today is the date in Sydney. No step can be dated after today, or before the step that it follows.
   An amount's steps are its payday, each return, each resend and its acceptance. Giving details isn't
-  one of them (question 6). A reminder can't be dated before the case's first return.
+  one of them, so a resend may be dated before its details were typed in, and the history has both
+  dates. A reminder can't be dated before the case's first return.
 - A return with the amount and payday of an outstanding one is refused as a duplicate. So is one that
   has the amount and payday of an accepted one, if it's dated before that was last resent, or has a
   date or details that it has already come back on or from, other than exactly the details that it was
   accepted at. An amount can't be changed into a duplicate, and an acceptance can't be taken back if
   that would make one.
+- If a payday really had two contributions of the same sum, the clerk adds the second to the first, or
+  once that has been resent, records it in two unequal parts.
 - A clerk may change an outstanding amount's dates, and its sum while the money is back. They may take
   back its last step, though not a bounce if the sum has changed since. They may strike it out if no
   resend of it stands. The employee never sees what's struck out.
+- Taking back and striking out each need a reason, which stays in the history. A bounce that's taken
+  back no longer bars its details, and nor does an amount that's struck out.
 - While a return of the same sum and payday that was recorded later stands, an accepted amount reads
   "Came back after acceptance", on every screen and in the spreadsheet. If that return is struck out,
   the amount counts as accepted again.
 - The closed cases leave such an amount out of their totals, their counts and "Accepted by", and don't
   list a case with nothing else accepted. A case keeps the date that it closed on.
-- Once a later return has opened a new case, the closed one can't be changed.
+- Once a later return has opened a new case, the closed one is filed and can't be changed, even if that
+  return is struck out. So an acceptance that was marked in it by mistake stands.
 
 Chasing:
 
@@ -126,6 +119,8 @@ Accounts:
 
 - Each employee needs an email address of their own, even if they never sign in.
 - Inviting an address that's already invited in another role is refused, naming that role.
-- A name or an address can be mended until its invitation is used, and not afterward.
+- A name or an address can be mended until its invitation is used, and not afterward. One clerk can do
+  that alone. The employee isn't told, and the history only has it if a return was already recorded.
+- A clerk may handle their own returned payment. The history says who did each thing.
 - Someone with a recorded return can be disabled, but not removed. Their case stays on the list.
 - An administrator can demote or disable any other.

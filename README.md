@@ -6,7 +6,12 @@ A payroll clerk's chase list for super contributions that a fund has returned. T
 
 Open http://127.0.0.1:8081, sign in with those, and press **Record a return**. Invitations and reminders are printed instead of mailed, so open an invitation's link in a private window to be the employee. Clerks are invited from **People**. This and `stet test` need Node 22.15 or later.
 
-NOTES.md has the rules, and the questions that the brief leaves open.
+NOTES.md has the rules, and any questions that are still open.
+
+## Two limits
+
+- **The app trusts the email address that payroll typed.** Whoever gets the invitation can see that case, and give fund details that show as the employee's. That could be a clerk who sent it to themselves.
+- **It can't tell a real change of name from a respelling,** such as an accent or a lookalike letter. So either makes bounced details count as new, unless the account was closed or the fund wasn't found.
 
 ## What's proved, and what's tested
 

@@ -85,7 +85,7 @@ test "each step's date is between the last step's and today" with scenarios {
   })
 }
 
-// NOTES.md says why, in its open questions.
+// A clerk may have had them by phone, and paid days before typing them in.
 test "a resend may be dated before its details were typed in, and the history has both dates"
     with scenarios {
   play(() => {
