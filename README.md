@@ -16,13 +16,14 @@ NOTES.md has the rules, and any questions that are still open.
 ## What's proved, and what's tested
 
 **Proved for every mutation,** including any that's added later, and checked again as each change is saved:
-- An amount is only marked as resent to the latest details, and never while they stand turned down, or if they've bounced in any of that person's cases. Details that have bounced aren't saved as a correction. Both go by the details that the clerk typed for the return.
-- No correction is dropped or altered, and one that's turned down stays so. Until the case closes, only payroll can give the same details again.
+- An amount is only marked as resent to the latest details, and never while they stand turned down or withdrawn, or if they've bounced in any of that person's cases. Numbers that came back as closed or not found count as bounced under any name. Details that have bounced aren't saved as a correction. Both go by the details that the clerk typed for the return.
+- No correction is dropped or altered, and one that's turned down or withdrawn stays so. Until the case closes, only payroll can give turned-down details again.
+- Details are withdrawn exactly when payroll entered them, an amount that was recorded before them is struck out, and no resend to them stands. This leaves out details that an earlier release saved.
 - No amount is dropped, accepted without being resent, resent while it's with the fund or accepted, or struck out while a resend of it stands.
 - The sum that's with the fund, or accepted, is the sum that was marked as resent. This leaves out taking back a bounce that the first release saved.
 - A case is only filed away once each amount has been accepted or struck out, and it never changes after that.
 - No change makes the same amount and payday outstanding twice for one person, unless their case had such a pair already.
-- Each new return, resend or acceptance is dated from that amount's last step, or its payday, to today. Working out today's date in Sydney is only tested.
+- Each new return, resend or acceptance is dated from that amount's last step, or its payday, to today. No amount is recorded or changed with a payday before 1 July 1992. Working out today's date in Sydney is only tested.
 - Only payroll can change someone else's case or name. In their own case, an employee can only add details, and only while it's open.
 - Every change to a case adds an entry to its history, and no entry is ever altered or removed.
 
@@ -36,8 +37,10 @@ These are about changes, and not about rows that an earlier release saved. They 
 The last two trust sign-in to say who is calling, and say nothing of timing or mail. That an employee is refused by payroll's routes, and learns nothing from the other account routes, is only tested. A new export isn't covered until it's added to src/privacy.stet. But the compiler checks that only the store's rules and two functions in src/access.stet can open a case or a history. One is proved to open only the caller's own case, and the other needs a caller from payroll.
 
 **Proved of the function that decides.** That each route calls it with the right values is only tested:
-- Details are the same exactly when they're for the same kind of fund, and every number and the name on the account match. Only a number's letters and digits count, in either case. In a name, what Unicode calls invisible characters make no difference, and nor do the common shapes of apostrophe and dash. Ignoring a name's capitals, spacing and other lookalikes is only tested, as is reading full-width characters.
+- Details are the same exactly when they're for the same kind of fund, and every number and the name on the account match. Only a number's letters and digits count, in either case. In a name, what Unicode calls invisible characters make no difference, and nor do the common shapes of apostrophe and dash, or a full stop or comma in place of a space. Ignoring a name's capitals, spacing and other lookalikes is only tested, as is reading full-width characters.
 - An amount can be marked as resent exactly when the money is back and the details are usable. A correction is taken exactly when the case is open, the details haven't bounced, and an employee isn't repeating ones that were turned down in it. The route also checks their form, and that they aren't already waiting to be used.
+- What's in withdrawn details, or in the reason for turning them down, makes no difference to the case as it's shown. Clearing them from a form that's open is only tested.
+- An accepted amount counts as having come back exactly when a later return of the same sum and payday stands, so no two with the same sum and payday both count as accepted. A closed case's total and count are those of its other accepted amounts, and it's listed exactly when it has one. Putting a person's amounts in order for this is only tested.
 - A case is open exactly until each of its amounts has been accepted, or struck out as recorded in error.
 - It's payroll's move exactly when money is back and there are details to use, and the employee's when money is back and there are none.
 - Accepting, bouncing, amending and striking out each succeed just when they should, and change nothing else in the payment. Taking back a resend, an acceptance or a bounce leaves it as it was before.
@@ -46,7 +49,7 @@ The last two trust sign-in to say who is calling, and say nothing of timing or m
 
 The proofs are about calls that return, and take the word of Stet's libraries, such as the store's.
 
-**Everything else is only tested:** the other totals, reminders, the limit on deadlines, the checks on ABNs, USIs and skipped fields, refusing a screen that's behind, the spreadsheet, mail, accounts and every screen. The tests include a plain model of the rules that's compared with the running server, calls that race, stale screens, lost replies, crashes and restarts. A race is tried in a sample of orders, and not in all of them.
+**Everything else is only tested:** the other totals, reminders, the limit on deadlines, the checks on ABNs, USIs and skipped fields, refusing a screen that's behind, the spreadsheet, the wording of refusals, mail, invitations, accounts and every screen. The tests include a plain model of the rules that's compared with the running server, a tally of what the fund holds, calls that race, stale screens, lost replies, crashes and restarts. A race is tried in a sample of orders, and not in all of them.
 
 ## Finding your way
 
@@ -64,6 +67,6 @@ Stet's pages are experimental, and `stet doc KNOWN.pages` lists their known bugs
 For a hosting service, run `stet release --verify --target x86_64-linux-gnu` and then `stet deploy docker`, which adds a Dockerfile and out/backup. Ship everything in out/, and give it these settings. `stet doc DEPLOY BACKUPS` has the rest.
 - HOST=0.0.0.0 serves other machines, and PORT is 8080 by default. HOSTS lists the names that people call it by, separated by commas, such as notes.example.com or a router's nas.lan or nas.fritz.box. The server refuses any other, apart from an address or a local name such as localhost.
 - STET_BEHIND_PROXY=https says that a proxy in front of it handles TLS. With no proxy, as on a local network, set it to `none`. Passwords and cookies then travel unencrypted.
-- DATA is the folder that it saves in, which has to be on a disk that lasts. After the first start, set DATA_THERE=1, so that it won't start empty if that disk is missing. Back it up with `out/backup --from FOLDER --to NEW_FOLDER`, and never with cp.
+- DATA is the folder that it saves in, which has to be on a disk that lasts. After the first start, set DATA_THERE=1, so that it won't start empty if that disk is missing. Back it up with `out/backup --from FOLDER --to NEW_FOLDER`, and never with cp. Do so before each deploy, since an earlier release may refuse what a later one has saved.
 - ADMIN_EMAIL and ADMIN_PASSWORD add an administrator. Use an address that's yours, since its mail can reset the password. If no administrator can sign in, a new address adds another.
 - SMTP is the mail relay's HOST:PORT, and SMTP_LOGIN is user:password@HOST if it needs a login. MAIL_FROM is the sender's address, and SITE_URL is where a mail's links lead. Until they're set the server runs, but nobody can be invited.
