@@ -35,8 +35,37 @@ spec fn took_step(file: EmployeeFile, was: Payment, now: Payment, step: Step) ->
   }
 }
 
+// Resending one more amount carries a batch on.
+pub proof fn resends_another(
+  was: EmployeeFile,
+  before: EmployeeFile,
+  now: EmployeeFile,
+  at: Size,
+  sending: Sending,
+) {
+  require is_batch(was, before, :resend(sending)) and before.usable_details() == sending.details
+  require at < before.current.payments.size and before.current.payments[at].progress is :returned
+  require now.earlier == before.earlier and now.current.corrections == before.current.corrections
+  require now.current.payments.size == before.current.payments.size
+  require every i, payment in before.current.payments {
+    now.current.payments[i]
+      == if i == at { Payment { ..payment, progress: :with_fund(sending) } } else { payment }
+  }
+
+  claim is_batch(was, now, :resend(sending))
+
+  prove before.has_bounced(sending.details) == was.has_bounced(sending.details)
+  prove was.usable_details() == sending.details
+}
+
 pub proof fn is_fair(was: EmployeeFile, now: EmployeeFile, step: Step) {
   require is_batch(was, now, step)
 
   claim is_fair_change(was, now)
+
+  if step is :resend(sending) {
+    file_rules.bounces_agree(was, sending.details)
+    file_rules.bounces_agree(now, sending.details)
+    prove now.has_bounced(sending.details) == was.has_bounced(sending.details)
+  }
 }

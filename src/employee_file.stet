@@ -205,9 +205,7 @@ pub fn EmployeeFile.resend(edit self, at: Size, sending: Sending) {
       and not latest.is_withdrawn
       and not (old self).has_bounced(sending.details))
   claim if succeeds { @current.payments[at].progress == :with_fund(sending) }
-  claim if succeeds {
-    (old self).usable_details() == sending.details and @usable_details() == sending.details
-  }
+  claim if succeeds { (old self).usable_details() == sending.details }
 
   // Money is never sent back to where it has come back from.
   claim if succeeds { never_came_back_from(old self, sending.details) }

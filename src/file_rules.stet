@@ -74,6 +74,11 @@ fn ever_bounced(file: EmployeeFile, details: Details) -> Bool {
     or file.earlier.any(filed => bounced_in(filed.payments, details))
 }
 
+// These rules and the file's own methods bar the same details.
+pub proof fn bounces_agree(file: EmployeeFile, details: Details) {
+  claim ever_bounced(file, details) == file.has_bounced(details)
+}
+
 fn bounced_in(payments: [Payment], details: Details) -> Bool {
   payments.any(payment => {
     payment.progress is not :struck_out

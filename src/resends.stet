@@ -38,7 +38,10 @@ export mutation mark_resent(
     invariant is_batch(was, file, :resend(sending))
     invariant dates_are_in_order(was, file, today)
 
-    file.resend(file.find(payment.id), sending)
+    at = file.find(payment.id)
+    spec before = file
+    file.resend(at, sending)
+    proof batches.resends_another(was, before, file, at, sending)
     dates.check_between(sent_on, payment.last_return.bounce.returned_on, today, "sent_on")
   }
 
