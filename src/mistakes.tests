@@ -2,7 +2,9 @@ import test_tabs { css }
 import server/scenarios { TestClient }
 import ../share/payments { Return }
 import ./cases
-import ./cast { Employee, a_clerk, accept, bounce_again, give, owed, resend, standing_of }
+import ./cast {
+  Employee, a_clerk, accept, bounce_again, give, owed, resend, resending, standing_of,
+}
 import ./chase
 import ./corrections
 import ./main { play }
@@ -183,6 +185,27 @@ test "an acceptance can't be taken back while the amount is recorded a second ti
 
     pat.send(Server.mistakes.strike_out(ann.id, Seen.of(standing_of(ann).payments[2]), "Same one"))
     take_back_first(pat, ann)
+    expect standing_of(ann).outstanding == 120.00
+  })
+}
+
+test "an amount that came back after acceptance can't be reopened once it has been paid again"
+    with scenarios {
+  play(() => {
+    pat = a_clerk()
+    ann = owed(pat, "Ann", [returned(100.00), returned(20.00)])
+    give(ann, "222")
+    resend(pat, ann, [0])
+    accept(pat, ann, [0])
+    again = Return { ..returned(100.00, paid_to: member("222")), bounce: bounce("2027-03-01") }
+    pat.send(Server.returns.record(ann.id, again))
+    give(ann, "333")
+    pat.send(resending(ann, [2], on: "2027-03-01"))
+    accept(pat, ann, [2])
+    expect take_back_first(pat, ann) fails e and e.message.contains("paid twice")
+    expect standing_of(ann).outstanding == 20.00
+
+    pat.send(Server.mistakes.take_back(ann.id, Seen.of(standing_of(ann).payments[2]), "Too soon"))
     expect standing_of(ann).outstanding == 120.00
   })
 }
