@@ -1,3 +1,4 @@
+import calls { Seen }
 import test_tabs { css }
 import server/scenarios { TestClient }
 import ../share/payments { Amount, Return, Terms }
@@ -6,6 +7,7 @@ import ./cast {
   Employee, a_clerk, accept, accepting, give, owed, resend, resending, standing_of, strike_out,
 }
 import ./main { play }
+import ./mistakes
 import ./returns
 import ./samples { bounce, day, member, returned }
 
@@ -178,6 +180,15 @@ fn compare_with_fund(turns: [Turn]) {
         pat.send(Server.returns.record(ann.id, Return { terms, paid_to, bounce: bounce(on) }))
         back.add(contribution)
       }
+
+      // Only what the fund lacks is owed, even if a clerk tries to undo an earlier acceptance.
+      shown = standing_of(ann)
+      for payment in shown.payments.filter(it => shown.back_after_acceptance.has(it.id)) {
+        _ = pat.post_call(Server.mistakes.take_back(ann.id, Seen.of(payment), "It came back"))
+      }
+
+      expect standing_of(ann).outstanding
+        == Contribution.all.filter(it => back.has(it)).sum(it => it.amount)
 
       held = accepted_at.keys().filter(it => not back.has(it))
       lines =
