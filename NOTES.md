@@ -94,8 +94,8 @@ Amounts and dates:
 - Taking back and striking out each need a reason, which stays in the history. A bounce that's taken
   back no longer bars its details, and nor does an amount that's struck out.
 - While a return of the same sum and payday that was recorded later stands, an accepted amount reads
-  "Came back after acceptance", on every screen and in the spreadsheet. If that return is struck out,
-  the amount counts as accepted again.
+  "Came back after acceptance", on every screen and in the spreadsheet, and its acceptance can't be
+  taken back. If that return is struck out, the amount counts as accepted again.
 - The closed cases leave such an amount out of their totals, their counts and "Accepted by", and don't
   list a case with nothing else accepted. A case keeps the date that it closed on.
 - Once a later return has opened a new case, the closed one is filed and can't be changed, even if that

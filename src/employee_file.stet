@@ -273,6 +273,15 @@ pub fn EmployeeFile.take_back(edit self, at: Size) {
     )
   }
 
+  if @current.payments[at].progress is :accepted(_, _)
+      and @current.payments[at + 1..].any(
+        later => later.progress is :accepted(_, _) and later.is_for(terms)
+      ) {
+    fail calls.invalid(
+      "{wording.payment(terms)} came back and has been accepted again since, so it could be paid twice."
+    )
+  }
+
   @current.payments[at].take_back()
 }
 
