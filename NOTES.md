@@ -2,12 +2,11 @@
 
 ## Open questions
 
-- **What if accepted money comes back as a different sum?** It's matched by sum and payday. So if the
-  fund returns only part, or the clerk changes the later return's sum, as they would to add a second
-  contribution to it, the earlier amount counts as accepted in full. We assume that's right, since the
-  app can't tell such a return from another contribution.
-- **Is a self-managed fund's service address one of its numbers?** We assume so, as it is everywhere
-  else in the app. So a new service address alone makes a closed account's details new.
+- **Should an imported line that was struck out, and then recorded again by hand, stay a problem?**
+  We assume so, since the ticket makes it one whatever outcome fits. Nothing is saved either way.
+- **Does the clearing house's report pass through Excel before it's imported?** Excel drops a
+  number's leading zeros, and the app can't tell, so it would bar 4471 when 004471 bounced. We assume
+  that payroll keeps those columns as text, and the import screen says to.
 
 ## Rules that must always hold
 
@@ -18,6 +17,7 @@ Who may see and do what:
 - All that an employee can change is their own fund details, while they have an amount outstanding.
 - A payroll clerk sees every case. Only a clerk records returns, reminders, resends and what became
   of them. A clerk may enter details for an employee, and invite or disable employees.
+- Only payroll can preview or import the clearing house's results.
 - An administrator can do all that a clerk can, and is the only one who gives out roles.
 
 Payments:
@@ -36,6 +36,9 @@ Payments:
 - The closed cases and the spreadsheet count each accepted contribution once.
 - No amount is ever deleted, and every change to a case adds to a history that nobody can alter.
 - The chase list has each person with an amount outstanding once, earliest deadline first.
+- No line is ever applied twice, however often it's imported.
+- An import saves exactly what its preview showed, or nothing, and only what a clerk could have done
+  by hand.
 
 ## Other rules
 
@@ -50,6 +53,8 @@ Details:
 - After a return or a further bounce for "Account closed" or "Fund not found, or merged", those numbers
   count as bounced under any name, and the refusal says that a number has to change. That covers
   returns that were saved before this rule. After any other reason, a different name makes details new.
+- A self-managed fund's service address is one of its numbers, except after "Account closed". A new
+  one doesn't get past that, even for a return that was saved before this rule.
 - Bounced details stay barred even if the fund was at fault, and has mended its own record. The
   employee has to change something, or name another fund.
 - A correction needs a well-formed USI, or for a self-managed fund a valid ABN, a BSB and an account
@@ -98,8 +103,51 @@ Amounts and dates:
   taken back. If that return is struck out, the amount counts as accepted again.
 - The closed cases leave such an amount out of their totals, their counts and "Accepted by", and don't
   list a case with nothing else accepted. A case keeps the date that it closed on.
+- Money that comes back after acceptance is matched by sum and payday alone. If the fund returns only
+  part, or the later return's sum is changed, the earlier amount counts as accepted in full.
 - Once a later return has opened a new case, the closed one is filed and can't be changed, even if that
   return is struck out. So an acceptance that was marked in it by mistake stands.
+
+The clearing house's file:
+
+- It's a CSV as Excel saves it, in UTF-8 or Windows-1252, with headings and up to 2,000 lines that
+  aren't blank. One that's unreadable, too long, or has a heading missing or twice is refused, saying why.
+- The headings, in any order or capitals, are Email, Name, Amount, Payday, Deadline, Result, Date,
+  Reason, Fund, Name on account, USI and Member number, and optionally ABN, Service address, BSB and
+  Account number. Other columns never leave the browser, and a line with nothing else is blank.
+- A line's number is its row in Excel, so blank lines count. Spaces around a cell are dropped.
+- Result is Returned or Accepted. Dates are 2027-02-12 or 12/2/2027, and amounts may be $1,250.00.
+  A line with an ABN and no USI, or a dash for one, is for a self-managed fund.
+- Only a new return's Deadline is read, and only a Returned line's Reason. That's one of the six,
+  compared as names are. Other words are "Another reason", and are kept as what the fund said.
+- A line can't be read without a well-formed Email, a Fund or, if it's Returned, a Reason. Nor can one
+  with more cells than there are headings, or with a number that Excel has cut short, as in 5.18E+13.
+
+Importing it:
+
+- Email finds the person, in any capitals. A new return for an unknown address invites them as an
+  employee, under the Name on their first such line. Nothing else is mailed.
+- Lines are taken by Date, then in file order, and each sees the effect of those before. A line is
+  matched to that person's amounts by sum and payday, and gets the first outcome that fits:
+  1. Already recorded: the amount has had that result at the same details, in any case, on any date.
+  2. Accepted, or Came back again: the amount is with the fund, at the same details.
+  3. Not being chased: the line is Accepted, and no such amount is outstanding. Nothing of it is saved.
+  4. New return: any other Returned line.
+- A line is instead a problem, with its reason, if:
+  - it can't be read, fits no outcome, or would be refused by hand, as an invitation is until mail is
+    set up;
+  - it would change the case of someone whose name isn't its Name, compared as names on accounts are;
+  - it's Returned, and a line that was taken before it has the same person, sum, payday, result and
+    details, even if that one was a problem too;
+  - a line with those and its Date was applied by an earlier import, and has since been struck out,
+    taken back or given another sum or payday. If that same amount is put back as it was, the line is
+    already recorded again;
+  - such a line was applied under this address, and that person's address has since been mended.
+- The preview has each line's number, person, amount and outcome, with problems first, who'll be
+  invited, and each outcome's count and total. Nothing is saved or mailed until the clerk confirms.
+- Confirming saves the returns, bounces and acceptances together, each with a history entry that names
+  the clerk, the file and the line. The problems stay on the screen, and aren't saved.
+- If anything in the preview has changed by then, nothing is saved, and the clerk gets a new one.
 
 Chasing:
 
