@@ -20,21 +20,18 @@ pub data Details { fund_name: FundName, member_name: Detail, account: Account }
 
 // What a payment is matched by. Details with the same identity would bounce in the same way, so
 // retyping a number with other spaces, punctuation or capitals doesn't change it. Nor does the
-// fund's name, which is only for people to read.
-pub data Identity { member_name: Text, numbers: List<Text> }
+// fund's name, which is only for people to read. `numbers` say which account it is, and
+// `service_address` only how a self-managed fund is reached.
+pub data Identity { member_name: Text, numbers: List<Text>, service_address: Text }
 
 pub fn Details.identity(self) -> Identity {
   numbers: List<Text> = match @account {
     :regulated(fund) => [compact(fund.usi), compact(fund.member_number)]
-    :self_managed(fund) => [
-      compact(fund.abn),
-      compact(fund.esa),
-      compact(fund.bsb),
-      compact(fund.account_number),
-    ]
+    :self_managed(fund) => [compact(fund.abn), compact(fund.bsb), compact(fund.account_number)]
   }
 
-  Identity { member_name: spelling.name_key(@member_name), numbers }
+  service_address: Text = if @account is :self_managed(fund) { compact(fund.esa) } else { "" }
+  Identity { member_name: spelling.name_key(@member_name), numbers, service_address }
 }
 
 // The rules on saves and the claims about bounces all rest on `identity`, so this says what it
@@ -42,7 +39,13 @@ pub fn Details.identity(self) -> Identity {
 pub proof fn identity_is_the_name_and_numbers(a: Details, b: Details) {
   claim (a.identity() == b.identity())
     == (spelling.name_key(a.member_name) == spelling.name_key(b.member_name)
-      and have_same_numbers(a.account, b.account))
+      and have_same_numbers(a.account, b.account)
+      and have_same_service_address(a.account, b.account))
+  claim (a.identity().numbers == b.identity().numbers) == have_same_numbers(a.account, b.account)
+}
+
+spec fn have_same_service_address(a: Account, b: Account) -> Bool {
+  if (a, b) is (:self_managed(x), :self_managed(y)) { compact(x.esa) == compact(y.esa) }
 }
 
 spec fn have_same_numbers(a: Account, b: Account) -> Bool {
@@ -50,7 +53,6 @@ spec fn have_same_numbers(a: Account, b: Account) -> Bool {
     (:regulated(x), :regulated(y)) =>
       compact(x.usi) == compact(y.usi) and compact(x.member_number) == compact(y.member_number)
     (:self_managed(x), :self_managed(y)) => compact(x.abn) == compact(y.abn)
-      and compact(x.esa) == compact(y.esa)
       and compact(x.bsb) == compact(y.bsb)
       and compact(x.account_number) == compact(y.account_number)
     else => false

@@ -1,6 +1,6 @@
 // What a returned contribution was for, and why it came back.
 import time { Date }
-import ./funds { Detail, Details }
+import ./funds { Detail, Details, Identity }
 
 pub type Dollars = Decimal(2)
 
@@ -24,8 +24,15 @@ pub table Reason   | label: Str {
   other            | "Another reason"
 }
 
-// No change of name could get a payment through after one of these.
-pub fn Reason.bars_numbers(self) -> Bool { self is :account_closed | :fund_not_found }
+// Whether a payment to `next` would come back as the one to `bounced` did, under any name. A new
+// service address may find a fund, but can't reopen an account.
+pub fn Reason.bars_numbers(self, bounced: Details, next: Identity) -> Bool {
+  if self is not :account_closed | :fund_not_found { return false }
+
+  was = bounced.identity()
+  was.numbers == next.numbers
+    and (self is :account_closed or was.service_address == next.service_address)
+}
 
 // `message` is what the fund said, which the employee sees too.
 pub data Bounce { returned_on: Date, reason: Reason, message: Note }

@@ -70,8 +70,14 @@ pub fn EmployeeFile.has_bounced(self, details: Details) -> Bool {
 fn EmployeeFile.check_numbers(self, details: Details) {
   identity = details.identity()
   if @has_payment(payment => payment.bars_numbers_of(identity)) {
+    advice = if details.account is :self_managed(_) {
+      " A new service address only helps if the fund wasn't found."
+    } else {
+      ""
+    }
+
     fail calls.invalid(
-      "A payment has already come back from these numbers, as the account was closed or the fund wasn't found. A number has to change, whatever the name."
+      "A payment has already come back from these numbers, as the account was closed or the fund wasn't found. A number has to change, whatever the name.{advice}"
     )
   }
 }
@@ -342,6 +348,7 @@ spec fn never_returned_by(payment: Payment, details: Details) -> Bool {
 spec fn gets_past(details: Details, paid_to: Details, bounce: Bounce) -> Bool {
   (now, was) = (details.identity(), paid_to.identity())
   now.numbers != was.numbers
+    or (now.service_address != was.service_address and bounce.reason is not :account_closed)
     or (now.member_name != was.member_name
       and bounce.reason is not :account_closed | :fund_not_found)
 }

@@ -139,6 +139,30 @@ test "whatever the reason and whenever it was, only another name or number gets 
   expect (file.correct(correction) fails _) == not is_good
 }
 
+test "a new service address gets past every reason but a closed account" {
+  (reason, is_further_bounce) = (each(Reason.all), each(false, true))
+  (bad, notice) = (family_fund("5555", esa: "FLOW"), Bounce { ..bounce(), reason })
+  tried = Details { ..family_fund("5555", esa: "OTHER"), member_name: each("Ann Lee", "Ann M Lee") }
+  correction = Correction { details: tried, given_on: day("2027-02-25"), is_from_payroll: false }
+
+  var file = corrected_file()
+  if is_further_bounce {
+    file.correct(Correction { ..correction, details: bad })
+    file.resend(0, sent_to(bad))
+    file.correct(correction)
+    file.current.payments[0].bounce(notice)
+  } else {
+    file.correct(correction)
+    file.record("c", Return { ..returned(3.00, paid_to: bad), bounce: notice })
+  }
+
+  var resent = copy file
+  resent.current.payments[0].progress = :with_fund(sent_to(tried))
+  expect file_rules.resends_use_good_details(file, resent) == (reason is not :account_closed)
+  expect (file.correct(correction) fails _) == (reason is :account_closed)
+  expect (file.resend(0, sent_to(tried)) fails _) == (reason is :account_closed)
+}
+
 // An earlier release took this correction, and may have had the money marked as accepted there.
 test "a closed account that's already saved under another name is barred, and its money can come back" {
   closed = Return { ..returned(5.00), bounce: Bounce { ..bounce(), reason: :account_closed } }

@@ -91,7 +91,9 @@ fn bounced_in(payments: [Payment], details: Details) -> Bool {
 
 fn would_bounce_too(details: Details, paid_to: Details, bounce: Bounce) -> Bool {
   match bounce.reason {
-    :account_closed | :fund_not_found => details.identity().numbers == paid_to.identity().numbers
+    :account_closed => details.identity().numbers == paid_to.identity().numbers
+    :fund_not_found => details.identity().numbers == paid_to.identity().numbers
+      and details.identity().service_address == paid_to.identity().service_address
     :member_not_found | :name_mismatch | :bank_account | :other =>
       details.identity() == paid_to.identity()
   }

@@ -42,9 +42,7 @@ pub fn Payment.bounced_from(self, identity: Identity) -> Bool {
 }
 
 pub fn Payment.bars_numbers_of(self, identity: Identity) -> Bool {
-  @has_bounce((paid_to, bounce) => {
-    bounce.reason.bars_numbers() and paid_to.identity().numbers == identity.numbers
-  })
+  @has_bounce((paid_to, bounce) => bounce.reason.bars_numbers(paid_to, identity))
 }
 
 fn Payment.has_bounce(self, is_match: pure fn(Details, Bounce) -> Bool) -> Bool {

@@ -15,8 +15,8 @@ pub fn member(number: Str) -> Details {
 
 pub fn named(member_name: Str, number: Str) -> Details { Details { ..member(number), member_name } }
 
-pub fn family_fund(account_number: Str) -> Details {
-  account = SelfManaged { abn: "51 824 753 556", esa: "SMSFFLOW", bsb: "062-000", account_number }
+pub fn family_fund(account_number: Str, esa: Str = "SMSFFLOW") -> Details {
+  account = SelfManaged { abn: "51 824 753 556", esa, bsb: "062-000", account_number }
   Details { fund_name: "Lee Family Fund", member_name: "Ann Lee", account: :self_managed(account) }
 }
 
