@@ -33,12 +33,27 @@ fn adds_one<T: Equal>(was: [T], now: [T]) -> Bool {
   now.size == was.size + 1 and now[..was.size] == was
 }
 
-// The other rules then only have to look at the current case.
+// The other rules then only have to look at the current case, apart from the one on dates.
 pub fn only_files_settled_cases(was: EmployeeFile, now: EmployeeFile) -> Bool {
   now.earlier == was.earlier
     or (adds_one(was.earlier, now.earlier)
-      and now.earlier.last() == was.current
-      and was.current.payments.all(payment => payment.progress is :accepted(_, _) | :struck_out))
+      and is_settled_from(was.current, now.earlier[was.earlier.size]))
+}
+
+// An import can accept a case's last amounts and open the next case in one change.
+fn is_settled_from(was: Case, filed: Case) -> Bool {
+  filed.corrections == was.corrections
+    and filed.payments.size == was.payments.size
+    and every i, payment in filed.payments { is_settled(was.payments[i], payment) }
+}
+
+fn is_settled(was: Payment, filed: Payment) -> Bool {
+  match (was.progress, filed.progress) {
+    (:with_fund(sent), :accepted(_, on)) => filed
+      == Payment { ..was, progress: :accepted(sent, on) }
+    (:accepted(_, _) | :struck_out, _) => filed == was
+    else => false
+  }
 }
 
 // ## Resending
@@ -178,8 +193,13 @@ fn is_owed(payment: Payment) -> Bool { payment.progress is :returned | :with_fun
 // Each new step is dated from the amount's last step to today. One that's taken back has no date.
 // They all follow the payday, so none can be before 1 July 1992 either.
 pub fn dates_are_in_order(was: EmployeeFile, now: EmployeeFile, today: Date) -> Bool {
-  old_payments = case_before(was, now).payments
-  every i, payment in now.current.payments {
+  filed = now.earlier.get(was.earlier.size) else Case {}
+  are_steps_in_order(case_before(was, now).payments, now.current.payments, today)
+    and are_steps_in_order(was.current.payments, filed.payments, today)
+}
+
+fn are_steps_in_order(old_payments: [Payment], payments: [Payment], today: Date) -> Bool {
+  every i, payment in payments {
     match old_payments.get(i) {
       some(old_payment) => is_step_in_order(old_payment, payment, today)
       none => are_terms_in_order(payment) and payment.original.bounce.returned_on <= today

@@ -220,6 +220,34 @@ test "a closed case is filed as it was, and then never changes" {
   expect broken.contains("filed away")
 }
 
+test "one change can accept what's with the fund and file the case, but do nothing else to it" {
+  var file = closed_file()
+  file.take_back(0)
+  slip = each(0..7)
+  broken = broken_by_change("pat", file, it => {
+    edit payment = it.current.payments[0]
+    payment.accept(day("2027-03-01"))
+    match slip {
+      0 => {}
+      1 => payment.progress =
+        :accepted(sent_to(member("222")), day(each("2027-02-25", "2027-03-02")))
+      2 => payment.progress = :accepted(sent_to(member("333")), day("2027-03-01"))
+      3 => payment.progress = :struck_out
+      4 => payment.original.terms.amount = 900.00
+      5 => it.current.payments[1].progress = :struck_out
+      else => it.current.corrections.clear()
+    }
+
+    it.record("c", returned(5.00))
+  })
+
+  expect match slip {
+    0 => broken == ""
+    1 => broken.contains("is dated")
+    else => broken.contains("filed away")
+  }
+}
+
 test "no amount becomes outstanding twice, but one that already is can be put right" {
   expect broken_by_change(
     "pat",
