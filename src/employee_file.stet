@@ -54,7 +54,7 @@ pub fn Case.has_turned_down(self, details: Details) -> Bool {
 pub data EmployeeFile { current: Case = Case {}, earlier: List<Case> = [] }
   where earlier.all(filed => not filed.is_open())
 
-fn EmployeeFile.has_payment(self, is_match: pure fn(Payment) -> Bool) -> Bool {
+pub fn EmployeeFile.has_payment(self, is_match: pure fn(Payment) -> Bool) -> Bool {
   @current.payments.any(is_match) or @earlier.any(filed => filed.payments.any(is_match))
 }
 

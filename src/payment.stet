@@ -45,7 +45,7 @@ pub fn Payment.bars_numbers_of(self, identity: Identity) -> Bool {
   @has_bounce((paid_to, bounce) => bounce.reason.bars_numbers(paid_to, identity))
 }
 
-fn Payment.has_bounce(self, is_match: pure fn(Details, Bounce) -> Bool) -> Bool {
+pub fn Payment.has_bounce(self, is_match: pure fn(Details, Bounce) -> Bool) -> Bool {
   if @progress is :struck_out { return false }
 
   is_match(@original.paid_to, @original.bounce)

@@ -76,9 +76,13 @@ export mutation mark_accepted(
 
   proof batches.is_fair(was, file, :accept(accepted_on))
   check_as_seen(chosen, seen.value)
-  ending = if file.current.is_open() { "" } else { " That closed the case." }
-  text = "The fund accepted {list(chosen)} on {wording.day(accepted_on)}.{ending}"
+  text = describe_acceptance(list(chosen), accepted_on, file)
   filing.save(edit db, edit tx, employee_id, file, :accepted, text)
+}
+
+pub fn describe_acceptance(amounts: Str, accepted_on: Date, after: EmployeeFile) -> Text {
+  ending = if after.current.is_open() { "" } else { " That closed the case." }
+  "The fund accepted {amounts} on {wording.day(accepted_on)}.{ending}"
 }
 
 export mutation mark_bounced(
@@ -110,9 +114,12 @@ export mutation mark_bounced(
 
   proof batches.is_fair(was, file, :bounce(bounce))
   check_as_seen(chosen, seen.value)
-  text =
-    "{list(chosen)} came back again on {wording.day(bounce.returned_on)}: {bounce.reason.label}."
+  text = describe_bounce(list(chosen), bounce)
   filing.save(edit db, edit tx, employee_id, file, :returned, text, bounce.message)
+}
+
+pub fn describe_bounce(amounts: Str, bounce: Bounce) -> Text {
+  "{amounts} came back again on {wording.day(bounce.returned_on)}: {bounce.reason.label}."
 }
 
 fn chosen_payments(file: EmployeeFile, ticked: [Text]) -> List<ShownPayment> {

@@ -1,10 +1,12 @@
 // Recording a contribution that has come back.
 import calls
+import time { Date }
 import server/backend { Staff, Tx }
 import ../share/payments { Return }
 import ../share/wording
 import ./access
 import ./dates
+import ./employee_file { EmployeeFile }
 import ./filing
 import ./state { State }
 import ./typos
@@ -17,8 +19,14 @@ export mutation record(
   returned: Return,
 ) {
   var file = access.file_for_payroll(db, staff, employee_id)
+  check(file, returned, dates.today(tx.now))
+  file.record(tx.new_id(), returned)
+  text = describe(returned)
+  filing.save(edit db, edit tx, employee_id, file, :returned, text, returned.bounce.message)
+}
+
+pub fn check(file: EmployeeFile, returned: Return, today: Date) {
   Return { terms, paid_to, bounce } = returned
-  today = dates.today(tx.now)
   dates.check_payday(terms.payday, "terms.payday")
   dates.check_between(bounce.returned_on, terms.payday, today, "bounce.returned_on")
   dates.check_deadline(terms, today, "terms.deadline")
@@ -31,8 +39,9 @@ export mutation record(
       "{wording.payment(terms)} is already recorded. If it has come back again, mark that on their case. If this is a second contribution, add it to that amount, or if that's been resent, record this one in two unequal parts."
     )
   }
+}
 
-  file.record(tx.new_id(), returned)
-  text = "{wording.payment(terms)} came back on {wording.day(bounce.returned_on)} from {paid_to.summary()}: {bounce.reason.label}."
-  filing.save(edit db, edit tx, employee_id, file, :returned, text, bounce.message)
+pub fn describe(returned: Return) -> Text {
+  Return { terms, paid_to, bounce } = returned
+  "{wording.payment(terms)} came back on {wording.day(bounce.returned_on)} from {paid_to.summary()}: {bounce.reason.label}."
 }

@@ -1,0 +1,183 @@
+// What each of one person's lines does to their file. Nothing here is saved.
+import calls { CallError }
+import time { Date }
+import ../share/funds { Details, Identity }
+import ../share/payments { Bounce, Return, Terms }
+import ../share/report { Column }
+import ../share/spelling { name_key }
+import ./dates
+import ./employee_file { EmployeeFile }
+import ./payment { Payment }
+import ./report_line { Answer, Line }
+import ./returns
+import ./state { UserName }
+
+pub table Outcome  | label: Str         | tone: Literal | is_saved: Bool {
+  problem          | "Problem"          | "danger"      | false
+  new_return       | "New return"       | "warning"     | true
+  came_back_again  | "Came back again"  | "hue-1"       | true
+  accepted         | "Accepted"         | "success"     | true
+  already_recorded | "Already recorded" | "muted"       | false
+  not_being_chased | "Not being chased" | "muted"       | false
+}
+
+// A line that an import has applied, and the amount that it was applied to.
+pub data Applied { answer: Answer, payment_id: Text }
+
+// A payment is given by its position in the current case.
+pub type Step = record(Return) | accept(Size, Date) | bounce(Size, Bounce)
+
+pub type Decision = already_recorded | not_being_chased | change(Step)
+
+pub table Decision.outcome(self) -> Outcome {
+  :already_recorded      => :already_recorded
+  :not_being_chased      => :not_being_chased
+  :change(:record(_))    => :new_return
+  :change(:accept(_, _)) => :accepted
+  :change(:bounce(_, _)) => :came_back_again
+}
+
+// The first outcome that fits. It fails with the reason if the line is a problem.
+pub fn decide(file: EmployeeFile, applied: [Applied], line: Line) -> Decision {
+  answer = line.answer
+  if applied.first_where(it => it.answer.is_same(answer)) is some(earlier) {
+    check_still_stands(file, earlier)
+    return :already_recorded
+  }
+
+  if file.has_payment(payment => has_had(payment, answer, on: none)) { return :already_recorded }
+
+  payments = file.current.payments
+  if payments.find_where(payment => is_waiting_for(payment, answer)) is some(at) {
+    return :change(
+      if answer.is_accepted { :accept(at, answer.on) } else { :bounce(at, line.bounce()) }
+    )
+  }
+
+  if not answer.is_accepted {
+    deadline = line.deadline else fail report_line.bad_date(:deadline)
+    terms = Terms { amount: answer.amount, payday: answer.payday, deadline }
+    return :change(:record(Return { terms, paid_to: answer.details, bounce: line.bounce() }))
+  }
+
+  owed = payments.first_where(payment => payment.is_outstanding() and is_about(payment, answer))
+    else return :not_being_chased
+  fail calls.invalid(
+    if owed.progress is :with_fund(sending) {
+      "That amount was resent to other details: {sending.details.summary()}."
+    } else {
+      "That amount isn't marked as resent, so the fund can't have accepted it."
+    }
+  )
+}
+
+fn is_about(payment: Payment, answer: Answer) -> Bool {
+  payment.original.terms.amount == answer.amount and payment.original.terms.payday == answer.payday
+}
+
+fn is_waiting_for(payment: Payment, answer: Answer) -> Bool {
+  is_about(payment, answer)
+    and payment.progress is :with_fund(sending)
+    and sending.details.identity() == answer.details.identity()
+}
+
+// Whether it has had this result at these details, on the given day or with none on any.
+fn has_had(payment: Payment, answer: Answer, on: Date?) -> Bool {
+  if not is_about(payment, answer) { return false }
+
+  if answer.is_accepted {
+    payment.progress is :accepted(sending, day) and fits(answer, on, sending.details, day)
+  } else {
+    payment.has_bounce((paid_to, bounce) => fits(answer, on, paid_to, bounce.returned_on))
+  }
+}
+
+fn fits(answer: Answer, on: Date?, details: Details, day: Date) -> Bool {
+  (on is none or on == day) and details.identity() == answer.details.identity()
+}
+
+fn check_still_stands(file: EmployeeFile, earlier: Applied) {
+  Applied { answer, payment_id } = earlier
+  if not file.has_payment(payment => payment.id == payment_id) {
+    fail calls.invalid(
+      "This line was imported before, for someone whose address has changed since."
+    )
+  }
+
+  if not file.has_payment(it => it.id == payment_id and has_had(it, answer, on: answer.on)) {
+    fail calls.invalid(
+      "This line was imported before, and has since been struck out, taken back or changed. If it's right, enter it by hand."
+    )
+  }
+}
+
+// Takes a step with the checks that a clerk's own would get. `new_id` is for a new return.
+pub fn take_step(edit file: EmployeeFile, step: Step, new_id: Str, today: Date) {
+  match step {
+    :record(returned) => {
+      returns.check(file, returned, today)
+      file.record(new_id, returned)
+    }
+    :accept(at, on) => {
+      dates.check_between(on, file.current.payments[at].open_sending().sent_on, today, "date")
+      file.current.payments[at].accept(on)
+    }
+    :bounce(at, bounce) => {
+      sent_on = file.current.payments[at].open_sending().sent_on
+      dates.check_between(bounce.returned_on, sent_on, today, "date")
+      file.current.payments[at].bounce(bounce)
+    }
+  }
+}
+
+// A person's file as their lines so far would leave it. `name` is none until they'd be invited.
+pub data Trial {
+  name: UserName?,
+  file: EmployeeFile = EmployeeFile {},
+  applied: List<Applied> = [],
+  returns_seen: Map<(Int, Date, Identity), Int> = Map(),  // each one's line number
+}
+
+// Fails with the reason if the line is a problem, which leaves the file and the name as they were.
+pub fn Trial.try_line(edit self, line: Line, today: Date, can_invite: Bool) -> Decision {
+  if not line.answer.is_accepted { @check_first_of_its_kind(line) }
+  decision = decide(@file, @applied, line)
+  :change(step) = decision else return decision
+
+  name = @name else name_to_invite(line, can_invite)
+  if name_key(name) != name_key(line.name) {
+    fail report_line.refusal(:name, "That address is {name}'s, and the line has another name.")
+  }
+
+  take_step(edit @file, step, "", today) catch refusal { fail with_heading(refusal) }
+  @name = name
+  decision
+}
+
+fn Trial.check_first_of_its_kind(edit self, line: Line) {
+  kind = (line.answer.amount.units, line.answer.payday, line.answer.details.identity())
+  if @returns_seen.get(kind) is some(number) {
+    fail calls.invalid(
+      "Line {number} has the same return. If this is a second contribution, add it to that amount by hand."
+    )
+  }
+
+  @returns_seen[kind] = line.number
+}
+
+fn name_to_invite(line: Line, can_invite: Bool) -> UserName {
+  if not can_invite {
+    fail calls.invalid("This site can't send email yet, so they can't be invited.")
+  }
+
+  UserName.of(line.name)
+    else fail report_line.refusal(:name, "It needs one of up to 100 characters.")
+}
+
+// A form would show each refusal at its field, which has much the same name as the column.
+fn with_heading(refusal: CallError) -> CallError {
+  path = refusal.field else return refusal
+  field = path.cut_last('.').1 else path
+  column = if field == "returned_on" { some(Column.date) } else { Column.from_name(field) }
+  column.map(it => report_line.refusal(it, refusal.message)) else refusal
+}

@@ -1,0 +1,122 @@
+import ./employee_file { corrected_file, give }
+import ./report_line { row }
+import ./samples { bounce, day, member, returned, sent_to }
+
+const today = day("2027-03-01")
+
+// Ann has $100 with the fund at 222, since the 26th, and $200 back from 111.
+fn ann() -> Trial {
+  var file = corrected_file()
+  file.resend(0, sent_to(member("222")))
+  Trial { name: "Ann Lee", file }
+}
+
+// The outcome, or the reason for a problem. By default $100 came back from 111, on the 27th.
+fn tried(edit trial: Trial, changes: [(Column, Str)], can_invite: Bool = true) -> Text {
+  line = report_line.read(row([(:date, "27/2/2027")] + changes))
+  before = copy trial
+  decision = trial.try_line(line, today, can_invite) catch problem {
+    expect (trial.file, trial.name) == (before.file, before.name)
+    return problem.message
+  }
+
+  expect (trial.file != before.file) == decision.outcome().is_saved
+  decision.outcome().label
+}
+
+fn outcome_of(changes: [(Column, Str)]) -> Text {
+  var trial = ann()
+  tried(edit trial, changes)
+}
+
+const accepted: [(Column, Str)] = [(:result, "Accepted"), (:member_number, "222")]
+
+test "a line gets the first outcome that fits" {
+  expect outcome_of([(:date, each("24/2/2027", "1/1/2030"))]) == "Already recorded"
+  expect outcome_of(accepted) == "Accepted"
+  expect outcome_of([(:member_number, "2-2-2"), (:deadline, "")]) == "Came back again"
+  expect outcome_of(accepted + [each((Column.amount, "300"), (:payday, "13/2/2027"))])
+    == "Not being chased"
+  expect outcome_of([each((Column.amount, "300"), (:payday, "13/2/2027"))]) == "New return"
+}
+
+test "an acceptance of an amount that isn't with the fund at those details fits no outcome" {
+  expect outcome_of(accepted + [(:amount, "200")]).contains("isn't marked as resent")
+  expect outcome_of(accepted + [each((Column.member_number, "333"), (:member_name, "Ann M Lee"))])
+    == "That amount was resent to other details: Wattle Super, member 222."
+}
+
+test "what would be refused by hand is a problem, under its heading" {
+  new: [(Column, Str)] = [(:amount, "300")]
+  problems: [([(Column, Str)], Str)] = [
+    (accepted + [(:date, "25/2/2027")], "Date: This can't have been before 26 Feb 2027."),
+    ([(:member_number, "222"), (:date, "2/3/2027")], "Date: That day hasn't come yet."),
+    (new + [(:date, "11/2/2027")], "Date: This can't have been before 12 Feb 2027."),
+    (new + [(:payday, "30/6/1992")], "Payday: The payday can't be before 1 Jul 1992."),
+    (new + [(:deadline, "11/2/2027")], "Deadline: The deadline can't be before the payday."),
+    (new + [(:deadline, "")], "Deadline: It needs a real date"),
+    (new + [(:member_number, "")], "Member number: Enter what the payment had here"),
+    (new + [(:usi, ""), (:member_number, "")], "USI: Enter what the payment had here"),
+    (new + [(:member_name, "")], "Name on account: Enter the name"),
+    ([(:member_number, "333")], "$100.00 for 12 Feb 2027 is already recorded."),
+  ]
+  for (changes, reason) in problems { expect outcome_of(changes).starts_with(reason) }
+}
+
+test "the name only has to match if the line would change the case" {
+  bob: [(Column, Str)] = [(:name, each("Bob Tran", ""))]
+  expect outcome_of(bob) == "Already recorded"
+  expect outcome_of(bob + accepted + [(:amount, "300")]) == "Not being chased"
+  for changes in [accepted, [(:member_number, "222")], [(:amount, "300")]] {
+    expect outcome_of(bob + changes)
+      == "Name: That address is Ann Lee's, and the line has another name."
+    expect outcome_of(changes + [(:name, "ANN,  lee.")]) == outcome_of(changes)
+  }
+}
+
+test "someone new is named by their first new return, if they can be invited" {
+  var trial = Trial { name: none }
+  expect tried(edit trial, [(:amount, "1")], can_invite: false).contains("can't send email")
+  expect tried(edit trial, [(:amount, "2"), (:name, "")]).starts_with("Name: ")
+  expect tried(edit trial, [(:amount, "3"), (:name, "Bob"), (:deadline, "")])
+    .starts_with("Deadline")
+  expect tried(edit trial, accepted) == "Not being chased" and trial.name is none
+  expect tried(edit trial, [(:amount, "4")]) == "New return" and trial.name == "Ann Lee"
+  expect tried(edit trial, [(:amount, "5"), (:name, "Bob")]).starts_with("Name: ")
+}
+
+test "a second Returned line is a problem whatever became of the first, but not a second Accepted" {
+  var trial = ann()
+  first: [(Column, Str)] = [(:amount, each("100", "300")), (:name, each("Ann Lee", "Bob"))]
+  _ = tried(edit trial, first)
+  expect tried(edit trial, first + [(:name, "Ann Lee"), (:date, "28/2/2027"), (:usi, "wat0100au")])
+    .starts_with("Line 2 has the same return.")
+  expect tried(edit trial, accepted) == "Accepted"
+  expect tried(edit trial, accepted) == "Already recorded"
+}
+
+test "what an earlier case had is already recorded, and what was struck out by hand isn't" {
+  var trial = ann()
+  trial.file.current.payments[0].accept(today)
+  trial.file.strike_out(1)
+  expect tried(edit trial, [(:amount, "200")]) == "New return" and trial.file.earlier.size == 1
+  expect tried(edit trial, each(accepted, [])) == "Already recorded"
+}
+
+test "a line that was applied before is a problem once that has been undone" {
+  var trial = ann()
+  changes: [(Column, Str)] = each(accepted, [(:member_number, "222")])
+  answer = report_line.read(row([(:date, "27/2/2027")] + changes)).answer
+  _ = tried(edit trial, changes)
+  applied: List<Applied> = [Applied { answer, payment_id: "a" }]
+  var again = Trial { name: trial.name, file: trial.file, applied }
+  expect tried(edit again, changes) == "Already recorded"
+
+  trial.file.take_back(0)
+  again = Trial { name: trial.name, file: trial.file, applied }
+  expect tried(edit again, changes).starts_with("This line was imported before, and has since")
+
+  // With another date it's another line.
+  again = Trial { name: trial.name, file: trial.file, applied }
+  expect tried(edit again, changes + [(:date, "28/2/2027")]) is "Accepted" | "Came back again"
+}
