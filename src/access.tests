@@ -6,6 +6,7 @@ import ./account { signed_in }
 import ./cast { give, owed }
 import ./samples { day, family_fund, member, returned }
 import ./history { Reminder }
+import ./imports { back, report_of }
 import ./reminders
 import ./returns
 import ./main { play }
@@ -74,6 +75,7 @@ fn probe(outsider: TestClient, id: Str) {
     Server.returns.record(id, returned(412.50)),
   ]
   for call in calls { _ = outsider.post_call(call) }
+  _ = outsider.post_call(Server.imports.preview(report_of([back("412.50") + [(:name, "Ann")]])))
 }
 
 const only_for_payroll: List<Text> = [
@@ -83,11 +85,13 @@ const only_for_payroll: List<Text> = [
   "/_calls/closed/*",
   "/_calls/corrections/enter",
   "/_calls/corrections/turn_down",
+  "/_calls/imports/*",
   "/_calls/mistakes/*",
   "/_calls/people/*",
   "/_calls/reminders/*",
   "/_calls/resends/*",
   "/_calls/returns/*",
+  "/blank-results.csv",
   "/returned-super.csv",
 ]
 

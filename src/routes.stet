@@ -7,6 +7,7 @@ import ./cases
 import ./chase
 import ./closed
 import ./corrections
+import ./imports
 import ./mistakes
 import ./notices
 import ./people
@@ -31,6 +32,8 @@ pub fn add(edit router: backend.Router) {
   chase.add_routes(edit router)
   closed.add_routes(edit router)
   corrections.add_routes(edit router)
+  router.with(http.Options { max_body: imports.max_body }, group => imports.add_routes(edit group))
+  imports.add_blank_file(edit router)
   mistakes.add_routes(edit router)
   people.add_routes(edit router)
   reminders.add_routes(edit router)

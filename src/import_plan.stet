@@ -1,0 +1,127 @@
+// What importing a report would do. The preview shows this, and confirming works it out again.
+import fields
+import time { Date }
+import unicode
+import server/backend { Staff }
+import server/members { Members }
+import ../share/payments { Amount }
+import ../share/report { Row }
+import ./access
+import ./outcomes { Outcome, Step, Trial }
+import ./report_line { Line }
+import ./state { State, UserName }
+
+// `employee_id` is none for an unknown address, and `reason` is empty unless it's a problem.
+pub data ShownLine {
+  key number: Int,
+  name: Text,
+  email: Text,
+  employee_id: Text? = none,
+  amount: Amount?,
+  payday: Date? = none,
+  outcome: Outcome,
+  reason: Text = "",
+}
+
+pub ShownLine is fields.Fields
+
+pub data Invitee { name: UserName, key email: Text }
+
+// The problems come first.
+pub data Preview { lines: List<ShownLine>, invitees: List<Invitee> }
+
+pub type Person = known(id: Text) | new(Invitee)
+
+// One person's steps, in the order that they're taken.
+pub data Changes { person: Person, steps: List<(Line, Step)> }
+
+pub data Plan { lines: List<ShownLine> = [], changes: List<Changes> = [] }
+
+pub fn of(
+  db: State,
+  staff: Staff,
+  accounts: Members,
+  rows: [Row],
+  today: Date,
+  can_invite: Bool,
+) -> Plan {
+  var plan = Plan {}, by_address = Map<Text, List<Line>>()
+  for row in rows {
+    line = report_line.read(row) catch problem {
+      plan.lines.push(unreadable(row, problem.message))
+      continue
+    }
+
+    by_address.get_or_insert(unicode.fold_simple(line.email), []).push(line)
+  }
+
+  // One person's lines have no bearing on another's.
+  for _, lines in by_address {
+    id = accounts.by_name(lines[0].email)?.id
+    plan.add_person(id, trial_for(db, staff, id), lines, today, can_invite)
+  }
+
+  plan
+}
+
+fn unreadable(row: Row, reason: Str) -> ShownLine {
+  ShownLine {
+    number: row.number,
+    name: row.cell(:name),
+    email: row.cell(:email),
+    amount: report_line.amount_in(row.cell(:amount)),
+    outcome: :problem,
+    reason,
+  }
+}
+
+fn trial_for(db: State, staff: Staff, employee_id: Text?) -> Trial {
+  id = employee_id else return Trial { name: none }
+  Trial { name: db.names.get(id), file: access.file_for_payroll(db, staff, id) }
+}
+
+fn Plan.add_person(
+  edit self,
+  employee_id: Text?,
+  take trial: Trial,
+  lines: [Line],
+  today: Date,
+  can_invite: Bool,
+) {
+  saved_name = copy trial.name
+  var steps = List<(Line, Step)>()
+  for line in lines.sorted_by(line => line.answer.on) {
+    shown = ShownLine {
+      number: line.number,
+      name: saved_name else line.name,
+      email: line.email,
+      employee_id,
+      amount: line.answer.amount,
+      payday: line.answer.payday,
+      outcome: :problem,
+    }
+
+    decision = trial.try_line(line, today, can_invite) catch problem {
+      @lines.push(ShownLine { ..shown, reason: problem.message })
+      continue
+    }
+
+    @lines.push(ShownLine { ..shown, outcome: decision.outcome() })
+    if decision is :change(step) { steps.push((line, step)) }
+  }
+
+  (first, _) = steps.first() else return
+  person: Person = match employee_id {
+    some(id) => :known(id)
+    none => :new(Invitee { name: trial.name else panic("a step names them"), email: first.email })
+  }
+
+  @changes.push(Changes { person, steps })
+}
+
+pub fn Plan.preview(self) -> Preview {
+  Preview {
+    lines: @lines.sorted_by(line => (line.outcome is not :problem, line.number)),
+    invitees: @changes.filter_map(it => if it.person is :new(invitee) { invitee } else { none }),
+  }
+}
