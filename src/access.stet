@@ -6,6 +6,7 @@ import server/backend { Staff, User }
 import server/private_rows { Private }
 import ./employee_file { Case, EmployeeFile }
 import ./history { Entry }
+import ./outcomes { Applied }
 import ./state { State }
 
 // A file is empty if nothing of that person's has ever come back.
@@ -60,6 +61,16 @@ pub fn case_history(db: State, staff: Staff, employee_id: Str, open: Case) -> Li
     .after((employee_id, first.id))
     .values()
     .map(stored => open_for_payroll(staff, stored))
+}
+
+// The lines that have been imported for this person, or under this address.
+pub fn applied_lines(db: State, staff: Staff, employee_id: Text?, address: Str) -> List<Applied> {
+  var found = db.imported.all_with_key(it => it.address, address).values()
+  if employee_id is some(id) {
+    found += db.imported.all().under(id).values().filter(line => line.address != address)
+  }
+
+  found.map(line => open_for_payroll(staff, line.applied))
 }
 
 pub fn open_for_payroll<T: Copy + Owned>(_staff: Staff, stored: Private<T>) -> T {

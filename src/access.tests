@@ -6,6 +6,7 @@ import ./account { signed_in }
 import ./cast { give, owed }
 import ./samples { day, family_fund, member, returned }
 import ./history { Reminder }
+import ./import_plan { Preview }
 import ./imports { back, report_of }
 import ./reminders
 import ./returns
@@ -75,7 +76,9 @@ fn probe(outsider: TestClient, id: Str) {
     Server.returns.record(id, returned(412.50)),
   ]
   for call in calls { _ = outsider.post_call(call) }
-  _ = outsider.post_call(Server.imports.preview(report_of([back("412.50") + [(:name, "Ann")]])))
+  file = report_of([back("412.50") + [(:name, "Ann")]])
+  _ = outsider.post_call(Server.imports.preview(file))
+  _ = outsider.post_call(Server.imports.confirm(file, Seen.of(Preview { lines: [], invitees: [] })))
 }
 
 const only_for_payroll: List<Text> = [

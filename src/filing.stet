@@ -20,8 +20,15 @@ pub fn save(
   claim db.files.differs_only_at(old db.files, employee_id)
   claim state.saved_file(db, employee_id) == old file
 
-  db.files.put(employee_id, Private(employee_id, file))
+  put(edit db, employee_id, file)
   add_entry(edit db, edit tx, employee_id, kind, text, note)
+}
+
+// For a change that has added its own entries.
+pub fn put(edit db: State, employee_id: Str, take file: EmployeeFile) {
+  proved require is_fair_change(state.saved_file(db, employee_id), file)
+
+  db.files.put(employee_id, Private(employee_id, file))
 }
 
 pub fn add_entry(edit db: State, edit tx: Tx, employee_id: Str, kind: Kind, text: Str, note: Str) {

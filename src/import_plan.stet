@@ -1,7 +1,6 @@
 // What importing a report would do. The preview shows this, and confirming works it out again.
 import fields
 import time { Date }
-import unicode
 import server/backend { Staff }
 import server/members { Members }
 import ../share/payments { Amount }
@@ -52,13 +51,13 @@ pub fn of(
       continue
     }
 
-    by_address.get_or_insert(unicode.fold_simple(line.email), []).push(line)
+    by_address.get_or_insert(line.address(), []).push(line)
   }
 
   // One person's lines have no bearing on another's.
-  for _, lines in by_address {
+  for address, lines in by_address {
     id = accounts.by_name(lines[0].email)?.id
-    plan.add_person(id, trial_for(db, staff, id), lines, today, can_invite)
+    plan.add_person(id, trial_for(db, staff, id, address), lines, today, can_invite)
   }
 
   plan
@@ -75,9 +74,10 @@ fn unreadable(row: Row, reason: Str) -> ShownLine {
   }
 }
 
-fn trial_for(db: State, staff: Staff, employee_id: Text?) -> Trial {
-  id = employee_id else return Trial { name: none }
-  Trial { name: db.names.get(id), file: access.file_for_payroll(db, staff, id) }
+fn trial_for(db: State, staff: Staff, employee_id: Text?, address: Str) -> Trial {
+  applied = access.applied_lines(db, staff, employee_id, address)
+  id = employee_id else return Trial { name: none, applied }
+  Trial { name: db.names.get(id), file: access.file_for_payroll(db, staff, id), applied }
 }
 
 fn Plan.add_person(

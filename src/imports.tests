@@ -1,12 +1,17 @@
-import server/scenarios { TestClient, anonymous, checkpoint, wait }
-import ../share/payments { Amount }
+import calls { Edit }
+import server/scenarios { TestClient, anonymous, checkpoint, kill, start, wait }
+import ../share/payments { Amount, Terms }
 import ./account
+import ./cases
 import ./cast { Employee, a_clerk, give, owed, resending, standing_of }
+import ./chase
+import ./corrections
 import ./imports
 import ./main { play }
+import ./mistakes
 import ./outcomes { Outcome }
-import ./report_line { row }
-import ./samples { returned }
+import ./report_line { row, self_managed }
+import ./samples { family_fund, returned }
 
 pub type Cells = List<(Column, Text)>
 
@@ -54,6 +59,14 @@ fn outcomes_in(preview: Preview) -> List<(Int, Outcome)> {
   preview.lines.map(line => (line.number, line.outcome))
 }
 
+// Previews and confirms, and returns the preview.
+pub fn import_lines(clerk: TestClient, lines: [Cells], name: Str = "results.csv") -> Preview {
+  file = report_of(lines, name: name)
+  shown = clerk.send(Server.imports.preview(file))
+  clerk.send(Server.imports.confirm(file, Seen.of(shown)))
+  shown
+}
+
 test "the blank file can be imported as it is" with scenarios {
   play(() => {
     blank = a_clerk().get("/blank-results.csv").body
@@ -99,4 +112,115 @@ test "until mail is set up, only a line that needs an invitation is a problem" w
       expect preview.invitees.is_empty()
     },
   )
+}
+
+test "one file can have each outcome that changes nothing, an acceptance and a bounce"
+    with scenarios {
+  play(() => {
+    pat = a_clerk()
+    (ann, since) = (ann_with(pat, [100.00, 50.00], resent: 2), checkpoint())
+    lines = [
+      back("100", on: "26/2/2027"),
+      accepted("100", "2 22"),
+      back("50", member: "222", on: "26/2/2027") + [(:reason, "No such member")],
+      accepted("300", "777") + for_person("Cy Ng"),
+    ].map(cells => cells + [(:deadline, "")])
+    expect outcomes_in(import_lines(pat, lines))
+      == [(2, :already_recorded), (3, :accepted), (4, :came_back_again), (5, :not_being_chased)]
+    expect standing_of(ann).outstanding == 50.00 and standing_of(ann).move == :employee
+    expect give(ann, "222") fails e and e.message.contains("already come back")
+    expect pat.send(Server.cases.history(ann.id))[..2].map(it => "{it.author}: {it.text} {it.note}")
+      == [
+        "Pat Rossi: $50.00 for 12 Feb 2027 came back again on 26 Feb 2027: Another reason. Imported from line 4 of results.csv. No such member",
+        "Pat Rossi: The fund accepted $100.00 for 12 Feb 2027 on 26 Feb 2027. Imported from line 3 of results.csv. ",
+      ]
+
+    wait(1m)
+    expect since.outgoing_calls("MAIL").is_empty() and pat.send(Server.people.list()).size == 3
+    expect scenarios.count_writes_containing("cy@example.com") == 0
+    expect scenarios.count_writes_containing("Cy Ng") == 0
+  })
+}
+
+test "money that's accepted and then comes back closes one case and opens the next" with scenarios {
+  play(() => {
+    pat = a_clerk()
+    ann = ann_with(pat, [100.00], resent: 1)
+    lines = [back("100", member: "222", on: "28/2/2027"), accepted("100", "222")]
+    expect outcomes_in(import_lines(pat, lines)) == [(2, :new_return), (3, :accepted)]
+    expect pat.get("/returned-super.csv").body.lines()[1..].map(it => Text(it.split(',').list()[6]))
+      == ["Came back after acceptance", "Not resent yet"]
+    expect standing_of(ann).earlier_payments.size == 1
+    expect outcomes_in(import_lines(pat, lines)) == [(2, :already_recorded), (3, :already_recorded)]
+  })
+}
+
+test "lines that were struck out or changed aren't applied again, even after a restart"
+    with scenarios {
+  play(() => {
+    pat = a_clerk()
+    (ann, lines) = (ann_with(pat, []), [back("100"), back("40")])
+    _ = import_lines(pat, lines)
+    cast.strike_out(pat, ann, 1)
+    first = standing_of(ann).payments[0]
+    change = Edit.of(first.last_return.terms, Terms { ..first.last_return.terms, amount: 120.00 })
+    _ = pat.send(Server.mistakes.amend(ann.id, first.id, change))
+    kill()
+    start([])
+
+    expect outcomes_in(import_lines(pat, lines, name: "again.csv"))
+      == [(2, :problem), (3, :problem)]
+    expect standing_of(ann).outstanding == 120.00
+    pat.send(Server.returns.record(ann.id, returned(40.00)))
+    expect outcomes_in(import_lines(pat, lines)) == [(2, :problem), (3, :problem)]
+  })
+}
+
+test "a line isn't applied again once its address has been mended, under either address"
+    with scenarios {
+  play(() => {
+    pat = a_clerk()
+    (typo, mended) = (for_person("Bo Tran") + [(:email, "Bo@exmaple.com")], for_person("Bo Tran"))
+    _ = import_lines(pat, [typo])
+    id = pat.send(Server.chase.list()).rows[0].id
+    pat.send(Server.people.reinvite(id, "Bo Tran", "bo@example.com"))
+    expect import_lines(pat, [typo]).lines[0].reason.contains("whose address has changed")
+    expect outcomes_in(import_lines(pat, [mended])) == [(2, :already_recorded)]
+
+    payment = pat.send(Server.cases.one(id)).standing.payments[0]
+    pat.send(Server.mistakes.strike_out(id, Seen.of(payment), "It never came back"))
+    expect outcomes_in(import_lines(pat, [typo, mended])) == [(2, :problem), (3, :problem)]
+    expect pat.send(Server.chase.list()).rows.is_empty()
+  })
+}
+
+test "only payroll can preview or import" with scenarios {
+  play(() => {
+    pat = a_clerk()
+    (ann, file) = (ann_with(pat, []), report_of([back("100")]))
+    seen = Seen.of(pat.send(Server.imports.preview(file)))
+    for (outsider, status) in [(ann.client, 403), (anonymous(), 401)] {
+      expect outsider.post_call(Server.imports.preview(file)).status() == status
+      expect outsider.post_call(Server.imports.confirm(file, seen)).status() == status
+      expect outsider.get("/blank-results.csv").status() == status
+    }
+
+    expect standing_of(ann).payments.is_empty()
+  })
+}
+
+test "a new service address gets past a fund that wasn't found, but not a closed account"
+    with scenarios {
+  (reason, is_taken) = each(("Account closed", false), ("Fund not found, or merged", true))
+  play(() => {
+    pat = a_clerk()
+    ann = ann_with(pat, [])
+    _ = import_lines(pat, [self_managed.map(it => (it.0, Text(it.1))) + [(:reason, reason)]])
+    giving = Server.corrections.give(Seen.of(0), family_fund("12345678", esa: "OTHER"))
+    if is_taken {
+      ann.client.send(giving)
+    } else {
+      expect ann.client.send(giving) fails e and e.message.contains("only helps if the fund wasn't")
+    }
+  })
 }

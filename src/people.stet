@@ -80,28 +80,40 @@ data Invitation { name: UserName, email: Text, role: Role }
 
 Invitation is backend.Change {
   fn save(self, staff: Staff, edit db: State, edit tx: Tx) -> Text {
-    if @role is not :employee { roles.check_is_admin(staff.role) }
-    if tx.members.by_name(@email) is some(earlier)
-        and earlier.invited
-        and earlier.role != @role.rank() {
-      (name, role) = (account.name_of(db, earlier.id), roles.with_rank(earlier.role))
-      fail calls.invalid(
-        "{name} is already invited as {role.phrase}, at that address.",
-        field: "email",
-      )
-    }
-
-    member = password_reset.invite(edit tx, @email, members.as_staff(staff), database)
-
-    // Renaming the earlier invitee would put two people's payments in one case.
-    if db.names.get(member.id) is some(name) and unicode.name_key(name) != unicode.name_key(@name) {
-      fail calls.invalid("{name} has already been invited at that address.", field: "email")
-    }
-
-    members.set_role(edit tx, member.id, @role.rank(), members.as_staff(staff), database)
-    db.names.put(member.id, @name)
-    member.id
+    add(staff, edit db, edit tx, @name, @email, @role)
   }
+}
+
+pub fn add(
+  staff: Staff,
+  edit db: State,
+  edit tx: Tx,
+  name: UserName,
+  email: Str,
+  role: Role,
+) -> Text {
+  if role is not :employee { roles.check_is_admin(staff.role) }
+  if tx.members.by_name(email) is some(earlier)
+      and earlier.invited
+      and earlier.role != role.rank() {
+    (invitee, as_role) = (account.name_of(db, earlier.id), roles.with_rank(earlier.role))
+    fail calls.invalid(
+      "{invitee} is already invited as {as_role.phrase}, at that address.",
+      field: "email",
+    )
+  }
+
+  member = password_reset.invite(edit tx, email, members.as_staff(staff), database)
+
+  // Renaming the earlier invitee would put two people's payments in one case.
+  if db.names.get(member.id) is some(invitee)
+      and unicode.name_key(invitee) != unicode.name_key(name) {
+    fail calls.invalid("{invitee} has already been invited at that address.", field: "email")
+  }
+
+  members.set_role(edit tx, member.id, role.rank(), members.as_staff(staff), database)
+  db.names.put(member.id, name)
+  member.id
 }
 
 // Sends an invitation again, perhaps with its name or address put right. The old link stops

@@ -1,6 +1,7 @@
 // What one line of the clearing house's report says.
 import calls { CallError }
 import time { Date }
+import unicode
 import server/account
 import ../share/funds { Account, Detail, Details, FundName, Regulated, SelfManaged }
 import ../share/payments { Amount, Bounce, Dollars, Note, Reason }
@@ -25,6 +26,9 @@ pub data Line {
   reason: Reason,
   message: Note,
 }
+
+// Accounts ignore the capitals of an address in the same way.
+pub fn Line.address(self) -> Text { unicode.fold_simple(@email) }
 
 pub fn Line.bounce(self) -> Bounce {
   Bounce { returned_on: @answer.on, reason: @reason, message: @message }

@@ -8,6 +8,7 @@ import ./dates
 import ./employee_file { EmployeeFile }
 import ./file_rules
 import ./history { Entry }
+import ./outcomes { Applied }
 import ./roles { Role }
 
 // A form shows the message that follows each `where`.
@@ -20,9 +21,20 @@ pub type State {
 
   // Each file's history, by user id and then oldest first.
   pub entries: store.Table<(Text, Text), Private<Entry>> = store.Table(),
+
+  // The lines that imports have applied, by user id and then oldest first.
+  pub imported: store.Table<(Text, Text), Imported, store.InMemory, ImportedBy> = store.Table(),
 }
 
 pub State is store.Tables
+
+// An invitation's address can be mended, so a line is also found by the one that it had.
+pub data Imported { address: Text, applied: Private<Applied> }
+pub data ImportedBy { address: store.Index<Text> }
+
+pub ImportedBy is store.Indexes<(Text, Text), Imported> {
+  fn add_keys(edit self, _key: (Text, Text), line: Imported) { @address.add(line.address) }
+}
 
 pub const database = saved_state.Database<State>.new()
 
@@ -44,7 +56,7 @@ pub State is saved_state.Stored {
   // This runs after every change, whichever mutation or job made it, and nothing is saved if a rule
   // is broken. Each is also proved never to be broken, by its `proved require`.
   fn rules(before: State, after: State, edit tx: saved_state.Tx) {
-    State { names, files, entries } = after
+    State { names, files, entries, imported } = after
     is_payroll = tx.role >= Role.clerk.rank()
 
     only_own_name = names.all_changes(before.names, (id, _, _) => id == tx.user_id)
@@ -71,6 +83,10 @@ pub State is saved_state.Stored {
     is_fixed = entries.all_old_rows(before.entries, _ => false)
     kept_is_fixed = tx.keeps_rule("the history is never altered", is_fixed)
     proved require kept_is_fixed
+
+    remembers = imported.all_old_rows(before.imported, _ => false)
+    kept_remembers = tx.keeps_rule("an imported line is never forgotten", remembers)
+    proved require kept_remembers
 
     only_corrects = is_payroll or all_files_obey(before, after, file_rules.only_adds_own_correction)
     kept_only_corrects = tx.keeps_rule("an employee can only correct their details", only_corrects)

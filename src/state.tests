@@ -1,6 +1,7 @@
 // These tests break each rule in `State.rules` on purpose. The mutations never do, so nothing else
 // would notice if a rule were weakened or removed.
 import ./employee_file { Case, Correction, corrected_file }
+import ./report_line
 import ./samples { bounce, day, member, returned, sent_to }
 import ../share/payments
 
@@ -106,6 +107,27 @@ test "every change is in the history, which is never altered" {
     .contains("adds to")
   expect broken_rule("pat", file, db => db.entries.remove(("ann", "first")))
     .contains("never altered")
+}
+
+test "an imported line is never forgotten" {
+  answer = report_line.read(report_line.row()).answer
+  line = Imported {
+    address: "a",
+    applied: Private(history.owner, Applied { answer, payment_id: "a" }),
+  }
+
+  var before = State {}
+  before.imported.insert(("ann", "first"), line)
+  var after = copy before
+  var tx = saved_state.fake_tx("pat", day("2027-03-01").start_of_day(), Role.clerk.rank())
+  if each(false, true) {
+    after.imported.remove(("ann", "first"))
+  } else {
+    after.imported.put(("ann", "first"), Imported { ..line, address: "b" })
+  }
+
+  saved_state.run_rules(before, after, edit tx)
+  expect tx.broken_rule is some(rule) and "{rule.text()}".contains("never forgotten")
 }
 
 test "a payment isn't resent to details that have bounced or been replaced" {
