@@ -45,6 +45,9 @@ main.reading form, main.reading [role=combobox] { width: 100%; max-width: none }
 .fields { display: grid; grid-template-columns: repeat(auto-fit, minmax(min(100%, max(13rem, 40%)), 1fr)); gap: 1rem }
 .fields.three { grid-template-columns: repeat(auto-fit, minmax(9rem, 1fr)) }
 
+/* On a phone, a problem's reason needs the width of its card. */
+td:has(.outcome) { flex-basis: 100% }
+
 /* Whose move it is, in the same colors as its badge */
 .banner {
   display: grid;

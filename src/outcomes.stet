@@ -146,7 +146,7 @@ pub fn Trial.try_line(edit self, line: Line, today: Date, can_invite: Bool) -> D
 
   name = @name else name_to_invite(line, can_invite)
   if name_key(name) != name_key(line.name) {
-    fail report_line.refusal(:name, "That address is {name}'s, and the line has another name.")
+    fail report_line.refusal(:name, "That address is {name}'s, but the line has \"{line.name}\".")
   }
 
   take_step(edit @file, step, "", today) catch refusal { fail with_heading(refusal) }

@@ -68,8 +68,7 @@ test "the name only has to match if the line would change the case" {
   expect outcome_of(bob) == "Already recorded"
   expect outcome_of(bob + accepted + [(:amount, "300")]) == "Not being chased"
   for changes in [accepted, [(:member_number, "222")], [(:amount, "300")]] {
-    expect outcome_of(bob + changes)
-      == "Name: That address is Ann Lee's, and the line has another name."
+    expect outcome_of(bob + changes).starts_with("Name: That address is Ann Lee's, but")
     expect outcome_of(changes + [(:name, "ANN,  lee.")]) == outcome_of(changes)
   }
 }

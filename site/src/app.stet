@@ -8,6 +8,7 @@ import ./case_screen
 import ./chase_screen
 import ./closed_screen
 import ./home_screen
+import ./import_screen
 import ./my_super_screen
 import ./people_screen
 import ./record_screens

@@ -23,6 +23,7 @@ view ChaseScreen(edit move: Move? = none) at "/chase" in Shell {
         <p>"Returned super as at {wording.day(@list.today)}, earliest deadline first."</p>
       </hgroup>
       <DownloadLink/>
+      <a class="button" href="/import"><Icon name={icons.file_up}/>"Import results"</a>
       <a class="button primary" href="/cases/new"><Icon name={icons.plus}/>"Record a return"</a>
     </header>
     if @list.rows.is_empty() {

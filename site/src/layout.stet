@@ -32,7 +32,7 @@ pub view Shell(children: view()) in Layout {
       <Brand/>
       if @me.is_payroll {
         <nav>
-          <a href="/chase" aria-current={current_on(["chase", "cases"])}>
+          <a href="/chase" aria-current={current_on(["chase", "cases", "import"])}>
             <Icon name={icons.list_ordered}/>"Chase list"
           </a>
           <a href="/closed" aria-current={current_on(["closed"])}>
