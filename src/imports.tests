@@ -1,4 +1,5 @@
 import calls { Edit }
+import tasks
 import server/scenarios { TestClient, anonymous, checkpoint, kill, start, wait }
 import ../share/payments { Amount, Terms }
 import ./account
@@ -222,5 +223,57 @@ test "a new service address gets past a fund that wasn't found, but not a closed
     } else {
       expect ann.client.send(giving) fails e and e.message.contains("only helps if the fund wasn't")
     }
+  })
+}
+
+test "two clerks who confirm at once save one return, and send one invitation" with scenarios {
+  play(() => {
+    (clerks, since) = ([account.signed_in("admin"), a_clerk()], checkpoint())
+    file = report_of([accepted("100", "222"), back("75") + for_person("Bo Tran")])
+    confirming =
+      clerks.map(it => Server.imports.confirm(file, Seen.of(it.send(Server.imports.preview(file)))))
+    replies = simulate(only: [], () => tasks.map_index(2, i => clerks[i].post_call(confirming[i])))
+    expect replies.map(reply => reply.status()).sorted() == [200, 400]
+    rows = clerks[0].send(Server.chase.list()).rows
+    expect rows.map(it => it.outstanding) == [75.00]
+    expect clerks[0].send(Server.cases.history(rows[0].id)).size == 1
+    wait(1m)
+    expect since.outgoing_calls("MAIL bo@example.com").size == 1
+  })
+}
+
+test "an import is saved whole or not at all, and once, through crashes and disk faults"
+    with scenarios {
+  play(() => {
+    admin = account.signed_in("admin")
+    file = report_of([for_person("Admin"), back("75") + for_person("Bo Tran")])
+    call = Server.imports.confirm(file, Seen.of(admin.send(Server.imports.preview(file))))
+    same_sender = admin.with_header("idempotency-key", "import")
+    _ = simulate(() => same_sender.post_call(call))
+    (owed, everyone) = (admin.send(Server.chase.list()).rows, admin.send(Server.people.list()))
+    expect (owed.size, everyone.size) is (0, 1) | (2, 2)
+
+    same_sender.send(call)
+    kill()
+    start([])
+    rows = admin.send(Server.chase.list()).rows
+    expect rows.map(it => it.outstanding) == [100.00, 75.00]
+    for it in rows { expect admin.send(Server.cases.history(it.id)).size == 1 }
+  })
+}
+
+test "a confirmation is refused unless it's for just what was previewed" with scenarios {
+  play(() => {
+    admin = account.signed_in("admin")
+    bo = for_person("Bo Tran")
+    seen = Seen.of(admin.send(Server.imports.preview(report_of([bo]))))
+    is_invited_meanwhile = each(false, true)
+    if is_invited_meanwhile {
+      _ = admin.send(Server.people.invite("Bo Tran", "bo@example.com", :employee))
+    }
+
+    file = report_of([if is_invited_meanwhile { bo } else { bo + back("900") }])
+    expect admin.send(Server.imports.confirm(file, seen)) fails e and e.code == "changed_elsewhere"
+    expect admin.send(Server.chase.list()).rows.is_empty()
   })
 }
