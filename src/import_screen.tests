@@ -157,3 +157,16 @@ test "an employee or a visitor isn't offered an import" with scenarios, test_tab
     expect anonymous().open_tab("/import").is_visible("Sign in")
   })
 }
+
+test "a file of 2,000 new returns for 500 new people is imported" with scenarios, test_tabs {
+  set_time_limit(2m)
+  lines = List.filled_by(2_000, n => back("{1 + n % 4}") + for_person("P{n / 4} Smith"))
+  play(() => {
+    pat = a_clerk()
+    tab = previewing(pat, csv_of(lines))
+    expect tab.texts(css(".stats > div"))[1] == "New return 2,000 $5,000.00"
+    expect tab.is_visible("500 people to be invited")
+    tab.click("Confirm import")
+    expect pat.send(Server.chase.list()).rows.map(row => row.outstanding) == List.filled(500, 10.00)
+  })
+}
