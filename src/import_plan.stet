@@ -32,7 +32,7 @@ pub data Preview { lines: List<ShownLine>, invitees: List<Invitee> }
 pub type Person = known(id: Text) | new(Invitee)
 
 // One person's steps, in the order that they're taken.
-pub data Changes { person: Person, steps: List<(Line, Step)> }
+pub data Changes { person: Person, steps: List<(Line, Step)> } where not steps.is_empty()
 
 pub data Plan { lines: List<ShownLine> = [], changes: List<Changes> = [] }
 

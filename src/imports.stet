@@ -1,6 +1,7 @@
 // Importing the clearing house's results.
 import calls { Seen }
 import csv
+import time { Date }
 import server/backend { After, Now, Request, Staff, Tx }
 import server/private_rows { Private }
 import server/sheets
@@ -9,8 +10,10 @@ import ../share/report { Column, Report }
 import ../share/wording
 import ./access
 import ./account_mail
+import ./batches
 import ./dates
 import ./employee_file { EmployeeFile }
+import ./file_rules { dates_are_in_order, is_fair_change }
 import ./filing
 import ./history { Kind }
 import ./import_plan { Preview }
@@ -19,7 +22,7 @@ import ./people
 import ./report_line { Line }
 import ./resends
 import ./returns
-import ./state { database, Imported, State }
+import ./state { database, Imported, State, saved_file }
 
 // This is enough for a report with every cell at its longest.
 pub const max_body = 20_000_000
@@ -55,16 +58,38 @@ Import is backend.Change {
       message: "Something has changed since the preview, so nothing was saved.",
     )
 
+    var done = Set<Text>()
+    spec was = db
+    spec today = dates.today(tx.now)
     for changes in plan.changes {
+      invariant every id: Text {
+        if done.has(id) {
+          is_saved_fairly(was, db, id, today)
+        } else {
+          db.files.row(id) == was.files.row(id)
+        }
+      }
+
+      invariant every id: Text { entry_count(db, id) >= entry_count(was, id) }
+
       employee_id = match changes.person {
         :known(id) => id
         :new(invitee) => people.add(staff, edit db, edit tx, invitee.name, invitee.email, :employee)
       }
 
+      if not done.add(employee_id) { panic("a plan has each person once") }
       save_steps(staff, edit db, edit tx, employee_id, changes.steps, @report.file_name)
     }
   }
 }
+
+spec fn is_saved_fairly(was: State, now: State, id: Str, today: Date) -> Bool {
+  is_fair_change(saved_file(was, id), saved_file(now, id))
+    and dates_are_in_order(saved_file(was, id), saved_file(now, id), today)
+    and entry_count(now, id) > entry_count(was, id)
+}
+
+spec fn entry_count(db: State, id: Str) -> Int { db.entries.count_in(:under(id)) }
 
 fn save_steps(
   staff: Staff,
@@ -74,11 +99,27 @@ fn save_steps(
   steps: [(Line, Step)],
   file_name: Str,
 ) {
+  require not steps.is_empty()
+
+  claim if succeeds {
+    is_saved_fairly(old db, db, employee_id, dates.today(tx.now))
+  }
+
+  claim db.files.differs_only_at(old db.files, employee_id)
+  claim every id: Text { entry_count(db, id) >= entry_count(old db, id) }
+
   var file = access.file_for_payroll(db, staff, employee_id)
   today = dates.today(tx.now)
-  for (line, step) in steps {
+  spec was = file
+  for count, (line, step) in steps {
+    invariant batches.is_import(was, file, today)
+    invariant entry_count(db, employee_id) >= entry_count(old db, employee_id) + count
+
     id = tx.new_id()
+    spec before = file
     outcomes.take_step(edit file, step, id, today)
+    proof batches.imports_another(was, before, file, step, id, today)
+
     payment_id = if step is :accept(at, _) | :bounce(at, _) {
       file.current.payments[at].id
     } else {
@@ -93,6 +134,7 @@ fn save_steps(
     filing.add_entry(edit db, edit tx, employee_id, kind, text, line.message)
   }
 
+  proof batches.import_is_fair(was, file, today)
   filing.put(edit db, employee_id, file)
 }
 

@@ -5,6 +5,7 @@ import ../share/funds { Details, Identity }
 import ../share/payments { Bounce, Return, Terms }
 import ../share/report { Column }
 import ../share/spelling { name_key }
+import ./batches
 import ./dates
 import ./employee_file { EmployeeFile }
 import ./payment { Payment }
@@ -113,6 +114,9 @@ fn check_still_stands(file: EmployeeFile, earlier: Applied) {
 
 // Takes a step with the checks that a clerk's own would get. `new_id` is for a new return.
 pub fn take_step(edit file: EmployeeFile, step: Step, new_id: Str, today: Date) {
+  claim if fails { file == old file }
+  claim if succeeds { batches.takes_one(old file, file, step, new_id, today) }
+
   match step {
     :record(returned) => {
       returns.check(file, returned, today)
