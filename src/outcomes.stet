@@ -40,6 +40,20 @@ pub table Decision.outcome(self) -> Outcome {
 
 // The first outcome that fits. It fails with the reason if the line is a problem.
 pub fn decide(file: EmployeeFile, applied: [Applied], line: Line) -> Decision {
+  // No line is applied twice, whatever has happened to the file since.
+  claim if succeeds and result is :change(_) {
+    every earlier in applied { not says_the_same(earlier.answer, line.answer) }
+  }
+
+  claim if succeeds and result is :change(step) { does_as_it_says(file, step, line) }
+
+  // An acceptance of money that's still owed isn't passed over.
+  claim if succeeds and result is :not_being_chased {
+    line.answer.is_accepted and every payment in file.current.payments {
+      not (payment.is_outstanding() and has_sum_and_payday(payment.original.terms, line.answer))
+    }
+  }
+
   answer = line.answer
   if applied.first_where(it => it.answer.is_same(answer)) is some(earlier) {
     check_still_stands(file, earlier)
@@ -144,6 +158,14 @@ pub data Trial {
 
 // Fails with the reason if the line is a problem, which leaves the file and the name as they were.
 pub fn Trial.try_line(edit self, line: Line, today: Date, can_invite: Bool) -> Decision {
+  claim if succeeds and result is :change(_) {
+    @name is some(name)
+      and name_key(name) == name_key(line.name)
+      and (old @name is none or @name == old @name)
+  } else {
+    @file == old @file and @name == old @name
+  }
+
   if not line.answer.is_accepted { @check_first_of_its_kind(line) }
   decision = decide(@file, @applied, line)
   :change(step) = decision else return decision
@@ -184,4 +206,36 @@ fn with_heading(refusal: CallError) -> CallError {
   field = path.cut_last('.').1 else path
   column = if field == "returned_on" { some(Column.date) } else { Column.from_name(field) }
   column.map(it => report_line.refusal(it, refusal.message)) else refusal
+}
+
+// ## What `decide` should mean, without using its helpers
+
+spec fn says_the_same(a: Answer, b: Answer) -> Bool {
+  a == Answer { ..b, details: a.details } and a.details.identity() == b.details.identity()
+}
+
+spec fn has_sum_and_payday(terms: Terms, answer: Answer) -> Bool {
+  terms.amount == answer.amount and terms.payday == answer.payday
+}
+
+spec fn does_as_it_says(file: EmployeeFile, step: Step, line: Line) -> Bool {
+  said = line.answer
+  came_back = Bounce { returned_on: said.on, reason: line.reason, message: line.message }
+  match step {
+    :record(returned) => not said.is_accepted
+      and has_sum_and_payday(returned.terms, said)
+      and line.deadline == returned.terms.deadline
+      and returned.paid_to == said.details
+      and returned.bounce == came_back
+    :accept(at, on) => said.is_accepted and on == said.on and was_sent_there(file, at, said)
+    :bounce(at, bounce) =>
+      not said.is_accepted and bounce == came_back and was_sent_there(file, at, said)
+  }
+}
+
+spec fn was_sent_there(file: EmployeeFile, at: Size, said: Answer) -> Bool {
+  file.current.payments.get(at) is some(payment)
+    and has_sum_and_payday(payment.original.terms, said)
+    and payment.progress is :with_fund(sending)
+    and sending.details.identity() == said.details.identity()
 }
