@@ -6,6 +6,8 @@ A payroll clerk's chase list for super contributions that a fund has returned. T
 
 Open http://127.0.0.1:8081, sign in with those, and press **Record a return**. Invitations and reminders are printed instead of mailed, so open an invitation's link in a private window to be the employee. Clerks are invited from **People**. This and `stet test` need Node 22.15 or later.
 
+To take returns and acceptances from the clearing house's report instead of typing them, press **Import results** on the chase list. That screen has a blank CSV file with the headings, and shows a preview before it saves anything.
+
 NOTES.md has the rules, and any questions that are still open.
 
 ## Two limits
@@ -16,7 +18,7 @@ NOTES.md has the rules, and any questions that are still open.
 ## What's proved, and what's tested
 
 **Proved for every mutation,** including any that's added later, and checked again as each change is saved:
-- An amount is only marked as resent to the latest details, and never while they stand turned down or withdrawn, or if they've bounced in any of that person's cases. Numbers that came back as closed or not found count as bounced under any name. Details that have bounced aren't saved as a correction. Both go by the details that the clerk typed for the return.
+- An amount is only marked as resent to the latest details, and never while they stand turned down or withdrawn, or if they've bounced in any of that person's cases. Numbers that came back as closed or not found count as bounced under any name, and closed ones at any service address too. Details that have bounced aren't saved as a correction. Both go by the details that the clerk typed for the return.
 - No correction is dropped or altered, and one that's turned down or withdrawn stays so. Until the case closes, only payroll can give turned-down details again.
 - Details are withdrawn exactly when payroll entered them, an amount that was recorded before them is struck out, and no resend to them stands. This leaves out details that an earlier release saved.
 - No amount is dropped, accepted without being resent, resent while it's with the fund or accepted, or struck out while a resend of it stands.
@@ -25,7 +27,7 @@ NOTES.md has the rules, and any questions that are still open.
 - No change makes the same amount and payday outstanding twice for one person, unless their case had such a pair already.
 - Each new return, resend or acceptance is dated from that amount's last step, or its payday, to today. No amount is recorded or changed with a payday before 1 July 1992. Working out today's date in Sydney is only tested.
 - Only payroll can change someone else's case or name. In their own case, an employee can only add details, and only while it's open.
-- Every change to a case adds an entry to its history, and no entry is ever altered or removed.
+- Every change to a case adds an entry to its history, and no entry is ever altered or removed. Nor is the record of a line that was imported.
 
 These are about changes, and not about rows that an earlier release saved. They don't say that a route saves what it was asked to, or what a history entry says. Those are only tested, and so is the fact that a valid request is accepted.
 
@@ -45,21 +47,24 @@ The last two trust sign-in to say who is calling, and say nothing of timing or m
 - It's payroll's move exactly when money is back and there are details to use, and the employee's when money is back and there are none.
 - Accepting, bouncing, amending and striking out each succeed just when they should, and change nothing else in the payment. Taking back a resend, an acceptance or a bounce leaves it as it was before.
 - A return counts as a duplicate exactly when NOTES.md says, and an amount can't be amended into one.
+- An imported line changes nothing if it's among those that were found to have been applied before, or if its Name isn't the person's. Recording each applied line, and finding it again, are only tested.
+- A line only accepts or bounces an amount of its own sum and payday that's with the fund at its details, and a new return has just what was read from the line. A line is only "Not being chased" if it's an acceptance and no such amount is outstanding. Reading the file, the order of its lines, and the rest of which outcome a line gets are only tested.
 - The outstanding total is the sum of the amounts that are back or with the fund, and is only zero once the case has closed.
 
 The proofs are about calls that return, and take the word of Stet's libraries, such as the store's.
 
-**Everything else is only tested:** the other totals, reminders, the limit on deadlines, the checks on ABNs, USIs and skipped fields, refusing a screen that's behind, the spreadsheet, the wording of refusals, mail, invitations, accounts and every screen. The tests include a plain model of the rules that's compared with the running server, a tally of what the fund holds, calls that race, stale screens, lost replies, crashes and restarts. A race is tried in a sample of orders, and not in all of them.
+**Everything else is only tested:** the other totals, reminders, the limit on deadlines, the checks on ABNs, USIs and skipped fields, refusing a screen that's behind, the spreadsheet, that an import saves just what its preview showed and a clerk could have typed, the wording of refusals, mail, invitations, accounts and every screen. The tests include a plain model of the rules that's compared with the running server, a tally of what the fund holds, imports compared with the same lines typed by hand, the largest import through the built server, calls that race, stale screens, lost replies, crashes and restarts. A race is tried in a sample of orders, and not in all of them.
 
 ## Finding your way
 
 - src/employee_file.stet and src/payment.stet are a case and how it may change. Start there.
 - src/state.stet and src/file_rules.stet are the rules on every save, and src/access.stet says who may see what.
 - share/funds.stet and share/spelling.stet say which details count as the same.
+- An import goes from share/report.stet, which reads the file in the browser, through src/report_line.stet, src/outcomes.stet and src/import_plan.stet, to src/imports.stet, which saves it.
 - src/privacy.stet and src/batches.stet are only proofs.
 - The other files in src/ export what the screens in site/src/ call. share/ has what both sides use.
 
-The page uses Stet's look, data_table, dialog, menus, tabs, toasts, combobox, avatar and icons. It leaves out two parts that might fit. A case's payments aren't a data_table, since each is a progress track with nothing to sort or filter. The history doesn't use relative_time, since a record for audit needs the date and the time.
+The page uses Stet's look, data_table, dialog, menus, tabs, toasts, combobox, uploads, avatar and icons. It leaves out three parts that might fit. An import doesn't use the queue of uploads, since the file is read in the browser so that its other columns are never sent. A case's payments aren't a data_table, since each is a progress track with nothing to sort or filter. The history doesn't use relative_time, since a record for audit needs the date and the time.
 
 ## Putting it online
 Stet's pages are experimental, and `stet doc KNOWN.pages` lists their known bugs.
@@ -67,6 +72,7 @@ Stet's pages are experimental, and `stet doc KNOWN.pages` lists their known bugs
 For a hosting service, run `stet release --verify --target x86_64-linux-gnu` and then `stet deploy docker`, which adds a Dockerfile and out/backup. Ship everything in out/, and give it these settings. `stet doc DEPLOY BACKUPS` has the rest.
 - HOST=0.0.0.0 serves other machines, and PORT is 8080 by default. HOSTS lists the names that people call it by, separated by commas, such as notes.example.com or a router's nas.lan or nas.fritz.box. The server refuses any other, apart from an address or a local name such as localhost.
 - STET_BEHIND_PROXY=https says that a proxy in front of it handles TLS. With no proxy, as on a local network, set it to `none`. Passwords and cookies then travel unencrypted.
+- A proxy has to let through a request of up to 20 MB to /_calls/imports/, for the largest import. An ordinary one of 2,000 lines is about 1 MB.
 - DATA is the folder that it saves in, which has to be on a disk that lasts. After the first start, set DATA_THERE=1, so that it won't start empty if that disk is missing. Back it up with `out/backup --from FOLDER --to NEW_FOLDER`, and never with cp. Do so before each deploy, since an earlier release may refuse what a later one has saved.
 - ADMIN_EMAIL and ADMIN_PASSWORD add an administrator. Use an address that's yours, since its mail can reset the password. If no administrator can sign in, a new address adds another.
 - SMTP is the mail relay's HOST:PORT, and SMTP_LOGIN is user:password@HOST if it needs a login. MAIL_FROM is the sender's address, and SITE_URL is where a mail's links lead. Until they're set the server runs, but nobody can be invited.
