@@ -277,3 +277,30 @@ test "a confirmation is refused unless it's for just what was previewed" with sc
     expect admin.send(Server.chase.list()).rows.is_empty()
   })
 }
+
+test "two spellings of an address are one person just when accounts say so" with scenarios {
+  (first, second, people) = each(
+    ("zoé", "ZOE\u{301}", 1),
+    ("ß", "ẞ", 1),
+    ("ǰ", "J\u{30c}", 1),
+    ("ΟΣ", "ος", 1),
+    ("k", "\u{212a}", 2),
+    ("s", "ſ", 2),
+    ("ß", "ss", 2),
+    ("İ", "i", 2),
+    ("İ", "i\u{307}", 2),
+    ("ﬁ", "fi", 2),
+    ("ａ", "a", 2),
+  )
+  play(() => {
+    admin = account.signed_in("admin")
+    lines = [
+      back("1") + [(:email, "{first}@example.com")],
+      back("2") + [(:email, "{second}@example.com")],
+    ]
+    if each(false, true) { _ = import_lines(admin, lines[..1]) }
+    _ = import_lines(admin, lines)
+    expect admin.send(Server.chase.list()).rows.size == people
+    expect outcomes_in(import_lines(admin, lines[1..])) == [(2, :already_recorded)]
+  })
+}

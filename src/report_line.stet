@@ -27,8 +27,12 @@ pub data Line {
   message: Note,
 }
 
-// Accounts ignore the capitals of an address in the same way.
-pub fn Line.address(self) -> Text { unicode.fold_simple(@email) }
+// Two lines have the same one just when they'd find the same account. Capitals make no difference,
+// nor does how an accent is typed, but the Kelvin sign and the long s don't pass for k and s.
+pub fn Line.address(self) -> Text {
+  marked = @email.replace("\u{212a}", " k").replace("ſ", " s")  // No address has a space.
+  unicode.nfc(unicode.fold_simple(unicode.nfc(marked)))
+}
 
 pub fn Line.bounce(self) -> Bounce {
   Bounce { returned_on: @answer.on, reason: @reason, message: @message }
