@@ -9,6 +9,7 @@ import ./cases
 import ./cast { Employee, accepting, bouncing, resend, resending, standing_of }
 import ./chase
 import ./corrections
+import ./imports { for_person, report_of }
 import ./main { play }
 import ./mistakes
 import ./people
@@ -99,5 +100,16 @@ test "a return that races the last acceptance leaves the person on the list" wit
     expect race(me, [accepting(me, [0]), Server.returns.record(me.id, returned(20.00))])
       == [true, true]
     expect me.client.send(Server.chase.list()).rows.map(row => row.outstanding) == [20.00]
+  })
+}
+
+test "a line is imported once, even as its return is recorded by hand" with scenarios {
+  play(() => {
+    admin = signed_in("admin")
+    me = Employee { id: admin.send(Server.people.list())[0].id, client: admin }
+    file = report_of([for_person("Admin")])
+    confirming = Server.imports.confirm(file, Seen.of(me.client.send(Server.imports.preview(file))))
+    saved = race(me, [copy confirming, confirming, Server.returns.record(me.id, returned(100.00))])
+    expect saved.count(is_saved => is_saved) == 1 and standing_of(me).outstanding == 100.00
   })
 }
