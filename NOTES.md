@@ -2,11 +2,11 @@
 
 ## Open questions
 
-- **Should an imported line that was struck out, and then recorded again by hand, stay a problem?**
-  We assume so, since the ticket makes it one whatever outcome fits. Nothing is saved either way.
-- **Does the clearing house's report pass through Excel before it's imported?** Excel drops a
-  number's leading zeros, and the app can't tell, so it would bar 4471 when 004471 bounced. We assume
-  that payroll keeps those columns as text, and the import screen says to.
+- **Should details be carried over if they've been replaced since the money was resent to them?** The
+  ticket would carry them, but replaced details can't come back into use unless they're given again.
+  We keep that rule, so the case starts with none, even if the newer details had money accepted too.
+- **Should details be carried over if a clerk turned them down in an earlier case?** We assume not,
+  unless they've been given again since, as the clerk knew of something wrong with them.
 
 ## Rules that must always hold
 
@@ -28,6 +28,9 @@ Payments:
 - Once withdrawn, details are never shown to the employee or paid to, unless they're given again.
 - No money is resent to numbers that came back as closed or not found, under any name.
 - Typing bounced details again doesn't make them new, even in a later case.
+- Only details at which that same person's money was accepted are ever carried over, exactly as they
+  were.
+- Carrying details over marks nothing as resent, and changes no earlier case.
 - Nobody is paid twice: an amount can't be resent while it's with the fund, or once it's accepted.
 - No amount is outstanding twice for the same person and payday.
 - Only an amount that has been resent can be accepted, and for just the sum that was resent.
@@ -72,9 +75,24 @@ Details:
 - That spares details that the employee gave, those saved before this rule, and those that money has
   been resent to in any of that person's cases, even if it bounced. A resend that was taken back
   doesn't count, but taking one back after the strike-out withdraws nothing.
-- Each new case needs details afresh, even if an earlier one ended with proven details.
-- Once a case has 30 corrections, whoever gave them, only a clerk can enter more.
+- Once a case has 30 corrections, whoever gave them and counting any that were carried over, only a
+  clerk can enter more.
 - An employee is emailed when a clerk enters details for them, unless their account is disabled.
+
+Carrying details over:
+
+- A return that opens a new case, typed or imported, starts it with the details at which that person's
+  money was last accepted, in any of their cases. That goes by the date of acceptance, then by the date
+  of the resend, and then by which amount was recorded later. An amount that reads "Came back after
+  acceptance" doesn't count, even if it's this return that makes it so.
+- The acceptance has to be dated no more than 90 days before today. Once they're carried over, the
+  details don't expire. Nothing is carried into a case that's already open.
+- Carrying details over isn't giving them again. So the case starts with none if they've bounced, even
+  by this return, or unless the last details that the person had are the same ones, and weren't turned
+  down or withdrawn. No other acceptance is tried instead.
+- Payroll and the employee both see them as "Not tried yet", and "Carried over from the payment accepted
+  on" that date. The return's entry in the history says so too, and nobody is emailed.
+- They can be replaced or turned down like any others, and a strike-out never withdraws them.
 
 Amounts and dates:
 
@@ -140,8 +158,8 @@ Importing it:
   - it's Returned, and a line that was taken before it has the same person, sum, payday, result and
     details, even if that one was a problem too;
   - a line with those and its Date was applied by an earlier import, and has since been struck out,
-    taken back or given another sum or payday. If that same amount is put back as it was, the line is
-    already recorded again;
+    taken back or given another sum or payday, even if it was then recorded again by hand. If that
+    same amount is put back as it was, the line is already recorded again;
   - such a line was applied under this address, and that person's address has since been mended.
 - The preview has each line's number, person, amount and outcome, with problems first, who'll be
   invited, and each outcome's count and total. Nothing is saved or mailed until the clerk confirms.
@@ -153,7 +171,8 @@ Chasing:
 
 - Reminders are only for when it's the employee's move. One is due if they've had none since they
   last gave details, or none for three days. The app never sends one by itself.
-- Each new case starts with no reminders, and one due.
+- Each new case starts with no reminders, and one due unless details were carried over. Carrying them
+  over doesn't answer a reminder.
 - The app emails a person at most one unanswered reminder a day, even across cases, with a new
   invitation if they've never signed in. No email has an amount or any fund details.
 
