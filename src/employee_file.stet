@@ -9,7 +9,8 @@ import ./payment { Payment, came_back_after_acceptance }
 
 // `objection` is why payroll turned the details down, if they did. `amounts_before` is how many
 // amounts the case had when they were given. Earlier releases didn't save that, so their details
-// are never withdrawn.
+// are never withdrawn. If nobody gave them, `carried_from` is the date of the acceptance that they
+// were carried over from.
 pub data Correction {
   details: Details,
   given_on: Date,
@@ -17,6 +18,7 @@ pub data Correction {
   objection: Text? = none,
   amounts_before: Int = 0,
   is_withdrawn: Bool = false,
+  carried_from: Date? = none,
 }
 
 // A case opens when a payment comes back, and gathers any others that do before it closes. It
@@ -98,9 +100,14 @@ fn Case.correction_count(self) -> Int {
   @corrections.size + @corrections.count(given => given.is_withdrawn)
 }
 
+// Every case's, in the order that they were recorded.
+pub fn EmployeeFile.all_payments(self) -> List<Payment> {
+  @earlier.flat_map(filed => filed.payments) + @current.payments
+}
+
 // The ids of the amounts that no longer count as accepted, since they've been recorded again.
 pub fn EmployeeFile.back_after_acceptance(self) -> Set<Text> {
-  came_back_after_acceptance(@earlier.flat_map(filed => filed.payments) + @current.payments)
+  came_back_after_acceptance(@all_payments())
 }
 
 // Whether recording this would be a duplicate.
