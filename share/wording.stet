@@ -17,6 +17,10 @@ pub fn payment(terms: Terms) -> Text { "{dollars(terms.amount)} for {day(terms.p
 
 pub const back_after_acceptance = "Came back after acceptance"
 
+pub fn carried_over(accepted_on: Date) -> Text {
+  "Carried over from the payment accepted on {day(accepted_on)}"
+}
+
 pub fn due(days_left: Int) -> Text {
   match days_left {
     0 => "Due today"

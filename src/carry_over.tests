@@ -1,11 +1,15 @@
 import ../share/payments { Amount, Bounce, Reason, Return }
 import ./employee_file { give }
-import ./samples { bounce, day, member, named, returned, sent_to }
+import ./samples { bounce, day, first_of_march, member, named, returned, sent_to }
 
 // ## Which details
 
 fn add(edit file: EmployeeFile, amount: Amount, paid_to: Details = member("111")) {
-  file.record("{amount} from {paid_to.summary()}", returned(amount, paid_to: paid_to))
+  file.record(
+    "{amount} from {paid_to.summary()}",
+    returned(amount, paid_to: paid_to),
+    first_of_march,
+  )
 }
 
 fn send(edit file: EmployeeFile, at: Size, details: Details, on: Str = "2027-02-25") {
@@ -28,8 +32,8 @@ fn resent_file() -> EmployeeFile {
 // What the case that this return opens on 1 March would start with, and the date of acceptance.
 fn carried(take file: EmployeeFile, next: Return = returned(120.00)) -> (Details, Text)? {
   expect not file.current.is_open()
-  file.record("next", next)
-  correction = try correction_for(file, day("2027-03-01"))
+  file.record("next", next, first_of_march)
+  correction = try file.current.corrections.first()
   (correction.details, "{try correction.carried_from}")
 }
 

@@ -4,6 +4,7 @@ import time { Date }
 import ../share/funds { Details }
 import ../share/payments { Bounce, Return, Sending, Terms }
 import ../share/wording
+import ./carry_over
 import ./file_rules { is_fair_change }
 import ./payment { Payment, came_back_after_acceptance }
 
@@ -22,7 +23,7 @@ pub data Correction {
 }
 
 // A case opens when a payment comes back, and gathers any others that do before it closes. It
-// starts with no corrections, since those from an earlier case may be long out of date.
+// starts with no corrections, unless one is carried over from a recent acceptance.
 pub data Case { payments: List<Payment> = [], corrections: List<Correction> = [] }
 
 // This is worked out from the payments, so there's no flag to get wrong.
@@ -134,15 +135,16 @@ pub fn EmployeeFile.usable_details(self) -> Details? {
   if @has_bounced(latest.details) { none } else { latest.details }
 }
 
-pub fn EmployeeFile.record(edit self, id: Str, original: Return) {
+pub fn EmployeeFile.record(edit self, id: Str, original: Return, today: Date) {
   claim @current.is_open() and @has_bounced(original.paid_to)
   claim if not (old self).has_return(original) { is_fair_change(old self, self) }
 
-  if not @current.is_open() and not @current.payments.is_empty() {
-    @earlier.push(replace(edit @current, Case {}))
-  }
-
+  has_closed = not @current.is_open() and not @current.payments.is_empty()
+  if has_closed { @earlier.push(replace(edit @current, Case {})) }
   @current.payments.push(Payment { id, original })
+  if has_closed and carry_over.correction_for(self, today) is some(carried) {
+    @current.corrections.push(carried)
+  }
 }
 
 // Replaces whatever details were given before.
@@ -180,6 +182,7 @@ pub fn EmployeeFile.correct(edit self, correction: Correction) {
     ..correction,
     amounts_before: @current.payments.size,
     is_withdrawn: false,
+    carried_from: none,
   })
 }
 

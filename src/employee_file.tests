@@ -1,5 +1,5 @@
 import ../share/payments { Bounce, Reason }
-import ./samples { bounce, day, family_fund, member, returned, sent_to }
+import ./samples { bounce, day, family_fund, first_of_march, member, returned, sent_to }
 
 pub fn give(edit file: EmployeeFile, number: Str) {
   file.correct(Correction {
@@ -12,8 +12,8 @@ pub fn give(edit file: EmployeeFile, number: Str) {
 // Two payments have come back from member number 111, and the employee has given 222.
 pub fn corrected_file() -> EmployeeFile {
   var file = EmployeeFile {}
-  file.record("a", returned(100.00))
-  file.record("b", returned(200.00))
+  file.record("a", returned(100.00), first_of_march)
+  file.record("b", returned(200.00), first_of_march)
   give(edit file, "222")
   file
 }
@@ -54,9 +54,9 @@ test "details that have been replaced can't be used, unless they're given again"
 
 test "a late return from the old details leaves the corrected ones usable" {
   var file = corrected_file()
-  file.record("c", returned(300.00))
+  file.record("c", returned(300.00), first_of_march)
   expect file.usable_details() == member("222") and file.earlier.is_empty()
-  file.record("d", returned(400.00, paid_to: member("222")))
+  file.record("d", returned(400.00, paid_to: member("222")), first_of_march)
   expect file.usable_details() is none
 }
 
@@ -70,12 +70,12 @@ test "an amount is resent once, and only then can the fund answer" {
   expect file.resend(0, sent_to(member("222"))) fails _
 }
 
-test "a later return opens a new case, which remembers bounces but needs details afresh" {
+test "a later return opens a new case, which remembers bounces and the details that worked" {
   var file = corrected_file()
   for at in 0..2 { pay(edit file, at, "222") }
-  file.record("c", returned(300.00, paid_to: member("999")))
+  file.record("c", returned(300.00, paid_to: member("999")), first_of_march)
   expect file.earlier.size == 1 and file.current.payments.size == 1
-  expect file.usable_details() is none
+  expect file.usable_details() == member("222")
   expect file.find("a") fails _
   expect give(edit file, "111") fails _
   give(edit file, "222")
@@ -86,7 +86,11 @@ test "a later return opens a new case, which remembers bounces but needs details
 test "once an amount is accepted, the only new return of it is of the money that was accepted" {
   bounces = each(1..=3)
   var file = EmployeeFile {}
-  file.record("a", Return { ..returned(5.00, paid_to: member("1")), bounce: bounce("2027-02-20") })
+  file.record(
+    "a",
+    Return { ..returned(5.00, paid_to: member("1")), bounce: bounce("2027-02-20") },
+    first_of_march,
+  )
   for number in 2..=bounces + 1 {
     give(edit file, "{number}")
     file.resend(0, Sending {
@@ -100,7 +104,7 @@ test "once an amount is accepted, the only new return of it is of the money that
   }
 
   file.current.payments[0].accept(day("2027-02-26"))
-  if each(false, true) { file.record("b", returned(9.00)) }
+  if each(false, true) { file.record("b", returned(9.00), first_of_march) }
 
   (from, on) = (each(1..=bounces + 1), each(19..=28))
   notice = Return { ..returned(5.00, paid_to: member("{from}")), bounce: bounce("2027-02-{on}") }
@@ -126,7 +130,7 @@ test "whatever the reason and whenever it was, only another name or number gets 
     file.current.payments[0].bounce(notice)
   } else {
     file.correct(correction)
-    file.record("c", Return { ..returned(3.00, paid_to: bad), bounce: notice })
+    file.record("c", Return { ..returned(3.00, paid_to: bad), bounce: notice }, first_of_march)
   }
 
   is_good = has_new_number or (is_new_name and reason is not :account_closed | :fund_not_found)
@@ -135,7 +139,7 @@ test "whatever the reason and whenever it was, only another name or number gets 
 
   give(edit file, "777")
   for at in 0..file.current.payments.size { pay(edit file, at, "777") }
-  file.record("d", returned(4.00))
+  file.record("d", returned(4.00), first_of_march)
   expect (file.correct(correction) fails _) == not is_good
 }
 
@@ -153,7 +157,7 @@ test "a new service address gets past every reason but a closed account" {
     file.current.payments[0].bounce(notice)
   } else {
     file.correct(correction)
-    file.record("c", Return { ..returned(3.00, paid_to: bad), bounce: notice })
+    file.record("c", Return { ..returned(3.00, paid_to: bad), bounce: notice }, first_of_march)
   }
 
   var resent = copy file
@@ -168,7 +172,7 @@ test "a closed account that's already saved under another name is barred, and it
   closed = Return { ..returned(5.00), bounce: Bounce { ..bounce(), reason: :account_closed } }
   renamed = Details { ..member("111"), member_name: each("Ann Lee.", "Ann M Lee") }
   var file = EmployeeFile {}
-  file.record("a", closed)
+  file.record("a", closed, first_of_march)
   file.current.corrections.push(Correction {
     details: renamed,
     given_on: day("2027-02-25"),

@@ -12,7 +12,7 @@ import ./payment { Payment }
 pub spec fn is_fair_change(was: EmployeeFile, now: EmployeeFile) -> Bool {
   opaque
 
-  // Four of them build text, so a proof can't tell that they won't run out of memory.
+  // Five of them build text, so a proof can't tell that they won't run out of memory.
   only_files_settled_cases(was, now)
     and (if resends_use_good_details(was, now) returns holds { holds })
     and amounts_move_one_step(was, now)
@@ -20,6 +20,7 @@ pub spec fn is_fair_change(was: EmployeeFile, now: EmployeeFile) -> Bool {
     and lists_nothing_twice(was, now)
     and keeps_corrections(was, now)
     and (if corrections_are_new(was, now) returns holds { holds })
+    and (if carries_over_proven_details(was, now) returns holds { holds })
     and (if only_payroll_lifts_objections(was, now) returns holds { holds })
     and (if striking_out_withdraws_details(was, now) returns holds { holds })
 }
@@ -245,7 +246,45 @@ pub fn keeps_corrections(was: EmployeeFile, now: EmployeeFile) -> Bool {
 pub fn corrections_are_new(was: EmployeeFile, now: EmployeeFile) -> Bool {
   old_count = case_before(was, now).corrections.size
   every i, given in now.current.corrections {
-    i < old_count or not ever_bounced(now, given.details)
+    i < old_count or given.carried_from is not none or not ever_bounced(now, given.details)
+  }
+}
+
+// Details are only carried into a case as it opens, and ahead of any others.
+pub fn carries_over_proven_details(was: EmployeeFile, now: EmployeeFile) -> Bool {
+  old_count = case_before(was, now).corrections.size
+  every i, given in now.current.corrections {
+    i < old_count
+      or given.carried_from is none
+      or (i == 0
+        and now.earlier.size > was.earlier.size
+        and now.current.payments.first() is some(opener)
+        and may_carry_over(given, now.earlier, opener))
+  }
+}
+
+// This goes by the case as it opened, since an import's later lines may bounce what was carried.
+pub fn may_carry_over(carried: Correction, earlier: [Case], opener: Payment) -> Bool {
+  earlier.any(filed => filed.payments.any(payment => is_carried_from(carried, payment)))
+    and not carried.is_from_payroll
+    and not bounced_in([opener], carried.details)
+    and not earlier.any(filed => bounced_in(filed.payments, carried.details))
+    and were_left_standing(earlier, carried.details)
+}
+
+fn is_carried_from(carried: Correction, payment: Payment) -> Bool {
+  :accepted(sent, on) = payment.progress else return false
+  sent.details == carried.details and carried.carried_from == on
+}
+
+// Nothing has replaced these details in any case, and they weren't turned down or withdrawn.
+fn were_left_standing(earlier: [Case], details: Details) -> Bool {
+  any i, filed in earlier {
+    filed.corrections.last() is some(latest)
+      and latest.details.identity() == details.identity()
+      and latest.objection is none
+      and not latest.is_withdrawn
+      and every j, later in earlier { j <= i or later.corrections.is_empty() }
   }
 }
 
@@ -270,7 +309,9 @@ pub fn striking_out_withdraws_details(was: EmployeeFile, now: EmployeeFile) -> B
           == (earlier.is_from_payroll
             and strikes_out_one_of_first(earlier.amounts_before, before, now.current)
             and not ever_resent_to(now, earlier.details))
-      none => given.amounts_before == now.current.payments.size and not given.is_withdrawn
+      none => not given.is_withdrawn
+        and given.amounts_before
+          == if given.carried_from is none { now.current.payments.size } else { 1 }
     }
   }
 }

@@ -13,7 +13,7 @@ import ./main { play }
 import ./mistakes
 import ./resends { Payout }
 import ./returns
-import ./samples { bounce, day, member, returned, sent_to }
+import ./samples { bounce, day, first_of_march, member, returned, sent_to }
 import ./standing { ShownPayment }
 
 // With so few of each, random steps often meet.
@@ -44,6 +44,8 @@ data Model {
   turned_down: List<Number> = [],
   bounced_before: List<Number> = [],
   sent_before: List<Number> = [],
+  accepted_before: Number? = none,
+  latest_before: Number? = none,
 }
 
 fn Model.is_open(self) -> Bool {
@@ -66,6 +68,13 @@ fn Model.whose_move(self) -> Move? {
   if Number.all.any(number => @can_use(number)) { :payroll } else { :employee }
 }
 
+// Every resend and acceptance here is dated alike, so it goes by which amount was recorded last.
+fn Model.last_accepted(self) -> Number? {
+  some([.., :sent(number), :accepted]) =
+    @payments.last_where(events => events.has(:accepted)) else return @accepted_before
+  number
+}
+
 // The details that the employee sees as the corrected ones.
 fn Model.shown(self) -> Details? {
   if @payments.all(events => events.is_empty()) { return none }
@@ -78,14 +87,24 @@ fn Model.withdrawn_count(self) -> Int { @given.count(given => given.is_withdrawn
 fn Model.take_step(edit self, step: Step) -> Bool {
   match step {
     :record(number) => {
-      if not @is_open() {
+      is_new_case = not @is_open()
+      if is_new_case {
         self = Model {
           bounced_before: Number.all.filter(it => @has_bounced(it)),
           sent_before: Number.all.filter(it => @was_sent_to(it)),
+          accepted_before: @last_accepted(),
+          latest_before: if @given.is_empty() { @latest_before } else { @latest },
         }
       }
 
       @payments.push([:bounced(number)])
+      if is_new_case
+          and @accepted_before is some(proven)
+          and @latest_before == proven
+          and not @has_bounced(proven) {
+        @given.push(Given { number: proven })
+        @latest = proven
+      }
     }
     :correct(number) if @turned_down.has(number) => return false
     :correct(number) | :enter(number) if @is_open() and not @has_bounced(number) => {
@@ -120,9 +139,12 @@ fn Model.take_step(edit self, step: Step) -> Bool {
   true
 }
 
+// Each amount has a sum of its own, so that none is money that came back after acceptance.
 fn take_step(edit file: EmployeeFile, step: Step) {
+  n = file.all_payments().size + 1
   match step {
-    :record(number) => file.record("id", returned(1.00, paid_to: member(number.name)))
+    :record(number) =>
+      file.record("{n}", returned(Dollars.units(n), paid_to: member(number.name)), first_of_march)
     :correct(number) => give(edit file, number.name)
     :enter(number) => file.correct(Correction {
       details: member(number.name),
@@ -165,6 +187,24 @@ test "a file agrees with the model on what's withdrawn" {
   }
 }
 
+// So does whether details are carried over. The last steps close the case if they can.
+test "a file agrees with the model on what's carried over" {
+  set_time_limit(2m)
+  steps: [Step] = [
+    :record(:one), :record(:two), :correct(:two), :correct(:three), :enter(:three), :turn_down,
+    :accept(0), :strike_out(0),
+  ]
+  for n in 0..steps.size.pow(4) {
+    middle = List.filled_by(4, i => steps[n / steps.size.pow(i) % steps.size])
+    compare_with_model(
+      opening
+        + [:strike_out(1)]
+        + middle
+        + [:accept(0), :strike_out(0), :strike_out(2), :record(:one), :resend(0, :two)]
+    )
+  }
+}
+
 fn compare_with_model(steps: [Step]) {
   var file = EmployeeFile {}, model = Model {}
   for step in steps {
@@ -182,9 +222,11 @@ fn compare_with_model(steps: [Step]) {
     expect keeps_corrections(before, file) and corrections_are_new(before, file)
     expect only_payroll_lifts_objections(before, file) and fund_has_what_was_sent(before, file)
     expect striking_out_withdraws_details(before, file)
+      and carries_over_proven_details(before, file)
 
     // A screen is known to be behind by this count, so it must never come round again.
-    added = if is_allowed and step is :correct(_) | :enter(_) { 1 } else { 0 }
+    is_carried = step is :record(_) and model.payments.size == 1 and model.given.size == 1
+    added = if is_carried or (is_allowed and step is :correct(_) | :enter(_)) { 1 } else { 0 }
     withdrawn = if step is :strike_out(_) { model.withdrawn_count() - withdrawn_before } else { 0 }
     expect shown_count(file) == shown_count(before) + added + withdrawn
   }

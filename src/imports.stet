@@ -140,7 +140,7 @@ fn save_steps(
 
 fn describe(step: Step, after: EmployeeFile) -> Text {
   match step {
-    :record(returned) => returns.describe(returned)
+    :record(returned) => returns.describe(returned, after)
     :accept(at, on) => resends.describe_acceptance(amount_at(after, at), on, after)
     :bounce(at, bounce) => resends.describe_bounce(amount_at(after, at), bounce)
   }

@@ -134,7 +134,7 @@ pub fn take_step(edit file: EmployeeFile, step: Step, new_id: Str, today: Date) 
   match step {
     :record(returned) => {
       returns.check(file, returned, today)
-      file.record(new_id, returned)
+      file.record(new_id, returned, today)
     }
     :accept(at, on) => {
       dates.check_between(on, file.current.payments[at].open_sending().sent_on, today, "date")

@@ -61,6 +61,24 @@ test "a new case starts with no reminders, but still gets only one email a day" 
   })
 }
 
+test "carrying details over doesn't answer a reminder that was emailed today" with scenarios {
+  play(() => {
+    pat = a_clerk()
+    ann = owed(pat, "Ann", [returned(100.00)])
+    give(ann, "222")
+    resend(pat, ann, [0])
+    accept(pat, ann, [0])
+    pat.send(Server.returns.record(ann.id, returned(40.00, paid_to: member("222"))))
+    pat.send(Server.reminders.email(ann.id))
+    strike_out(pat, ann, 0)
+    pat.send(Server.returns.record(ann.id, returned(120.00)))
+    pat.send(Server.corrections.turn_down(ann.id, Seen.of(2), "You've left this fund"))
+    expect chasing_of(pat, ann) == Chasing { count: 0, last_on: none, is_due: true }
+    expect pat.send(Server.reminders.email(ann.id)) fails e
+      and e.message.contains("already been emailed")
+  })
+}
+
 // Each of these can happen between a reminder and the next return, with no new details given.
 type Between = nothing | first_struck_out | all_struck_out | rest_accepted | bounce_taken_back
 
@@ -92,9 +110,11 @@ test "a reminder counts for as long as its case is open, and no longer" with sce
 
     if standing_of(ann).move == :fund { accept(pat, ann, [0]) }
     is_new_case = standing_of(ann).move is none
+    is_carried_over = between is :rest_accepted | :bounce_taken_back  // The fund accepted 222.
     pat.send(Server.returns.record(ann.id, returned(5.00)))
     for shown in [chasing_of(pat, ann), pat.send(Server.chase.list()).rows[0].chasing] {
-      expect (shown.count, shown.is_due) == if is_new_case { (0, true) } else { (1, false) }
+      expect (shown.count, shown.is_due)
+        == if is_new_case { (0, not is_carried_over) } else { (1, false) }
     }
   })
 }

@@ -6,7 +6,7 @@ import ../share/payments { Return }
 import ../share/wording
 import ./access
 import ./dates
-import ./employee_file { EmployeeFile }
+import ./employee_file { Case, EmployeeFile }
 import ./filing
 import ./state { State }
 import ./typos
@@ -19,9 +19,10 @@ export mutation record(
   returned: Return,
 ) {
   var file = access.file_for_payroll(db, staff, employee_id)
-  check(file, returned, dates.today(tx.now))
-  file.record(tx.new_id(), returned)
-  text = describe(returned)
+  today = dates.today(tx.now)
+  check(file, returned, today)
+  file.record(tx.new_id(), returned, today)
+  text = describe(returned, file)
   filing.save(edit db, edit tx, employee_id, file, :returned, text, returned.bounce.message)
 }
 
@@ -41,7 +42,15 @@ pub fn check(file: EmployeeFile, returned: Return, today: Date) {
   }
 }
 
-pub fn describe(returned: Return) -> Text {
+pub fn describe(returned: Return, after: EmployeeFile) -> Text {
   Return { terms, paid_to, bounce } = returned
-  "{wording.payment(terms)} came back on {wording.day(bounce.returned_on)} from {paid_to.summary()}: {bounce.reason.label}."
+  "{wording.payment(terms)} came back on {wording.day(bounce.returned_on)} from {paid_to.summary()}: {bounce.reason.label}.{describe_carry_over(after.current)}"
+}
+
+// Only the return that opened a case can have brought details into it.
+fn describe_carry_over(open: Case) -> Text {
+  if open.payments.size > 1 { return "" }
+  first = open.corrections.first() else return ""
+  accepted_on = first.carried_from else return ""
+  " The new case starts with {first.details.summary()}. {wording.carried_over(accepted_on)}."
 }

@@ -5,6 +5,8 @@ import ../share/payments { Amount, Bounce, Return, Sending, Terms }
 
 pub fn day(text: Str) -> Date { Date.parse(text) else panic("that isn't a date") }
 
+pub const first_of_march = Date { year: 2027, month: 3, day: 1 }
+
 pub fn member(number: Str) -> Details {
   Details {
     fund_name: "Wattle Super",

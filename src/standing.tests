@@ -1,5 +1,5 @@
 import ./employee_file { corrected_file, give }
-import ./samples { bounce, day, member, returned, sent_to }
+import ./samples { bounce, day, first_of_march, member, returned, sent_to }
 
 fn now(file: EmployeeFile) -> Standing { of(file, day("2027-03-01")) }
 
@@ -10,7 +10,7 @@ test "an empty file is nobody's move" {
 
 test "the move passes from the employee to payroll to the fund, and back if it bounces" {
   var file = EmployeeFile {}
-  file.record("a", returned(100.00))
+  file.record("a", returned(100.00), first_of_march)
   expect now(file).move == :employee and now(file).correction is none
   give(edit file, "222")
   expect now(file).move == :payroll and now(file).correction?.proof == :untried
@@ -32,9 +32,9 @@ test "a payment only proves the details that it was sent to" {
 
 test "the total and the deadline count what's with the fund, but not what's accepted" {
   var file = EmployeeFile {}
-  file.record("late", returned(100.10, deadline: "2027-03-20"))
-  file.record("accepted", returned(20.00, deadline: "2027-03-02"))
-  file.record("sent", returned(3.05, deadline: "2027-03-05"))
+  file.record("late", returned(100.10, deadline: "2027-03-20"), first_of_march)
+  file.record("accepted", returned(20.00, deadline: "2027-03-02"), first_of_march)
+  file.record("sent", returned(3.05, deadline: "2027-03-05"), first_of_march)
   give(edit file, "222")
   for at in [1, 2] { file.resend(at, sent_to(member("222"))) }
   file.current.payments[1].accept(day("2027-03-01"))
@@ -46,12 +46,13 @@ test "the total and the deadline count what's with the fund, but not what's acce
 
 test "the latest return is the one that came back last, whatever its deadline" {
   var file = EmployeeFile {}
-  file.record("a", returned(1.00, deadline: "2027-03-01"))
-  file.record("b", Return {
-    ..returned(2.00, deadline: "2027-03-02"),
-    bounce: bounce("2027-02-27"),
-  })
+  file.record("a", returned(1.00, deadline: "2027-03-01"), first_of_march)
+  file.record(
+    "b",
+    Return { ..returned(2.00, deadline: "2027-03-02"), bounce: bounce("2027-02-27") },
+    first_of_march,
+  )
 
-  file.record("c", returned(3.00, deadline: "2027-03-03"))
+  file.record("c", returned(3.00, deadline: "2027-03-03"), first_of_march)
   expect now(file).last_return?.terms.amount == 2.00
 }

@@ -131,6 +131,13 @@ pub State is saved_state.Stored {
       tx.keeps_rule("details that have bounced aren't taken as a correction", new_details)
     proved require kept_new_details
 
+    proven = all_files_obey(before, after, file_rules.carries_over_proven_details)
+    kept_proven = tx.keeps_rule(
+      "a case only starts with details that were accepted, and haven't bounced or been replaced",
+      proven,
+    )
+    proved require kept_proven
+
     stays_down = all_files_obey(before, after, file_rules.only_payroll_lifts_objections)
     kept_stays_down = tx.keeps_rule("only payroll can bring back turned-down details", stays_down)
     proved require kept_stays_down

@@ -2,7 +2,7 @@
 // would notice if a rule were weakened or removed.
 import ./employee_file { Case, Correction, corrected_file }
 import ./report_line
-import ./samples { bounce, day, member, returned, sent_to }
+import ./samples { bounce, day, first_of_march, member, returned, sent_to }
 import ../share/payments
 
 // Pat is a clerk, and everyone else is an employee. Returns the name of a rule that the edit
@@ -156,7 +156,7 @@ test "a payment isn't resent to details that are turned down, or that bounce in 
 
 test "details that bounced in an earlier case can't be given or used" {
   var file = closed_file()
-  file.record("c", returned(5.00, paid_to: member("999")))
+  file.record("c", returned(5.00, paid_to: member("999")), first_of_march)
   expect broken_by_change("pat", file, it => it.current.corrections.push(correction("111")))
     .contains("aren't taken as a correction")
 
@@ -225,14 +225,70 @@ test "withdrawn details stay withdrawn, and aren't paid to" {
   }).contains("only resent")
 }
 
+fn carried(number: Str) -> Correction {
+  Correction { ..correction(number), amounts_before: 1, carried_from: first_of_march }
+}
+
+test "a case only starts with details that were accepted, just as they were" {
+  slip = each(0..7)
+  broken = broken_by_change("pat", closed_file(), it => {
+    it.record("c", returned(5.00), first_of_march)
+    match slip {
+      0 => it.record("d", returned(6.00, paid_to: member("222")), first_of_march)
+      1 => it.current.corrections = [carried(each("333", "2-2-2"))]
+      2 => it.current.corrections[0].details.fund_name = "Wattle"
+      3 => it.current.corrections[0].carried_from = day("2027-02-28")
+      4 => it.current.corrections[0].is_from_payroll = true
+      5 => it.current.corrections.push(carried("222"))
+      else => it.current.payments[0].original.paid_to = member("222")
+    }
+  })
+
+  expect if slip == 0 { broken == "" } else { broken.contains("only starts with") }
+}
+
+test "details aren't carried over if they've bounced, been replaced or been turned down" {
+  var file = closed_file()
+  match each(0..4) {
+    0 => file.current.payments[0].original.paid_to = member("222")
+    1 => file.current.corrections.push(correction("333"))
+    2 => file.current.corrections[0].objection = "No"
+    else => {
+      file.record("c", returned(5.00), first_of_march)
+      file.correct(correction("333"))
+      file.strike_out(0)
+    }
+  }
+
+  expect broken_by_change("pat", file, it => {
+    it.record("d", returned(6.00), first_of_march)
+    it.current.corrections = [carried("222")]
+  }).contains("only starts with")
+}
+
+test "nobody can carry details into a case that's already open" {
+  var file = closed_file()
+  file.record("c", returned(5.00), first_of_march)
+  file.current.corrections.clear()
+  expect broken_by_change(
+    each("pat", "ann"),
+    file,
+    it => it.current.corrections.push(carried("222")),
+  ).contains("only starts with")
+}
+
 test "a closed case is filed as it was, and then never changes" {
-  expect broken_by_change("pat", closed_file(), it => it.record("c", returned(5.00))) == ""
+  expect broken_by_change(
+    "pat",
+    closed_file(),
+    it => it.record("c", returned(5.00), first_of_march),
+  ) == ""
   expect broken_by_change("pat", corrected_file(), it => {
     it = EmployeeFile { earlier: [closed_file().current] }
   }).contains("filed away")
 
   var file = closed_file()
-  file.record("c", returned(5.00))
+  file.record("c", returned(5.00), first_of_march)
   broken = broken_by_change("pat", file, it => match each(0..3) {
     0 => it.earlier = [Case {}]
     1 => it.earlier[0].payments[0].original.paid_to = member("999")
@@ -260,7 +316,7 @@ test "one change can accept what's with the fund and file the case, but do nothi
       else => it.current.corrections.clear()
     }
 
-    it.record("c", returned(5.00))
+    it.record("c", returned(5.00), first_of_march)
   })
 
   expect match slip {
@@ -274,11 +330,11 @@ test "no amount becomes outstanding twice, but one that already is can be put ri
   expect broken_by_change(
     "pat",
     resent_file(),
-    it => it.record("c", returned(each(100.00, 200.00))),
+    it => it.record("c", returned(each(100.00, 200.00)), first_of_march),
   ).contains("outstanding twice")
 
   var file = resent_file()
-  file.record("c", returned(100.00))
+  file.record("c", returned(100.00), first_of_march)
   expect broken_by_change("pat", file, it => it.take_back(0)) == ""
 }
 
@@ -317,10 +373,11 @@ test "a step can't be dated tomorrow, or before the amount's last step" {
     0 => it.resend(1, payments.Sending { ..sent_to(member("222")), sent_on })
     1 => it.current.payments[0].accept(day(answered_on))
     2 => it.current.payments[0].bounce(bounce(answered_on))
-    3 => it.record("c", payments.Return {
-      ..returned(5.00),
-      bounce: bounce(each("2027-02-11", "2027-03-02")),
-    })
+    3 => it.record(
+      "c",
+      payments.Return { ..returned(5.00), bounce: bounce(each("2027-02-11", "2027-03-02")) },
+      first_of_march,
+    )
     else => it.current.payments[0].original.terms.payday = day(answered_on)
   })
 
@@ -335,11 +392,12 @@ test "no change gives an amount a payday before July 1992, but one that has it c
   }
 
   early = payments.Return { ..returned(5.00), terms }
-  expect broken_by_change("pat", corrected_file(), it => it.record("c", early)).contains("is dated")
+  expect broken_by_change("pat", corrected_file(), it => it.record("c", early, first_of_march))
+    .contains("is dated")
   expect broken_by_change("pat", corrected_file(), it => it.amend(0, terms)).contains("is dated")
 
   var file = corrected_file()
-  file.record("c", early)
+  file.record("c", early, first_of_march)
   expect broken_by_change("pat", file, it => it.resend(2, sent_to(member("222")))) == ""
   expect broken_by_change("pat", file, it => it.amend(2, returned(5.00).terms)) == ""
 }
@@ -349,5 +407,5 @@ test "the fund's answer and a further return are allowed" {
   expect broken_by_change("pat", file, it => it.current.payments[0].bounce(bounce("2027-02-26")))
     == ""
   expect broken_by_change("pat", file, it => it.current.payments[0].accept(day("2027-03-01"))) == ""
-  expect broken_by_change("pat", file, it => it.record("c", returned(5.00))) == ""
+  expect broken_by_change("pat", file, it => it.record("c", returned(5.00), first_of_march)) == ""
 }
