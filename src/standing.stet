@@ -15,7 +15,13 @@ pub table Proof | label: Str            | tone: Literal {
   bounced       | "Came back too"       | "danger"
 }
 
-pub data ShownCorrection { details: Details, given_on: Date, is_from_payroll: Bool, proof: Proof }
+pub data ShownCorrection {
+  details: Details,
+  given_on: Date,
+  is_from_payroll: Bool,
+  carried_from: Date?,
+  proof: Proof,
+}
 
 pub data Standing {
   today: Date,
@@ -129,8 +135,14 @@ pub fn shown_payment(payment: Payment) -> ShownPayment {
 }
 
 fn shown_correction(file: EmployeeFile, correction: Correction) -> ShownCorrection {
-  Correction { details, given_on, is_from_payroll, .. } = correction
-  ShownCorrection { details, given_on, is_from_payroll, proof: proof_of(file, details) }
+  Correction { details, given_on, is_from_payroll, carried_from, .. } = correction
+  ShownCorrection {
+    details,
+    given_on,
+    is_from_payroll,
+    carried_from,
+    proof: proof_of(file, details),
+  }
 }
 
 fn proof_of(file: EmployeeFile, details: Details) -> Proof {

@@ -57,8 +57,12 @@ view CorrectionCard(correction: ShownCorrection, bounced: Details?, is_for_payro
     </header>
     <DetailsList details={correction.details} compared_with={bounced} can_copy={@can_copy}/>
     <p class="muted">
-      if correction.is_from_payroll { "Entered by payroll" } else { "Given by {@giver}" }
-      " on {wording.day(correction.given_on)}."
+      if correction.carried_from is some(accepted_on) {
+        "{wording.carried_over(accepted_on)}."
+      } else {
+        if correction.is_from_payroll { "Entered by payroll" } else { "Given by {@giver}" }
+        " on {wording.day(correction.given_on)}."
+      }
     </p>
   </article>
 }
