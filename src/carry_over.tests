@@ -1,17 +1,20 @@
 import calls { Seen }
 import test_tabs { BrowserTab, css }
 import server/scenarios { TestClient, checkpoint, kill, start, wait }
-import ../share/payments { Amount, Bounce, Reason, Return, Terms }
+import ../share/payments { Amount, Bounce, Move, Reason, Return, Terms }
 import ./cases
 import ./cast { Employee, a_clerk, accepting, owed, resending, standing_of, strike_out }
 import ./chase
 import ./closed
 import ./corrections
 import ./employee_file { give }
+import ./imports { Cells, accepted, ann_with, back, for_person, import_lines }
 import ./main { play }
+import ./outcomes { Outcome }
 import ./resends { Payout }
 import ./returns
 import ./samples { bounce, day, family_fund, first_of_march, member, named, returned, sent_to }
+import ./standing { Proof }
 
 // ## Which details
 
@@ -185,7 +188,7 @@ fn record(clerk: TestClient, ann: Employee, notice: Return = next_pay()) {
 }
 
 // Whose move it is on the chase list, and whether a reminder is due.
-fn chased(clerk: TestClient, ann: Employee) -> (payments.Move, Bool)? {
+fn chased(clerk: TestClient, ann: Employee) -> (Move, Bool)? {
   row = try clerk.send(Server.chase.list()).rows.first_where(it => it.id == ann.id)
   (row.move, row.chasing.is_due)
 }
@@ -336,5 +339,46 @@ test "nothing is carried over by a return from those details, or later into its 
       Server.resends.mark_resent(ann.id, seen, [payments[0].id], first_of_march, "")
     ) fails e and e.message.contains("nothing was marked")
     expect pat.send(Server.cases.history(ann.id)).all(it => not it.text.contains("Carried"))
+  })
+}
+
+// ## Imports
+
+fn next_pay_line() -> Cells {
+  back("120", on: "1/3/2027") + [(:payday, "26/2/2027"), (:deadline, "9/3/2027")]
+}
+
+test "one file can close a case, and open the next with its details" with scenarios, test_tabs {
+  play(() => {
+    pat = a_clerk()
+    (ann, since) = (ann_with(pat, [100.00], resent: 1), checkpoint())
+    lines = [accepted("100", "222"), next_pay_line(), back("75") + for_person("Bo Tran")]
+    _ = import_lines(pat, lines)
+    expect pat.send(Server.closed.list()).map(it => "{it.name} {it.total}") == ["Ann Lee 100.00"]
+    expect_222_carried_over(pat, ann)
+    bo = pat.send(Server.cases.one(pat.send(Server.chase.list()).rows[1].id))
+    expect bo.name == "Bo Tran" and bo.standing.correction is none and bo.standing.move == :employee
+
+    (shown, entries) = (standing_of(ann), pat.send(Server.cases.history(ann.id)))
+    expect import_lines(pat, lines).lines.map(it => it.outcome)
+      == List.filled(3, Outcome.already_recorded)
+    expect standing_of(ann) == shown and pat.send(Server.cases.history(ann.id)) == entries
+    wait(1m)
+    expect since.outgoing_calls("MAIL").size == 1
+    expect since.outgoing_calls("MAIL bo@example.com").size == 1
+  })
+}
+
+test "a later line of the same file can add to the new case, or bounce what it started with"
+    with scenarios {
+  (number, proof, move) =
+    each<(Str, Proof, Move)>(("111", :untried, :payroll), ("222", :bounced, :employee))
+  play(() => {
+    pat = a_clerk()
+    ann = ann_paid(pat)
+    _ = import_lines(pat, [next_pay_line(), back("30", member: number, on: "1/3/2027")])
+    shown = standing_of(ann)
+    expect shown.outstanding == 150.00 and shown.move == move and shown.correction?.proof == proof
+    expect pat.send(Server.cases.history(ann.id)).count(it => it.text.contains("Carried")) == 1
   })
 }

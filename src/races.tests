@@ -103,6 +103,17 @@ test "a return that races the last acceptance leaves the person on the list" wit
   })
 }
 
+test "returns that race open one case, which starts with the accepted details once" with scenarios {
+  play(() => {
+    me = own_case([100.00])
+    resend(me.client, me, [0])
+    me.client.send(accepting(me, [0]))
+    recording = [returned(20.00), returned(30.00)].map(it => Server.returns.record(me.id, it))
+    expect race(me, recording) == [true, true]
+    expect standing_of(me).move == :payroll and standing_of(me).correction_count == 2
+  })
+}
+
 test "a line is imported once, even as its return is recorded by hand" with scenarios {
   play(() => {
     admin = signed_in("admin")
