@@ -4,7 +4,7 @@
 import time { Date }
 import ../share/payments { Bounce, Return, Sending }
 import ./employee_file { Case, EmployeeFile }
-import ./file_rules { dates_are_in_order, is_fair_change, lists_nothing_twice }
+import ./file_rules { dates_are_in_order, is_fair_change, lists_nothing_twice, starts_fairly }
 import ./outcomes
 import ./payment { FailedResend, Payment }
 
@@ -87,8 +87,8 @@ pub spec fn is_import(was: EmployeeFile, now: EmployeeFile, today: Date) -> Bool
         and now.earlier[..was.earlier.size] == was.earlier
         and now.earlier[was.earlier.size].payments.size == was.current.payments.size
         and carries_on(was.current, now.earlier[was.earlier.size], today)
-        and carries_on(Case {}, now.current, today)
-        and now.current.payments.size > 0
+        and carries_on(Case { corrections: now.current.corrections }, now.current, today)
+        and starts_fairly(now)
     }
 }
 
@@ -166,7 +166,7 @@ spec fn records_one(was: EmployeeFile, now: EmployeeFile, added: Payment, today:
         and now.current.payments == was.current.payments + [added]
     } else {
       now.earlier == was.earlier + [was.current]
-        and now.current.corrections.is_empty()
+        and starts_fairly(now)
         and now.current.payments == [added]
     }
 }

@@ -136,15 +136,33 @@ pub fn EmployeeFile.usable_details(self) -> Details? {
 }
 
 pub fn EmployeeFile.record(edit self, id: Str, original: Return, today: Date) {
-  claim @current.is_open() and @has_bounced(original.paid_to)
+  claim @current.is_open() and not never_came_back_from(self, original.paid_to)
   claim if not (old self).has_return(original) { is_fair_change(old self, self) }
+
+  // Details are only carried into a new case, where they can be used at once.
+  claim if old @current.is_open() or old @current.payments.is_empty() {
+    @earlier == old @earlier and @current.corrections == old @current.corrections
+  } else {
+    @earlier == old @earlier + [old @current]
+      and @current.payments == [Payment { id, original }]
+      and @usable_details() == @current.corrections.first()?.details
+  }
 
   has_closed = not @current.is_open() and not @current.payments.is_empty()
   if has_closed { @earlier.push(replace(edit @current, Case {})) }
   @current.payments.push(Payment { id, original })
-  if has_closed and carry_over.correction_for(self, today) is some(carried) {
-    @current.corrections.push(carried)
-  }
+  if has_closed { @carry_details_over(today) }
+}
+
+fn EmployeeFile.carry_details_over(edit self, today: Date) {
+  proved require @current.payments.size == 1 and @current.payments[0].progress is :returned
+  proved require @current.corrections.is_empty()
+
+  claim @earlier == old @earlier and @current.payments == old @current.payments
+  claim @usable_details() == @current.corrections.first()?.details
+  claim file_rules.starts_fairly(self)
+
+  if carry_over.correction_for(self, today) is some(carried) { @current.corrections.push(carried) }
 }
 
 // Replaces whatever details were given before.

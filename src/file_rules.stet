@@ -264,12 +264,27 @@ pub fn carries_over_proven_details(was: EmployeeFile, now: EmployeeFile) -> Bool
 }
 
 // This goes by the case as it opened, since an import's later lines may bounce what was carried.
-pub fn may_carry_over(carried: Correction, earlier: [Case], opener: Payment) -> Bool {
+fn may_carry_over(carried: Correction, earlier: [Case], opener: Payment) -> Bool {
   earlier.any(filed => filed.payments.any(payment => is_carried_from(carried, payment)))
     and not carried.is_from_payroll
     and not bounced_in([opener], carried.details)
     and not earlier.any(filed => bounced_in(filed.payments, carried.details))
     and were_left_standing(earlier, carried.details)
+}
+
+// The current case has no details but any that were carried into it.
+pub spec fn starts_fairly(file: EmployeeFile) -> Bool {
+  file.current.payments.first() is some(opener)
+    and file.current.corrections.size <= 1
+    and every carried in file.current.corrections { is_fair_start(carried, file.earlier, opener) }
+}
+
+// All that the rules ask of details that a case starts with.
+pub spec fn is_fair_start(carried: Correction, earlier: [Case], opener: Payment) -> Bool {
+  carried.carried_from is not none
+    and carried.amounts_before == 1
+    and not carried.is_withdrawn
+    and if may_carry_over(carried, earlier, opener) returns holds { holds }
 }
 
 fn is_carried_from(carried: Correction, payment: Payment) -> Bool {
@@ -278,14 +293,12 @@ fn is_carried_from(carried: Correction, payment: Payment) -> Bool {
 }
 
 // Nothing has replaced these details in any case, and they weren't turned down or withdrawn.
-fn were_left_standing(earlier: [Case], details: Details) -> Bool {
-  any i, filed in earlier {
-    filed.corrections.last() is some(latest)
-      and latest.details.identity() == details.identity()
-      and latest.objection is none
-      and not latest.is_withdrawn
-      and every j, later in earlier { j <= i or later.corrections.is_empty() }
-  }
+pub fn were_left_standing(earlier: [Case], details: Details) -> Bool {
+  at = earlier.find_last_where(filed => filed.corrections.size > 0) else return false
+  earlier[at].corrections.last() is some(latest)
+    and latest.details.identity() == details.identity()
+    and latest.objection is none
+    and not latest.is_withdrawn
 }
 
 // Giving the same details again would undo an objection just as dropping it would.
