@@ -91,7 +91,8 @@ Carrying details over:
   by this return, or unless the last details that the person had are the same ones, and weren't turned
   down or withdrawn. No other acceptance is tried instead.
 - Payroll and the employee both see them as "Not tried yet", and "Carried over from the payment accepted
-  on" that date. The return's entry in the history says so too, and nobody is emailed.
+  on" that date. The return's entry in the history says so too, and nobody is emailed. An import's
+  preview doesn't show it, and a later line of the same file may bounce them.
 - They can be replaced or turned down like any others, and a strike-out never withdraws them.
 
 Amounts and dates:

@@ -1,6 +1,6 @@
 # Came Back
 
-A payroll clerk's chase list for super contributions that a fund has returned. The clerk records each amount and its deadline, and chases the employee. The employee signs in, sees what came back and why, and corrects their fund details. The clerk resends the money, and the case closes when the fund has accepted all of it. The app keeps the record, and moves no money itself.
+A payroll clerk's chase list for super contributions that a fund has returned. The clerk records each amount and its deadline, and chases the employee. The employee signs in, sees what came back and why, and corrects their fund details. The clerk resends the money, and the case closes when the fund has accepted all of it. If another return is recorded within 90 days of that, its case starts with the details that worked. The app keeps the record, and moves no money itself.
 
     ADMIN_EMAIL=you@example.com ADMIN_PASSWORD=a-long-password stet run --watch
 
@@ -20,7 +20,8 @@ NOTES.md has the rules, and any questions that are still open.
 ## What's proved, and what's tested
 
 **Proved for every mutation,** including any that's added later, and checked again as each change is saved:
-- An amount is only marked as resent to the latest details, and never while they stand turned down or withdrawn, or if they've bounced in any of that person's cases. Numbers that came back as closed or not found count as bounced under any name, and closed ones at any service address too. Details that have bounced aren't saved as a correction. Both go by the details that the clerk typed for the return.
+- An amount is only marked as resent to the latest details, and never while they stand turned down or withdrawn, or if they've bounced in any of that person's cases. Numbers that came back as closed or not found count as bounced under any name, and closed ones at any service address too. Details that have bounced aren't saved as a correction, though an import's later line may bounce those that it has just carried over. Both go by the details that the clerk typed for the return.
+- Details are only carried into a case as it opens, and are exactly those at which an amount of that same person's was accepted, on the date that's saved with them. They hadn't bounced, even by the return that opened it, and they match the last details that the person had, which weren't turned down or withdrawn. A new case starts with nothing marked as resent.
 - No correction is dropped or altered, and one that's turned down or withdrawn stays so. Until the case closes, only payroll can give turned-down details again.
 - Details are withdrawn exactly when payroll entered them, an amount that was recorded before them is struck out, and no resend to them stands. This leaves out details that an earlier release saved.
 - No amount is dropped, accepted without being resent, resent while it's with the fund or accepted, or struck out while a resend of it stands.
@@ -43,6 +44,7 @@ The last two trust sign-in to say who is calling, and say nothing of timing or m
 **Proved of the function that decides.** That each route calls it with the right values is only tested:
 - Details are the same exactly when they're for the same kind of fund, and every number and the name on the account match. Only a number's letters and digits count, in either case. In a name, what Unicode calls invisible characters make no difference, and nor do the common shapes of apostrophe and dash, or a full stop or comma in place of a space. Ignoring a name's capitals, spacing and other lookalikes is only tested, as is reading full-width characters.
 - An amount can be marked as resent exactly when the money is back and the details are usable. A correction is taken exactly when the case is open, the details haven't bounced, and an employee isn't repeating ones that were turned down in it. The route also checks their form, and that they aren't already waiting to be used.
+- The last acceptance is the one with the latest date, then the latest resend, and then the amount that was recorded last, leaving out money that has come back since. Its details are chosen for a new case exactly when it's no more than 90 days old, they haven't bounced, and they match the last that the person had, which weren't turned down or withdrawn. Carried details can be resent to at once, and carrying them changes no amount and no earlier case. Putting the person's amounts in order, that a new case is given the chosen details, how they're shown, and that nobody is emailed are only tested.
 - What's in withdrawn details, or in the reason for turning them down, makes no difference to the case as it's shown. Clearing them from a form that's open is only tested.
 - An accepted amount counts as having come back exactly when a later return of the same sum and payday stands, so no two with the same sum and payday both count as accepted. A closed case's total and count are those of its other accepted amounts, and it's listed exactly when it has one. Putting a person's amounts in order for this is only tested.
 - A case is open exactly until each of its amounts has been accepted, or struck out as recorded in error.
@@ -60,6 +62,7 @@ The proofs are about calls that return, and take the word of Stet's libraries, s
 ## Finding your way
 
 - src/employee_file.stet and src/payment.stet are a case and how it may change. Start there.
+- src/carry_over.stet chooses the details that a new case starts with.
 - src/state.stet and src/file_rules.stet are the rules on every save, and src/access.stet says who may see what.
 - share/funds.stet and share/spelling.stet say which details count as the same.
 - An import goes from share/report.stet, which reads the file in the browser, through src/report_line.stet, src/outcomes.stet and src/import_plan.stet, to src/imports.stet, which saves it.
