@@ -19,45 +19,78 @@ NOTES.md has the rules, and any questions that are still open.
 
 ## What's proved, and what's tested
 
-**Proved for every mutation,** including any that's added later, and checked again as each change is saved:
-- An amount is only marked as resent to the latest details, and never while they stand turned down or withdrawn, or if they've bounced in any of that person's cases. Numbers that came back as closed or not found count as bounced under any name, and closed ones at any service address too. Details that have bounced aren't saved as a correction, though an import's later line may bounce those that it has just carried over. Both go by the details that the clerk typed for the return.
-- Details are only carried into a case as it opens, and are exactly those at which an amount of that same person's was accepted, on the date that's saved with them. They hadn't bounced, even by the return that opened it, and they match the last details that the person had, which weren't turned down or withdrawn. A new case starts with nothing marked as resent.
+The proofs trust Stet's libraries, such as its store and sign-in, and only cover calls that finish. They go by what was typed or imported, so they can't tell that a clerk chose the wrong person or mistyped a number. Many rest on whether two names match, which is only partly proved: see "Comparing details" below.
+
+### Proved of every change that's saved
+
+These also cover any route that's added later, and are checked again on each save. They say what can't be saved. That a valid request is taken, that it saves what was asked, and what its history entry says are only tested. Data that an earlier release saved isn't checked again.
+
+- An amount is only marked as resent to the latest details. It never is if they're turned down or withdrawn, or have bounced in any of that person's cases.
+- Numbers that came back as closed or not found count as bounced under any name. Closed ones do at any service address too.
+- Neither an employee nor a clerk can give details that have bounced.
+- Details are only carried into a case as it opens, and are exactly ones at which that person's money was accepted, on the date that's saved with them. They hadn't bounced by then, even by the return that opened the case. They match the last details that the person had, and those weren't turned down or withdrawn.
+- A new case starts with nothing marked as resent.
 - No correction is dropped or altered, and one that's turned down or withdrawn stays so. Until the case closes, only payroll can give turned-down details again.
-- Details are withdrawn exactly when payroll entered them, an amount that was recorded before them is struck out, and no resend to them stands. This leaves out details that an earlier release saved.
-- No amount is dropped, accepted without being resent, resent while it's with the fund or accepted, or struck out while a resend of it stands.
+- Striking out an amount withdraws the details that payroll entered after it was recorded, unless a resend to them stands at that moment. Nothing else withdraws details. Noting that it was payroll who entered them is only tested, and details that an earlier release saved are left out.
+- No amount is dropped, or accepted without being resent. None is resent while it's with the fund or accepted, or struck out while a resend of it stands.
 - The sum that's with the fund, or accepted, is the sum that was marked as resent. This leaves out taking back a bounce that the first release saved.
-- A case is only filed away once each amount has been accepted or struck out, and it never changes after that.
-- No change makes the same amount and payday outstanding twice for one person, unless their case had such a pair already.
-- Each new return, resend or acceptance is dated from that amount's last step, or its payday, to today. No amount is recorded or changed with a payday before 1 July 1992. Working out today's date in Sydney is only tested.
+- A person's next case only opens once each amount in their last has been accepted or struck out. The last one never changes after that.
+- No change makes the same sum and payday outstanding twice for one person, unless their case had such a pair already.
+- No return, resend or acceptance is dated after today, or before that amount's payday or last step. No amount is given a payday before 1 July 1992. Working out today's date in Sydney is only tested.
 - Only payroll can change someone else's case or name. In their own case, an employee can only add details, and only while it's open.
-- Every change to a case adds an entry to its history, and no entry is ever altered or removed. Nor is the record of a line that was imported.
+- Every change to a case adds to its history. No entry is ever altered or removed, and nor is the record that a line was imported.
 
-These are about changes, and not about rows that an earlier release saved. They don't say that a route saves what it was asked to, or what a history entry says. Those are only tested, and so is the fact that a valid request is accepted.
+### Proved of what the server replies
 
-**Proved of what the server replies:**
-- The chase list has each person with an amount outstanding exactly once, and nobody else, earliest deadline first. Each row has that person's move, earliest outstanding deadline and outstanding total. The rest of a row is only tested. So is the page, which shows the rows in that order until a clerk sorts by another column.
-- What an employee is sent when they look at their case or their account, or correct their details, depends on no saved case or name but their own, and on nothing in any history. That includes refusals.
-- The words of a clerk's notes, and their reasons for taking back or striking out, reach no employee's case or name.
+- The chase list has each person with an amount outstanding exactly once, and nobody else, earliest deadline first. Each row has that person's move, earliest outstanding deadline and outstanding total. The rest of a row, and how the page shows the list, are only tested.
+- When an employee looks at their case or their account, or corrects their details, the reply depends on nobody else's case or name, and on nothing in any history. That includes refusals. It doesn't cover a colleague's details that a clerk has put on their case by mistake.
+- A clerk's notes, and their reasons for taking back or striking out, never reach those replies.
 
-The last two trust sign-in to say who is calling, and say nothing of timing or mail. That an employee is refused by payroll's routes, and learns nothing from the other account routes, is only tested. A new export isn't covered until it's added to src/privacy.stet. But the compiler checks that only the store's rules and two functions in src/access.stet can open a case or a history. One is proved to open only the caller's own case, and the other needs a caller from payroll.
+The last two say nothing of timing or mail. That payroll's routes refuse an employee, and that the other account routes tell them nothing, is only tested.
 
-**Proved of the function that decides.** That each route calls it with the right values is only tested:
-- Details are the same exactly when they're for the same kind of fund, and every number and the name on the account match. Only a number's letters and digits count, in either case. In a name, what Unicode calls invisible characters make no difference, and nor do the common shapes of apostrophe and dash, or a full stop or comma in place of a space. Ignoring a name's capitals, spacing and other lookalikes is only tested, as is reading full-width characters.
-- An amount can be marked as resent exactly when the money is back and the details are usable. A correction is taken exactly when the case is open, the details haven't bounced, and an employee isn't repeating ones that were turned down in it. The route also checks their form, and that they aren't already waiting to be used.
-- The last acceptance is the one with the latest date, then the latest resend, and then the amount that was recorded last, leaving out money that has come back since. Its details are chosen for a new case exactly when it's no more than 90 days old, they haven't bounced, and they match the last that the person had, which weren't turned down or withdrawn. Carried details can be resent to at once, and carrying them changes no amount and no earlier case. Putting the person's amounts in order, that a new case is given the chosen details, how they're shown, and that nobody is emailed are only tested.
-- What's in withdrawn details, or in the reason for turning them down, makes no difference to the case as it's shown. Clearing them from a form that's open is only tested.
-- An accepted amount counts as having come back exactly when a later return of the same sum and payday stands, so no two with the same sum and payday both count as accepted. A closed case's total and count are those of its other accepted amounts, and it's listed exactly when it has one. Putting a person's amounts in order for this is only tested.
-- A case is open exactly until each of its amounts has been accepted, or struck out as recorded in error.
-- It's payroll's move exactly when money is back and there are details to use, and the employee's when money is back and there are none.
-- Accepting, bouncing, amending and striking out each succeed just when they should, and change nothing else in the payment. Taking back a resend, an acceptance or a bounce leaves it as it was before.
-- A return counts as a duplicate exactly when NOTES.md says, and an amount can't be amended into one.
-- An imported line changes nothing if it's among those that were found to have been applied before, or if its Name isn't the person's. Recording each applied line, and finding it again, are only tested.
-- A line only accepts or bounces an amount of its own sum and payday that's with the fund at its details, and a new return has just what was read from the line. A line is only "Not being chased" if it's an acceptance and no such amount is outstanding. Reading the file, the order of its lines, and the rest of which outcome a line gets are only tested.
-- The outstanding total is the sum of the amounts that are back or with the fund, and is only zero once the case has closed.
+A new route isn't covered by those two until it's added to src/privacy.stet. But the compiler checks that only the store's rules and two functions in src/access.stet can open a case or a history. One is proved to open only the caller's own case, and the other needs a caller from payroll.
 
-The proofs are about calls that return, and take the word of Stet's libraries, such as the store's.
+### Proved of the function that decides
 
-**Everything else is only tested:** the other totals, reminders, the limit on deadlines, the checks on ABNs, USIs and skipped fields, refusing a screen that's behind, the spreadsheet, that an import saves just what its preview showed and a clerk could have typed, the wording of refusals, mail, invitations, accounts and every screen. The tests include a plain model of the rules that's compared with the running server, a tally of what the fund holds, imports compared with the same lines typed by hand, the largest import through the built server, calls that race, stale screens, lost replies, crashes and restarts. A race is tried in a sample of orders, and not in all of them.
+Each of these is proved of one function. That the routes give it the right values, such as all of a person's amounts in order, is only tested. So is what they and the screens do with its answer. A route may also refuse more than the function does, such as a mistyped USI or a screen that's behind.
+
+Comparing details:
+- Details are the same exactly when they're for the same kind of fund, and every number and the name on the account match. In a number, only the letters A to Z and the digits count, and capitals make no difference.
+- In a name, invisible characters make no difference. Nor do the common shapes of apostrophe and dash, or a full stop or comma in place of a space.
+- The rest of comparing names is only tested, **including that two different names don't match.** So is reading full-width characters.
+
+Cases:
+- A case is open exactly until each of its amounts has been accepted or struck out.
+- The outstanding total is the sum of the amounts that are back or with the fund. It's only zero once the case has closed.
+- When money is back, it's payroll's move if there are details to use, and otherwise the employee's. When none is back, it's neither's.
+- A correction is taken exactly when the case is open, the details haven't bounced, and an employee isn't repeating ones that were turned down in it.
+- Withdrawn details, and the reason for turning them down, make no difference to the case as it's shown. Clearing them from a form that's open is only tested.
+
+Amounts:
+- An amount can be marked as resent exactly when the money is back and there are details to use. It can be accepted or bounced exactly when it's with the fund, and struck out exactly when it's back and no resend of it stands.
+- An amount can only be changed while it's outstanding, and its sum only while the money is back.
+- Accepting, bouncing, changing or striking out an amount alters nothing else about it. Taking back a resend, an acceptance or a bounce leaves it as it was before.
+- A return counts as a duplicate exactly when NOTES.md says, and an amount can't be changed into one.
+- An accepted amount counts as having come back exactly when a later return of the same sum and payday stands. So no two with the same sum and payday both count as accepted.
+- A closed case's total and count are those of the amounts that still count as accepted, and it's listed exactly when it has one.
+
+Carrying details over:
+- The last acceptance goes by its date, then by the date of the resend, and then by which amount was recorded later. Money that has come back since is left out.
+- Its details are chosen exactly when it's no more than 90 days old, they haven't bounced, and they match the last that the person had, which weren't turned down or withdrawn.
+- Carried details can be resent to at once, and carrying them changes no amount and no earlier case.
+- That a new case is in fact given the chosen details, and that nobody is emailed, are only tested.
+
+Importing:
+- A line changes nothing if it's found to have been applied before, or if its Name doesn't match the person's. Recording each applied line, and finding it again, are only tested.
+- A line only accepts or bounces an amount of its own sum and payday that's with the fund at its details. A new return has just what was read from the line.
+- A line is only "Not being chased" if it's an acceptance, and no such amount is outstanding.
+- Reading the file, finding each line's person, the order of the lines, and the rest of which outcome a line gets are only tested.
+
+### Only tested
+
+Everything else is only tested: the other totals, reminders, the limit on deadlines, the checks on ABNs, USIs and skipped fields, refusing a screen that's behind, the spreadsheet, that an import saves just what its preview showed and a clerk could have typed, the wording of refusals, mail, invitations, accounts and every screen.
+
+The tests include a plain model of the rules that's compared with the running server, a tally of what the fund holds, imports compared with the same lines typed by hand, the largest import through the built server, calls that race, stale screens, lost replies, crashes and restarts. A race is tried in a sample of orders, and not in all of them.
 
 ## Finding your way
 
