@@ -47,3 +47,52 @@ I saw each of these. They follow the rules as written, but could hurt someone. T
 8. **A part that comes back is counted twice.** $40 of an accepted $100 came back. The closed case still has $100, and $40 is outstanding.
 9. **Ann can't see why her correction bounced, once another pay comes back.** Her 333 bounced with the fund's words "We have Ann M Lee". The next pay came back from 111 a day later. Her screen says that 333 "Came back too", but its only reason is 111's "Member number not found".
 10. **Nothing is carried over in some cases that the ticket would carry.** This bears on the first question in NOTES.md. Money was accepted at 333, and a day later at 222, which 333 had replaced. The next case started with neither. It also started with nothing after a colleague's amount and details were entered on her file and struck out. She's then chased for details again.
+
+## 9 January 2027, again, of 35f3832
+
+The code is the same as in the review above, so I looked elsewhere, with the built server and the page in scenes. I tried:
+- a mail relay that's down or refuses an address, a restart with mail waiting, and no mail settings;
+- two clerks on one case, with dialogs left open, hidden and offline tabs, a demotion, and another person signing in;
+- expired, disabled and clashing invitations, and imports after an address was mended;
+- amounts typed in four browser languages, formulas as names in the spreadsheet, lost replies to an import, and a phone's width;
+- data saved by two earlier releases, a data file cut short, two servers on one folder, and 12,000 open cases.
+
+I found four bugs. The first two could leave money going, or recorded as going, to the wrong account. A return is Ann Lee's, as above.
+
+### Bugs, worst first
+
+**1. A struck-out colleague's details can be saved for Ann, with no warning.**
+- Input: Ann has $100 back, and Bob's $250, back from member 999, is recorded on her case by mistake. Pat opens "Enter their details", which fills in Bob Tran and 999. Kim strikes out the $250. Five seconds later, Pat changes the name to Ann Lee and presses "Save details".
+- Right answer: that press is stopped, and Pat is told. NOTES.md says so "if someone else changes the details or the amounts that a clerk is deciding on". Ann's own form is cleared after such a strike-out, and had Pat saved just before it, the details would have been withdrawn.
+- What it did: it saved 999 at the first press, and it was "Payroll to resend" to Bob's number. When Pat changed only the number, Ann was shown "Bob Tran" as the name on her account.
+
+**2. A clerk isn't told that the details have changed, if they first mark another amount as accepted.**
+- Input: Ann has given 222. Her $100 is with the fund, and $20 is back. Pat has her case open, and goes off to pay the $20 to 222. Ann gives 333. Eleven minutes later, Pat marks the $100 as accepted, and then presses "Mark as resent" and "Save as resent".
+- Right answer: the resend is stopped once, by the same rule. It is after nine minutes, or if Pat doesn't mark the acceptance first.
+- What it did: it saved "Resent $20.00 … to Wattle Super, member 333" at the first press. The dialog showed 333, but nothing said that it had changed. Nor was Pat stopped after going to the chase list and pressing Back, with Ann's change in between, or after adding a note within a second of a change that followed a restart.
+
+**3. Reminders that were held up are all sent later, even once she has answered.**
+- Input: the mail relay is down. Pat emails Ann a reminder on each of two days. Ann gives 222, and then the relay comes back.
+- Right answer: neither is sent, or one at most. NOTES.md says that reminders "are only for when it's the employee's move", and allows "at most one unanswered reminder a day".
+- What it did: it sent both on the same day. In another run, it told her that "payroll needs your correct fund details" after her case had closed.
+
+**4. A clerk who has never signed in is reminded without a new invitation.**
+- Input: an administrator invites Kim Ho as a clerk, and she doesn't use the link. Pat, a clerk, records a return for her and presses "Email a reminder".
+- Right answer: she gets a new invitation too, or Pat is told that she won't. NOTES.md says that a reminder goes "with a new invitation if they've never signed in".
+- What it did: it sent only the reminder, which asks her to sign in. It counted as a reminder, so no other was due.
+
+### For the owner to decide
+
+I saw each of these too. They follow the rules as written, but could hurt someone.
+
+1. **One clerk can redirect anyone's super without the warning email.** Pat disabled Bo's account, entered member 777, enabled it again, and marked his money as resent. Bo got no mail, and the history doesn't show that he was disabled. No warning goes while mail isn't set up either, though the dialog says that it does.
+2. **An employee's form can start with a colleague's number.** With Bob's $250 on her case, Ann's form was filled in with Bob Tran and 999. She put the name right and sent it. Striking out the $250 spared those details, so it was payroll's move to resend to 999.
+3. **A mended address comes back with the next report.** Ann was imported as amm@example.com, which was then mended, and her $100 was resent. The clearing house still had the old address. Its Accepted line read "Not being chased". Its Returned line instead invited that address again, and listed a second Ann Lee, so $200 was outstanding for $100.
+4. **An import can count money twice when it doesn't match an amount that's with the fund.** $100 and $50 were resent to 222, and came back as one line of $150. That was a plain "New return", and $300 was outstanding. A line that had the day of the resend as its Payday made $100 into $200.
+5. **A self-managed fund with "N/A" as its USI isn't barred.** It was imported as "Account closed". Ann gave the same ABN, BSB and account, and the $100 was resent there. When that came back too, its line read "Already recorded", and the money stayed "with the fund".
+6. **Money that the fund has accepted can be left as owed.** $100 was paid to 222 on 4 January, but not marked yet. The next pay came back from 222 on 8 January, as "Account closed". The $100 can then be marked as neither resent nor accepted there, and the refusal doesn't warn against paying it twice.
+7. **Mail that the relay refuses counts as sent.** After a 550, the history said "Emailed a reminder", and no other was due. Once the address was mended, another was refused with "They've already been emailed today." Only the server's log has the failure.
+8. **Mending a slip in the bounced details loses Ann's answer.** Her only amount was typed as back from 112, and she gave 222. The clerk can only mend that by striking it out and recording it again. That opened a new case with no details, and a reminder due. The strike-out's dialog only warns of details that payroll entered.
+9. **A report's reason is ignored once the return has been typed.** It was typed as "Another reason", and the report's "Account closed" read "Already recorded". So 111 was taken again as "Ann M Lee".
+10. **Disabling an administrator leaves their invitations working.** One had invited a second address as an administrator. That link still signed in as one afterward.
+11. **Two people with one name look the same** on the chase list and in the spreadsheet, since neither has an address.
