@@ -2,11 +2,7 @@
 
 ## Open questions
 
-- **Should details be carried over if they've been replaced since the money was resent to them?** The
-  ticket would carry them, but replaced details can't come back into use unless they're given again.
-  We keep that rule, so the case starts with none, even if the newer details had money accepted too.
-- **Should details be carried over if a clerk turned them down in an earlier case?** We assume not,
-  unless they've been given again since, as the clerk knew of something wrong with them.
+None.
 
 ## Rules that must always hold
 
@@ -40,8 +36,8 @@ Payments:
 - No amount is ever deleted, and every change to a case adds to a history that nobody can alter.
 - The chase list has each person with an amount outstanding once, earliest deadline first.
 - No line is ever applied twice, however often it's imported.
-- An import saves exactly what its preview showed, or nothing, and only what a clerk could have done
-  by hand.
+- An import saves exactly the lines that its preview showed, or nothing, and only what a clerk could
+  have done by hand.
 
 ## Other rules
 
