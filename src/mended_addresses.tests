@@ -1,13 +1,15 @@
 // The clearing house goes on reporting an address after it has been mended here.
 import calls { Seen }
+import unicode
 import server/scenarios { TestClient, checkpoint, kill, start, wait }
+import ./account { signed_in }
 import ./cases
 import ./cast { a_clerk }
 import ./chase
 import ./corrections
 import ./imports { Cells, accepted, back, import_lines }
 import ./main { play }
-import ./people
+import ./people { Person }
 import ./resends { Payout }
 import ./samples { day, member }
 
@@ -63,4 +65,90 @@ test "a clerk can invite a mended address by hand, and its lines are then that p
     expect chased(pat).sorted() == ["Amy Moss 75.00", "Ann Lee 100.00"]
     expect pat.send(Server.cases.one(ann_id)) == anns_case
   })
+}
+
+// ## Any order of invitations, mendings and imports
+
+type Mailbox = a | b | c
+type Step = invite(Mailbox) | mend(Mailbox, Mailbox) | withdraw(Mailbox) | report(Mailbox, Outcome)
+type Outcome = returned | accepted
+type FewSteps = List<Step> where it.size <= 10
+
+fn Mailbox.address(self) -> Text { "zoé-{@name}@example.com" }
+
+fn holder(everyone: [Person], mailbox: Mailbox) -> Person? {
+  everyone.first_where(it => unicode.lower(it.email) == mailbox.address())
+}
+
+fn play_steps(steps: [Step]) {
+  play(() => {
+    admin = signed_in("admin")
+    var left = List<(Mailbox, Text)>()  // with the id of whoever left it
+    for n, step in steps {
+      everyone = admin.send(Server.people.list())
+      typed = match step {
+        :invite(it) | :mend(_, it) | :withdraw(it) | :report(it, _) => if n % 2 == 0 {
+          it.address()
+        } else {
+          unicode.upper(it.address())
+        }
+      }
+
+      match step {
+        :invite(_) => _ = admin.post_call(Server.people.invite("Person {n}", typed, :employee))
+        :mend(from, _) => if holder(everyone, from) is some(it)
+            and admin.post_call(Server.people.reinvite(it.id, "Person {n}", typed)).status()
+              == 200 {
+          left.push((from, it.id))
+        }
+        :withdraw(from) => if holder(everyone, from) is some(it) {
+          _ = admin.post_call(Server.people.withdraw(it.id))
+        }
+        :report(mailbox, outcome) => {
+          has_it = holder(everyone, mailbox)
+          cells = if outcome is :returned { back("{n + 1}") } else { accepted("{n + 1}", "222") }
+          shown =
+            import_lines(admin, [cells + under(typed) + [(:name, has_it?.name else "Person {n}")]])
+
+          had_it = left.filter(it => it.0 == mailbox).map(it => it.1)
+          if has_it is none and not had_it.is_empty() {
+            expect shown.lines[0].outcome is :problem
+              and admin.send(Server.people.list()) == everyone
+            for it in everyone {
+              expect shown.lines[0].reason.contains("{it.name} is now at {it.email}.")
+                == had_it.has(it.id)
+            }
+          } else {
+            expect shown.lines[0].outcome
+              == if outcome is :returned { :new_return } else { :not_being_chased }
+          }
+        }
+      }
+    }
+  })
+}
+
+fn report_on_all() -> List<Step> {
+  Mailbox.all.flat_map(it => Outcome.all.map(outcome => Step.report(it, outcome)))
+}
+
+test "an import never invites an address that was mended, and takes any other" (steps: FewSteps)
+    with scenarios {
+  set_time_limit(3m)
+  play_steps([:invite(:a), :mend(:a, :b)] + steps + report_on_all())
+}
+
+// A scene gets few generated runs, so these are the orders that matter most.
+test "that holds however often it's mended, and whoever has had it since" with scenarios {
+  orders: [List<Step>] = [
+    [:mend(:b, :c)],
+    [:mend(:b, :a)],
+    [:mend(:b, :b)],
+    [:withdraw(:b)],
+    [:invite(:a), :withdraw(:a)],
+    [:invite(:a), :mend(:a, :c)],
+    [:invite(:a), :mend(:a, :c), :withdraw(:c)],
+  ]
+  steps = orders[each(0..orders.size)]
+  play_steps([:invite(:a), :mend(:a, :b)] + steps + report_on_all())
 }
