@@ -2,7 +2,9 @@
 
 ## Open questions
 
-None.
+- **Is a mended address still a problem once that person's invitation has been withdrawn?** They're no
+  longer on People, but an import must never invite such an address. So we assume that it is, until a
+  clerk invites it by hand. The reason then can't name them.
 
 ## Rules that must always hold
 
@@ -36,6 +38,7 @@ Payments:
 - No amount is ever deleted, and every change to a case adds to a history that nobody can alter.
 - The chase list has each person with an amount outstanding once, earliest deadline first.
 - No line is ever applied twice, however often it's imported.
+- An import never invites an address that someone's was mended from.
 - An import saves exactly the lines that its preview showed, or nothing, and only what a clerk could
   have done by hand.
 
@@ -151,6 +154,9 @@ Importing it:
 - A line is instead a problem, with its reason, if:
   - it can't be read, fits no outcome, or would be refused by hand, as an invitation is until mail is
     set up;
+  - its Email is one that someone had until it was mended, and that nobody has now, whatever its
+    Result. The reason gives the name and present address of each such person. A clerk can still invite
+    that address by hand. Mendings that were saved before this rule aren't known;
   - it would change the case of someone whose name isn't its Name, compared as names on accounts are;
   - it's Returned, and a line that was taken before it has the same person, sum, payday, result and
     details, even if that one was a problem too;

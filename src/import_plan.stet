@@ -6,6 +6,7 @@ import server/members { Members }
 import ../share/payments { Amount }
 import ../share/report { Row }
 import ./access
+import ./account
 import ./outcomes { Outcome, Step, Trial }
 import ./report_line { Line }
 import ./state { State, UserName }
@@ -57,7 +58,12 @@ pub fn of(
   // One person's lines have no bearing on another's.
   for address, lines in by_address {
     id = accounts.by_name(lines[0].email)?.id
-    plan.add_person(id, trial_for(db, staff, id, address), lines, today, can_invite)
+    if id is none and db.mended.get(address) is some(former_holders) {
+      reason = why_mended(db, accounts, former_holders)
+      plan.lines += lines.map(line => ShownLine { ..as_problem(line), reason })
+    } else {
+      plan.add_person(id, trial_for(db, staff, id, address), lines, today, can_invite)
+    }
   }
 
   plan
@@ -72,6 +78,29 @@ fn unreadable(row: Row, reason: Str) -> ShownLine {
     outcome: :problem,
     reason,
   }
+}
+
+fn as_problem(line: Line) -> ShownLine {
+  ShownLine {
+    number: line.number,
+    name: line.name,
+    email: line.email,
+    amount: line.answer.amount,
+    payday: line.answer.payday,
+    outcome: :problem,
+  }
+}
+
+fn why_mended(db: State, accounts: Members, former_holders: Set<Text>) -> Text {
+  var reason = "That address has been mended."
+  for id in former_holders {
+    reason += match accounts.get(id) {
+      some(member) => " {account.name_of(db, id)} is now at {member.name}."
+      none => " Someone who had it has since had their invitation withdrawn."
+    }
+  }
+
+  "{reason} Change the line's Email, or if it's right, invite that address by hand."
 }
 
 fn trial_for(db: State, staff: Staff, employee_id: Text?, address: Str) -> Trial {
@@ -91,16 +120,7 @@ fn Plan.add_person(
   saved_name = copy trial.name
   var steps = List<(Line, Step)>()
   for line in lines.sorted_by(line => line.answer.on) {
-    shown = ShownLine {
-      number: line.number,
-      name: saved_name else line.name,
-      email: line.email,
-      employee_id,
-      amount: line.answer.amount,
-      payday: line.answer.payday,
-      outcome: :problem,
-    }
-
+    shown = ShownLine { ..as_problem(line), name: saved_name else line.name, employee_id }
     decision = trial.try_line(line, today, can_invite) catch problem {
       @lines.push(ShownLine { ..shown, reason: problem.message })
       continue

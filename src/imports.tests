@@ -185,7 +185,13 @@ test "a line isn't applied again once its address has been mended, under either 
     _ = import_lines(pat, [typo])
     id = pat.send(Server.chase.list()).rows[0].id
     pat.send(Server.people.reinvite(id, "Bo Tran", "bo@example.com"))
-    expect import_lines(pat, [typo]).lines[0].reason.contains("whose address has changed")
+    if each(false, true) {
+      _ = pat.send(Server.people.invite("Bo Tran", "bo@exmaple.com", :employee))
+      expect import_lines(pat, [typo]).lines[0].reason.contains("whose address has changed")
+    } else {
+      expect import_lines(pat, [typo]).lines[0].reason.contains("is now at bo@example.com")
+    }
+
     expect outcomes_in(import_lines(pat, [mended])) == [(2, :already_recorded)]
 
     payment = pat.send(Server.cases.one(id)).standing.payments[0]

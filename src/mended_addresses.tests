@@ -96,10 +96,10 @@ fn play_steps(steps: [Step]) {
 
       match step {
         :invite(_) => _ = admin.post_call(Server.people.invite("Person {n}", typed, :employee))
-        :mend(from, _) => if holder(everyone, from) is some(it)
+        :mend(from, to) => if holder(everyone, from) is some(it)
             and admin.post_call(Server.people.reinvite(it.id, "Person {n}", typed)).status()
               == 200 {
-          left.push((from, it.id))
+          if from != to { left.push((from, it.id)) }
         }
         :withdraw(from) => if holder(everyone, from) is some(it) {
           _ = admin.post_call(Server.people.withdraw(it.id))
@@ -143,7 +143,7 @@ test "that holds however often it's mended, and whoever has had it since" with s
   orders: [List<Step>] = [
     [:mend(:b, :c)],
     [:mend(:b, :a)],
-    [:mend(:b, :b)],
+    [:mend(:b, :b), :withdraw(:b)],
     [:withdraw(:b)],
     [:invite(:a), :withdraw(:a)],
     [:invite(:a), :mend(:a, :c)],

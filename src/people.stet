@@ -51,6 +51,14 @@ pub fn access_of(member: members.Member) -> Access {
   if member.disabled { :disabled } else if member.invited { :invited } else { :active }
 }
 
+// Two addresses have the same one just when they'd find the same account. Capitals make no
+// difference, nor does how an accent is typed, but the Kelvin sign and the long s don't pass for k
+// and s.
+pub fn address_key(email: Str) -> Text {
+  marked = email.replace("\u{212a}", " k").replace("ſ", " s")  // No address has a space.
+  unicode.nfc(unicode.fold_simple(unicode.nfc(marked)))
+}
+
 export query list(staff: Staff) -> List<Person> {
   database.members().list().items.map(member => Person {
     id: member.id,
@@ -141,6 +149,7 @@ Reinvitation is backend.Change {
 
     if @email != member.name {
       members.set_name(edit tx, @id, @email, members.as_staff(staff), database)
+      note_mending(edit db, member, @email)
     }
 
     _ = password_reset.invite(edit tx, @email, members.as_staff(staff), database)
@@ -156,6 +165,16 @@ Reinvitation is backend.Change {
       )
     }
   }
+}
+
+// The clearing house may go on reporting the old address, and an import mustn't invite it again.
+fn note_mending(edit db: State, was: members.Member, email: Str) {
+  address = address_key(was.name)
+  if address == address_key(email) { return }
+
+  var ids = db.mended.get(address) else Set<Text>()
+  _ = ids.add(was.id)
+  db.mended.put(address, ids)
 }
 
 // Removes someone who hasn't accepted, which ends their link and frees their address.

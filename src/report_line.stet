@@ -1,12 +1,12 @@
 // What one line of the clearing house's report says.
 import calls { CallError }
 import time { Date }
-import unicode
 import server/account
 import ../share/funds { Account, Detail, Details, FundName, Regulated, SelfManaged }
 import ../share/payments { Amount, Bounce, Dollars, Note, Reason }
 import ../share/report { Column, Row }
 import ../share/spelling { compact, name_key }
+import ./people
 
 // What became of an amount that was paid to these details, and when.
 pub data Answer { amount: Amount, payday: Date, is_accepted: Bool, details: Details, on: Date }
@@ -27,12 +27,7 @@ pub data Line {
   message: Note,
 }
 
-// Two lines have the same one just when they'd find the same account. Capitals make no difference,
-// nor does how an accent is typed, but the Kelvin sign and the long s don't pass for k and s.
-pub fn Line.address(self) -> Text {
-  marked = @email.replace("\u{212a}", " k").replace("ſ", " s")  // No address has a space.
-  unicode.nfc(unicode.fold_simple(unicode.nfc(marked)))
-}
+pub fn Line.address(self) -> Text { people.address_key(@email) }
 
 pub fn Line.bounce(self) -> Bounce {
   Bounce { returned_on: @answer.on, reason: @reason, message: @message }

@@ -24,6 +24,9 @@ pub type State {
 
   // The lines that imports have applied, by user id and then oldest first.
   pub imported: store.Table<(Text, Text), Imported, store.InMemory, ImportedBy> = store.Table(),
+
+  // The ids of those who had an address until it was mended, by `people.address_key`.
+  pub mended: store.Table<Text, Set<Text>> = store.Table(),
 }
 
 pub State is store.Tables
@@ -56,7 +59,7 @@ pub State is saved_state.Stored {
   // This runs after every change, whichever mutation or job made it, and nothing is saved if a rule
   // is broken. Each is also proved never to be broken, by its `proved require`.
   fn rules(before: State, after: State, edit tx: saved_state.Tx) {
-    State { names, files, entries, imported } = after
+    State { names, files, entries, imported, mended } = after
     is_payroll = tx.role >= Role.clerk.rank()
 
     only_own_name = names.all_changes(before.names, (id, _, _) => id == tx.user_id)
@@ -87,6 +90,10 @@ pub State is saved_state.Stored {
     remembers = imported.all_old_rows(before.imported, _ => false)
     kept_remembers = tx.keeps_rule("an imported line is never forgotten", remembers)
     proved require kept_remembers
+
+    stays_mended = mended.all_changes(before.mended, (_, _, ids) => ids is not none)
+    kept_stays_mended = tx.keeps_rule("a mended address is never forgotten", stays_mended)
+    proved require kept_stays_mended
 
     only_corrects = is_payroll or all_files_obey(before, after, file_rules.only_adds_own_correction)
     kept_only_corrects = tx.keeps_rule("an employee can only correct their details", only_corrects)

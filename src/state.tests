@@ -130,6 +130,14 @@ test "an imported line is never forgotten" {
   expect tx.broken_rule is some(rule) and "{rule.text()}".contains("never forgotten")
 }
 
+test "a mended address is never forgotten" {
+  var before = State {}
+  before.mended.insert("amm@example.com", Set.of([Text("ann")]))
+  var tx = saved_state.fake_tx("pat", day("2027-03-01").start_of_day(), Role.clerk.rank())
+  saved_state.run_rules(before, State {}, edit tx)
+  expect tx.broken_rule is some(rule) and "{rule.text()}".contains("mended address")
+}
+
 test "a payment isn't resent to details that have bounced or been replaced" {
   var file = corrected_file()
   file.current.corrections.push(correction("333"))
