@@ -232,6 +232,46 @@ test "a new service address gets past a fund that wasn't found, but not a closed
   })
 }
 
+// The clearing house fills the cells that a self-managed fund has no use for.
+fn at_family_fund(account_number: Str, usi: Str = "N/A", member_number: Str = "N/A") -> Cells {
+  (
+    self_managed + [(:usi, usi), (:member_number, member_number), (:account_number, account_number)]
+  ).map(it => (it.0, Text(it.1)))
+}
+
+test "a closed self-managed fund is barred even if its line has N/A as its USI" with scenarios {
+  play(() => {
+    pat = a_clerk()
+    ann = ann_with(pat, [])
+    closed = at_family_fund("12345678") + [(:reason, "Account closed")]
+    expect outcomes_in(import_lines(pat, [closed])) == [(2, :new_return)]
+    expect standing_of(ann).last_return?.paid_to == family_fund("12345678", esa: "FLOW")
+
+    giving = Server.corrections.give(Seen.of(0), family_fund("12345678", esa: "FLOW"))
+    expect ann.client.send(giving) fails e and e.message.contains("A number has to change")
+    ann.client.send(Server.corrections.give(Seen.of(0), family_fund("87654321", esa: "FLOW")))
+    pat.send(resending(ann, [0]))
+
+    answer = at_family_fund("87654321", usi: "none", member_number: "")
+    if each(true, false) {
+      _ = import_lines(pat, [accepted("100", "", on: "1/3/2027") + answer])
+      expect standing_of(ann).move is none
+    } else {
+      again = back("100", on: "1/3/2027") + at_family_fund("87654321")
+      expect outcomes_in(import_lines(pat, [again])) == [(2, :came_back_again)]
+    }
+  })
+}
+
+test "a line with a well-formed USI is from that member, whatever else it has" with scenarios {
+  play(() => {
+    pat = a_clerk()
+    ann = ann_with(pat, [])
+    _ = import_lines(pat, [at_family_fund("12345678", usi: "WAT0100AU", member_number: "111")])
+    expect standing_of(ann).last_return?.paid_to.account == samples.member("111").account
+  })
+}
+
 test "two clerks who confirm at once save one return, and send one invitation" with scenarios {
   play(() => {
     (clerks, since) = ([account.signed_in("admin"), a_clerk()], checkpoint())
