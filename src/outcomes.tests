@@ -1,6 +1,8 @@
+import ../share/funds { Account, Detail, Regulated }
 import ./employee_file { corrected_file, give }
-import ./report_line { row }
-import ./samples { bounce, day, member, returned, sent_to }
+import ./report_line { row, self_managed }
+import ./samples { bounce, day, family_fund, member, returned, sent_to }
+import ./typos
 
 const today = day("2027-03-01")
 
@@ -118,4 +120,67 @@ test "a line that was applied before is a problem once that has been undone" {
   // With another date it's another line.
   again = Trial { name: trial.name, file: trial.file, applied }
   expect tried(edit again, changes + [(:date, "28/2/2027")]) is "Accepted" | "Came back again"
+}
+
+// ## Which account a line is about
+
+fn can_be_given(file: EmployeeFile, details: Details) -> Bool {
+  not (typos.check(details) fails _) and not file.has_bounced(details)
+}
+
+// A line has numbers for both kinds of fund, and only one of them could have been paid to.
+fn check_closed_account_is_barred(usi: Str, member_number: Str) {
+  cells: [(Column, Str)] = [
+    (:usi, usi),
+    (:member_number, member_number),
+    (:reason, "Account closed"),
+  ]
+  line = report_line.read(row(self_managed + cells)) catch problem {
+    expect problem.message.contains("cut this number short")
+      or usi.size > 100
+      or member_number.size > 100
+    return
+  }
+
+  var trial = Trial { name: "Ann Lee" }
+  _ = trial.try_line(line, today, true) catch problem {
+    expect problem.message.starts_with("Member number: ") and is_usi(usi)
+    return
+  }
+
+  expect can_be_given(trial.file, family_fund("12345678")) == is_usi(usi)
+}
+
+// Whether a correction could have it.
+fn is_usi(text: Str) -> Bool {
+  usi = Detail.of(spelling.compact(text)) else return false
+  account: Account = :regulated(Regulated { usi, member_number: "1" })
+  can_be_given(EmployeeFile {}, Details { ..member("1"), account })
+}
+
+test "a closed self-managed fund is barred whatever stands in for its USI" (
+  usi: Text,
+  member_number: Text,
+) {
+  check_closed_account_is_barred(usi, member_number)
+}
+
+test "that holds for the usual stand-ins, and for near misses" {
+  check_closed_account_is_barred(
+    each(
+      "",
+      "-",
+      "N/A",
+      "none",
+      "0",
+      "SMSF",
+      "51824753556",
+      "WAT0100A",
+      "51824753557001",
+      "wat 0100 au",
+      "51824753556001",
+      "5.18248E+13",
+    ),
+    each("", "N/A", "111", "1E+11"),
+  )
 }
