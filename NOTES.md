@@ -135,7 +135,10 @@ The clearing house's file:
   Account number. Other columns never leave the browser, and a line with nothing else is blank.
 - A line's number is its row in Excel, so blank lines count. Spaces around a cell are dropped.
 - Result is Returned or Accepted. Dates are 2027-02-12 or 12/2/2027, and amounts may be $1,250.00.
-  A line with an ABN and no USI, or a dash for one, is for a self-managed fund.
+- A line with an ABN and no USI, or a dash for one, is for a self-managed fund. So is one with an ABN, a
+  BSB and an Account number, each with a digit in it, unless its USI is well formed or cut short by
+  Excel. A return that was saved from such a line before this rule stays as it is, and so doesn't bar
+  that account.
 - Only a new return's Deadline is read, and only a Returned line's Reason. That's one of the six,
   compared as names are. Other words are "Another reason", and are kept as what the fund said.
 - A line can't be read without a well-formed Email, a Fund or, if it's Returned, a Reason. Nor can one
@@ -163,7 +166,10 @@ Importing it:
   - a line with those and its Date was applied by an earlier import, and has since been struck out,
     taken back or given another sum or payday, even if it was then recorded again by hand. If that
     same amount is put back as it was, the line is already recorded again;
-  - such a line was applied under this address, and that person's address has since been mended.
+  - such a line was applied under this address, and that person's address has since been mended;
+  - it would be a new return from a self-managed fund, but that amount is recorded as back from the
+    line's USI and Member number, such as "N/A", and was never resent to that fund.
+- A line that was applied when it was read by its USI and Member number still counts as applied.
 - The preview has each line's number, person, amount and outcome, with problems first, who'll be
   invited, and each outcome's count and total. Nothing is saved or mailed until the clerk confirms.
 - Confirming saves the returns, bounces and acceptances together, each with a history entry that names

@@ -40,9 +40,12 @@ pub table Decision.outcome(self) -> Outcome {
 
 // The first outcome that fits. It fails with the reason if the line is a problem.
 pub fn decide(file: EmployeeFile, applied: [Applied], line: Line) -> Decision {
-  // No line is applied twice, whatever has happened to the file since.
+  // No line is applied twice, whatever has happened to the file since, or however it was read then.
   claim if succeeds and result is :change(_) {
-    every earlier in applied { not says_the_same(earlier.answer, line.answer) }
+    every earlier in applied {
+      not says_the_same(earlier.answer, line.answer)
+        and if line.former_answer is some(former) { not says_the_same(earlier.answer, former) }
+    }
   }
 
   claim if succeeds and result is :change(step) { does_as_it_says(file, step, line) }
@@ -55,7 +58,7 @@ pub fn decide(file: EmployeeFile, applied: [Applied], line: Line) -> Decision {
   }
 
   answer = line.answer
-  if applied.first_where(it => it.answer.is_same(answer)) is some(earlier) {
+  if applied.first_where(it => line.is_same(it.answer)) is some(earlier) {
     check_still_stands(file, earlier)
     return :already_recorded
   }
@@ -70,6 +73,7 @@ pub fn decide(file: EmployeeFile, applied: [Applied], line: Line) -> Decision {
   }
 
   if not answer.is_accepted {
+    check_not_saved_without_account(file, line)
     deadline = line.deadline else fail report_line.bad_date(:deadline)
     terms = Terms { amount: answer.amount, payday: answer.payday, deadline }
     return :change(:record(Return { terms, paid_to: answer.details, bounce: line.bounce() }))
@@ -122,6 +126,19 @@ fn check_still_stands(file: EmployeeFile, earlier: Applied) {
   if not file.has_payment(it => it.id == payment_id and has_had(it, answer, on: answer.on)) {
     fail calls.invalid(
       "This line was imported before, and has since been struck out, taken back or changed. If it's right, enter it by hand."
+    )
+  }
+}
+
+// A return that an earlier release saved may not say which account it was from. Unless that money
+// has been resent to this account since, the line is most likely the same return with another Date.
+fn check_not_saved_without_account(file: EmployeeFile, line: Line) {
+  former = line.former_answer else return
+  identity = line.answer.details.identity()
+  if file.has_payment(it => has_had(it, former, on: none))
+      and not file.has_payment(it => is_about(it, former) and it.was_resent_to(identity)) {
+    fail calls.invalid(
+      "That amount is recorded as back from {former.details.summary()}, which may be this same return. If it's another, enter it by hand."
     )
   }
 }

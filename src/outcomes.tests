@@ -1,5 +1,6 @@
 import ../share/funds { Account, Detail, Regulated }
-import ./employee_file { corrected_file, give }
+import ../share/payments { Sending }
+import ./employee_file { Correction, corrected_file, give }
 import ./report_line { row, self_managed }
 import ./samples { bounce, day, family_fund, member, returned, sent_to }
 import ./typos
@@ -123,6 +124,63 @@ test "a line that was applied before is a problem once that has been undone" {
 }
 
 // ## Which account a line is about
+
+const not_applicable: [(Column, Str)] = [(:usi, "N/A"), (:member_number, "N/A")]
+
+// An earlier release imported Ann's $100, back from her family fund on the 24th, as from member
+// N/A.
+fn imported_earlier() -> Trial {
+  account: Account = :regulated(Regulated { usi: "N/A", member_number: "N/A" })
+  details = Details { ..family_fund("12345678"), account }
+  var file = EmployeeFile {}
+  file.record("a", returned(100.00, paid_to: details), today)
+  answer = Answer { ..report_line.read(row()).answer, details }
+  Trial { name: "Ann Lee", file, applied: [Applied { answer, payment_id: "a" }] }
+}
+
+fn resend_to_family_fund(edit trial: Trial, account_number: Str) {
+  details = family_fund(account_number, esa: "FLOW")
+  trial.file.correct(Correction { details, given_on: today, is_from_payroll: false })
+  trial.file.resend(0, Sending { ..sent_to(details), sent_on: day("2027-02-24") })
+}
+
+type Since = nothing | resent_there | accepted_elsewhere | struck_out | given_another_sum
+
+test "a line that an earlier release read as from member N/A isn't applied again" {
+  var trial = imported_earlier()
+  since = each(Since.all)
+  match since {
+    :nothing => {}
+    :resent_there => resend_to_family_fund(edit trial, "12345678")
+    :accepted_elsewhere => {
+      resend_to_family_fund(edit trial, "87654321")
+      trial.file.current.payments[0].accept(today)
+    }
+    :struck_out => trial.file.strike_out(0)
+    :given_another_sum => trial.file.amend(0, returned(120.00).terms)
+  }
+
+  var restated = copy trial
+  outcome = tried(edit trial, self_managed + not_applicable + [(:date, "24/2/2027")])
+  if since is :struck_out | :given_another_sum {
+    expect outcome.starts_with("This line was imported before, and has since")
+  } else {
+    expect outcome == "Already recorded"
+  }
+
+  if since is :nothing | :accepted_elsewhere {
+    expect tried(edit restated, self_managed + not_applicable).contains("may be this same return")
+  }
+}
+
+test "money that was resent since then can still come back, even after acceptance" {
+  var trial = imported_earlier()
+  (account_number, is_accepted) = (each("12345678", "87654321"), each(false, true))
+  resend_to_family_fund(edit trial, account_number)
+  if is_accepted { trial.file.current.payments[0].accept(day("2027-02-26")) }
+  expect tried(edit trial, self_managed + not_applicable + [(:account_number, account_number)])
+    == if is_accepted { "New return" } else { "Came back again" }
+}
 
 fn can_be_given(file: EmployeeFile, details: Details) -> Bool {
   not (typos.check(details) fails _) and not file.has_bounced(details)

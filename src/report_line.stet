@@ -7,6 +7,7 @@ import ../share/payments { Amount, Bounce, Dollars, Note, Reason }
 import ../share/report { Column, Row }
 import ../share/spelling { compact, name_key }
 import ./people
+import ./typos
 
 // What became of an amount that was paid to these details, and when.
 pub data Answer { amount: Amount, payday: Date, is_accepted: Bool, details: Details, on: Date }
@@ -16,18 +17,24 @@ pub fn Answer.is_same(self, other: Answer) -> Bool {
     and @details.identity() == other.details.identity()
 }
 
-// `deadline` is none if it can't be read, since only a new return needs one.
+// `deadline` is none if it can't be read, since only a new return needs one. `former_answer` is
+// what earlier releases made of the line, if that was different, and so what they'd have saved.
 pub data Line {
   number: Int,
   email: Text,
   name: Text,
   answer: Answer,
+  former_answer: Answer?,
   deadline: Date?,
   reason: Reason,
   message: Note,
 }
 
 pub fn Line.address(self) -> Text { people.address_key(@email) }
+
+pub fn Line.is_same(self, applied: Answer) -> Bool {
+  applied.is_same(@answer) or (@former_answer is some(former) and applied.is_same(former))
+}
 
 pub fn Line.bounce(self) -> Bounce {
   Bounce { returned_on: @answer.on, reason: @reason, message: @message }
@@ -52,7 +59,24 @@ pub fn read(row: Row) -> Line {
 
   (reason, message) = if answer.is_accepted { (Reason.other, Note("")) } else { reason_in(row) }
   deadline = date_in(row.cell(:deadline))
-  Line { number: row.number, email, name: row.cell(:name), answer, deadline, reason, message }
+  former_answer = former_reading(row, answer)
+  Line {
+    number: row.number,
+    email,
+    name: row.cell(:name),
+    answer,
+    former_answer,
+    deadline,
+    reason,
+    message,
+  }
+}
+
+// Earlier releases took any letter or digit under USI for an industry or retail fund's.
+fn former_reading(row: Row, answer: Answer) -> Answer? {
+  if answer.details.account is :regulated(_) or compact(row.cell(:usi)).is_empty() { return none }
+  paid_into = regulated_in(row) catch _ { return none }  // They couldn't read it at all.
+  Answer { ..answer, details: Details { ..answer.details, account: paid_into } }
 }
 
 pub fn refusal(column: Column, why: Str) -> CallError { calls.invalid("{column.heading}: {why}") }
@@ -103,8 +127,7 @@ fn reason_in(row: Row) -> (Reason, Note) {
 fn details_in(row: Row) -> Details {
   fund_name = FundName.of(row.cell(:fund_name))
     else fail refusal(:fund_name, "It needs the fund's name, in up to 100 characters.")
-  is_self_managed = compact(row.cell(:usi)).is_empty() and not compact(row.cell(:abn)).is_empty()
-  paid_into: Account = if is_self_managed {
+  paid_into: Account = if is_self_managed(row) {
     :self_managed(SelfManaged {
       abn: detail(row, :abn),
       esa: detail(row, :esa),
@@ -112,19 +135,38 @@ fn details_in(row: Row) -> Details {
       account_number: detail(row, :account_number),
     })
   } else {
-    :regulated(Regulated { usi: detail(row, :usi), member_number: detail(row, :member_number) })
+    regulated_in(row)
   }
 
   Details { fund_name, member_name: detail(row, :member_name), account: paid_into }
 }
 
+// A report may have "N/A" or the like in the cells of the other kind of fund. A number that bounced
+// may be wrong in any way, so it only takes a digit to count as one.
+fn is_self_managed(row: Row) -> Bool {
+  usi = compact(row.cell(:usi))
+  if usi.is_empty() { return not compact(row.cell(:abn)).is_empty() }
+
+  has_numbers = [Column.abn, :bsb, :account_number].all(
+    column => compact(row.cell(column)).bytes.any(byte => byte.is_digit())
+  )
+  has_numbers and not typos.is_usi(usi) and not is_cut_short(row.cell(:usi))
+}
+
+fn regulated_in(row: Row) -> Account {
+  :regulated(Regulated { usi: detail(row, :usi), member_number: detail(row, :member_number) })
+}
+
+// Excel saves a 14-digit USI as 5.18248E+13. Barring that would leave the real one unbarred.
+fn is_cut_short(cell: Str) -> Bool {
+  cell.cut_text("E+") is (figures, some(power))
+    and is_digits(figures.replace(".", ""))
+    and is_digits(power)
+}
+
 fn detail(row: Row, column: Column) -> Detail {
   cell = row.cell(column)
-
-  // Excel saves a 14-digit USI as 5.18248E+13. Barring that would leave the real one unbarred.
-  if cell.cut_text("E+") is (figures, some(power))
-      and is_digits(figures.replace(".", ""))
-      and is_digits(power) {
+  if is_cut_short(cell) {
     fail refusal(column, "Excel has cut this number short. Take it from the original report.")
   }
 

@@ -86,6 +86,23 @@ test "a line with an ABN and no USI is for a self-managed fund" {
   expect read(row([(:abn, "51 824 753 556")])).answer.details == member("111")
 }
 
+test "so is one with an ABN, a BSB and an account number, unless its USI is real or cut short" {
+  stand_in: [(Column, Str)] = [(:usi, "N/A"), (:member_number, each("N/A", "1E+11"))]
+  expect read(row(self_managed + stand_in)).answer.details == family_fund("12345678", esa: "FLOW")
+  expect read(
+    row(self_managed + [(:usi, each("WAT0100AU", "51 824 753 556 001"))])
+  ).answer.details.account is :regulated(_)
+  expect read(row(self_managed + [(:usi, "5.18248E+13")])) fails e
+    and e.message.starts_with("USI: ")
+}
+
+test "a line with a mistyped USI is from that member if it lacks any of those three" {
+  lacking = (each(Column.abn, :bsb, :account_number), each("", "-", "N/A"))
+  line = read(row(self_managed + [(:usi, "WAT100AU"), (:member_number, "111"), lacking]))
+  expect line.answer.details.account
+    == :regulated(Regulated { usi: "WAT100AU", member_number: "111" })
+}
+
 test "a cell that can't be read is named by its heading" {
   long = "x".repeat(501)
   bad: [(Column, Str)] = [

@@ -98,7 +98,7 @@ fn is_digits(text: Str, fewest: Int, most: Int) -> Bool {
 }
 
 // A USI is either the fund's ABN and three more digits, or an older product code.
-fn is_usi(usi: Str) -> Bool {
+pub fn is_usi(usi: Str) -> Bool {
   if is_digits(usi, 14, 14) { return is_abn(usi[..11]) }
 
   usi.size == 9
