@@ -1,7 +1,7 @@
 // Striking out an amount withdraws the details that payroll has entered since it was recorded.
 import calls { Seen }
 import test_tabs { css }
-import server/scenarios { TestClient, wait }
+import server/scenarios { TestClient, checkpoint, wait }
 import ../share/funds { Details }
 import ./cases
 import ./cast { Employee, a_clerk, accept, enter, give, owed, resend, standing_of, strike_out }
@@ -178,5 +178,33 @@ test "an employee's open form doesn't keep what has been struck out or withdrawn
     wait(5s)
     expect tab.has_text(css(".banner"), "Your move") and not tab.screen().contains("Bob")
     expect (tab.value("Name on account"), tab.value("Member number")) == ("Ann Lee", "111")
+  })
+}
+
+test "a clerk's open form is filled in afresh after another's strike-out, and their press is stopped"
+    with scenarios, test_tabs {
+  play(() => {
+    (pat, kim) = (a_clerk(), a_clerk("Kim Ho"))
+    ann = owed(pat, "Ann Lee", [
+      returned(100.00),
+      returned(250.00, paid_to: named("Bob Tran", "999")),
+    ])
+    tab = pat.open_tab("/cases/{ann.id}")
+    tab.click("Enter their details")
+    expect (tab.value("Name on account"), tab.value("Member number")) == ("Bob Tran", "999")
+
+    strike_out(kim, ann, 1)
+    wait(5s)
+    expect (tab.value("Name on account"), tab.value("Member number")) == ("Ann Lee", "111")
+
+    since = checkpoint()
+    tab.type("Member number", "222")
+    tab.click("Save details")
+    wait(1m)
+    expect tab.has_text(css("dialog"), "has changed since")
+    expect standing_of(ann).correction is none and since.outgoing_calls("MAIL").is_empty()
+
+    tab.click("Save details")
+    expect standing_of(ann).correction?.details == member("222")
   })
 }
