@@ -8,7 +8,7 @@ import ./cast { Employee, a_clerk, bounce_again, give, owed, resend, standing_of
 import ./corrections
 import ./main { play }
 import ./returns
-import ./samples { returned }
+import ./samples { member, returned }
 
 table Decision | opener: Str            | saver: Str {
   resend       | "Mark as resent"       | "Save as resent"
@@ -139,4 +139,51 @@ test "no field of fund details changes unless the person changes it" with scenar
     wait(5s)
     expect typed_details(tab) == shown
   })
+}
+
+// When another clerk strikes out an amount, as seen by one who is entering details.
+type Timing =
+  | before_opening
+  | before_typing
+  | before_pressing
+  | unheard_of
+  | overtaking
+  | after_saving
+
+// The clerk keeps whatever the form starts with, or else has Bob's new number on a note.
+test "no details that a clerk enters for a colleague's amount outlast its strike-out unawares"
+    with scenarios, test_tabs {
+  set_time_limit(3m)
+  (timing, bobs_number) = (each(Timing.all), each("999", "111"))
+  (has_his_new_details, label) = (each(false, true), each("Fund name", "Member number"))
+  play(() => {
+    (pat, kim) = (a_clerk(), a_clerk("Kim Ho"))
+    ann = owed(pat, "Ann", [returned(100.00), returned(250.00, paid_to: member(bobs_number))])
+    if has_his_new_details { cast.enter(kim, ann, member("998")) }
+    tab = pat.open_tab("/cases/{ann.id}")
+    strike_out_if(timing is :before_opening, kim, ann)
+    tab.click("Enter their details")
+    strike_out_if(timing is :before_typing, kim, ann)
+    tab.type(label, "997")
+    tab.type("Name on account", "Ann M Lee")
+    if timing is :unheard_of { tab.set_network(:offline) }
+    strike_out_if(timing is :before_pressing | :unheard_of, kim, ann)
+    tab.set_network(if timing is :overtaking { :late_request(2s) } else { :ok })
+    tab.click("Save details")
+    strike_out_if(timing is :overtaking | :after_saving, kim, ann)
+    expect standing_of(ann).move == :employee and standing_of(ann).correction is none
+
+    if timing is not :after_saving {
+      wait(1m)
+      expect tab.has_text(css("dialog"), "has changed since")
+        or tab.has_text(css("dialog"), "struck out")
+      expect tab.value("Member number") is "111" | "997"
+    }
+  })
+}
+
+fn strike_out_if(is_now: Bool, clerk: TestClient, employee: Employee) {
+  if not is_now { return }
+  cast.strike_out(clerk, employee, 1)
+  wait(5s)
 }
