@@ -188,8 +188,10 @@ Chasing:
 Screens:
 
 - If someone else changes the details or the amounts that a clerk is deciding on, their next press is
-  stopped and they're told. A form's fund details never change by themselves, except that an
-  employee's form is filled in afresh if a strike-out leaves it with details that are no longer shown.
+  stopped and they're told. Anyone else's strike-out in that case stops "Save details", even if it
+  withdraws nothing.
+- A form's fund details never change by themselves. But an employee's form, and "Enter their details",
+  are filled in afresh if a strike-out leaves them with details that are no longer shown.
 
 Accounts:
 

@@ -21,6 +21,7 @@ pub data PayrollCase {
   access: Access,
   standing: Standing,
   chasing: Chasing,
+  entry_revision: Int,
 }
 
 export query one(staff: Staff, request: Request, now: Now, employee_id: Text) -> PayrollCase {
@@ -38,6 +39,7 @@ export query one(staff: Staff, request: Request, now: Now, employee_id: Text) ->
         current,
       ),
       standing: current,
+      entry_revision: file.entry_revision(),
     }
   })
 }

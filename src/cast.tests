@@ -31,7 +31,7 @@ pub fn give(employee: Employee, member_number: Str) {
 }
 
 pub fn enter(clerk: TestClient, employee: Employee, details: Details) {
-  seen = Seen.of(standing_of(employee).correction_count)
+  seen = Seen.of(clerk.send(Server.cases.one(employee.id)).entry_revision)
   clerk.send(Server.corrections.enter(employee.id, seen, details))
 }
 

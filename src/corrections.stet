@@ -1,5 +1,6 @@
 // New fund details, from the employee or from a clerk who has spoken to them. `seen` is how many
-// corrections the screen knew of, so that a late save can't replace a newer one.
+// corrections the screen knew of, so that a late save can't replace a newer one. For `enter`, it's
+// the file's `entry_revision`.
 import calls { Seen }
 import server/backend { Staff, Tx, User }
 import ../share/funds { Details }
@@ -24,8 +25,9 @@ export mutation give(user: User, edit db: State, edit tx: Tx, seen: Seen<Int>, d
     )
   }
 
+  check_is_latest(file, seen)
   correction = Correction { details, given_on: dates.today(tx.now), is_from_payroll: false }
-  save(edit db, edit tx, user.id, file, seen, correction)
+  save(edit db, edit tx, user.id, file, correction)
 }
 
 export mutation enter(
@@ -37,8 +39,13 @@ export mutation enter(
   details: Details,
 ) {
   file = access.file_for_payroll(db, staff, employee_id)
+  seen.check_unchanged(
+    file.entry_revision(),
+    message: "Newer details have just been saved, the last ones withdrawn, or an amount struck out. Check the case first.",
+  )
+
   correction = Correction { details, given_on: dates.today(tx.now), is_from_payroll: true }
-  save(edit db, edit tx, employee_id, file, seen, correction)
+  save(edit db, edit tx, employee_id, file, correction)
   notices.details_were_entered(edit tx, employee_id)
 }
 
@@ -77,7 +84,6 @@ fn save(
   edit tx: Tx,
   employee_id: Str,
   take file: EmployeeFile,
-  seen: Seen<Int>,
   correction: Correction,
 ) {
   proved require file == state.saved_file(db, employee_id)
@@ -96,7 +102,6 @@ fn save(
     )
   }
 
-  check_is_latest(file, seen)
   typos.check(correction.details)
   if file.usable_details() == correction.details {
     fail calls.invalid("Payroll already has exactly these details.")

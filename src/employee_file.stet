@@ -101,6 +101,12 @@ fn Case.correction_count(self) -> Int {
   @corrections.size + @corrections.count(given => given.is_withdrawn)
 }
 
+// What a clerk enters may be meant for an amount that has just been struck out, so for them each
+// strike-out counts too. Like the corrections, those only ever add up.
+pub fn EmployeeFile.entry_revision(self) -> Int {
+  @correction_count() + @all_payments().count(payment => payment.progress is :struck_out)
+}
+
 // Every case's, in the order that they were recorded.
 pub fn EmployeeFile.all_payments(self) -> List<Payment> {
   @earlier.flat_map(filed => filed.payments) + @current.payments

@@ -5,6 +5,7 @@ import calls { ExportCall, Seen }
 import server/scenarios
 import ../share/payments { Amount, Dollars, Move }
 import ./account { signed_in }
+import ./cases { PayrollCase }
 import ./cast { Employee, owed, standing_of }
 import ./chase
 import ./corrections
@@ -236,12 +237,19 @@ fn compare_with_model(steps: [Step]) {
 // A server that refused everything would keep every proved rule, so this checks what it accepts.
 
 // `known` is each payment as it was last shown, so one that's been struck out can still be named.
-fn call_for(step: Step, me: Employee, known: [ShownPayment], amount: Amount) -> ExportCall<()> {
-  (seen, today) = (Seen.of(standing_of(me).correction_count), "2027-03-01")
+fn call_for(
+  step: Step,
+  me: Employee,
+  found: PayrollCase,
+  known: [ShownPayment],
+  amount: Amount,
+) -> ExportCall<()> {
+  (seen, today) = (Seen.of(found.standing.correction_count), "2027-03-01")
   match step {
     :record(number) => Server.returns.record(me.id, returned(amount, paid_to: member(number.name)))
     :correct(number) => Server.corrections.give(seen, member(number.name))
-    :enter(number) => Server.corrections.enter(me.id, seen, member(number.name))
+    :enter(number) =>
+      Server.corrections.enter(me.id, Seen.of(found.entry_revision), member(number.name))
     :turn_down => Server.corrections.turn_down(me.id, seen, "No")
     :resend(row, number) => {
       payout = Payout { details: member(number.name), payments: known }
@@ -283,7 +291,7 @@ fn play_against_model(steps: [Step]) {
     var model = Model {}, known = List<ShownPayment>()
     for n, step in opening + steps {
       if row_of(step) is some(row) and row >= model.payments.size { continue }
-      call = call_for(step, ann, known, Dollars.units(n + 1))
+      call = call_for(step, ann, pat.send(Server.cases.one(ann.id)), known, Dollars.units(n + 1))
       reply = if step is :correct(_) { ann.client.post_call(call) } else { pat.post_call(call) }
 
       // The route also refuses details that are already waiting to be used.

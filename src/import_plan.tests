@@ -85,7 +85,8 @@ fn is_saved(clerk: TestClient, call: ExportCall<()>) -> Bool {
 
 fn resend_all(clerk: TestClient, id: Str, number: Int) {
   (before, details) = (case_of(clerk, id), member("{number}"))
-  _ = is_saved(clerk, Server.corrections.enter(id, Seen.of(before.correction_count), details))
+  revision = clerk.send(Server.cases.one(id)).entry_revision
+  _ = is_saved(clerk, Server.corrections.enter(id, Seen.of(revision), details))
   ticked = before.payments.filter(it => it.progress is :returned).map(it => it.id)
   payout = Payout { details, payments: before.payments }
   _ = is_saved(

@@ -36,7 +36,8 @@ view CaseScreen(id: Text) at "/cases/{id}" in Shell {
           </section>
           <section>
             <div class="row">
-              <h2>"Fund details"</h2><DetailsActions id={id} current={@current}/>
+              <h2>"Fund details"</h2>
+              <DetailsActions id={id} current={@current} entry_revision={@found.entry_revision}/>
             </div>
             <DetailsCards current={@current} is_for_payroll={true}/>
           </section>

@@ -2,15 +2,16 @@
 import calls { Seen }
 import ../../src/corrections
 import ../../src/standing { Standing }
-import ./details_fields { DetailsFields }
+import ./details_fields { CorrectionFields }
 import ./form_dialog { Buttons, FormDialog }
 import ./layout { Field }
 
 type Form = enter | turn_down
 
-pub view DetailsActions(id: Text, current: Standing) {
-  // This is here, and not in the dialogs, so that it notices a change from before they opened.
-  live decision = calls.deciding_on(current.correction_count)
+pub view DetailsActions(id: Text, current: Standing, entry_revision: Int) {
+  // These are here, and not in the dialogs, so that they notice a change from before those opened.
+  live entering = calls.deciding_on(entry_revision)
+  live turning_down = calls.deciding_on(current.correction_count)
   var form_open: Form? = none
 
   if current.move is some(move) {
@@ -25,10 +26,14 @@ pub view DetailsActions(id: Text, current: Standing) {
     some(:enter) => <DetailsDialog
       id={id}
       current={current}
-      seen={@decision.seen}
+      seen={@entering.seen}
       on.close={@form_open = none}
     />
-    some(:turn_down) => <TurnDownDialog id={id} seen={@decision.seen} on.close={@form_open = none}/>
+    some(:turn_down) => <TurnDownDialog
+      id={id}
+      seen={@turning_down.seen}
+      on.close={@form_open = none}
+    />
     none => {}
   }
 }
@@ -45,7 +50,7 @@ view DetailsDialog(id: Text, current: Standing, seen: Seen<Int>, on.close) {
         await on.close()
       }
     >
-      <DetailsFields start={current.correction?.details else current.last_return?.paid_to}/>
+      <CorrectionFields current={current}/>
       <Buttons accept="Save details" on.cancel={on.close()}/>
     </form>
   </FormDialog>

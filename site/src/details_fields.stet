@@ -1,6 +1,25 @@
 // The fields for a set of fund details, for a form that's sent with `form`.
 import ../../share/funds { Details, Regulated, SelfManaged }
+import ../../src/standing { Standing }
 import ./layout { Field }
+
+// These start with the case's latest details. An amount that's struck out may have been a
+// colleague's, and so may the details that they were filled in with. So they're then filled in
+// afresh, if that would give other details.
+pub view CorrectionFields(current: Standing) {
+  var filled_from = current
+  live start = @filled_from.correction?.details else @filled_from.last_return?.paid_to
+
+  task drop_struck_out {
+    restart on current
+
+    if @filled_from.payments.any(was => current.payments.all(now => now.id != was.id)) {
+      @filled_from = current
+    }
+  }
+
+  <DetailsFields start={@start} key={@start}/>
+}
 
 // Each field's name begins with `prefix`. They start as `start`, so that only what's wrong has to
 // be retyped.

@@ -7,7 +7,7 @@ import ../../src/cases
 import ../../src/corrections
 import ../../src/standing { Standing }
 import ./details_cards { DetailsCards }
-import ./details_fields { DetailsFields }
+import ./details_fields { CorrectionFields }
 import ./layout { Shell }
 import ./parts { Banner }
 import ./payment_list { PaymentList }
@@ -92,7 +92,7 @@ view Correcting(mine: Standing, is_needed: Bool) {
       <p class="muted">
         "Check each of these against your fund's app or latest statement, and change what's wrong."
       </p>
-      <OwnDetailsFields mine={mine}/>
+      <CorrectionFields current={mine}/>
       <footer>
         if not is_needed {
           <button type="button" on.click={@is_changing = false}>"Cancel"</button>
@@ -103,21 +103,4 @@ view Correcting(mine: Standing, is_needed: Bool) {
   } else {
     <div><button on.click={@is_changing = true}>"Change my details"</button></div>
   }
-}
-
-// An amount that's struck out may have been a colleague's, and so may the details that these fields
-// were filled in with. So they're then filled in afresh, if that would give other details.
-view OwnDetailsFields(mine: Standing) {
-  var filled_from = mine
-  live start = @filled_from.correction?.details else @filled_from.last_return?.paid_to
-
-  task drop_struck_out {
-    restart on mine
-
-    if @filled_from.payments.any(was => mine.payments.all(now => now.id != was.id)) {
-      @filled_from = mine
-    }
-  }
-
-  <DetailsFields start={@start} key={@start}/>
 }
