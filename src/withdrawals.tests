@@ -1,12 +1,13 @@
 // Striking out an amount withdraws the details that payroll has entered since it was recorded.
 import calls { Seen }
-import test_tabs { css }
+import test_tabs { BrowserTab, css }
 import server/scenarios { TestClient, checkpoint, wait }
 import ../share/funds { Details }
 import ./cases
 import ./cast { Employee, a_clerk, accept, enter, give, owed, resend, standing_of, strike_out }
 import ./corrections
 import ./main { play }
+import ./mistakes
 import ./resends { Payout }
 import ./returns
 import ./samples { day, member, named, returned }
@@ -206,5 +207,77 @@ test "a clerk's open form is filled in afresh after another's strike-out, and th
 
     tab.click("Save details")
     expect standing_of(ann).correction?.details == member("222")
+  })
+}
+
+// ## Details that only a resend has spared
+
+fn take_back(clerk: TestClient, employee: Employee, row: Int) {
+  seen = Seen.of(standing_of(employee).payments[row])
+  clerk.send(Server.mistakes.take_back(employee.id, seen, "Wrong row"))
+}
+
+fn fix_mistake(tab: BrowserTab, dollars: Int, action: Str) {
+  tab.click("Fix a mistake in ${dollars}.00 for 12 Feb 2027")
+  tab.click(action)
+  tab.type("What went wrong", "It was Bob's")
+}
+
+// Her $100 and his $250 are both resent to his new details.
+fn resent_to_bob(clerk: TestClient) -> Employee {
+  ann = owed(clerk, "Ann Lee", [
+    returned(100.00),
+    returned(250.00, paid_to: named("Bob Tran", "999")),
+  ])
+  enter(clerk, ann, named("Bob Tran", "998"))
+  resend(clerk, ann, [0, 1])
+  ann
+}
+
+test "a colleague's details go with the last resend that spared them" with scenarios, test_tabs {
+  play(() => {
+    pat = a_clerk()
+    ann = resent_to_bob(pat)
+    tab = pat.open_tab("/cases/{ann.id}")
+    fix_mistake(tab, 250, "Take back the resend")
+    expect not tab.has_text(css("dialog"), "withdraw")
+    tab.click("Take it back")
+    fix_mistake(tab, 250, "Strike out")
+    tab.click("Strike it out")
+
+    fix_mistake(tab, 100, "Take back the resend")
+    is_told = tab.has_text(css("dialog"), "also withdraws the details for Wattle Super, member 998")
+    tab.click("Take it back")
+    expect standing_of(ann).move == :employee and is_told
+    expect tab.texts(css("aside li p"))[0]
+      == "Took back the resend of $100.00 for 12 Feb 2027. That withdrew the details for Wattle Super, member 998."
+
+    sent = ann.client.post_call(Server.cases.mine()).body
+    for his in ["Bob", "Tran", `"998"`, `"999"`] { expect not sent.contains(his) }
+    expect not tab.is_visible("Mark as resent")
+    expect resend_to(pat, ann, named("Bob Tran", "998")) fails e
+      and e.message.contains("have been withdrawn")
+  })
+}
+
+type Source = entered_before | entered_after | given
+
+test "details stay while another resend to them stands, or if the strike-out never touched them"
+    with scenarios {
+  source = each(Source.all)
+  play(() => {
+    pat = a_clerk()
+    bobs = returned(250.00, paid_to: named("Bob Tran", "999"))
+    ann = owed(pat, "Ann Lee", [returned(100.00), returned(20.00), bobs])
+    if source is :entered_after { strike_out(pat, ann, 2) }
+    if source is :given { give(ann, "222") } else { enter(pat, ann, member("222")) }
+    resend(pat, ann, [0, 1])
+    if source is not :entered_after { strike_out(pat, ann, 2) }
+    take_back(pat, ann, 1)
+    expect standing_of(ann).correction?.details == member("222")
+    resend(pat, ann, [1])
+
+    for row in [1, 0] { take_back(pat, ann, row) }
+    expect standing_of(ann).move == if source is :entered_before { :employee } else { :payroll }
   })
 }
