@@ -35,7 +35,8 @@ type Step =
 // In the model, a payment is just the list of what has happened to it.
 type Event = bounced(Number) | sent(Number) | accepted
 
-// `goes_with` is the rows that would take these details with them if they were struck out.
+// `goes_with` is the rows that would take these details with them if they were struck out. Those
+// are the ones that stood when payroll entered them.
 data Given { number: Number, goes_with: List<Int> = [], is_withdrawn: Bool = false }
 
 data Model {
@@ -109,8 +110,8 @@ fn Model.take_step(edit self, step: Step) -> Bool {
     }
     :correct(number) if @turned_down.has(number) => return false
     :correct(number) | :enter(number) if @is_open() and not @has_bounced(number) => {
-      rows = if step is :enter(_) { @payments.size } else { 0 }
-      @given.push(Given { number, goes_with: List.filled_by(rows, row => row) })
+      rows = List.filled_by(if step is :enter(_) { @payments.size } else { 0 }, row => row)
+      @given.push(Given { number, goes_with: rows.filter(row => not @payments[row].is_empty()) })
       @latest = number
     }
     :turn_down if @is_open() and @latest is some(number) and @can_use(number) => {
@@ -125,19 +126,25 @@ fn Model.take_step(edit self, step: Step) -> Bool {
       @payments[row].push(:bounced(number))
     }
     :take_back(row) if @payments[row].size > 1 => _ = @payments[row].pop()
-    :strike_out(row) if @payments[row].size == 1 => {
-      @payments[row].clear()
-      paid = Number.all.filter(it => @was_sent_to(it))
-      for edit given in @given {
-        if given.goes_with.has(row) and not paid.has(given.number) { given.is_withdrawn = true }
-      }
-
-      if @given.last()?.is_withdrawn == true { @latest = none }
-    }
+    :strike_out(row) if @payments[row].size == 1 => @payments[row].clear()
     else => return false
   }
 
+  @withdraw()
   true
+}
+
+// Once an amount is struck out, details that payroll entered while it stood stay only while a
+// resend to them stands. This is applied after every step, whatever that was.
+fn Model.withdraw(edit self) {
+  paid = Number.all.filter(it => @was_sent_to(it))
+  for edit given in @given {
+    if given.goes_with.any(row => @payments[row].is_empty()) and not paid.has(given.number) {
+      given.is_withdrawn = true
+    }
+  }
+
+  if @given.last()?.is_withdrawn == true { @latest = none }
 }
 
 // Each amount has a sum of its own, so that none is money that came back after acceptance.
@@ -156,7 +163,7 @@ fn take_step(edit file: EmployeeFile, step: Step) {
     :resend(row, number) => file.resend(row, sent_to(member(number.name)))
     :accept(row) => file.current.payments[row].accept(day("2027-03-01"))
     :bounce(row) => file.current.payments[row].bounce(bounce())
-    :take_back(row) => file.current.payments[row].take_back()
+    :take_back(row) => file.take_back(row)
     :strike_out(row) => file.strike_out(row)
   }
 }
@@ -185,6 +192,23 @@ test "a file agrees with the model on what's withdrawn" {
   for n in 0..steps.size.pow(4) {
     middle = List.filled_by(4, i => steps[n / steps.size.pow(i) % steps.size])
     compare_with_model([:record(:one)] + middle + [:strike_out(1), :resend(0, :two)])
+  }
+}
+
+// So does how long a resend spares them. The last steps take back whatever has been resent.
+test "a file agrees with the model on how long details are spared" {
+  set_time_limit(2m)
+  steps: [Step] = [
+    :correct(:two), :enter(:two), :enter(:three), :resend(0, :two), :resend(2, :two),
+    :resend(2, :three), :bounce(0), :take_back(0), :strike_out(1),
+  ]
+  for n in 0..steps.size.pow(4) {
+    middle = List.filled_by(4, i => steps[n / steps.size.pow(i) % steps.size])
+    compare_with_model(
+      [:record(:one), :record(:one), :record(:one), :enter(:two), :resend(0, :two)]
+        + middle
+        + [:take_back(0), :take_back(2), :take_back(0), :resend(0, :two)]
+    )
   }
 }
 
@@ -228,7 +252,7 @@ fn compare_with_model(steps: [Step]) {
     // A screen is known to be behind by this count, so it must never come round again.
     is_carried = step is :record(_) and model.payments.size == 1 and model.given.size == 1
     added = if is_carried or (is_allowed and step is :correct(_) | :enter(_)) { 1 } else { 0 }
-    withdrawn = if step is :strike_out(_) { model.withdrawn_count() - withdrawn_before } else { 0 }
+    withdrawn = if step is :record(_) { 0 } else { model.withdrawn_count() - withdrawn_before }
     expect shown_count(file) == shown_count(before) + added + withdrawn
   }
 }
