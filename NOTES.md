@@ -24,6 +24,8 @@ Payments:
 - No correction is ever dropped or altered, so replaced details can't come back into use unless
   they're given again.
 - Once withdrawn, details are never shown to the employee or paid to, unless they're given again.
+- Once an amount is struck out, details that payroll entered while it stood stay only while a resend to
+  them stands, unless they're given again.
 - No money is resent to numbers that came back as closed or not found, under any name.
 - Typing bounced details again doesn't make them new, even in a later case.
 - Only details at which that same person's money was accepted are ever carried over, exactly as they
@@ -73,7 +75,10 @@ Details:
   it. Details that they replaced stay replaced.
 - That spares details that the employee gave, those saved before this rule, and those that money has
   been resent to in any of that person's cases, even if it bounced. A resend that was taken back
-  doesn't count, but taking one back after the strike-out withdraws nothing.
+  doesn't count.
+- Details that only a resend spared are withdrawn when the last resend to them is taken back. The clerk
+  is told so before confirming, and the history records it. Strike-outs that were saved before this
+  rule aren't covered.
 - Once a case has 30 corrections, whoever gave them and counting any that were carried over, only a
   clerk can enter more.
 - An employee is emailed when a clerk enters details for them, unless their account is disabled.
@@ -191,7 +196,8 @@ Screens:
   stopped and they're told. Anyone else's strike-out in that case stops "Save details", even if it
   withdraws nothing.
 - A form's fund details never change by themselves. But an employee's form, and "Enter their details",
-  are filled in afresh if a strike-out leaves them with details that are no longer shown.
+  are filled in afresh if a strike-out or a withdrawal leaves them with details that are no longer
+  shown.
 
 Accounts:
 

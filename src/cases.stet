@@ -22,6 +22,7 @@ pub data PayrollCase {
   standing: Standing,
   chasing: Chasing,
   entry_revision: Int,
+  sparing_resends: Set<Text>,
 }
 
 export query one(staff: Staff, request: Request, now: Now, employee_id: Text) -> PayrollCase {
@@ -40,6 +41,7 @@ export query one(staff: Staff, request: Request, now: Now, employee_id: Text) ->
       ),
       standing: current,
       entry_revision: file.entry_revision(),
+      sparing_resends: file.sparing_resends(),
     }
   })
 }

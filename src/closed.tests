@@ -184,7 +184,9 @@ fn compare_with_fund(turns: [Turn]) {
       // Only what the fund lacks is owed, even if a clerk tries to undo an earlier acceptance.
       shown = standing_of(ann)
       for payment in shown.payments.filter(it => shown.back_after_acceptance.has(it.id)) {
-        _ = pat.post_call(Server.mistakes.take_back(ann.id, Seen.of(payment), "It came back"))
+        _ = pat.post_call(
+          Server.mistakes.take_back(ann.id, Seen.of(payment), Seen.of(false), "It came back")
+        )
       }
 
       expect standing_of(ann).outstanding

@@ -76,7 +76,14 @@ test "a closed account needs another number, and any other reason another name" 
     expect cast.enter(pat, ann, named("Ann M Lee", "222")) fails e
       and e.message.contains("A number has to change")
 
-    pat.send(Server.mistakes.take_back(ann.id, Seen.of(standing_of(ann).payments[0]), "Misread"))
+    pat.send(
+      Server.mistakes.take_back(
+        ann.id,
+        Seen.of(standing_of(ann).payments[0]),
+        Seen.of(false),
+        "Misread",
+      )
+    )
     bounce_as(pat, ann, :name_mismatch)
     for name in ["Ann Lee.", "Ann, Lee"] {
       expect cast.enter(pat, ann, named(name, "222")) fails e

@@ -11,7 +11,8 @@ import ./payment { Payment, came_back_after_acceptance }
 // `objection` is why payroll turned the details down, if they did. `amounts_before` is how many
 // amounts the case had when they were given. Earlier releases didn't save that, so their details
 // are never withdrawn. If nobody gave them, `carried_from` is the date of the acceptance that they
-// were carried over from.
+// were carried over from. They're in doubt if payroll entered them while an amount stood that has
+// since been struck out, as they may be a colleague's.
 pub data Correction {
   details: Details,
   given_on: Date,
@@ -20,6 +21,7 @@ pub data Correction {
   amounts_before: Int = 0,
   is_withdrawn: Bool = false,
   carried_from: Date? = none,
+  is_in_doubt: Bool = false,
 }
 
 // A case opens when a payment comes back, and gathers any others that do before it closes. It
@@ -92,14 +94,16 @@ fn EmployeeFile.has_resent_to(self, details: Details) -> Bool {
 }
 
 // This counts every case's, so that a screen from one case can't seem up to date in the next.
+// Withdrawing details counts as one more, so that a screen which still has them is behind.
 pub fn EmployeeFile.correction_count(self) -> Int {
-  @earlier.sum(filed => filed.correction_count()) + @current.correction_count()
+  @earlier.sum(filed => filed.corrections.size) + @current.corrections.size + @withdrawn_count()
 }
 
-// Withdrawing details counts as one more, so that a screen which still has them is behind.
-fn Case.correction_count(self) -> Int {
-  @corrections.size + @corrections.count(given => given.is_withdrawn)
+pub fn EmployeeFile.withdrawn_count(self) -> Int {
+  @earlier.sum(filed => filed.withdrawn_count()) + @current.withdrawn_count()
 }
+
+fn Case.withdrawn_count(self) -> Int { @corrections.count(given => given.is_withdrawn) }
 
 // What a clerk enters may be meant for an amount that has just been struck out, so for them each
 // strike-out counts too. Like the corrections, those only ever add up.
@@ -207,6 +211,7 @@ pub fn EmployeeFile.correct(edit self, correction: Correction) {
     amounts_before: @current.payments.size,
     is_withdrawn: false,
     carried_from: none,
+    is_in_doubt: false,
   })
 }
 
@@ -323,9 +328,10 @@ pub fn EmployeeFile.take_back(edit self, at: Size) {
   }
 
   @current.payments[at].take_back()
+  @withdraw_doubtful_details()
 }
 
-// Details that the withdrawn ones replaced stay replaced.
+// If the amount was someone else's, then what payroll has entered since may be too.
 pub fn EmployeeFile.strike_out(edit self, at: Size) {
   require at < @current.payments.size
 
@@ -334,17 +340,38 @@ pub fn EmployeeFile.strike_out(edit self, at: Size) {
   @current.payments[at].strike_out()
   @current.corrections = @current.corrections.map(given => Correction {
     ..given,
-    is_withdrawn: given.is_withdrawn or @goes_with(at, given),
+    is_in_doubt: given.is_in_doubt or (given.is_from_payroll and at < given.amounts_before),
+  })
+
+  @withdraw_doubtful_details()
+}
+
+// Details that are in doubt only stay while a resend to them stands. Those that they replaced stay
+// replaced.
+fn EmployeeFile.withdraw_doubtful_details(edit self) {
+  @current.corrections = @current.corrections.map(given => Correction {
+    ..given,
+    is_withdrawn: given.is_withdrawn or (given.is_in_doubt and not @has_resent_to(given.details)),
   })
 }
 
-// Whether striking out the amount at this position withdraws these details. If the amount was
-// someone else's, then what payroll has entered since may be too.
-pub fn EmployeeFile.goes_with(self, at: Size, given: Correction) -> Bool {
-  given.is_from_payroll
-    and not given.is_withdrawn
-    and at < given.amounts_before
-    and not @has_resent_to(given.details)
+// The ids of the amounts whose resend can't be taken back without withdrawing its details.
+pub fn EmployeeFile.sparing_resends(self) -> Set<Text> {
+  var ids = Set<Text>()
+  for at, given in @current.corrections {
+    if not given.is_in_doubt or given.is_withdrawn { continue }
+
+    identity = given.details.identity()
+    is_given_again = @current.corrections[at + 1..].any(it => it.details.identity() == identity)
+    if not is_given_again
+        and @all_payments().filter(it => it.was_resent_to(identity))[..] is [only]
+        and only.progress is :with_fund(_)
+        and not only.failed_resends.any(failed => failed.sending.details.identity() == identity) {
+      ids.add(only.id)
+    }
+  }
+
+  ids
 }
 
 // This says what `has_return` should mean, without using it.

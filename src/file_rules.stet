@@ -239,6 +239,7 @@ pub fn keeps_corrections(was: EmployeeFile, now: EmployeeFile) -> Bool {
         ..given,
         objection: given.objection else kept.objection,
         is_withdrawn: given.is_withdrawn or kept.is_withdrawn,
+        is_in_doubt: given.is_in_doubt or kept.is_in_doubt,
       }
   }
 }
@@ -284,6 +285,7 @@ pub spec fn is_fair_start(carried: Correction, earlier: [Case], opener: Payment)
   carried.carried_from is not none
     and carried.amounts_before == 1
     and not carried.is_withdrawn
+    and not carried.is_in_doubt
     and if may_carry_over(carried, earlier, opener) returns holds { holds }
 }
 
@@ -311,22 +313,30 @@ pub fn only_payroll_lifts_objections(was: EmployeeFile, now: EmployeeFile) -> Bo
   }
 }
 
-// Details are withdrawn exactly when payroll entered them, an amount from before them is being
-// struck out, and no money has been resent to them.
+// Details come into doubt exactly when payroll entered them, and an amount from before them is
+// being struck out. From then on they stay just while a resend to them stands.
 pub fn striking_out_withdraws_details(was: EmployeeFile, now: EmployeeFile) -> Bool {
   before = case_before(was, now)
   every i, given in now.current.corrections {
     match before.corrections.get(i) {
-      some(earlier) => earlier.is_withdrawn
-        or given.is_withdrawn
-          == (earlier.is_from_payroll
-            and strikes_out_one_of_first(earlier.amounts_before, before, now.current)
-            and not ever_resent_to(now, earlier.details))
+      some(earlier) => given.is_in_doubt
+          == (earlier.is_in_doubt
+            or (earlier.is_from_payroll
+              and strikes_out_one_of_first(earlier.amounts_before, before, now.current)))
+        and (earlier.is_withdrawn
+          or given.is_withdrawn == has_to_go(given, now)
+          or (has_to_go(earlier, was) and not given.is_withdrawn))
       none => not given.is_withdrawn
+        and not given.is_in_doubt
         and given.amounts_before
           == if given.carried_from is none { now.current.payments.size } else { 1 }
     }
   }
+}
+
+// No change leaves such details standing, but a proof has to allow for a saved file that does.
+fn has_to_go(given: Correction, file: EmployeeFile) -> Bool {
+  given.is_in_doubt and not ever_resent_to(file, given.details)
 }
 
 fn strikes_out_one_of_first(count: Int, was: Case, now: Case) -> Bool {

@@ -85,6 +85,11 @@ fn Model.shown(self) -> Details? {
 
 fn Model.withdrawn_count(self) -> Int { @given.count(given => given.is_withdrawn) }
 
+// The numbers that were withdrawn, and haven't been given again.
+fn Model.withdrawn(self) -> List<Number> {
+  Number.all.filter(number => @given.last_where(it => it.number == number)?.is_withdrawn == true)
+}
+
 // Returns whether the step is allowed.
 fn Model.take_step(edit self, step: Step) -> Bool {
   match step {
@@ -235,6 +240,7 @@ fn compare_with_model(steps: [Step]) {
   for step in steps {
     if row_of(step) is some(row) and row >= model.payments.size { continue }
     (before, withdrawn_before) = (copy file, model.withdrawn_count())
+    gone_before = model.withdrawn()
     is_allowed = not (take_step(edit file, step) fails _)
     expect is_allowed == model.take_step(step)
     expect standing.whose_move(file) == model.whose_move()
@@ -248,6 +254,12 @@ fn compare_with_model(steps: [Step]) {
     expect only_payroll_lifts_objections(before, file) and fund_has_what_was_sent(before, file)
     expect striking_out_withdraws_details(before, file)
       and carries_over_proven_details(before, file)
+
+    // The clerk is warned of just the take-backs that withdraw details.
+    if step is :take_back(row) {
+      expect before.sparing_resends().has(before.current.payments[row].id)
+        == (model.withdrawn() != gone_before)
+    }
 
     // A screen is known to be behind by this count, so it must never come round again.
     is_carried = step is :record(_) and model.payments.size == 1 and model.given.size == 1
@@ -283,7 +295,12 @@ fn call_for(
       Server.resends.mark_accepted(me.id, Seen.of([known[row]]), [known[row].id], day(today))
     :bounce(row) =>
       Server.resends.mark_bounced(me.id, Seen.of([known[row]]), [known[row].id], bounce(today))
-    :take_back(row) => Server.mistakes.take_back(me.id, Seen.of(known[row]), "Oops")
+    :take_back(row) => Server.mistakes.take_back(
+      me.id,
+      Seen.of(known[row]),
+      Seen.of(found.sparing_resends.has(known[row].id)),
+      "Oops",
+    )
     :strike_out(row) => Server.mistakes.strike_out(me.id, Seen.of(known[row]), "Oops")
   }
 }

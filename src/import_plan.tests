@@ -98,7 +98,8 @@ fn resend_all(clerk: TestClient, id: Str, number: Int) {
 // Takes back the last step of an amount, or strikes it out. Returns it if a result has gone.
 fn undo(clerk: TestClient, id: Str, row: Int) -> ShownPayment? {
   payment = try case_of(clerk, id).payments.get(row)
-  is_undone = is_saved(clerk, Server.mistakes.take_back(id, Seen.of(payment), "Oops"))
+  warned = Seen.of(clerk.send(Server.cases.one(id)).sparing_resends.has(payment.id))
+  is_undone = is_saved(clerk, Server.mistakes.take_back(id, Seen.of(payment), warned, "Oops"))
     or is_saved(clerk, Server.mistakes.strike_out(id, Seen.of(payment), "Oops"))
   if is_undone and payment.progress is not :with_fund(_) { payment } else { none }
 }

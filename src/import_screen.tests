@@ -113,7 +113,14 @@ test "if an outcome changes after the preview, nothing is saved and there's a ne
     (ann, since) = (ann_with(pat, [100.00], resent: 1), checkpoint())
     text = csv_of([accepted("100", "222"), back("75") + for_person("Bo Tran")])
     tab = previewing(pat, text)
-    sam.send(Server.mistakes.take_back(ann.id, Seen.of(standing_of(ann).payments[0]), "Too soon"))
+    sam.send(
+      Server.mistakes.take_back(
+        ann.id,
+        Seen.of(standing_of(ann).payments[0]),
+        Seen.of(false),
+        "Too soon",
+      )
+    )
     wait(5s)
     expect tab.texts(css("tbody .badge")) == ["Accepted", "New return"]
 

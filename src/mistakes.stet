@@ -1,6 +1,7 @@
 // Putting a clerk's mistakes right. Nothing is erased: each one is a new entry in the history.
 import calls { Edit, Seen }
 import server/backend { Staff, Tx }
+import ../share/funds { Details }
 import ../share/payments { Explanation, Terms }
 import ../share/wording
 import ./access
@@ -47,19 +48,28 @@ fn in_full(terms: Terms) -> Text {
   "{wording.payment(terms)} (due {wording.day(terms.deadline)})"
 }
 
-// Takes back the last thing that was marked for a payment.
+// Takes back the last thing that was marked for a payment. `warned` is whether the clerk was told
+// that this withdraws the details that it was resent to.
 export mutation take_back(
   staff: Staff,
   edit db: State,
   edit tx: Tx,
   employee_id: Text,
   seen: Seen<ShownPayment>,
+  warned: Seen<Bool>,
   why: Explanation,
 ) {
   var file = access.file_for_payroll(db, staff, employee_id)
   at = find_as_seen(file, seen)
+  warned.check_unchanged(file.sparing_resends().has(seen.value.id))
+  withdrawn = if warned.value and seen.value.progress is :with_fund(sending) {
+    withdrew(sending.details)
+  } else {
+    ""
+  }
+
   file.take_back(at)
-  text = "Took back the {wording.last_step(seen.value.progress)} of {wording.payment(seen.value.last_return.terms)}."
+  text = "Took back the {wording.last_step(seen.value.progress)} of {wording.payment(seen.value.last_return.terms)}.{withdrawn}"
   filing.save(edit db, edit tx, employee_id, file, :amended, text, why)
 }
 
@@ -74,14 +84,18 @@ export mutation strike_out(
 ) {
   var file = access.file_for_payroll(db, staff, employee_id)
   at = find_as_seen(file, seen)
-  withdrawn = file.current.corrections
-    .filter(given => file.goes_with(at, given))
-    .map(given => " That withdrew the details for {given.details.summary()}.")
-    .join("")
+  before = copy file.current.corrections
   file.strike_out(at)
+  var withdrawn = ""
+  for i, given in file.current.corrections {
+    if given.is_withdrawn and not before[i].is_withdrawn { withdrawn += withdrew(given.details) }
+  }
+
   text = "Struck out {wording.payment(seen.value.last_return.terms)}, which was recorded in error.{withdrawn}"
   filing.save(edit db, edit tx, employee_id, file, :amended, text, why)
 }
+
+fn withdrew(details: Details) -> Text { " That withdrew the details for {details.summary()}." }
 
 fn find_as_seen(file: EmployeeFile, seen: Seen<ShownPayment>) -> Size {
   at = file.find(seen.value.id)

@@ -16,7 +16,9 @@ fn first_payment(employee: Employee) -> Seen<ShownPayment> {
 }
 
 fn take_back_first(clerk: TestClient, employee: Employee) {
-  clerk.send(Server.mistakes.take_back(employee.id, first_payment(employee), "Wrong row"))
+  clerk.send(
+    Server.mistakes.take_back(employee.id, first_payment(employee), Seen.of(false), "Wrong row")
+  )
 }
 
 fn strike_out_first(clerk: TestClient, employee: Employee) {
@@ -52,7 +54,7 @@ test "two clerks who take back the same step don't take back two" with scenarios
     give(ann, "222")
     resend(pat, ann, [0])
     accept(pat, ann, [0])
-    call = Server.mistakes.take_back(ann.id, first_payment(ann), "Too soon")
+    call = Server.mistakes.take_back(ann.id, first_payment(ann), Seen.of(false), "Too soon")
     pat.send(call)
     expect raj.send(call) fails e and e.code == "changed_elsewhere"
   })
@@ -205,7 +207,14 @@ test "an amount that came back after acceptance can't be reopened once it has be
     expect take_back_first(pat, ann) fails e and e.message.contains("paid twice")
     expect standing_of(ann).outstanding == 20.00
 
-    pat.send(Server.mistakes.take_back(ann.id, Seen.of(standing_of(ann).payments[2]), "Too soon"))
+    pat.send(
+      Server.mistakes.take_back(
+        ann.id,
+        Seen.of(standing_of(ann).payments[2]),
+        Seen.of(false),
+        "Too soon",
+      )
+    )
     expect standing_of(ann).outstanding == 120.00
   })
 }

@@ -88,7 +88,7 @@ pub fn withdrawn_details_are_not_shown(
 pub type Remark =
   | note
   | reminder(Reminder)
-  | take_back(Seen<ShownPayment>)
+  | take_back(Seen<ShownPayment>, Seen<Bool>)
   | strike_out(Seen<ShownPayment>)
 
 fn remark_on(
@@ -102,7 +102,7 @@ fn remark_on(
   match remark {
     :note => reminders.add_note(staff, edit db, edit tx, id, text)
     :reminder(reminder) => reminders.log(staff, edit db, edit tx, id, reminder, text)
-    :take_back(seen) => mistakes.take_back(staff, edit db, edit tx, id, seen, text)
+    :take_back(seen, warned) => mistakes.take_back(staff, edit db, edit tx, id, seen, warned, text)
     :strike_out(seen) => mistakes.strike_out(staff, edit db, edit tx, id, seen, text)
   }
 }

@@ -81,11 +81,30 @@ test "details are withdrawn or resent to, but never both" with scenarios {
   })
 }
 
+test "a strike-out that races a take-back never leaves its details to be resent to" with scenarios {
+  play(() => {
+    me = own_case([100.00, 250.00])
+    cast.enter(me.client, me, member("999"))
+    resend(me.client, me, [0])
+    [resent, bobs] = standing_of(me).payments else panic("two amounts")
+    take_back = Server.mistakes.take_back(me.id, Seen.of(resent), Seen.of(false), "Too soon")
+    saved = race(me, [take_back, Server.mistakes.strike_out(me.id, Seen.of(bobs), "Bob's")])
+
+    // A take-back that comes second is refused, as the clerk wasn't warned.
+    expect saved[1] and standing_of(me).move == if saved[0] { :employee } else { :fund }
+  })
+}
+
 test "a resend gets one answer, and the case closes only if that's an acceptance" with scenarios {
   play(() => {
     me = own_case([100.00])
     resend(me.client, me, [0])
-    take_back = Server.mistakes.take_back(me.id, Seen.of(standing_of(me).payments[0]), "Too soon")
+    take_back = Server.mistakes.take_back(
+      me.id,
+      Seen.of(standing_of(me).payments[0]),
+      Seen.of(false),
+      "Too soon",
+    )
     saved = race(me, [accepting(me, [0]), bouncing(me, [0]), take_back])
     expect (saved[..], standing_of(me).move) is ([true, false, false], none)
       | ([false, true, false], some(:employee))

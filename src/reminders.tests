@@ -104,8 +104,14 @@ test "a reminder counts for as long as its case is open, and no longer" with sce
       :first_struck_out => strike_out(pat, ann, 0)
       :all_struck_out => for row in [1, 0] { strike_out(pat, ann, row) }
       :rest_accepted => strike_out(pat, ann, 1)
-      :bounce_taken_back =>
-        pat.send(Server.mistakes.take_back(ann.id, Seen.of(standing_of(ann).payments[0]), "Oops"))
+      :bounce_taken_back => pat.send(
+        Server.mistakes.take_back(
+          ann.id,
+          Seen.of(standing_of(ann).payments[0]),
+          Seen.of(false),
+          "Oops",
+        )
+      )
     }
 
     if standing_of(ann).move == :fund { accept(pat, ann, [0]) }

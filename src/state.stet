@@ -151,7 +151,7 @@ pub State is saved_state.Stored {
 
     withdraws = all_files_obey(before, after, file_rules.striking_out_withdraws_details)
     kept_withdraws = tx.keeps_rule(
-      "a strike-out withdraws the unused details that payroll has entered since, and no others",
+      "a strike-out withdraws the details that payroll has entered since, once no resend to them stands, and no others",
       withdraws,
     )
     proved require kept_withdraws

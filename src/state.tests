@@ -222,6 +222,24 @@ test "a strike-out withdraws payroll's later details, and nothing else does" {
   expect broken.contains("strike-out withdraws")
 }
 
+test "details that a resend spared go when it does, and not before" {
+  var file = corrected_file()
+  file.correct(correction("333", is_from_payroll: true))
+  file.resend(0, sent_to(member("333")))
+  expect broken_by_change("pat", file, it => it.current.payments[1].strike_out())
+    .contains("strike-out withdraws")
+
+  file.strike_out(1)
+  expect broken_by_change("pat", file, it => it.take_back(0)) == ""
+  broken = broken_by_change("pat", file, it => match each(0..3) {
+    0 => it.current.payments[0].take_back()
+    1 => it.current.corrections[1].is_withdrawn = true
+    else => it.current.corrections[0].is_in_doubt = true
+  })
+
+  expect broken.contains("strike-out withdraws")
+}
+
 test "withdrawn details stay withdrawn, and aren't paid to" {
   var file = corrected_file()
   file.correct(correction("333", is_from_payroll: true))

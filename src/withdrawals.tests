@@ -213,8 +213,10 @@ test "a clerk's open form is filled in afresh after another's strike-out, and th
 // ## Details that only a resend has spared
 
 fn take_back(clerk: TestClient, employee: Employee, row: Int) {
-  seen = Seen.of(standing_of(employee).payments[row])
-  clerk.send(Server.mistakes.take_back(employee.id, seen, "Wrong row"))
+  found = clerk.send(Server.cases.one(employee.id))
+  payment = found.standing.payments[row]
+  warned = Seen.of(found.sparing_resends.has(payment.id))
+  clerk.send(Server.mistakes.take_back(employee.id, Seen.of(payment), warned, "Wrong row"))
 }
 
 fn fix_mistake(tab: BrowserTab, dollars: Int, action: Str) {
@@ -257,6 +259,52 @@ test "a colleague's details go with the last resend that spared them" with scena
     expect not tab.is_visible("Mark as resent")
     expect resend_to(pat, ann, named("Bob Tran", "998")) fails e
       and e.message.contains("have been withdrawn")
+  })
+}
+
+test "a take-back that has come to withdraw details since its dialog opened is stopped"
+    with scenarios, test_tabs {
+  play(() => {
+    (pat, kim) = (a_clerk(), a_clerk("Kim Ho"))
+    ann = resent_to_bob(pat)
+    take_back(kim, ann, 1)
+    tab = pat.open_tab("/cases/{ann.id}")
+    fix_mistake(tab, 100, "Take back the resend")
+    is_overtaken = each(false, true)
+    if is_overtaken {
+      tab.set_network(:late_request(2s))
+      tab.click("Take it back")
+    }
+
+    strike_out(kim, ann, 1)
+    wait(5s)
+    if not is_overtaken { tab.click("Take it back") }
+    expect standing_of(ann).move == :fund and tab.has_text(css("dialog"), "also withdraws")
+    tab.click("Take it back")
+    expect standing_of(ann).move == :employee
+  })
+}
+
+test "no open form keeps details that a take-back withdraws" with scenarios, test_tabs {
+  play(() => {
+    pat = a_clerk()
+    ann = resent_to_bob(pat)
+    take_back(pat, ann, 1)
+    strike_out(pat, ann, 1)
+    tabs = [ann.client.open_tab("/"), pat.open_tab("/cases/{ann.id}")]
+    tabs[0].click("Change my details")
+    tabs[1].click("Enter their details")
+    is_replaced = each(false, true)
+    if is_replaced { give(ann, "222") }
+    wait(5s)
+    for tab in tabs { expect tab.value("Member number") == "998" }
+
+    take_back(pat, ann, 0)
+    wait(5s)
+    for tab in tabs {
+      expect (tab.value("Name on account"), tab.value("Member number"))
+        == ("Ann Lee", if is_replaced { "222" } else { "111" })
+    }
   })
 }
 

@@ -31,7 +31,13 @@ view CaseScreen(id: Text) at "/cases/{id}" in Shell {
           <section aria-label="Payments">
             <h2>"Payments and their deadlines"</h2>
             <PaymentList payments={@current.payments} current={@current}>
-              view actions(payment) { <PaymentMenu id={id} payment={payment}/> }
+              view actions(payment) {
+                <PaymentMenu
+                  id={id}
+                  payment={payment}
+                  spares_details={@found.sparing_resends.has(payment.id)}
+                />
+              }
             </PaymentList>
           </section>
           <section>

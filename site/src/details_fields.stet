@@ -4,16 +4,17 @@ import ../../src/standing { Standing }
 import ./layout { Field }
 
 // These start with the case's latest details. An amount that's struck out may have been a
-// colleague's, and so may the details that they were filled in with. So they're then filled in
-// afresh, if that would give other details.
+// colleague's, and so may the details that they were filled in with. So they're filled in afresh
+// after a strike-out or a withdrawal, if that would give other details.
 pub view CorrectionFields(current: Standing) {
   var filled_from = current
   live start = @filled_from.correction?.details else @filled_from.last_return?.paid_to
 
-  task drop_struck_out {
+  task drop_what_has_gone {
     restart on current
 
-    if @filled_from.payments.any(was => current.payments.all(now => now.id != was.id)) {
+    if @filled_from.withdrawn_count != current.withdrawn_count
+        or @filled_from.payments.any(was => current.payments.all(now => now.id != was.id)) {
       @filled_from = current
     }
   }

@@ -1,5 +1,5 @@
 // The menu on each payment, with which a clerk puts a mistake right.
-import calls
+import calls { Seen }
 import editing { Draft }
 import icons { Icon }
 import widgets/menus
@@ -11,7 +11,7 @@ import ./layout { Field }
 
 type Form = amend | take_back | strike_out
 
-pub view PaymentMenu(id: Text, payment: ShownPayment) {
+pub view PaymentMenu(id: Text, payment: ShownPayment, spares_details: Bool) {
   live decision = calls.deciding_on(payment)
   live name = wording.payment(payment.last_return.terms)
   live step = wording.last_step(payment.progress)
@@ -31,20 +31,13 @@ pub view PaymentMenu(id: Text, payment: ShownPayment) {
 
   match @form_open {
     some(:amend) => <AmendDialog id={id} payment={payment} on.close={@form_open = none}/>
-    some(:take_back) => <FormDialog title="Take back the {@step}" on.close={@form_open = none}>
-      <p>
-        "This is for when the {@step} of {@name} was marked by mistake. It doesn't move any money."
-      </p>
-      <form
-        on.submit={
-          await Server.mistakes.take_back(id, @decision.seen, form)
-          @form_open = none
-        }
-      >
-        <WhyField/>
-        <Buttons accept="Take it back" on.cancel={@form_open = none}/>
-      </form>
-    </FormDialog>
+    some(:take_back) => <TakeBackDialog
+      id={id}
+      payment={payment}
+      seen={@decision.seen}
+      withdraws={spares_details}
+      on.close={@form_open = none}
+    />
     some(:strike_out) => <FormDialog title="Strike out this return" on.close={@form_open = none}>
       <p>
         "This is for when {@name} was recorded by mistake. It will no longer be chased, and the employee won't see it."
@@ -59,6 +52,39 @@ pub view PaymentMenu(id: Text, payment: ShownPayment) {
     </FormDialog>
     none => {}
   }
+}
+
+view TakeBackDialog(
+  id: Text,
+  payment: ShownPayment,
+  seen: Seen<ShownPayment>,
+  withdraws: Bool,
+  on.close,
+) {
+  live step = wording.last_step(payment.progress)
+
+  // Only this dialog shows the warning, so a change from before it opened doesn't matter.
+  live warning = calls.deciding_on(withdraws)
+
+  <FormDialog title="Take back the {@step}" on.close={on.close()}>
+    <p>
+      "This is for when the {@step} of {wording.payment(payment.last_return.terms)} was marked by mistake. It doesn't move any money."
+    </p>
+    if withdraws and payment.progress is :with_fund(sending) {
+      <p class="alert warning">
+        "This also withdraws the details for {sending.details.summary()}. They were entered while an amount stood that has since been struck out, and only this resend has kept them."
+      </p>
+    }
+    <form
+      on.submit={
+        await Server.mistakes.take_back(id, seen, @warning.seen, form)
+        await on.close()
+      }
+    >
+      <WhyField/>
+      <Buttons accept="Take it back" on.cancel={on.close()}/>
+    </form>
+  </FormDialog>
 }
 
 view WhyField() {
