@@ -1,8 +1,12 @@
 // A clerk may be away paying to the details on their screen when someone else changes them.
+import calls { Seen }
 import test_tabs { BrowserTab, css }
-import server/scenarios { wait }
-import ./cases
-import ./cast { a_clerk, give, owed, resend, standing_of }
+import server/scenarios { TestClient, kill, start, wait }
+import ../share/payments { Progress }
+import ../share/wording
+import ./account { signed_in }
+import ./cast { Employee, a_clerk, give, owed, resend, standing_of }
+import ./corrections
 import ./main { play }
 import ./samples { member, returned }
 
@@ -36,4 +40,173 @@ test "a clerk is stopped once, however long it's been and though they've marked 
     expect standing_of(ann).payments[1].progress is :with_fund(sent)
       and sent.details == member("333")
   })
+}
+
+// ## Whatever happens while the case is open
+
+type Step =
+  // Someone else changes the details.
+  | give
+  | give_and_give_back
+  | give_while_offline
+  | give_during_a_save
+  | turn_down_elsewhere
+  // The clerk does something on their screen.
+  | enter
+  | turn_down
+  | strike_out
+  | take_back
+  | accept
+  | resend
+  // Nobody does anything.
+  | pause
+  | restart
+
+type FewSteps = List<Step> where it.size <= 6
+
+// `is_untold` is whether someone else has changed the details since the clerk was last stopped.
+data Scene { ann: Employee, kim: TestClient, tab: BrowserTab, is_untold: Bool = false }
+
+fn Scene.row(self, is_match: fn(Progress) -> Bool) -> Text? {
+  payment = try standing_of(@ann).payments.last_where(it => is_match(it.progress))
+  wording.payment(payment.last_return.terms)
+}
+
+// The other forms have their own checks, which may take a second press.
+fn Scene.save(self, label: Str) {
+  @tab.click(label)
+  if @tab.is_visible(label) { @tab.click(label) }
+  expect @tab.count(css("dialog")) == 0
+}
+
+fn Scene.fix_mistake(self, row: Text?, action: Str, label: Str) {
+  @tab.click("Fix a mistake in {row else return}")
+  @tab.click(action)
+  @tab.type("What went wrong", "A slip")
+  @save(label)
+}
+
+fn Scene.take_step(edit self, step: Step) {
+  before = standing_of(@ann)
+  number = "9{before.correction_count}"  // one that she has never had
+  is_last_back = before.payments.count(it => it.progress is :returned) == 1
+  match step {
+    :give => give(@ann, number)
+    :give_and_give_back => {
+      give(@ann, number)
+      if before.correction is some(was) {
+        @ann.client.send(Server.corrections.give(Seen.of(before.correction_count + 1), was.details))
+      }
+    }
+    :give_while_offline => {
+      @tab.set_network(:offline)
+      give(@ann, number)
+      wait(11m)
+      @tab.set_network(:ok)
+      wait(1m)
+    }
+    :give_during_a_save => {
+      @tab.type("Note", "Paying now")
+      @tab.set_network(:late_request(2s))
+      @tab.click("Add note")
+      give(@ann, number)
+    }
+    :turn_down_elsewhere if before.correction is not none =>
+      @kim.send(Server.corrections.turn_down(@ann.id, Seen.of(before.correction_count), "No"))
+    :enter => {
+      @tab.click("Enter their details")
+      @tab.type("Member number", number)
+      @save("Save details")
+    }
+    :turn_down if before.move == :payroll => {
+      @tab.click("Turn down details")
+      @tab.type("What's wrong with them", "No such member")
+      @save("Ask for others")
+    }
+    :strike_out if not is_last_back =>
+      @fix_mistake(@row(it => it is :returned), "Strike out", "Strike it out")
+    :take_back =>
+      @fix_mistake(@row(it => it is :with_fund(_)), "Take back the resend", "Take it back")
+    :accept if @row(it => it is :with_fund(_)) is not none => {
+      @tab.click("The fund accepted it")
+      @save("Save as accepted")
+    }
+    :resend if before.move == :payroll and not is_last_back => @resend_one()
+    :pause => wait(11m)
+    :restart => {
+      kill()
+      start([])
+      wait(1m)
+    }
+    else => return
+  }
+
+  wait(5s)
+  if step is :give | :give_and_give_back | :give_while_offline | :give_during_a_save
+      | :turn_down_elsewhere {
+    @is_untold = true
+  }
+}
+
+// It takes two presses just when the clerk has something to be told.
+fn Scene.resend_one(edit self) {
+  before = standing_of(@ann)
+  @tab.click("Mark as resent")
+  for other in before.payments.filter(it => it.progress is :returned)[1..] {
+    @tab.click(wording.payment(other.last_return.terms))
+  }
+
+  if @is_untold {
+    @tab.click("Save as resent")
+    expect standing_of(@ann) == before and @tab.has_text(css("dialog"), "has changed since")
+    @is_untold = false
+  }
+
+  @tab.click("Save as resent")
+  back = standing_of(@ann).payments.count(it => it.progress is :returned)
+  expect back == before.payments.count(it => it.progress is :returned) - 1
+}
+
+// Ann's $100 is with the fund at 222, and her other amounts are back. It ends with a resend.
+fn play_steps(steps: [Step]) {
+  play(() => {
+    (pat, kim) = (a_clerk(), signed_in("admin"))
+    ann = owed(pat, "Ann Lee", [returned(100.00), returned(20.00), returned(3.00), returned(4.00)])
+    give(ann, "222")
+    resend(pat, ann, [0])
+    var scene = Scene { ann, kim, tab: pat.open_tab("/cases/{ann.id}") }
+    for step in steps { scene.take_step(step) }
+    if standing_of(ann).move != :payroll { scene.take_step(:enter) }
+    scene.resend_one()
+  })
+}
+
+test "a resend is stopped once just when someone else has changed the details" (steps: FewSteps)
+    with scenarios, test_tabs {
+  set_time_limit(5m)
+  play_steps(steps)
+}
+
+// A scene gets few generated runs, so these try each change against each thing that could hide it.
+test "nothing that follows a change hides it" with scenarios, test_tabs {
+  set_time_limit(5m)
+  change = each(
+    Step.give, :give_and_give_back, :give_while_offline, :give_during_a_save, :turn_down_elsewhere,
+  )
+  next = each(Step.enter, :turn_down, :strike_out, :take_back, :accept, :resend, :restart)
+  play_steps([change, :pause, next])
+}
+
+test "a clerk's own changes neither stop them nor hide a later one" with scenarios, test_tabs {
+  set_time_limit(5m)
+  orders: [List<Step>] = [
+    [:enter, :enter],
+    [:turn_down],
+    [:enter, :strike_out],
+    [:enter, :enter, :strike_out, :enter],
+    [:enter, :resend, :strike_out, :take_back],
+    [:strike_out, :take_back],
+  ]
+  later = each(Step.pause, :give, :turn_down_elsewhere)
+  play_steps(orders[each(0..orders.size)] + [later, :pause, :accept])
 }
