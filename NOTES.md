@@ -26,6 +26,7 @@ Payments:
 - Once withdrawn, details are never shown to the employee or paid to, unless they're given again.
 - Once an amount is struck out, details that payroll entered while it stood stay only while a resend to
   them stands, unless they're given again.
+- If someone else replaces the details on a clerk's screen, the clerk is told before a resend is saved.
 - No money is resent to numbers that came back as closed or not found, under any name.
 - Typing bounced details again doesn't make them new, even in a later case.
 - Only details at which that same person's money was accepted are ever carried over, exactly as they
@@ -195,6 +196,10 @@ Screens:
 - If someone else changes the details or the amounts that a clerk is deciding on, their next press is
   stopped and they're told. Anyone else's strike-out in that case stops "Save details", even if it
   withdraws nothing.
+- While a case stays open on a clerk's screen, someone else's change to its details stops their next
+  resend once, however long it's been and whatever else they've saved, even details of their own. That
+  includes details that were changed and changed back, and the clerk's own change in another tab. A
+  case's first details aren't a change.
 - A form's fund details never change by themselves. But an employee's form, and "Enter their details",
   are filled in afresh if a strike-out or a withdrawal leaves them with details that are no longer
   shown.

@@ -14,6 +14,7 @@ NOTES.md has the rules, and any questions that are still open.
 
 - **The app trusts the email address that payroll typed.** Whoever gets the invitation can see that case, and give fund details that show as the employee's. That could be a clerk who sent it to themselves.
 - **It can't tell a real change of name from a respelling,** such as an accent or a lookalike letter. So either makes bounced details count as new, unless the account was closed or the fund wasn't found.
+- **A clerk is only told of changed details while the case stays open on their screen.** A case that's left and opened again, even by Back or a reload, starts afresh. So after that, check the details against where the money was paid.
 - **An import can't notice leading zeros that Excel has dropped.** It would bar 4471 when 004471 bounced, so keep those columns as text.
 - **An import can't tell a second contribution from one that it has seen.** One with the same sum, payday and details in a later file reads "Already recorded", and has to be entered by hand.
 

@@ -336,7 +336,14 @@ test "nothing is carried over by a return from those details, or later into its 
     payments = standing_of(ann).payments
     seen = Seen.of(Payout { details: member("222"), payments })
     expect pat.send(
-      Server.resends.mark_resent(ann.id, seen, [payments[0].id], first_of_march, "")
+      Server.resends.mark_resent(
+        ann.id,
+        seen,
+        Seen.of(standing_of(ann).given_count),
+        [payments[0].id],
+        first_of_march,
+        "",
+      )
     ) fails e and e.message.contains("nothing was marked")
     expect pat.send(Server.cases.history(ann.id)).all(it => not it.text.contains("Carried"))
   })

@@ -43,10 +43,17 @@ pub fn strike_out(clerk: TestClient, employee: Employee, row: Int) {
 // These three make a call from what a screen shows now, to send at once or later. `rows` are the
 // positions of the ticked amounts.
 pub fn resending(employee: Employee, rows: [Int], on: Str = "2027-02-26") -> ExportCall<()> {
-  Standing { payments, correction, .. } = standing_of(employee)
+  Standing { payments, correction, given_count, .. } = standing_of(employee)
   payout = Payout { details: correction?.details else panic("no details"), payments }
   ticked = rows.map(row => payments[row].id)
-  Server.resends.mark_resent(employee.id, Seen.of(payout), ticked, day(on), "")
+  Server.resends.mark_resent(
+    employee.id,
+    Seen.of(payout),
+    Seen.of(given_count),
+    ticked,
+    day(on),
+    "",
+  )
 }
 
 pub fn accepting(employee: Employee, rows: [Int], on: Str = "2027-03-01") -> ExportCall<()> {

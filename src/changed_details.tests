@@ -42,6 +42,41 @@ test "a clerk is stopped once, however long it's been and though they've marked 
   })
 }
 
+test "a case that's left and opened again starts afresh" with scenarios, test_tabs {
+  play(() => {
+    pat = a_clerk()
+    ann = owed(pat, "Ann Lee", [returned(100.00)])
+    give(ann, "222")
+    tab = pat.open_tab("/cases/{ann.id}")
+    is_seen_first = each(false, true)
+    if is_seen_first { give(ann, "333") }
+    wait(5s)
+    tab.click(css("nav a", text: "Chase list"))
+    if not is_seen_first { give(ann, "333") }
+    wait(5s)
+    tab.back()
+    wait(5s)
+    tab.click("Mark as resent")
+    tab.click("Save as resent")
+    expect standing_of(ann).move == :fund
+  })
+}
+
+test "the first details of a case don't stop a clerk, but the next do" with scenarios, test_tabs {
+  play(() => {
+    pat = a_clerk()
+    ann = owed(pat, "Ann Lee", [returned(100.00)])
+    tab = pat.open_tab("/cases/{ann.id}")
+    if each(false, true) { enter_on(tab, "222") } else { give(ann, "222") }
+    wait(each(0s, 5s))
+    give(ann, "333")
+    wait(5s)
+    tab.click("Mark as resent")
+    tab.click("Save as resent")
+    expect standing_of(ann).move == :payroll and tab.has_text(css("dialog"), "don't pay it twice")
+  })
+}
+
 // ## Whatever happens while the case is open
 
 type Step =
@@ -132,7 +167,11 @@ fn Scene.take_step(edit self, step: Step) {
       @save("Save as accepted")
     }
     :resend if before.move == :payroll and not is_last_back => @resend_one()
-    :pause => wait(11m)
+    :pause => {
+      @tab.hide()
+      wait(11m)
+      @tab.show()
+    }
     :restart => {
       kill()
       start([])

@@ -95,8 +95,10 @@ fn EmployeeFile.has_resent_to(self, details: Details) -> Bool {
 
 // This counts every case's, so that a screen from one case can't seem up to date in the next.
 // Withdrawing details counts as one more, so that a screen which still has them is behind.
-pub fn EmployeeFile.correction_count(self) -> Int {
-  @earlier.sum(filed => filed.corrections.size) + @current.corrections.size + @withdrawn_count()
+pub fn EmployeeFile.correction_count(self) -> Int { @given_count() + @withdrawn_count() }
+
+pub fn EmployeeFile.given_count(self) -> Int {
+  @earlier.sum(filed => filed.corrections.size) + @current.corrections.size
 }
 
 pub fn EmployeeFile.withdrawn_count(self) -> Int {

@@ -289,7 +289,14 @@ fn call_for(
     :turn_down => Server.corrections.turn_down(me.id, seen, "No")
     :resend(row, number) => {
       payout = Payout { details: member(number.name), payments: known }
-      Server.resends.mark_resent(me.id, Seen.of(payout), [known[row].id], day(today), "")
+      Server.resends.mark_resent(
+        me.id,
+        Seen.of(payout),
+        Seen.of(found.standing.given_count),
+        [known[row].id],
+        day(today),
+        "",
+      )
     }
     :accept(row) =>
       Server.resends.mark_accepted(me.id, Seen.of([known[row]]), [known[row].id], day(today))

@@ -91,7 +91,14 @@ fn resend_all(clerk: TestClient, id: Str, number: Int) {
   payout = Payout { details, payments: before.payments }
   _ = is_saved(
     clerk,
-    Server.resends.mark_resent(id, Seen.of(payout), ticked, day("2027-02-{22 + number}"), ""),
+    Server.resends.mark_resent(
+      id,
+      Seen.of(payout),
+      Seen.of(case_of(clerk, id).given_count),
+      ticked,
+      day("2027-02-{22 + number}"),
+      "",
+    ),
   )
 }
 

@@ -23,7 +23,9 @@ fn mend_and_resend(clerk: TestClient) -> Text {
   clerk.send(Server.corrections.enter(id, Seen.of(0), member("222")))
   payments = clerk.send(Server.cases.one(id)).standing.payments
   seen = Seen.of(Payout { details: member("222"), payments })
-  clerk.send(Server.resends.mark_resent(id, seen, [payments[0].id], day("2027-02-26"), ""))
+  clerk.send(
+    Server.resends.mark_resent(id, seen, Seen.of(1), [payments[0].id], day("2027-02-26"), "")
+  )
   id
 }
 

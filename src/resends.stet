@@ -18,12 +18,14 @@ import ./state { State }
 // A screen has no details while the last ones stand turned down or withdrawn.
 pub data Payout { details: Details?, payments: List<ShownPayment> }
 
+// `known` is how many times details had been given when the clerk was last told of them.
 export mutation mark_resent(
   staff: Staff,
   edit db: State,
   edit tx: Tx,
   employee_id: Text,
   seen: Seen<Payout>,
+  known: Seen<Int>,
   ticked: List<Text>,
   sent_on: Date,
   reference: Detail,
@@ -47,6 +49,7 @@ export mutation mark_resent(
 
   proof batches.is_fair(was, file, :resend(sending))
   check_as_seen(chosen, seen.value.payments)
+  known.check_unchanged(file.given_count())
   text = "Resent {list(chosen)} on {wording.day(sent_on)} to {sending.details.summary()}."
   note = if sending.reference.is_empty() { "" } else { "Reference {sending.reference}" }
   filing.save(edit db, edit tx, employee_id, file, :resent, text, note)

@@ -36,6 +36,7 @@ pub data Standing {
   objection: Text?,    // why the latest details were turned down, which hides them
   is_withdrawn: Bool,  // whether they were withdrawn, which hides any objection too
   correction_count: Int,
+  given_count: Int,
   withdrawn_count: Int,
 }
 
@@ -63,6 +64,7 @@ pub fn of(file: EmployeeFile, today: Date) -> Standing {
     objection: latest?.objection,
     is_withdrawn,
     correction_count: file.correction_count(),
+    given_count: file.given_count(),
     withdrawn_count: file.withdrawn_count(),
   }
 }

@@ -22,7 +22,16 @@ fn mix_up_with_bob(clerk: TestClient, employee: Employee) {
 fn resend_to(clerk: TestClient, employee: Employee, details: Details) {
   payments = standing_of(employee).payments
   seen = Seen.of(Payout { details, payments })
-  clerk.send(Server.resends.mark_resent(employee.id, seen, [payments[0].id], day("2027-03-01"), ""))
+  clerk.send(
+    Server.resends.mark_resent(
+      employee.id,
+      seen,
+      Seen.of(standing_of(employee).given_count),
+      [payments[0].id],
+      day("2027-03-01"),
+      "",
+    )
+  )
 }
 
 test "a colleague's details go when their amount is struck out" with scenarios {

@@ -78,7 +78,7 @@ async function resend_to_222(employee_id) {
   const details = { fund_name: name, member_name: name, account };
   await call("corrections/enter", { employee_id, seen: 0, details });
   const ticked = payments.map((payment) => payment.id);
-  await call("resends/mark_resent", { employee_id, seen: { details, payments }, ticked, sent_on: today, reference: "" });
+  await call("resends/mark_resent", { employee_id, seen: { details, payments }, known: 1, ticked, sent_on: today, reference: "" });
 }
 
 async function carry_over_for_500() {

@@ -4,6 +4,7 @@ import icons { Icon }
 import ../../src/cases { PayrollCase }
 import ./details_actions { DetailsActions }
 import ./details_cards { DetailsCards }
+import ./details_watch { details_watch }
 import ./history_list { HistoryList }
 import ./layout { Shell }
 import ./next_move { NextMove }
@@ -14,6 +15,7 @@ view CaseScreen(id: Text) at "/cases/{id}" in Shell {
   live found = await Server.cases.one(id)
   live entries = await Server.cases.history(id)
   live current = @found.standing
+  live watch = details_watch(@current)
 
   <title>{@found.name}</title>
   <main class="flow">
@@ -27,7 +29,7 @@ view CaseScreen(id: Text) at "/cases/{id}" in Shell {
         if @current.payments.is_empty() {
           <p class="empty">"No returned payments are recorded for {@found.name}."</p>
         } else {
-          <NextMove id={id} found={@found}/>
+          <NextMove id={id} found={@found} watch={@watch}/>
           <section aria-label="Payments">
             <h2>"Payments and their deadlines"</h2>
             <PaymentList payments={@current.payments} current={@current}>
@@ -35,7 +37,9 @@ view CaseScreen(id: Text) at "/cases/{id}" in Shell {
                 <PaymentMenu
                   id={id}
                   payment={payment}
+                  current={@current}
                   spares_details={@found.sparing_resends.has(payment.id)}
+                  on.undo={if @current.correction is none { @watch.note_removal(value) }}
                 />
               }
             </PaymentList>
@@ -43,7 +47,12 @@ view CaseScreen(id: Text) at "/cases/{id}" in Shell {
           <section>
             <div class="row">
               <h2>"Fund details"</h2>
-              <DetailsActions id={id} current={@current} entry_revision={@found.entry_revision}/>
+              <DetailsActions
+                id={id}
+                current={@current}
+                entry_revision={@found.entry_revision}
+                watch={@watch}
+              />
             </div>
             <DetailsCards current={@current} is_for_payroll={true}/>
           </section>

@@ -3,12 +3,13 @@ import calls { Seen }
 import ../../src/corrections
 import ../../src/standing { Standing }
 import ./details_fields { CorrectionFields }
+import ./details_watch { details_watch }
 import ./form_dialog { Buttons, FormDialog }
 import ./layout { Field }
 
 type Form = enter | turn_down
 
-pub view DetailsActions(id: Text, current: Standing, entry_revision: Int) {
+pub view DetailsActions(id: Text, current: Standing, entry_revision: Int, watch: details_watch) {
   // These are here, and not in the dialogs, so that they notice a change from before those opened.
   live entering = calls.deciding_on(entry_revision)
   live turning_down = calls.deciding_on(current.correction_count)
@@ -27,18 +28,21 @@ pub view DetailsActions(id: Text, current: Standing, entry_revision: Int) {
       id={id}
       current={current}
       seen={@entering.seen}
+      watch={watch}
       on.close={@form_open = none}
     />
     some(:turn_down) => <TurnDownDialog
       id={id}
+      current={current}
       seen={@turning_down.seen}
+      watch={watch}
       on.close={@form_open = none}
     />
     none => {}
   }
 }
 
-view DetailsDialog(id: Text, current: Standing, seen: Seen<Int>, on.close) {
+view DetailsDialog(id: Text, current: Standing, seen: Seen<Int>, watch: details_watch, on.close) {
   <FormDialog title="Enter their details" on.close={on.close()}>
     <p class="muted">
       "These replace any that were given before. The employee is emailed to say that you've entered them."
@@ -47,6 +51,7 @@ view DetailsDialog(id: Text, current: Standing, seen: Seen<Int>, on.close) {
       data-never-store=""
       on.submit={
         await Server.corrections.enter(id, seen, form)
+        watch.note_entry(current)
         await on.close()
       }
     >
@@ -56,12 +61,13 @@ view DetailsDialog(id: Text, current: Standing, seen: Seen<Int>, on.close) {
   </FormDialog>
 }
 
-view TurnDownDialog(id: Text, seen: Seen<Int>, on.close) {
+view TurnDownDialog(id: Text, current: Standing, seen: Seen<Int>, watch: details_watch, on.close) {
   <FormDialog title="Turn down these details" on.close={on.close()}>
     <p class="muted">"Nothing can be marked as resent until new details are given."</p>
     <form
       on.submit={
         await Server.corrections.turn_down(id, seen, form)
+        watch.note_removal(current)
         await on.close()
       }
     >

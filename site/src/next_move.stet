@@ -7,13 +7,14 @@ import ../../share/wording
 import ../../src/cases { PayrollCase }
 import ../../src/reminders
 import ../../src/standing { Standing }
+import ./details_watch { details_watch }
 import ./parts { Banner }
 import ./reminder_dialog { ReminderDialog }
 import ./resend_dialogs { AcceptedDialog, BouncedDialog, ResendDialog, with_fund }
 
 type Form = reminder | resent(Details) | accepted | bounced
 
-pub view NextMove(id: Text, found: PayrollCase) {
+pub view NextMove(id: Text, found: PayrollCase, watch: details_watch) {
   live current = found.standing
   var form_open: Form? = none
 
@@ -62,6 +63,7 @@ pub view NextMove(id: Text, found: PayrollCase) {
     key={@current.correction is none and @current.objection is none and not @current.is_withdrawn}
     id={id}
     current={@current}
+    watch={watch}
     opened_for={if @form_open is some(:resent(details)) { details } else { none }}
     on.close={@form_open = none}
   />

@@ -5,13 +5,20 @@ import icons { Icon }
 import widgets/menus
 import ../../share/wording
 import ../../src/mistakes
-import ../../src/standing { ShownPayment }
+import ../../src/standing { ShownPayment, Standing }
 import ./form_dialog { Buttons, FormDialog }
 import ./layout { Field }
 
 type Form = amend | take_back | strike_out
 
-pub view PaymentMenu(id: Text, payment: ShownPayment, spares_details: Bool) {
+// `on.undo` follows a take-back or a strike-out, and is given the case as it was shown before that.
+pub view PaymentMenu(
+  id: Text,
+  payment: ShownPayment,
+  current: Standing,
+  spares_details: Bool,
+  on.undo: Standing,
+) {
   live decision = calls.deciding_on(payment)
   live name = wording.payment(payment.last_return.terms)
   live step = wording.last_step(payment.progress)
@@ -36,6 +43,8 @@ pub view PaymentMenu(id: Text, payment: ShownPayment, spares_details: Bool) {
       payment={payment}
       seen={@decision.seen}
       withdraws={spares_details}
+      current={current}
+      on.undo={await on.undo(value)}
       on.close={@form_open = none}
     />
     some(:strike_out) => <FormDialog title="Strike out this return" on.close={@form_open = none}>
@@ -45,7 +54,12 @@ pub view PaymentMenu(id: Text, payment: ShownPayment, spares_details: Bool) {
       <p>
         "Any fund details that payroll has entered since it was recorded will be withdrawn too, unless money has been resent to them. Details that they replaced stay replaced."
       </p>
-      <form on.submit={await Server.mistakes.strike_out(id, @decision.seen, form)}>
+      <form
+        on.submit={
+          await Server.mistakes.strike_out(id, @decision.seen, form)
+          await on.undo(current)
+        }
+      >
         <WhyField/>
         <Buttons accept="Strike it out" on.cancel={@form_open = none}/>
       </form>
@@ -59,6 +73,8 @@ view TakeBackDialog(
   payment: ShownPayment,
   seen: Seen<ShownPayment>,
   withdraws: Bool,
+  current: Standing,
+  on.undo: Standing,
   on.close,
 ) {
   live step = wording.last_step(payment.progress)
@@ -78,6 +94,7 @@ view TakeBackDialog(
     <form
       on.submit={
         await Server.mistakes.take_back(id, seen, @warning.seen, form)
+        await on.undo(current)
         await on.close()
       }
     >

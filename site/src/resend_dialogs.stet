@@ -7,6 +7,7 @@ import ../../share/wording
 import ../../src/resends { Payout }
 import ../../src/standing { ShownPayment, Standing }
 import ./details_cards { DetailsList }
+import ./details_watch { details_watch }
 import ./form_dialog { Buttons, FormDialog }
 import ./layout { Field }
 
@@ -15,7 +16,13 @@ import ./layout { Field }
 
 // The clerk may be paying in another window, so the form only ever shows the details that it was
 // `opened_for`. That's none while it's closed.
-pub view ResendDialog(id: Text, current: Standing, opened_for: Details?, on.close) {
+pub view ResendDialog(
+  id: Text,
+  current: Standing,
+  watch: details_watch,
+  opened_for: Details?,
+  on.close,
+) {
   live waiting = current.payments.filter(payment => payment.progress is :returned)
   live decision =
     calls.deciding_on(Payout { details: current.correction?.details, payments: @waiting })
@@ -30,7 +37,13 @@ pub view ResendDialog(id: Text, current: Standing, opened_for: Details?, on.clos
       } else {
         <form
           on.submit={
-            await Server.resends.mark_resent(id, @decision.seen, form)
+            is_untold = watch.is_behind
+            await Server.resends.mark_resent(id, @decision.seen, watch.seen, form) catch error {
+              if error.code != "changed_elsewhere" or not is_untold { fail error }
+              watch.tell_of(current)
+              fail calls.invalid(details_have_changed)
+            }
+
             await on.close()
           }
         >
@@ -47,6 +60,8 @@ pub view ResendDialog(id: Text, current: Standing, opened_for: Details?, on.clos
     </FormDialog>
   }
 }
+
+const details_have_changed = "Where to send this money has changed since you saw it, so nothing was saved. Check that you paid to exactly these details. If it went to earlier ones, don't pay it twice."
 
 fn why_unusable(details: Details, current: Standing) -> Literal? {
   latest = current.correction else return "been withdrawn"
