@@ -351,6 +351,15 @@ pub fn EmployeeFile.strike_out(edit self, at: Size) {
 // Details that are in doubt only stay while a resend to them stands. Those that they replaced stay
 // replaced.
 fn EmployeeFile.withdraw_doubtful_details(edit self) {
+  claim @earlier == old @earlier and @current.payments == old @current.payments
+  claim @current.corrections.size == old @current.corrections.size
+  claim every i, given in old @current.corrections {
+    @current.corrections[i] == Correction {
+      ..given,
+      is_withdrawn: given.is_withdrawn or file_rules.has_to_go(given, self),
+    }
+  }
+
   @current.corrections = @current.corrections.map(given => Correction {
     ..given,
     is_withdrawn: given.is_withdrawn or (given.is_in_doubt and not @has_resent_to(given.details)),

@@ -314,7 +314,8 @@ pub fn only_payroll_lifts_objections(was: EmployeeFile, now: EmployeeFile) -> Bo
 }
 
 // Details come into doubt exactly when payroll entered them, and an amount from before them is
-// being struck out. From then on they stay just while a resend to them stands.
+// being struck out. From then on they stay just while a resend to them stands. So no saved file has
+// details standing that have to go, but a proof starts from any file, and has to allow for one.
 pub fn striking_out_withdraws_details(was: EmployeeFile, now: EmployeeFile) -> Bool {
   before = case_before(was, now)
   every i, given in now.current.corrections {
@@ -334,8 +335,7 @@ pub fn striking_out_withdraws_details(was: EmployeeFile, now: EmployeeFile) -> B
   }
 }
 
-// No change leaves such details standing, but a proof has to allow for a saved file that does.
-fn has_to_go(given: Correction, file: EmployeeFile) -> Bool {
+pub fn has_to_go(given: Correction, file: EmployeeFile) -> Bool {
   given.is_in_doubt and not ever_resent_to(file, given.details)
 }
 

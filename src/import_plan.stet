@@ -8,6 +8,7 @@ import ../share/report { Row }
 import ./access
 import ./account
 import ./outcomes { Outcome, Step, Trial }
+import ./people
 import ./report_line { Line }
 import ./state { State, UserName }
 
@@ -45,8 +46,16 @@ pub fn of(
   today: Date,
   can_invite: Bool,
 ) -> Plan {
+  // An import never invites an address that someone's was mended from.
+  claim if succeeds { invites_no_mended_address(db, result) }
+
   var plan = Plan {}, by_address = Map<Text, List<Line>>()
   for row in rows {
+    invariant plan.changes.is_empty()
+    invariant every address, lines in by_address {
+      every it in lines { it.address() == address }
+    }
+
     line = report_line.read(row) catch problem {
       plan.lines.push(unreadable(row, problem.message))
       continue
@@ -57,6 +66,8 @@ pub fn of(
 
   // One person's lines have no bearing on another's.
   for address, lines in by_address {
+    invariant invites_no_mended_address(db, plan)
+
     id = accounts.by_name(lines[0].email)?.id
     if id is none and db.mended.get(address) is some(former_holders) {
       reason = why_mended(db, accounts, former_holders)
@@ -67,6 +78,12 @@ pub fn of(
   }
 
   plan
+}
+
+spec fn invites_no_mended_address(db: State, plan: Plan) -> Bool {
+  every changes in plan.changes {
+    if changes.person is :new(invitee) { db.mended.row(people.address_key(invitee.email)) is none }
+  }
 }
 
 fn unreadable(row: Row, reason: Str) -> ShownLine {
@@ -117,9 +134,19 @@ fn Plan.add_person(
   today: Date,
   can_invite: Bool,
 ) {
+  // Only someone with no account is invited, and at the address that one of their lines has.
+  claim every changes in @changes {
+    (old @changes).has(changes)
+      or if changes.person is :new(invitee) {
+        employee_id is none and any line in lines { line.email == invitee.email }
+      }
+  }
+
   saved_name = copy trial.name
   var steps = List<(Line, Step)>()
   for line in lines.sorted_by(line => line.answer.on) {
+    invariant @changes == old @changes and every (taken, _) in steps { lines.has(taken) }
+
     shown = ShownLine { ..as_problem(line), name: saved_name else line.name, employee_id }
     decision = trial.try_line(line, today, can_invite) catch problem {
       @lines.push(ShownLine { ..shown, reason: problem.message })
