@@ -4,10 +4,11 @@ import test_tabs { BrowserTab, css }
 import server/scenarios { TestClient, kill, start, wait }
 import ../share/payments { Progress }
 import ../share/wording
-import ./account { signed_in }
+import ./account { sign_in_by_form, signed_in }
 import ./cast { Employee, a_clerk, give, owed, resend, standing_of }
 import ./corrections
 import ./main { play }
+import ./people { invited }
 import ./samples { member, returned }
 
 fn enter_on(tab: BrowserTab, member_number: Str) {
@@ -59,6 +60,26 @@ test "a case that's left and opened again starts afresh" with scenarios, test_ta
     tab.click("Mark as resent")
     tab.click("Save as resent")
     expect standing_of(ann).move == :fund
+  })
+}
+
+test "signing in again doesn't hide a change" with scenarios, test_tabs {
+  play(() => {
+    (pat, pat_id) = invited("Pat Rossi", :clerk)
+    ann = owed(pat, "Ann Lee", [returned(100.00)])
+    give(ann, "222")
+    tab = pat.open_tab("/cases/{ann.id}")
+    for is_disabled in [true, false] {
+      signed_in("admin").send(Server.people.set_disabled(pat_id, is_disabled))
+      wait(1m)
+    }
+
+    give(ann, "333")
+    sign_in_by_form(tab, "pat", "a-password")
+    wait(5s)
+    tab.click("Mark as resent")
+    tab.click("Save as resent")
+    expect standing_of(ann).move == :payroll and tab.has_text(css("dialog"), "has changed since")
   })
 }
 

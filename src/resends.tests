@@ -44,6 +44,19 @@ test "a screen that's behind can't resend to details that were replaced or bounc
   })
 }
 
+test "a screen that's behind can't resend to details that were replaced and given again"
+    with scenarios {
+  play(() => {
+    pat = a_clerk()
+    ann = owed(pat, "Ann", [returned(100.00)])
+    give(ann, "222")
+    late = resending(ann, [0])
+    for number in ["333", "222"] { give(ann, number) }
+    expect pat.send(late) fails e and e.code == "changed_elsewhere"
+    resend(pat, ann, [0])
+  })
+}
+
 test "a late answer isn't taken for the answer to a newer resend" with scenarios {
   play(() => {
     pat = a_clerk()
