@@ -16,6 +16,7 @@ NOTES.md has the rules, and any questions that are still open.
 - **It can't tell a real change of name from a respelling,** such as an accent or a lookalike letter. So either makes bounced details count as new, unless the account was closed or the fund wasn't found.
 - **A clerk is only told of changed details while the case stays open on their screen.** A case that's left and opened again, even by Back or a reload, starts afresh. So after that, check the details against where the money was paid.
 - **An import can't notice leading zeros that Excel has dropped.** It would bar 4471 when 004471 bounced, so keep those columns as text.
+- **A self-managed fund that an earlier release imported with a USI such as "N/A" isn't barred,** since its numbers weren't saved. That return shows the USI and member number that its line had.
 - **An import can't tell a second contribution from one that it has seen.** One with the same sum, payday and details in a later file reads "Already recorded", and has to be entered by hand.
 
 ## What's proved, and what's tested
@@ -32,14 +33,14 @@ These also cover any route that's added later, and are checked again on each sav
 - Details are only carried into a case as it opens, and are exactly ones at which that person's money was accepted, on the date that's saved with them. They hadn't bounced by then, even by the return that opened the case. They match the last details that the person had, and those weren't turned down or withdrawn.
 - A new case starts with nothing marked as resent.
 - No correction is dropped or altered, and one that's turned down or withdrawn stays so. Until the case closes, only payroll can give turned-down details again.
-- Striking out an amount withdraws the details that payroll entered after it was recorded, unless a resend to them stands at that moment. Nothing else withdraws details. Noting that it was payroll who entered them is only tested, and details that an earlier release saved are left out.
+- Once an amount is struck out, the details that payroll entered while it stood stay just as long as a resend to them stands. They're withdrawn by the strike-out, or else by the change that takes back the last such resend. Nothing else withdraws details. Noting that it was payroll who entered them is only tested, and so is warning the clerk. Details and strike-outs that were saved before these rules are left out.
 - No amount is dropped, or accepted without being resent. None is resent while it's with the fund or accepted, or struck out while a resend of it stands.
 - The sum that's with the fund, or accepted, is the sum that was marked as resent. This leaves out taking back a bounce that the first release saved.
 - A person's next case only opens once each amount in their last has been accepted or struck out. The last one never changes after that.
 - No change makes the same sum and payday outstanding twice for one person, unless their case had such a pair already.
 - No return, resend or acceptance is dated after today, or before that amount's payday or last step. No amount is given a payday before 1 July 1992. Working out today's date in Sydney is only tested.
 - Only payroll can change someone else's case or name. In their own case, an employee can only add details, and only while it's open.
-- Every change to a case adds to its history. No entry is ever altered or removed, and nor is the record that a line was imported.
+- Every change to a case adds to its history. No entry is ever altered or removed, and nor is the record that a line was imported. An address that's recorded as mended stays so.
 
 ### Proved of what the server replies
 
@@ -82,14 +83,15 @@ Carrying details over:
 - That a new case is in fact given the chosen details, and that nobody is emailed, are only tested.
 
 Importing:
-- A line changes nothing if it's found to have been applied before, or if its Name doesn't match the person's. Recording each applied line, and finding it again, are only tested.
+- A line changes nothing if it's found to have been applied before, even as an earlier release read it, or if its Name doesn't match the person's. Recording each applied line, finding it again, and working out that earlier reading are only tested.
+- An import's plan invites no address that's recorded as mended. Recording each mending, matching two spellings of an address, and the reason that's shown are only tested.
 - A line only accepts or bounces an amount of its own sum and payday that's with the fund at its details. A new return has just what was read from the line.
 - A line is only "Not being chased" if it's an acceptance, and no such amount is outstanding.
-- Reading the file, finding each line's person, the order of the lines, and the rest of which outcome a line gets are only tested.
+- Reading the file, which kind of fund a line is for, finding each line's person, the order of the lines, and the rest of which outcome a line gets are only tested.
 
 ### Only tested
 
-Everything else is only tested: the other totals, reminders, the limit on deadlines, the checks on ABNs, USIs and skipped fields, refusing a screen that's behind, the spreadsheet, that an import saves just what its preview showed and a clerk could have typed, the wording of refusals, mail, invitations, accounts and every screen.
+Everything else is only tested: the other totals, reminders, the limit on deadlines, the checks on ABNs, USIs and skipped fields, refusing a screen that's behind, stopping a clerk after someone else's change, the spreadsheet, that an import saves just what its preview showed and a clerk could have typed, the wording of refusals, mail, invitations, accounts and every screen.
 
 The tests include a plain model of the rules that's compared with the running server, a tally of what the fund holds, imports compared with the same lines typed by hand, the largest import through the built server, calls that race, stale screens, lost replies, crashes and restarts. A race is tried in a sample of orders, and not in all of them.
 
@@ -100,6 +102,7 @@ The tests include a plain model of the rules that's compared with the running se
 - src/state.stet and src/file_rules.stet are the rules on every save, and src/access.stet says who may see what.
 - share/funds.stet and share/spelling.stet say which details count as the same.
 - An import goes from share/report.stet, which reads the file in the browser, through src/report_line.stet, src/outcomes.stet and src/import_plan.stet, to src/imports.stet, which saves it.
+- site/src/details_watch.stet is how a resend is stopped once after someone else changes the details.
 - src/privacy.stet and src/batches.stet are only proofs.
 - The other files in src/ export what the screens in site/src/ call. share/ has what both sides use.
 
