@@ -3,7 +3,8 @@ import server/access_test { Customer }
 import server/scenarios { TestClient, anonymous }
 import server/two_worlds
 import ./account { signed_in }
-import ./cast { give, owed }
+import ./cast { enter, give, giving, owed }
+import ./employee_file { EmployeeFile }
 import ./samples { day, family_fund, member, returned }
 import ./history { Reminder }
 import ./import_plan { Preview }
@@ -67,10 +68,11 @@ test "an employee can't tell what payroll has noted about them" with scenarios {
 
 // Sends the writes that two_worlds can't make up arguments for.
 fn probe(outsider: TestClient, id: Str) {
+  blank = EmployeeFile {}  // as a screen has it before any details are given
   calls = [
-    Server.corrections.give(Seen.of(0), member("111")),
-    Server.corrections.enter(id, Seen.of(0), member("111")),
-    Server.corrections.turn_down(id, Seen.of(0), "No"),
+    Server.corrections.give(Seen.of(blank.correction_count()), member("111")),
+    Server.corrections.enter(id, Seen.of(blank.entry_revision()), member("111")),
+    Server.corrections.turn_down(id, Seen.of(blank.correction_count()), "No"),
     Server.reminders.email(id),
     Server.reminders.log(id, Reminder { channel: :phone, on: day("2027-03-01") }, ""),
     Server.returns.record(id, returned(412.50)),
@@ -109,8 +111,8 @@ const only_for_admins = """
 fn set_up_users(name: Str) -> Customer {
   (signed_out, admin) = (invited("old-{name}").0, signed_in("admin"))
   employee = owed(admin, name, [returned(412.50, paid_to: member("{name}-1"))])
-  employee.client.send(Server.corrections.give(Seen.of(0), family_fund("1001")))
-  admin.send(Server.corrections.enter(employee.id, Seen.of(1), family_fund("1002")))
+  employee.client.send(giving(employee, family_fund("1001")))
+  enter(admin, employee, family_fund("1002"))
   give(employee, "{name}-2")
   expect signed_out.post("/_calls/sign_out", "").status() == 204
   ((clerk, _), (leaver, leaver_id)) =

@@ -1,17 +1,14 @@
-import calls { Seen }
 import test_tabs { BrowserTab, css }
 import server/scenarios { TestClient, checkpoint, kill, start, wait }
 import ../share/payments { Amount, Bounce, Move, Reason, Return, Terms }
 import ./cases
-import ./cast { Employee, a_clerk, accepting, owed, resending, standing_of, strike_out }
+import ./cast { Employee, a_clerk, accepting, giving, owed, resending, standing_of, strike_out }
 import ./chase
 import ./closed
-import ./corrections
 import ./employee_file { give }
 import ./imports { Cells, accepted, ann_with, back, for_person, import_lines }
 import ./main { play }
 import ./outcomes { Outcome }
-import ./resends { Payout }
 import ./returns
 import ./samples { bounce, day, family_fund, first_of_march, member, named, returned, sent_to }
 import ./standing { Proof }
@@ -288,8 +285,7 @@ test "a self-managed fund is carried over just as it was given, after a restart"
     pat = a_clerk()
     ann = ann_paid(pat)
     record(pat, ann)
-    seen = Seen.of(standing_of(ann).correction_count)
-    ann.client.send(Server.corrections.give(seen, family_fund("12345678", esa: "FLOW")))
+    ann.client.send(giving(ann, family_fund("12345678", esa: "FLOW")))
     pat.send(resending(ann, [0], on: "2027-03-01"))
     pat.send(accepting(ann, [0]))
     kill()
@@ -333,18 +329,8 @@ test "nothing is carried over by a return from those details, or later into its 
     record(pat, ann, notice: returned(40.00, deadline: "2027-03-20"))
     strike_out(pat, ann, 0)
     record(pat, ann)
-    payments = standing_of(ann).payments
-    seen = Seen.of(Payout { details: member("222"), payments })
-    expect pat.send(
-      Server.resends.mark_resent(
-        ann.id,
-        seen,
-        Seen.of(standing_of(ann).given_count),
-        [payments[0].id],
-        first_of_march,
-        "",
-      )
-    ) fails e and e.message.contains("nothing was marked")
+    expect pat.send(resending(ann, [0], on: "2027-03-01", to: member("222"))) fails e
+      and e.message.contains("nothing was marked")
     expect pat.send(Server.cases.history(ann.id)).all(it => not it.text.contains("Carried"))
   })
 }

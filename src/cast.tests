@@ -1,8 +1,8 @@
 // The people in a scene, and the calls that their pages would make.
-import calls { ExportCall, Seen }
+import calls { Edit, ExportCall, Seen }
 import server/scenarios { TestClient }
 import ../share/funds { Details }
-import ../share/payments { Return }
+import ../share/payments { Bounce, Reason, Return, Terms }
 import ./cases
 import ./corrections
 import ./mistakes
@@ -10,7 +10,7 @@ import ./people { invited }
 import ./resends { Payout }
 import ./returns
 import ./samples { bounce, day, member }
-import ./standing { Standing }
+import ./standing { ShownPayment, Standing }
 
 pub data Employee { id: Text, client: TestClient }
 
@@ -25,35 +25,44 @@ pub fn owed(clerk: TestClient, name: Str, amounts: [Return]) -> Employee {
 
 pub fn standing_of(employee: Employee) -> Standing { employee.client.send(Server.cases.mine()) }
 
-pub fn give(employee: Employee, member_number: Str) {
+// ## Calls to send at once, or later
+// Each is made from what a screen shows now. `rows` are the positions of the ticked amounts.
+
+pub fn giving(employee: Employee, details: Details) -> ExportCall<()> {
+  Server.corrections.give(Seen.of(standing_of(employee).correction_count), details)
+}
+
+pub fn entering(clerk: TestClient, id: Str, details: Details) -> ExportCall<()> {
+  Server.corrections.enter(id, Seen.of(clerk.send(Server.cases.one(id)).entry_revision), details)
+}
+
+pub fn turning_down(employee: Employee, objection: Str = "No") -> ExportCall<()> {
   seen = Seen.of(standing_of(employee).correction_count)
-  employee.client.send(Server.corrections.give(seen, member(member_number)))
+  Server.corrections.turn_down(employee.id, seen, objection)
 }
 
-pub fn enter(clerk: TestClient, employee: Employee, details: Details) {
-  seen = Seen.of(clerk.send(Server.cases.one(employee.id)).entry_revision)
-  clerk.send(Server.corrections.enter(employee.id, seen, details))
+// It's to the details that are shown, unless others are given.
+pub fn resending(
+  employee: Employee,
+  rows: [Int],
+  on: Str = "2027-02-26",
+  to: Details? = none,
+) -> ExportCall<()> {
+  resending_from(employee.id, standing_of(employee), rows, on: on, to: to)
 }
 
-pub fn strike_out(clerk: TestClient, employee: Employee, row: Int) {
-  seen = Seen.of(standing_of(employee).payments[row])
-  clerk.send(Server.mistakes.strike_out(employee.id, seen, "Wrong person"))
-}
-
-// These three make a call from what a screen shows now, to send at once or later. `rows` are the
-// positions of the ticked amounts.
-pub fn resending(employee: Employee, rows: [Int], on: Str = "2027-02-26") -> ExportCall<()> {
-  Standing { payments, correction, given_count, .. } = standing_of(employee)
-  payout = Payout { details: correction?.details else panic("no details"), payments }
-  ticked = rows.map(row => payments[row].id)
-  Server.resends.mark_resent(
-    employee.id,
-    Seen.of(payout),
-    Seen.of(given_count),
-    ticked,
-    day(on),
-    "",
-  )
+// The same from any screen, as for someone who has never signed in.
+pub fn resending_from(
+  id: Str,
+  shown: Standing,
+  rows: [Int],
+  on: Str = "2027-02-26",
+  to: Details? = none,
+) -> ExportCall<()> {
+  details = to else shown.correction?.details else panic("no details")
+  seen = Seen.of(Payout { details, payments: shown.payments })
+  ticked = rows.map(row => shown.payments[row].id)
+  Server.resends.mark_resent(id, seen, Seen.of(shown.given_count), ticked, day(on), "")
 }
 
 pub fn accepting(employee: Employee, rows: [Int], on: Str = "2027-03-01") -> ExportCall<()> {
@@ -62,10 +71,35 @@ pub fn accepting(employee: Employee, rows: [Int], on: Str = "2027-03-01") -> Exp
   Server.resends.mark_accepted(employee.id, Seen.of(payments), ticked, day(on))
 }
 
-pub fn bouncing(employee: Employee, rows: [Int], on: Str = "2027-02-26") -> ExportCall<()> {
+pub fn bouncing(
+  employee: Employee,
+  rows: [Int],
+  on: Str = "2027-02-26",
+  reason: Reason = :member_not_found,
+) -> ExportCall<()> {
   payments = standing_of(employee).payments
   ticked = rows.map(row => payments[row].id)
-  Server.resends.mark_bounced(employee.id, Seen.of(payments), ticked, bounce(on))
+  notice = Bounce { ..bounce(on), reason }
+  Server.resends.mark_bounced(employee.id, Seen.of(payments), ticked, notice)
+}
+
+// `withdraws` is what the clerk was told, so it's refused unless that's just what it does.
+pub fn taking_back(id: Str, payment: ShownPayment, withdraws: Bool = false) -> ExportCall<()> {
+  Server.mistakes.take_back(id, Seen.of(payment), Seen.of(withdraws), "Wrong row")
+}
+
+pub fn striking_out(id: Str, payment: ShownPayment) -> ExportCall<()> {
+  Server.mistakes.strike_out(id, Seen.of(payment), "Wrong person")
+}
+
+// ## Calls that are sent at once
+
+pub fn give(employee: Employee, member_number: Str) {
+  employee.client.send(giving(employee, member(member_number)))
+}
+
+pub fn enter(clerk: TestClient, employee: Employee, details: Details) {
+  clerk.send(entering(clerk, employee.id, details))
 }
 
 pub fn resend(clerk: TestClient, employee: Employee, rows: [Int]) {
@@ -78,4 +112,18 @@ pub fn accept(clerk: TestClient, employee: Employee, rows: [Int]) {
 
 pub fn bounce_again(clerk: TestClient, employee: Employee, rows: [Int]) {
   clerk.send(bouncing(employee, rows))
+}
+
+pub fn amend(clerk: TestClient, employee: Employee, row: Int, change: fn(Terms) -> Terms) {
+  payment = standing_of(employee).payments[row]
+  was = payment.last_return.terms
+  _ = clerk.send(Server.mistakes.amend(employee.id, payment.id, Edit.of(was, change(was))))
+}
+
+pub fn take_back(clerk: TestClient, employee: Employee, row: Int, withdraws: Bool = false) {
+  clerk.send(taking_back(employee.id, standing_of(employee).payments[row], withdraws: withdraws))
+}
+
+pub fn strike_out(clerk: TestClient, employee: Employee, row: Int) {
+  clerk.send(striking_out(employee.id, standing_of(employee).payments[row]))
 }

@@ -1,12 +1,10 @@
 // A clerk may be away paying to the details on their screen when someone else changes them.
-import calls { Seen }
 import test_tabs { BrowserTab, css }
 import server/scenarios { TestClient, kill, start, wait }
 import ../share/payments { Progress }
 import ../share/wording
 import ./account { sign_in_by_form, signed_in }
-import ./cast { Employee, a_clerk, give, owed, resend, standing_of }
-import ./corrections
+import ./cast { Employee, a_clerk, give, giving, owed, resend, standing_of, turning_down }
 import ./main { play }
 import ./people { invited }
 import ./samples { member, returned }
@@ -150,9 +148,7 @@ fn Scene.take_step(edit self, step: Step) {
     :give => give(@ann, number)
     :give_and_give_back => {
       give(@ann, number)
-      if before.correction is some(was) {
-        @ann.client.send(Server.corrections.give(Seen.of(before.correction_count + 1), was.details))
-      }
+      if before.correction is some(was) { @ann.client.send(giving(@ann, was.details)) }
     }
     :give_while_offline => {
       @tab.set_network(:offline)
@@ -167,8 +163,7 @@ fn Scene.take_step(edit self, step: Step) {
       @tab.click("Add note")
       give(@ann, number)
     }
-    :turn_down_elsewhere if before.correction is not none =>
-      @kim.send(Server.corrections.turn_down(@ann.id, Seen.of(before.correction_count), "No"))
+    :turn_down_elsewhere if before.correction is not none => @kim.send(turning_down(@ann))
     :enter => {
       @tab.click("Enter their details")
       @tab.type("Member number", number)

@@ -1,13 +1,12 @@
-import calls { Seen }
 import test_tabs { css }
 import server/scenarios { TestClient }
 import ../share/payments { Amount, Return, Terms }
 import ./account { signed_in }
 import ./cast {
   Employee, a_clerk, accept, accepting, give, owed, resend, resending, standing_of, strike_out,
+  taking_back,
 }
 import ./main { play }
-import ./mistakes
 import ./returns
 import ./samples { bounce, day, member, returned }
 
@@ -184,9 +183,7 @@ fn compare_with_fund(turns: [Turn]) {
       // Only what the fund lacks is owed, even if a clerk tries to undo an earlier acceptance.
       shown = standing_of(ann)
       for payment in shown.payments.filter(it => shown.back_after_acceptance.has(it.id)) {
-        _ = pat.post_call(
-          Server.mistakes.take_back(ann.id, Seen.of(payment), Seen.of(false), "It came back")
-        )
+        _ = pat.post_call(taking_back(ann.id, payment))
       }
 
       expect standing_of(ann).outstanding

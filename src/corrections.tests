@@ -1,11 +1,11 @@
 import test_tabs { css }
-import server/scenarios { TestClient, becomes_true }
-import ../share/payments { Bounce, Reason, Return }
+import server/scenarios { becomes_true }
+import ../share/payments { Bounce, Return }
 import ./cases
-import ./cast { Employee, a_clerk, owed, resending, standing_of }
+import ./cast {
+  a_clerk, bouncing, entering, giving, owed, resending, standing_of, take_back, turning_down,
+}
 import ./main { play }
-import ./mistakes
-import ./resends
 import ./returns
 import ./samples { bounce, member, named, returned }
 
@@ -14,7 +14,7 @@ test "an employee or a clerk gives new details, and the history says who" with s
     pat = a_clerk()
     ann = owed(pat, "Ann Lee", [returned(412.50)])
     cast.give(ann, "222")
-    pat.send(Server.corrections.enter(ann.id, Seen.of(1), member("333")))
+    cast.enter(pat, ann, member("333"))
     expect standing_of(ann).correction?.details == member("333")
     expect pat.send(Server.cases.history(ann.id)).map(entry => "{entry.author}: {entry.text}") == [
       "Pat Rossi: New details entered by payroll: Wattle Super, member 333.",
@@ -48,13 +48,12 @@ test "bounced details aren't new when a phone retypes them, or they're pasted" w
       named("Ann O'Lee", "１11"),
     ]
     for details in retyped {
-      expect ann.client.send(Server.corrections.give(Seen.of(0), details)) fails e
+      expect ann.client.send(giving(ann, details)) fails e
         and e.message.contains("already come back")
-      expect pat.send(Server.corrections.enter(ann.id, Seen.of(0), details)) fails e
-        and e.message.contains("already come back")
+      expect cast.enter(pat, ann, details) fails e and e.message.contains("already come back")
     }
 
-    ann.client.send(Server.corrections.give(Seen.of(0), named("Anne O’Lee", "111")))
+    ann.client.send(giving(ann, named("Anne O’Lee", "111")))
     expect standing_of(ann).move == :payroll
   })
 }
@@ -65,26 +64,19 @@ test "a closed account needs another number, and any other reason another name" 
     closed = Bounce { ..bounce(), reason: :account_closed }
     ann = owed(pat, "Ann Lee", [Return { ..returned(100.00), bounce: closed }])
     for details in [named("Ann Lee.", "111"), named("Ann M Lee", "111")] {
-      expect ann.client.send(Server.corrections.give(Seen.of(0), details)) fails e
+      expect ann.client.send(giving(ann, details)) fails e
         and e.message.contains("A number has to change")
       expect cast.enter(pat, ann, details) fails e and e.message.contains("A number has to change")
     }
 
     cast.give(ann, "222")
     cast.resend(pat, ann, [0])
-    bounce_as(pat, ann, :fund_not_found)
+    pat.send(bouncing(ann, [0], reason: :fund_not_found))
     expect cast.enter(pat, ann, named("Ann M Lee", "222")) fails e
       and e.message.contains("A number has to change")
 
-    pat.send(
-      Server.mistakes.take_back(
-        ann.id,
-        Seen.of(standing_of(ann).payments[0]),
-        Seen.of(false),
-        "Misread",
-      )
-    )
-    bounce_as(pat, ann, :name_mismatch)
+    take_back(pat, ann, 0)
+    pat.send(bouncing(ann, [0], reason: :name_mismatch))
     for name in ["Ann Lee.", "Ann, Lee"] {
       expect cast.enter(pat, ann, named(name, "222")) fails e
         and e.message.contains("A number or the name has to be different")
@@ -95,19 +87,13 @@ test "a closed account needs another number, and any other reason another name" 
   })
 }
 
-fn bounce_as(clerk: TestClient, employee: Employee, reason: Reason) {
-  payments = standing_of(employee).payments
-  notice = Bounce { ..bounce("2027-02-26"), reason }
-  clerk.send(Server.resends.mark_bounced(employee.id, Seen.of(payments), [payments[0].id], notice))
-}
-
 test "a screen that's behind can't replace newer details" with scenarios {
   play(() => {
     pat = a_clerk()
     ann = owed(pat, "Ann", [returned(412.50)])
+    late = entering(pat, ann.id, member("333"))
     cast.give(ann, "222")
-    expect pat.send(Server.corrections.enter(ann.id, Seen.of(0), member("333"))) fails e
-      and e.message.contains("Newer details")
+    expect pat.send(late) fails e and e.message.contains("Newer details")
   })
 }
 
@@ -116,16 +102,12 @@ test "a screen that's behind can't replace or turn down a later case's details" 
     pat = a_clerk()
     ann = owed(pat, "Ann", [returned(412.50)])
     cast.give(ann, "222")
-    seen = Seen.of(standing_of(ann).correction_count)
+    late = each(entering(pat, ann.id, member("444")), turning_down(ann))
     cast.resend(pat, ann, [0])
     cast.accept(pat, ann, [0])
     pat.send(Server.returns.record(ann.id, returned(20.00)))
     cast.give(ann, "333")
 
-    late = each(
-      Server.corrections.enter(ann.id, seen, member("444")),
-      Server.corrections.turn_down(ann.id, seen, "No"),
-    )
     expect pat.send(late) fails e and e.message.contains("Newer details")
   })
 }
@@ -136,7 +118,7 @@ test "after 30 corrections, only payroll can enter another" with scenarios {
     ann = owed(pat, "Ann", [returned(412.50)])
     for number in 1..=30 { cast.give(ann, "{number}") }
     expect cast.give(ann, "31") fails e and e.message.contains("payroll directly")
-    pat.send(Server.corrections.enter(ann.id, Seen.of(30), member("31")))
+    cast.enter(pat, ann, member("31"))
   })
 }
 
@@ -147,8 +129,7 @@ test "an employee can't read or correct someone else's case, or read their own h
     (ann, bo) = (owed(pat, "Ann", [returned(412.50)]), owed(pat, "Bo", []))
     expect standing_of(bo).payments.is_empty()
     expect bo.client.send(Server.cases.one(ann.id)) fails e and e.kind is :forbidden
-    expect bo.client.send(Server.corrections.enter(ann.id, Seen.of(0), member("666"))) fails e
-      and e.kind is :forbidden
+    expect bo.client.send(entering(pat, ann.id, member("666"))) fails e and e.kind is :forbidden
     expect ann.client.send(Server.cases.history(ann.id)) fails e and e.kind is :forbidden
   })
 }
@@ -158,11 +139,11 @@ test "an employee can't bring back details that were turned down, but payroll ca
     pat = a_clerk()
     ann = owed(pat, "Ann", [returned(412.50)])
     cast.give(ann, "222")
-    pat.send(Server.corrections.turn_down(ann.id, Seen.of(1), "That's someone else's account"))
+    pat.send(turning_down(ann, objection: "That's someone else's account"))
     expect cast.give(ann, each("222", "2 2-2")) fails e and e.message.contains("turned down")
     expect standing_of(ann).move == :employee
 
-    pat.send(Server.corrections.enter(ann.id, Seen.of(1), member("222")))
+    cast.enter(pat, ann, member("222"))
     pat.send(resending(ann, [0]))
   })
 }

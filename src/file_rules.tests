@@ -2,20 +2,21 @@
 // what's allowed and on whose move it is. The store's rules have to accept every step that's
 // allowed.
 import calls { ExportCall, Seen }
-import server/scenarios
+import server/scenarios { TestClient }
 import ../share/payments { Amount, Dollars, Move }
 import ./account { signed_in }
-import ./cases { PayrollCase }
-import ./cast { Employee, owed, standing_of }
+import ./cases
+import ./cast {
+  Employee, entering, giving, owed, resending_from, standing_of, striking_out, taking_back,
+  turning_down,
+}
 import ./chase
-import ./corrections
 import ./employee_file { give }
 import ./main { play }
-import ./mistakes
-import ./resends { Payout }
 import ./returns
 import ./samples { bounce, day, first_of_march, member, returned, sent_to }
-import ./standing { ShownPayment }
+import ./standing { ShownPayment, Standing }
+import ./resends
 
 // With so few of each, random steps often meet.
 type Number = one | two | three
@@ -275,40 +276,28 @@ fn compare_with_model(steps: [Step]) {
 // `known` is each payment as it was last shown, so one that's been struck out can still be named.
 fn call_for(
   step: Step,
+  clerk: TestClient,
   me: Employee,
-  found: PayrollCase,
   known: [ShownPayment],
   amount: Amount,
 ) -> ExportCall<()> {
-  (seen, today) = (Seen.of(found.standing.correction_count), "2027-03-01")
+  (found, today) = (clerk.send(Server.cases.one(me.id)), "2027-03-01")
   match step {
     :record(number) => Server.returns.record(me.id, returned(amount, paid_to: member(number.name)))
-    :correct(number) => Server.corrections.give(seen, member(number.name))
-    :enter(number) =>
-      Server.corrections.enter(me.id, Seen.of(found.entry_revision), member(number.name))
-    :turn_down => Server.corrections.turn_down(me.id, seen, "No")
+    :correct(number) => giving(me, member(number.name))
+    :enter(number) => entering(clerk, me.id, member(number.name))
+    :turn_down => turning_down(me)
     :resend(row, number) => {
-      payout = Payout { details: member(number.name), payments: known }
-      Server.resends.mark_resent(
-        me.id,
-        Seen.of(payout),
-        Seen.of(found.standing.given_count),
-        [known[row].id],
-        day(today),
-        "",
-      )
+      shown = Standing { ..found.standing, payments: known }
+      resending_from(me.id, shown, [row], on: today, to: member(number.name))
     }
     :accept(row) =>
       Server.resends.mark_accepted(me.id, Seen.of([known[row]]), [known[row].id], day(today))
     :bounce(row) =>
       Server.resends.mark_bounced(me.id, Seen.of([known[row]]), [known[row].id], bounce(today))
-    :take_back(row) => Server.mistakes.take_back(
-      me.id,
-      Seen.of(known[row]),
-      Seen.of(found.sparing_resends.has(known[row].id)),
-      "Oops",
-    )
-    :strike_out(row) => Server.mistakes.strike_out(me.id, Seen.of(known[row]), "Oops")
+    :take_back(row) =>
+      taking_back(me.id, known[row], withdraws: found.sparing_resends.has(known[row].id))
+    :strike_out(row) => striking_out(me.id, known[row])
   }
 }
 
@@ -339,7 +328,7 @@ fn play_against_model(steps: [Step]) {
     var model = Model {}, known = List<ShownPayment>()
     for n, step in opening + steps {
       if row_of(step) is some(row) and row >= model.payments.size { continue }
-      call = call_for(step, ann, pat.send(Server.cases.one(ann.id)), known, Dollars.units(n + 1))
+      call = call_for(step, pat, ann, known, Dollars.units(n + 1))
       reply = if step is :correct(_) { ann.client.post_call(call) } else { pat.post_call(call) }
 
       // The route also refuses details that are already waiting to be used.

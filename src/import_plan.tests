@@ -6,12 +6,11 @@ import server/scenarios { TestClient }
 import ../share/payments { Dollars, Return }
 import ./account { signed_in }
 import ./cases
-import ./corrections
+import ./cast { entering, resending_from, striking_out, taking_back }
 import ./imports { Cells, accepted, back, import_lines }
 import ./main { play }
-import ./mistakes
 import ./people
-import ./resends { Payout }
+import ./resends
 import ./returns
 import ./samples { bounce, day, member, returned }
 import ./standing { ShownPayment, Standing }
@@ -84,30 +83,21 @@ fn is_saved(clerk: TestClient, call: ExportCall<()>) -> Bool {
 }
 
 fn resend_all(clerk: TestClient, id: Str, number: Int) {
-  (before, details) = (case_of(clerk, id), member("{number}"))
-  revision = clerk.send(Server.cases.one(id)).entry_revision
-  _ = is_saved(clerk, Server.corrections.enter(id, Seen.of(revision), details))
-  ticked = before.payments.filter(it => it.progress is :returned).map(it => it.id)
-  payout = Payout { details, payments: before.payments }
-  _ = is_saved(
-    clerk,
-    Server.resends.mark_resent(
-      id,
-      Seen.of(payout),
-      Seen.of(case_of(clerk, id).given_count),
-      ticked,
-      day("2027-02-{22 + number}"),
-      "",
-    ),
-  )
+  details = member("{number}")
+  _ = is_saved(clerk, entering(clerk, id, details))
+  shown = case_of(clerk, id)
+  rows = List
+    .filled_by(shown.payments.size, row => row)
+    .filter(row => shown.payments[row].progress is :returned)
+  _ = is_saved(clerk, resending_from(id, shown, rows, on: "2027-02-{22 + number}", to: details))
 }
 
 // Takes back the last step of an amount, or strikes it out. Returns it if a result has gone.
 fn undo(clerk: TestClient, id: Str, row: Int) -> ShownPayment? {
   payment = try case_of(clerk, id).payments.get(row)
-  warned = Seen.of(clerk.send(Server.cases.one(id)).sparing_resends.has(payment.id))
-  is_undone = is_saved(clerk, Server.mistakes.take_back(id, Seen.of(payment), warned, "Oops"))
-    or is_saved(clerk, Server.mistakes.strike_out(id, Seen.of(payment), "Oops"))
+  withdraws = clerk.send(Server.cases.one(id)).sparing_resends.has(payment.id)
+  is_undone = is_saved(clerk, taking_back(id, payment, withdraws: withdraws))
+    or is_saved(clerk, striking_out(id, payment))
   if is_undone and payment.progress is not :with_fund(_) { payment } else { none }
 }
 

@@ -1,12 +1,10 @@
-import calls { Seen }
 import test_tabs { BrowserTab, css }
 import server/scenarios { TestClient, anonymous, becomes_true, checkpoint, wait }
 import ./cases
-import ./cast { a_clerk, standing_of }
+import ./cast { a_clerk, standing_of, take_back }
 import ./chase
 import ./imports { accepted, ann_with, back, csv_of, for_person }
 import ./main { play }
-import ./mistakes
 import ./people
 
 pub fn choose(tab: BrowserTab, text: Str) {
@@ -113,14 +111,7 @@ test "if an outcome changes after the preview, nothing is saved and there's a ne
     (ann, since) = (ann_with(pat, [100.00], resent: 1), checkpoint())
     text = csv_of([accepted("100", "222"), back("75") + for_person("Bo Tran")])
     tab = previewing(pat, text)
-    sam.send(
-      Server.mistakes.take_back(
-        ann.id,
-        Seen.of(standing_of(ann).payments[0]),
-        Seen.of(false),
-        "Too soon",
-      )
-    )
+    take_back(sam, ann, 0)
     wait(5s)
     expect tab.texts(css("tbody .badge")) == ["Accepted", "New return"]
 

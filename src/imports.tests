@@ -1,15 +1,12 @@
-import calls { Edit }
 import tasks
 import server/scenarios { TestClient, anonymous, checkpoint, kill, start, wait }
 import ../share/payments { Amount, Terms }
 import ./account
 import ./cases
-import ./cast { Employee, a_clerk, give, owed, resending, standing_of }
+import ./cast { Employee, a_clerk, amend, give, giving, owed, resending, standing_of, striking_out }
 import ./chase
-import ./corrections
 import ./imports
 import ./main { play }
-import ./mistakes
 import ./outcomes { Outcome }
 import ./report_line { row, self_managed }
 import ./samples { family_fund, returned }
@@ -163,9 +160,7 @@ test "lines that were struck out or changed aren't applied again, even after a r
     (ann, lines) = (ann_with(pat, []), [back("100"), back("40")])
     _ = import_lines(pat, lines)
     cast.strike_out(pat, ann, 1)
-    first = standing_of(ann).payments[0]
-    change = Edit.of(first.last_return.terms, Terms { ..first.last_return.terms, amount: 120.00 })
-    _ = pat.send(Server.mistakes.amend(ann.id, first.id, change))
+    amend(pat, ann, 0, was => Terms { ..was, amount: 120.00 })
     kill()
     start([])
 
@@ -195,7 +190,7 @@ test "a line isn't applied again once its address has been mended, under either 
     expect outcomes_in(import_lines(pat, [mended])) == [(2, :already_recorded)]
 
     payment = pat.send(Server.cases.one(id)).standing.payments[0]
-    pat.send(Server.mistakes.strike_out(id, Seen.of(payment), "It never came back"))
+    pat.send(striking_out(id, payment))
     expect outcomes_in(import_lines(pat, [typo, mended])) == [(2, :problem), (3, :problem)]
     expect pat.send(Server.chase.list()).rows.is_empty()
   })
@@ -223,11 +218,11 @@ test "a new service address gets past a fund that wasn't found, but not a closed
     pat = a_clerk()
     ann = ann_with(pat, [])
     _ = import_lines(pat, [self_managed.map(it => (it.0, Text(it.1))) + [(:reason, reason)]])
-    giving = Server.corrections.give(Seen.of(0), family_fund("12345678", esa: "OTHER"))
+    call = giving(ann, family_fund("12345678", esa: "OTHER"))
     if is_taken {
-      ann.client.send(giving)
+      ann.client.send(call)
     } else {
-      expect ann.client.send(giving) fails e and e.message.contains("only helps if the fund wasn't")
+      expect ann.client.send(call) fails e and e.message.contains("only helps if the fund wasn't")
     }
   })
 }
@@ -247,9 +242,9 @@ test "a closed self-managed fund is barred even if its line has N/A as its USI" 
     expect outcomes_in(import_lines(pat, [closed])) == [(2, :new_return)]
     expect standing_of(ann).last_return?.paid_to == family_fund("12345678", esa: "FLOW")
 
-    giving = Server.corrections.give(Seen.of(0), family_fund("12345678", esa: "FLOW"))
-    expect ann.client.send(giving) fails e and e.message.contains("A number has to change")
-    ann.client.send(Server.corrections.give(Seen.of(0), family_fund("87654321", esa: "FLOW")))
+    call = giving(ann, family_fund("12345678", esa: "FLOW"))
+    expect ann.client.send(call) fails e and e.message.contains("A number has to change")
+    ann.client.send(giving(ann, family_fund("87654321", esa: "FLOW")))
     pat.send(resending(ann, [0]))
 
     answer = at_family_fund("87654321", usi: "none", member_number: "")

@@ -1,17 +1,14 @@
 // The clearing house goes on reporting an address after it has been mended here.
-import calls { Seen }
 import unicode
 import server/scenarios { TestClient, checkpoint, kill, start, wait }
 import ./account { signed_in }
 import ./cases
-import ./cast { a_clerk }
+import ./cast { a_clerk, entering, resending_from }
 import ./chase
-import ./corrections
 import ./imports { Cells, accepted, back, import_lines }
 import ./main { play }
 import ./people { Person }
-import ./resends { Payout }
-import ./samples { day, member }
+import ./samples { member }
 
 fn under(email: Str) -> Cells { [(:email, Text(email))] }
 
@@ -20,12 +17,8 @@ fn mend_and_resend(clerk: TestClient) -> Text {
   _ = import_lines(clerk, [under("amm@example.com")])
   id = clerk.send(Server.chase.list()).rows[0].id
   clerk.send(Server.people.reinvite(id, "Ann Lee", "ann@example.com"))
-  clerk.send(Server.corrections.enter(id, Seen.of(0), member("222")))
-  payments = clerk.send(Server.cases.one(id)).standing.payments
-  seen = Seen.of(Payout { details: member("222"), payments })
-  clerk.send(
-    Server.resends.mark_resent(id, seen, Seen.of(1), [payments[0].id], day("2027-02-26"), "")
-  )
+  clerk.send(entering(clerk, id, member("222")))
+  clerk.send(resending_from(id, clerk.send(Server.cases.one(id)).standing, [0]))
   id
 }
 

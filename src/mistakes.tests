@@ -1,29 +1,14 @@
 import test_tabs { css }
-import server/scenarios { TestClient }
+import server/scenarios
 import ../share/payments { Return }
 import ./cases
 import ./cast {
-  Employee, a_clerk, accept, bounce_again, give, owed, resend, resending, standing_of,
+  a_clerk, accept, bounce_again, enter, give, owed, resend, resending, standing_of, taking_back,
 }
 import ./chase
-import ./corrections
 import ./main { play }
 import ./returns
 import ./samples { bounce, day, member, returned }
-
-fn first_payment(employee: Employee) -> Seen<ShownPayment> {
-  Seen.of(standing_of(employee).payments[0])
-}
-
-fn take_back_first(clerk: TestClient, employee: Employee) {
-  clerk.send(
-    Server.mistakes.take_back(employee.id, first_payment(employee), Seen.of(false), "Wrong row")
-  )
-}
-
-fn strike_out_first(clerk: TestClient, employee: Employee) {
-  clerk.send(Server.mistakes.strike_out(employee.id, first_payment(employee), "Wrong person"))
-}
 
 test "each step can be taken back in turn, which can reopen a case" with scenarios {
   play(() => {
@@ -32,14 +17,14 @@ test "each step can be taken back in turn, which can reopen a case" with scenari
     give(ann, "222")
     resend(pat, ann, [0])
     bounce_again(pat, ann, [0])
-    take_back_first(pat, ann)
+    cast.take_back(pat, ann, 0)
     expect standing_of(ann).move == :fund and standing_of(ann).correction?.proof == :on_trial
     accept(pat, ann, [0])
-    take_back_first(pat, ann)
+    cast.take_back(pat, ann, 0)
     expect standing_of(ann).move == :fund
-    take_back_first(pat, ann)
+    cast.take_back(pat, ann, 0)
     expect standing_of(ann).move == :payroll
-    expect take_back_first(pat, ann) fails e and e.message.contains("nothing to take back")
+    expect cast.take_back(pat, ann, 0) fails e and e.message.contains("nothing to take back")
     expect pat.send(Server.cases.history(ann.id))[..2].map(entry => entry.text) == [
       "Took back the resend of $100.00 for 12 Feb 2027.",
       "Took back the acceptance of $100.00 for 12 Feb 2027.",
@@ -54,7 +39,7 @@ test "two clerks who take back the same step don't take back two" with scenarios
     give(ann, "222")
     resend(pat, ann, [0])
     accept(pat, ann, [0])
-    call = Server.mistakes.take_back(ann.id, first_payment(ann), Seen.of(false), "Too soon")
+    call = taking_back(ann.id, standing_of(ann).payments[0])
     pat.send(call)
     expect raj.send(call) fails e and e.code == "changed_elsewhere"
   })
@@ -65,8 +50,8 @@ test "a return that's struck out leaves no trace for the employee, and can be re
   play(() => {
     pat = a_clerk()
     ann = owed(pat, "Ann", [returned(100.00)])
-    pat.send(Server.corrections.enter(ann.id, Seen.of(0), member("222")))
-    strike_out_first(pat, ann)
+    enter(pat, ann, member("222"))
+    cast.strike_out(pat, ann, 0)
     mine = standing_of(ann)
     expect mine.payments.is_empty() and mine.last_return is none and mine.correction is none
     expect pat.send(Server.chase.list()).rows.is_empty()
@@ -83,9 +68,9 @@ test "an amount that has ever been resent can't be struck out" with scenarios {
     ann = owed(pat, "Ann", [returned(100.00)])
     give(ann, "222")
     resend(pat, ann, [0])
-    expect strike_out_first(pat, ann) fails e and e.message.contains("has been resent")
+    expect cast.strike_out(pat, ann, 0) fails e and e.message.contains("has been resent")
     bounce_again(pat, ann, [0])
-    expect strike_out_first(pat, ann) fails e and e.message.contains("has been resent")
+    expect cast.strike_out(pat, ann, 0) fails e and e.message.contains("has been resent")
   })
 }
 
@@ -94,7 +79,7 @@ test "terms can be amended until the amount is accepted, but not from a form tha
   play(() => {
     pat = a_clerk()
     ann = owed(pat, "Ann", [returned(100.00)])
-    (id, was) = (first_payment(ann).value.id, returned(100.00).terms)
+    (id, was) = (standing_of(ann).payments[0].id, returned(100.00).terms)
     now = Terms { ..was, amount: 10.00, deadline: day("2027-03-02") }
     expect pat.send(Server.mistakes.amend(ann.id, id, Edit.of(was, Terms {
       ..was,
@@ -118,24 +103,18 @@ test "terms can be amended until the amount is accepted, but not from a form tha
   })
 }
 
-fn amend_first(clerk: TestClient, employee: Employee, change: fn(Terms) -> Terms) {
-  payment = standing_of(employee).payments[0]
-  was = payment.last_return.terms
-  _ = clerk.send(Server.mistakes.amend(employee.id, payment.id, Edit.of(was, change(was))))
-}
-
 test "only the dates can be changed while an amount is with the fund" with scenarios {
   play(() => {
     pat = a_clerk()
     ann = owed(pat, "Ann", [returned(100.00)])
     give(ann, "222")
     resend(pat, ann, [0])
-    expect amend_first(pat, ann, was => Terms { ..was, amount: each(200.00, 50.00) }) fails e
+    expect cast.amend(pat, ann, 0, was => Terms { ..was, amount: each(200.00, 50.00) }) fails e
       and e.field == "amount"
-    amend_first(pat, ann, was => Terms { ..was, deadline: day("2027-03-02") })
+    cast.amend(pat, ann, 0, was => Terms { ..was, deadline: day("2027-03-02") })
 
-    take_back_first(pat, ann)
-    amend_first(pat, ann, was => Terms { ..was, amount: 200.00 })
+    cast.take_back(pat, ann, 0)
+    cast.amend(pat, ann, 0, was => Terms { ..was, amount: 200.00 })
     expect standing_of(ann).outstanding == 200.00 and standing_of(ann).move == :payroll
   })
 }
@@ -147,11 +126,11 @@ test "taking back a bounce doesn't put more with the fund than was resent" with 
     give(ann, "222")
     resend(pat, ann, [0])
     bounce_again(pat, ann, [0])
-    amend_first(pat, ann, was => Terms { ..was, amount: 200.00 })
-    expect take_back_first(pat, ann) fails e and e.message.contains("Change it back")
+    cast.amend(pat, ann, 0, was => Terms { ..was, amount: 200.00 })
+    expect cast.take_back(pat, ann, 0) fails e and e.message.contains("Change it back")
 
-    amend_first(pat, ann, was => Terms { ..was, amount: 100.00 })
-    take_back_first(pat, ann)
+    cast.amend(pat, ann, 0, was => Terms { ..was, amount: 100.00 })
+    cast.take_back(pat, ann, 0)
     expect standing_of(ann).move == :fund
   })
 }
@@ -183,10 +162,10 @@ test "an acceptance can't be taken back while the amount is recorded a second ti
     accept(pat, ann, [0])
     again = Return { ..returned(100.00, paid_to: member("222")), bounce: bounce("2027-03-01") }
     pat.send(Server.returns.record(ann.id, again))
-    expect take_back_first(pat, ann) fails e and e.message.contains("listed twice")
+    expect cast.take_back(pat, ann, 0) fails e and e.message.contains("listed twice")
 
-    pat.send(Server.mistakes.strike_out(ann.id, Seen.of(standing_of(ann).payments[2]), "Same one"))
-    take_back_first(pat, ann)
+    cast.strike_out(pat, ann, 2)
+    cast.take_back(pat, ann, 0)
     expect standing_of(ann).outstanding == 120.00
   })
 }
@@ -204,17 +183,10 @@ test "an amount that came back after acceptance can't be reopened once it has be
     give(ann, "333")
     pat.send(resending(ann, [2], on: "2027-03-01"))
     accept(pat, ann, [2])
-    expect take_back_first(pat, ann) fails e and e.message.contains("paid twice")
+    expect cast.take_back(pat, ann, 0) fails e and e.message.contains("paid twice")
     expect standing_of(ann).outstanding == 20.00
 
-    pat.send(
-      Server.mistakes.take_back(
-        ann.id,
-        Seen.of(standing_of(ann).payments[2]),
-        Seen.of(false),
-        "Too soon",
-      )
-    )
+    cast.take_back(pat, ann, 2)
     expect standing_of(ann).outstanding == 120.00
   })
 }

@@ -1,11 +1,11 @@
 // The page follows other people's changes. Nobody may act on one that they haven't been told of.
-import calls { Seen }
 import test_tabs { BrowserTab, css }
 import server/scenarios { TestClient, wait }
 import ../share/funds { Details, Regulated }
 import ./cases
-import ./cast { Employee, a_clerk, bounce_again, give, owed, resend, standing_of }
-import ./corrections
+import ./cast {
+  Employee, a_clerk, bounce_again, entering, give, owed, resend, standing_of, turning_down,
+}
 import ./main { play }
 import ./returns
 import ./samples { member, returned }
@@ -41,8 +41,7 @@ table concerns(change: Change, decision: Decision) -> Bool {
 fn make(change: Change, clerk: TestClient, employee: Employee) {
   match change {
     :replaced => {}
-    :turned_down_and_replaced =>
-      clerk.send(Server.corrections.turn_down(employee.id, Seen.of(1), "No"))
+    :turned_down_and_replaced => clerk.send(turning_down(employee))
     :bounced_and_resent => bounce_again(clerk, employee, [0])
     :another_resent => resend(clerk, employee, [1])
   }
@@ -131,8 +130,8 @@ test "no field of fund details changes unless the person changes it" with scenar
     account = Regulated { usi: "GUM0100AU", member_number: "9" }
     other = Details { fund_name: "Gum Super", member_name: "A Lee", account: :regulated(account) }
     pat.send(match each(0..3) {
-      0 => Server.corrections.enter(ann.id, Seen.of(1), other)
-      1 => Server.corrections.turn_down(ann.id, Seen.of(1), "No")
+      0 => entering(pat, ann.id, other)
+      1 => turning_down(ann)
       else => Server.returns.record(ann.id, returned(20.00, paid_to: other))
     })
 

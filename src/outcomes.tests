@@ -1,8 +1,8 @@
 import ../share/funds { Account, Detail, Regulated }
 import ../share/payments { Sending }
-import ./employee_file { Correction, corrected_file, give }
+import ./employee_file { Correction, corrected_file }
 import ./report_line { row, self_managed }
-import ./samples { bounce, day, family_fund, member, returned, sent_to }
+import ./samples { day, family_fund, member, returned, sent_to }
 import ./typos
 
 const today = day("2027-03-01")

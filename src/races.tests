@@ -6,12 +6,13 @@ import server/scenarios
 import ../share/payments { Amount }
 import ./account { signed_in }
 import ./cases
-import ./cast { Employee, accepting, bouncing, resend, resending, standing_of }
+import ./cast {
+  Employee, accepting, bouncing, give, giving, resend, resending, standing_of, striking_out,
+  taking_back,
+}
 import ./chase
-import ./corrections
 import ./imports { for_person, report_of }
 import ./main { play }
-import ./mistakes
 import ./people
 import ./returns
 import ./samples { member, returned }
@@ -24,7 +25,7 @@ fn own_case(amounts: [Amount]) -> Employee {
     me.client.send(Server.returns.record(me.id, returned(amount)))
   }
 
-  me.client.send(Server.corrections.give(Seen.of(0), member("222")))
+  give(me, "222")
   me
 }
 
@@ -55,7 +56,7 @@ test "a return is recorded once" with scenarios {
 test "a resend isn't saved after its details are replaced" with scenarios {
   play(() => {
     me = own_case([100.00])
-    saved = race(me, [resending(me, [0]), Server.corrections.give(Seen.of(1), member("333"))])
+    saved = race(me, [resending(me, [0]), giving(me, member("333"))])
     kinds = me.client.send(Server.cases.history(me.id)).map(entry => entry.kind)
     expect saved[1] and kinds[0] is :corrected and (kinds[1] is :resent) == saved[0]
   })
@@ -75,8 +76,7 @@ test "details are withdrawn or resent to, but never both" with scenarios {
   play(() => {
     me = own_case([100.00, 250.00])
     cast.enter(me.client, me, member("999"))
-    strike_out = Server.mistakes.strike_out(me.id, Seen.of(standing_of(me).payments[1]), "Bob's")
-    saved = race(me, [resending(me, [0]), strike_out])
+    saved = race(me, [resending(me, [0]), striking_out(me.id, standing_of(me).payments[1])])
     expect saved[1] and standing_of(me).is_withdrawn == not saved[0]
   })
 }
@@ -87,8 +87,7 @@ test "a strike-out that races a take-back never leaves its details to be resent 
     cast.enter(me.client, me, member("999"))
     resend(me.client, me, [0])
     [resent, bobs] = standing_of(me).payments else panic("two amounts")
-    take_back = Server.mistakes.take_back(me.id, Seen.of(resent), Seen.of(false), "Too soon")
-    saved = race(me, [take_back, Server.mistakes.strike_out(me.id, Seen.of(bobs), "Bob's")])
+    saved = race(me, [taking_back(me.id, resent), striking_out(me.id, bobs)])
 
     // A take-back that comes second is refused, as the clerk wasn't warned.
     expect saved[1] and standing_of(me).move == if saved[0] { :employee } else { :fund }
@@ -99,12 +98,7 @@ test "a resend gets one answer, and the case closes only if that's an acceptance
   play(() => {
     me = own_case([100.00])
     resend(me.client, me, [0])
-    take_back = Server.mistakes.take_back(
-      me.id,
-      Seen.of(standing_of(me).payments[0]),
-      Seen.of(false),
-      "Too soon",
-    )
+    take_back = taking_back(me.id, standing_of(me).payments[0])
     saved = race(me, [accepting(me, [0]), bouncing(me, [0]), take_back])
     expect (saved[..], standing_of(me).move) is ([true, false, false], none)
       | ([false, true, false], some(:employee))

@@ -1,13 +1,11 @@
-import calls { Seen }
 import server/scenarios { Checkpoint, TestClient, becomes_true, checkpoint, last_as_reply, wait }
 import ./cases
 import ./cast {
-  Employee, a_clerk, accept, bounce_again, give, owed, resend, standing_of, strike_out,
+  Employee, a_clerk, accept, bounce_again, enter, give, owed, resend, standing_of, strike_out,
+  take_back, turning_down,
 }
 import ./chase
-import ./corrections
 import ./main { play }
-import ./mistakes
 import ./people
 import ./returns
 import ./samples { day, member, returned }
@@ -72,7 +70,7 @@ test "carrying details over doesn't answer a reminder that was emailed today" wi
     pat.send(Server.reminders.email(ann.id))
     strike_out(pat, ann, 0)
     pat.send(Server.returns.record(ann.id, returned(120.00)))
-    pat.send(Server.corrections.turn_down(ann.id, Seen.of(2), "You've left this fund"))
+    pat.send(turning_down(ann, objection: "You've left this fund"))
     expect chasing_of(pat, ann) == Chasing { count: 0, last_on: none, is_due: true }
     expect pat.send(Server.reminders.email(ann.id)) fails e
       and e.message.contains("already been emailed")
@@ -104,14 +102,7 @@ test "a reminder counts for as long as its case is open, and no longer" with sce
       :first_struck_out => strike_out(pat, ann, 0)
       :all_struck_out => for row in [1, 0] { strike_out(pat, ann, row) }
       :rest_accepted => strike_out(pat, ann, 1)
-      :bounce_taken_back => pat.send(
-        Server.mistakes.take_back(
-          ann.id,
-          Seen.of(standing_of(ann).payments[0]),
-          Seen.of(false),
-          "Oops",
-        )
-      )
+      :bounce_taken_back => take_back(pat, ann, 0)
     }
 
     if standing_of(ann).move == :fund { accept(pat, ann, [0]) }
@@ -184,7 +175,7 @@ test "an employee is told when payroll enters details for them" with scenarios {
   play(() => {
     pat = a_clerk()
     (ann, since) = (owed(pat, "Ann", [returned(5.00)]), checkpoint())
-    pat.send(Server.corrections.enter(ann.id, Seen.of(0), member("222")))
+    enter(pat, ann, member("222"))
     expect mail_to_ann(since).contains("tell payroll straight away")
   })
 }

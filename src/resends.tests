@@ -3,9 +3,9 @@ import test_tabs { css }
 import server/scenarios { becomes_true, kill, start, wait }
 import ./cases
 import ./cast {
-  a_clerk, accept, accepting, bounce_again, bouncing, give, owed, resend, resending, standing_of,
+  a_clerk, accept, accepting, bounce_again, bouncing, give, giving, owed, resend, resending,
+  standing_of, turning_down,
 }
-import ./corrections
 import ./main { play }
 import ./samples { day, member, returned }
 
@@ -143,10 +143,7 @@ test "a resend that races a correction is saved only if it comes first" with sce
     pat = a_clerk()
     ann = owed(pat, "Ann", [returned(100.00)])
     give(ann, "222")
-    var racers = [
-      (copy pat, resending(ann, [0])),
-      (copy ann.client, Server.corrections.give(Seen.of(1), member("333"))),
-    ]
+    var racers = [(copy pat, resending(ann, [0])), (copy ann.client, giving(ann, member("333")))]
     if each(false, true) { racers.reverse() }
     _ = simulate(only: [], () => tasks.map_index(2, i => racers[i].0.post_call(racers[i].1)))
     kinds = pat.send(Server.cases.history(ann.id)).map(entry => entry.kind)
@@ -233,7 +230,7 @@ test "details that follow turned-down ones aren't slipped into an open form"
     give(ann, "222")
     tab = pat.open_tab("/cases/{ann.id}")
     tab.click("Mark as resent")
-    pat.send(Server.corrections.turn_down(ann.id, Seen.of(1), "The fund has no such member"))
+    pat.send(turning_down(ann, objection: "The fund has no such member"))
     expect becomes_true(15s, () => tab.has_text(css("dialog"), "just been withdrawn"))
     give(ann, "333")
     expect becomes_true(15s, () => tab.texts(css("mark")) == ["333"])

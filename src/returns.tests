@@ -1,11 +1,10 @@
-import calls { Edit, Seen }
+import calls { Edit }
 import test_tabs { BrowserTab, css, role }
 import server/scenarios { becomes_true, wait }
 import ../share/funds { Details, Regulated, SelfManaged }
 import ../share/payments { Terms }
-import ./cast { a_clerk, accept, bounce_again, give, owed, resend, standing_of }
+import ./cast { a_clerk, accept, bounce_again, entering, give, owed, resend, standing_of }
 import ./account { signed_in }
-import ./corrections
 import ./main { play }
 import ./mistakes
 import ./people { invited }
@@ -144,8 +143,7 @@ test "skipping a field doesn't leave the details that bounced fit to use" with s
       pat.send(Server.returns.record(id, returned(5.00, paid_to: real)))
     }
 
-    expect pat.send(Server.corrections.enter(id, Seen.of(0), real)) fails e
-      and e.message.contains("already come back")
+    expect pat.send(entering(pat, id, real)) fails e and e.message.contains("already come back")
   })
 }
 

@@ -1,37 +1,20 @@
 // Striking out an amount withdraws the details that payroll has entered since it was recorded.
-import calls { Seen }
 import test_tabs { BrowserTab, css }
 import server/scenarios { TestClient, checkpoint, wait }
-import ../share/funds { Details }
 import ./cases
-import ./cast { Employee, a_clerk, accept, enter, give, owed, resend, standing_of, strike_out }
-import ./corrections
+import ./cast {
+  Employee, a_clerk, accept, enter, entering, give, owed, resend, resending, standing_of,
+  strike_out, take_back, turning_down,
+}
 import ./main { play }
-import ./mistakes
-import ./resends { Payout }
 import ./returns
-import ./samples { day, member, named, returned }
+import ./samples { member, named, returned }
 
 // Bob's $250 is put on this person's case, and then his new details.
 fn mix_up_with_bob(clerk: TestClient, employee: Employee) {
   bobs = returned(250.00, paid_to: named("Bob Tran", "888"))
   clerk.send(Server.returns.record(employee.id, bobs))
   enter(clerk, employee, named("Bob Tran", "999"))
-}
-
-fn resend_to(clerk: TestClient, employee: Employee, details: Details) {
-  payments = standing_of(employee).payments
-  seen = Seen.of(Payout { details, payments })
-  clerk.send(
-    Server.resends.mark_resent(
-      employee.id,
-      seen,
-      Seen.of(standing_of(employee).given_count),
-      [payments[0].id],
-      day("2027-03-01"),
-      "",
-    )
-  )
 }
 
 test "a colleague's details go when their amount is struck out" with scenarios {
@@ -48,11 +31,12 @@ test "a colleague's details go when their amount is struck out" with scenarios {
     for his in ["Bob", "Tran", `"888"`, `"999"`] { expect not sent.contains(his) }
     expect standing_of(ann).outstanding == 100.00 and standing_of(ann).move == :employee
     for details in [named("Bob Tran", "999"), member("222")] {
-      expect resend_to(pat, ann, details) fails e and e.message.contains("nothing was marked")
+      expect pat.send(resending(ann, [0], to: details)) fails e
+        and e.message.contains("nothing was marked")
     }
 
     give(ann, "222")
-    resend_to(pat, ann, member("222"))
+    resend(pat, ann, [0])
   })
 }
 
@@ -93,7 +77,7 @@ test "the reason for turning down withdrawn details goes with them" with scenari
     pat = a_clerk()
     ann = owed(pat, "Ann Lee", [returned(100.00)])
     mix_up_with_bob(pat, ann)
-    pat.send(Server.corrections.turn_down(ann.id, Seen.of(1), "Bob has left that fund"))
+    pat.send(turning_down(ann, objection: "Bob has left that fund"))
     strike_out(pat, ann, 1)
     expect standing_of(ann).objection is none and standing_of(ann).correction is none
   })
@@ -104,7 +88,7 @@ test "a screen that still has withdrawn details can't enter them again unawares"
     pat = a_clerk()
     ann = owed(pat, "Ann Lee", [returned(100.00)])
     mix_up_with_bob(pat, ann)
-    late = Server.corrections.enter(ann.id, Seen.of(1), named("Bob Tran", "999"))
+    late = entering(pat, ann.id, named("Bob Tran", "999"))
     strike_out(pat, ann, 1)
     expect pat.send(late) fails e and e.message.contains("withdrawn")
     enter(pat, ann, named("Bob Tran", "999"))
@@ -221,13 +205,6 @@ test "a clerk's open form is filled in afresh after another's strike-out, and th
 
 // ## Details that only a resend has spared
 
-fn take_back(clerk: TestClient, employee: Employee, row: Int) {
-  found = clerk.send(Server.cases.one(employee.id))
-  payment = found.standing.payments[row]
-  warned = Seen.of(found.sparing_resends.has(payment.id))
-  clerk.send(Server.mistakes.take_back(employee.id, Seen.of(payment), warned, "Wrong row"))
-}
-
 fn fix_mistake(tab: BrowserTab, dollars: Int, action: Str) {
   tab.click("Fix a mistake in ${dollars}.00 for 12 Feb 2027")
   tab.click(action)
@@ -266,7 +243,7 @@ test "a colleague's details go with the last resend that spared them" with scena
     sent = ann.client.post_call(Server.cases.mine()).body
     for his in ["Bob", "Tran", `"998"`, `"999"`] { expect not sent.contains(his) }
     expect not tab.is_visible("Mark as resent")
-    expect resend_to(pat, ann, named("Bob Tran", "998")) fails e
+    expect pat.send(resending(ann, [0], to: named("Bob Tran", "998"))) fails e
       and e.message.contains("have been withdrawn")
   })
 }
@@ -308,7 +285,7 @@ test "no open form keeps details that a take-back withdraws" with scenarios, tes
     wait(5s)
     for tab in tabs { expect tab.value("Member number") == "998" }
 
-    take_back(pat, ann, 0)
+    take_back(pat, ann, 0, withdraws: true)
     wait(5s)
     for tab in tabs {
       expect (tab.value("Name on account"), tab.value("Member number"))
@@ -334,7 +311,8 @@ test "details stay while another resend to them stands, or if the strike-out nev
     expect standing_of(ann).correction?.details == member("222")
     resend(pat, ann, [1])
 
-    for row in [1, 0] { take_back(pat, ann, row) }
+    take_back(pat, ann, 1)
+    take_back(pat, ann, 0, withdraws: source is :entered_before)
     expect standing_of(ann).move == if source is :entered_before { :employee } else { :payroll }
   })
 }
