@@ -5,10 +5,11 @@ import server/two_worlds
 import ./account { signed_in }
 import ./cast { enter, give, giving, owed }
 import ./employee_file { EmployeeFile }
+import ./imports
+import ./sample_lines { back, report_of }
 import ./samples { day, family_fund, member, returned }
 import ./history { Reminder }
 import ./import_plan { Preview }
-import ./imports { back, report_of }
 import ./reminders
 import ./returns
 import ./main { play }

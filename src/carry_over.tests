@@ -2,14 +2,17 @@ import test_tabs { BrowserTab, css }
 import server/scenarios { TestClient, checkpoint, kill, start, wait }
 import ../share/payments { Amount, Bounce, Move, Reason, Return, Terms }
 import ./cases
-import ./cast { Employee, a_clerk, accepting, giving, owed, resending, standing_of, strike_out }
+import ./cast {
+  Employee, a_clerk, accepting, ann_with, giving, import_lines, owed, resending, standing_of,
+  strike_out,
+}
 import ./chase
 import ./closed
 import ./employee_file { give }
-import ./imports { Cells, accepted, ann_with, back, for_person, import_lines }
 import ./main { play }
 import ./outcomes { Outcome }
 import ./returns
+import ./sample_lines { Cells, accepted, back, for_person }
 import ./samples { bounce, day, family_fund, first_of_march, member, named, returned, sent_to }
 import ./standing { Proof }
 

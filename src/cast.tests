@@ -2,14 +2,17 @@
 import calls { Edit, ExportCall, Seen }
 import server/scenarios { TestClient }
 import ../share/funds { Details }
-import ../share/payments { Bounce, Reason, Return, Terms }
+import ../share/payments { Amount, Bounce, Reason, Return, Terms }
 import ./cases
 import ./corrections
+import ./import_plan { Preview }
+import ./imports
 import ./mistakes
 import ./people { invited }
 import ./resends { Payout }
 import ./returns
-import ./samples { bounce, day, member }
+import ./sample_lines { Cells, report_of }
+import ./samples { bounce, day, member, returned }
 import ./standing { ShownPayment, Standing }
 
 pub data Employee { id: Text, client: TestClient }
@@ -21,6 +24,17 @@ pub fn owed(clerk: TestClient, name: Str, amounts: [Return]) -> Employee {
   (client, id) = invited(name)
   for amount in amounts { clerk.send(Server.returns.record(id, amount)) }
   Employee { id, client }
+}
+
+// Ann has these amounts back, and the first `resent` of them went to 222 on 25 February.
+pub fn ann_with(clerk: TestClient, amounts: [Amount], resent: Int = 0) -> Employee {
+  ann = owed(clerk, "Ann Lee", amounts.map(amount => returned(amount)))
+  if resent > 0 {
+    give(ann, "222")
+    clerk.send(resending(ann, List.filled_by(resent, at => at), on: "2027-02-25"))
+  }
+
+  ann
 }
 
 pub fn standing_of(employee: Employee) -> Standing { employee.client.send(Server.cases.mine()) }
@@ -126,4 +140,12 @@ pub fn take_back(clerk: TestClient, employee: Employee, row: Int, withdraws: Boo
 
 pub fn strike_out(clerk: TestClient, employee: Employee, row: Int) {
   clerk.send(striking_out(employee.id, standing_of(employee).payments[row]))
+}
+
+// Previews and confirms, and returns the preview.
+pub fn import_lines(clerk: TestClient, lines: [Cells], name: Str = "results.csv") -> Preview {
+  file = report_of(lines, name: name)
+  shown = clerk.send(Server.imports.preview(file))
+  clerk.send(Server.imports.confirm(file, Seen.of(shown)))
+  shown
 }

@@ -6,12 +6,12 @@ import server/scenarios { TestClient }
 import ../share/payments { Dollars, Return }
 import ./account { signed_in }
 import ./cases
-import ./cast { entering, resending_from, striking_out, taking_back }
-import ./imports { Cells, accepted, back, import_lines }
+import ./cast { entering, import_lines, resending_from, striking_out, taking_back }
 import ./main { play }
 import ./people
 import ./resends
 import ./returns
+import ./sample_lines { Cells, accepted, back, under }
 import ./samples { bounce, day, member, returned }
 import ./standing { ShownPayment, Standing }
 
@@ -28,7 +28,7 @@ fn Said.cells(self, email: Str) -> Cells {
     back(amount, member: number, on: on)
   }
 
-  line + [(:email, Text(email))]
+  line + under(email)
 }
 
 // `results` is what stands for each amount, by its id, and `applied` has the id that a line went

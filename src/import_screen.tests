@@ -1,11 +1,11 @@
 import test_tabs { BrowserTab, css }
 import server/scenarios { TestClient, anonymous, becomes_true, checkpoint, wait }
 import ./cases
-import ./cast { a_clerk, standing_of, take_back }
+import ./cast { a_clerk, ann_with, standing_of, take_back }
 import ./chase
-import ./imports { accepted, ann_with, back, csv_of, for_person }
 import ./main { play }
 import ./people
+import ./sample_lines { accepted, back, csv_of, for_person }
 
 pub fn choose(tab: BrowserTab, text: Str) {
   tab.add_file("results.csv", "text/csv", text.bytes)

@@ -1,68 +1,20 @@
 import tasks
-import server/scenarios { TestClient, anonymous, checkpoint, kill, start, wait }
+import server/scenarios { anonymous, checkpoint, kill, start, wait }
 import ../share/payments { Amount, Terms }
 import ./account
 import ./cases
-import ./cast { Employee, a_clerk, amend, give, giving, owed, resending, standing_of, striking_out }
+import ./cast {
+  a_clerk, amend, ann_with, give, giving, import_lines, owed, resending, standing_of, striking_out,
+}
 import ./chase
 import ./imports
 import ./main { play }
 import ./outcomes { Outcome }
-import ./report_line { row, self_managed }
+import ./sample_lines { accepted, at_family_fund, back, for_person, report_of, self_managed, under }
 import ./samples { family_fund, returned }
-
-pub type Cells = List<(Column, Text)>
-
-// A CSV in which each line is Ann's $100, back from 111 on 24 February, but for its own cells.
-pub fn csv_of(lines: [Cells]) -> Text {
-  var sheet = csv.Writer.for_programs(',')
-  sheet.write_row(Column.all.map(column => Text(column.heading)))
-  for cells in lines {
-    sheet.write_row(row(cells.map(it => (it.0, it.1[..]))).cells)
-  }
-
-  sheet.take_text()
-}
-
-pub fn report_of(lines: [Cells], name: Str = "results.csv") -> Report {
-  report.read(name, csv_of(lines))
-}
-
-pub fn back(amount: Str, member: Str = "111", on: Str = "24/2/2027") -> Cells {
-  [(:amount, Text(amount)), (:member_number, Text(member)), (:date, Text(on))]
-}
-
-pub fn accepted(amount: Str, member: Str, on: Str = "26/2/2027") -> Cells {
-  back(amount, member: member, on: on) + [(:result, "Accepted"), (:reason, "")]
-}
-
-// Bo Tran's address is bo@example.com.
-pub fn for_person(name: Str) -> Cells {
-  email = "{name.cut(' ').0.lower_ascii()}@example.com"
-  [(:email, email), (:name, Text(name)), (:member_name, Text(name))]
-}
-
-// Ann has these amounts back, and the first `resent` of them went to 222 on 25 February.
-pub fn ann_with(clerk: TestClient, amounts: [Amount], resent: Int = 0) -> Employee {
-  ann = owed(clerk, "Ann Lee", amounts.map(amount => returned(amount)))
-  if resent > 0 {
-    give(ann, "222")
-    clerk.send(resending(ann, List.filled_by(resent, at => at), on: "2027-02-25"))
-  }
-
-  ann
-}
 
 fn outcomes_in(preview: Preview) -> List<(Int, Outcome)> {
   preview.lines.map(line => (line.number, line.outcome))
-}
-
-// Previews and confirms, and returns the preview.
-pub fn import_lines(clerk: TestClient, lines: [Cells], name: Str = "results.csv") -> Preview {
-  file = report_of(lines, name: name)
-  shown = clerk.send(Server.imports.preview(file))
-  clerk.send(Server.imports.confirm(file, Seen.of(shown)))
-  shown
 }
 
 test "the blank file can be imported as it is" with scenarios {
@@ -80,10 +32,10 @@ test "a preview takes lines by date, shows problems first, and saves and mails n
     ann = ann_with(pat, [100.00], resent: 1)
     (before, since) = (standing_of(ann), checkpoint())
     preview = pat.send(Server.imports.preview(report_of([
-      back("100", member: "222", on: "28/2/2027") + [(:email, "ANN@Example.com")],
+      back("100", member: "222", on: "28/2/2027") + under("ANN@Example.com"),
       accepted("100", "222"),
       back("5") + for_person("Bo Tran"),
-      back("6") + for_person("Bo Tran") + [(:email, "BO@example.com")],
+      back("6") + for_person("Bo Tran") + under("BO@example.com"),
       accepted("7", "9") + for_person("Cy Ng"),
       back("lots"),
       back("8") + for_person("Admin"),
@@ -176,7 +128,7 @@ test "a line isn't applied again once its address has been mended, under either 
     with scenarios {
   play(() => {
     pat = a_clerk()
-    (typo, mended) = (for_person("Bo Tran") + [(:email, "Bo@exmaple.com")], for_person("Bo Tran"))
+    (typo, mended) = (for_person("Bo Tran") + under("Bo@exmaple.com"), for_person("Bo Tran"))
     _ = import_lines(pat, [typo])
     id = pat.send(Server.chase.list()).rows[0].id
     pat.send(Server.people.reinvite(id, "Bo Tran", "bo@example.com"))
@@ -217,7 +169,7 @@ test "a new service address gets past a fund that wasn't found, but not a closed
   play(() => {
     pat = a_clerk()
     ann = ann_with(pat, [])
-    _ = import_lines(pat, [self_managed.map(it => (it.0, Text(it.1))) + [(:reason, reason)]])
+    _ = import_lines(pat, [self_managed + [(:reason, reason)]])
     call = giving(ann, family_fund("12345678", esa: "OTHER"))
     if is_taken {
       ann.client.send(call)
@@ -225,13 +177,6 @@ test "a new service address gets past a fund that wasn't found, but not a closed
       expect ann.client.send(call) fails e and e.message.contains("only helps if the fund wasn't")
     }
   })
-}
-
-// The clearing house fills the cells that a self-managed fund has no use for.
-fn at_family_fund(account_number: Str, usi: Str = "N/A", member_number: Str = "N/A") -> Cells {
-  (
-    self_managed + [(:usi, usi), (:member_number, member_number), (:account_number, account_number)]
-  ).map(it => (it.0, Text(it.1)))
 }
 
 test "a closed self-managed fund is barred even if its line has N/A as its USI" with scenarios {
@@ -335,10 +280,7 @@ test "two spellings of an address are one person just when accounts say so" with
   )
   play(() => {
     admin = account.signed_in("admin")
-    lines = [
-      back("1") + [(:email, "{first}@example.com")],
-      back("2") + [(:email, "{second}@example.com")],
-    ]
+    lines = [back("1") + under("{first}@example.com"), back("2") + under("{second}@example.com")]
     if each(false, true) { _ = import_lines(admin, lines[..1]) }
     _ = import_lines(admin, lines)
     expect admin.send(Server.chase.list()).rows.size == people

@@ -3,14 +3,12 @@ import unicode
 import server/scenarios { TestClient, checkpoint, kill, start, wait }
 import ./account { signed_in }
 import ./cases
-import ./cast { a_clerk, entering, resending_from }
+import ./cast { a_clerk, entering, import_lines, resending_from }
 import ./chase
-import ./imports { Cells, accepted, back, import_lines }
 import ./main { play }
 import ./people { Person }
+import ./sample_lines { accepted, back, under }
 import ./samples { member }
-
-fn under(email: Str) -> Cells { [(:email, Text(email))] }
 
 // Ann's $100 is imported under amm@example.com, which is mended, and is then resent to 222.
 fn mend_and_resend(clerk: TestClient) -> Text {

@@ -1,7 +1,7 @@
 import ../share/funds { Account, Detail, Regulated }
 import ../share/payments { Sending }
 import ./employee_file { Correction, corrected_file }
-import ./report_line { row, self_managed }
+import ./sample_lines { Cells, at_family_fund, row }
 import ./samples { day, family_fund, member, returned, sent_to }
 import ./typos
 
@@ -15,7 +15,7 @@ fn ann() -> Trial {
 }
 
 // The outcome, or the reason for a problem. By default $100 came back from 111, on the 27th.
-fn tried(edit trial: Trial, changes: [(Column, Str)], can_invite: Bool = true) -> Text {
+fn tried(edit trial: Trial, changes: Cells, can_invite: Bool = true) -> Text {
   line = report_line.read(row([(:date, "27/2/2027")] + changes))
   before = copy trial
   decision = trial.try_line(line, today, can_invite) catch problem {
@@ -27,32 +27,32 @@ fn tried(edit trial: Trial, changes: [(Column, Str)], can_invite: Bool = true) -
   decision.outcome().label
 }
 
-fn outcome_of(changes: [(Column, Str)]) -> Text {
+fn outcome_of(changes: Cells) -> Text {
   var trial = ann()
   tried(edit trial, changes)
 }
 
-const accepted: [(Column, Str)] = [(:result, "Accepted"), (:member_number, "222")]
+const acceptance: Cells = [(:result, "Accepted"), (:member_number, "222")]
 
 test "a line gets the first outcome that fits" {
   expect outcome_of([(:date, each("24/2/2027", "1/1/2030"))]) == "Already recorded"
-  expect outcome_of(accepted) == "Accepted"
+  expect outcome_of(acceptance) == "Accepted"
   expect outcome_of([(:member_number, "2-2-2"), (:deadline, "")]) == "Came back again"
-  expect outcome_of(accepted + [each((Column.amount, "300"), (:payday, "13/2/2027"))])
+  expect outcome_of(acceptance + [each((Column.amount, "300"), (:payday, "13/2/2027"))])
     == "Not being chased"
   expect outcome_of([each((Column.amount, "300"), (:payday, "13/2/2027"))]) == "New return"
 }
 
 test "an acceptance of an amount that isn't with the fund at those details fits no outcome" {
-  expect outcome_of(accepted + [(:amount, "200")]).contains("isn't marked as resent")
-  expect outcome_of(accepted + [each((Column.member_number, "333"), (:member_name, "Ann M Lee"))])
+  expect outcome_of(acceptance + [(:amount, "200")]).contains("isn't marked as resent")
+  expect outcome_of(acceptance + [each((Column.member_number, "333"), (:member_name, "Ann M Lee"))])
     == "That amount was resent to other details: Wattle Super, member 222."
 }
 
 test "what would be refused by hand is a problem, under its heading" {
-  new: [(Column, Str)] = [(:amount, "300")]
-  problems: [([(Column, Str)], Str)] = [
-    (accepted + [(:date, "25/2/2027")], "Date: This can't have been before 26 Feb 2027."),
+  new: Cells = [(:amount, "300")]
+  problems: [(Cells, Str)] = [
+    (acceptance + [(:date, "25/2/2027")], "Date: This can't have been before 26 Feb 2027."),
     ([(:member_number, "222"), (:date, "2/3/2027")], "Date: That day hasn't come yet."),
     (new + [(:date, "11/2/2027")], "Date: This can't have been before 12 Feb 2027."),
     (new + [(:payday, "30/6/1992")], "Payday: The payday can't be before 1 Jul 1992."),
@@ -67,10 +67,10 @@ test "what would be refused by hand is a problem, under its heading" {
 }
 
 test "the name only has to match if the line would change the case" {
-  bob: [(Column, Str)] = [(:name, each("Bob Tran", ""))]
+  bob: Cells = [(:name, each("Bob Tran", ""))]
   expect outcome_of(bob) == "Already recorded"
-  expect outcome_of(bob + accepted + [(:amount, "300")]) == "Not being chased"
-  for changes in [accepted, [(:member_number, "222")], [(:amount, "300")]] {
+  expect outcome_of(bob + acceptance + [(:amount, "300")]) == "Not being chased"
+  for changes in [acceptance, [(:member_number, "222")], [(:amount, "300")]] {
     expect outcome_of(bob + changes).starts_with("Name: That address is Ann Lee's, but")
     expect outcome_of(changes + [(:name, "ANN,  lee.")]) == outcome_of(changes)
   }
@@ -82,19 +82,19 @@ test "someone new is named by their first new return, if they can be invited" {
   expect tried(edit trial, [(:amount, "2"), (:name, "")]).starts_with("Name: ")
   expect tried(edit trial, [(:amount, "3"), (:name, "Bob"), (:deadline, "")])
     .starts_with("Deadline")
-  expect tried(edit trial, accepted) == "Not being chased" and trial.name is none
+  expect tried(edit trial, acceptance) == "Not being chased" and trial.name is none
   expect tried(edit trial, [(:amount, "4")]) == "New return" and trial.name == "Ann Lee"
   expect tried(edit trial, [(:amount, "5"), (:name, "Bob")]).starts_with("Name: ")
 }
 
 test "a second Returned line is a problem whatever became of the first, but not a second Accepted" {
   var trial = ann()
-  first: [(Column, Str)] = [(:amount, each("100", "300")), (:name, each("Ann Lee", "Bob"))]
+  first: Cells = [(:amount, each("100", "300")), (:name, each("Ann Lee", "Bob"))]
   _ = tried(edit trial, first)
   expect tried(edit trial, first + [(:name, "Ann Lee"), (:date, "28/2/2027"), (:usi, "wat0100au")])
     .starts_with("Line 2 has the same return.")
-  expect tried(edit trial, accepted) == "Accepted"
-  expect tried(edit trial, accepted) == "Already recorded"
+  expect tried(edit trial, acceptance) == "Accepted"
+  expect tried(edit trial, acceptance) == "Already recorded"
 }
 
 test "what an earlier case had is already recorded, and what was struck out by hand isn't" {
@@ -102,12 +102,12 @@ test "what an earlier case had is already recorded, and what was struck out by h
   trial.file.current.payments[0].accept(today)
   trial.file.strike_out(1)
   expect tried(edit trial, [(:amount, "200")]) == "New return" and trial.file.earlier.size == 1
-  expect tried(edit trial, each(accepted, [])) == "Already recorded"
+  expect tried(edit trial, each(acceptance, [])) == "Already recorded"
 }
 
 test "a line that was applied before is a problem once that has been undone" {
   var trial = ann()
-  changes: [(Column, Str)] = each(accepted, [(:member_number, "222")])
+  changes: Cells = each(acceptance, [(:member_number, "222")])
   answer = report_line.read(row([(:date, "27/2/2027")] + changes)).answer
   _ = tried(edit trial, changes)
   applied: List<Applied> = [Applied { answer, payment_id: "a" }]
@@ -124,8 +124,6 @@ test "a line that was applied before is a problem once that has been undone" {
 }
 
 // ## Which account a line is about
-
-const not_applicable: [(Column, Str)] = [(:usi, "N/A"), (:member_number, "N/A")]
 
 // An earlier release imported Ann's $100, back from her family fund on the 24th, as from member
 // N/A.
@@ -161,7 +159,7 @@ test "a line that an earlier release read as from member N/A isn't applied again
   }
 
   var restated = copy trial
-  outcome = tried(edit trial, self_managed + not_applicable + [(:date, "24/2/2027")])
+  outcome = tried(edit trial, at_family_fund("12345678") + [(:date, "24/2/2027")])
   if since is :struck_out | :given_another_sum {
     expect outcome.starts_with("This line was imported before, and has since")
   } else {
@@ -169,7 +167,7 @@ test "a line that an earlier release read as from member N/A isn't applied again
   }
 
   if since is :nothing | :accepted_elsewhere {
-    expect tried(edit restated, self_managed + not_applicable).contains("may be this same return")
+    expect tried(edit restated, at_family_fund("12345678")).contains("may be this same return")
   }
 }
 
@@ -178,7 +176,7 @@ test "money that was resent since then can still come back, even after acceptanc
   (account_number, is_accepted) = (each("12345678", "87654321"), each(false, true))
   resend_to_family_fund(edit trial, account_number)
   if is_accepted { trial.file.current.payments[0].accept(day("2027-02-26")) }
-  expect tried(edit trial, self_managed + not_applicable + [(:account_number, account_number)])
+  expect tried(edit trial, at_family_fund(account_number))
     == if is_accepted { "New return" } else { "Came back again" }
 }
 
@@ -188,12 +186,8 @@ fn can_be_given(file: EmployeeFile, details: Details) -> Bool {
 
 // A line has numbers for both kinds of fund, and only one of them could have been paid to.
 fn check_closed_account_is_barred(usi: Str, member_number: Str) {
-  cells: [(Column, Str)] = [
-    (:usi, usi),
-    (:member_number, member_number),
-    (:reason, "Account closed"),
-  ]
-  line = report_line.read(row(self_managed + cells)) catch problem {
+  cells = at_family_fund("12345678", usi: usi, member_number: member_number)
+  line = report_line.read(row(cells + [(:reason, "Account closed")])) catch problem {
     expect problem.message.contains("cut this number short")
       or usi.size > 100
       or member_number.size > 100

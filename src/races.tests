@@ -11,10 +11,11 @@ import ./cast {
   taking_back,
 }
 import ./chase
-import ./imports { for_person, report_of }
+import ./imports
 import ./main { play }
 import ./people
 import ./returns
+import ./sample_lines { for_person, report_of }
 import ./samples { member, returned }
 
 // The amounts came back from member number 111, and 222 has been given since.

@@ -1,20 +1,6 @@
 import ../share/wording
+import ./sample_lines { Cells, row, self_managed }
 import ./samples { bounce, day, family_fund, member }
-
-// Ann's $100 came back from member number 111, but for these changes.
-pub fn row(changes: [(Column, Str)] = []) -> Row {
-  var cells: List<Text> = [
-    "ann@example.com", "Ann Lee", "100", "12/2/2027", "10/3/2027", "Returned", "24/2/2027",
-    "Member number not found", "Wattle Super", "Ann Lee", "WAT0100AU", "111", "", "", "", "",
-  ]
-  for (column, text) in changes { cells[Int(column)] = text }
-  Row { number: 2, cells }
-}
-
-pub const self_managed: [(Column, Str)] = [
-  (:fund_name, "Lee Family Fund"), (:usi, ""), (:member_number, ""), (:abn, "51 824 753 556"),
-  (:esa, "FLOW"), (:bsb, "062-000"), (:account_number, "12345678"),
-]
 
 test "a line is read as a clerk would have typed it" {
   line = read(row())
@@ -87,7 +73,7 @@ test "a line with an ABN and no USI is for a self-managed fund" {
 }
 
 test "so is one with an ABN, a BSB and an account number, unless its USI is real or cut short" {
-  stand_in: [(Column, Str)] = [(:usi, "N/A"), (:member_number, each("N/A", "1E+11"))]
+  stand_in: Cells = [(:usi, "N/A"), (:member_number, each("N/A", "1E+11"))]
   expect read(row(self_managed + stand_in)).answer.details == family_fund("12345678", esa: "FLOW")
   expect read(
     row(self_managed + [(:usi, each("WAT0100AU", "51 824 753 556 001"))])
@@ -105,7 +91,7 @@ test "a line with a mistyped USI is from that member if it lacks any of those th
 
 test "a cell that can't be read is named by its heading" {
   long = "x".repeat(501)
-  bad: [(Column, Str)] = [
+  bad: Cells = [
     (:email, ""), (:email, "ann"), (:amount, "lots"), (:payday, "30/2/2027"), (:date, ""),
     (:result, "Pending"), (:reason, ""), (:reason, long), (:fund_name, ""), (:fund_name, long),
     (:member_name, long), (:usi, "5.18248E+13"), (:member_number, "1E+11"),

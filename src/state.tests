@@ -2,6 +2,7 @@
 // would notice if a rule were weakened or removed.
 import ./employee_file { Case, Correction, corrected_file }
 import ./report_line
+import ./sample_lines { row }
 import ./samples { bounce, day, first_of_march, member, returned, sent_to }
 import ../share/payments
 
@@ -110,7 +111,7 @@ test "every change is in the history, which is never altered" {
 }
 
 test "an imported line is never forgotten" {
-  answer = report_line.read(report_line.row()).answer
+  answer = report_line.read(row()).answer
   line = Imported {
     address: "a",
     applied: Private(history.owner, Applied { answer, payment_id: "a" }),
