@@ -3,15 +3,15 @@ import server/scenarios { TestClient, checkpoint, kill, start, wait }
 import ../share/payments { Amount, Bounce, Move, Reason, Return, Terms }
 import ./cases
 import ./cast {
-  Employee, a_clerk, accepting, ann_with, giving, import_lines, owed, resending, standing_of,
+  Employee, a_clerk, accepting, ann_with, give, giving, import_lines, owed, resending, standing_of,
   strike_out,
 }
 import ./chase
 import ./closed
-import ./employee_file { give }
 import ./main { play }
 import ./outcomes { Outcome }
 import ./returns
+import ./sample_files { correct_to }
 import ./sample_lines { Cells, accepted, back, for_person }
 import ./samples { bounce, day, family_fund, first_of_march, member, named, returned, sent_to }
 import ./standing { Proof }
@@ -35,8 +35,8 @@ fn mark_accepted(edit file: EmployeeFile, at: Size, on: Str = "2027-02-26") {
   file.current.payments[at].accept(day(on))
 }
 
-// Ann's $100 has been resent to 222.
-fn resent_file() -> EmployeeFile {
+// Ann's $100 went to 222 so long ago that its acceptance can be over 90 days old.
+fn resent_in_november() -> EmployeeFile {
   var file = EmployeeFile {}
   add(edit file, 100.00)
   send(edit file, 0, member("222"), on: "2026-11-25")
@@ -52,7 +52,7 @@ fn carried(take file: EmployeeFile, next: Return = returned(120.00)) -> (Details
 }
 
 test "the acceptance has to be no more than 90 days before today" {
-  var file = resent_file()
+  var file = resent_in_november()
   (on, is_carried) = each(("2027-03-01", true), ("2026-12-01", true), ("2026-11-30", false))
   mark_accepted(edit file, 0, on: on)
   expect carried(file) == if is_carried { some((member("222"), Text(on))) } else { none }
@@ -62,7 +62,7 @@ test "nothing is carried over if no money has been accepted" {
   var file = EmployeeFile {}
   expect carried(file) is none
   add(edit file, 100.00)
-  give(edit file, "222")
+  correct_to(edit file, "222")
   file.strike_out(0)
   expect carried(file) is none
 }
@@ -91,7 +91,7 @@ test "it goes by the acceptance, then the resend, and then which was recorded la
 }
 
 test "details that have bounced aren't carried over, even if it's by this return" {
-  var file = resent_file()
+  var file = resent_in_november()
   mark_accepted(edit file, 0)
   (paid_to, reason, is_carried) = each<(Details, Reason, Bool)>(
     (member("2 22"), :member_not_found, false),
@@ -103,7 +103,7 @@ test "details that have bounced aren't carried over, even if it's by this return
 }
 
 test "money that came back after acceptance proves nothing, but another amount may" {
-  var file = resent_file()
+  var file = resent_in_november()
   has_another = each(false, true)
   if has_another {
     add(edit file, 50.00)
@@ -117,21 +117,21 @@ test "money that came back after acceptance proves nothing, but another amount m
 }
 
 test "details that have been replaced aren't carried over, unless they were given again" {
-  var file = resent_file()
+  var file = resent_in_november()
   (is_in_later_case, is_given_again) = (each(false, true), each(false, true))
   if is_in_later_case {
     mark_accepted(edit file, 0)
     add(edit file, 40.00)
   }
 
-  give(edit file, "333")
-  if is_given_again { give(edit file, "2-2-2") }
+  correct_to(edit file, "333")
+  if is_given_again { correct_to(edit file, "2-2-2") }
   if is_in_later_case { file.strike_out(0) } else { mark_accepted(edit file, 0) }
   expect carried(file) == if is_given_again { some((member("222"), "2027-02-26")) } else { none }
 }
 
 test "details stay replaced if what replaced them is withdrawn, and stay turned down" {
-  var file = resent_file()
+  var file = resent_in_november()
   add(edit file, 40.00)
   if each(false, true) {
     file.turn_down("You've left this fund")
@@ -149,7 +149,7 @@ test "details stay replaced if what replaced them is withdrawn, and stay turned 
 }
 
 test "no other acceptance is tried if the last one's details can't be used" {
-  var file = resent_file()
+  var file = resent_in_november()
   add(edit file, 50.00)
   send(edit file, 1, member("333"))
   mark_accepted(edit file, 1, on: "2027-02-27")
@@ -177,7 +177,7 @@ fn ann_paid(
   accepted_on: Str = "2027-02-26",
 ) -> Employee {
   ann = owed(clerk, "Ann Lee", [first])
-  cast.give(ann, "222")
+  give(ann, "222")
   clerk.send(resending(ann, [0], on: sent_on))
   clerk.send(accepting(ann, [0], on: accepted_on))
   ann

@@ -1,19 +1,14 @@
 // A clerk may be away paying to the details on their screen when someone else changes them.
 import test_tabs { BrowserTab, css }
 import server/scenarios { TestClient, kill, start, wait }
-import ../share/payments { Progress }
+import ../share/payments { Amount, Progress }
 import ../share/wording
 import ./account { sign_in_by_form, signed_in }
 import ./cast { Employee, a_clerk, give, giving, owed, resend, standing_of, turning_down }
+import ./clicks { enter_on, fix_mistake }
 import ./main { play }
 import ./people { invited }
 import ./samples { member, returned }
-
-fn enter_on(tab: BrowserTab, member_number: Str) {
-  tab.click("Enter their details")
-  tab.type("Member number", member_number)
-  tab.click("Save details")
-}
 
 test "a clerk is stopped once, however long it's been and though they've marked an acceptance"
     with scenarios, test_tabs {
@@ -121,9 +116,8 @@ type FewSteps = List<Step> where it.size <= 6
 // `is_untold` is whether someone else has changed the details since the clerk was last stopped.
 data Scene { ann: Employee, kim: TestClient, tab: BrowserTab, is_untold: Bool = false }
 
-fn Scene.row(self, is_match: fn(Progress) -> Bool) -> Text? {
-  payment = try standing_of(@ann).payments.last_where(it => is_match(it.progress))
-  wording.payment(payment.last_return.terms)
+fn Scene.last_amount(self, is_match: fn(Progress) -> Bool) -> Amount? {
+  standing_of(@ann).payments.last_where(it => is_match(it.progress))?.last_return.terms.amount
 }
 
 // The other forms have their own checks, which may take a second press.
@@ -131,13 +125,6 @@ fn Scene.save(self, label: Str) {
   @tab.click(label)
   if @tab.is_visible(label) { @tab.click(label) }
   expect @tab.count(css("dialog")) == 0
-}
-
-fn Scene.fix_mistake(self, row: Text?, action: Str, label: Str) {
-  @tab.click("Fix a mistake in {row else return}")
-  @tab.click(action)
-  @tab.type("What went wrong", "A slip")
-  @save(label)
 }
 
 fn Scene.take_step(edit self, step: Step) {
@@ -174,11 +161,15 @@ fn Scene.take_step(edit self, step: Step) {
       @tab.type("What's wrong with them", "No such member")
       @save("Ask for others")
     }
-    :strike_out if not is_last_back =>
-      @fix_mistake(@row(it => it is :returned), "Strike out", "Strike it out")
-    :take_back =>
-      @fix_mistake(@row(it => it is :with_fund(_)), "Take back the resend", "Take it back")
-    :accept if @row(it => it is :with_fund(_)) is not none => {
+    :strike_out if not is_last_back and @last_amount(it => it is :returned) is some(amount) => {
+      fix_mistake(@tab, amount, "Strike out")
+      @save("Strike it out")
+    }
+    :take_back if @last_amount(it => it is :with_fund(_)) is some(amount) => {
+      fix_mistake(@tab, amount, "Take back the resend")
+      @save("Take it back")
+    }
+    :accept if @last_amount(it => it is :with_fund(_)) is not none => {
       @tab.click("The fund accepted it")
       @save("Save as accepted")
     }

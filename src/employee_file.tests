@@ -1,22 +1,6 @@
 import ../share/payments { Bounce, Reason }
+import ./sample_files { correct_to, corrected_file }
 import ./samples { bounce, day, family_fund, first_of_march, member, returned, sent_to }
-
-pub fn give(edit file: EmployeeFile, number: Str) {
-  file.correct(Correction {
-    details: member(number),
-    given_on: day("2027-02-25"),
-    is_from_payroll: false,
-  })
-}
-
-// Two payments have come back from member number 111, and the employee has given 222.
-pub fn corrected_file() -> EmployeeFile {
-  var file = EmployeeFile {}
-  file.record("a", returned(100.00), first_of_march)
-  file.record("b", returned(200.00), first_of_march)
-  give(edit file, "222")
-  file
-}
 
 fn pay(edit file: EmployeeFile, at: Size, number: Str) {
   file.resend(at, sent_to(member(number)))
@@ -31,12 +15,13 @@ test "a case closes when its last amount is accepted, and not before" {
   expect file.current.is_open()
   file.current.payments[1].accept(day("2027-03-01"))
   expect not file.current.is_open()
-  expect give(edit file, "333") fails e and e.message.contains("Nothing is outstanding")
+  expect correct_to(edit file, "333") fails e and e.message.contains("Nothing is outstanding")
 }
 
 test "details that have bounced can't be given or used again, however they're typed" {
   var file = corrected_file()
-  expect give(edit file, each("111", "1 1-1")) fails e and e.message.contains("already come back")
+  expect correct_to(edit file, each("111", "1 1-1")) fails e
+    and e.message.contains("already come back")
 
   file.resend(0, sent_to(member("222")))
   file.current.payments[0].bounce(bounce())
@@ -46,9 +31,9 @@ test "details that have bounced can't be given or used again, however they're ty
 
 test "details that have been replaced can't be used, unless they're given again" {
   var file = corrected_file()
-  give(edit file, "333")
+  correct_to(edit file, "333")
   expect file.resend(0, sent_to(member("222"))) fails e and e.message.contains("replaced")
-  give(edit file, "222")
+  correct_to(edit file, "222")
   file.resend(0, sent_to(member("222")))
 }
 
@@ -77,8 +62,8 @@ test "a later return opens a new case, which remembers bounces and the details t
   expect file.earlier.size == 1 and file.current.payments.size == 1
   expect file.usable_details() == member("222")
   expect file.find("a") fails _
-  expect give(edit file, "111") fails _
-  give(edit file, "222")
+  expect correct_to(edit file, "111") fails _
+  correct_to(edit file, "222")
 }
 
 // The amount comes back from 1 on the 20th, is resent to 2 on the 21st, and so on until it's
@@ -92,7 +77,7 @@ test "once an amount is accepted, the only new return of it is of the money that
     first_of_march,
   )
   for number in 2..=bounces + 1 {
-    give(edit file, "{number}")
+    correct_to(edit file, "{number}")
     file.resend(0, Sending {
       ..sent_to(member("{number}")),
       sent_on: day("2027-02-{17 + 2 * number}"),
@@ -137,7 +122,7 @@ test "whatever the reason and whenever it was, only another name or number gets 
   var resent = copy file
   expect (resent.resend(0, sent_to(tried)) fails _) == not is_good
 
-  give(edit file, "777")
+  correct_to(edit file, "777")
   for at in 0..file.current.payments.size { pay(edit file, at, "777") }
   file.record("d", returned(4.00), first_of_march)
   expect (file.correct(correction) fails _) == not is_good

@@ -11,9 +11,9 @@ import ./cast {
   turning_down,
 }
 import ./chase
-import ./employee_file { give }
 import ./main { play }
 import ./returns
+import ./sample_files { correct_to }
 import ./samples { bounce, day, first_of_march, member, returned, sent_to }
 import ./standing { ShownPayment, Standing }
 import ./resends
@@ -159,7 +159,7 @@ fn take_step(edit file: EmployeeFile, step: Step) {
   match step {
     :record(number) =>
       file.record("{n}", returned(Dollars.units(n), paid_to: member(number.name)), first_of_march)
-    :correct(number) => give(edit file, number.name)
+    :correct(number) => correct_to(edit file, number.name)
     :enter(number) => file.correct(Correction {
       details: member(number.name),
       given_on: day("2027-02-25"),

@@ -1,6 +1,7 @@
 import ../share/funds { Account, Detail, Regulated }
 import ../share/payments { Sending }
-import ./employee_file { Correction, corrected_file }
+import ./employee_file { Correction }
+import ./sample_files { resent_file }
 import ./sample_lines { Cells, at_family_fund, row }
 import ./samples { day, family_fund, member, returned, sent_to }
 import ./typos
@@ -8,11 +9,7 @@ import ./typos
 const today = day("2027-03-01")
 
 // Ann has $100 with the fund at 222, since the 26th, and $200 back from 111.
-fn ann() -> Trial {
-  var file = corrected_file()
-  file.resend(0, sent_to(member("222")))
-  Trial { name: "Ann Lee", file }
-}
+fn ann() -> Trial { Trial { name: "Ann Lee", file: resent_file() } }
 
 // The outcome, or the reason for a problem. By default $100 came back from 111, on the 27th.
 fn tried(edit trial: Trial, changes: Cells, can_invite: Bool = true) -> Text {

@@ -1,4 +1,4 @@
-import ./employee_file { corrected_file, give }
+import ./sample_files { correct_to, corrected_file }
 import ./samples { bounce, day, first_of_march, member, returned, sent_to }
 
 fn now(file: EmployeeFile) -> Standing { of(file, day("2027-03-01")) }
@@ -12,7 +12,7 @@ test "the move passes from the employee to payroll to the fund, and back if it b
   var file = EmployeeFile {}
   file.record("a", returned(100.00), first_of_march)
   expect now(file).move == :employee and now(file).correction is none
-  give(edit file, "222")
+  correct_to(edit file, "222")
   expect now(file).move == :payroll and now(file).correction?.proof == :untried
   file.resend(0, sent_to(member("222")))
   expect now(file).move == :fund and now(file).correction?.proof == :on_trial
@@ -26,7 +26,7 @@ test "a payment only proves the details that it was sent to" {
   file.resend(0, sent_to(member("222")))
   file.current.payments[0].accept(day("2027-03-01"))
   expect now(file).correction?.proof == :proven
-  give(edit file, "333")
+  correct_to(edit file, "333")
   expect now(file).correction?.proof == :untried
 }
 
@@ -35,7 +35,7 @@ test "the total and the deadline count what's with the fund, but not what's acce
   file.record("late", returned(100.10, deadline: "2027-03-20"), first_of_march)
   file.record("accepted", returned(20.00, deadline: "2027-03-02"), first_of_march)
   file.record("sent", returned(3.05, deadline: "2027-03-05"), first_of_march)
-  give(edit file, "222")
+  correct_to(edit file, "222")
   for at in [1, 2] { file.resend(at, sent_to(member("222"))) }
   file.current.payments[1].accept(day("2027-03-01"))
 

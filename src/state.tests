@@ -1,7 +1,8 @@
 // These tests break each rule in `State.rules` on purpose. The mutations never do, so nothing else
 // would notice if a rule were weakened or removed.
-import ./employee_file { Case, Correction, corrected_file }
+import ./employee_file { Case, Correction }
 import ./report_line
+import ./sample_files { corrected_file, resent_file }
 import ./sample_lines { row }
 import ./samples { bounce, day, first_of_march, member, returned, sent_to }
 import ../share/payments
@@ -42,13 +43,6 @@ fn correction(number: Str, is_from_payroll: Bool = false) -> Correction {
     is_from_payroll,
     amounts_before: 2,
   }
-}
-
-// Her first payment has been resent to 222.
-fn resent_file() -> EmployeeFile {
-  var file = corrected_file()
-  file.resend(0, sent_to(member("222")))
-  file
 }
 
 // Both of her payments have been accepted.

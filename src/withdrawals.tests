@@ -1,11 +1,12 @@
 // Striking out an amount withdraws the details that payroll has entered since it was recorded.
-import test_tabs { BrowserTab, css }
+import test_tabs { css }
 import server/scenarios { TestClient, checkpoint, wait }
 import ./cases
 import ./cast {
   Employee, a_clerk, accept, enter, entering, give, owed, resend, resending, standing_of,
   strike_out, take_back, turning_down,
 }
+import ./clicks { enter_on, fix_mistake }
 import ./main { play }
 import ./returns
 import ./samples { member, named, returned }
@@ -106,19 +107,15 @@ test "a clerk is told what a strike-out withdraws, and the history records it"
     mix_up_with_bob(pat, ann)
     enter(pat, ann, named("Bob Tran", "998"))
     tab = pat.open_tab("/cases/{ann.id}")
-    tab.click("Fix a mistake in $250.00 for 12 Feb 2027")
-    tab.click("Strike out")
+    fix_mistake(tab, 250.00, "Strike out")
     expect tab.has_text(css("dialog"), "entered since it was recorded will be withdrawn too")
-    tab.type("What went wrong", "It was Bob's")
     tab.click("Strike it out")
     expect tab.has_text(css(".banner"), "Ann Lee's move") and tab.count(css(".details")) == 1
     expect tab.texts(css("aside li p"))[0]
       == "Struck out $250.00 for 12 Feb 2027, which was recorded in error. That withdrew the details for Wattle Super, member 999. That withdrew the details for Wattle Super, member 998."
 
     // Their own strike-out doesn't stop their next press.
-    tab.click("Enter their details")
-    tab.type("Member number", "222")
-    tab.click("Save details")
+    enter_on(tab, "222")
     expect standing_of(ann).correction?.details == member("222")
   })
 }
@@ -205,12 +202,6 @@ test "a clerk's open form is filled in afresh after another's strike-out, and th
 
 // ## Details that only a resend has spared
 
-fn fix_mistake(tab: BrowserTab, dollars: Int, action: Str) {
-  tab.click("Fix a mistake in ${dollars}.00 for 12 Feb 2027")
-  tab.click(action)
-  tab.type("What went wrong", "It was Bob's")
-}
-
 // Her $100 and his $250 are both resent to his new details.
 fn resent_to_bob(clerk: TestClient) -> Employee {
   ann = owed(clerk, "Ann Lee", [
@@ -227,13 +218,13 @@ test "a colleague's details go with the last resend that spared them" with scena
     pat = a_clerk()
     ann = resent_to_bob(pat)
     tab = pat.open_tab("/cases/{ann.id}")
-    fix_mistake(tab, 250, "Take back the resend")
+    fix_mistake(tab, 250.00, "Take back the resend")
     expect not tab.has_text(css("dialog"), "withdraw")
     tab.click("Take it back")
-    fix_mistake(tab, 250, "Strike out")
+    fix_mistake(tab, 250.00, "Strike out")
     tab.click("Strike it out")
 
-    fix_mistake(tab, 100, "Take back the resend")
+    fix_mistake(tab, 100.00, "Take back the resend")
     is_told = tab.has_text(css("dialog"), "also withdraws the details for Wattle Super, member 998")
     tab.click("Take it back")
     expect standing_of(ann).move == :employee and is_told
@@ -255,7 +246,7 @@ test "a take-back that has come to withdraw details since its dialog opened is s
     ann = resent_to_bob(pat)
     take_back(kim, ann, 1)
     tab = pat.open_tab("/cases/{ann.id}")
-    fix_mistake(tab, 100, "Take back the resend")
+    fix_mistake(tab, 100.00, "Take back the resend")
     is_overtaken = each(false, true)
     if is_overtaken {
       tab.set_network(:late_request(2s))
