@@ -12,7 +12,7 @@ import ./people { invited }
 import ./resends { Payout }
 import ./returns
 import ./sample_lines { Cells, report_of }
-import ./samples { bounce, day, member, returned }
+import ./samples { bounce, day, member, named, returned }
 import ./standing { ShownPayment, Standing }
 
 pub data Employee { id: Text, client: TestClient }
@@ -24,17 +24,6 @@ pub fn owed(clerk: TestClient, name: Str, amounts: [Return]) -> Employee {
   (client, id) = invited(name)
   for amount in amounts { clerk.send(Server.returns.record(id, amount)) }
   Employee { id, client }
-}
-
-// Ann has these amounts back, and the first `resent` of them went to 222 on 25 February.
-pub fn ann_with(clerk: TestClient, amounts: [Amount], resent: Int = 0) -> Employee {
-  ann = owed(clerk, "Ann Lee", amounts.map(amount => returned(amount)))
-  if resent > 0 {
-    give(ann, "222")
-    clerk.send(resending(ann, List.filled_by(resent, at => at), on: "2027-02-25"))
-  }
-
-  ann
 }
 
 pub fn standing_of(employee: Employee) -> Standing { employee.client.send(Server.cases.mine()) }
@@ -148,4 +137,35 @@ pub fn import_lines(clerk: TestClient, lines: [Cells], name: Str = "results.csv"
   shown = clerk.send(Server.imports.preview(file))
   clerk.send(Server.imports.confirm(file, Seen.of(shown)))
   shown
+}
+
+// ## Cases to start from
+
+// Ann has these amounts back, and the first `resent` of them went to 222 on 25 February.
+pub fn ann_with(clerk: TestClient, amounts: [Amount], resent: Int = 0) -> Employee {
+  ann = owed(clerk, "Ann Lee", amounts.map(amount => returned(amount)))
+  if resent > 0 {
+    give(ann, "222")
+    clerk.send(resending(ann, List.filled_by(resent, at => at), on: "2027-02-25"))
+  }
+
+  ann
+}
+
+// Bob's $250 is put on this person's case, and then his new details.
+pub fn mix_up_with_bob(clerk: TestClient, employee: Employee) {
+  bobs = returned(250.00, paid_to: named("Bob Tran", "888"))
+  clerk.send(Server.returns.record(employee.id, bobs))
+  enter(clerk, employee, named("Bob Tran", "999"))
+}
+
+// Ann's $100 and Bob's $250, which is on her case, are both resent to his new details.
+pub fn resent_to_bob(clerk: TestClient) -> Employee {
+  ann = owed(clerk, "Ann Lee", [
+    returned(100.00),
+    returned(250.00, paid_to: named("Bob Tran", "999")),
+  ])
+  enter(clerk, ann, named("Bob Tran", "998"))
+  resend(clerk, ann, [0, 1])
+  ann
 }

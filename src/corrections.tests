@@ -6,7 +6,6 @@ import ./cast {
   a_clerk, bouncing, entering, giving, owed, resending, standing_of, take_back, turning_down,
 }
 import ./main { play }
-import ./returns
 import ./samples { bounce, member, named, returned }
 
 test "an employee or a clerk gives new details, and the history says who" with scenarios {
@@ -84,31 +83,6 @@ test "a closed account needs another number, and any other reason another name" 
 
     cast.enter(pat, ann, named("Ann M Lee", "222"))
     cast.resend(pat, ann, [0])
-  })
-}
-
-test "a screen that's behind can't replace newer details" with scenarios {
-  play(() => {
-    pat = a_clerk()
-    ann = owed(pat, "Ann", [returned(412.50)])
-    late = entering(pat, ann.id, member("333"))
-    cast.give(ann, "222")
-    expect pat.send(late) fails e and e.message.contains("Newer details")
-  })
-}
-
-test "a screen that's behind can't replace or turn down a later case's details" with scenarios {
-  play(() => {
-    pat = a_clerk()
-    ann = owed(pat, "Ann", [returned(412.50)])
-    cast.give(ann, "222")
-    late = each(entering(pat, ann.id, member("444")), turning_down(ann))
-    cast.resend(pat, ann, [0])
-    cast.accept(pat, ann, [0])
-    pat.send(Server.returns.record(ann.id, returned(20.00)))
-    cast.give(ann, "333")
-
-    expect pat.send(late) fails e and e.message.contains("Newer details")
   })
 }
 

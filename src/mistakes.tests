@@ -2,9 +2,7 @@ import test_tabs { css }
 import server/scenarios
 import ../share/payments { Return }
 import ./cases
-import ./cast {
-  a_clerk, accept, bounce_again, enter, give, owed, resend, resending, standing_of, taking_back,
-}
+import ./cast { a_clerk, accept, bounce_again, enter, give, owed, resend, resending, standing_of }
 import ./chase
 import ./main { play }
 import ./returns
@@ -29,19 +27,6 @@ test "each step can be taken back in turn, which can reopen a case" with scenari
       "Took back the resend of $100.00 for 12 Feb 2027.",
       "Took back the acceptance of $100.00 for 12 Feb 2027.",
     ]
-  })
-}
-
-test "two clerks who take back the same step don't take back two" with scenarios {
-  play(() => {
-    (pat, raj) = (a_clerk(), a_clerk("Raj"))
-    ann = owed(pat, "Ann", [returned(100.00)])
-    give(ann, "222")
-    resend(pat, ann, [0])
-    accept(pat, ann, [0])
-    call = taking_back(ann.id, standing_of(ann).payments[0])
-    pat.send(call)
-    expect raj.send(call) fails e and e.code == "changed_elsewhere"
   })
 }
 

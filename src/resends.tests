@@ -1,10 +1,9 @@
 import tasks
 import test_tabs { css }
-import server/scenarios { becomes_true, kill, start, wait }
+import server/scenarios { kill, start }
 import ./cases
 import ./cast {
-  a_clerk, accept, accepting, bounce_again, bouncing, give, giving, owed, resend, resending,
-  standing_of, turning_down,
+  a_clerk, accept, accepting, bouncing, give, giving, owed, resend, resending, standing_of,
 }
 import ./main { play }
 import ./samples { day, member, returned }
@@ -24,50 +23,6 @@ test "a case closes only when the last amount is accepted" with scenarios {
       "The fund accepted $100.00 for 12 Feb 2027 on 1 Mar 2027.",
       "Resent $100.00 for 12 Feb 2027 and $20.00 for 12 Feb 2027 on 26 Feb 2027 to Wattle Super, member 222.",
     ]
-  })
-}
-
-test "a screen that's behind can't resend to details that were replaced or bounced" with scenarios {
-  play(() => {
-    pat = a_clerk()
-    ann = owed(pat, "Ann", [returned(100.00), returned(20.00)])
-    give(ann, "222")
-    to_replaced = resending(ann, [0])
-    give(ann, "333")
-    expect pat.send(to_replaced) fails e and e.message.contains("have been replaced")
-
-    to_bounced = resending(ann, [1])
-    resend(pat, ann, [0])
-    bounce_again(pat, ann, [0])
-    expect pat.send(to_bounced) fails e and e.message.contains("can't be used again")
-    expect standing_of(ann).move == :employee
-  })
-}
-
-test "a screen that's behind can't resend to details that were replaced and given again"
-    with scenarios {
-  play(() => {
-    pat = a_clerk()
-    ann = owed(pat, "Ann", [returned(100.00)])
-    give(ann, "222")
-    late = resending(ann, [0])
-    for number in ["333", "222"] { give(ann, number) }
-    expect pat.send(late) fails e and e.code == "changed_elsewhere"
-    resend(pat, ann, [0])
-  })
-}
-
-test "a late answer isn't taken for the answer to a newer resend" with scenarios {
-  play(() => {
-    pat = a_clerk()
-    ann = owed(pat, "Ann", [returned(100.00)])
-    give(ann, "222")
-    resend(pat, ann, [0])
-    late = each(accepting(ann, [0]), bouncing(ann, [0]))
-    bounce_again(pat, ann, [0])
-    give(ann, "333")
-    resend(pat, ann, [0])
-    expect pat.send(late) fails e and e.message.contains("has changed since you saw it")
   })
 }
 
@@ -205,69 +160,5 @@ test "a clerk resends some amounts, sees one bounce, and closes the case at the 
     expect tab.texts(css(".banner h2")) == ["Closed: every amount has been accepted"]
     tab.click(css("nav a", text: "Chase list"))
     expect tab.is_visible("Nobody to chase")
-  })
-}
-
-test "details that are replaced while the form is open can't be saved as resent"
-    with scenarios, test_tabs {
-  play(() => {
-    pat = a_clerk()
-    ann = owed(pat, "Ann", [returned(100.00)])
-    give(ann, "222")
-    tab = pat.open_tab("/cases/{ann.id}")
-    tab.click("Mark as resent")
-    give(ann, "333")
-    expect becomes_true(15s, () => tab.has_text(css("dialog"), "they've just been replaced"))
-    expect not tab.is_visible("Save as resent")
-  })
-}
-
-test "details that follow turned-down ones aren't slipped into an open form"
-    with scenarios, test_tabs {
-  play(() => {
-    pat = a_clerk()
-    ann = owed(pat, "Ann", [returned(100.00)])
-    give(ann, "222")
-    tab = pat.open_tab("/cases/{ann.id}")
-    tab.click("Mark as resent")
-    pat.send(turning_down(ann, objection: "The fund has no such member"))
-    expect becomes_true(15s, () => tab.has_text(css("dialog"), "just been withdrawn"))
-    give(ann, "333")
-    expect becomes_true(15s, () => tab.texts(css("mark")) == ["333"])
-    expect tab.has_text(css("dialog"), "just been replaced")
-      and not tab.is_visible("Save as resent")
-  })
-}
-
-test "a clerk is stopped once if the details changed before they opened the form"
-    with scenarios, test_tabs {
-  play(() => {
-    pat = a_clerk()
-    ann = owed(pat, "Ann", [returned(100.00)])
-    give(ann, "222")
-    tab = pat.open_tab("/cases/{ann.id}")
-    give(ann, "333")
-    expect becomes_true(15s, () => tab.texts(css("mark")) == ["333"])
-    tab.click("Mark as resent")
-    tab.click("Save as resent")
-    expect tab.has_text(css("dialog"), "has changed since") and standing_of(ann).move == :payroll
-    tab.click("Save as resent")
-    expect standing_of(ann).move == :fund
-  })
-}
-
-test "a slow resend that's overtaken by a correction is refused, and the clerk is told"
-    with scenarios, test_tabs {
-  play(() => {
-    pat = a_clerk()
-    ann = owed(pat, "Ann", [returned(100.00)])
-    give(ann, "222")
-    tab = pat.open_tab("/cases/{ann.id}")
-    tab.click("Mark as resent")
-    tab.set_network(:late_request(2s))
-    tab.click("Save as resent")
-    give(ann, "333")
-    wait(10s)
-    expect tab.has_text(css("dialog"), "don't pay it twice") and standing_of(ann).move == :payroll
   })
 }

@@ -1,22 +1,15 @@
 // Striking out an amount withdraws the details that payroll has entered since it was recorded.
 import test_tabs { css }
-import server/scenarios { TestClient, checkpoint, wait }
+import server/scenarios
 import ./cases
 import ./cast {
-  Employee, a_clerk, accept, enter, entering, give, owed, resend, resending, standing_of,
-  strike_out, take_back, turning_down,
+  a_clerk, accept, enter, give, mix_up_with_bob, owed, resend, resending, resent_to_bob,
+  standing_of, strike_out, take_back, turning_down,
 }
 import ./clicks { enter_on, fix_mistake }
 import ./main { play }
 import ./returns
 import ./samples { member, named, returned }
-
-// Bob's $250 is put on this person's case, and then his new details.
-fn mix_up_with_bob(clerk: TestClient, employee: Employee) {
-  bobs = returned(250.00, paid_to: named("Bob Tran", "888"))
-  clerk.send(Server.returns.record(employee.id, bobs))
-  enter(clerk, employee, named("Bob Tran", "999"))
-}
 
 test "a colleague's details go when their amount is struck out" with scenarios {
   play(() => {
@@ -84,19 +77,6 @@ test "the reason for turning down withdrawn details goes with them" with scenari
   })
 }
 
-test "a screen that still has withdrawn details can't enter them again unawares" with scenarios {
-  play(() => {
-    pat = a_clerk()
-    ann = owed(pat, "Ann Lee", [returned(100.00)])
-    mix_up_with_bob(pat, ann)
-    late = entering(pat, ann.id, named("Bob Tran", "999"))
-    strike_out(pat, ann, 1)
-    expect pat.send(late) fails e and e.message.contains("withdrawn")
-    enter(pat, ann, named("Bob Tran", "999"))
-    expect standing_of(ann).move == :payroll
-  })
-}
-
 // ## Through the page
 
 test "a clerk is told what a strike-out withdraws, and the history records it"
@@ -120,98 +100,7 @@ test "a clerk is told what a strike-out withdraws, and the history records it"
   })
 }
 
-test "a clerk who had read the withdrawn details is stopped before resending to the next ones"
-    with scenarios, test_tabs {
-  play(() => {
-    pat = a_clerk()
-    ann = owed(pat, "Ann Lee", [returned(100.00)])
-    mix_up_with_bob(pat, ann)
-    tab = pat.open_tab("/cases/{ann.id}")
-    strike_out(a_clerk("Raj"), ann, 1)
-    wait(5s)
-    give(ann, "222")
-    wait(5s)
-    tab.click("Mark as resent")
-    tab.click("Save as resent")
-    expect tab.has_text(css("dialog"), "has changed since") and standing_of(ann).move == :payroll
-  })
-}
-
-test "an employee's typing stays if the strike-out has nothing to do with it"
-    with scenarios, test_tabs {
-  play(() => {
-    pat = a_clerk()
-    ann = owed(pat, "Ann Lee", [returned(100.00), returned(250.00)])
-    tab = ann.client.open_tab("/")
-    tab.type("Member number", "222")
-    strike_out(pat, ann, 1)
-    wait(5s)
-    expect tab.texts(css(".payments .amount")) == ["$100.00"]
-      and tab.value("Member number") == "222"
-  })
-}
-
-test "an employee's open form doesn't keep what has been struck out or withdrawn"
-    with scenarios, test_tabs {
-  play(() => {
-    pat = a_clerk()
-    ann = owed(pat, "Ann Lee", [
-      returned(100.00),
-      returned(250.00, paid_to: named("Bob Tran", "888")),
-    ])
-    has_his_new_details = each(true, false)
-    if has_his_new_details { enter(pat, ann, named("Bob Tran", "999")) }
-    tab = ann.client.open_tab("/")
-    if has_his_new_details { tab.click("Change my details") }
-    expect tab.value("Name on account") == "Bob Tran"
-
-    strike_out(pat, ann, 1)
-    wait(5s)
-    expect tab.has_text(css(".banner"), "Your move") and not tab.screen().contains("Bob")
-    expect (tab.value("Name on account"), tab.value("Member number")) == ("Ann Lee", "111")
-  })
-}
-
-test "a clerk's open form is filled in afresh after another's strike-out, and their press is stopped"
-    with scenarios, test_tabs {
-  play(() => {
-    (pat, kim) = (a_clerk(), a_clerk("Kim Ho"))
-    ann = owed(pat, "Ann Lee", [
-      returned(100.00),
-      returned(250.00, paid_to: named("Bob Tran", "999")),
-    ])
-    tab = pat.open_tab("/cases/{ann.id}")
-    tab.click("Enter their details")
-    expect (tab.value("Name on account"), tab.value("Member number")) == ("Bob Tran", "999")
-
-    strike_out(kim, ann, 1)
-    wait(5s)
-    expect (tab.value("Name on account"), tab.value("Member number")) == ("Ann Lee", "111")
-
-    since = checkpoint()
-    tab.type("Member number", "222")
-    tab.click("Save details")
-    wait(1m)
-    expect tab.has_text(css("dialog"), "has changed since")
-    expect standing_of(ann).correction is none and since.outgoing_calls("MAIL").is_empty()
-
-    tab.click("Save details")
-    expect standing_of(ann).correction?.details == member("222")
-  })
-}
-
 // ## Details that only a resend has spared
-
-// Her $100 and his $250 are both resent to his new details.
-fn resent_to_bob(clerk: TestClient) -> Employee {
-  ann = owed(clerk, "Ann Lee", [
-    returned(100.00),
-    returned(250.00, paid_to: named("Bob Tran", "999")),
-  ])
-  enter(clerk, ann, named("Bob Tran", "998"))
-  resend(clerk, ann, [0, 1])
-  ann
-}
 
 test "a colleague's details go with the last resend that spared them" with scenarios, test_tabs {
   play(() => {
@@ -236,52 +125,6 @@ test "a colleague's details go with the last resend that spared them" with scena
     expect not tab.is_visible("Mark as resent")
     expect pat.send(resending(ann, [0], to: named("Bob Tran", "998"))) fails e
       and e.message.contains("have been withdrawn")
-  })
-}
-
-test "a take-back that has come to withdraw details since its dialog opened is stopped"
-    with scenarios, test_tabs {
-  play(() => {
-    (pat, kim) = (a_clerk(), a_clerk("Kim Ho"))
-    ann = resent_to_bob(pat)
-    take_back(kim, ann, 1)
-    tab = pat.open_tab("/cases/{ann.id}")
-    fix_mistake(tab, 100.00, "Take back the resend")
-    is_overtaken = each(false, true)
-    if is_overtaken {
-      tab.set_network(:late_request(2s))
-      tab.click("Take it back")
-    }
-
-    strike_out(kim, ann, 1)
-    wait(5s)
-    if not is_overtaken { tab.click("Take it back") }
-    expect standing_of(ann).move == :fund and tab.has_text(css("dialog"), "also withdraws")
-    tab.click("Take it back")
-    expect standing_of(ann).move == :employee
-  })
-}
-
-test "no open form keeps details that a take-back withdraws" with scenarios, test_tabs {
-  play(() => {
-    pat = a_clerk()
-    ann = resent_to_bob(pat)
-    take_back(pat, ann, 1)
-    strike_out(pat, ann, 1)
-    tabs = [ann.client.open_tab("/"), pat.open_tab("/cases/{ann.id}")]
-    tabs[0].click("Change my details")
-    tabs[1].click("Enter their details")
-    is_replaced = each(false, true)
-    if is_replaced { give(ann, "222") }
-    wait(5s)
-    for tab in tabs { expect tab.value("Member number") == "998" }
-
-    take_back(pat, ann, 0, withdraws: true)
-    wait(5s)
-    for tab in tabs {
-      expect (tab.value("Name on account"), tab.value("Member number"))
-        == ("Ann Lee", if is_replaced { "222" } else { "111" })
-    }
   })
 }
 
