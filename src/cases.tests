@@ -1,8 +1,10 @@
 // Payroll's screen for one case.
 import test_tabs { css }
-import server/scenarios
+import server/scenarios { checkpoint, wait }
 import ./cast { a_clerk, owed }
+import ./clicks { enter_on }
 import ./main { play }
+import ./people
 import ./samples { returned }
 
 test "a clerk opens a case, reminds the employee, and enters the details they give"
@@ -45,6 +47,25 @@ test "a clerk opens a case, reminds the employee, and enters the details they gi
       "Fund: Wattle Super USI: WAT0100AU Member number: 222 Name on account: Ann Lee",
       "She'll look it up",
     ]
+  })
+}
+
+test "someone whose account is disabled is still chased, but never emailed"
+    with scenarios, test_tabs {
+  play(() => {
+    pat = a_clerk()
+    (ann, since) = (owed(pat, "Ann Lee", [returned(100.00)]), checkpoint())
+    pat.send(Server.people.set_disabled(ann.id, true))
+    tab = pat.open_tab("/cases/{ann.id}")
+    expect tab.is_visible("Account disabled") and tab.is_visible("Log a reminder")
+    expect not tab.is_visible("Email a reminder")
+
+    enter_on(tab, "222")
+    wait(1m)
+    expect since.outgoing_calls("MAIL").is_empty()
+    tab.click(css("nav a", text: "Chase list"))
+    expect tab.texts(css("tbody .row-link")) == ["Ann Lee"]
+    expect tab.has_text(css("tbody"), "Payroll to resend") and tab.has_text(css("tbody"), "$100.00")
   })
 }
 

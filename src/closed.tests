@@ -3,8 +3,8 @@ import server/scenarios { TestClient }
 import ../share/payments { Amount, Return, Terms }
 import ./account { signed_in }
 import ./cast {
-  Employee, a_clerk, accept, accepting, give, owed, resend, resending, standing_of, strike_out,
-  taking_back,
+  Employee, a_clerk, accept, accepting, amend, give, owed, resend, resending, standing_of,
+  strike_out, taking_back,
 }
 import ./main { play }
 import ./returns
@@ -87,6 +87,23 @@ test "it counts as accepted again if the later return is struck out" with scenar
     pat = a_clerk()
     strike_out(pat, accepted_and_back(pat), 0)
     expect statuses(pat) == ["Accepted"] and totals(pat) == [(100.00, 1)]
+  })
+}
+
+test "it counts as accepted again if the later return is given another sum" with scenarios {
+  play(() => {
+    pat = a_clerk()
+    ann = owed(pat, "Ann Lee", [returned(100.00)])
+    give(ann, "222")
+    resend(pat, ann, [0])
+    accept(pat, ann, [0])
+    again = Return { ..returned(100.00, paid_to: member("222")), bounce: bounce("2027-03-01") }
+    pat.send(Server.returns.record(ann.id, again))
+    expect totals(pat).is_empty()
+
+    amend(pat, ann, 0, was => Terms { ..was, amount: 40.00 })
+    expect totals(pat) == [(100.00, 1)] and standing_of(ann).outstanding == 40.00
+    expect statuses(pat) == ["Accepted", "Not resent yet"]
   })
 }
 

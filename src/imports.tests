@@ -124,6 +124,19 @@ test "lines that were struck out or changed aren't applied again, even after a r
   })
 }
 
+test "a line whose amount is changed and then put back is already recorded again" with scenarios {
+  play(() => {
+    pat = a_clerk()
+    (ann, lines) = (ann_with(pat, []), [back("100")])
+    _ = import_lines(pat, lines)
+    amend(pat, ann, 0, was => Terms { ..was, amount: 120.00 })
+    expect outcomes_in(import_lines(pat, lines)) == [(2, :problem)]
+    amend(pat, ann, 0, was => Terms { ..was, amount: 100.00 })
+    expect outcomes_in(import_lines(pat, lines)) == [(2, :already_recorded)]
+    expect standing_of(ann).outstanding == 100.00
+  })
+}
+
 test "a line isn't applied again once its address has been mended, under either address"
     with scenarios {
   play(() => {

@@ -7,7 +7,7 @@ import ./cast { a_clerk, entering, import_lines, resending_from }
 import ./chase
 import ./main { play }
 import ./people { Person }
-import ./sample_lines { accepted, back, under }
+import ./sample_lines { accepted, back, for_person, under }
 import ./samples { member }
 
 // Ann's $100 is imported under amm@example.com, which is mended, and is then resent to 222.
@@ -57,6 +57,25 @@ test "a clerk can invite a mended address by hand, and its lines are then that p
     expect shown.lines[0].outcome is :new_return and shown.invitees.is_empty()
     expect chased(pat).sorted() == ["Amy Moss 75.00", "Ann Lee 100.00"]
     expect pat.send(Server.cases.one(ann_id)) == anns_case
+  })
+}
+
+test "a mended address stays a problem once that person's invitation is withdrawn" with scenarios {
+  play(() => {
+    pat = a_clerk()
+    id = pat.send(Server.people.invite("Bo Tran", "b0@example.com", :employee))
+    pat.send(Server.people.reinvite(id, "Bo Tran", "bo@example.com"))
+    pat.send(Server.people.withdraw(id))
+
+    refused = import_lines(pat, [for_person("Bo Tran") + under("b0@example.com")])
+    expect refused.lines[0].outcome is :problem and refused.invitees.is_empty()
+    expect refused.lines[0].reason.starts_with(
+      "That address has been mended. Someone who had it has since had their invitation withdrawn."
+    )
+
+    taken = import_lines(pat, [for_person("Bo Tran")])
+    expect taken.lines[0].outcome is :new_return
+    expect taken.invitees.map(it => it.email) == ["bo@example.com"]
   })
 }
 

@@ -3,12 +3,12 @@ import test_tabs { BrowserTab, css }
 import server/scenarios { TestClient, wait }
 import ../share/funds { Details, Regulated }
 import ./cast {
-  Employee, a_clerk, enter, entering, give, owed, resent_to_bob, strike_out, take_back,
+  Employee, a_clerk, enter, entering, give, owed, resent_to_bob, standing_of, strike_out, take_back,
   turning_down,
 }
 import ./main { play }
 import ./returns
-import ./samples { named, returned }
+import ./samples { member, named, returned }
 
 type DetailsForm = employees_own | entered_by_clerk | paid_to | paid_to_again
 
@@ -52,7 +52,7 @@ test "no field of fund details changes unless the person changes it" with scenar
   })
 }
 
-test "an employee's typing stays if the strike-out has nothing to do with it"
+test "an employee's typing stays, and is saved, if the strike-out has nothing to do with it"
     with scenarios, test_tabs {
   play(() => {
     pat = a_clerk()
@@ -63,6 +63,8 @@ test "an employee's typing stays if the strike-out has nothing to do with it"
     wait(5s)
     expect tab.texts(css(".payments .amount")) == ["$100.00"]
       and tab.value("Member number") == "222"
+    tab.click("Send to payroll")
+    expect standing_of(ann).correction?.details == member("222")
   })
 }
 

@@ -168,6 +168,31 @@ test "a line that an earlier release read as from member N/A isn't applied again
   }
 }
 
+test "with another Date, it's a problem before its Deadline is read, unless it's recorded by hand" {
+  var trial = imported_earlier()
+  is_recorded_by_hand = each(false, true)
+  if is_recorded_by_hand {
+    trial.file.record("b", returned(100.00, paid_to: family_fund("12345678", esa: "FLOW")), today)
+  }
+
+  outcome = tried(edit trial, at_family_fund("12345678") + [(:deadline, "")])
+  expect if is_recorded_by_hand {
+    outcome == "Already recorded"
+  } else {
+    outcome.contains("may be this same return")
+  }
+}
+
+test "a line that was applied under both readings goes by the first" {
+  var trial = imported_earlier()
+  line = at_family_fund("12345678") + [(:date, "24/2/2027")]
+  undone = Applied { answer: report_line.read(row(line)).answer, payment_id: "gone" }
+  is_undone_first = each(false, true)
+  trial.applied.insert(if is_undone_first { 0 } else { 1 }, undone)
+  expect tried(edit trial, line)
+    .starts_with(if is_undone_first { "This line was imported before" } else { "Already recorded" })
+}
+
 test "money that was resent since then can still come back, even after acceptance" {
   var trial = imported_earlier()
   (account_number, is_accepted) = (each("12345678", "87654321"), each(false, true))

@@ -93,7 +93,7 @@ test "a clerk's first press saves nothing if what they're deciding on has change
   })
 }
 
-// ## Entering details, while an amount is struck out
+// ## Entering or turning down details, while an amount is struck out
 
 // When another clerk strikes out an amount, as seen by one who is entering details.
 type Timing =
@@ -167,6 +167,22 @@ test "a clerk's open form is filled in afresh after another's strike-out, and th
 
     tab.click("Save details")
     expect standing_of(ann).correction?.details == member("222")
+  })
+}
+
+test "a strike-out that withdraws nothing doesn't stop a clerk who is turning details down"
+    with scenarios, test_tabs {
+  play(() => {
+    (pat, kim) = (a_clerk(), a_clerk("Kim Ho"))
+    ann = owed(pat, "Ann Lee", [returned(100.00), returned(20.00)])
+    give(ann, "222")
+    tab = pat.open_tab("/cases/{ann.id}")
+    tab.click("Turn down details")
+    tab.type("What's wrong with them", "No such member")
+    strike_out(kim, ann, 1)
+    wait(5s)
+    tab.click("Ask for others")
+    expect standing_of(ann).move == :employee
   })
 }
 
@@ -274,6 +290,19 @@ test "a clerk is stopped once if the details were replaced" with scenarios, test
     wait(5s)
     expect tab.texts(css("mark")) == ["333"]
     resend_on(tab, ann, is_stopped: true)
+  })
+}
+
+test "that holds if they replaced them in another tab" with scenarios, test_tabs {
+  play(() => {
+    pat = a_clerk()
+    ann = owed(pat, "Ann Lee", [returned(100.00)])
+    give(ann, "222")
+    (first, second) = (pat.open_tab("/cases/{ann.id}"), pat.open_tab("/cases/{ann.id}"))
+    enter_on(second, "333")
+    wait(5s)
+    expect standing_of(ann).correction?.details == member("333")
+    resend_on(first, ann, is_stopped: true)
   })
 }
 

@@ -1,9 +1,9 @@
 // Striking out an amount withdraws the details that payroll has entered since it was recorded.
 import test_tabs { css }
-import server/scenarios
+import server/scenarios { TestClient }
 import ./cases
 import ./cast {
-  a_clerk, accept, enter, give, mix_up_with_bob, owed, resend, resending, resent_to_bob,
+  Employee, a_clerk, accept, enter, give, mix_up_with_bob, owed, resend, resending, resent_to_bob,
   standing_of, strike_out, take_back, turning_down,
 }
 import ./clicks { enter_on, fix_mistake }
@@ -125,6 +125,70 @@ test "a colleague's details go with the last resend that spared them" with scena
     expect not tab.is_visible("Mark as resent")
     expect pat.send(resending(ann, [0], to: named("Bob Tran", "998"))) fails e
       and e.message.contains("have been withdrawn")
+  })
+}
+
+// Payroll entered 222 while Bob's $250 was on Ann's case, and only her resend has kept it.
+fn spared_by_resend(clerk: TestClient) -> Employee {
+  ann = owed(clerk, "Ann Lee", [
+    returned(100.00),
+    returned(250.00, paid_to: named("Bob Tran", "999")),
+  ])
+  enter(clerk, ann, member("222"))
+  resend(clerk, ann, [0])
+  strike_out(clerk, ann, 1)
+  ann
+}
+
+test "a take-back withdraws details that have been replaced, and doesn't stop the next resend"
+    with scenarios, test_tabs {
+  play(() => {
+    pat = a_clerk()
+    ann = spared_by_resend(pat)
+    give(ann, "333")
+    tab = pat.open_tab("/cases/{ann.id}")
+    fix_mistake(tab, 100.00, "Take back the resend")
+    expect tab.has_text(css("dialog"), "also withdraws the details for Wattle Super, member 222")
+    tab.click("Take it back")
+    expect tab.texts(css("aside li p"))[0]
+      == "Took back the resend of $100.00 for 12 Feb 2027. That withdrew the details for Wattle Super, member 222."
+
+    tab.click("Mark as resent")
+    tab.click("Save as resent")
+    expect standing_of(ann).payments[0].progress is :with_fund(sent)
+      and sent.details == member("333")
+  })
+}
+
+test "a take-back says nothing of details that have been given again" with scenarios, test_tabs {
+  play(() => {
+    pat = a_clerk()
+    ann = spared_by_resend(pat)
+    for number in ["333", "222"] { give(ann, number) }
+    tab = pat.open_tab("/cases/{ann.id}")
+    fix_mistake(tab, 100.00, "Take back the resend")
+    expect not tab.has_text(css("dialog"), "withdraw")
+    tab.click("Take it back")
+    expect tab.texts(css("aside li p"))[0] == "Took back the resend of $100.00 for 12 Feb 2027."
+    expect standing_of(ann).move == :payroll
+  })
+}
+
+test "a take-back names details once, as its resend had them, and a strike-out names each entry"
+    with scenarios {
+  play(() => {
+    pat = a_clerk()
+    ann = owed(pat, "Ann Lee", [returned(100.00), returned(250.00)])
+    enter(pat, ann, member("222"))
+    resend(pat, ann, [0])
+    for number in ["333", "2-2-2"] { enter(pat, ann, member(number)) }
+    give(ann, "333")
+    strike_out(pat, ann, 1)
+    take_back(pat, ann, 0, withdraws: true)
+    expect pat.send(Server.cases.history(ann.id))[..2].map(entry => entry.text) == [
+      "Took back the resend of $100.00 for 12 Feb 2027. That withdrew the details for Wattle Super, member 222.",
+      "Struck out $250.00 for 12 Feb 2027, which was recorded in error. That withdrew the details for Wattle Super, member 333.",
+    ]
   })
 }
 
