@@ -6,6 +6,7 @@ import ./account { signed_in }
 import ./cast { enter, give, giving, owed }
 import ./employee_file { EmployeeFile }
 import ./imports
+import ./revisions
 import ./sample_lines { back, report_of }
 import ./samples { day, family_fund, member, returned }
 import ./history { Reminder }
@@ -71,9 +72,9 @@ test "an employee can't tell what payroll has noted about them" with scenarios {
 fn probe(outsider: TestClient, id: Str) {
   blank = EmployeeFile {}  // as a screen has it before any details are given
   calls = [
-    Server.corrections.give(Seen.of(blank.correction_count()), member("111")),
-    Server.corrections.enter(id, Seen.of(blank.entry_revision()), member("111")),
-    Server.corrections.turn_down(id, Seen.of(blank.correction_count()), "No"),
+    Server.corrections.give(Seen.of(revisions.of_details(blank)), member("111")),
+    Server.corrections.enter(id, Seen.of(revisions.for_entry(blank)), member("111")),
+    Server.corrections.turn_down(id, Seen.of(revisions.of_details(blank)), "No"),
     Server.reminders.email(id),
     Server.reminders.log(id, Reminder { channel: :phone, on: day("2027-03-01") }, ""),
     Server.returns.record(id, returned(412.50)),
@@ -113,11 +114,13 @@ fn set_up_users(name: Str) -> Customer {
   (signed_out, admin) = (invited("old-{name}").0, signed_in("admin"))
   employee = owed(admin, name, [returned(412.50, paid_to: member("{name}-1"))])
   employee.client.send(giving(employee, family_fund("1001")))
-  enter(admin, employee, family_fund("1002"))
   give(employee, "{name}-2")
   expect signed_out.post("/_calls/sign_out", "").status() == 204
   ((clerk, _), (leaver, leaver_id)) =
     (invited("clerk-{name}", :clerk), invited("left-{name}", :clerk))
+
+  // This comes last, so that the test can try it as the leaver too.
+  enter(admin, employee, family_fund("1002"))
   Customer {
     people: [employee.client],
     staff: [copy admin, copy clerk],  // They may see every user's data.

@@ -7,6 +7,7 @@ import ./dates
 import ./history { Kind }
 import ./people { Access }
 import ./reminders { Chasing }
+import ./revisions { EntryRevision }
 import ./standing { Standing }
 import ./state { database, State }
 
@@ -21,7 +22,7 @@ pub data PayrollCase {
   access: Access,
   standing: Standing,
   chasing: Chasing,
-  entry_revision: Int,
+  entry_revision: EntryRevision,
   sparing_resends: Set<Text>,
 }
 
@@ -40,7 +41,7 @@ export query one(staff: Staff, request: Request, now: Now, employee_id: Text) ->
         current,
       ),
       standing: current,
-      entry_revision: file.entry_revision(),
+      entry_revision: revisions.for_entry(file),
       sparing_resends: file.sparing_resends(),
     }
   })

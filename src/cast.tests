@@ -32,7 +32,7 @@ pub fn standing_of(employee: Employee) -> Standing { employee.client.send(Server
 // Each is made from what a screen shows now. `rows` are the positions of the ticked amounts.
 
 pub fn giving(employee: Employee, details: Details) -> ExportCall<()> {
-  Server.corrections.give(Seen.of(standing_of(employee).correction_count), details)
+  Server.corrections.give(Seen.of(standing_of(employee).revision), details)
 }
 
 pub fn entering(clerk: TestClient, id: Str, details: Details) -> ExportCall<()> {
@@ -40,7 +40,7 @@ pub fn entering(clerk: TestClient, id: Str, details: Details) -> ExportCall<()> 
 }
 
 pub fn turning_down(employee: Employee, objection: Str = "No") -> ExportCall<()> {
-  seen = Seen.of(standing_of(employee).correction_count)
+  seen = Seen.of(standing_of(employee).revision)
   Server.corrections.turn_down(employee.id, seen, objection)
 }
 
@@ -65,7 +65,7 @@ pub fn resending_from(
   details = to else shown.correction?.details else panic("no details")
   seen = Seen.of(Payout { details, payments: shown.payments })
   ticked = rows.map(row => shown.payments[row].id)
-  Server.resends.mark_resent(id, seen, Seen.of(shown.given_count), ticked, day(on), "")
+  Server.resends.mark_resent(id, seen, Seen.of(shown.revision.given), ticked, day(on), "")
 }
 
 pub fn accepting(employee: Employee, rows: [Int], on: Str = "2027-03-01") -> ExportCall<()> {

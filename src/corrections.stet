@@ -1,6 +1,5 @@
-// New fund details, from the employee or from a clerk who has spoken to them. `seen` is how many
-// corrections the screen knew of, so that a late save can't replace a newer one. For `enter`, it's
-// the file's `entry_revision`.
+// New fund details, from the employee or from a clerk who has spoken to them. `seen` is the
+// revision that the screen had, so that a late save can't replace a newer one.
 import calls { Seen }
 import server/backend { Staff, Tx, User }
 import ../share/funds { Details }
@@ -11,13 +10,20 @@ import ./employee_file { Correction, EmployeeFile }
 import ./file_rules
 import ./filing
 import ./notices
+import ./revisions { DetailsRevision, EntryRevision }
 import ./state { State }
 import ./typos
 
 // Each one is kept for good, so this stops one account from filling the server.
 const max_own_corrections = 30
 
-export mutation give(user: User, edit db: State, edit tx: Tx, seen: Seen<Int>, details: Details) {
+export mutation give(
+  user: User,
+  edit db: State,
+  edit tx: Tx,
+  seen: Seen<DetailsRevision>,
+  details: Details,
+) {
   file = access.own_file(db, user)
   if file.current.corrections.size >= max_own_corrections {
     fail calls.invalid(
@@ -35,12 +41,12 @@ export mutation enter(
   edit db: State,
   edit tx: Tx,
   employee_id: Text,
-  seen: Seen<Int>,
+  seen: Seen<EntryRevision>,
   details: Details,
 ) {
   file = access.file_for_payroll(db, staff, employee_id)
   seen.check_unchanged(
-    file.entry_revision(),
+    revisions.for_entry(file),
     message: "Newer details have just been saved, the last ones withdrawn, or an amount struck out. Check the case first.",
   )
 
@@ -55,7 +61,7 @@ export mutation turn_down(
   edit db: State,
   edit tx: Tx,
   employee_id: Text,
-  seen: Seen<Int>,
+  seen: Seen<DetailsRevision>,
   objection: Explanation,
 ) {
   var file = access.file_for_payroll(db, staff, employee_id)
@@ -72,9 +78,9 @@ export mutation turn_down(
   )
 }
 
-fn check_is_latest(file: EmployeeFile, seen: Seen<Int>) {
+fn check_is_latest(file: EmployeeFile, seen: Seen<DetailsRevision>) {
   seen.check_unchanged(
-    file.correction_count(),
+    revisions.of_details(file),
     message: "Newer details have just been saved, or the last ones withdrawn. Check them first.",
   )
 }

@@ -93,26 +93,6 @@ fn EmployeeFile.has_resent_to(self, details: Details) -> Bool {
   @has_payment(payment => payment.was_resent_to(identity))
 }
 
-// This counts every case's, so that a screen from one case can't seem up to date in the next.
-// Withdrawing details counts as one more, so that a screen which still has them is behind.
-pub fn EmployeeFile.correction_count(self) -> Int { @given_count() + @withdrawn_count() }
-
-pub fn EmployeeFile.given_count(self) -> Int {
-  @earlier.sum(filed => filed.corrections.size) + @current.corrections.size
-}
-
-pub fn EmployeeFile.withdrawn_count(self) -> Int {
-  @earlier.sum(filed => filed.withdrawn_count()) + @current.withdrawn_count()
-}
-
-fn Case.withdrawn_count(self) -> Int { @corrections.count(given => given.is_withdrawn) }
-
-// What a clerk enters may be meant for an amount that has just been struck out, so for them each
-// strike-out counts too. Like the corrections, those only ever add up.
-pub fn EmployeeFile.entry_revision(self) -> Int {
-  @correction_count() + @all_payments().count(payment => payment.progress is :struck_out)
-}
-
 // Every case's, in the order that they were recorded.
 pub fn EmployeeFile.all_payments(self) -> List<Payment> {
   @earlier.flat_map(filed => filed.payments) + @current.payments

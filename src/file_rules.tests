@@ -13,6 +13,7 @@ import ./cast {
 import ./chase
 import ./main { play }
 import ./returns
+import ./revisions { DetailsRevision, TimesGiven }
 import ./sample_files { correct_to }
 import ./samples { bounce, day, first_of_march, member, returned, sent_to }
 import ./standing { ShownPayment, Standing }
@@ -181,7 +182,9 @@ fn row_of(step: Step) -> Row? {
   }
 }
 
-fn shown_count(file: EmployeeFile) -> Int { standing.of(file, day("2027-03-01")).correction_count }
+fn shown_revision(file: EmployeeFile) -> DetailsRevision {
+  standing.of(file, first_of_march).revision
+}
 
 // The first steps put money with the fund, which random ones alone would seldom do.
 const opening: List<Step> = [:record(:one), :record(:one), :correct(:two), :resend(0, :two)]
@@ -262,11 +265,12 @@ fn compare_with_model(steps: [Step]) {
         == (model.withdrawn() != gone_before)
     }
 
-    // A screen is known to be behind by this count, so it must never come round again.
+    // A screen is known to be behind by these counts, so they must never come round again.
     is_carried = step is :record(_) and model.payments.size == 1 and model.given.size == 1
     added = if is_carried or (is_allowed and step is :correct(_) | :enter(_)) { 1 } else { 0 }
     withdrawn = if step is :record(_) { 0 } else { model.withdrawn_count() - withdrawn_before }
-    expect shown_count(file) == shown_count(before) + added + withdrawn
+    (was, now) = (shown_revision(before), shown_revision(file))
+    expect now.given == was.given + TimesGiven(added) and now.withdrawn == was.withdrawn + withdrawn
   }
 }
 

@@ -3,6 +3,7 @@ import test_tabs { css }
 import server/scenarios { becomes_true, wait }
 import ./cast { a_clerk, accept, bounce_again, give, owed, resend, standing_of }
 import ./main { play }
+import ./revisions { DetailsRevision }
 import ./samples { returned }
 
 test "an employee sees what came back, corrects it, and follows it until it's accepted"
@@ -105,7 +106,8 @@ test "a correction is saved once, whatever the network does" with scenarios, tes
     tab.set_network(each(:lost_request(1), :lost_reply(1), :repeat(5s)))
     tab.click("Send to payroll")
     wait(45s)
-    expect standing_of(ann).correction_count == 1 and tab.has_text(css(".banner"), "Payroll's move")
+    expect standing_of(ann).revision == DetailsRevision { given: 1, withdrawn: 0 }
+      and tab.has_text(css(".banner"), "Payroll's move")
   })
 }
 

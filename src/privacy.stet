@@ -14,7 +14,8 @@ import ./employee_file { EmployeeFile }
 import ./history { Reminder }
 import ./mistakes
 import ./reminders
-import ./standing { ShownPayment, Standing }
+import ./revisions { DetailsRevision }
+import ./standing { ShownPayment }
 import ./state { State }
 
 // Two stores that agree on this person's own file and name, and may differ in everything else.
@@ -52,7 +53,7 @@ pub fn correcting_shows_only_own(
   edit b: State,
   user: User,
   edit tx: Tx,
-  seen: Seen<Int>,
+  seen: Seen<DetailsRevision>,
   details: Details,
 ) -> ProofOnly<Bool> fails nothing {
   claim result

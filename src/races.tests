@@ -15,6 +15,7 @@ import ./imports
 import ./main { play }
 import ./people
 import ./returns
+import ./revisions { DetailsRevision }
 import ./sample_lines { for_person, report_of }
 import ./samples { member, returned }
 
@@ -124,7 +125,8 @@ test "returns that race open one case, which starts with the accepted details on
     me.client.send(accepting(me, [0]))
     recording = [returned(20.00), returned(30.00)].map(it => Server.returns.record(me.id, it))
     expect race(me, recording) == [true, true]
-    expect standing_of(me).move == :payroll and standing_of(me).correction_count == 2
+    expect standing_of(me).move == :payroll
+      and standing_of(me).revision == DetailsRevision { given: 2, withdrawn: 0 }
   })
 }
 

@@ -12,6 +12,7 @@ import ./dates
 import ./employee_file { EmployeeFile }
 import ./file_rules { dates_are_in_order }
 import ./filing
+import ./revisions { TimesGiven }
 import ./standing { ShownPayment }
 import ./state { State }
 
@@ -25,7 +26,7 @@ export mutation mark_resent(
   edit tx: Tx,
   employee_id: Text,
   seen: Seen<Payout>,
-  known: Seen<Int>,
+  known: Seen<TimesGiven>,
   ticked: List<Text>,
   sent_on: Date,
   reference: Detail,
@@ -49,7 +50,7 @@ export mutation mark_resent(
 
   proof batches.is_fair(was, file, :resend(sending))
   check_as_seen(chosen, seen.value.payments)
-  known.check_unchanged(file.given_count())
+  known.check_unchanged(revisions.times_given(file))
   text = "Resent {list(chosen)} on {wording.day(sent_on)} to {sending.details.summary()}."
   note = if sending.reference.is_empty() { "" } else { "Reference {sending.reference}" }
   filing.save(edit db, edit tx, employee_id, file, :resent, text, note)

@@ -1,9 +1,10 @@
 // Where an employee's case stands. They and payroll are shown the same answer.
 import time { Date }
 import ../share/funds { Details }
-import ../share/payments { Dollars, Move, Progress, Return, Terms }
+import ../share/payments { Dollars, Move, Progress, Return }
 import ./employee_file { Case, Correction, EmployeeFile }
 import ./payment { Payment }
+import ./revisions { DetailsRevision }
 
 pub data ShownPayment { key id: Text, last_return: Return, times_returned: Int, progress: Progress }
 
@@ -35,9 +36,7 @@ pub data Standing {
   correction: ShownCorrection?,
   objection: Text?,    // why the latest details were turned down, which hides them
   is_withdrawn: Bool,  // whether they were withdrawn, which hides any objection too
-  correction_count: Int,
-  given_count: Int,
-  withdrawn_count: Int,
+  revision: DetailsRevision,
 }
 
 pub fn of(file: EmployeeFile, today: Date) -> Standing {
@@ -63,9 +62,7 @@ pub fn of(file: EmployeeFile, today: Date) -> Standing {
     },
     objection: latest?.objection,
     is_withdrawn,
-    correction_count: file.correction_count(),
-    given_count: file.given_count(),
-    withdrawn_count: file.withdrawn_count(),
+    revision: revisions.of_details(file),
   }
 }
 

@@ -412,7 +412,7 @@ fn Scene.save(self, label: Str) {
 
 fn Scene.take_step(edit self, step: Step) {
   before = standing_of(@ann)
-  number = "9{before.correction_count}"  // one that she has never had
+  number = "9{before.revision.given}"  // one that she has never had
   is_last_back = before.payments.count(it => it.progress is :returned) == 1
   match step {
     :give => give(@ann, number)

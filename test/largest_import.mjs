@@ -73,10 +73,10 @@ async function import_all(rows, outcome) {
 
 // Enters member number 222 for this person, and resends all that they're owed.
 async function resend_to_222(employee_id) {
-  const { name, standing: { today, payments } } = await call("cases/one", { employee_id });
+  const { name, entry_revision, standing: { today, payments } } = await call("cases/one", { employee_id });
   const account = { regulated: { usi: "WAT0100AU", member_number: "222" } };
   const details = { fund_name: name, member_name: name, account };
-  await call("corrections/enter", { employee_id, seen: 0, details });
+  await call("corrections/enter", { employee_id, seen: entry_revision, details });
   const ticked = payments.map((payment) => payment.id);
   await call("resends/mark_resent", { employee_id, seen: { details, payments }, known: 1, ticked, sent_on: today, reference: "" });
 }

@@ -1,6 +1,7 @@
 // What a clerk can do about the fund details in an open case.
 import calls { Seen }
 import ../../src/corrections
+import ../../src/revisions { DetailsRevision, EntryRevision }
 import ../../src/standing { Standing }
 import ./details_fields { CorrectionFields }
 import ./details_watch { details_watch }
@@ -9,10 +10,15 @@ import ./layout { Field }
 
 type Form = enter | turn_down
 
-pub view DetailsActions(id: Text, current: Standing, entry_revision: Int, watch: details_watch) {
+pub view DetailsActions(
+  id: Text,
+  current: Standing,
+  entry_revision: EntryRevision,
+  watch: details_watch,
+) {
   // These are here, and not in the dialogs, so that they notice a change from before those opened.
   live entering = calls.deciding_on(entry_revision)
-  live turning_down = calls.deciding_on(current.correction_count)
+  live turning_down = calls.deciding_on(current.revision)
   var form_open: Form? = none
 
   if current.move is some(move) {
@@ -42,7 +48,13 @@ pub view DetailsActions(id: Text, current: Standing, entry_revision: Int, watch:
   }
 }
 
-view DetailsDialog(id: Text, current: Standing, seen: Seen<Int>, watch: details_watch, on.close) {
+view DetailsDialog(
+  id: Text,
+  current: Standing,
+  seen: Seen<EntryRevision>,
+  watch: details_watch,
+  on.close,
+) {
   <FormDialog title="Enter their details" on.close={on.close()}>
     <p class="muted">
       "These replace any that were given before. The employee is emailed to say that you've entered them."
@@ -61,7 +73,13 @@ view DetailsDialog(id: Text, current: Standing, seen: Seen<Int>, watch: details_
   </FormDialog>
 }
 
-view TurnDownDialog(id: Text, current: Standing, seen: Seen<Int>, watch: details_watch, on.close) {
+view TurnDownDialog(
+  id: Text,
+  current: Standing,
+  seen: Seen<DetailsRevision>,
+  watch: details_watch,
+  on.close,
+) {
   <FormDialog title="Turn down these details" on.close={on.close()}>
     <p class="muted">"Nothing can be marked as resent until new details are given."</p>
     <form

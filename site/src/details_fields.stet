@@ -13,7 +13,7 @@ pub view CorrectionFields(current: Standing) {
   task drop_what_has_gone {
     restart on current
 
-    if @filled_from.withdrawn_count != current.withdrawn_count
+    if @filled_from.revision.withdrawn != current.revision.withdrawn
         or @filled_from.payments.any(was => current.payments.all(now => now.id != was.id)) {
       @filled_from = current
     }

@@ -73,7 +73,7 @@ view Headline(mine: Standing) {
 
 // The form is open while details are needed, and otherwise behind a button.
 view Correcting(mine: Standing, is_needed: Bool) {
-  live decision = calls.deciding_on(mine.correction_count)
+  live decision = calls.deciding_on(mine.revision)
   var is_changing = false
 
   if is_needed or @is_changing {
