@@ -1,5 +1,6 @@
 import test_tabs { BrowserTab, css }
 import server/scenarios { TestClient, checkpoint, kill, start, wait }
+import ../share/latest_details { Proof }
 import ../share/payments { Amount, Bounce, Move, Reason, Return, Terms }
 import ./cases
 import ./cast {
@@ -14,7 +15,6 @@ import ./returns
 import ./sample_files { correct_to }
 import ./sample_lines { Cells, accepted, back, for_person }
 import ./samples { bounce, day, family_fund, first_of_march, member, named, returned, sent_to }
-import ./standing { Proof }
 
 // ## Which details
 
@@ -253,11 +253,11 @@ test "an acceptance 90 days ago is carried over for good, and one a day older is
     ann = ann_paid(pat, first: first, sent_on: "2026-11-25", accepted_on: accepted_on)
     record(pat, ann)
     if is_carried {
-      expect standing_of(ann).correction?.details == member("222")
+      expect standing_of(ann).latest.details() == member("222")
       wait(48h)
       pat.send(resending(ann, [0], on: "2027-03-03"))
     } else {
-      expect standing_of(ann).correction is none and chased(pat, ann) == some((:employee, true))
+      expect standing_of(ann).latest is :none_yet and chased(pat, ann) == some((:employee, true))
     }
   })
 }
@@ -326,7 +326,7 @@ test "nothing is carried over by a return from those details, or later into its 
     pat = a_clerk()
     ann = ann_paid(pat)
     record(pat, ann, notice: next_pay(paid_to: "222"))
-    expect standing_of(ann).correction is none and chased(pat, ann) == some((:employee, true))
+    expect standing_of(ann).latest is :none_yet and chased(pat, ann) == some((:employee, true))
 
     // The case is open by now, so nothing is carried into it.
     record(pat, ann, notice: returned(40.00, deadline: "2027-03-20"))
@@ -353,7 +353,9 @@ test "one file can close a case, and open the next with its details" with scenar
     expect pat.send(Server.closed.list()).map(it => "{it.name} {it.total}") == ["Ann Lee 100.00"]
     expect_222_carried_over(pat, ann)
     bo = pat.send(Server.cases.one(pat.send(Server.chase.list()).rows[1].id))
-    expect bo.name == "Bo Tran" and bo.standing.correction is none and bo.standing.move == :employee
+    expect bo.name == "Bo Tran"
+      and bo.standing.latest is :none_yet
+      and bo.standing.move == :employee
 
     (shown, entries) = (standing_of(ann), pat.send(Server.cases.history(ann.id)))
     expect import_lines(pat, lines).lines.map(it => it.outcome)
@@ -374,7 +376,9 @@ test "a later line of the same file can add to the new case, or bounce what it s
     ann = ann_paid(pat)
     _ = import_lines(pat, [next_pay_line(), back("30", member: number, on: "1/3/2027")])
     shown = standing_of(ann)
-    expect shown.outstanding == 150.00 and shown.move == move and shown.correction?.proof == proof
+    expect shown.outstanding == 150.00
+      and shown.move == move
+      and shown.latest.correction()?.proof == proof
     expect pat.send(Server.cases.history(ann.id)).count(it => it.text.contains("Carried")) == 1
   })
 }

@@ -62,7 +62,7 @@ pub fn resending_from(
   on: Str = "2027-02-26",
   to: Details? = none,
 ) -> ExportCall<()> {
-  details = to else shown.correction?.details else panic("no details")
+  details = to else shown.latest.details() else panic("no details")
   seen = Seen.of(Payout { details, payments: shown.payments })
   ticked = rows.map(row => shown.payments[row].id)
   Server.resends.mark_resent(id, seen, Seen.of(shown.revision.given), ticked, day(on), "")

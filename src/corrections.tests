@@ -14,7 +14,7 @@ test "an employee or a clerk gives new details, and the history says who" with s
     ann = owed(pat, "Ann Lee", [returned(412.50)])
     cast.give(ann, "222")
     cast.enter(pat, ann, member("333"))
-    expect standing_of(ann).correction?.details == member("333")
+    expect standing_of(ann).latest.details() == member("333")
     expect pat.send(Server.cases.history(ann.id)).map(entry => "{entry.author}: {entry.text}") == [
       "Pat Rossi: New details entered by payroll: Wattle Super, member 333.",
       "Ann Lee: New details from the employee: Wattle Super, member 222.",

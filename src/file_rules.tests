@@ -248,7 +248,7 @@ fn compare_with_model(steps: [Step]) {
     is_allowed = not (take_step(edit file, step) fails _)
     expect is_allowed == model.take_step(step)
     expect standing.whose_move(file) == model.whose_move()
-    expect standing.of(file, day("2027-03-01")).correction?.details == model.shown()
+    expect standing.of(file, day("2027-03-01")).latest.details() == model.shown()
     expect Number.all.all(
       number => file.has_bounced(member(number.name)) == model.has_bounced(number)
     )
@@ -349,7 +349,7 @@ fn play_against_model(steps: [Step]) {
         }
       }
 
-      expect shown.move == model.whose_move() and shown.correction?.details == model.shown()
+      expect shown.move == model.whose_move() and shown.latest.details() == model.shown()
       expect pat.send(Server.chase.list()).rows.size == if model.is_open() { 1 } else { 0 }
     }
   })

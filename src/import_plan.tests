@@ -142,7 +142,7 @@ fn compare_twins(clerk: TestClient, seed: Int) -> List<Outcome> {
     (real, model) = (case_of(clerk, id), case_of(clerk, twin.id))
     expect without_ids(real.payments) == without_ids(model.payments)
     expect without_ids(real.earlier_payments) == without_ids(model.earlier_payments)
-    expect real.correction == model.correction and real.move == model.move
+    expect real.latest == model.latest and real.move == model.move
     expect history_of(clerk, id) == history_of(clerk, twin.id)
 
     row = rng.below(4)

@@ -16,7 +16,8 @@ test "each step can be taken back in turn, which can reopen a case" with scenari
     resend(pat, ann, [0])
     bounce_again(pat, ann, [0])
     cast.take_back(pat, ann, 0)
-    expect standing_of(ann).move == :fund and standing_of(ann).correction?.proof == :on_trial
+    expect standing_of(ann).move == :fund
+      and standing_of(ann).latest.correction()?.proof == :on_trial
     accept(pat, ann, [0])
     cast.take_back(pat, ann, 0)
     expect standing_of(ann).move == :fund
@@ -38,7 +39,7 @@ test "a return that's struck out leaves no trace for the employee, and can be re
     enter(pat, ann, member("222"))
     cast.strike_out(pat, ann, 0)
     mine = standing_of(ann)
-    expect mine.payments.is_empty() and mine.last_return is none and mine.correction is none
+    expect mine.payments.is_empty() and mine.last_return is none and mine.latest is :none_yet
     expect pat.send(Server.chase.list()).rows.is_empty()
 
     pat.send(Server.returns.record(ann.id, returned(100.00, paid_to: member("999"))))

@@ -63,7 +63,7 @@ test "each mistake in the form is explained at its field" with scenarios, test_t
     tab.type("ABN", "51 824 753 556")
     tab.type("BSB", "062-000")
     tab.click("Send to payroll")
-    expect standing_of(ann).correction?.details.account is some(:self_managed(_))
+    expect standing_of(ann).latest.details()?.account is some(:self_managed(_))
   })
 }
 

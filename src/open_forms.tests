@@ -64,7 +64,7 @@ test "an employee's typing stays, and is saved, if the strike-out has nothing to
     expect tab.texts(css(".payments .amount")) == ["$100.00"]
       and tab.value("Member number") == "222"
     tab.click("Send to payroll")
-    expect standing_of(ann).correction?.details == member("222")
+    expect standing_of(ann).latest.details() == member("222")
   })
 }
 

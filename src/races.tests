@@ -79,7 +79,7 @@ test "details are withdrawn or resent to, but never both" with scenarios {
     me = own_case([100.00, 250.00])
     cast.enter(me.client, me, member("999"))
     saved = race(me, [resending(me, [0]), striking_out(me.id, standing_of(me).payments[1])])
-    expect saved[1] and standing_of(me).is_withdrawn == not saved[0]
+    expect saved[1] and (standing_of(me).latest is :withdrawn) == not saved[0]
   })
 }
 

@@ -1,28 +1,13 @@
 // Where an employee's case stands. They and payroll are shown the same answer.
 import time { Date }
 import ../share/funds { Details }
+import ../share/latest_details { LatestDetails, Proof, ShownCorrection }
 import ../share/payments { Dollars, Move, Progress, Return }
 import ./employee_file { Case, Correction, EmployeeFile }
 import ./payment { Payment }
 import ./revisions { DetailsRevision }
 
 pub data ShownPayment { key id: Text, last_return: Return, times_returned: Int, progress: Progress }
-
-// Details are only proven by a payment that goes through.
-pub table Proof | label: Str            | tone: Literal {
-  untried       | "Not tried yet"       | "primary"
-  on_trial      | "Waiting on the fund" | "hue-1"
-  proven        | "Proven"              | "success"
-  bounced       | "Came back too"       | "danger"
-}
-
-pub data ShownCorrection {
-  details: Details,
-  given_on: Date,
-  is_from_payroll: Bool,
-  carried_from: Date?,
-  proof: Proof,
-}
 
 pub data Standing {
   today: Date,
@@ -33,9 +18,7 @@ pub data Standing {
   earlier_payments: List<ShownPayment>,
   back_after_acceptance: Set<Text>,  // ids from either list, which no longer count as accepted
   last_return: Return?,
-  correction: ShownCorrection?,
-  objection: Text?,    // why the latest details were turned down, which hides them
-  is_withdrawn: Bool,  // whether they were withdrawn, which hides any objection too
+  latest: LatestDetails,
   revision: DetailsRevision,
 }
 
@@ -43,9 +26,7 @@ pub fn of(file: EmployeeFile, today: Date) -> Standing {
   payments = shown(file.current.payments)
 
   // If every payment has been struck out, what was entered with them was a mistake too.
-  last = if payments.is_empty() { none } else { file.current.corrections.last() }
-  is_withdrawn = last?.is_withdrawn == true
-  latest = if is_withdrawn { none } else { last }
+  latest: LatestDetails = if payments.is_empty() { :none_yet } else { latest_in(file) }
   Standing {
     today,
     move: whose_move(file),
@@ -55,13 +36,7 @@ pub fn of(file: EmployeeFile, today: Date) -> Standing {
     payments,
     earlier_payments: shown(file.earlier.flat_map(filed => filed.payments)),
     back_after_acceptance: file.back_after_acceptance(),
-    correction: if latest is some(it) and it.objection is none {
-      shown_correction(file, it)
-    } else {
-      none
-    },
-    objection: latest?.objection,
-    is_withdrawn,
+    latest,
     revision: revisions.of_details(file),
   }
 }
@@ -135,15 +110,14 @@ pub fn shown_payment(payment: Payment) -> ShownPayment {
   }
 }
 
-fn shown_correction(file: EmployeeFile, correction: Correction) -> ShownCorrection {
-  Correction { details, given_on, is_from_payroll, carried_from, .. } = correction
-  ShownCorrection {
-    details,
-    given_on,
-    is_from_payroll,
-    carried_from,
-    proof: proof_of(file, details),
-  }
+fn latest_in(file: EmployeeFile) -> LatestDetails {
+  last = file.current.corrections.last() else return :none_yet
+  if last.is_withdrawn { return :withdrawn }
+  if last.objection is some(objection) { return :turned_down(objection) }
+
+  Correction { details, given_on, is_from_payroll, carried_from, .. } = last
+  proof = proof_of(file, details)
+  :given(ShownCorrection { details, given_on, is_from_payroll, carried_from, proof })
 }
 
 fn proof_of(file: EmployeeFile, details: Details) -> Proof {

@@ -11,13 +11,13 @@ test "an empty file is nobody's move" {
 test "the move passes from the employee to payroll to the fund, and back if it bounces" {
   var file = EmployeeFile {}
   file.record("a", returned(100.00), first_of_march)
-  expect now(file).move == :employee and now(file).correction is none
+  expect now(file).move == :employee and now(file).latest is :none_yet
   correct_to(edit file, "222")
-  expect now(file).move == :payroll and now(file).correction?.proof == :untried
+  expect now(file).move == :payroll and now(file).latest.correction()?.proof == :untried
   file.resend(0, sent_to(member("222")))
-  expect now(file).move == :fund and now(file).correction?.proof == :on_trial
+  expect now(file).move == :fund and now(file).latest.correction()?.proof == :on_trial
   file.current.payments[0].bounce(bounce("2027-02-28"))
-  expect now(file).move == :employee and now(file).correction?.proof == :bounced
+  expect now(file).move == :employee and now(file).latest.correction()?.proof == :bounced
   expect now(file).last_return?.paid_to == member("222")
 }
 
@@ -25,9 +25,9 @@ test "a payment only proves the details that it was sent to" {
   var file = corrected_file()
   file.resend(0, sent_to(member("222")))
   file.current.payments[0].accept(day("2027-03-01"))
-  expect now(file).correction?.proof == :proven
+  expect now(file).latest.correction()?.proof == :proven
   correct_to(edit file, "333")
-  expect now(file).correction?.proof == :untried
+  expect now(file).latest.correction()?.proof == :untried
 }
 
 test "the total and the deadline count what's with the fund, but not what's accepted" {

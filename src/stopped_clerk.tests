@@ -125,7 +125,7 @@ test "no details that a clerk enters for a colleague's amount outlast its strike
     tab.set_network(if timing is :overtaking { :late_request(2s) } else { :ok })
     tab.click("Save details")
     strike_out_if(timing is :overtaking | :after_saving, kim, ann)
-    expect standing_of(ann).move == :employee and standing_of(ann).correction is none
+    expect standing_of(ann).move == :employee and standing_of(ann).latest is not :given(_)
 
     if timing is not :after_saving {
       wait(1m)
@@ -163,10 +163,10 @@ test "a clerk's open form is filled in afresh after another's strike-out, and th
     tab.click("Save details")
     wait(1m)
     expect tab.has_text(css("dialog"), "has changed since")
-    expect standing_of(ann).correction is none and since.outgoing_calls("MAIL").is_empty()
+    expect standing_of(ann).latest is :none_yet and since.outgoing_calls("MAIL").is_empty()
 
     tab.click("Save details")
-    expect standing_of(ann).correction?.details == member("222")
+    expect standing_of(ann).latest.details() == member("222")
   })
 }
 
@@ -270,7 +270,7 @@ fn resend_on(tab: BrowserTab, employee: Employee, is_stopped: Bool) {
   after = standing_of(employee).payments
   expect after.filter(it => it.progress is :returned) == back[1..]
   expect after.first_where(it => it.id == back[0].id)?.progress is some(:with_fund(sent))
-    and sent.details == before.correction?.details
+    and sent.details == before.latest.details()
 }
 
 test "a clerk is stopped once if the details were replaced" with scenarios, test_tabs {
@@ -301,7 +301,7 @@ test "that holds if they replaced them in another tab" with scenarios, test_tabs
     (first, second) = (pat.open_tab("/cases/{ann.id}"), pat.open_tab("/cases/{ann.id}"))
     enter_on(second, "333")
     wait(5s)
-    expect standing_of(ann).correction?.details == member("333")
+    expect standing_of(ann).latest.details() == member("333")
     resend_on(first, ann, is_stopped: true)
   })
 }
@@ -319,7 +319,7 @@ test "that holds however long it's been, and though they've marked an acceptance
     wait(pause)
     tab.click("The fund accepted it")
     tab.click("Save as accepted")
-    expect standing_of(ann).correction?.details == member("333")
+    expect standing_of(ann).latest.details() == member("333")
     resend_on(tab, ann, is_stopped: not is_own_change)
   })
 }
@@ -418,7 +418,7 @@ fn Scene.take_step(edit self, step: Step) {
     :give => give(@ann, number)
     :give_and_give_back => {
       give(@ann, number)
-      if before.correction is some(was) { @ann.client.send(giving(@ann, was.details)) }
+      if before.latest is :given(was) { @ann.client.send(giving(@ann, was.details)) }
     }
     :give_while_offline => {
       @tab.set_network(:offline)
@@ -433,7 +433,7 @@ fn Scene.take_step(edit self, step: Step) {
       @tab.click("Add note")
       give(@ann, number)
     }
-    :turn_down_elsewhere if before.correction is not none => @kim.send(turning_down(@ann))
+    :turn_down_elsewhere if before.latest is :given(_) => @kim.send(turning_down(@ann))
     :enter => {
       @tab.click("Enter their details")
       @tab.type("Member number", number)

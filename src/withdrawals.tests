@@ -73,7 +73,7 @@ test "the reason for turning down withdrawn details goes with them" with scenari
     mix_up_with_bob(pat, ann)
     pat.send(turning_down(ann, objection: "Bob has left that fund"))
     strike_out(pat, ann, 1)
-    expect standing_of(ann).objection is none and standing_of(ann).correction is none
+    expect standing_of(ann).latest is :withdrawn
   })
 }
 
@@ -96,7 +96,7 @@ test "a clerk is told what a strike-out withdraws, and the history records it"
 
     // Their own strike-out doesn't stop their next press.
     enter_on(tab, "222")
-    expect standing_of(ann).correction?.details == member("222")
+    expect standing_of(ann).latest.details() == member("222")
   })
 }
 
@@ -206,7 +206,7 @@ test "details stay while another resend to them stands, or if the strike-out nev
     resend(pat, ann, [0, 1])
     if source is not :entered_after { strike_out(pat, ann, 2) }
     take_back(pat, ann, 1)
-    expect standing_of(ann).correction?.details == member("222")
+    expect standing_of(ann).latest.details() == member("222")
     resend(pat, ann, [1])
 
     take_back(pat, ann, 1)

@@ -39,7 +39,11 @@ view CaseScreen(id: Text) at "/cases/{id}" in Shell {
                   payment={payment}
                   current={@current}
                   spares_details={@found.sparing_resends.has(payment.id)}
-                  on.undo={if @current.correction is none { @watch.note_removal(value) }}
+                  on.undo={
+                    // The menu has awaited its save, and that waits for the screen's queries to run
+                    // again. So `@current` is already the case as the save left it.
+                    @watch.note_undo(value, after: @current)
+                  }
                 />
               }
             </PaymentList>

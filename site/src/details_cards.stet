@@ -2,15 +2,16 @@
 import icons { Icon }
 import widgets/toasts
 import ../../share/funds { Details, Line }
+import ../../share/latest_details { ShownCorrection }
 import ../../share/payments { Return }
 import ../../share/wording
-import ../../src/standing { ShownCorrection, Standing }
+import ../../src/standing { Standing }
 
 pub view DetailsCards(current: Standing, is_for_payroll: Bool = false) {
   <div class="details-cards">
     if current.last_return is some(returned) { <BouncedCard returned={returned}/> }
 
-    if current.objection is some(objection) {
+    if current.latest is :turned_down(objection) {
       <article class="card stack">
         <header class="row">
           <h3>"The last correction"</h3><span class="badge danger end">"Turned down"</span>
@@ -20,8 +21,7 @@ pub view DetailsCards(current: Standing, is_for_payroll: Bool = false) {
     }
 
     // If they're the ones that came back, the first card has them already.
-    if current.correction is some(correction)
-        and correction.details != current.last_return?.paid_to {
+    if current.latest is :given(correction) and correction.details != current.last_return?.paid_to {
       <CorrectionCard
         correction={correction}
         bounced={current.last_return?.paid_to}

@@ -8,7 +8,7 @@ import ./layout { Field }
 // after a strike-out or a withdrawal, if that would give other details.
 pub view CorrectionFields(current: Standing) {
   var filled_from = current
-  live start = @filled_from.correction?.details else @filled_from.last_return?.paid_to
+  live start = @filled_from.latest.details() else @filled_from.last_return?.paid_to
 
   task drop_what_has_gone {
     restart on current

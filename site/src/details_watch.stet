@@ -8,11 +8,14 @@ import ../../src/standing { Standing }
 // Which details a case has got to, and whether those have been turned down or withdrawn.
 data Stage { given: TimesGiven, is_gone: Bool = false }
 
-// A case's first details replace nothing, so one with none yet is at the same stage as with those.
 fn stage_of(current: Standing) -> Stage {
-  is_gone = current.objection is not none or current.is_withdrawn
-  is_awaiting_first = current.correction is none and not is_gone
-  Stage { given: current.revision.given + if is_awaiting_first { 1 } else { 0 }, is_gone }
+  given = current.revision.given
+  match current.latest {
+    // A case's first details replace nothing, so it's already at the stage that they'll bring.
+    :none_yet => Stage { given: given + 1 }
+    :given(_) => Stage { given }
+    :turned_down(_) | :withdrawn => Stage { given, is_gone: true }
+  }
 }
 
 // A clerk's own change only moves this on if they knew of the last. `shown` is what their screen
@@ -32,6 +35,11 @@ pub helper details_watch(current: Standing) {
 
   // The clerk has turned the details down, or withdrawn them.
   pub fn note_removal(shown: Standing) {
-    if @known == stage_of(shown) and shown.correction is not none { @known.is_gone = true }
+    if @known == stage_of(shown) and shown.latest is :given(_) { @known.is_gone = true }
+  }
+
+  // A take-back or a strike-out may have withdrawn them, which only the case after it can show.
+  pub fn note_undo(shown: Standing, after: Standing) {
+    if after.latest is not :given(_) { note_removal(shown) }
   }
 }

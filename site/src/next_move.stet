@@ -26,7 +26,7 @@ pub view NextMove(id: Text, found: PayrollCase, watch: details_watch) {
           if found.access is not :disabled { <EmailButton id={id}/> }
           <button on.click={@form_open = :reminder}>"Log a reminder"</button>
         }
-        if move is :payroll and @current.correction is some(correction) {
+        if move is :payroll and @current.latest is :given(correction) {
           <button class="primary" on.click={@form_open = :resent(correction.details)}>
             "Mark as resent"
           </button>
@@ -58,9 +58,10 @@ pub view NextMove(id: Text, found: PayrollCase, watch: details_watch) {
     on.close={@form_open = none}
   />
 
-  // A case's first details replace nothing, so the key keeps them from counting as a change.
+  // A case's first details replace nothing, so the key starts the dialog's `decision` afresh
+  // when they come.
   <ResendDialog
-    key={@current.correction is none and @current.objection is none and not @current.is_withdrawn}
+    key={@current.latest is :none_yet}
     id={id}
     current={@current}
     watch={watch}

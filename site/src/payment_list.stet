@@ -30,7 +30,7 @@ pub view PaymentList(payments: List<ShownPayment>, current: Standing, actions: v
 
         // The details on the screen may not be where this money went.
         if payment.progress is :with_fund(sending) | :accepted(sending, _)
-            and sending.details != current.correction?.details {
+            and sending.details != current.latest.details() {
           <small class="sent-to muted">
             "Sent to earlier details: {sending.details.summary()}"
           </small>

@@ -143,7 +143,7 @@ fn known_details(current: Standing) -> List<Known> {
     known.push(Known { label: "The details that last came back", details: returned.paid_to })
   }
 
-  if current.correction is some(correction) and correction.details != current.last_return?.paid_to {
+  if current.latest is :given(correction) and correction.details != current.last_return?.paid_to {
     known.push(Known { label: "The corrected details", details: correction.details })
   }
 

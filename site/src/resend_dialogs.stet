@@ -15,7 +15,12 @@ import ./layout { Field }
 // read it on the screen, and before they open one, their first press is stopped and they're told.
 
 // The clerk may be paying in another window, so the form only ever shows the details that it was
-// `opened_for`. That's none while it's closed.
+// `opened_for`. That's none while it's closed, and once they can't be used, the form goes.
+//
+// Two more checks each stop one press, for a change that the screen has already drawn:
+// - `decision` catches a recent change to the amounts that are back, or to the details.
+// - `watch` catches a change to the details that `decision` would have forgotten, or taken for the
+//   clerk's own. It also says when it was the details that changed, so the clerk is warned of that.
 pub view ResendDialog(
   id: Text,
   current: Standing,
@@ -25,7 +30,7 @@ pub view ResendDialog(
 ) {
   live waiting = current.payments.filter(payment => payment.progress is :returned)
   live decision =
-    calls.deciding_on(Payout { details: current.correction?.details, payments: @waiting })
+    calls.deciding_on(Payout { details: current.latest.details(), payments: @waiting })
 
   if opened_for is some(details) {
     <FormDialog title="Mark as resent" on.close={on.close()}>
@@ -64,7 +69,7 @@ pub view ResendDialog(
 const details_have_changed = "Where to send this money has changed since you saw it, so nothing was saved. Check that you paid to exactly these details. If it went to earlier ones, don't pay it twice."
 
 fn why_unusable(details: Details, current: Standing) -> Literal? {
-  latest = current.correction else return "been withdrawn"
+  :given(latest) = current.latest else return "been withdrawn"
   if latest.details != details { return "been replaced" }
   if latest.proof is :bounced { "come back" } else { none }
 }
