@@ -41,7 +41,7 @@ pub fn correction_for(file: EmployeeFile, today: Date) -> Correction? {
     details: sending.details,
     given_on: today,
     is_from_payroll: false,
-    amounts_before: 1,
+    amounts_before: file.current.payments.size,  // just the return that opened the case
     carried_from: accepted_on,
   }
 }

@@ -10,6 +10,7 @@ import ./reminders { Chasing }
 import ./revisions { EntryRevision }
 import ./standing { Standing }
 import ./state { database, State }
+import ./withdrawals
 
 // There's no id to pass, so there's nobody else to ask about.
 export query mine(user: User, db: State, now: Now) -> Standing {
@@ -23,7 +24,7 @@ pub data PayrollCase {
   standing: Standing,
   chasing: Chasing,
   entry_revision: EntryRevision,
-  sparing_resends: Set<Text>,
+  take_back_withdraws: Set<Text>,  // the ids of the amounts whose take-back withdraws details
 }
 
 export query one(staff: Staff, request: Request, now: Now, employee_id: Text) -> PayrollCase {
@@ -42,7 +43,7 @@ export query one(staff: Staff, request: Request, now: Now, employee_id: Text) ->
       ),
       standing: current,
       entry_revision: revisions.for_entry(file),
-      sparing_resends: file.sparing_resends(),
+      take_back_withdraws: withdrawals.take_back_withdraws(file),
     }
   })
 }

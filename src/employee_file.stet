@@ -7,20 +7,28 @@ import ../share/wording
 import ./carry_over
 import ./file_rules { is_fair_change }
 import ./payment { Payment, came_back_after_acceptance }
+import ./withdrawals
 
-// `objection` is why payroll turned the details down, if they did. `amounts_before` is how many
-// amounts the case had when they were given. Earlier releases didn't save that, so their details
-// are never withdrawn. If nobody gave them, `carried_from` is the date of the acceptance that they
-// were carried over from. They're in doubt if payroll entered them while an amount stood that has
-// since been struck out, as they may be a colleague's.
+// Fund details that were given in a case. They replace any that were given before.
 pub data Correction {
   details: Details,
   given_on: Date,
   is_from_payroll: Bool,
+
+  // Why payroll turned them down, if they did.
   objection: Text? = none,
+
+  // How many amounts the case had then, which says whose strike-out puts them in doubt. It's 0 if
+  // an earlier release saved them, so that none does.
   amounts_before: Int = 0,
+
+  // They were in doubt, and no resend to them stood. This is never undone.
   is_withdrawn: Bool = false,
+
+  // If nobody gave them, the date of the acceptance that they were carried over from.
   carried_from: Date? = none,
+
+  // Payroll entered them while an amount stood that has since been struck out (withdrawals.stet).
   is_in_doubt: Bool = false,
 }
 
@@ -85,12 +93,6 @@ fn EmployeeFile.check_numbers(self, details: Details) {
       "A payment has already come back from these numbers, as the account was closed or the fund wasn't found. A number has to change, whatever the name.{advice}"
     )
   }
-}
-
-// Whether a resend to these details stands in any case, even if it bounced.
-fn EmployeeFile.has_resent_to(self, details: Details) -> Bool {
-  identity = details.identity()
-  @has_payment(payment => payment.was_resent_to(identity))
 }
 
 // Every case's, in the order that they were recorded.
@@ -310,7 +312,7 @@ pub fn EmployeeFile.take_back(edit self, at: Size) {
   }
 
   @current.payments[at].take_back()
-  @withdraw_doubtful_details()
+  withdrawals.withdraw_doubtful_details(edit self)
 }
 
 // If the amount was someone else's, then what payroll has entered since may be too.
@@ -320,49 +322,8 @@ pub fn EmployeeFile.strike_out(edit self, at: Size) {
   claim if succeeds { is_fair_change(old self, self) }
 
   @current.payments[at].strike_out()
-  @current.corrections = @current.corrections.map(given => Correction {
-    ..given,
-    is_in_doubt: given.is_in_doubt or (given.is_from_payroll and at < given.amounts_before),
-  })
-
-  @withdraw_doubtful_details()
-}
-
-// Details that are in doubt only stay while a resend to them stands. Those that they replaced stay
-// replaced.
-fn EmployeeFile.withdraw_doubtful_details(edit self) {
-  claim @earlier == old @earlier and @current.payments == old @current.payments
-  claim @current.corrections.size == old @current.corrections.size
-  claim every i, given in old @current.corrections {
-    @current.corrections[i] == Correction {
-      ..given,
-      is_withdrawn: given.is_withdrawn or file_rules.has_to_go(given, self),
-    }
-  }
-
-  @current.corrections = @current.corrections.map(given => Correction {
-    ..given,
-    is_withdrawn: given.is_withdrawn or (given.is_in_doubt and not @has_resent_to(given.details)),
-  })
-}
-
-// The ids of the amounts whose resend can't be taken back without withdrawing its details.
-pub fn EmployeeFile.sparing_resends(self) -> Set<Text> {
-  var ids = Set<Text>()
-  for at, given in @current.corrections {
-    if not given.is_in_doubt or given.is_withdrawn { continue }
-
-    identity = given.details.identity()
-    is_given_again = @current.corrections[at + 1..].any(it => it.details.identity() == identity)
-    if not is_given_again
-        and @all_payments().filter(it => it.was_resent_to(identity))[..] is [only]
-        and only.progress is :with_fund(_)
-        and not only.failed_resends.any(failed => failed.sending.details.identity() == identity) {
-      ids.add(only.id)
-    }
-  }
-
-  ids
+  withdrawals.doubt_later_details(edit @current, at)
+  withdrawals.withdraw_doubtful_details(edit self)
 }
 
 // This says what `has_return` should mean, without using it.

@@ -22,7 +22,7 @@ pub spec fn is_fair_change(was: EmployeeFile, now: EmployeeFile) -> Bool {
     and (if corrections_are_new(was, now) returns holds { holds })
     and (if carries_over_proven_details(was, now) returns holds { holds })
     and (if only_payroll_lifts_objections(was, now) returns holds { holds })
-    and (if striking_out_withdraws_details(was, now) returns holds { holds })
+    and (if withdraws_just_doubtful_details(was, now) returns holds { holds })
 }
 
 // The current case as it was before the change, which is empty if the change has begun it.
@@ -314,9 +314,11 @@ pub fn only_payroll_lifts_objections(was: EmployeeFile, now: EmployeeFile) -> Bo
 }
 
 // Details come into doubt exactly when payroll entered them, and an amount from before them is
-// being struck out. From then on they stay just while a resend to them stands. So no saved file has
-// details standing that have to go, but a proof starts from any file, and has to allow for one.
-pub fn striking_out_withdraws_details(was: EmployeeFile, now: EmployeeFile) -> Bool {
+// being struck out. From then on they stay just while a resend to them stands, so a take-back can
+// withdraw them too. No saved file has details standing that have to go, but a proof starts from
+// any file, and has to allow for one. Carried details come just after the return that opened the
+// case, even if an import adds more in the same change.
+pub fn withdraws_just_doubtful_details(was: EmployeeFile, now: EmployeeFile) -> Bool {
   before = case_before(was, now)
   every i, given in now.current.corrections {
     match before.corrections.get(i) {

@@ -18,6 +18,7 @@ import ./sample_files { correct_to }
 import ./samples { bounce, day, first_of_march, member, returned, sent_to }
 import ./standing { ShownPayment, Standing }
 import ./resends
+import ./withdrawals
 
 // With so few of each, random steps often meet.
 type Number = one | two | three
@@ -256,13 +257,18 @@ fn compare_with_model(steps: [Step]) {
     expect only_files_settled_cases(before, file)
     expect keeps_corrections(before, file) and corrections_are_new(before, file)
     expect only_payroll_lifts_objections(before, file) and fund_has_what_was_sent(before, file)
-    expect striking_out_withdraws_details(before, file)
+    expect withdraws_just_doubtful_details(before, file)
       and carries_over_proven_details(before, file)
 
-    // The clerk is warned of just the take-backs that withdraw details.
+    // The clerk is warned of just the take-backs that withdraw details, and the history agrees.
     if step is :take_back(row) {
-      expect before.sparing_resends().has(before.current.payments[row].id)
+      undone = before.current.payments[row]
+      gone = model.withdrawn().filter(it => not gone_before.has(it)).map(it => member(it.name))
+      expect withdrawals.take_back_withdraws(before).has(undone.id)
         == (model.withdrawn() != gone_before)
+      expect withdrawals.by_take_back(
+        before.current.corrections, file.current.corrections, undone.progress,
+      ) == gone
     }
 
     // A screen is known to be behind by these counts, so they must never come round again.
@@ -300,7 +306,7 @@ fn call_for(
     :bounce(row) =>
       Server.resends.mark_bounced(me.id, Seen.of([known[row]]), [known[row].id], bounce(today))
     :take_back(row) =>
-      taking_back(me.id, known[row], withdraws: found.sparing_resends.has(known[row].id))
+      taking_back(me.id, known[row], withdraws: found.take_back_withdraws.has(known[row].id))
     :strike_out(row) => striking_out(me.id, known[row])
   }
 }

@@ -95,7 +95,7 @@ fn resend_all(clerk: TestClient, id: Str, number: Int) {
 // Takes back the last step of an amount, or strikes it out. Returns it if a result has gone.
 fn undo(clerk: TestClient, id: Str, row: Int) -> ShownPayment? {
   payment = try case_of(clerk, id).payments.get(row)
-  withdraws = clerk.send(Server.cases.one(id)).sparing_resends.has(payment.id)
+  withdraws = clerk.send(Server.cases.one(id)).take_back_withdraws.has(payment.id)
   is_undone = is_saved(clerk, taking_back(id, payment, withdraws: withdraws))
     or is_saved(clerk, striking_out(id, payment))
   if is_undone and payment.progress is not :with_fund(_) { payment } else { none }

@@ -10,6 +10,7 @@ import ./employee_file { EmployeeFile }
 import ./filing
 import ./standing { ShownPayment }
 import ./state { State }
+import ./withdrawals
 
 export mutation amend(
   staff: Staff,
@@ -48,28 +49,24 @@ fn in_full(terms: Terms) -> Text {
   "{wording.payment(terms)} (due {wording.day(terms.deadline)})"
 }
 
-// Takes back the last thing that was marked for a payment. `warned` is whether the clerk was told
-// that this withdraws the details that it was resent to.
+// Takes back the last thing that was marked for a payment. `take_back_withdraws` is whether the
+// clerk was told that this withdraws the details that it was resent to.
 export mutation take_back(
   staff: Staff,
   edit db: State,
   edit tx: Tx,
   employee_id: Text,
   seen: Seen<ShownPayment>,
-  warned: Seen<Bool>,
+  take_back_withdraws: Seen<Bool>,
   why: Explanation,
 ) {
   var file = access.file_for_payroll(db, staff, employee_id)
   at = find_as_seen(file, seen)
-  warned.check_unchanged(file.sparing_resends().has(seen.value.id))
-  withdrawn = if warned.value and seen.value.progress is :with_fund(sending) {
-    withdrew(sending.details)
-  } else {
-    ""
-  }
-
+  take_back_withdraws.check_unchanged(withdrawals.take_back_withdraws(file).has(seen.value.id))
+  before = copy file.current.corrections
   file.take_back(at)
-  text = "Took back the {wording.last_step(seen.value.progress)} of {wording.payment(seen.value.last_return.terms)}.{withdrawn}"
+  withdrawn = withdrawals.by_take_back(before, file.current.corrections, seen.value.progress)
+  text = "Took back the {wording.last_step(seen.value.progress)} of {wording.payment(seen.value.last_return.terms)}.{describe(withdrawn)}"
   filing.save(edit db, edit tx, employee_id, file, :amended, text, why)
 }
 
@@ -86,16 +83,14 @@ export mutation strike_out(
   at = find_as_seen(file, seen)
   before = copy file.current.corrections
   file.strike_out(at)
-  var withdrawn = ""
-  for i, given in file.current.corrections {
-    if given.is_withdrawn and not before[i].is_withdrawn { withdrawn += withdrew(given.details) }
-  }
-
-  text = "Struck out {wording.payment(seen.value.last_return.terms)}, which was recorded in error.{withdrawn}"
+  withdrawn = withdrawals.by_strike_out(before, file.current.corrections)
+  text = "Struck out {wording.payment(seen.value.last_return.terms)}, which was recorded in error.{describe(withdrawn)}"
   filing.save(edit db, edit tx, employee_id, file, :amended, text, why)
 }
 
-fn withdrew(details: Details) -> Text { " That withdrew the details for {details.summary()}." }
+fn describe(withdrawn: [Details]) -> Text {
+  withdrawn.map(details => " That withdrew the details for {details.summary()}.").join("")
+}
 
 fn find_as_seen(file: EmployeeFile, seen: Seen<ShownPayment>) -> Size {
   at = file.find(seen.value.id)

@@ -103,7 +103,8 @@ fn remark_on(
   match remark {
     :note => reminders.add_note(staff, edit db, edit tx, id, text)
     :reminder(reminder) => reminders.log(staff, edit db, edit tx, id, reminder, text)
-    :take_back(seen, warned) => mistakes.take_back(staff, edit db, edit tx, id, seen, warned, text)
+    :take_back(seen, withdraws) =>
+      mistakes.take_back(staff, edit db, edit tx, id, seen, withdraws, text)
     :strike_out(seen) => mistakes.strike_out(staff, edit db, edit tx, id, seen, text)
   }
 }

@@ -149,7 +149,7 @@ pub State is saved_state.Stored {
     kept_stays_down = tx.keeps_rule("only payroll can bring back turned-down details", stays_down)
     proved require kept_stays_down
 
-    withdraws = all_files_obey(before, after, file_rules.striking_out_withdraws_details)
+    withdraws = all_files_obey(before, after, file_rules.withdraws_just_doubtful_details)
     kept_withdraws = tx.keeps_rule(
       "a strike-out withdraws the details that payroll has entered since, once no resend to them stands, and no others",
       withdraws,

@@ -38,7 +38,7 @@ view CaseScreen(id: Text) at "/cases/{id}" in Shell {
                   id={id}
                   payment={payment}
                   current={@current}
-                  spares_details={@found.sparing_resends.has(payment.id)}
+                  take_back_withdraws={@found.take_back_withdraws.has(payment.id)}
                   on.undo={
                     // The menu has awaited its save, and that waits for the screen's queries to run
                     // again. So `@current` is already the case as the save left it.

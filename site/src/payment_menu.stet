@@ -16,7 +16,7 @@ pub view PaymentMenu(
   id: Text,
   payment: ShownPayment,
   current: Standing,
-  spares_details: Bool,
+  take_back_withdraws: Bool,
   on.undo: Standing,
 ) {
   live decision = calls.deciding_on(payment)
@@ -42,7 +42,7 @@ pub view PaymentMenu(
       id={id}
       payment={payment}
       seen={@decision.seen}
-      withdraws={spares_details}
+      take_back_withdraws={take_back_withdraws}
       current={current}
       on.undo={await on.undo(value)}
       on.close={@form_open = none}
@@ -72,7 +72,7 @@ view TakeBackDialog(
   id: Text,
   payment: ShownPayment,
   seen: Seen<ShownPayment>,
-  withdraws: Bool,
+  take_back_withdraws: Bool,
   current: Standing,
   on.undo: Standing,
   on.close,
@@ -80,13 +80,13 @@ view TakeBackDialog(
   live step = wording.last_step(payment.progress)
 
   // Only this dialog shows the warning, so a change from before it opened doesn't matter.
-  live warning = calls.deciding_on(withdraws)
+  live warning = calls.deciding_on(take_back_withdraws)
 
   <FormDialog title="Take back the {@step}" on.close={on.close()}>
     <p>
       "This is for when the {@step} of {wording.payment(payment.last_return.terms)} was marked by mistake. It doesn't move any money."
     </p>
-    if withdraws and payment.progress is :with_fund(sending) {
+    if take_back_withdraws and payment.progress is :with_fund(sending) {
       <p class="alert warning">
         "This also withdraws the details for {sending.details.summary()}. They were entered while an amount stood that has since been struck out, and only this resend has kept them."
       </p>
