@@ -8,6 +8,7 @@ import ../share/spelling { name_key }
 import ./batches
 import ./dates
 import ./employee_file { EmployeeFile }
+import ./former_reading
 import ./payment { Payment }
 import ./report_line { Answer, Line }
 import ./returns
@@ -40,12 +41,9 @@ pub table Decision.outcome(self) -> Outcome {
 
 // The first outcome that fits. It fails with the reason if the line is a problem.
 pub fn decide(file: EmployeeFile, applied: [Applied], line: Line) -> Decision {
-  // No line is applied twice, whatever has happened to the file since, or however it was read then.
+  // No line is applied twice, whatever has happened to the file since.
   claim if succeeds and result is :change(_) {
-    every earlier in applied {
-      not says_the_same(earlier.answer, line.answer)
-        and if line.former_answer is some(former) { not says_the_same(earlier.answer, former) }
-    }
+    every earlier in applied { not says_the_same(earlier.answer, line.answer) }
   }
 
   claim if succeeds and result is :change(step) { does_as_it_says(file, step, line) }
@@ -58,7 +56,7 @@ pub fn decide(file: EmployeeFile, applied: [Applied], line: Line) -> Decision {
   }
 
   answer = line.answer
-  if applied.first_where(it => line.is_same(it.answer)) is some(earlier) {
+  if applied.first_where(it => it.answer.is_same(answer)) is some(earlier) {
     check_still_stands(file, earlier)
     return :already_recorded
   }
@@ -73,7 +71,6 @@ pub fn decide(file: EmployeeFile, applied: [Applied], line: Line) -> Decision {
   }
 
   if not answer.is_accepted {
-    check_not_saved_without_account(file, line)
     deadline = line.deadline else fail report_line.bad_date(:deadline)
     terms = Terms { amount: answer.amount, payday: answer.payday, deadline }
     return :change(:record(Return { terms, paid_to: answer.details, bounce: line.bounce() }))
@@ -90,7 +87,7 @@ pub fn decide(file: EmployeeFile, applied: [Applied], line: Line) -> Decision {
   )
 }
 
-fn is_about(payment: Payment, answer: Answer) -> Bool {
+pub fn is_about(payment: Payment, answer: Answer) -> Bool {
   payment.original.terms.amount == answer.amount and payment.original.terms.payday == answer.payday
 }
 
@@ -101,7 +98,7 @@ fn is_waiting_for(payment: Payment, answer: Answer) -> Bool {
 }
 
 // Whether it has had this result at these details, on the given day or with none on any.
-fn has_had(payment: Payment, answer: Answer, on: Date?) -> Bool {
+pub fn has_had(payment: Payment, answer: Answer, on: Date?) -> Bool {
   if not is_about(payment, answer) { return false }
 
   if answer.is_accepted {
@@ -115,7 +112,7 @@ fn fits(answer: Answer, on: Date?, details: Details, day: Date) -> Bool {
   (on is none or on == day) and details.identity() == answer.details.identity()
 }
 
-fn check_still_stands(file: EmployeeFile, earlier: Applied) {
+pub fn check_still_stands(file: EmployeeFile, earlier: Applied) {
   Applied { answer, payment_id } = earlier
   if not file.has_payment(payment => payment.id == payment_id) {
     fail calls.invalid(
@@ -126,19 +123,6 @@ fn check_still_stands(file: EmployeeFile, earlier: Applied) {
   if not file.has_payment(it => it.id == payment_id and has_had(it, answer, on: answer.on)) {
     fail calls.invalid(
       "This line was imported before, and has since been struck out, taken back or changed. If it's right, enter it by hand."
-    )
-  }
-}
-
-// A return that an earlier release saved may not say which account it was from. Unless that money
-// has been resent to this account since, the line is most likely the same return with another Date.
-fn check_not_saved_without_account(file: EmployeeFile, line: Line) {
-  former = line.former_answer else return
-  identity = line.answer.details.identity()
-  if file.has_payment(it => has_had(it, former, on: none))
-      and not file.has_payment(it => is_about(it, former) and it.was_resent_to(identity)) {
-    fail calls.invalid(
-      "That amount is recorded as back from {former.details.summary()}, which may be this same return. If it's another, enter it by hand."
     )
   }
 }
@@ -183,8 +167,11 @@ pub fn Trial.try_line(edit self, line: Line, today: Date, can_invite: Bool) -> D
     @file == old @file and @name == old @name
   }
 
+  // A line isn't applied twice even if an earlier release read it differently.
+  claim if succeeds and result is :change(_) { former_reading.was_never_applied(@applied, line) }
+
   if not line.answer.is_accepted { @check_first_of_its_kind(line) }
-  decision = decide(@file, @applied, line)
+  decision = former_reading.decide(@file, @applied, line) else decide(@file, @applied, line)
   :change(step) = decision else return decision
 
   name = @name else name_to_invite(line, can_invite)
@@ -227,7 +214,7 @@ fn with_heading(refusal: CallError) -> CallError {
 
 // ## What `decide` should mean, without using its helpers
 
-spec fn says_the_same(a: Answer, b: Answer) -> Bool {
+pub spec fn says_the_same(a: Answer, b: Answer) -> Bool {
   a == Answer { ..b, details: a.details } and a.details.identity() == b.details.identity()
 }
 

@@ -6,6 +6,7 @@ import ../share/funds { Account, Detail, Details, FundName, Regulated, SelfManag
 import ../share/payments { Amount, Bounce, Dollars, Note, Reason }
 import ../share/report { Column, Row }
 import ../share/spelling { compact, name_key }
+import ./former_reading
 import ./people
 import ./typos
 
@@ -17,24 +18,18 @@ pub fn Answer.is_same(self, other: Answer) -> Bool {
     and @details.identity() == other.details.identity()
 }
 
-// `deadline` is none if it can't be read, since only a new return needs one. `former_answer` is
-// what earlier releases made of the line, if that was different, and so what they'd have saved.
 pub data Line {
   number: Int,
   email: Text,
   name: Text,
   answer: Answer,
-  former_answer: Answer?,
-  deadline: Date?,
+  deadline: Date?,  // none if it can't be read, since only a new return needs one
   reason: Reason,
   message: Note,
+  former_answer: Answer?,  // only for former_reading.stet
 }
 
 pub fn Line.address(self) -> Text { people.address_key(@email) }
-
-pub fn Line.is_same(self, applied: Answer) -> Bool {
-  applied.is_same(@answer) or (@former_answer is some(former) and applied.is_same(former))
-}
 
 pub fn Line.bounce(self) -> Bounce {
   Bounce { returned_on: @answer.on, reason: @reason, message: @message }
@@ -58,25 +53,16 @@ pub fn read(row: Row) -> Line {
   }
 
   (reason, message) = if answer.is_accepted { (Reason.other, Note("")) } else { reason_in(row) }
-  deadline = date_in(row.cell(:deadline))
-  former_answer = former_reading(row, answer)
   Line {
     number: row.number,
     email,
     name: row.cell(:name),
     answer,
-    former_answer,
-    deadline,
+    deadline: date_in(row.cell(:deadline)),
     reason,
     message,
+    former_answer: former_reading.answer_in(row, answer),
   }
-}
-
-// Earlier releases took any letter or digit under USI for an industry or retail fund's.
-fn former_reading(row: Row, answer: Answer) -> Answer? {
-  if answer.details.account is :regulated(_) or compact(row.cell(:usi)).is_empty() { return none }
-  paid_into = regulated_in(row) catch _ { return none }  // They couldn't read it at all.
-  Answer { ..answer, details: Details { ..answer.details, account: paid_into } }
 }
 
 pub fn refusal(column: Column, why: Str) -> CallError { calls.invalid("{column.heading}: {why}") }
@@ -153,7 +139,7 @@ fn is_self_managed(row: Row) -> Bool {
   has_numbers and not typos.is_usi(usi) and not is_cut_short(row.cell(:usi))
 }
 
-fn regulated_in(row: Row) -> Account {
+pub fn regulated_in(row: Row) -> Account {
   :regulated(Regulated { usi: detail(row, :usi), member_number: detail(row, :member_number) })
 }
 

@@ -2,6 +2,9 @@
 // from Ann's $100, back from member 111 on 24 February. If a column comes twice, the later wins.
 import csv
 import ../share/report { Column, Report, Row }
+import ./outcomes { Trial }
+import ./report_line
+import ./samples { first_of_march }
 
 pub type Cells = List<(Column, Text)>
 
@@ -49,4 +52,17 @@ pub const self_managed: Cells = [
 // The clearing house fills the cells that a self-managed fund has no use for.
 pub fn at_family_fund(account_number: Str, usi: Str = "N/A", member_number: Str = "N/A") -> Cells {
   self_managed + [(:usi, usi), (:member_number, member_number), (:account_number, account_number)]
+}
+
+// The outcome, or the reason for a problem. By default $100 came back from 111, on the 27th.
+pub fn tried(edit trial: Trial, changes: Cells, can_invite: Bool = true) -> Text {
+  line = report_line.read(row([(:date, "27/2/2027")] + changes))
+  before = copy trial
+  decision = trial.try_line(line, first_of_march, can_invite) catch problem {
+    expect (trial.file, trial.name) == (before.file, before.name)
+    return problem.message
+  }
+
+  expect (trial.file != before.file) == decision.outcome().is_saved
+  decision.outcome().label
 }
