@@ -15,6 +15,13 @@ pub type Explanation = Text
 // `deadline` is the last day on which the fund can receive the money on time.
 pub data Terms { amount: Amount, payday: Date, deadline: Date }
 
+// Amounts of one person's with the same sum and payday are taken for the same money.
+pub data Contribution { amount: Amount, payday: Date }
+
+pub fn Terms.contribution(self) -> Contribution {
+  Contribution { amount: @amount, payday: @payday }
+}
+
 pub table Reason   | label: Str {
   member_not_found | "Member number not found"
   name_mismatch    | "Name doesn't match the fund's records"

@@ -6,7 +6,7 @@ import ../share/payments { Bounce, Return, Sending }
 import ./employee_file { Case, EmployeeFile }
 import ./file_rules { dates_are_in_order, is_fair_change, lists_nothing_twice, starts_fairly }
 import ./outcomes
-import ./payment { FailedResend, Payment }
+import ./payment { FailedResend, Payment, has_sum_and_payday_of }
 
 pub type Step = resend(Sending) | accept(Date) | bounce(Bounce)
 
@@ -158,7 +158,7 @@ spec fn records_one(was: EmployeeFile, now: EmployeeFile, added: Payment, today:
     and added.failed_resends.is_empty()
     and is_well_dated(added.original, today)
     and (every payment in was.current.payments {
-      not (payment.is_outstanding() and payment.is_for(added.original.terms))
+      not (payment.is_outstanding() and has_sum_and_payday_of(payment, added.original.terms))
     })
     and if was.current.is_open() or was.current.payments.is_empty() {
       now.earlier == was.earlier

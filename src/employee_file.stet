@@ -6,7 +6,7 @@ import ../share/payments { Bounce, Return, Sending, Terms }
 import ../share/wording
 import ./carry_over
 import ./file_rules { is_fair_change }
-import ./payment { Payment, came_back_after_acceptance }
+import ./payment { Payment, came_back_after_acceptance, has_sum_and_payday_of }
 import ./withdrawals
 
 // Fund details that were given in a case. They replace any that were given before.
@@ -275,12 +275,14 @@ pub fn EmployeeFile.amend(edit self, at: Size, terms: Terms) {
   claim succeeds
     == ((was.progress is :returned
         or (was.progress is :with_fund(_) and terms.amount == was.original.terms.amount))
-      and (was.is_for(terms) or not (old self).has_return(Return { ..was.original, terms })))
+      and (has_sum_and_payday_of(was, terms)
+        or not (old self).has_return(Return { ..was.original, terms })))
   claim if succeeds { @current.payments[at].original.terms == terms }
   claim if succeeds { is_fair_change(old self, self) }
 
   payment = @current.payments[at]
-  if not payment.is_for(terms) and @has_return(Return { ..payment.original, terms }) {
+  if payment.contribution() != terms.contribution()
+      and @has_return(Return { ..payment.original, terms }) {
     fail calls.invalid(
       "{wording.payment(terms)} is already recorded. If this is the same one, strike it out."
     )
@@ -296,7 +298,9 @@ pub fn EmployeeFile.take_back(edit self, at: Size) {
 
   terms = @current.payments[at].original.terms
   if @current.payments[at].progress is :accepted(_, _)
-      and @current.payments.any(other => other.is_outstanding() and other.is_for(terms)) {
+      and @current.payments.any(
+        other => other.is_outstanding() and other.contribution() == terms.contribution()
+      ) {
     fail calls.invalid(
       "{wording.payment(terms)} has been recorded again since, so it would be listed twice. Strike that one out first."
     )
@@ -304,7 +308,7 @@ pub fn EmployeeFile.take_back(edit self, at: Size) {
 
   if @current.payments[at].progress is :accepted(_, _)
       and @current.payments[at + 1..].any(
-        later => later.progress is :accepted(_, _) and later.is_for(terms)
+        later => later.progress is :accepted(_, _) and later.contribution() == terms.contribution()
       ) {
     fail calls.invalid(
       "{wording.payment(terms)} came back and has been accepted again since, so it could be paid twice."

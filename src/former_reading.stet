@@ -44,7 +44,9 @@ fn may_be_same_return(file: EmployeeFile, answer: Answer, former: Answer) -> Boo
   identity = answer.details.identity()
   file.has_payment(it => has_had(it, former, on: none))
     and not file.has_payment(it => has_had(it, answer, on: none))
-    and not file.has_payment(it => outcomes.is_about(it, former) and it.was_resent_to(identity))
+    and not file.has_payment(
+      it => it.contribution() == answer.contribution() and it.was_resent_to(identity)
+    )
 }
 
 // No import has applied this line as they read it.

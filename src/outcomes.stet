@@ -2,7 +2,7 @@
 import calls { CallError }
 import time { Date }
 import ../share/funds { Details, Identity }
-import ../share/payments { Bounce, Return, Terms }
+import ../share/payments { Bounce, Contribution, Return, Terms }
 import ../share/report { Column }
 import ../share/spelling { name_key }
 import ./batches
@@ -76,8 +76,9 @@ pub fn decide(file: EmployeeFile, applied: [Applied], line: Line) -> Decision {
     return :change(:record(Return { terms, paid_to: answer.details, bounce: line.bounce() }))
   }
 
-  owed = payments.first_where(payment => payment.is_outstanding() and is_about(payment, answer))
-    else return :not_being_chased
+  owed = payments.first_where(
+    it => it.is_outstanding() and it.contribution() == answer.contribution()
+  ) else return :not_being_chased
   fail calls.invalid(
     if owed.progress is :with_fund(sending) {
       "That amount was resent to other details: {sending.details.summary()}."
@@ -87,19 +88,15 @@ pub fn decide(file: EmployeeFile, applied: [Applied], line: Line) -> Decision {
   )
 }
 
-pub fn is_about(payment: Payment, answer: Answer) -> Bool {
-  payment.original.terms.amount == answer.amount and payment.original.terms.payday == answer.payday
-}
-
 fn is_waiting_for(payment: Payment, answer: Answer) -> Bool {
-  is_about(payment, answer)
+  payment.contribution() == answer.contribution()
     and payment.progress is :with_fund(sending)
     and sending.details.identity() == answer.details.identity()
 }
 
 // Whether it has had this result at these details, on the given day or with none on any.
 pub fn has_had(payment: Payment, answer: Answer, on: Date?) -> Bool {
-  if not is_about(payment, answer) { return false }
+  if payment.contribution() != answer.contribution() { return false }
 
   if answer.is_accepted {
     payment.progress is :accepted(sending, day) and fits(answer, on, sending.details, day)
@@ -154,7 +151,7 @@ pub data Trial {
   name: UserName?,
   file: EmployeeFile = EmployeeFile {},
   applied: List<Applied> = [],
-  returns_seen: Map<(Int, Date, Identity), Int> = Map(),  // each one's line number
+  returns_seen: Map<(Contribution, Identity), Int> = Map(),  // each one's line number
 }
 
 // Fails with the reason if the line is a problem, which leaves the file and the name as they were.
@@ -185,7 +182,7 @@ pub fn Trial.try_line(edit self, line: Line, today: Date, can_invite: Bool) -> D
 }
 
 fn Trial.check_first_of_its_kind(edit self, line: Line) {
-  kind = (line.answer.amount.units, line.answer.payday, line.answer.details.identity())
+  kind = (line.answer.contribution(), line.answer.details.identity())
   if @returns_seen.get(kind) is some(number) {
     fail calls.invalid(
       "Line {number} has the same return. If this is a second contribution, add it to that amount by hand."

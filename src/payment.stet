@@ -2,7 +2,7 @@
 import calls
 import time { Date }
 import ../share/funds { Details, Identity }
-import ../share/payments { Amount, Bounce, Progress, Return, Sending, Terms }
+import ../share/payments { Amount, Bounce, Contribution, Progress, Return, Sending, Terms }
 import ../share/wording
 
 // `amount` is how much was sent, which the first release didn't save.
@@ -17,15 +17,13 @@ pub data Payment {
 
 pub fn Payment.is_outstanding(self) -> Bool { @progress.is_outstanding() }
 
-pub fn Payment.is_for(self, terms: Terms) -> Bool {
-  @original.terms.amount == terms.amount and @original.terms.payday == terms.payday
-}
+pub fn Payment.contribution(self) -> Contribution { @original.terms.contribution() }
 
 // Accepted money can come back once more. But that can't be before it was sent, or on a day or from
 // details that it has already come back on or from. Earlier releases let money be resent to details
 // that now count as bounced, and it may well come back from just those.
 pub fn Payment.is_same_return(self, other: Return) -> Bool {
-  if not @is_for(other.terms) { return false }
+  if @contribution() != other.terms.contribution() { return false }
   :accepted(sending, _) = @progress else return @is_outstanding()
 
   day = other.bounce.returned_on
@@ -121,15 +119,15 @@ pub fn came_back_after_acceptance(payments: [Payment]) -> Set<Text> {
       if i < j
           and a.progress is :accepted(_, _)
           and b.progress is :accepted(_, _)
-          and b.is_for(a.original.terms) {
+          and has_sum_and_payday_of(b, a.original.terms) {
         result.has(a.id)
       }
     }
   }
 
-  var ids = Set<Text>(), recorded_later = Set<(Int, Date)>()
+  var ids = Set<Text>(), recorded_later = Set<Contribution>()
   for at, payment in reverse payments {
-    invariant every it: (Int, Date) {
+    invariant every it: Contribution {
       recorded_later.has(it) == any i, later in payments {
         i >= at and later.progress is not :struck_out and later.contribution() == it
       }
@@ -151,16 +149,19 @@ pub fn came_back_after_acceptance(payments: [Payment]) -> Set<Text> {
   ids
 }
 
-fn Payment.contribution(self) -> (Int, Date) {
-  (@original.terms.amount.units, @original.terms.payday)
-}
-
 spec fn has_come_back(payments: [Payment], at: Int) -> Bool {
   payments.get(at) is some(payment)
     and payment.progress is :accepted(_, _)
     and any i, later in payments {
-      i > at and later.progress is not :struck_out and later.is_for(payment.original.terms)
+      i > at
+        and later.progress is not :struck_out
+        and has_sum_and_payday_of(later, payment.original.terms)
     }
+}
+
+// This says what comparing contributions should mean, without doing so.
+pub spec fn has_sum_and_payday_of(payment: Payment, terms: Terms) -> Bool {
+  payment.original.terms.amount == terms.amount and payment.original.terms.payday == terms.payday
 }
 
 // ## Putting mistakes right

@@ -3,7 +3,7 @@ import calls { CallError }
 import time { Date }
 import server/account
 import ../share/funds { Account, Detail, Details, FundName, Regulated, SelfManaged }
-import ../share/payments { Amount, Bounce, Dollars, Note, Reason }
+import ../share/payments { Amount, Bounce, Contribution, Dollars, Note, Reason }
 import ../share/report { Column, Row }
 import ../share/spelling { compact, name_key }
 import ./former_reading
@@ -13,8 +13,12 @@ import ./typos
 // What became of an amount that was paid to these details, and when.
 pub data Answer { amount: Amount, payday: Date, is_accepted: Bool, details: Details, on: Date }
 
+pub fn Answer.contribution(self) -> Contribution {
+  Contribution { amount: @amount, payday: @payday }
+}
+
 pub fn Answer.is_same(self, other: Answer) -> Bool {
-  (@amount, @payday, @is_accepted, @on) == (other.amount, other.payday, other.is_accepted, other.on)
+  (@contribution(), @is_accepted, @on) == (other.contribution(), other.is_accepted, other.on)
     and @details.identity() == other.details.identity()
 }
 
