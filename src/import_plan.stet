@@ -7,8 +7,8 @@ import ../share/payments { Amount }
 import ../share/report { Row }
 import ./access
 import ./account
+import ./addresses { address_key }
 import ./outcomes { Outcome, Step, Trial }
-import ./people
 import ./report_line { Line }
 import ./state { State, UserName }
 
@@ -71,7 +71,7 @@ pub fn of(
     id = accounts.by_name(lines[0].email)?.id
     if id is none and db.mended.get(address) is some(former_holders) {
       reason = why_mended(db, accounts, former_holders)
-      plan.lines += lines.map(line => ShownLine { ..as_problem(line), reason })
+      plan.lines += lines.map(line => shown_line(line, line.name, none, :problem, reason: reason))
     } else {
       plan.add_person(id, trial_for(db, staff, id, address), lines, today, can_invite)
     }
@@ -82,7 +82,7 @@ pub fn of(
 
 spec fn invites_no_mended_address(db: State, plan: Plan) -> Bool {
   every changes in plan.changes {
-    if changes.person is :new(invitee) { db.mended.row(people.address_key(invitee.email)) is none }
+    if changes.person is :new(invitee) { db.mended.row(address_key(invitee.email)) is none }
   }
 }
 
@@ -97,14 +97,22 @@ fn unreadable(row: Row, reason: Str) -> ShownLine {
   }
 }
 
-fn as_problem(line: Line) -> ShownLine {
+fn shown_line(
+  line: Line,
+  name: Str,
+  employee_id: Text?,
+  outcome: Outcome,
+  reason: Str = "",
+) -> ShownLine {
   ShownLine {
     number: line.number,
-    name: line.name,
+    name,
     email: line.email,
+    employee_id,
     amount: line.answer.amount,
     payday: line.answer.payday,
-    outcome: :problem,
+    outcome,
+    reason,
   }
 }
 
@@ -147,13 +155,13 @@ fn Plan.add_person(
   for line in lines.sorted_by(line => line.answer.on) {
     invariant @changes == old @changes and every (taken, _) in steps { lines.has(taken) }
 
-    shown = ShownLine { ..as_problem(line), name: saved_name else line.name, employee_id }
+    name = saved_name else line.name
     decision = trial.try_line(line, today, can_invite) catch problem {
-      @lines.push(ShownLine { ..shown, reason: problem.message })
+      @lines.push(shown_line(line, name, employee_id, :problem, reason: problem.message))
       continue
     }
 
-    @lines.push(ShownLine { ..shown, outcome: decision.outcome() })
+    @lines.push(shown_line(line, name, employee_id, decision.outcome()))
     if decision is :change(step) { steps.push((line, step)) }
   }
 

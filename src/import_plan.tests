@@ -1,5 +1,6 @@
-// Random files are imported for one person, while a plain model of the ticket types the same lines
-// in by hand for their twin. The two have to end up with the same outcomes, case and history.
+// Random files are imported for one person, while a plain model of the rules in NOTES.md types the
+// same lines in by hand for their twin. The two have to end up with the same outcomes, case and
+// history.
 import calls { ExportCall, Seen }
 import random
 import server/scenarios { TestClient }

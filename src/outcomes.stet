@@ -135,12 +135,11 @@ pub fn take_step(edit file: EmployeeFile, step: Step, new_id: Str, today: Date) 
       file.record(new_id, returned, today)
     }
     :accept(at, on) => {
-      dates.check_between(on, file.current.payments[at].open_sending().sent_on, today, "date")
+      file.current.payments[at].check_answered_on(on, today, "date")
       file.current.payments[at].accept(on)
     }
     :bounce(at, bounce) => {
-      sent_on = file.current.payments[at].open_sending().sent_on
-      dates.check_between(bounce.returned_on, sent_on, today, "date")
+      file.current.payments[at].check_answered_on(bounce.returned_on, today, "date")
       file.current.payments[at].bounce(bounce)
     }
   }
@@ -153,6 +152,10 @@ pub data Trial {
   applied: List<Applied> = [],
   returns_seen: Map<(Contribution, Identity), Int> = Map(),  // each one's line number
 }
+
+// A new return only gets its id when it's saved. In a trial they can all share one, since amounts
+// are only looked up by id once they've been imported before or accepted, and a new one is neither.
+const trial_id = ""
 
 // Fails with the reason if the line is a problem, which leaves the file and the name as they were.
 pub fn Trial.try_line(edit self, line: Line, today: Date, can_invite: Bool) -> Decision {
@@ -176,7 +179,7 @@ pub fn Trial.try_line(edit self, line: Line, today: Date, can_invite: Bool) -> D
     fail report_line.refusal(:name, "That address is {name}'s, but the line has \"{line.name}\".")
   }
 
-  take_step(edit @file, step, "", today) catch refusal { fail with_heading(refusal) }
+  take_step(edit @file, step, trial_id, today) catch refusal { fail with_heading(refusal) }
   @name = name
   decision
 }

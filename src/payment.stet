@@ -4,6 +4,7 @@ import time { Date }
 import ../share/funds { Details, Identity }
 import ../share/payments { Amount, Bounce, Contribution, Progress, Return, Sending, Terms }
 import ../share/wording
+import ./dates
 
 // `amount` is how much was sent, which the first release didn't save.
 pub data FailedResend { sending: Sending, bounce: Bounce, amount: Amount? = none }
@@ -63,7 +64,7 @@ pub fn Payment.last_return(self) -> Return {
 }
 
 // The resend that the fund has yet to answer.
-pub fn Payment.open_sending(self) -> Sending {
+fn Payment.open_sending(self) -> Sending {
   match @progress {
     :with_fund(sending) => sending
     :returned =>
@@ -71,6 +72,11 @@ pub fn Payment.open_sending(self) -> Sending {
     :accepted(_, _) => fail calls.invalid("That amount has already been accepted.")
     :struck_out => fail calls.invalid("That amount has been struck out.")
   }
+}
+
+// The fund can only accept or return money from the day that it was resent, up to today.
+pub fn Payment.check_answered_on(self, day: Date, today: Date, field: Str) {
+  dates.check_between(day, @open_sending().sent_on, today, field)
 }
 
 pub fn Payment.accept(edit self, accepted_on: Date) {

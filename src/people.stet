@@ -13,6 +13,7 @@ import server/password_reset
 import ./account
 import ./account { UserName }
 import ./account_mail
+import ./addresses { address_key }
 import ./filing
 import ./roles
 import ./roles { Role }
@@ -49,14 +50,6 @@ pub Person is fields.Fields
 
 pub fn access_of(member: members.Member) -> Access {
   if member.disabled { :disabled } else if member.invited { :invited } else { :active }
-}
-
-// Two addresses have the same one just when they'd find the same account. Capitals make no
-// difference, nor does how an accent is typed, but the Kelvin sign and the long s don't pass for k
-// and s.
-pub fn address_key(email: Str) -> Text {
-  marked = email.replace("\u{212a}", " k").replace("ſ", " s")  // No address has a space.
-  unicode.nfc(unicode.fold_simple(unicode.nfc(marked)))
 }
 
 export query list(staff: Staff) -> List<Person> {

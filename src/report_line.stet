@@ -6,8 +6,8 @@ import ../share/funds { Account, Detail, Details, FundName, Regulated, SelfManag
 import ../share/payments { Amount, Bounce, Contribution, Dollars, Note, Reason }
 import ../share/report { Column, Row }
 import ../share/spelling { compact, name_key }
+import ./addresses { address_key }
 import ./former_reading
-import ./people
 import ./typos
 
 // What became of an amount that was paid to these details, and when.
@@ -33,7 +33,7 @@ pub data Line {
   former_answer: Answer?,  // only for former_reading.stet
 }
 
-pub fn Line.address(self) -> Text { people.address_key(@email) }
+pub fn Line.address(self) -> Text { address_key(@email) }
 
 pub fn Line.bounce(self) -> Bounce {
   Bounce { returned_on: @answer.on, reason: @reason, message: @message }

@@ -74,7 +74,7 @@ export mutation mark_accepted(
     invariant dates_are_in_order(was, file, today)
 
     edit saved = file.current.payments[file.find(payment.id)]
-    dates.check_between(accepted_on, saved.open_sending().sent_on, today, "accepted_on")
+    saved.check_answered_on(accepted_on, today, "accepted_on")
     saved.accept(accepted_on)
   }
 
@@ -107,12 +107,7 @@ export mutation mark_bounced(
     invariant dates_are_in_order(was, file, today)
 
     edit saved = file.current.payments[file.find(payment.id)]
-    dates.check_between(
-      bounce.returned_on,
-      saved.open_sending().sent_on,
-      today,
-      "bounce.returned_on",
-    )
+    saved.check_answered_on(bounce.returned_on, today, "bounce.returned_on")
     saved.bounce(bounce)
   }
 

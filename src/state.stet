@@ -25,7 +25,7 @@ pub type State {
   // The lines that imports have applied, by user id and then oldest first.
   pub imported: store.Table<(Text, Text), Imported, store.InMemory, ImportedBy> = store.Table(),
 
-  // The ids of those who had an address until it was mended, by `people.address_key`.
+  // The ids of those who had an address until it was mended, by `addresses.address_key`.
   pub mended: store.Table<Text, Set<Text>> = store.Table(),
 }
 
