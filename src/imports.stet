@@ -10,13 +10,13 @@ import ../share/report { Column, Report }
 import ../share/wording
 import ./access
 import ./account_mail
-import ./batches
 import ./dates
 import ./employee_file { EmployeeFile }
 import ./file_rules { dates_are_in_order, is_fair_change }
 import ./filing
 import ./history { Kind }
 import ./import_plan { Preview }
+import ./import_proof
 import ./outcomes { Applied, Step }
 import ./people
 import ./report_line { Line }
@@ -112,13 +112,13 @@ fn save_steps(
   today = dates.today(tx.now)
   spec was = file
   for count, (line, step) in steps {
-    invariant batches.is_import(was, file, today)
+    invariant import_proof.is_import(was, file, today)
     invariant entry_count(db, employee_id) >= entry_count(old db, employee_id) + count
 
     id = tx.new_id()
     spec before = file
     outcomes.take_step(edit file, step, id, today)
-    proof batches.imports_another(was, before, file, step, id, today)
+    proof import_proof.imports_another(was, before, file, step, id, today)
 
     payment_id = if step is :accept(at, _) | :bounce(at, _) {
       file.current.payments[at].id
@@ -134,7 +134,7 @@ fn save_steps(
     filing.add_entry(edit db, edit tx, employee_id, kind, text, line.message)
   }
 
-  proof batches.import_is_fair(was, file, today)
+  proof import_proof.import_is_fair(was, file, today)
   filing.put(edit db, employee_id, file)
 }
 

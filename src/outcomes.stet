@@ -5,10 +5,10 @@ import ../share/funds { Details, Identity }
 import ../share/payments { Bounce, Contribution, Return, Terms }
 import ../share/report { Column }
 import ../share/spelling { name_key }
-import ./batches
 import ./dates
 import ./employee_file { EmployeeFile }
 import ./former_reading
+import ./import_proof
 import ./payment { Payment }
 import ./report_line { Answer, Line }
 import ./returns
@@ -127,7 +127,7 @@ pub fn check_still_stands(file: EmployeeFile, earlier: Applied) {
 // Takes a step with the checks that a clerk's own would get. `new_id` is for a new return.
 pub fn take_step(edit file: EmployeeFile, step: Step, new_id: Str, today: Date) {
   claim if fails { file == old file }
-  claim if succeeds { batches.takes_one(old file, file, step, new_id, today) }
+  claim if succeeds { import_proof.takes_one(old file, file, step, new_id, today) }
 
   match step {
     :record(returned) => {

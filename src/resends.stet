@@ -7,7 +7,7 @@ import ../share/funds { Detail, Details }
 import ../share/payments { Bounce, Sending }
 import ../share/wording
 import ./access
-import ./batches { is_batch }
+import ./batch_proof { is_batch }
 import ./dates
 import ./employee_file { EmployeeFile }
 import ./file_rules { dates_are_in_order }
@@ -44,11 +44,11 @@ export mutation mark_resent(
     at = file.find(payment.id)
     spec before = file
     file.resend(at, sending)
-    proof batches.resends_another(was, before, file, at, sending)
+    proof batch_proof.resends_another(was, before, file, at, sending)
     dates.check_between(sent_on, payment.last_return.bounce.returned_on, today, "sent_on")
   }
 
-  proof batches.is_fair(was, file, :resend(sending))
+  proof batch_proof.is_fair(was, file, :resend(sending))
   check_as_seen(chosen, seen.value.payments)
   known.check_unchanged(revisions.times_given(file))
   text = "Resent {list(chosen)} on {wording.day(sent_on)} to {sending.details.summary()}."
@@ -78,7 +78,7 @@ export mutation mark_accepted(
     saved.accept(accepted_on)
   }
 
-  proof batches.is_fair(was, file, :accept(accepted_on))
+  proof batch_proof.is_fair(was, file, :accept(accepted_on))
   check_as_seen(chosen, seen.value)
   text = describe_acceptance(list(chosen), accepted_on, file)
   filing.save(edit db, edit tx, employee_id, file, :accepted, text)
@@ -111,7 +111,7 @@ export mutation mark_bounced(
     saved.bounce(bounce)
   }
 
-  proof batches.is_fair(was, file, :bounce(bounce))
+  proof batch_proof.is_fair(was, file, :bounce(bounce))
   check_as_seen(chosen, seen.value)
   text = describe_bounce(list(chosen), bounce)
   filing.save(edit db, edit tx, employee_id, file, :returned, text, bounce.message)

@@ -1,78 +1,11 @@
-// Proves that a change which takes several amounts through the same step obeys the rules on saves.
-// The loops in resends.stet keep `is_batch` true, and an import's keeps `is_import` true. None of
-// this is built into the server.
+// Proves that all that an import does to one person's file obeys the rules on saves. The loop in
+// imports.stet keeps `is_import` true. None of this is built into the server.
 import time { Date }
-import ../share/payments { Bounce, Return, Sending }
+import ../share/payments { Return }
 import ./employee_file { Case, EmployeeFile }
 import ./file_rules { dates_are_in_order, is_fair_change, lists_nothing_twice, starts_fairly }
-import ./outcomes
+import ./outcomes { Step }
 import ./payment { FailedResend, Payment, has_sum_and_payday_of }
-
-pub type Step = resend(Sending) | accept(Date) | bounce(Bounce)
-
-// Each payment is as it was, or has taken the step once, and nothing else has changed.
-pub spec fn is_batch(was: EmployeeFile, now: EmployeeFile, step: Step) -> Bool {
-  opaque
-
-  now.earlier == was.earlier
-    and now.current.corrections == was.current.corrections
-    and now.current.payments.size == was.current.payments.size
-    and every i, payment in now.current.payments {
-      payment == was.current.payments[i] or took_step(was, was.current.payments[i], payment, step)
-    }
-}
-
-spec fn took_step(file: EmployeeFile, was: Payment, now: Payment, step: Step) -> Bool {
-  match (was.progress, step) {
-    (:returned, :resend(sending)) => now == Payment { ..was, progress: :with_fund(sending) }
-      and file.usable_details() == sending.details
-    (:with_fund(sending), :accept(on)) => now == Payment { ..was, progress: :accepted(sending, on) }
-    (:with_fund(sending), :bounce(bounce)) => now.id == was.id
-      and now.original == was.original
-      and now.failed_resends
-        == was.failed_resends
-          + [FailedResend { sending, bounce, amount: was.original.terms.amount }]
-      and now.progress is :returned
-    else => false
-  }
-}
-
-// Resending one more amount carries a batch on.
-pub proof fn resends_another(
-  was: EmployeeFile,
-  before: EmployeeFile,
-  now: EmployeeFile,
-  at: Size,
-  sending: Sending,
-) {
-  require is_batch(was, before, :resend(sending)) and before.usable_details() == sending.details
-  require at < before.current.payments.size and before.current.payments[at].progress is :returned
-  require now.earlier == before.earlier and now.current.corrections == before.current.corrections
-  require now.current.payments.size == before.current.payments.size
-  require every i, payment in before.current.payments {
-    now.current.payments[i]
-      == if i == at { Payment { ..payment, progress: :with_fund(sending) } } else { payment }
-  }
-
-  claim is_batch(was, now, :resend(sending))
-
-  prove before.has_bounced(sending.details) == was.has_bounced(sending.details)
-  prove was.usable_details() == sending.details
-}
-
-pub proof fn is_fair(was: EmployeeFile, now: EmployeeFile, step: Step) {
-  require is_batch(was, now, step)
-
-  claim is_fair_change(was, now)
-
-  if step is :resend(sending) {
-    file_rules.bounces_agree(was, sending.details)
-    file_rules.bounces_agree(now, sending.details)
-    prove now.has_bounced(sending.details) == was.has_bounced(sending.details)
-  }
-}
-
-// ## Imports
 
 // The fund has answered some resends and some returns are new, either in the same case, or in one
 // that opened when the answers had closed it.
@@ -132,7 +65,7 @@ spec fn is_answered(was: Payment, now: Payment, today: Date) -> Bool {
 pub spec fn takes_one(
   was: EmployeeFile,
   now: EmployeeFile,
-  step: outcomes.Step,
+  step: Step,
   id: Text,
   today: Date,
 ) -> Bool {
@@ -175,7 +108,7 @@ pub proof fn imports_another(
   was: EmployeeFile,
   before: EmployeeFile,
   now: EmployeeFile,
-  step: outcomes.Step,
+  step: Step,
   id: Text,
   today: Date,
 ) {
