@@ -7,14 +7,14 @@ import ../share/funds { Details }
 import ../share/report { Row }
 import ../share/spelling { compact }
 import ./employee_file { EmployeeFile }
-import ./outcomes { Applied, Decision, has_had }
+import ./outcomes { Applied, Decision, is_recorded }
 import ./report_line { Answer, Line }
 
 // What they'd have made of a row that's now read as `answer`, if that's different.
 pub fn answer_in(row: Row, answer: Answer) -> Answer? {
   if answer.details.account is :regulated(_) or compact(row.cell(:usi)).is_empty() { return none }
 
-  // They couldn't read it at all.
+  // If this fails, they couldn't read the line at all.
   paid_into = report_line.regulated_in(row) catch _ { return none }
   Answer { ..answer, details: Details { ..answer.details, account: paid_into } }
 }
@@ -42,8 +42,8 @@ pub fn decide(file: EmployeeFile, applied: [Applied], line: Line) -> Decision? {
 // another Date.
 fn may_be_same_return(file: EmployeeFile, answer: Answer, former: Answer) -> Bool {
   identity = answer.details.identity()
-  file.has_payment(it => has_had(it, former, on: none))
-    and not file.has_payment(it => has_had(it, answer, on: none))
+  is_recorded(file, former)
+    and not is_recorded(file, answer)
     and not file.has_payment(
       it => it.contribution() == answer.contribution() and it.was_resent_to(identity)
     )

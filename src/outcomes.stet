@@ -61,7 +61,7 @@ pub fn decide(file: EmployeeFile, applied: [Applied], line: Line) -> Decision {
     return :already_recorded
   }
 
-  if file.has_payment(payment => has_had(payment, answer, on: none)) { return :already_recorded }
+  if is_recorded(file, answer) { return :already_recorded }
 
   payments = file.current.payments
   if payments.find_where(payment => is_waiting_for(payment, answer)) is some(at) {
@@ -94,10 +94,13 @@ fn is_waiting_for(payment: Payment, answer: Answer) -> Bool {
     and sending.details.identity() == answer.details.identity()
 }
 
-// Whether it has had this result at these details, on the given day or with none on any.
-pub fn has_had(payment: Payment, answer: Answer, on: Date?) -> Bool {
-  if payment.contribution() != answer.contribution() { return false }
+pub fn is_recorded(file: EmployeeFile, answer: Answer) -> Bool {
+  contribution = answer.contribution()
+  file.has_payment(it => it.contribution() == contribution and has_had(it, answer, on: none))
+}
 
+// Whether it has had this result at these details, on the given day or with none on any.
+fn has_had(payment: Payment, answer: Answer, on: Date?) -> Bool {
   if answer.is_accepted {
     payment.progress is :accepted(sending, day) and fits(answer, on, sending.details, day)
   } else {
@@ -117,7 +120,13 @@ pub fn check_still_stands(file: EmployeeFile, earlier: Applied) {
     )
   }
 
-  if not file.has_payment(it => it.id == payment_id and has_had(it, answer, on: answer.on)) {
+  stands = file.has_payment(it => {
+    it.id == payment_id
+      and it.contribution() == answer.contribution()
+      and has_had(it, answer, on: answer.on)
+  })
+
+  if not stands {
     fail calls.invalid(
       "This line was imported before, and has since been struck out, taken back or changed. If it's right, enter it by hand."
     )
