@@ -12,12 +12,35 @@ NOTES.md has the rules, and any questions that are still open.
 
 ## Limits
 
-- **The app trusts the email address that payroll typed.** Whoever gets the invitation can see that case, and give fund details that show as the employee's. That could be a clerk who sent it to themselves.
-- **It can't tell a real change of name from a respelling,** such as an accent or a lookalike letter. So either makes bounced details count as new, unless the account was closed or the fund wasn't found.
-- **A clerk is only told of changed details while the case stays open on their screen.** A case that's left and opened again, even by Back or a reload, starts afresh. So after that, check the details against where the money was paid.
-- **An import can't notice leading zeros that Excel has dropped.** It would bar 4471 when 004471 bounced, so keep those columns as text.
-- **A self-managed fund that an earlier release imported with a USI such as "N/A" isn't barred,** since its numbers weren't saved. That return shows the USI and member number that its line had.
-- **An import can't tell a second contribution from one that it has seen.** One with the same sum, payday and details in a later file reads "Already recorded", and has to be entered by hand.
+**Who gives the details**
+
+- The app trusts the email address that payroll typed. Whoever gets the invitation can see that case, and give fund details that show as the employee's. One clerk can change that address until the invitation is used, even to their own, and the employee isn't told.
+- When a clerk enters details, no warning email goes if the employee's account is disabled or mail isn't set up. A clerk can disable an account, enter details and enable it again, and the history only shows the details.
+- A colleague's amount that's recorded on the wrong case can put his name and number in the employee's form. If she sends that number, striking out his amount doesn't withdraw it. If his amount is resent and accepted on her case, his details can be carried into her next one.
+
+**Paying and putting mistakes right**
+
+- A clerk is only told of changed details while the case stays open on their screen. After leaving it, even by Back or a reload, check the details against where the money was paid.
+- Mark a resend as soon as it's paid. If another amount bounces from those details first, it can't be marked as resent or accepted there. It stays owed, and nothing warns against paying it twice.
+- The details that a return came back from can only be mended by striking it out and recording it again. If it was the only amount, that opens a new case without the employee's answer, so enter that again.
+- The app can't tell a real change of name from a respelling, such as an accent or a lookalike letter. Either makes bounced details count as new, unless the account was closed or the fund wasn't found.
+
+**Imports**
+
+- Money is matched by its sum and payday alone, so an import can show it as owed twice. A line is a new return if it joins two amounts, has another payday, or is only a part of what was accepted. It can be one too if a clerk has added two equal contributions together, or if the money has been accepted and the line's details differ from those that were typed. Check each "New return" for someone who already has a case.
+- A real second contribution with the same sum, payday and details in a later file reads "Already recorded", and has to be entered by hand.
+- Bounced details stay usable if the line has them wrong, as when Excel drops the zeros of 004471 or the file is cut off in its last line. So keep those columns as text. A closed account can also be given again under another name if its Reason is worded differently, as in "Member account closed", or the return was already typed with another reason.
+
+**Mail and reminders**
+
+- Mail that the relay refuses still counts as sent, and only the server's log has the failure. Reminders that were held up are all sent later, even once the employee has answered.
+- Reminders can be miscounted. Details that were entered and then withdrawn count as an answer, so a second email can go that day. A reminder that's logged late counts against details that were given after it, so none may show as due.
+- When a clerk reminds another clerk who has never signed in, no new invitation goes with it.
+
+**Administrators**
+
+- An administrator's invitation can't be mended, so withdraw it and send another.
+- Disabling an administrator leaves the invitations that they sent working, so withdraw those on **People**.
 
 ## What's proved, and what's tested
 
