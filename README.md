@@ -1,14 +1,96 @@
 # Came Back
 
-A payroll clerk's chase list for super contributions that a fund has returned. The clerk records each amount and its deadline, and chases the employee. The employee signs in, sees what came back and why, and corrects their fund details. The clerk resends the money, and the case closes when the fund has accepted all of it. If another return is recorded within 90 days of that, its case starts with the details that worked. The app keeps the record, and moves no money itself.
+Came Back is a payroll clerk's chase list for super contributions that a fund has returned. An Australian employer's payment can bounce because an employee's fund details are wrong, and the money still has to reach the fund by its deadline.
+
+The clerk records each returned amount, and chases the employee. The employee signs in, sees what came back and why, and corrects their details. The clerk then pays again, and the case closes when the fund has accepted all of it. The list shows whose move it is in each case, with the earliest deadline first. The app only keeps the record, and moves no money itself.
+
+## Try it
+
+You need Stet, and Node 22.15 or later. Start the app from this folder:
 
     ADMIN_EMAIL=you@example.com ADMIN_PASSWORD=a-long-password stet run --watch
 
-Open http://127.0.0.1:8081, sign in with those, and press **Record a return**. Invitations and reminders are printed instead of mailed, so open an invitation's link in a private window to be the employee. Clerks are invited from **People**. This and `stet test` need Node 22.15 or later.
+Open http://127.0.0.1:8081, and sign in with that address and password. You're the administrator, so you can do all that a clerk can, and invite clerks from **People**. Mail is printed in the terminal instead of being sent.
 
-To take returns and acceptances from the clearing house's report instead of typing them, press **Import results** on the chase list. That screen has a blank CSV file with the headings, and shows a preview before it saves anything.
+### Follow a return until its case closes
 
-NOTES.md has the rules, and any questions that are still open.
+1. Press **Record a return**. Under "Someone new", enter Ann Lee and ann@example.com, and press **Invite and continue**.
+2. Fill in the form like this, leave the rest as it is, and press **Record the return**. It's now Ann's move.
+
+   | Field | Value |
+   |-|-|
+   | Amount ($) | 100 |
+   | Payday | 18 December 2026 |
+   | Deadline | 31 December 2026 |
+   | Why | Member number not found |
+   | Fund name | Wattle Super |
+   | Name on account | Ann Lee |
+   | Fund identifier (USI) | WAT0100AU |
+   | Member number | 111 |
+
+3. To be Ann, find her invitation in the terminal, and open its link in a private window. Choose a password, and sign in as ann@example.com.
+4. Change her member number to 222, and press **Send to payroll**. It's now payroll's move.
+5. Go back to your own window. This is when you'd pay the $100 to member 222. Press **Mark as resent**, and then **Save as resent**. It's now the fund's move.
+6. Press **The fund accepted it**, and then **Save as accepted**. The case has closed, so Ann leaves the chase list.
+
+If another of her payments comes back from the old details within 90 days, its case starts with member 222.
+
+### Import the clearing house's results
+
+You can take returns and acceptances from the clearing house's report instead of typing them. Save this as results.csv:
+
+```csv
+Email,Name,Amount,Payday,Deadline,Result,Date,Reason,Fund,Name on account,USI,Member number
+bo@example.com,Bo Tran,250.00,18/12/2026,31/12/2026,Returned,23/12/2026,Account closed,Wattle Super,Bo Tran,WAT0100AU,555
+cy@example.com,Cy Ng,80.00,18/12/2026,31/12/2026,Accepted,23/12/2026,,Wattle Super,Cy Ng,WAT0100AU,777
+```
+
+On the chase list, press **Import results**, and choose that file. The preview shows Bo's line as a "New return", and Cy's as "Not being chased", since that payment never bounced. Nothing is saved until you press **Confirm import**, which invites Bo and puts his $250 on the list.
+
+NOTES.md has the rules in full, including those for this file.
+
+## What's proved, and what's tested
+
+`stet prove --thorough` checks the proofs, and `stet test --thorough --scripts` runs the tests.
+
+The proofs trust Stet's libraries, such as its store and sign-in, and only cover calls that finish. They go by what was typed or imported, so they can't tell that a clerk chose the wrong person or mistyped a number. They say nothing of the screens or of mail. Nor do they check data that an earlier release saved, and NOTES.md ends with the rules that such data is left out of.
+
+### The three main rules
+
+1. **Employees see only their own details.** It's proved that when an employee looks at their case or their account, or corrects their details, the reply depends on nobody else's case or name. Nor does it depend on payroll's history, notes or reasons for undoing a step. That covers refusals, but not timing, or a colleague's details that a clerk has put on their case. That payroll's routes refuse an employee, and that the other account routes tell them nothing, is only tested.
+2. **A payment can't be marked as resent using details that have bounced or been replaced.** It's proved of every save that an amount is only marked as resent to the latest details, and never if they're turned down or withdrawn, or have bounced in any of that person's cases. Numbers that came back as closed or not found count as bounced under any name. Details are proved to be the same exactly when their kind of fund, numbers and name match, but comparing names is mostly only tested, including that two different names don't match.
+3. **A case closes only when every returned amount has been accepted.** It's proved that a case is open exactly until each of its amounts has been accepted, or struck out as recorded in error. No save drops an amount, accepts one that wasn't resent, or strikes one out while a resend of it stands. Showing that on the screens is only tested.
+
+### Also proved of every save
+
+These say what can't be saved, even by a route that's added later. That a valid request is taken, and saves what was asked, is only tested.
+
+- No amount is resent while it's with the fund or accepted, and the fund only has or accepts the sum that was resent. No change makes the same sum and payday outstanding twice  for one person, unless their case had such a pair already.
+- No return, resend or acceptance is dated after today, or before that amount's payday or last step. Working out today's date in Sydney is only tested.
+- Nobody can give details that have bounced, and no correction is dropped or altered. Within a case, only payroll can give turned-down details again.
+- Details that payroll entered while a struck-out amount stood are withdrawn once no resend to them stands, and no others are. Noting that payroll entered them, and warning the clerk, are only tested.
+- A new case starts with nothing resent. Any details that are carried into it are ones at which that person's money was accepted. They hadn't bounced, and they match the person's last details, which weren't turned down or withdrawn.
+- A person's next case only opens once their last has closed, and that one then never changes.
+- Only payroll can change someone else's case or name. An employee can only add details to their own open case.
+- Every change to a case adds to its history, and no entry is altered or removed. What an entry says is only tested.
+
+### Also proved
+
+The chase list that the server sends has each person with an amount outstanding once, and nobody else, earliest deadline first. Each row has that person's move, earliest outstanding deadline and outstanding total.
+
+The rest are each proved of one function. That the routes give it the right values, and what they do with its answer, is only tested. A route may also refuse more than the function does.
+
+- An amount can be resent exactly when the money is back and there are details to use, and accepted or bounced exactly when it's with the fund. Taking back a step leaves the amount as it was before.
+- A return counts as a duplicate exactly when NOTES.md says. No two of a person's amounts with the same sum and payday both count as accepted, and a closed case's total is of those that do.
+- The details that are chosen to carry over are those of the last acceptance, and only if that's no more than 90 days old.
+- Withdrawn details, and any reason for turning them down, make no difference to the case that's sent to a screen.
+- An imported line changes nothing if it's found to have been applied before, or if its Name isn't the person's. It only accepts or bounces an amount of its own sum and payday that's with the fund at its details. An import's plan invites no address that's recorded as mended. Recording and finding those lines and addresses are only tested.
+
+### Only tested
+
+Everything else is only tested. That includes reading a CSV, the rest of an import, reminders, the checks on ABNs and USIs, stopping a clerk whose screen is behind, the spreadsheet, mail, invitations, accounts and every screen.
+
+The tests compare the running server with a plain model of the rules, and imports with the same lines typed by hand. They also try the examples above, the largest import, stale screens, lost replies, crashes, restarts and calls that race. A race is tried in a sample of orders, and not in all of them.
 
 ## Limits
 
@@ -42,92 +124,15 @@ NOTES.md has the rules, and any questions that are still open.
 - An administrator's invitation can't be mended, so withdraw it and send another.
 - Disabling an administrator leaves the invitations that they sent working, so withdraw those on **People**.
 
-## What's proved, and what's tested
-
-The proofs trust Stet's libraries, such as its store and sign-in, and only cover calls that finish. They go by what was typed or imported, so they can't tell that a clerk chose the wrong person or mistyped a number. Many rest on whether two names match, which is only partly proved: see "Comparing details" below.
-
-### Proved of every change that's saved
-
-These also cover any route that's added later, and are checked again on each save. They say what can't be saved. That a valid request is taken, that it saves what was asked, and what its history entry says are only tested. Data that an earlier release saved isn't checked again.
-
-- An amount is only marked as resent to the latest details. It never is if they're turned down or withdrawn, or have bounced in any of that person's cases.
-- Numbers that came back as closed or not found count as bounced under any name. Closed ones do at any service address too.
-- Neither an employee nor a clerk can give details that have bounced.
-- Details are only carried into a case as it opens, and are exactly ones at which that person's money was accepted, on the date that's saved with them. They hadn't bounced by then, even by the return that opened the case. They match the last details that the person had, and those weren't turned down or withdrawn.
-- A new case starts with nothing marked as resent.
-- No correction is dropped or altered, and one that's turned down or withdrawn stays so. Until the case closes, only payroll can give turned-down details again.
-- Once an amount is struck out, the details that payroll entered while it stood stay just as long as a resend to them stands. They're withdrawn by the strike-out, or else by the change that takes back the last such resend. Nothing else withdraws details. Noting that it was payroll who entered them is only tested, and so is warning the clerk. Details and strike-outs that were saved before these rules are left out.
-- No amount is dropped, or accepted without being resent. None is resent while it's with the fund or accepted, or struck out while a resend of it stands.
-- The sum that's with the fund, or accepted, is the sum that was marked as resent. This leaves out taking back a bounce that the first release saved.
-- A person's next case only opens once each amount in their last has been accepted or struck out. The last one never changes after that.
-- No change makes the same sum and payday outstanding twice for one person, unless their case had such a pair already.
-- No return, resend or acceptance is dated after today, or before that amount's payday or last step. No amount is given a payday before 1 July 1992. Working out today's date in Sydney is only tested.
-- Only payroll can change someone else's case or name. In their own case, an employee can only add details, and only while it's open.
-- Every change to a case adds to its history. No entry is ever altered or removed, and nor is the record that a line was imported. An address that's recorded as mended stays so.
-
-### Proved of what the server replies
-
-- The chase list has each person with an amount outstanding exactly once, and nobody else, earliest deadline first. Each row has that person's move, earliest outstanding deadline and outstanding total. The rest of a row, and how the page shows the list, are only tested.
-- When an employee looks at their case or their account, or corrects their details, the reply depends on nobody else's case or name, and on nothing in any history. That includes refusals. It doesn't cover a colleague's details that a clerk has put on their case by mistake.
-- A clerk's notes, and their reasons for taking back or striking out, never reach those replies.
-
-The last two say nothing of timing or mail. That payroll's routes refuse an employee, and that the other account routes tell them nothing, is only tested.
-
-A new route isn't covered by those two until it's added to src/privacy.stet. But the compiler checks that only the store's rules and two functions in src/access.stet can open a case or a history. One is proved to open only the caller's own case, and the other needs a caller from payroll.
-
-### Proved of the function that decides
-
-Each of these is proved of one function. That the routes give it the right values, such as all of a person's amounts in order, is only tested. So is what they and the screens do with its answer. A route may also refuse more than the function does, such as a mistyped USI or a screen that's behind.
-
-Comparing details:
-- Details are the same exactly when they're for the same kind of fund, and every number and the name on the account match. In a number, only the letters A to Z and the digits count, and capitals make no difference.
-- In a name, invisible characters make no difference. Nor do the common shapes of apostrophe and dash, or a full stop or comma in place of a space.
-- The rest of comparing names is only tested, **including that two different names don't match.** So is reading full-width characters.
-
-Cases:
-- A case is open exactly until each of its amounts has been accepted or struck out.
-- The outstanding total is the sum of the amounts that are back or with the fund. It's only zero once the case has closed.
-- When money is back, it's payroll's move if there are details to use, and otherwise the employee's. When none is back, it's neither's.
-- A correction is taken exactly when the case is open, the details haven't bounced, and an employee isn't repeating ones that were turned down in it.
-- Withdrawn details, and the reason for turning them down, make no difference to the case as it's shown. Clearing them from a form that's open is only tested.
-
-Amounts:
-- An amount can be marked as resent exactly when the money is back and there are details to use. It can be accepted or bounced exactly when it's with the fund, and struck out exactly when it's back and no resend of it stands.
-- An amount can only be changed while it's outstanding, and its sum only while the money is back.
-- Accepting, bouncing, changing or striking out an amount alters nothing else about it. Taking back a resend, an acceptance or a bounce leaves it as it was before.
-- A return counts as a duplicate exactly when NOTES.md says, and an amount can't be changed into one.
-- An accepted amount counts as having come back exactly when a later return of the same sum and payday stands. So no two with the same sum and payday both count as accepted.
-- A closed case's total and count are those of the amounts that still count as accepted, and it's listed exactly when it has one.
-
-Carrying details over:
-- The last acceptance goes by its date, then by the date of the resend, and then by which amount was recorded later. Money that has come back since is left out.
-- Its details are chosen exactly when it's no more than 90 days old, they haven't bounced, and they match the last that the person had, which weren't turned down or withdrawn.
-- Carried details can be resent to at once, and carrying them changes no amount and no earlier case.
-- That a new case is in fact given the chosen details, and that nobody is emailed, are only tested.
-
-Importing:
-- A line changes nothing if it's found to have been applied before, even as an earlier release read it, or if its Name doesn't match the person's. Recording each applied line, finding it again, and working out that earlier reading are only tested.
-- An import's plan invites no address that's recorded as mended. Recording each mending, matching two spellings of an address, and the reason that's shown are only tested.
-- A line only accepts or bounces an amount of its own sum and payday that's with the fund at its details. A new return has just what was read from the line.
-- A line is only "Not being chased" if it's an acceptance, and no such amount is outstanding.
-- Reading the file, which kind of fund a line is for, finding each line's person, the order of the lines, and the rest of which outcome a line gets are only tested.
-
-### Only tested
-
-Everything else is only tested: the other totals, reminders, the limit on deadlines, the checks on ABNs, USIs and skipped fields, refusing a screen that's behind, stopping a clerk after someone else's change, the spreadsheet, that an import saves just what its preview showed and a clerk could have typed, the wording of refusals, mail, invitations, accounts and every screen.
-
-The tests include a plain model of the rules that's compared with the running server, a tally of what the fund holds, imports compared with the same lines typed by hand, the largest import through the built server, calls that race, stale screens, lost replies, crashes and restarts. A race is tried in a sample of orders, and not in all of them.
-
 ## Finding your way
 
-- src/employee_file.stet and src/payment.stet are a case and how it may change. Start there.
-- src/carry_over.stet chooses the details that a new case starts with.
+- src/employee_file.stet and src/payment.stet are a case and how it may change, so start there. src/carry_over.stet chooses the details that a new case starts with, and src/withdrawals.stet decides which are withdrawn.
 - src/state.stet and src/file_rules.stet are the rules on every save, and src/access.stet says who may see what.
 - share/funds.stet and share/spelling.stet say which details count as the same.
-- An import goes from share/report.stet, which reads the file in the browser, through src/report_line.stet, src/outcomes.stet and src/import_plan.stet, to src/imports.stet, which saves it.
-- site/src/details_watch.stet is how a resend is stopped once after someone else changes the details.
-- src/privacy.stet and src/batches.stet are only proofs.
-- The other files in src/ export what the screens in site/src/ call. share/ has what both sides use.
+- src/revisions.stet is how the server tells that a screen is behind, and site/src/details_watch.stet is how a resend is stopped after someone else changes the details.
+- An import goes from share/report.stet, which reads the file in the browser, through src/report_line.stet, src/outcomes.stet and src/import_plan.stet, to src/imports.stet, which saves it. src/former_reading.stet is only for lines that an earlier release read differently.
+- src/privacy.stet, src/batch_proof.stet and src/import_proof.stet are only proofs.
+- Most other files in src/ export what the screens in site/src/ call, and share/ has what both sides use.
 
 The page uses Stet's look, data_table, dialog, menus, tabs, toasts, combobox, uploads, avatar and icons. It leaves out three parts that might fit. An import doesn't use the queue of uploads, since the file is read in the browser so that its other columns are never sent. A case's payments aren't a data_table, since each is a progress track with nothing to sort or filter. The history doesn't use relative_time, since a record for audit needs the date and the time.
 

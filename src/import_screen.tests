@@ -1,23 +1,12 @@
 import test_tabs { BrowserTab, css }
-import server/scenarios { TestClient, anonymous, becomes_true, checkpoint, wait }
+import server/scenarios { anonymous, becomes_true, checkpoint, wait }
 import ./cases
 import ./cast { a_clerk, ann_with, standing_of, take_back }
 import ./chase
+import ./clicks { choose, previewing }
 import ./main { play }
 import ./people
 import ./sample_lines { accepted, back, csv_of, for_person }
-
-pub fn choose(tab: BrowserTab, text: Str) {
-  tab.add_file("results.csv", "text/csv", text.bytes)
-  tab.type(css("input[type=file]"), "results.csv")
-}
-
-pub fn previewing(clerk: TestClient, text: Str) -> BrowserTab {
-  tab = clerk.open_tab("/chase")
-  tab.click("Import results")
-  choose(tab, text)
-  tab
-}
 
 fn column(tab: BrowserTab, number: Int) -> List<Text> {
   tab.texts(css("tbody td:nth-child({number})"))
