@@ -67,8 +67,8 @@ Details:
   number. A number can't have letters or digits from another alphabet. Nothing is looked up with a
   fund or the ATO, and no tax file number is asked for.
 - New details replace the last. Replaced or withdrawn ones may be given again, unless they've bounced.
-  So if money had already left when its details were replaced, the clerk enters those again, marks the
-  resend, and then enters the newer ones again.
+  If money had already left when its details were replaced, the refusal warns not to pay it twice. The
+  clerk can enter those details again, mark the resend, and then enter the newer ones again.
 - A clerk may turn details down, with a reason that the employee sees. It's then the employee's move.
   For the rest of that case, only a clerk can enter the same details again.
 - Once a case has 30 corrections, whoever gave them and counting any that were carried over, only a
