@@ -65,7 +65,7 @@ The proofs trust Stet's libraries, such as its store and sign-in, and only cover
 
 These say what can't be saved, even by a route that's added later. That a valid request is taken, and saves what was asked, is only tested.
 
-- No amount is resent while it's with the fund or accepted, and the fund only has or accepts the sum that was resent. No change makes the same sum and payday outstanding twice  for one person, unless their case had such a pair already.
+- No amount is resent while it's with the fund or accepted, and the fund only has or accepts the sum that was resent. No change makes the same sum and payday outstanding twice for one person, unless their case had such a pair already.
 - No return, resend or acceptance is dated after today, or before that amount's payday or last step. Working out today's date in Sydney is only tested.
 - Nobody can give details that have bounced, and no correction is dropped or altered. Within a case, only payroll can give turned-down details again.
 - Details that payroll entered while a struck-out amount stood are withdrawn once no resend to them stands, and no others are. Noting that payroll entered them, and warning the clerk, are only tested.
